@@ -1,0 +1,67 @@
+// The rules of play. A story's flow is a list of forks, which are the places where the facts or the
+// direction of play can change. Both the search and the playthrough move by `step`.
+
+// The search tries every combination of facts that can occur, so each fact may double its work.
+pub const max_facts = 12
+
+// Bit i is set if fact number i is true.
+pub type Facts = u16
+
+pub type FactNumber = Int where 0 <= it < max_facts
+
+pub fn only(fact: FactNumber) -> Facts { u16(1) << fact }
+
+pub fn is_true(fact: FactNumber, facts: Facts) -> Bool { (facts & only(fact)) != 0 }
+
+pub data Condition { required: Facts = 0, forbidden: Facts = 0 }
+
+pub fn Condition.holds(self, facts: Facts) -> Bool {
+  (facts & @required) == @required and (facts & @forbidden) == 0
+}
+
+pub data Exit { to: Size, condition: Condition = Condition {}, sets: Facts = 0, clears: Facts = 0 }
+
+// Play leaves by any exit whose condition holds. If there's none it goes to `fallback`, and without
+// one of those it stops.
+pub data Fork { exits: List<Exit> = [], fallback: Size? = none }
+
+pub data State { fork: Size, facts: Facts }
+
+// Play begins at the first fork, with every fact false.
+pub const start = State { fork: 0, facts: 0 }
+
+// A way out of a fork is the position of an exit, or the number of exits for the fallback. Returns
+// none if that way is closed.
+pub fn step(forks: [Fork], state: State, way: Size) -> State? {
+  claim if result is not none {
+    state.fork < forks.size and way <= forks[state.fork].exits.size
+  }
+
+  fork = try forks.get(state.fork)
+  if fork.exits.get(way) is some(exit) {
+    if not exit.condition.holds(state.facts) { return none }
+    return State { fork: exit.to, facts: (state.facts | exit.sets) & ~exit.clears }
+  }
+
+  if way > fork.exits.size or fork.exits.any(exit => exit.condition.holds(state.facts)) {
+    return none
+  }
+
+  State { fork: try fork.fallback, facts: state.facts }
+}
+
+pub fn open_ways(forks: [Fork], state: State) -> List<Size> {
+  var ways = List<Size>()
+  for way in 0..=forks[state.fork].exits.size {
+    if step(forks, state, way) is not none { ways.push(way) }
+  }
+
+  ways
+}
+
+// Where a player is who starts the story and takes these ways, or none if one of them is closed.
+pub spec fn after(forks: [Fork], ways: [Size]) -> State? {
+  last = ways.last() else return start
+  before = after(forks, ways[..ways.size - 1]) else return none
+  step(forks, before, last)
+}
