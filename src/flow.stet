@@ -27,6 +27,13 @@ pub data Fork { exits: List<Exit> = [], fallback: Size? = none }
 
 pub data State { fork: Size, facts: Facts }
 
+// A place in the story, which the players who come to this fork pass if the condition holds.
+pub data Point { fork: Size, condition: Condition = Condition {} }
+
+pub fn Point.admits(self, state: State) -> Bool {
+  state.fork == @fork and @condition.holds(state.facts)
+}
+
 // Play begins at the first fork, with every fact false.
 pub const start = State { fork: 0, facts: 0 }
 
@@ -64,4 +71,8 @@ pub spec fn after(forks: [Fork], ways: [Size]) -> State? {
   last = ways.last() else return start
   before = after(forks, ways[..ways.size - 1]) else return none
   step(forks, before, last)
+}
+
+pub spec fn leads_to(forks: [Fork], ways: [Size], point: Point) -> Bool {
+  after(forks, ways) is some(state) and point.admits(state)
 }
