@@ -1,0 +1,86 @@
+// Reads a whole script: what its lines say, what its names refer to, and its mistakes.
+import ./syntax { Flaw, Parsed, end_name }
+
+pub type Mistake =
+  | malformed(Flaw)
+  | repeated_passage(Text)
+  | repeated_fact(Text)
+  | outside_passage
+  | unknown_fact(Text)
+  | unknown_passage(Text)
+
+pub fn Mistake.message(self) -> Text {
+  match self {
+    :malformed(flaw) => flaw.message
+    :repeated_passage(name) => "There's already a passage called {name}."
+    :repeated_fact(name) => "There's already a fact called {name}."
+    :outside_passage => "Start a passage above this line, with == name"
+    :unknown_fact(name) => "No such fact. Declare it with ~ fact {name}"
+    :unknown_passage(name) => "Dead end: there's no passage called {name}."
+  }
+}
+
+// A row is the position of a line in the script, counted from 0.
+pub type Outline {
+  pub readonly lines: List<Parsed>,
+  // The row of each passage's heading.
+  pub readonly passages: Map<Text, Size> = Map(),
+  // The number of each fact, in the order that they're declared.
+  pub readonly facts: Map<Text, Size> = Map(),
+  // The first mistake of each row that has any.
+  pub readonly mistakes: Map<Size, Mistake> = Map(),
+}
+
+pub fn Outline.new(texts: [Str]) -> Outline {
+  var outline = Outline { lines: texts.map(text => syntax.parse(text)) }
+  outline.declare_names()
+  for row in 0..texts.size {
+    if outline.misuse(row) is some(mistake) { outline.mistakes[row] = mistake }
+  }
+
+  outline
+}
+
+fn Outline.declare_names(edit self) {
+  for row, line in @lines {
+    match line.statement {
+      :passage(name) if @passages.has(name) => @mistakes[row] = :repeated_passage(name)
+      :passage(name) => @passages[name] = row
+      :fact(name) if @facts.has(name) => @mistakes[row] = :repeated_fact(name)
+      :fact(name) => @facts[name] = @facts.size
+      else => {}
+    }
+  }
+}
+
+fn Outline.misuse(self, row: Size) -> Mistake? {
+  line = @lines[row]
+  if not line.statement.is_step() { return none }
+  if not @passages.any((_, heading) => heading < row) { return :outside_passage }
+
+  for test in line.tests {
+    if not @facts.has(test.fact) { return :unknown_fact(test.fact) }
+  }
+
+  if line.statement is :assign(fact, _) and not @facts.has(fact) { return :unknown_fact(fact) }
+
+  target = try line.statement.target()
+  if target == end_name or @passages.has(target) { none } else { :unknown_passage(target) }
+}
+
+// Play skips a line that has a mistake, so that the rest of a draft can still be checked. But it
+// follows a jump to a passage that isn't written yet, and stops there.
+pub fn Outline.is_playable(self, row: Size) -> Bool {
+  @lines[row].statement.is_step() and @mistakes.get(row) is none | some(:unknown_passage(_))
+}
+
+pub fn Outline.is_heading(self, row: Size) -> Bool { @lines[row].statement is :passage(_) }
+
+// Returns the name of the passage that this row is in.
+pub fn Outline.passage_at(self, row: Size) -> Str? {
+  for line in reverse @lines[..row + 1] {
+    if line.statement is :passage(name) { return name }
+  }
+
+  none
+}
