@@ -1,0 +1,96 @@
+// Plays a story from one of its rows, with the facts of a real route to that row.
+import ./analysis { Paths }
+import ./chart { Chart, ending }
+import ./flow { State, open_ways, step }
+
+pub type Status =
+  | choosing(ways: List<Size>)
+  | ended
+  | dead_end
+  // It came back to a state without offering a choice, so it would go on for ever.
+  | looping
+
+// A playthrough as it stood when it last stopped. `played` is the size of its transcript.
+pub data Pause { state: State, status: Status, played: Size }
+
+pub type Playthrough {
+  pub readonly row: Size,
+  // A visit for each combination of facts that a player can have at the row.
+  pub readonly entrances: List<Size>,
+  // The position in that list of the one being played.
+  pub readonly entrance: Size = 0,
+  // The rows that have been played, in order.
+  pub readonly transcript: List<Size> = [],
+  pub readonly now: Pause,
+  earlier: List<Pause> = [],
+}
+
+// Returns none if the row isn't reachable.
+pub fn Playthrough.from_row(paths: Paths, row: Size) -> Playthrough? {
+  entrances = paths.search.reach.visits_to(try paths.chart.points[row])
+  if entrances.is_empty() { none } else { begin(paths, row, entrances, 0) }
+}
+
+fn begin(paths: Paths, row: Size, take entrances: List<Size>, entrance: Size) -> Playthrough {
+  var transcript = List<Size>()
+  now = run(paths.chart, paths.search.reach.visits[entrances[entrance]].state, row, edit transcript)
+  Playthrough { row, entrances, entrance, transcript, now }
+}
+
+// Starts again, with the next combination of facts that a player can have at the row.
+pub fn Playthrough.try_other_facts(edit self, paths: Paths) {
+  self = begin(paths, @row, @entrances, (@entrance + 1) % @entrances.size)
+}
+
+// Returns the rows of the choices on offer.
+pub fn Playthrough.choices(self, chart: Chart) -> List<Size> {
+  :choosing(ways) = @now.status else return []
+  ways.map(way => chart.sites[@now.state.fork].exits[way])
+}
+
+// Does nothing if there's no choice at this position.
+pub fn Playthrough.choose(edit self, chart: Chart, position: Size) {
+  :choosing(ways) = @now.status else return
+  way = ways.get(position) else return
+
+  @earlier.push(@now)
+  next = leave(chart, @now.state, way, edit @transcript)
+  @now = run(chart, next, 0, edit @transcript)
+}
+
+pub fn Playthrough.take_back(edit self) {
+  @now = @earlier.pop() else return
+  @transcript.truncate(@now.played)
+}
+
+pub fn Playthrough.last_row(self) -> Size { @transcript.last() else @row }
+
+fn leave(chart: Chart, state: State, way: Size, edit transcript: List<Size>) -> State {
+  if chart.sites[state.fork].exits.get(way) is some(row) { transcript.push(row) }
+  step(chart.forks, state, way) else panic("only open ways are taken")
+}
+
+// Plays until the story stops. At the first fork, it leaves out any speech above `first_row`.
+fn run(chart: Chart, from: State, first_row: Size, edit transcript: List<Size>) -> Pause {
+  var state = from, seen = Set<State>()
+  while not seen.has(state) {
+    site = chart.sites[state.fork]
+    for row in site.speeches {
+      if seen.is_empty() and row < first_row { continue }
+      if chart.points[row] is some(point) and point.admits(state) { transcript.push(row) }
+    }
+
+    ways = open_ways(chart.forks, state)
+    played = transcript.size
+    if state.fork == ending { return Pause { state, status: :ended, played } }
+    if ways.is_empty() { return Pause { state, status: :dead_end, played } }
+    if site.is_menu and ways[0] < site.exits.size {
+      return Pause { state, status: :choosing(ways), played }
+    }
+
+    seen.add(state)
+    state = leave(chart, state, ways[0], edit transcript)
+  }
+
+  Pause { state, status: :looping, played: transcript.size }
+}

@@ -1,0 +1,64 @@
+import ./analysis { Analysis }
+
+const dock = """
+  ~ fact met
+  == dock
+  [if not met] Ann: Who are you?
+  [if met] Ann: You again.
+  Ann: Well?
+  ~ set met
+  * Wander -> dock
+  * [if not met] Never offered -> dock
+  * Leave -> END
+  * Swim -> river
+  * Spin -> whirlpool
+  == whirlpool
+  -> whirlpool
+  Ann: Never said.
+  """
+
+fn dock_paths() -> Paths {
+  Analysis.new(dock.lines()).paths else panic("too many facts")
+}
+
+fn play_from(row: Size) -> Playthrough {
+  Playthrough.from_row(dock_paths(), row) else panic("unreachable")
+}
+
+test "play begins at the row, and stops at the open choices" {
+  expect play_from(1).transcript == [2, 4, 5]
+  expect play_from(4).transcript == [4, 5]
+  expect play_from(8).transcript == []
+  expect play_from(each(1, 8)).choices(dock_paths().chart) == [6, 8, 9, 10]
+}
+
+test "a row with a condition is played with facts that satisfy it" {
+  expect play_from(3).transcript == [3, 4, 5]
+}
+
+test "an unreachable row can't be played from" {
+  expect Playthrough.from_row(dock_paths(), each(0, 7, 13)) is none
+}
+
+test "each combination of facts can be tried in turn" {
+  var play = play_from(1)
+  play.try_other_facts(dock_paths())
+  expect play.transcript == [3, 4, 5]
+  play.try_other_facts(dock_paths())
+  expect play == play_from(1)
+}
+
+test "play says why it stopped, and a choice can be taken back" {
+  (position, status) = each((1, Status.ended), (2, Status.dead_end), (3, Status.looping))
+  var play = play_from(1)
+  play.choose(dock_paths().chart, position)
+  expect play.now.status == status
+  play.take_back()
+  expect play == play_from(1)
+}
+
+test "a choice that isn't on offer does nothing" {
+  var play = play_from(1)
+  play.choose(dock_paths().chart, 4)
+  expect play == play_from(1)
+}
