@@ -1,0 +1,259 @@
+// Compares the analysis and the playthrough with a slow model, which plays generated stories a line
+// at a time. The model shares no code with the program.
+import random
+import ./analysis { Analysis, Finding }
+import ./play { Playthrough }
+import ./reach { Certainty }
+
+const fact_count = 3
+
+// Passages are numbered. -1 is END, and a number past the last passage is a missing one.
+type Action = heading(Int) | blank | say | assign(Size, Bool) | choice(Int) | jump(Int)
+
+data Item { action: Action, tests: List<(Size, Bool)> = [] }
+
+type Known = [Bool; fact_count]
+
+// A player who is about to read a row.
+data Player { row: Size, known: Known }
+
+type Outcome = goes_on(Player) | stops | runs_out
+
+// One thing that a player can do next. `played` is none if they pass over the row.
+data Move { played: Size?, outcome: Outcome }
+
+fn generate(seed: Int) -> List<Item> {
+  var rng = random.new(seed), story = List<Item>()
+  passages = 1 + rng.below(5)
+  for number in 0..passages {
+    story.push(Item { action: :heading(number) })
+    for _ in 0..rng.below(8) {
+      target = if rng.below(20) == 0 { passages } else { rng.below(passages + 1) - 1 }
+      action: Action = match rng.below(10) {
+        0 => :blank
+        1 => :say
+        2..=4 => :assign(rng.below(fact_count), rng.below(4) > 0)
+        5..=8 => :choice(target)
+        else => :jump(target)
+      }
+
+      count = if action is :blank { 0 } else { [0, 0, 1, 1, 2][rng.below(5)] }
+      tests = List.filled_by(count, _ => (Size(rng.below(fact_count)), rng.below(2) == 0))
+      story.push(Item { action, tests })
+    }
+  }
+
+  story
+}
+
+// The facts are declared last, so that an item's position is its row.
+fn script_of(story: [Item]) -> Text {
+  var script = ""
+  for item in story {
+    tests = item.tests.map(((fact, value)) => if value { "f{fact}" } else { "not f{fact}" })
+    if not tests.is_empty() { script.add("[if {tests.join(" and ")}] ") }
+    script.add(match item.action {
+      :heading(number) => "== p{number}\n"
+      :blank => "\n"
+      :say => "Ann: Hello\n"
+      :assign(fact, true) => "~ set f{fact}\n"
+      :assign(fact, false) => "~ clear f{fact}\n"
+      :choice(-1) => "* Go -> END\n"
+      :choice(target) => "* Go -> p{target}\n"
+      :jump(-1) => "-> END\n"
+      :jump(target) => "-> p{target}\n"
+    })
+  }
+
+  for fact in 0..fact_count { script.add("~ fact f{fact}\n") }
+  script
+}
+
+fn Item.passes(self, known: Known) -> Bool { @tests.all(((fact, value)) => known[fact] == value) }
+
+fn go_to(story: [Item], target: Int, known: Known) -> Outcome {
+  row = story.find_where(item => item.action == :heading(target)) else return :stops
+  :goes_on(Player { row, known })
+}
+
+fn read_on(story: [Item], row: Size, known: Known) -> Outcome {
+  if row == story.size or story[row].action is :heading(_) { return :runs_out }
+  :goes_on(Player { row, known })
+}
+
+fn menu_moves(story: [Item], player: Player) -> List<Move> {
+  var offered = List<Move>(), row = player.row
+  while row < story.size and story[row].action is :choice(_) | :blank {
+    if story[row].action is :choice(target) and story[row].passes(player.known) {
+      offered.push(Move { played: row, outcome: go_to(story, target, player.known) })
+    }
+
+    row += 1
+  }
+
+  if offered.is_empty() {
+    [Move { played: none, outcome: read_on(story, row, player.known) }]
+  } else {
+    offered
+  }
+}
+
+fn moves(story: [Item], player: Player) -> List<Move> {
+  item = story[player.row]
+  var known = player.known
+  if item.action is :choice(_) { return menu_moves(story, player) }
+  if not item.passes(known) {
+    return [Move { played: none, outcome: read_on(story, player.row + 1, known) }]
+  }
+
+  if item.action is :jump(target) {
+    return [Move { played: player.row, outcome: go_to(story, target, known) }]
+  }
+
+  if item.action is :assign(fact, value) { known[fact] = value }
+  [Move { played: player.row, outcome: read_on(story, player.row + 1, known) }]
+}
+
+const newcomer = Player { row: 0, known: [false; fact_count] }
+
+fn all_players(story: [Item], first: Player) -> List<Player> {
+  var players: List<Player> = [first], done = 0
+  while done < players.size {
+    for move in moves(story, players[done]) {
+      if move.outcome is :goes_on(next) { players.push_unique(next) }
+    }
+
+    done += 1
+  }
+
+  players
+}
+
+fn can_stop(story: [Item], from: Player) -> Bool {
+  all_players(story, from)
+    .any(player => moves(story, player).any(move => move.outcome is not :goes_on(_)))
+}
+
+fn is_menu(story: [Item], options: [Move]) -> Bool {
+  options[0].played is some(row) and story[row].action is :choice(_)
+}
+
+// A player who makes this many moves without a choice is going round in circles.
+fn patience(story: [Item]) -> Int { story.size << fact_count }
+
+// Returns whether a newcomer who makes just these choices goes on to play the row.
+fn gets_there(story: [Item], choices: [Size], row: Size) -> Bool {
+  var player = newcomer, made = 0
+  for _ in 0..patience(story) * (choices.size + 1) {
+    var options = moves(story, player)
+    if made == choices.size and options.any(move => move.played == row) { return true }
+    if is_menu(story, options) {
+      options.retain(move => move.played == choices.get(made))
+      made += 1
+    }
+
+    [Move { outcome: :goes_on(next), .. }] = options else return false
+    player = next
+  }
+
+  false
+}
+
+fn certainty(players: [Player], fact: Size) -> Certainty {
+  count = players.count(player => player.known[fact])
+  if count == 0 { :not_ever } else if count == players.size { :always } else { :sometimes }
+}
+
+// Returns the last row that isn't blank, in the passage that holds this row.
+fn end_of_passage(story: [Item], row: Size) -> Size {
+  var last = row
+  while last + 1 < story.size and story[last + 1].action is not :heading(_) { last += 1 }
+  while story[last].action is :blank { last -= 1 }
+  last
+}
+
+fn rows_marked(found: Analysis, is_wanted: fn(Finding) -> Bool) -> Set<Size> {
+  var rows = Set<Size>()
+  for row, findings in found.findings {
+    if findings.any(finding => is_wanted(finding)) { rows.add(row) }
+  }
+
+  rows
+}
+
+test "reachability, routes and facts agree with the model" (seed: Int) {
+  story = generate(seed)
+  found = Analysis.new(script_of(story).lines())
+  everyone = all_players(story, newcomer)
+  for row, item in story {
+    if item.action is :blank { continue }
+    players = everyone.filter(player => moves(story, player).any(move => move.played == row))
+    expect found.findings[row].any(finding => finding.kind() is :unreachable) == players.is_empty()
+    expect (found.route_to(row) is none) == players.is_empty()
+
+    choices = found.route_to(row) else continue
+    expect gets_there(story, choices, row)
+    expect found.knowledge_at(row)?.values()
+      == List.filled_by(fact_count, fact => certainty(players, fact))
+  }
+}
+
+test "dead ends agree with the model, in stories that have each kind" {
+  var stories_running_out = 0, stories_with_traps = 0, endless_stories = 0
+  for seed in 0..1000 {
+    story = generate(seed)
+    var running_out = Set<Size>(), traps = Set<Size>()
+    for player in all_players(story, newcomer) {
+      for move in moves(story, player) {
+        if move.outcome is :runs_out { running_out.add(end_of_passage(story, player.row)) }
+        if move.outcome is :goes_on(next)
+            and not can_stop(story, next)
+            and can_stop(story, player) {
+          traps.add(move.played else panic("only a choice can spoil a game"))
+        }
+      }
+    }
+
+    found = Analysis.new(script_of(story).lines())
+    expect rows_marked(found, finding => finding is :falls_off(_)) == running_out
+    expect rows_marked(found, finding => finding is :trap(_)) == traps
+    expect found.findings[0].has(:endless_story) == not can_stop(story, newcomer)
+
+    if not running_out.is_empty() { stories_running_out += 1 }
+    if not traps.is_empty() { stories_with_traps += 1 }
+    if not can_stop(story, newcomer) { endless_stories += 1 }
+  }
+
+  expect stories_running_out >= 10 and stories_with_traps >= 10 and endless_stories >= 10
+}
+
+test "a playthrough agrees with the model" (seed: Int, picks: [u8; 8]) {
+  story = generate(seed)
+  paths = Analysis.new(script_of(story).lines()).paths else panic("too many facts")
+  var game = Playthrough.from_row(paths, 0) else panic("the start is reachable")
+  var outcome = Outcome.goes_on(newcomer), transcript = List<Size>(), made = 0, idle = 0
+
+  while outcome is :goes_on(player) {
+    options = moves(story, player)
+    var position: Size = 0
+    if is_menu(story, options) {
+      expect game.transcript == transcript
+      expect game.choices(paths.chart) == options.filter_map(move => move.played)
+      position = (picks.get(made) else return) % options.size
+      game.choose(paths.chart, position)
+      (made, idle) = (made + 1, 0)
+    } else if idle > patience(story) {
+      expect game.now.status is :looping
+      return
+    }
+
+    if options[position].played is some(row) and story[row].action is not :blank | :heading(_) {
+      transcript.push(row)
+    }
+
+    outcome = options[position].outcome
+    idle += 1
+  }
+
+  expect game.transcript == transcript and game.now.status is :ended | :dead_end
+}
