@@ -1,0 +1,54 @@
+// Writes a script as JSON, for a game to load.
+import json { Json }
+import ./document { Document, Id }
+import ./outline { Mistake, Outline }
+import ./script_file
+import ./syntax { Parsed }
+
+// Play begins at the first passage.
+data Story is Json { facts: List<Text>, passages: List<Passage> }
+data Passage is Json { name: Text, steps: List<Step> }
+
+type Step = say(Say) | choice(Choice) | jump(Jump) | set(Assign)
+Step is Json { tag = :member("type") }
+
+data Say { id: Text, speaker: Text, text: Text, when: List<Test> }
+data Choice { id: Text, text: Text, to: Text, when: List<Test> }
+data Jump { to: Text, when: List<Test> }
+data Assign { fact: Text, value: Bool, when: List<Test> }
+data Test { fact: Text, value: Bool }
+
+pub data Refusal { row: Size, mistake: Mistake }
+
+pub fn Refusal.message(self) -> Text { "line {@row + 1}: {@mistake.message()}" }
+
+// Fails with the first mistake if there is one, since the game would be missing a line or a
+// passage.
+pub fn to_json(script: Document) -> Text {
+  outline = Outline.new(script.texts())
+  var passages = List<Passage>()
+  for row, line in outline.lines {
+    if outline.mistakes.get(row) is some(mistake) { fail Refusal { row, mistake } }
+    if line.statement is :passage(name) { passages.push(Passage { name, steps: [] }) }
+    if step_of(line, script.lines[row].id) is some(step) {
+      passages[passages.size - 1].steps.push(step)
+    }
+  }
+
+  json.pretty(json.encode(Story { facts: outline.facts.keys(), passages })) + "\n"
+}
+
+fn step_of(line: Parsed, id: Id?) -> Step? {
+  when = line.tests.map(test => Test { fact: test.fact, value: test.value })
+  match line.statement {
+    :speech(speaker, text) => :say(Say { id: label(id), speaker, text, when })
+    :choice(text, to) => :choice(Choice { id: label(id), text, to, when })
+    :jump(to) => :jump(Jump { to, when })
+    :assign(fact, value) => :set(Assign { fact, value, when })
+    :blank | :comment | :passage(_) | :fact(_) | :malformed(_) => none
+  }
+}
+
+fn label(id: Id?) -> Text {
+  script_file.id_text(id else panic("every spoken line has an identifier"))
+}
