@@ -1,0 +1,194 @@
+// A script that's being edited, with its caret, selection and clipboard.
+import unicode
+import ./clips { Joined, Position, Range }
+import ./document { Document, Line }
+import ./script_file
+
+pub type Direction = back | forward
+
+// Lines that were taken without a selection are pasted above the caret's row, and not at the caret.
+data Clipboard { clip: List<Line>, is_whole_lines: Bool }
+
+pub type Editor {
+  pub readonly document: Document,
+  pub readonly caret: Position = Position {},
+  // The other end of the selection. It's at the caret if nothing is selected.
+  anchor: Position = Position {},
+  // This goes up whenever the document changes.
+  pub readonly revision: Int = 0,
+  clipboard: Clipboard? = none,
+  joined: Joined = Map(),
+}
+
+pub fn Editor.new(take script: Document) -> Editor {
+  require script.lines.size > 0
+
+  Editor { document: script }
+}
+
+pub fn Editor.text(self, row: Size) -> Str { @document.lines[row].text }
+
+pub fn Editor.last_row(self) -> Size { @document.lines.size - 1 }
+
+pub fn Editor.end_of(self, row: Size) -> Position { Position { row, offset: @text(row).size } }
+
+pub fn Editor.has_selection(self) -> Bool { @anchor != @caret }
+
+pub fn Editor.selection(self) -> Range {
+  if @anchor < @caret {
+    Range { from: @anchor, to: @caret }
+  } else {
+    Range { from: @caret, to: @anchor }
+  }
+}
+
+pub fn Editor.move_to(edit self, position: Position, is_selecting: Bool = false) {
+  require @text(position.row).is_boundary(position.offset)
+
+  @caret = position
+  if not is_selecting { @anchor = position }
+}
+
+pub fn Editor.select(edit self, from: Position, to: Position) {
+  @move_to(from)
+  @move_to(to, is_selecting: true)
+}
+
+// Returns the position one character from the caret, or the caret's own at an end of the script.
+pub fn Editor.beside_caret(self, direction: Direction) -> Position {
+  Position { row, offset } = @caret
+  text = @text(row)
+  match direction {
+    :back if offset > 0 => Position { row, offset: unicode.grapheme_start(text, offset - 1) }
+    :back if row > 0 => @end_of(row - 1)
+    :forward if offset < text.size => Position {
+      row,
+      offset: offset + unicode.first_graphemes(text[offset..], 1).size,
+    }
+    :forward if row < @last_row() => Position { row: row + 1 }
+    else => @caret
+  }
+}
+
+// Returns the far edge of the next word in this direction.
+pub fn Editor.word_beside_caret(self, direction: Direction) -> Position {
+  Position { row, offset } = @caret
+  text = @text(row)
+  match direction {
+    :back if offset > 0 => {
+      (before, _) = unicode.split_suffix_where(text[..offset].trim_end(), c => not c.is_space())
+      Position { row, offset: before.size }
+    }
+    :forward if offset < text.size => {
+      (_, after) = unicode.split_prefix_where(text[offset..].trim_start(), c => not c.is_space())
+      Position { row, offset: text.size - after.size }
+    }
+    else => @beside_caret(direction)
+  }
+}
+
+// Replaces the selection with text from the keyboard or another program. Tags are dropped, since
+// text from a file is a copy.
+pub fn Editor.insert(edit self, text: Str) {
+  pieces = text.replace("\r\n", "\n").replace("\r", "\n")
+  @replace_selection(pieces.split('\n').map(piece => Line { text: script_file.untagged(piece) }))
+}
+
+// Deletes the selection, or else one character.
+pub fn Editor.delete(edit self, direction: Direction) {
+  if not @has_selection() { @anchor = @beside_caret(direction) }
+  if @has_selection() { @insert("") }
+}
+
+// Copies the selection, or else the caret's line.
+pub fn Editor.copy_selection(edit self) {
+  clip = if @has_selection() {
+    clips.copy_range(@document.lines, @selection())
+  } else {
+    [@document.lines[@caret.row], Line { text: "" }]
+  }
+
+  @clipboard = Clipboard { clip, is_whole_lines: not @has_selection() }
+}
+
+// Cuts the selection, or else the caret's line.
+pub fn Editor.cut(edit self) {
+  @copy_selection()
+  if not @has_selection() {
+    row = @caret.row
+    @select(
+      Position { row },
+      if row < @last_row() { Position { row: row + 1 } } else { @end_of(row) },
+    )
+  }
+
+  clip = clips.copy_range(@document.lines, @selection())
+  @insert("")
+
+  // The identifier leaves with the words, so that what's typed in their place is a new line.
+  left = @document.lines[@caret.row]
+  if left.id is not none and clip.any(line => line.id == left.id) {
+    @splice(@caret.row, @caret.row + 1, [Line { text: left.text }])
+  }
+}
+
+// A pasted line keeps its identifier if its original is gone, and otherwise it's a copy.
+pub fn Editor.paste(edit self) {
+  clipboard = @clipboard else return
+  if clipboard.is_whole_lines and not @has_selection() { @move_to(Position { row: @caret.row }) }
+  @replace_selection(clipboard.clip)
+}
+
+// Returns the first row that the selection touches, and the one after the last.
+fn Editor.selected_rows(self) -> (Size, Size) {
+  Range { from, to } = @selection()
+  (from.row, if to.offset == 0 and to.row > from.row { to.row } else { to.row + 1 })
+}
+
+// Swaps the selected lines with the one above or below them.
+pub fn Editor.move_lines(edit self, direction: Direction) {
+  (start, end) = @selected_rows()
+  match direction {
+    :back if start > 0 => {
+      @splice(start - 1, end, @document.lines[start..end] + [@document.lines[start - 1]])
+      @shift_selection(-1)
+    }
+    :forward if end <= @last_row() => {
+      @splice(start, end + 1, [@document.lines[end]] + @document.lines[start..end])
+      @shift_selection(1)
+    }
+    else => {}
+  }
+}
+
+// Adds a copy of the selected lines below them, and moves to the copy.
+pub fn Editor.duplicate_lines(edit self) {
+  (start, end) = @selected_rows()
+  @splice(end, end, copy @document.lines[start..end])
+  @shift_selection(end - start)
+}
+
+fn Editor.shift_selection(edit self, rows: Int) {
+  @select(@shifted(@anchor, rows), @shifted(@caret, rows))
+}
+
+// A selection that ends with a line break loses it at the bottom of the script.
+fn Editor.shifted(self, position: Position, rows: Int) -> Position {
+  row = position.row + rows
+  if row > @last_row() { @end_of(@last_row()) } else { Position { ..position, row } }
+}
+
+fn Editor.replace_selection(edit self, clip: [Line]) {
+  range = @selection()
+  tail_size = @text(range.to.row).size - range.to.offset
+  lines = clips.paste_over(@document.lines, range, clip, edit @joined)
+  @splice(range.from.row, range.to.row + 1, lines)
+
+  row = range.from.row + lines.size - 1
+  @move_to(Position { row, offset: @text(row).size - tail_size })
+}
+
+fn Editor.splice(edit self, start: Size, end: Size, lines: [Line]) {
+  @document.splice(start, end, lines)
+  @revision += 1
+}

@@ -1,0 +1,131 @@
+// Its lines have the identifiers 1, 2 and 3.
+fn three_lines() -> Editor { Editor.new(script_file.read("A: one\nA: two\nA: three")) }
+
+fn at(row: Size, offset: Size) -> Position { Position { row, offset } }
+
+fn Editor.summary(self) -> Text {
+  @document.lines
+    .map(line => if line.id is some(id) { "{line.text}#{id}" } else { line.text })
+    .join("|")
+}
+
+fn Editor.type_keys(edit self, keys: Str) {
+  for key in keys.chars { @insert("{key}") }
+}
+
+test "a line keeps its identifier when it's erased and typed again" {
+  var editor = three_lines()
+  editor.move_to(editor.end_of(1))
+  if each(true, false) {
+    for _ in 0..6 { editor.delete(:back) }
+  } else {
+    editor.move_to(at(1, 0), is_selecting: true)
+  }
+
+  editor.type_keys("B: other\nB: more")
+  expect editor.summary() == "A: one#1|B: other#2|B: more#4|A: three#3"
+}
+
+test "a new line that's typed in front of an old one doesn't take its identifier" {
+  var editor = three_lines()
+  editor.move_to(at(1, 0))
+  editor.type_keys("\nB: new\n")
+  expect editor.summary() == "A: one#1||B: new#4|A: two#2|A: three#3"
+}
+
+test "when a line is split, the part with the speaker keeps the identifier" {
+  var editor = three_lines()
+  editor.move_to(at(2, 5))
+  editor.type_keys("\nB: ")
+  editor.move_to(at(0, 0))
+  editor.type_keys("[if a] \n")
+  expect editor.summary() == "[if a] |A: one#1|A: two#2|A: th#3|B: ree#4"
+}
+
+test "lines that are joined by mistake and split again are as they were" {
+  var editor = three_lines()
+  for row in [2, 1] {
+    editor.move_to(at(row, 0))
+    editor.delete(:back)
+  }
+
+  expect editor.summary() == "A: oneA: twoA: three#1"
+
+  for row in [0, 1] {
+    editor.move_to(at(row, 6))
+    editor.insert("\n")
+  }
+
+  expect editor.document == three_lines().document
+}
+
+test "a line keeps its identifier when it's cut and pasted, however it's selected" {
+  (from, to, place) = each(
+    (at(0, 2), at(0, 2), at(1, 4)),
+    (at(0, 0), at(1, 0), at(1, 0)),
+    (at(0, 3), at(1, 3), at(1, 3)),
+    (at(1, 0), at(2, 0), at(0, 0)),
+  )
+  var editor = three_lines()
+  editor.select(from, to)
+  editor.cut()
+  editor.move_to(place)
+  editor.paste()
+  expect editor.summary() == "A: two#2|A: one#1|A: three#3"
+}
+
+test "words that are cut take the identifier with them, for one paste" {
+  var editor = three_lines()
+  editor.select(at(0, 0), editor.end_of(0))
+  editor.cut()
+  editor.type_keys("B: new")
+  editor.move_to(editor.end_of(2))
+  for _ in 0..2 {
+    editor.insert("\n")
+    editor.paste()
+  }
+
+  expect editor.summary() == "B: new#4|A: two#2|A: three#3|A: one#1|A: one#5"
+}
+
+test "a copy gets a new identifier, even just above its original" {
+  var editor = three_lines()
+  editor.copy_selection()
+  editor.paste()
+  editor.duplicate_lines()
+  expect editor.summary() == "A: one#4|A: one#1|A: one#5|A: two#2|A: three#3"
+}
+
+test "pasting lines over themselves changes nothing" {
+  var editor = three_lines()
+  editor.select(at(0, each(0, 4, 6)), at(2, each(0, 4, 8)))
+  editor.copy_selection()
+  editor.paste()
+  expect editor.document == three_lines().document
+}
+
+test "text from another program is a copy, whatever tags it has" {
+  var editor = three_lines()
+  editor.insert("A: two #id:L0002\r\n== b\r")
+  expect editor.summary() == "A: two#4|== b|A: one#1|A: two#2|A: three#3"
+}
+
+test "lines move up and down with their identifiers, and stop at the ends" {
+  var editor = three_lines()
+  editor.select(at(0, 0), at(2, 0))
+  for _ in 0..2 { editor.move_lines(:forward) }
+  expect editor.summary() == "A: three#3|A: one#1|A: two#2"
+  for _ in 0..2 { editor.move_lines(:back) }
+  expect editor.document == three_lines().document
+}
+
+test "the caret moves by whole characters and words" {
+  var editor = Editor.new(script_file.read("Zoe\u{301}: hi there"))
+  editor.move_to(at(0, 2))
+  expect editor.beside_caret(:forward) == at(0, 5)
+  editor.move_to(at(0, 5))
+  expect editor.beside_caret(:back) == at(0, 2)
+  editor.move_to(at(0, 7))
+  expect editor.word_beside_caret(:back) == at(0, 0)
+    and editor.word_beside_caret(:forward) == at(0, 9)
+}
