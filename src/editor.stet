@@ -1,13 +1,17 @@
-// A script that's being edited, with its caret, selection and clipboard.
+// A script that's being edited, with its caret, selection, clipboard and history.
 import unicode
 import ./clips { Joined, Position, Range }
 import ./document { Document, Line }
+import ./history { History }
 import ./script_file
 
 pub type Direction = back | forward
 
 // Lines that were taken without a selection are pasted above the caret's row, and not at the caret.
 data Clipboard { clip: List<Line>, is_whole_lines: Bool }
+
+// Keys of one kind that are pressed in a row are undone together.
+type Run = typing | erasing
 
 pub type Editor {
   pub readonly document: Document,
@@ -18,6 +22,8 @@ pub type Editor {
   pub readonly revision: Int = 0,
   clipboard: Clipboard? = none,
   joined: Joined = Map(),
+  history: History = History.new(),
+  run: Run? = none,
 }
 
 pub fn Editor.new(take script: Document) -> Editor {
@@ -46,6 +52,7 @@ pub fn Editor.move_to(edit self, position: Position, is_selecting: Bool = false)
   require @text(position.row).is_boundary(position.offset)
 
   @caret = position
+  @run = none
   if not is_selecting { @anchor = position }
 }
 
@@ -90,14 +97,22 @@ pub fn Editor.word_beside_caret(self, direction: Direction) -> Position {
 // Replaces the selection with text from the keyboard or another program. Tags are dropped, since
 // text from a file is a copy.
 pub fn Editor.insert(edit self, text: Str) {
+  is_letter = text.char_count() == 1 and not text.is_blank()
+  @begin_edit(if is_letter { :typing } else { none })
+
   pieces = text.replace("\r\n", "\n").replace("\r", "\n")
   @replace_selection(pieces.split('\n').map(piece => Line { text: script_file.untagged(piece) }))
+  if text.char_count() == 1 { @run = :typing }
 }
 
 // Deletes the selection, or else one character.
 pub fn Editor.delete(edit self, direction: Direction) {
   if not @has_selection() { @anchor = @beside_caret(direction) }
-  if @has_selection() { @insert("") }
+  if not @has_selection() { return }
+
+  @begin_edit(:erasing)
+  @replace_selection([Line { text: "" }])
+  @run = :erasing
 }
 
 // Copies the selection, or else the caret's line.
@@ -136,6 +151,7 @@ pub fn Editor.cut(edit self) {
 pub fn Editor.paste(edit self) {
   clipboard = @clipboard else return
   if clipboard.is_whole_lines and not @has_selection() { @move_to(Position { row: @caret.row }) }
+  @begin_edit()
   @replace_selection(clipboard.clip)
 }
 
@@ -147,6 +163,7 @@ fn Editor.selected_rows(self) -> (Size, Size) {
 
 // Swaps the selected lines with the one above or below them.
 pub fn Editor.move_lines(edit self, direction: Direction) {
+  @begin_edit()
   (start, end) = @selected_rows()
   match direction {
     :back if start > 0 => {
@@ -163,6 +180,7 @@ pub fn Editor.move_lines(edit self, direction: Direction) {
 
 // Adds a copy of the selected lines below them, and moves to the copy.
 pub fn Editor.duplicate_lines(edit self) {
+  @begin_edit()
   (start, end) = @selected_rows()
   @splice(end, end, copy @document.lines[start..end])
   @shift_selection(end - start)
@@ -178,6 +196,20 @@ fn Editor.shifted(self, position: Position, rows: Int) -> Position {
   if row > @last_row() { @end_of(@last_row()) } else { Position { ..position, row } }
 }
 
+pub fn Editor.undo(edit self) {
+  @move_to(@history.undo(edit @document, @caret) else return)
+  @revision += 1
+}
+
+pub fn Editor.redo(edit self) {
+  @move_to(@history.redo(edit @document, @caret) else return)
+  @revision += 1
+}
+
+fn Editor.begin_edit(edit self, run: Run? = none) {
+  if run is none or run != @run { @history.end_step() }
+}
+
 fn Editor.replace_selection(edit self, clip: [Line]) {
   range = @selection()
   tail_size = @text(range.to.row).size - range.to.offset
@@ -189,6 +221,6 @@ fn Editor.replace_selection(edit self, clip: [Line]) {
 }
 
 fn Editor.splice(edit self, start: Size, end: Size, lines: [Line]) {
-  @document.splice(start, end, lines)
+  @history.splice(edit @document, start, end, lines, @caret)
   @revision += 1
 }

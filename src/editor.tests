@@ -129,3 +129,74 @@ test "the caret moves by whole characters and words" {
   expect editor.word_beside_caret(:back) == at(0, 0)
     and editor.word_beside_caret(:forward) == at(0, 9)
 }
+
+test "undo takes back a word at a time, and redo gives a line the same identifier" {
+  var editor = Editor.new(script_file.read(""))
+  editor.type_keys("A: one two")
+  editor.undo()
+  expect editor.summary() == "A: one#1" and editor.caret == at(0, 6)
+  for _ in 0..3 { editor.undo() }
+  expect editor.summary() == ""
+  for _ in 0..4 { editor.redo() }
+  expect editor.summary() == "A: one two#1"
+}
+
+test "a line that's written after an undo doesn't get the undone line's identifier" {
+  var editor = Editor.new(script_file.read(""))
+  editor.insert("A: one")
+  editor.undo()
+  editor.insert("B: two")
+  editor.redo()
+  expect editor.summary() == "B: two#2"
+}
+
+type Action =
+  | place(row: u8, offset: u8, is_selecting: Bool)
+  | write(u8)
+  | erase(Direction)
+  | move_lines(Direction)
+  | copy_selection
+  | cut
+  | paste
+  | duplicate
+  | undo
+  | redo
+
+fn Editor.perform(edit self, action: Action) {
+  match action {
+    :place(row, offset, is_selecting) => {
+      end = @end_of(row % @document.lines.size)
+      @move_to(at(end.row, unicode.grapheme_start(@text(end.row), offset % 9)), is_selecting)
+    }
+    :write(piece) => @insert(["é", "\n", "B: ", "\n== a\n-> a"][piece % 4])
+    :erase(direction) => @delete(direction)
+    :move_lines(direction) => @move_lines(direction)
+    :copy_selection => @copy_selection()
+    :cut => @cut()
+    :paste => @paste()
+    :duplicate => @duplicate_lines()
+    :undo => @undo()
+    :redo => @redo()
+  }
+}
+
+test "any edits can be undone and redone, identifiers included" (actions: List<Action>) {
+  var editor = three_lines()
+  for action in actions { editor.perform(action) }
+  editor.insert("!")
+  edited = editor.document.lines
+
+  for _ in 0..=actions.size { editor.undo() }
+  expect editor.document.lines == three_lines().document.lines
+  for _ in 0..=actions.size { editor.redo() }
+  expect editor.document.lines == edited
+}
+
+test "any text that's cut and pasted straight back is as it was" {
+  var editor = three_lines()
+  editor.select(at(each(0..3), each(0..7)), at(each(0..3), each(0..7)))
+  if not editor.has_selection() { return }
+  editor.cut()
+  editor.paste()
+  expect editor.summary() == three_lines().summary()
+}

@@ -1,0 +1,71 @@
+// Undo and redo. Lines that come back ask for the identifiers that they had.
+import ./clips { Position }
+import ./document { Document, Line }
+
+// `added` lines, from row `start` on, took the place of `removed`.
+data Change { start: Size, added: Size, removed: List<Line> }
+
+// What one undo takes back, and where the caret was before it.
+data Step { changes: List<Change>, caret: Position }
+
+// The steps are frozen because the screen's event loop copies its state at every key.
+pub type History {
+  done: List<Frozen<Step>> = [],
+  undone: List<Frozen<Step>> = [],
+  is_step_open: Bool = false,
+}
+
+pub fn History.new() -> History { History {} }
+
+// The next change will be undone separately from those before it.
+pub fn History.end_step(edit self) { @is_step_open = false }
+
+// Splices the document, and records that.
+pub fn History.splice(
+  edit self,
+  edit script: Document,
+  start: Size,
+  end: Size,
+  lines: [Line],
+  caret: Position,
+) {
+  if not @is_step_open { @done.push(Frozen.of(Step { changes: [], caret })) }
+  change = apply(edit script, start, end, lines)
+  @done[@done.size - 1].edit_value(step => step.changes.push(change))
+  @undone.clear()
+  @is_step_open = true
+}
+
+// Returns where the caret belongs, or none if there's nothing to undo.
+pub fn History.undo(edit self, edit script: Document, caret: Position) -> Position? {
+  @end_step()
+  revert(edit @done, edit @undone, edit script, caret)
+}
+
+pub fn History.redo(edit self, edit script: Document, caret: Position) -> Position? {
+  @end_step()
+  revert(edit @undone, edit @done, edit script, caret)
+}
+
+fn apply(edit script: Document, start: Size, end: Size, lines: [Line]) -> Change {
+  change = Change { start, added: lines.size, removed: script.lines[start..end] }
+  script.splice(start, end, lines)
+  change
+}
+
+// Takes back the last step of `from`, and adds its opposite to `to`.
+fn revert(
+  edit from: List<Frozen<Step>>,
+  edit to: List<Frozen<Step>>,
+  edit script: Document,
+  caret: Position,
+) -> Position? {
+  step = try from.pop()
+  var changes = List<Change>()
+  for change in reverse step.changes {
+    changes.push(apply(edit script, change.start, change.start + change.added, change.removed))
+  }
+
+  to.push(Frozen.of(Step { changes, caret }))
+  step.caret
+}
