@@ -3,6 +3,7 @@ import unicode
 import ./clips { Joined, Position, Range }
 import ./document { Document, Line }
 import ./history { History }
+import ./renaming { Renaming }
 import ./script_file
 
 pub type Direction = back | forward
@@ -24,6 +25,8 @@ pub type Editor {
   joined: Joined = Map(),
   history: History = History.new(),
   run: Run? = none,
+  // This lasts for as long as the edits stay within one row.
+  renaming: Renaming? = none,
 }
 
 pub fn Editor.new(take script: Document) -> Editor {
@@ -54,6 +57,12 @@ pub fn Editor.move_to(edit self, position: Position, is_selecting: Bool = false)
   @caret = position
   @run = none
   if not is_selecting { @anchor = position }
+
+  // A rename whose new name isn't usable yet waits for the writer to come back to it.
+  if @renaming is some(pending)
+      and (pending.jumps.is_empty() or pending.new_name(@text(pending.heading)) is not none) {
+    @renaming = none
+  }
 }
 
 pub fn Editor.select(edit self, from: Position, to: Position) {
@@ -196,31 +205,71 @@ fn Editor.shifted(self, position: Position, rows: Int) -> Position {
   if row > @last_row() { @end_of(@last_row()) } else { Position { ..position, row } }
 }
 
+// Fails with a Mistake, and changes nothing, if the passage can't have that name.
+pub fn Editor.rename_passage(edit self, heading: Size, name: Str) {
+  text = renaming.renamed_heading(@document.texts(), heading, name)
+  @begin_edit()
+  @rewrite_row(heading, Line { text }, @renaming_of(heading))
+
+  // The caret's own row may have changed under it.
+  @move_to(@end_of(@caret.row))
+}
+
 pub fn Editor.undo(edit self) {
-  @move_to(@history.undo(edit @document, @caret) else return)
-  @revision += 1
+  if @history.undo(edit @document, @caret) is some(caret) { @resume_at(caret) }
 }
 
 pub fn Editor.redo(edit self) {
-  @move_to(@history.redo(edit @document, @caret) else return)
-  @revision += 1
+  if @history.redo(edit @document, @caret) is some(caret) { @resume_at(caret) }
 }
 
+fn Editor.resume_at(edit self, caret: Position) {
+  @renaming = none
+  @revision += 1
+  @move_to(caret)
+}
+
+// All the keys of a rename are undone together, since its jumps would be forgotten halfway.
 fn Editor.begin_edit(edit self, run: Run? = none) {
-  if run is none or run != @run { @history.end_step() }
+  is_renaming =
+    @renaming is some(pending) and pending.heading == @caret.row and pending.jumps.size > 0
+  if run is none or (run != @run and not is_renaming) { @history.end_step() }
 }
 
 fn Editor.replace_selection(edit self, clip: [Line]) {
   range = @selection()
   tail_size = @text(range.to.row).size - range.to.offset
   lines = clips.paste_over(@document.lines, range, clip, edit @joined)
-  @splice(range.from.row, range.to.row + 1, lines)
-
   row = range.from.row + lines.size - 1
-  @move_to(Position { row, offset: @text(row).size - tail_size })
+  caret = Position { row, offset: lines[lines.size - 1].text.size - tail_size }
+
+  if range.from.row == range.to.row and lines is [line] {
+    pending = @renaming_of(row)
+    @rewrite_row(row, line, pending)
+    @move_to(caret)
+    @renaming = pending
+  } else {
+    @splice(range.from.row, range.to.row + 1, lines)
+    @move_to(caret)
+  }
+}
+
+fn Editor.renaming_of(self, row: Size) -> Renaming {
+  if @renaming is some(pending) and pending.heading == row { return pending }
+  Renaming.new(@document.texts(), row)
+}
+
+// If the row is a heading, the jumps to its passage follow.
+fn Editor.rewrite_row(edit self, row: Size, line: Line, pending: Renaming) {
+  @splice(row, row + 1, [line])
+  for jump in pending.jumps {
+    text = pending.follow(@text(jump), line.text)
+    @splice(jump, jump + 1, [Line { text, id: @document.lines[jump].id }])
+  }
 }
 
 fn Editor.splice(edit self, start: Size, end: Size, lines: [Line]) {
   @history.splice(edit @document, start, end, lines, @caret)
+  @renaming = none
   @revision += 1
 }

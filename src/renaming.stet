@@ -1,0 +1,55 @@
+// Keeps the jumps to a passage pointing at it while its heading is rewritten.
+import ./outline { Mistake, Outline }
+import ./syntax { arrow }
+
+// The jumps are found once, before the first change. Otherwise a name that's typed on the way to
+// the new one could pick up another passage's jumps.
+pub type Renaming {
+  pub readonly heading: Size,
+  // The rows of the jumps and choices that lead to the passage.
+  pub readonly jumps: List<Size> = [],
+  old_name: Text = "",
+  other_names: Set<Text> = Set(),
+}
+
+// No jumps follow a row that isn't a heading, or one whose name another passage has too, as a fresh
+// copy's does.
+pub fn Renaming.new(texts: [Str], heading: Size) -> Renaming {
+  :passage(old_name) = syntax.parse(texts[heading]).statement else return Renaming { heading }
+
+  var renaming = Renaming { heading, old_name }
+  for row, text in texts {
+    statement = syntax.parse(text).statement
+    if statement.target() == old_name { renaming.jumps.push(row) }
+    if statement is :passage(name) and row != heading { renaming.other_names.add(name) }
+  }
+
+  if renaming.other_names.has(old_name) { Renaming { heading } } else { renaming }
+}
+
+// Returns the name in the heading's text, unless it's malformed or taken.
+pub fn Renaming.new_name(self, heading_text: Str) -> Text? {
+  :passage(name) = syntax.parse(heading_text).statement else return none
+  if @other_names.has(name) { none } else { name }
+}
+
+// Returns what one of the jumps should say now. Until the new name is usable, it has the old one.
+pub fn Renaming.follow(self, jump_text: Str, heading_text: Str) -> Text {
+  with_name_after(arrow, jump_text, @new_name(heading_text) else @old_name)
+}
+
+// Returns the text of a heading with a new name, or fails if the passage can't have that name.
+pub fn renamed_heading(texts: [Str], heading: Size, wanted: Str) -> Text {
+  name = syntax.read_passage_name(wanted) catch flaw { fail Mistake.malformed(flaw) }
+  if Outline.new(texts).passages.get(name) is some(row) and row != heading {
+    fail Mistake.repeated_passage(name)
+  }
+
+  with_name_after("==", texts[heading], name)
+}
+
+// Replaces the name that ends a line, and leaves the spaces around it.
+fn with_name_after(sign: Str, text: Str, name: Str) -> Text {
+  (before, some(after)) = text.cut_last_text(sign) else panic("the line was parsed with this sign")
+  "{before}{sign}{after.replace_first(after.trim(), name)}"
+}
