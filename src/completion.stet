@@ -1,0 +1,79 @@
+// Suggests the names that could finish what's being typed.
+import unicode
+import ./outline { Outline }
+import ./syntax { arrow, end_name, is_name_char }
+
+// Each candidate would replace the bytes of the line from `start` up to `end`.
+pub data Completion { start: Size, end: Size, candidates: List<Text> } where candidates.size > 0
+
+pub fn at(outline: Outline, line: Str, offset: Size) -> Completion? {
+  (lead, typed) = unicode.split_suffix_where(line[..offset], c => is_name_char(c))
+  (rest, after) = unicode.split_prefix_where(line[offset..], c => is_name_char(c))
+
+  if names_after(outline, lead.trim()) is some(names) {
+    return matching(names, typed, lead.size, offset + rest.size)
+  }
+
+  // A speaker's name can be several words.
+  speaker = line[..offset].trim_start()
+  name = if speaker.starts_with("[") { (try speaker.cut(']').1).trim_start() } else { speaker }
+  if name.is_empty() or name.has(':') or not rest.is_empty() or after.has(':') { return none }
+  matching(speakers(outline), name, offset - name.size, offset)
+}
+
+// Returns the words that can come after this start of a line, or none if it isn't a place for one.
+fn names_after(outline: Outline, lead: Str) -> List<Text>? {
+  var text = lead
+  if lead.trim_prefix("*").trim().strip_prefix("[") is some(opened) {
+    (inside, rest) = opened.cut(']')
+    text = (rest else return words_in_condition(outline, inside)).trim()
+  }
+
+  if lead.starts_with("*") or text.starts_with("*") or text == arrow {
+    return if text.ends_with(arrow) { outline.passages.keys() + [end_name] } else { [] }
+  }
+
+  if text == "==" { return missing_passages(outline) }
+
+  match (try text.strip_prefix("~")).trim() {
+    "" => ["set ", "clear ", "fact "]
+    "set" | "clear" => outline.facts.keys()
+    else => []
+  }
+}
+
+fn words_in_condition(outline: Outline, so_far: Str) -> List<Text> {
+  match so_far.words().last() {
+    none => ["if "]
+    some("if" | "and") => outline.facts.keys() + ["not "]
+    some("not") => outline.facts.keys()
+    else => ["and "]
+  }
+}
+
+fn missing_passages(outline: Outline) -> List<Text> {
+  var names = Set<Text>()
+  for _, mistake in outline.mistakes {
+    if mistake is :unknown_passage(name) { names.add(name) }
+  }
+
+  names.keys()
+}
+
+fn speakers(outline: Outline) -> List<Text> {
+  var names = Set<Text>()
+  for line in outline.lines {
+    if line.statement is :speech(speaker, _) { names.add(speaker) }
+  }
+
+  names.map(name => "{name}: ")
+}
+
+// A name that's typed in full comes first, so that accepting it doesn't turn it into a longer one.
+fn matching(names: [Text], typed: Str, start: Size, end: Size) -> Completion? {
+  prefix = unicode.lower(typed)
+  var candidates = names.filter(name => unicode.lower(name).starts_with(prefix))
+  if candidates.all(name => name == typed) { return none }
+  candidates.sort_by(name => name != typed)
+  Completion { start, end, candidates }
+}

@@ -1,0 +1,41 @@
+fn harbor() -> Outline {
+  Outline.new(["~ fact met", "~ fact map", "== dock2", "Old Ann: Hi", "== dock", "-> island"])
+}
+
+fn offered(line: Str) -> List<Text> { at(harbor(), line, line.size)?.candidates else [] }
+
+test "passages are offered after an arrow" {
+  lead = each("-> ", "->", "* Go -> ", "[if met] -> ", "* [if met] Go -> ", "[if met] * Go -> ")
+  expect offered(lead) == ["dock2", "dock", "END"]
+  expect offered("{lead}e") == ["END"]
+}
+
+test "a finished name comes first, and isn't offered by itself" {
+  expect offered("-> dock") == ["dock", "dock2"]
+  expect offered("-> dock2").is_empty()
+}
+
+test "facts are offered in conditions and commands" {
+  expect offered(each("[if m", "* [if met and not m", "~ set ", "[if map] ~ clear m"))
+    == ["met", "map"]
+  expect offered("[if ") == ["met", "map", "not "]
+  expect offered("~ s") == ["set "]
+}
+
+test "a heading is offered the passages that are still to be written" {
+  expect offered("== i") == ["island"]
+}
+
+test "speakers are offered at the start of a line" {
+  expect offered(each("o", "  Old A", "[if met] Old ")) == ["Old Ann: "]
+  expect at(harbor(), "Ol: Hi", 2) is none
+}
+
+test "nothing is offered in the middle of prose" {
+  expect offered(each("", "Old Ann:", "Ann: do", "Ann: -> d", "Ann: [if m", "* O", "// -> d"))
+    .is_empty()
+}
+
+test "the whole of a name is replaced when the caret is inside it" {
+  expect at(harbor(), "[if mex] Ann: Hi", 6) == Completion { start: 4, end: 7, candidates: ["met"] }
+}
