@@ -19,6 +19,7 @@ test "each kind of step is exported" {
 }
 
 test "a script with a mistake isn't exported" {
+  expect to_json(script_file.read("== a\noops")) fails Refusal { row: 1, .. }
   expect to_json(script_file.read("== a\n-> b\noops")) fails Refusal {
     row: 1,
     mistake: :unknown_passage("b"),

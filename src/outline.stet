@@ -55,6 +55,7 @@ fn Outline.declare_names(edit self) {
 
 fn Outline.misuse(self, row: Size) -> Mistake? {
   line = @lines[row]
+  if line.statement is :malformed(flaw) { return :malformed(flaw) }
   if not line.statement.is_step() { return none }
   if not @passages.any((_, heading) => heading < row) { return :outside_passage }
 

@@ -26,3 +26,7 @@ test "a jump to an unknown passage is still played" {
   outline = Outline.new(["== dock", each("-> boat", "* Go -> boat")])
   expect outline.mistakes.get(1) == :unknown_passage("boat") and outline.is_playable(1)
 }
+
+test "a malformed line is a mistake" {
+  expect Outline.new(["== dock", "Ann"]).mistakes.get(1) == :malformed(:no_speaker)
+}
