@@ -2,11 +2,15 @@
 // handler.
 import extra/term_ui as ui
 import ./app { App }
+import ./inspector
 import ./keys
 import ./script_pane
 import ./styles
 
 const hints = "^Q quit"
+
+// On a narrower screen, the inspector goes below the script.
+const min_columns_side_by_side = 72
 
 pub fn show(edit app: App) {
   ui.intercept_keys(_ => {
@@ -14,11 +18,29 @@ pub fn show(edit app: App) {
     false
   })
 
-  ui.canvas((edit frame) => script_pane.draw(edit app, edit frame))
+  show_script(edit app)
   ui.on_event(event => keys.handle(edit app, event))
   if app.notice.is_empty() {
     ui.label(hints, style: styles.muted)
   } else {
     ui.text(app.notice, style: styles.strong)
   }
+}
+
+fn show_script(edit app: App) {
+  ui.with_size((columns, _) => {
+    if columns >= min_columns_side_by_side {
+      ui.row(() => show_panes(edit app, :fixed(max(32, columns / 3)), :fill))
+    } else {
+      show_panes(edit app, :fill, :percent(45))
+    }
+  })
+}
+
+// The width and height are the inspector's.
+fn show_panes(edit app: App, width: ui.Length, height: ui.Length) {
+  ui.canvas((edit frame) => script_pane.draw(edit app, edit frame))
+  ui.panel(inspector.title(app), width, height, gap: 1, padding: (1, 0), () => {
+    inspector.show(app.analysis.value, app.editor.caret.row)
+  })
 }

@@ -8,6 +8,8 @@ const end_key = "\x1b[F"
 const shift_right = "\x1b[1;2C"
 const alt_down = "\x1b[1;3B"
 
+const ferry: Str = embed "../examples/ferry.dlg"
+
 fn ctrl(letter: u8) -> Text { "{Char(letter - 'a' + 1)}" }
 
 type Screen { app: App, session: ui.Session }
@@ -19,6 +21,17 @@ fn Screen.new(script: Str, size: (Int, Int) = (80, 24)) -> Screen {
 fn Screen.press(edit self, pressed: Str) -> ignorable Frame {
   @session.send_keys(pressed)
   @session.render((edit provider) => with ui.View = edit provider { show(edit @app) })
+}
+
+// Returns whether a row has this text, however widely its words are spaced.
+fn shows(frame: Frame, text: Str) -> Bool {
+  frame.text().lines().any(line => line.words().list().join(" ").contains(text))
+}
+
+fn Screen.go_to(edit self, text: Str) -> ignorable Frame {
+  row = @app.editor.document.lines.find_where(line => line.text.contains(text))
+  @app.editor.move_to(@app.editor.end_of(row else panic("there's no such line")))
+  @press("")
 }
 
 test "the marks keep up with what's typed" {
@@ -47,4 +60,33 @@ test "the script scrolls to show the caret" {
   frame = screen.press(down.repeat(50) + end_key)
   (x, y) = frame.cursor else panic("the caret is hidden")
   expect frame.text().lines()[y][..x] == " 51   // last"
+}
+
+test "the inspector shows the facts at the caret, and the choices that lead there" {
+  var screen = Screen.new(ferry, (each(120, 60), 24))
+  frame = screen.go_to("Nobody has called")
+  expect shows(frame, "in moved")
+  expect shows(frame, "Always met_ferryman, knows_name")
+  expect shows(frame, "Sometimes has_coin") and shows(frame, "Never -")
+  expect shows(frame, "1. I'll ask at the inn.")
+    and shows(frame, "2. I will.")
+    and shows(frame, "3. Maren sends her love")
+}
+
+test "the inspector shows why a condition never holds" {
+  var screen = Screen.new(ferry)
+  frame = screen.go_to("who are you")
+  expect shows(frame, "× Unreachable") and shows(frame, "Always met_ferryman")
+  expect not shows(frame, "Reached")
+}
+
+test "the inspector shows the way into a dead end that only some players meet" {
+  var screen = Screen.new("~ fact a\n== s\n* [if not a] Ask -> t\n== t\n~ set a\n-> s")
+  frame = screen.go_to("Ask")
+  expect shows(frame, "Reached with no choices.") and shows(frame, "Stuck after 1 choice:")
+}
+
+test "the inspector states the limit on facts" {
+  var screen = Screen.new(List.filled_by(13, number => "~ fact f{number}\n").join(""), (300, 24))
+  expect shows(screen.press(""), "up to 12 facts. This script has 13.")
 }

@@ -1,0 +1,96 @@
+// The panel that describes the caret's line: what's wrong with it, what the player knows there, and
+// how they get there.
+import extra/term_ui as ui
+import extra/tui { Style }
+import ./analysis { Analysis }
+import ./app { App }
+import ./flow { max_facts }
+import ./reach { Certainty }
+import ./script_file
+import ./styles
+
+table heading_for(certainty: Certainty) -> Str {
+  :always    => "Always"
+  :sometimes => "Sometimes"
+  :not_ever  => "Never"
+}
+
+table style_for(certainty: Certainty) -> Style {
+  :always    => Style { color: :green }
+  :sometimes => Style { color: :yellow }
+  :not_ever  => Style { color: :red }
+}
+
+pub fn title(app: App) -> Text {
+  row = app.editor.caret.row
+  place = app.analysis.outline.passage_at(row) else "No passage"
+  id = app.editor.document.lines[row].id else return place
+  "{script_file.id_text(id)} in {place}"
+}
+
+pub fn show(found: Analysis, row: Size) {
+  route = found.route_to(row)
+  for finding in found.findings[row] {
+    ui.text(
+      "{styles.sign(finding.kind())} {finding.message()}",
+      style: styles.of_finding(finding.kind()),
+    )
+  }
+
+  if found.knowledge_at(row) is some(knowledge) and not knowledge.is_empty() {
+    show_knowledge(knowledge)
+  }
+
+  if route is some(choices) {
+    show_route(found, "Reached", choices)
+  } else if explain_no_route(found, row) is some(reason) {
+    ui.text(reason, style: styles.muted)
+  }
+
+  for finding in found.findings[row] {
+    if found.route_into(row, finding) is some(choices) and choices != route {
+      show_route(found, "Stuck", choices)
+    }
+  }
+}
+
+// Returns none if one of the row's findings has said why.
+fn explain_no_route(found: Analysis, row: Size) -> Text? {
+  if found.paths is none {
+    "Routes, facts and dead ends are only worked out for up to {max_facts} facts. This script has {found.outline.facts.size}."
+  } else if found.outline.passage_at(row) is none {
+    "Play starts at the first passage, which is a line such as == dock. F1 shows how to write the rest."
+  } else if found.findings[row].any(finding => finding.kind() is :unreachable) {
+    none
+  } else {
+    "No playthrough comes here."
+  }
+}
+
+fn show_knowledge(knowledge: Map<Text, Certainty>) {
+  ui.column(() => {
+    for certainty in Certainty.all {
+      names = knowledge.keys().filter(name => knowledge[name] == certainty)
+      ui.row(() => {
+        ui.label(heading_for(certainty), style: style_for(certainty), width: :fixed(10))
+        ui.text(if names.is_empty() { "-" } else { names.join(", ") }, width: :fill)
+      })
+    }
+  })
+}
+
+pub fn show_route(found: Analysis, outcome: Str, choices: [Size]) {
+  if choices.is_empty() {
+    return ui.text("{outcome} with no choices.", style: styles.strong)
+  }
+
+  ui.column(() => {
+    ui.text("{outcome} after {choices.size.with_noun("choice", "choices")}:", style: styles.strong)
+    for at, row in choices { ui.text(numbered_choice(found, at, row)) }
+  })
+}
+
+pub fn numbered_choice(found: Analysis, position: Size, row: Size) -> Text {
+  :choice(words, _) = found.outline.lines[row].statement else panic("that row isn't a choice")
+  "{position + 1}. {words} (line {row + 1})"
+}
