@@ -1,27 +1,43 @@
-// dialogue
+// dialogue SCRIPT
 //
 // An editor for a game's branching conversations.
 import cli
 import io
 import screen_io { ScreenIo }
+import system
 import terminal
 import extra/term_ui as ui
 import ./app { App }
+import ./desk { Desk }
+import ./document { Document }
+import ./export { Refusal }
 import ./script_file
-import ./view
+import ./storage { ExportIsScript, Storage }
 
-// Edits a game's conversations.
-data Options is cli.Cli {}
+// Edits a game's conversations. Press F1 in the editor for its keys, and for how to write a script.
+data Options {
+  script: cli.File,
+  out: cli.File?,  // where to export, instead of NAME.json in the working folder
+  export: Bool,    // export and exit, without opening the editor
+}
+
+Options is cli.Cli { script as "SCRIPT" }
+
+fn Options.script_name(self) -> Text { storage.file_name(@script.path()) }
+
+fn Options.export_path(self) -> Path {
+  if @out is some(file) { file.path() } else { "./{@script_name().cut_last('.').0}.json" }
+}
 
 // How long the program has to finish after a signal such as SIGTERM.
 const time_to_stop = 5s
 
 // Takes over the terminal, runs the view until it ends, and then puts the terminal back.
-fn run_on_screen(edit app: App) -> ui.Ending {
+fn run_on_screen(edit state: Desk) -> ui.Ending {
   (ending, received) = terminal.full_screen(time_to_stop, screen => with ScreenIo = screen.io() {
-    ui.run(edit app, (edit draft, edit provider) => with ui.View = edit provider {
-      view.show(edit draft)
-      if ui.is_pressed(:char('q'), mods: :ctrl) { ui.quit() }
+    options = ui.Options { uses_mouse: false }
+    ui.run(edit state, options, (edit draft, edit provider) => with ui.View = edit provider {
+      draft.show()
     })
   })
 
@@ -30,16 +46,60 @@ fn run_on_screen(edit app: App) -> ui.Ending {
   ending
 }
 
-fn main() -> u8 {
-  _ = cli.read<Options>("dialogue") catch e { return cli.report(e) }
-  var app = App.new(script_file.read(""))
-  ending = run_on_screen(edit app) catch e {
-    return io.report(1, "dialogue: can't use the terminal: {e}")
+fn edit_script(files: Storage, script: Document, name: Str) -> u8 {
+  var state = Desk.new(App.new(script), files)
+  state.app.notice = rescue_notice(name)
+
+  status = (if run_on_screen(edit state) is :quit { return 0 } else { u8(130) }) catch e {
+    io.report(1, "dialogue: can't use the terminal: {e}")
   }
 
-  // Save the user's work however it ended, but act on what they chose only after a quit.
-  match ending {
-    :quit => 0
-    :interrupted => 130  // as a shell reports Ctrl-C
+  if state.has_unsaved_changes() { rescue(state.app.editor.document, name) }
+  status
+}
+
+fn rescue_notice(name: Str) -> Text {
+  found = storage.last_rescue(name) catch e { return "Can't look for unsaved changes: {e}" }
+  if found is some(file) { "An earlier session left unsaved changes in {file}" } else { "" }
+}
+
+// The writer wasn't asked whether to save, so this leaves the script's own file alone.
+fn rescue(script: Document, name: Str) {
+  file = storage.rescue(script, name) catch e {
+    Console.print(script_file.write(script))
+    return Log.line("dialogue: can't keep your unsaved changes, so they're printed above: {e}")
+  }
+
+  Log.line("dialogue: your unsaved changes are in {file}")
+}
+
+fn export_script(take files: Storage, script: Document) -> u8 {
+  if not files.has_file() {
+    return io.report(1, "dialogue: {io.error(files.script_path, :missing)}")
+  }
+
+  files.export(script) catch e {
+    reason: LogLine = match e {
+      Refusal(refusal) => "{system.unquoted_line(refusal.message())}"
+      ExportIsScript(error) => "{error}"
+      io.Error(error) => "{error}"
+    }
+
+    return io.report(1, "dialogue: not exported: {reason}")
+  }
+
+  0
+}
+
+fn main() -> u8 {
+  options = cli.read<Options>("dialogue") catch e { return cli.report(e) }
+  (files, script) = storage.open(options.script.path(), options.export_path()) catch e {
+    return io.report(1, "dialogue: {e}")
+  }
+
+  if options.export {
+    export_script(files, script)
+  } else {
+    edit_script(files, script, options.script_name())
   }
 }

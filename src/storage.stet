@@ -29,6 +29,13 @@ fn text_of(snapshot: Snapshot) -> Str? {
   if snapshot.bytes is some(bytes) { bytes.utf8() } else { "" }
 }
 
+pub fn file_name(path: Path) -> Text {
+  text = path.display()
+  text.cut_last('/').1 else text
+}
+
+pub fn Storage.has_file(self) -> Bool { @on_disk.bytes is not none }
+
 // Fails with `changed` if another program has written the file since this one read it.
 pub fn Storage.save(edit self, script: Document) {
   bytes = script_file.write(script).into_bytes()

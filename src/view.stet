@@ -1,13 +1,15 @@
 // Lays out the screen. This runs several times for each key, so it only changes the script inside a
 // handler.
 import extra/term_ui as ui
+import ./analysis { Analysis, FindingKind }
 import ./app { App }
+import ./flow { max_facts }
 import ./inspector
 import ./keys
 import ./script_pane
 import ./styles
 
-const hints = "^Q quit"
+const hints = "^S save  ^E export  ^Q quit"
 
 // On a narrower screen, the inspector goes below the script.
 const min_columns_side_by_side = 72
@@ -43,4 +45,26 @@ fn show_panes(edit app: App, width: ui.Length, height: ui.Length) {
   ui.panel(inspector.title(app), width, height, gap: 1, padding: (1, 0), () => {
     inspector.show(app.analysis.value, app.editor.caret.row)
   })
+}
+
+// Counts the rows that have each kind of mark, and the facts.
+pub fn summary(found: Analysis) -> Text {
+  var text = ""
+  for kind in FindingKind.all {
+    count = found.findings.count(findings => findings.any(finding => finding.kind() == kind))
+    counted = match kind {
+      :mistake => count.with_noun("mistake", "mistakes")
+      :dead_end => count.with_noun("dead end", "dead ends")
+      :unreachable => "{count} unreachable"
+    }
+
+    if count > 0 { text.add("{styles.sign(kind)} {counted}  ") }
+  }
+
+  "{text}{found.outline.facts.size}/{max_facts} facts"
+}
+
+// Ctrl-C counts too, since it would otherwise end the program.
+pub fn is_dismissed() -> Bool {
+  ui.is_pressed(:escape, help: "back") or ui.is_pressed(:char('c'), mods: :ctrl)
 }

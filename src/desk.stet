@@ -1,0 +1,91 @@
+// The part of the screen that deals with files: the title bar, and saving, exporting and quitting.
+import io
+import extra/term_ui as ui
+import extra/tui { Style }
+import ./app { App }
+import ./clips { Position }
+import ./export { Refusal }
+import ./storage { ExportIsScript, Storage }
+import ./view
+
+type Task = save | export | save_and_quit
+
+type Question = unsaved_changes | changed_on_disk(Task)
+
+pub type Desk { pub app: App, storage: Storage, saved_revision: Int, question: Question? = none }
+
+pub fn Desk.new(take app: App, take files: Storage) -> Desk {
+  Desk { saved_revision: app.editor.revision, app, storage: files }
+}
+
+pub fn Desk.has_unsaved_changes(self) -> Bool { @app.editor.revision != @saved_revision }
+
+pub fn Desk.show(edit self) {
+  ui.row(gap: 2, padding: (1, 0), style: Style { reverse: true }, () => {
+    name = storage.file_name(@storage.script_path)
+    ui.label(if @has_unsaved_changes() { "{name} (unsaved)" } else { name }, width: :fill)
+    ui.label(view.summary(@app.analysis.value))
+  })
+
+  view.show(edit @app)
+
+  if ui.is_pressed(:char('s'), mods: :ctrl) { @attempt(:save) }
+  if ui.is_pressed(:char('e'), mods: :ctrl) { @attempt(:export) }
+  if ui.is_pressed(:char('q'), mods: :ctrl) {
+    if @has_unsaved_changes() { @question = :unsaved_changes } else { ui.quit() }
+  }
+
+  if @question is some(question) { @ask(question) }
+}
+
+fn Desk.ask(edit self, question: Question) {
+  ui.dialog("question", "", gap: 1, () => {
+    match question {
+      :unsaved_changes => {
+        ui.text("Save your changes before quitting?")
+        if ui.is_pressed(:char('y'), help: "save") { @attempt(:save_and_quit) }
+        if ui.is_pressed(:char('n'), help: "discard them") { ui.quit() }
+      }
+      :changed_on_disk(task) => {
+        ui.text("Another program has changed this file. Save over its changes?")
+        if ui.is_pressed(:char('o'), help: "overwrite") { @attempt(task, may_overwrite: true) }
+      }
+    }
+
+    if view.is_dismissed() { @question = none }
+    ui.key_help()
+  })
+}
+
+fn Desk.attempt(edit self, task: Task, may_overwrite: Bool = false) {
+  @question = none
+  @perform(task, may_overwrite) catch e {
+    match e {
+      io.Error(error) if error.reason is :changed => @question = :changed_on_disk(task)
+      io.Error(error) if task is :export => @app.notice = "Not exported: {error}"
+      io.Error(error) => @app.notice = "Not saved: {error}"
+      ExportIsScript(error) => @app.notice = "Not exported: {error}"
+      Refusal(refusal) => {
+        @app.notice = "Not exported: {refusal.message()}"
+        @app.editor.move_to(Position { row: refusal.row })
+      }
+    }
+  }
+}
+
+fn Desk.perform(edit self, task: Task, may_overwrite: Bool) {
+  claim before ui.quit() { Storage.save returned _ }
+
+  if may_overwrite { @storage.allow_overwrite() }
+  @storage.save(@app.editor.document)
+  @saved_revision = @app.editor.revision
+
+  match task {
+    :save => @app.notice = "Saved."
+    :save_and_quit => ui.quit()
+    :export => {
+      @storage.export(@app.editor.document)
+      @app.notice = "Saved, and exported to {@storage.export_path.display()}"
+    }
+  }
+}
