@@ -6,6 +6,14 @@ import ./editor { Editor }
 
 // Returns whether the event meant anything.
 pub fn handle(edit app: App, event: Event) -> Bool {
+  if app.suggestions is not none and handle_suggestions(edit app, event) { return true }
+  app.suggestions = none
+
+  if event is :key(:tab, :plain) {
+    app.suggest()
+    return true
+  }
+
   if event is :key(key, mods) and destination(edit app, key, mods) is some(position) {
     app.editor.move_to(position, is_selecting: mods.has_shift)
     return true
@@ -13,7 +21,19 @@ pub fn handle(edit app: App, event: Event) -> Bool {
 
   var is_handled = false
   app.change((edit editor) => is_handled = edit_text(edit editor, event))
+  if event is :key(:char(_), :plain) { app.suggest() }
   is_handled
+}
+
+fn handle_suggestions(edit app: App, event: Event) -> Bool {
+  match event {
+    :key(:tab, :plain) => app.accept_suggestion()
+    :key(:up, :plain) => app.select_suggestion(-1)
+    :key(:down, :plain) => app.select_suggestion(1)
+    else => return false
+  }
+
+  true
 }
 
 // Returns where this key moves the caret, if that's what it does.

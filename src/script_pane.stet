@@ -1,9 +1,12 @@
 // Draws the script, with a gutter for line numbers and marks.
+import unicode
 import extra/tui { Frame, Style, StyledRange }
-import ./app { App }
+import ./app { App, Suggestions }
 import ./styles
 import ./syntax { Parsed, arrow }
 import ./viewport { Strip }
+
+const max_suggestions_shown = 6
 
 pub fn draw(edit app: App, edit frame: Frame) {
   digits = max(3, "{app.editor.document.lines.size}".size)
@@ -19,6 +22,33 @@ pub fn draw(edit app: App, edit frame: Frame) {
     if strip.has(caret) {
       frame.cursor = (gutter + app.viewport.column_of(app.editor.document.lines, caret), y)
     }
+  }
+
+  if app.suggestions is some(open) and frame.cursor is some((x, y)) {
+    typed = app.editor.text(caret.row)[open.completion.start..caret.offset]
+    draw_suggestions(open, edit frame, x - viewport.width_of(typed), y)
+  }
+}
+
+// Lists them under the word that starts at (x, y), or over it if there's more room there.
+fn draw_suggestions(open: Suggestions, edit frame: Frame, x: Int, y: Int) {
+  names = open.completion.candidates
+  room_below = frame.rows - y - 1
+  count = min(min(names.size, max_suggestions_shown), max(room_below, y))
+  first = max(0, open.selected + 1 - count)
+  width = names.map(name => viewport.width_of(name)).max() else panic("a completion isn't empty")
+
+  top = if count <= room_below { y + 1 } else { y - count }
+  for at in first..first + count {
+    is_selected = at == open.selected
+    label = " {unicode.pad_end(names[at], width)} {if is_selected { "Tab" } else { "   " }} "
+    left = max(0, min(x - 1, frame.columns - viewport.width_of(label)))
+    frame.put(
+      left,
+      top + at - first,
+      label,
+      if is_selected { styles.selected_suggestion } else { styles.suggestion },
+    )
   }
 }
 

@@ -10,6 +10,8 @@ pub const choice = Style { color: :green }
 pub const jump = Style { color: :magenta }
 pub const fact = Style { color: :yellow }
 pub const alarm = Style { color: :red, bold: true }
+pub const suggestion = Style { reverse: true }
+pub const selected_suggestion = Style { color: :cyan, bold: true, reverse: true }
 
 pub table sign(kind: FindingKind) -> Str {
   :mistake     => "!"

@@ -90,3 +90,19 @@ test "the inspector states the limit on facts" {
   var screen = Screen.new(List.filled_by(13, number => "~ fact f{number}\n").join(""), (300, 24))
   expect shows(screen.press(""), "up to 12 facts. This script has 13.")
 }
+
+test "names are suggested while typing, and Tab accepts one" {
+  var screen = Screen.new(ferry)
+  screen.go_to("finished yet")
+  screen.press("\r[\tk\t] f\tHm.\r-> c")
+  expect shows(screen.press(""), "cellar Tab") and shows(screen.press(down), "crossing Tab")
+
+  frame = screen.press("\t")
+  expect shows(frame, "29 [if knows_name] Ferryman: Hm.") and shows(frame, "30 -> crossing")
+}
+
+test "Esc closes the suggestions, and Tab opens them again" {
+  var screen = Screen.new("== dock")
+  expect not shows(screen.press("{end_key}\r-> d\x1b"), "dock Tab")
+  expect shows(screen.press("\t"), "dock Tab")
+}
