@@ -4,11 +4,18 @@ import ./clips { Position }
 import ./completion { Completion }
 import ./document { Document }
 import ./editor { Editor }
+import ./play { Playthrough }
 import ./viewport { Viewport }
 
 pub data Suggestions { completion: Completion, selected: Size = 0 }
 
+// `selected` is a position among the choices on offer.
+pub data Game { playthrough: Playthrough, selected: Size = 0 }
+
+pub type Mode = editing | playing(Game)
+
 pub data App {
+  mode: Mode = :editing,
   editor: Editor,
   // It's frozen because the event loop copies the App at every key.
   analysis: Frozen<Analysis>,
@@ -54,4 +61,23 @@ pub fn App.accept_suggestion(edit self) {
 
   // A keyword ends with a space, and has a name to follow.
   if word.ends_with(" ") { @suggest() }
+}
+
+pub fn App.play_from_caret(edit self) {
+  paths =
+    @analysis.paths else return @notice.add("There are too many facts to find a route to play.")
+  first_heading = @analysis.outline.passages.values().first()
+    else return @notice.add("There's no passage to play yet.")
+
+  // From above the first passage, play begins at the start.
+  if Playthrough.from_row(paths, max(@editor.caret.row, first_heading)) is some(playthrough) {
+    @mode = :playing(Game { playthrough })
+  } else {
+    @notice = "No playthrough reaches this line, so there's nothing to play from."
+  }
+}
+
+pub fn App.edit_where_play_stopped(edit self) {
+  if @mode is :playing(game) { @editor.move_to(@editor.end_of(game.playthrough.last_row())) }
+  @mode = :editing
 }

@@ -9,11 +9,7 @@ pub fn handle(edit app: App, event: Event) -> Bool {
   if app.suggestions is not none and handle_suggestions(edit app, event) { return true }
   app.suggestions = none
 
-  if event is :key(:tab, :plain) {
-    app.suggest()
-    return true
-  }
-
+  if run_command(edit app, event) { return true }
   if event is :key(key, mods) and destination(edit app, key, mods) is some(position) {
     app.editor.move_to(position, is_selecting: mods.has_shift)
     return true
@@ -30,6 +26,16 @@ fn handle_suggestions(edit app: App, event: Event) -> Bool {
     :key(:tab, :plain) => app.accept_suggestion()
     :key(:up, :plain) => app.select_suggestion(-1)
     :key(:down, :plain) => app.select_suggestion(1)
+    else => return false
+  }
+
+  true
+}
+
+fn run_command(edit app: App, event: Event) -> Bool {
+  match event {
+    :key(:tab, :plain) => app.suggest()
+    :key(:char('p'), :ctrl) => app.play_from_caret()
     else => return false
   }
 

@@ -2,14 +2,18 @@
 // handler.
 import extra/term_ui as ui
 import ./analysis { Analysis, FindingKind }
-import ./app { App }
+import ./app { App, Mode }
 import ./flow { max_facts }
 import ./inspector
 import ./keys
+import ./play_view
 import ./script_pane
 import ./styles
 
-const hints = "^S save  ^E export  ^Q quit"
+table hints(mode: Mode) -> Str {
+  :editing    => "^P play  ^S save  ^E export  ^Q quit"
+  :playing(_) => "1-9/Enter choose  Backspace take back  f other facts  e edit here  Esc back"
+}
 
 // On a narrower screen, the inspector goes below the script.
 const min_columns_side_by_side = 72
@@ -20,10 +24,17 @@ pub fn show(edit app: App) {
     false
   })
 
-  show_script(edit app)
-  ui.on_event(event => keys.handle(edit app, event))
+  if edit app.mode is :playing(game) {
+    play_view.show(app.analysis.value, edit game)
+    if ui.is_pressed(:char('e')) { app.edit_where_play_stopped() }
+    if is_dismissed() { app.mode = :editing }
+  } else {
+    show_script(edit app)
+    ui.on_event(event => keys.handle(edit app, event))
+  }
+
   if app.notice.is_empty() {
-    ui.label(hints, style: styles.muted)
+    ui.label(hints(app.mode), style: styles.muted)
   } else {
     ui.text(app.notice, style: styles.strong)
   }

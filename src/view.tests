@@ -106,3 +106,27 @@ test "Esc closes the suggestions, and Tab opens them again" {
   expect not shows(screen.press("{end_key}\r-> d\x1b"), "dock Tab")
   expect shows(screen.press("\t"), "dock Tab")
 }
+
+test "play starts at the caret, below the choices that lead there" {
+  var screen = Screen.new(ferry)
+  screen.go_to("Nobody has called")
+  frame = screen.press(ctrl('p'))
+  expect shows(frame, "1. I'll ask at the inn.") and shows(frame, "From line 31, after 3 choices")
+  expect shows(frame, "Did she really keep the room?") and shows(frame, "The end.")
+  expect shows(frame, "no has_coin") and shows(screen.press("f"), "yes has_coin")
+  expect shows(screen.press("\x1b"), "in moved")
+}
+
+test "choices are made by number or with the arrows, and can be taken back" {
+  var screen = Screen.new(ferry)
+  expect shows(screen.press("{ctrl('p')}1"), "Something glints")
+  expect not shows(screen.press("\x7f"), "Something glints")
+  expect shows(screen.press("{down}\r{down}\r"), "Dead end")
+  expect shows(screen.press("e"), "in cellar") and screen.app.editor.revision == 0
+}
+
+test "an unreachable line isn't played" {
+  var screen = Screen.new(ferry)
+  screen.go_to("who are you")
+  expect shows(screen.press(ctrl('p')), "nothing to play") and screen.app.mode is :editing
+}
