@@ -12,7 +12,9 @@ pub data Suggestions { completion: Completion, selected: Size = 0 }
 // `selected` is a position among the choices on offer.
 pub data Game { playthrough: Playthrough, selected: Size = 0 }
 
-pub type Mode = editing | playing(Game)
+pub data RenameForm { heading: Size, name: Text, problem: Text = "" }
+
+pub type Mode = editing | renaming(RenameForm) | playing(Game) | help
 
 pub data App {
   mode: Mode = :editing,
@@ -80,4 +82,46 @@ pub fn App.play_from_caret(edit self) {
 pub fn App.edit_where_play_stopped(edit self) {
   if @mode is :playing(game) { @editor.move_to(@editor.end_of(game.playthrough.last_row())) }
   @mode = :editing
+}
+
+pub fn App.begin_rename(edit self) {
+  row = @editor.caret.row
+  if @analysis.outline.heading_at(row) is some(heading)
+      and @analysis.outline.passage_at(row) is some(name) {
+    @mode = :renaming(RenameForm { heading, name })
+  } else {
+    @notice = "Move into the passage that you want to rename."
+  }
+}
+
+pub fn App.finish_rename(edit self) {
+  :renaming(form) = copy @mode else return
+  @change((edit editor) => editor.rename_passage(form.heading, form.name)) catch mistake {
+    @mode = :renaming(RenameForm { ..form, problem: mistake.message() })
+    return
+  }
+
+  @mode = :editing
+  @notice = "Renamed the passage, and every jump to it."
+}
+
+pub fn App.follow_jump(edit self) {
+  outline = @analysis.outline
+  if outline.lines[@editor.caret.row].statement.target() is some(name)
+      and outline.passages.get(name) is some(row) {
+    @editor.move_to(Position { row })
+  } else {
+    @notice = "This line doesn't lead to a passage."
+  }
+}
+
+// After the last mark, this goes round to the first.
+pub fn App.go_to_next_mark(edit self) {
+  findings = @analysis.findings
+  for distance in 1..=findings.size {
+    row = (@editor.caret.row + distance) % findings.size
+    if not findings[row].is_empty() { return @editor.move_to(Position { row }) }
+  }
+
+  @notice = "Nothing is marked."
 }

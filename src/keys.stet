@@ -36,6 +36,10 @@ fn run_command(edit app: App, event: Event) -> Bool {
   match event {
     :key(:tab, :plain) => app.suggest()
     :key(:char('p'), :ctrl) => app.play_from_caret()
+    :key(:char('r'), :ctrl) => app.begin_rename()
+    :key(:char('g'), :ctrl) => app.follow_jump()
+    :key(:char('n'), :ctrl) => app.go_to_next_mark()
+    :key(:function(1), _) => app.mode = :help
     else => return false
   }
 

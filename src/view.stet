@@ -10,9 +10,13 @@ import ./play_view
 import ./script_pane
 import ./styles
 
+const help: Str = embed "help.txt"
+
 table hints(mode: Mode) -> Str {
-  :editing    => "^P play  ^S save  ^E export  ^Q quit"
-  :playing(_) => "1-9/Enter choose  Backspace take back  f other facts  e edit here  Esc back"
+  :editing     => "F1 help  ^P play  ^N next mark  ^R rename  ^S save  ^E export  ^Q quit"
+  :renaming(_) => "Enter rename  Esc back"
+  :help        => "Esc back"
+  :playing(_)  => "1-9/Enter choose  Backspace take back  f other facts  e edit here  Esc back"
 }
 
 // On a narrower screen, the inspector goes below the script.
@@ -24,13 +28,20 @@ pub fn show(edit app: App) {
     false
   })
 
-  if edit app.mode is :playing(game) {
-    play_view.show(app.analysis.value, edit game)
-    if ui.is_pressed(:char('e')) { app.edit_where_play_stopped() }
-    if is_dismissed() { app.mode = :editing }
-  } else {
-    show_script(edit app)
-    ui.on_event(event => keys.handle(edit app, event))
+  match app.mode {
+    :editing => {
+      show_script(edit app)
+      ui.on_event(event => keys.handle(edit app, event))
+    }
+    :renaming(_) => {
+      show_script(edit app)
+      show_rename_form(edit app)
+    }
+    :playing(_) => show_game(edit app)
+    :help => {
+      ui.scroll("help", () => ui.text(help.trim_end()))
+      if is_dismissed() or ui.is_pressed(:function(1)) { app.mode = :editing }
+    }
   }
 
   if app.notice.is_empty() {
@@ -38,6 +49,24 @@ pub fn show(edit app: App) {
   } else {
     ui.text(app.notice, style: styles.strong)
   }
+}
+
+fn show_game(edit app: App) {
+  if edit app.mode is :playing(game) { play_view.show(app.analysis.value, edit game) }
+  if ui.is_pressed(:char('e')) { app.edit_where_play_stopped() }
+  if is_dismissed() { app.mode = :editing }
+}
+
+fn show_rename_form(edit app: App) {
+  ui.dialog("rename", "Rename this passage", () => {
+    :renaming(form) = edit app.mode else return
+    is_submitted = ui.text_input("name", edit form.name)
+    if ui.has_changed("name", form.name) { form.problem.clear() }
+    ui.text(form.problem, style: styles.alarm)
+
+    if is_submitted { app.finish_rename() }
+    if is_dismissed() { app.mode = :editing }
+  })
 }
 
 fn show_script(edit app: App) {

@@ -130,3 +130,54 @@ test "an unreachable line isn't played" {
   screen.go_to("who are you")
   expect shows(screen.press(ctrl('p')), "nothing to play") and screen.app.mode is :editing
 }
+
+test "the rename form refuses a name that's taken, and then takes another" {
+  var screen = Screen.new(ferry)
+  screen.go_to("Something glints")
+  expect shows(screen.press("{ctrl('r')}{ctrl('u')}inn\r"), "already a passage called inn")
+
+  frame = screen.press("let\r")
+  expect shows(frame, "== innlet") and not shows(frame, "reeds")
+  expect summary(screen.app.analysis.value) == "■ 1 dead end  × 1 unreachable  3/12 facts"
+}
+
+test "Ctrl-N goes round the marks, and Ctrl-G follows a jump" {
+  var screen = Screen.new(ferry)
+  for passage in ["cellar", "moved", "cellar"] {
+    expect shows(screen.press(ctrl('n')), "in {passage}")
+  }
+
+  screen.go_to("ask at the inn")
+  screen.press(ctrl('g'))
+  expect screen.app.editor.text(screen.app.editor.caret.row) == "== inn"
+}
+
+test "F1 shows the help, and typing there doesn't change the script" {
+  var screen = Screen.new(ferry)
+  expect shows(screen.press("\x1bOPx"), "Declares a fact")
+  expect shows(screen.press("\x1b"), "== dock") and screen.app.editor.revision == 0
+}
+
+// Every key that the view handles, and some text that changes the story.
+fn all_keys() -> List<Text> {
+  var keys: List<Text> = ["\r", "\t", "\x7f", "\x1b[3~", "\x1b", "\x1bOP", "\x1b[5~", "\x1b[6~"]
+  keys += ["1", "e", "f", "渡", "\u{301}", "-> ", "* a -> ", "== d", "[if ", "]", "~ set "]
+  for letter in "acdgnprvxyz".bytes { keys.push(ctrl(letter)) }
+  for modifier in [1, 2, 3, 5] {
+    for key in "ABCDFH".chars { keys.push("\x1b[1;{modifier}{key}") }
+  }
+
+  keys
+}
+
+test "after any keys on a screen of any size, the analysis is up to date" (
+  picks: List<u8>,
+  row: u8,
+  size: (u8, u8),
+) {
+  var screen = Screen.new(ferry, (size.0 % 100, size.1 % 30))
+  screen.app.editor.move_to(screen.app.editor.end_of(row % ferry.lines().size))
+  known_keys = all_keys()
+  for pick in picks { screen.press(known_keys[pick % known_keys.size]) }
+  expect screen.app.analysis.value == Analysis.new(screen.app.editor.document.texts())
+}
