@@ -57,13 +57,14 @@ pub fn paste_over(lines: [Line], range: Range, clip: [Line], edit joined: Joined
 
   bottom = pasted.size - 1
   is_one_row = range.from.row == range.to.row
+
+  // If two of these say the same, the later one counts.
   if not head.text.is_blank() { remember(pasted[0], edit joined) }
   if not tail.text.is_blank() { remember(pasted[bottom], edit joined) }
+  if not head.text.is_blank() and not is_one_row { remember(first, edit joined) }
   if not tail.text.is_blank() and (head.text.is_blank() or not is_one_row) {
     remember(last, edit joined)
   }
-
-  if not head.text.is_blank() and not is_one_row { remember(first, edit joined) }
 
   pasted[bottom] = Line {
     text: pasted[bottom].text + tail.text,
@@ -94,7 +95,11 @@ fn remnant(line: Line, text: Str) -> Line {
 }
 
 fn remember(line: Line, edit joined: Joined) {
-  if line.id is some(id) { joined[line.text.trim()] = id }
+  if line.id is some(id) {
+    joined[line.text.trim()] = id
+  } else {
+    joined.swap_remove(line.text.trim())
+  }
 }
 
 fn is_only(text: Str, line: Line, other: Line) -> Bool {
@@ -107,7 +112,7 @@ fn ids_after_split(line: Line, upper: Str, lower: Str, joined: Joined) -> (Id?, 
   lower_had = joined.get(lower.trim())
   is_lower = says_the_same(lower, line.text)
     or lower_had == line.id
-    or (is_spoken(lower) and not is_spoken(upper))
+    or (lower_had is none and is_spoken(lower) and not is_spoken(upper))
 
   if line.id is not none and is_lower and not says_the_same(upper, line.text) {
     (if upper_had == line.id { none } else { upper_had }, line.id)

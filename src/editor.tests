@@ -59,6 +59,28 @@ test "lines that are joined by mistake and split again are as they were" {
   expect editor.document == three_lines().document
 }
 
+test "a line that's joined to its twin or to a comment, and split again, is as it was" {
+  script = script_file.read("{each("A: yes", "// A: no")} #id:L0001\nA: yes #id:L0002")
+  var editor = Editor.new(script)
+  editor.move_to(at(1, 0))
+  editor.delete(:back)
+  editor.insert("\n")
+  expect editor.document == script
+}
+
+test "a copy that's pasted beside its original, and then split off, is still the copy" {
+  (offset, expected) = each((0, "|A: one#4|A: one#1|"), (6, "|A: one#1|A: one#4|"))
+  var editor = three_lines()
+  editor.insert("\n")
+  editor.select(at(1, 0), at(1, 6))
+  editor.copy_selection()
+  editor.move_to(at(1, offset))
+  editor.paste()
+  editor.move_to(at(1, 6))
+  editor.insert("\n")
+  expect editor.summary().starts_with(expected)
+}
+
 test "a line keeps its identifier when it's cut and pasted, however it's selected" {
   (from, to, place) = each(
     (at(0, 2), at(0, 2), at(1, 4)),
@@ -106,7 +128,7 @@ test "pasting lines over themselves changes nothing" {
 
 test "text from another program is a copy, whatever tags it has" {
   var editor = three_lines()
-  editor.insert("A: two #id:L0002\r\n== b\r")
+  editor.insert("A: two #id:L0002\r\n== b\r#next-id:L0009")
   expect editor.summary() == "A: two#4|== b|A: one#1|A: two#2|A: three#3"
 }
 

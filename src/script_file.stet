@@ -24,15 +24,16 @@ fn read_line(saved: Str) -> Line {
   if id is none and not label.is_blank() { Line { text: saved } } else { Line { text, id } }
 }
 
-// Returns a line of a file without its tag.
-pub fn untagged(saved: Str) -> Text { read_line(saved).text }
+// Returns a line of a file without its tag, or nothing if it's the counter.
+pub fn untagged(saved: Str) -> Text {
+  if read_counter(saved) is none { read_line(saved).text } else { "" }
+}
 
 fn write_line(line: Line) -> Text {
   if line.id is some(id) and is_worth_tagging(line.text) { return "{line.text}{tag}{id_text(id)}" }
 
   // An empty tag stops the writer's own text from being mistaken for a tag or the counter.
-  is_plain = untagged(line.text) == line.text and read_counter(line.text) is none
-  if is_plain { line.text } else { "{line.text}{tag}" }
+  if untagged(line.text) == line.text { line.text } else { "{line.text}{tag}" }
 }
 
 // A spoken line that's commented out or half reworded is likely to come back.
