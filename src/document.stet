@@ -51,6 +51,15 @@ pub fn Document.splice(edit self, start: Size, end: Size, wanted: [Line]) {
       }
   }
 
+  // A rename rewords many lines, one at a time, and none of those needs a look at the others.
+  if wanted is [line]
+      and end == start + 1
+      and line.id == @lines[start].id
+      and (line.id is not none or not is_spoken(line.text)) {
+    @lines[start] = line
+    return
+  }
+
   var taken = Set<Id>()
   for row, line in @lines {
     invariant every id: Id {

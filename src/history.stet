@@ -8,17 +8,20 @@ data Change { start: Size, added: Size, removed: List<Line> }
 // What one undo takes back, and where the caret was before it.
 data Step { changes: List<Change>, caret: Position }
 
-// The steps are frozen because the screen's event loop copies its state at every key.
+// Finished steps are frozen because the screen's event loop copies its state at every key.
 pub type History {
   done: List<Frozen<Step>> = [],
   undone: List<Frozen<Step>> = [],
-  is_step_open: Bool = false,
+  // The step that's still being added to.
+  open: Step? = none,
 }
 
 pub fn History.new() -> History { History {} }
 
 // The next change will be undone separately from those before it.
-pub fn History.end_step(edit self) { @is_step_open = false }
+pub fn History.end_step(edit self) {
+  if @open.take() is some(step) { @done.push(Frozen.of(step)) }
+}
 
 // Splices the document, and records that.
 pub fn History.splice(
@@ -29,11 +32,10 @@ pub fn History.splice(
   lines: [Line],
   caret: Position,
 ) {
-  if not @is_step_open { @done.push(Frozen.of(Step { changes: [], caret })) }
-  change = apply(edit script, start, end, lines)
-  @done[@done.size - 1].edit_value(step => step.changes.push(change))
+  var step = @open.take() else Step { changes: [], caret }
+  step.changes.push(apply(edit script, start, end, lines))
+  @open = step
   @undone.clear()
-  @is_step_open = true
 }
 
 // Returns where the caret belongs, or none if there's nothing to undo.

@@ -90,17 +90,6 @@ fn Reach.visit(self, state: State) -> Size {
   @index[state.fork].visit(state.facts)
 }
 
-// Returns the number of the visit to this state, or none if no player can be in it.
-pub fn Reach.find(self, state: State) -> Size? {
-  claim if result is some(number) { number < @visits.size and @visits[number].state == state }
-  claim if result is none {
-    every ways: List<Size> { after(@forks, ways) != state }
-  }
-
-  proof misses_nothing(self)
-  if @index[state.fork].has(state.facts) { @visit(state) } else { none }
-}
-
 // Returns the visit to this point that has the shortest route, or none if no player can get there.
 pub fn Reach.first_visit(self, point: Point) -> Size? {
   claim if result is some(number) {

@@ -33,5 +33,7 @@ test "every combination of the most facts is found" {
   reach =
     Reach.new([Fork { exits: List.filled_by(max_facts, fact => Exit { to: 0, sets: only(fact) }) }])
   expect reach.visits.size == 4096
-  expect reach.find(State { fork: 0, facts: 4095 }).map(visit => reach.route(visit).size) == 12
+
+  all_true = Point { fork: 0, condition: Condition { required: 4095 } }
+  expect reach.first_visit(all_true).map(visit => reach.route(visit).size) == 12
 }

@@ -1,5 +1,6 @@
 // Finds the loops that a player can get into and never leave.
-import ./flow { Fork, State, step }
+import bitset { BitSet }
+import ./flow { Fork, State, max_facts, start, step }
 import ./reach { Reach }
 
 // Play could still stop from this visit, but not once it has taken this way.
@@ -13,15 +14,15 @@ pub data Traps {
 }
 
 pub fn find(reach: Reach) -> Traps {
-  can_stop = visits_that_can_stop(reach)
-  if not can_stop.has(false) { return Traps { can_stop: true, entrances: [] } }
+  trapped = trapped_states(reach)
+  if trapped.is_empty() { return Traps { can_stop: true, entrances: [] } }
 
   var entrances = Map<Way, Trap>()
   for number, visit in reach.visits {
-    if not can_stop[number] { continue }
+    if trapped.has(key(visit.state)) { continue }
     for way in 0..=reach.forks[visit.state.fork].exits.size {
       next = step(reach.forks, visit.state, way) else continue
-      if not can_stop[reach.find(next) else panic("the search follows every step")] {
+      if trapped.has(key(next)) {
         _ = entrances.get_or_insert(
           Way { fork: visit.state.fork, way },
           Trap { visit: number, way },
@@ -30,7 +31,7 @@ pub fn find(reach: Reach) -> Traps {
     }
   }
 
-  Traps { can_stop: can_stop[0], entrances: entrances.values() }
+  Traps { can_stop: not trapped.has(key(start)), entrances: entrances.values() }
 }
 
 data Way { fork: Size, way: Size }
@@ -45,28 +46,29 @@ fn ways_into(forks: [Fork]) -> List<List<Way>> {
   ways
 }
 
-// Searches backward from the visits where play stops.
-fn visits_that_can_stop(reach: Reach) -> List<Bool> {
-  var can_stop = reach.visits.map(visit => reach.forks[visit.state.fork] == Fork {})
-  var waiting = Deque<Size>()
-  for number, stops in can_stop {
-    if stops { waiting.push_back(number) }
+fn key(state: State) -> Size { (state.fork << max_facts) + state.facts }
+
+// Searches backward from wherever play stops, and returns the keys of the states that are left.
+fn trapped_states(reach: Reach) -> BitSet {
+  var trapped = BitSet.new(), waiting = List<State>()
+  for visit in reach.visits {
+    if reach.forks[visit.state.fork] == Fork {} {
+      waiting.push(visit.state)
+    } else {
+      trapped.add(key(visit.state))
+    }
   }
 
   incoming = ways_into(reach.forks)
-  while waiting.pop_front() is some(number) {
-    state = reach.visits[number].state
+  while waiting.pop() is some(state) {
     for way in incoming[state.fork] {
       each_state_before(reach.forks, way, state, before => {
-        if reach.find(before) is some(earlier) and not can_stop[earlier] {
-          can_stop[earlier] = true
-          waiting.push_back(earlier)
-        }
+        if trapped.remove(key(before)) { waiting.push(before) }
       })
     }
   }
 
-  can_stop
+  trapped
 }
 
 // Calls `found` with each state from which this way leads to `state`.

@@ -1,0 +1,81 @@
+#!/usr/bin/env python3
+"""Edits, plays and exports a script of 10,000 lines, in which every combination of 12 facts can
+reach every one of 1,000 passages. Prints how long each step takes."""
+import fcntl
+import json
+import os
+import pty
+import select
+import struct
+import subprocess
+import termios
+import time
+
+PASSAGES = 1000
+FACTS = 12
+
+
+def write_script():
+    lines = [f"~ fact f{fact}" for fact in range(FACTS)]
+    for number in range(PASSAGES):
+        fact = number % FACTS
+        lines += [
+            f"== p{number}",
+            f"Ann: This is passage {number}.",
+            f"[if f{fact} and not f{(fact + 1) % FACTS}] Bob: So it is.",
+            f"~ {'clear' if number // FACTS % 2 else 'set'} f{fact}",
+            f"* Next -> p{(number + 1) % PASSAGES}",
+            f"* Skip -> p{(number + 2) % PASSAGES}",
+            f"* Leap -> p{(number * 7 + 3) % PASSAGES}",
+            "* Home -> p0",
+            "* Leave -> END",
+            "",
+        ]
+    with open("large.dlg", "w") as file:
+        file.write("\n".join(lines))
+
+
+def exported_steps():
+    with open("large.json") as file:
+        return [step for passage in json.load(file)["passages"] for step in passage["steps"]]
+
+
+def press(terminal, what, keys, expected):
+    started, output = time.monotonic(), b""
+    os.write(terminal, keys.encode())
+    while expected.encode() not in output:
+        assert select.select([terminal], [], [], 60)[0], f"{what}: no {expected!r} in {output!r}"
+        output += os.read(terminal, 1 << 16)
+    print(f"{what}: {time.monotonic() - started:.2f} s")
+
+
+write_script()
+subprocess.run([os.environ["PROGRAM"], "large.dlg", "--export"], check=True)
+ids = [step["id"] for step in exported_steps() if "id" in step]
+assert len(set(ids)) == len(ids) == 7 * PASSAGES
+
+terminal, far_end = pty.openpty()
+fcntl.ioctl(terminal, termios.TIOCSWINSZ, struct.pack("HHHH", 24, 80, 0, 0))
+editor = subprocess.Popen(
+    [os.environ["PROGRAM"], "large.dlg"],
+    stdin=far_end,
+    stdout=far_end,
+    env={**os.environ, "TERM": "xterm"},
+)
+os.close(far_end)
+try:
+    press(terminal, "open", "", "12/12 facts")
+    press(terminal, "14 caret moves", "\x1b[B" * 13 + "\x1b[F", "L0001")
+    press(terminal, "10 keys of rewording", " Reworded!", "Reworded!")
+    press(terminal, "4 keys of renaming", "\x1b[A\x1b[F_hub", "p0_hub")
+    press(terminal, "a change to the flow", "\r[if f3] -> gone", "called gone")
+    press(terminal, "taking it out", "\x18\x10", "From line 14")
+    press(terminal, "save and export", "\x05", "exported")
+finally:
+    editor.kill()
+    editor.wait()
+
+steps = exported_steps()
+assert [step["id"] for step in steps if "id" in step] == ids
+assert steps[0]["text"] == "This is passage 0. Reworded!"
+assert [step["to"] for step in steps if step.get("text") == "Home"] == ["p0_hub"] * PASSAGES
