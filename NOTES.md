@@ -3,6 +3,8 @@
 ## Open questions
 - The spec asks for a stated limit on facts, and gives no number. It's 12.
 - The spec names no format for the export. It's JSON.
+- Is a choice a spoken line? It's taken to be one, so it has an identifier.
+- What's a dead end? It's taken to include a loop that a player can't leave, so a conversation that's meant to go round for ever is marked too.
 
 ## Rules that must always hold
 1. If the editor says that my line can be reached, the choices that it shows me get there.
@@ -12,3 +14,17 @@
 5. When I rename a passage, every jump to it still leads there, and nothing else changes.
 6. A spoken line keeps its identifier when I reword it, move it, or close the script and open it again. A copy gets one that no line has had, so no recording is ever matched to the wrong line.
 7. I don't lose what I've typed unless I say so.
+
+## Other rules
+- A line with a condition counts as reached only when that holds, and a choice when it's offered. The facts shown are those from just before the line takes effect. If its condition never holds, they're those of the players who pass it by.
+- Speech needs a speaker. Any other prose is marked as a mistake.
+- A loop with no way out is marked at each choice that can lead into it, or at the first heading if no playthrough ever stops.
+- A route that's too long for the side panel can be read in full at the top of the playthrough, with Page Up.
+- An export is refused if the script has a mistake or jumps to a missing passage. Other dead ends, unreachable lines and too many facts don't stop it.
+- Erasing a line's words and typing others on the same row is rewording. If the row is still blank when the script is closed, its identifier is retired.
+- When a line is split, the part with its speaker keeps the identifier. When two are joined, the first keeps its own, and the second gets its own back if it's split off unchanged in that session.
+- A copied line whose original row has been deleted is pasted as a move. Text that's pasted from another program never brings an identifier.
+- If another editor duplicates a tag, the first spoken line with it keeps it.
+- While a heading's new name is malformed or taken, its jumps keep the old name. They follow once it's mended, unless another line is edited first. No jumps follow a heading that starts out with the same name as another.
+- A save asks before it replaces another program's changes. Files are saved as UTF-8 with LF line endings.
+- After a hangup or SIGTERM, unsaved changes go to a new file, SCRIPT.N.unsaved, in the working folder, and the next session there says so. A kill or a power cut loses what wasn't saved.
