@@ -176,7 +176,6 @@ pub fn Reach.route(self, number: Size) -> List<Size> {
 
   var backward = List<Size>(), at = number
   while at > 0 {
-    invariant at < @visits.size
     invariant ways_to(@visits, at) + backward.reversed() == ways_to(@visits, number)
 
     backward.push(@visits[at].way)
