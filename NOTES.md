@@ -24,7 +24,7 @@
 - Erasing a line's words and typing others on the same row is rewording. If the row is still blank when the script is closed, its identifier is retired.
 - When a line is split, the part with its speaker keeps the identifier. When two are joined, the first keeps its own, and the second gets its own back if it's split off unchanged in that session.
 - A copied line whose original row has been deleted is pasted as a move. Text that's pasted from another program never brings an identifier.
-- If another editor duplicates a tag, the first spoken line with it keeps it.
+- If another editor duplicates a tag, the first spoken line with it keeps it. Two versions of one script that are edited separately count on from the same number, so their new lines can clash in the same way.
 - While a heading's new name is malformed or taken, its jumps keep the old name. They follow once it's mended, unless another line is edited first. No jumps follow a heading that starts out with the same name as another.
 - A save asks before it replaces another program's changes. Files are saved as UTF-8 with LF line endings.
 - After a hangup or SIGTERM, unsaved changes go to a new file, SCRIPT.N.unsaved, in the working folder, and the next session there says so. A kill or a power cut loses what wasn't saved.

@@ -72,7 +72,7 @@ The editor turns a script into a graph of its choices, jumps and changes of fact
 - A search is only used again for the same graph.
 
 Also proved:
-- No two lines share an identifier, and a new one is higher than any that the open script has given out. An edit leaves the identifiers of the other lines alone, and an edited line gets the one that it asks for unless that's taken.
+- No two lines share an identifier, and a new one is higher than any that the open script has given out. An edit leaves the identifiers of the other lines alone, and an edited line gets the one that it asks for unless that's taken or was never given out.
 - The script is saved before its export is written, and "save and quit" only quits after a save that worked.
 
 **Only tested:**

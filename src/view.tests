@@ -125,6 +125,14 @@ test "choices are made by number or with the arrows, and can be taken back" {
   expect shows(screen.press("e"), "in cellar") and screen.app.editor.revision == 0
 }
 
+test "a route that's longer than the screen can be read by scrolling back" {
+  passages = List.filled_by(30, number => "== p{number}\n* Step {number} -> p{number + 1}\n")
+  var screen = Screen.new(passages.join(""))
+  screen.go_to("Step 29")
+  expect not shows(screen.press(ctrl('p')), "1. Step 0")
+  expect shows(screen.press("\x1b[5~"), "1. Step 0")
+}
+
 test "an unreachable line isn't played" {
   var screen = Screen.new(ferry)
   screen.go_to("who are you")
