@@ -7,6 +7,8 @@ import ./syntax { arrow, end_name, is_name_char }
 pub data Completion { start: Size, end: Size, candidates: List<Text> } where candidates.size > 0
 
 pub fn at(outline: Outline, line: Str, offset: Size) -> Completion? {
+  require line.is_boundary(offset)
+
   (lead, typed) = unicode.split_suffix_where(line[..offset], c => is_name_char(c))
   (rest, after) = unicode.split_prefix_where(line[offset..], c => is_name_char(c))
 

@@ -202,7 +202,11 @@ fn Editor.perform(edit self, action: Action) {
   }
 }
 
-test "any edits can be undone and redone, identifiers included" (actions: List<Action>) {
+// Copying a line, pasting it and joining the two doubles it, so hundreds of actions can make
+// gigabytes.
+type Actions = List<Action> where it.size <= 40
+
+test "any edits can be undone and redone, identifiers included" (actions: Actions) {
   var editor = three_lines()
   for action in actions { editor.perform(action) }
   editor.insert("!")

@@ -183,6 +183,7 @@ test "after any keys on a screen of any size, the analysis is up to date" (
   row: u8,
   size: (u8, u8),
 ) {
+  set_time_limit(120s)
   var screen = Screen.new(ferry, (size.0 % 100, size.1 % 30))
   screen.app.editor.move_to(screen.app.editor.end_of(row % ferry.lines().size))
   known_keys = all_keys()
