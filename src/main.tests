@@ -111,3 +111,85 @@ test "--export refuses a script that's missing or has a mistake" with scenarios 
     expect read_file("a.json") is none
   })
 }
+
+const ctrl_y = "\x19"
+const ctrl_z = "\x1a"
+const backspace = "\x7f"
+const up = "\x1b[A"
+const left = "\x1b[D"
+const right = "\x1b[C"
+const end_key = "\x1b[F"
+const ctrl_end = "\x1b[1;5F"
+
+// The file of a script whose choices were written before their passages.
+fn dock(rest: Str, first_target: Str = "inn") -> Text {
+  """
+    == dock
+    * Go in. -> {first_target} #id:L0001
+    * Sneak round. -> inn_yard #id:L0002
+    {rest}
+    #next-id:L0004
+
+    """
+}
+
+// The same, with a third choice that leads to a passage of this name.
+fn dock_with_passage(name: Str) -> Text { dock("* Wait. -> {name} #id:L0003\n== {name}\n-> END") }
+
+// Presses the keys at the bottom of the script, and returns what's then saved.
+fn after_keys(script: Str, keys: Str) -> Text? {
+  write_file("a.dlg", script)
+  editor = start_editor()
+  editor.type_text("{ctrl_end}{keys}{ctrl_s}{ctrl_q}")
+  expect editor.wait_for_exit(5s) == 0
+  read_file("a.dlg")
+}
+
+test "completing a new heading leaves the choice without a passage as a dead end" with scenarios {
+  scenarios.run(main, autostart: false, () => {
+    write_file("a.dlg", dock(""))
+    editor = start_editor()
+    press(editor, "{ctrl_end}== inn\t", "== inn_yard")
+    expect screen(editor).contains("2 ■ * Go in. -> inn ")
+
+    press(editor, ctrl_e, "Not exported: line 2: Dead end: there's no passage called inn.")
+    expect read_file("a.dlg") == dock("== inn_yard") and read_file("a.json") is none
+  })
+}
+
+test "a new heading takes no jumps along after a move within its row, or a save" with scenarios {
+  keys = each("== inn{left}{right}_yard", "== nn{left}{left}i{end_key}{ctrl_s}_yard")
+  scenarios.run(main, autostart: false, () => {
+    expect after_keys(dock(""), keys) == dock("== inn_yard")
+  })
+}
+
+test "a new heading takes no jumps along when its keys are undone and redone" with scenarios {
+  (keys, name) = each(
+    ("", "inn"),
+    ("\t", "inn_yard"),
+    ("\t{ctrl_z}", "inn"),
+    ("\t{ctrl_z}{ctrl_y}", "inn_yard"),
+    ("\t{ctrl_z}{ctrl_y}{ctrl_z}", "inn"),
+    ("\t{ctrl_z}{ctrl_y}{ctrl_z}{end_key}_bar", "inn_bar"),
+  )
+  scenarios.run(main, autostart: false, () => {
+    expect after_keys(dock(""), "== inn{keys}") == dock("== {name}")
+  })
+}
+
+test "a retyped heading takes no jumps from a name that it had along the way" with scenarios {
+  (keys, name) =
+    each(("\t", "inn_yard"), ("\t{ctrl_z}{ctrl_z}", "stub"), ("{left.repeat(3)}old_", "old_inn"))
+  scenarios.run(main, autostart: false, () => {
+    expect after_keys(dock_with_passage("stub"), "{up}{end_key}{backspace.repeat(4)}inn{keys}")
+      == dock_with_passage(name)
+  })
+}
+
+test "jumps follow a new heading once the caret has left it and come back" with scenarios {
+  scenarios.run(main, autostart: false, () => {
+    expect after_keys(dock(""), "== inn\r-> END{up}{end_key}_bar")
+      == dock("== inn_bar\n-> END", first_target: "inn_bar")
+  })
+}
