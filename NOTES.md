@@ -11,7 +11,7 @@
 2. If it says that my line is unreachable, no player will ever see it.
 3. A fact that it calls always or never true at the caret is so for every player who gets there.
 4. Wherever a player can get stuck, it shows me a dead end.
-5. When I rename a passage, every jump to it still leads there, and nothing else changes.
+5. Renaming a passage changes every jump that led to it and nothing else, whichever keys I use to spell the new name. Writing a new heading never changes another line.
 6. A spoken line keeps its identifier when I reword it, move it, or close the script and open it again. A copy gets one that no line has had, so no recording is ever matched to the wrong line.
 7. I don't lose what I've typed unless I say so.
 
@@ -25,6 +25,6 @@
 - When a line is split, the part with its speaker keeps the identifier. When two are joined, the first keeps its own, and the second gets its own back if it's split off unchanged in that session.
 - A copied line whose original row has been deleted is pasted as a move. Text that's pasted from another program never brings an identifier.
 - If another editor duplicates a tag, the first spoken line with it keeps it. Two versions of one script that are edited separately count on from the same number, so their new lines can clash in the same way.
-- While a heading's new name is malformed or taken, its jumps keep the old name. They follow once it's mended, unless another line is edited first. No jumps follow a heading that starts out with the same name as another.
+- An undo or redo that stops partway through an earlier change to a heading takes that change up again, with the jumps that it had.
 - A save asks before it replaces another program's changes. Files are saved as UTF-8 with LF line endings.
 - After a hangup or SIGTERM, unsaved changes go to a new file, SCRIPT.N.unsaved, in the working folder, and the next session there says so. A kill or a power cut loses what wasn't saved.

@@ -40,11 +40,20 @@ Play begins at the first passage, with every fact false, and `-> END` finishes i
 | Tab | Complete the name of a passage, a fact or a speaker |
 | Ctrl-P | Play from the caret. There, `f` tries the other facts that a player could arrive with |
 | Ctrl-N, Ctrl-G | Go to the next mark, or to where this line jumps |
-| Ctrl-R | Rename this passage, and every jump to it. Retyping the name in its heading does the same |
+| Ctrl-R | Rename this passage, and every jump to it. You can also retype its heading, as below |
 | Ctrl-X, Ctrl-C, Ctrl-V | Cut, copy and paste the line, or what's selected with Shift and the arrows |
 | Alt-Up, Alt-Down | Move lines |
 | Ctrl-Z, Ctrl-Y | Undo, redo |
 | Ctrl-S, Ctrl-E, Ctrl-Q | Save, export, quit |
+
+## When jumps follow a heading
+
+Writing or retyping a heading is one change, from the first key that alters its row until the caret leaves that row or you edit another line. Completing, moving or selecting within the row, saving, and undoing or redoing those keys don't end it.
+
+- The jumps that led to the passage before the change began follow it, and no others. A new heading has none, and a name that a heading only has along the way brings none with it.
+- If you leave the row and come back, that's a new change, and every jump that leads there by then follows.
+- While the name is malformed or taken, the jumps wait at the old one, even if the caret leaves the row. They follow once it's mended, unless you edit another line first.
+- No jumps follow a heading that starts out with the same name as another, as a copy does.
 
 ## Identifiers and export
 

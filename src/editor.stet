@@ -2,7 +2,7 @@
 import unicode
 import ./clips { Joined, Position, Range }
 import ./document { Document, Line }
-import ./history { History }
+import ./history { History, Place }
 import ./renaming { Renaming }
 import ./script_file
 
@@ -25,7 +25,7 @@ pub type Editor {
   joined: Joined = Map(),
   history: History = History.new(),
   run: Run? = none,
-  // This lasts for as long as the edits stay within one row.
+  // This lasts from the first edit of a row until the caret leaves it or another row is edited.
   renaming: Renaming? = none,
 }
 
@@ -51,22 +51,28 @@ pub fn Editor.selection(self) -> Range {
   }
 }
 
-pub fn Editor.move_to(edit self, position: Position, is_selecting: Bool = false) {
+fn Editor.put_caret(edit self, position: Position, is_selecting: Bool = false) {
   require @text(position.row).is_boundary(position.offset)
 
   @caret = position
   @run = none
   if not is_selecting { @anchor = position }
+}
+
+pub fn Editor.move_to(edit self, position: Position, is_selecting: Bool = false) {
+  @put_caret(position, is_selecting)
 
   // A rename whose new name isn't usable yet waits for the writer to come back to it.
-  if @renaming is some(pending)
-      and (pending.jumps.is_empty() or pending.new_name(@text(pending.heading)) is not none) {
-    @renaming = none
+  if @renaming is some(pending) and not pending.is_waiting(@text(pending.heading)) {
+    @history.end_step()
+    if position.row != pending.heading { @renaming = none }
   }
 }
 
 pub fn Editor.select(edit self, from: Position, to: Position) {
-  @move_to(from)
+  require @text(from.row).is_boundary(from.offset)
+
+  @anchor = from
   @move_to(to, is_selecting: true)
 }
 
@@ -152,7 +158,7 @@ pub fn Editor.cut(edit self) {
   // The identifier leaves with the words, so that what's typed in their place is a new line.
   left = @document.lines[@caret.row]
   if left.id is not none and clip.any(line => line.id == left.id) {
-    @splice(@caret.row, @caret.row + 1, [Line { text: left.text }])
+    @rewrite_row(Line { text: left.text }, @renaming_of(@caret.row))
   }
 }
 
@@ -209,27 +215,30 @@ fn Editor.shifted(self, position: Position, rows: Int) -> Position {
 pub fn Editor.rename_passage(edit self, heading: Size, name: Str) {
   text = renaming.renamed_heading(@document.texts(), heading, name)
   @begin_edit()
-  @rewrite_row(heading, Line { text }, @renaming_of(heading))
+  @rewrite_row(Line { text }, @renaming_of(heading))
+  @renaming = none
 
   // The caret's own row may have changed under it.
   @move_to(@end_of(@caret.row))
 }
 
 pub fn Editor.undo(edit self) {
-  if @history.undo(edit @document, @caret) is some(caret) { @resume_at(caret) }
+  if @history.undo(edit @document, @place()) is some(place) { @resume_at(place) }
 }
 
 pub fn Editor.redo(edit self) {
-  if @history.redo(edit @document, @caret) is some(caret) { @resume_at(caret) }
+  if @history.redo(edit @document, @place()) is some(place) { @resume_at(place) }
 }
 
-fn Editor.resume_at(edit self, caret: Position) {
-  @renaming = none
+fn Editor.place(self) -> Place { Place { caret: @caret, renaming: @renaming } }
+
+fn Editor.resume_at(edit self, place: Place) {
+  @renaming = place.renaming
   @revision += 1
-  @move_to(caret)
+  @put_caret(place.caret)
 }
 
-// All the keys of a rename are undone together, since its jumps would be forgotten halfway.
+// Erasing a passage's name and typing another are undone together.
 fn Editor.begin_edit(edit self, run: Run? = none) {
   is_renaming =
     @renaming is some(pending) and pending.heading == @caret.row and pending.jumps.size > 0
@@ -244,14 +253,12 @@ fn Editor.replace_selection(edit self, clip: [Line]) {
   caret = Position { row, offset: lines[lines.size - 1].text.size - tail_size }
 
   if range.from.row == range.to.row and lines is [line] {
-    pending = @renaming_of(row)
-    @rewrite_row(row, line, pending)
-    @move_to(caret)
-    @renaming = pending
+    @rewrite_row(line, @renaming_of(row))
   } else {
     @splice(range.from.row, range.to.row + 1, lines)
-    @move_to(caret)
   }
+
+  @put_caret(caret)
 }
 
 fn Editor.renaming_of(self, row: Size) -> Renaming {
@@ -260,16 +267,19 @@ fn Editor.renaming_of(self, row: Size) -> Renaming {
 }
 
 // If the row is a heading, the jumps to its passage follow.
-fn Editor.rewrite_row(edit self, row: Size, line: Line, pending: Renaming) {
-  @splice(row, row + 1, [line])
+fn Editor.rewrite_row(edit self, line: Line, pending: Renaming) {
+  @splice(pending.heading, pending.heading + 1, [line], pending)
   for jump in pending.jumps {
     text = pending.follow(@text(jump), line.text)
     @splice(jump, jump + 1, [Line { text, id: @document.lines[jump].id }])
   }
+
+  @renaming = pending
 }
 
-fn Editor.splice(edit self, start: Size, end: Size, lines: [Line]) {
-  @history.splice(edit @document, start, end, lines, @caret)
+// This ends any rename. Undoing it goes back to the one that it's `part_of`.
+fn Editor.splice(edit self, start: Size, end: Size, lines: [Line], part_of: Renaming? = none) {
+  @history.splice(edit @document, start, end, lines, Place { caret: @caret, renaming: part_of })
   @renaming = none
   @revision += 1
 }

@@ -1,12 +1,16 @@
 // Undo and redo. Lines that come back ask for the identifiers that they had.
 import ./clips { Position }
 import ./document { Document, Line }
+import ./renaming { Renaming }
 
 // `added` lines, from row `start` on, took the place of `removed`.
 data Change { start: Size, added: Size, removed: List<Line> }
 
-// What one undo takes back, and where the caret was before it.
-data Step { changes: List<Change>, caret: Position }
+// Where the writer was, and the rename that was under way there.
+pub data Place { caret: Position, renaming: Renaming? }
+
+// What one undo takes back, and where the writer was before it.
+data Step { changes: List<Change>, place: Place }
 
 // Finished steps are frozen because the screen's event loop copies its state at every key.
 pub type History {
@@ -30,23 +34,23 @@ pub fn History.splice(
   start: Size,
   end: Size,
   lines: [Line],
-  caret: Position,
+  place: Place,
 ) {
-  var step = @open.take() else Step { changes: [], caret }
+  var step = @open.take() else Step { changes: [], place }
   step.changes.push(apply(edit script, start, end, lines))
   @open = step
   @undone.clear()
 }
 
-// Returns where the caret belongs, or none if there's nothing to undo.
-pub fn History.undo(edit self, edit script: Document, caret: Position) -> Position? {
+// Returns where the writer goes on from, or none if there's nothing to undo.
+pub fn History.undo(edit self, edit script: Document, place: Place) -> Place? {
   @end_step()
-  revert(edit @done, edit @undone, edit script, caret)
+  revert(edit @done, edit @undone, edit script, place)
 }
 
-pub fn History.redo(edit self, edit script: Document, caret: Position) -> Position? {
+pub fn History.redo(edit self, edit script: Document, place: Place) -> Place? {
   @end_step()
-  revert(edit @undone, edit @done, edit script, caret)
+  revert(edit @undone, edit @done, edit script, place)
 }
 
 fn apply(edit script: Document, start: Size, end: Size, lines: [Line]) -> Change {
@@ -60,14 +64,14 @@ fn revert(
   edit from: List<Frozen<Step>>,
   edit to: List<Frozen<Step>>,
   edit script: Document,
-  caret: Position,
-) -> Position? {
+  place: Place,
+) -> Place? {
   step = try from.pop()
   var changes = List<Change>()
   for change in reverse step.changes {
     changes.push(apply(edit script, change.start, change.start + change.added, change.removed))
   }
 
-  to.push(Frozen.of(Step { changes, caret }))
-  step.caret
+  to.push(Frozen.of(Step { changes, place }))
+  step.place
 }

@@ -2,14 +2,15 @@
 import ./outline { Mistake, Outline }
 import ./syntax { arrow }
 
-// The jumps are found once, before the first change. Otherwise a name that's typed on the way to
-// the new one could pick up another passage's jumps.
+// One change to a heading, however many keys it takes. The jumps are found once, before the first.
+// Otherwise a name that's typed on the way to the new one could pick up another passage's jumps.
 pub type Renaming {
   pub readonly heading: Size,
   // The rows of the jumps and choices that lead to the passage.
   pub readonly jumps: List<Size> = [],
   old_name: Text = "",
-  other_names: Set<Text> = Set(),
+  // It's frozen because each step of the history keeps a copy.
+  other_names: Frozen<Set<Text>> = Frozen.of(Set()),
 }
 
 // No jumps follow a row that isn't a heading, or one whose name another passage has too, as a fresh
@@ -17,20 +18,26 @@ pub type Renaming {
 pub fn Renaming.new(texts: [Str], heading: Size) -> Renaming {
   :passage(old_name) = syntax.parse(texts[heading]).statement else return Renaming { heading }
 
-  var renaming = Renaming { heading, old_name }
+  var jumps = List<Size>(), other_names = Set<Text>()
   for row, text in texts {
     statement = syntax.parse(text).statement
-    if statement.target() == old_name { renaming.jumps.push(row) }
-    if statement is :passage(name) and row != heading { renaming.other_names.add(name) }
+    if statement.target() == old_name { jumps.push(row) }
+    if statement is :passage(name) and row != heading { other_names.add(name) }
   }
 
-  if renaming.other_names.has(old_name) { Renaming { heading } } else { renaming }
+  if other_names.has(old_name) { return Renaming { heading } }
+  Renaming { heading, jumps, old_name, other_names: Frozen.of(other_names) }
 }
 
 // Returns the name in the heading's text, unless it's malformed or taken.
-pub fn Renaming.new_name(self, heading_text: Str) -> Text? {
+fn Renaming.new_name(self, heading_text: Str) -> Text? {
   :passage(name) = syntax.parse(heading_text).statement else return none
   if @other_names.has(name) { none } else { name }
+}
+
+// Returns whether there are jumps that can't follow until the heading's name is mended.
+pub fn Renaming.is_waiting(self, heading_text: Str) -> Bool {
+  @jumps.size > 0 and @new_name(heading_text) is none
 }
 
 // Returns what one of the jumps should say now. Until the new name is usable, it has the old one.
