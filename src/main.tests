@@ -112,6 +112,8 @@ test "--export refuses a script that's missing or has a mistake" with scenarios 
   })
 }
 
+const ctrl_r = "\x12"
+const ctrl_u = "\x15"
 const ctrl_y = "\x19"
 const ctrl_z = "\x1a"
 const backspace = "\x7f"
@@ -191,5 +193,12 @@ test "jumps follow a new heading once the caret has left it and come back" with 
   scenarios.run(main, autostart: false, () => {
     expect after_keys(dock(""), "== inn\r-> END{up}{end_key}_bar")
       == dock("== inn_bar\n-> END", first_target: "inn_bar")
+  })
+}
+
+test "jumps follow a new heading that's renamed at once by Ctrl-R" with scenarios {
+  scenarios.run(main, autostart: false, () => {
+    expect after_keys(dock(""), "== inn{ctrl_r}{ctrl_u}tavern\r")
+      == dock("== tavern", first_target: "tavern")
   })
 }
