@@ -72,6 +72,7 @@ type Action =
   | undo_and_redo(times: u8)
   | leave_and_return
   | edit_another_line
+  | rename(Piece)
 
 fn App.perform(edit self, action: Action, edit model: Model) {
   is_at_start = @editor.caret.offset == 0
@@ -115,6 +116,18 @@ fn App.perform(edit self, action: Action, edit model: Model) {
       @type_text(" ")
       @press(:backspace)
       @press(:end, :ctrl)
+      model.end_change(@heading())
+    }
+    // On a row that isn't a heading, Ctrl-R would rename the passage above.
+    :rename(piece) => if @analysis.outline.is_heading(@editor.last_row()) {
+      before = @heading()
+      @press(:escape)
+      @change((edit editor) => editor.rename_passage(editor.last_row(), piece.text)) catch _ {
+        expect piece is not (:a | :b)
+        return
+      }
+
+      if usable_name(before) is not none { model.end_change(before) }
       model.end_change(@heading())
     }
   }
