@@ -52,7 +52,8 @@ Writing or retyping a heading is one change, from the first key that alters its 
 
 - The jumps that led to the passage before the change began follow it, and no others. A new heading has none, and a name that a heading only has along the way brings none with it.
 - If you leave the row and come back, that's a new change, and every jump that leads there by then follows.
-- While the name is malformed or taken, the jumps wait at the old one, even if the caret leaves the row. They follow once it's mended, unless you edit another line first.
+- Ctrl-R is always a change of its own. Every jump that leads to the passage at that moment follows.
+- While the name is malformed or taken, the jumps wait at the old one, even if the caret leaves the row. They follow once it's mended, by typing or by Ctrl-R, unless you edit another line first.
 - No jumps follow a heading that starts out with the same name as another, as a copy does.
 
 ## Identifiers and export

@@ -62,11 +62,15 @@ fn Editor.put_caret(edit self, position: Position, is_selecting: Bool = false) {
 pub fn Editor.move_to(edit self, position: Position, is_selecting: Bool = false) {
   @put_caret(position, is_selecting)
 
-  // A rename whose new name isn't usable yet waits for the writer to come back to it.
-  if @renaming is some(pending) and not pending.is_waiting(@text(pending.heading)) {
+  if @renaming is some(pending) and not @has_waiting_jumps() {
     @history.end_step()
     if position.row != pending.heading { @renaming = none }
   }
+}
+
+// A rename whose new name isn't usable yet waits for the writer to mend it.
+fn Editor.has_waiting_jumps(self) -> Bool {
+  @renaming is some(pending) and pending.is_waiting(@text(pending.heading))
 }
 
 pub fn Editor.select(edit self, from: Position, to: Position) {
@@ -211,9 +215,11 @@ fn Editor.shifted(self, position: Position, rows: Int) -> Position {
   if row > @last_row() { @end_of(@last_row()) } else { Position { ..position, row } }
 }
 
-// Fails with a Mistake, and changes nothing, if the passage can't have that name.
+// This is a change of its own, apart from any typing in the heading before or after it. It fails
+// with a Mistake, and changes nothing, if the passage can't have that name.
 pub fn Editor.rename_passage(edit self, heading: Size, name: Str) {
   text = renaming.renamed_heading(@document.texts(), heading, name)
+  if not @has_waiting_jumps() { @renaming = none }
   @begin_edit()
   @rewrite_row(Line { text }, @renaming_of(heading))
   @renaming = none

@@ -66,6 +66,13 @@ test "jumps wait while the new name is taken, even if the caret goes to look" {
   expect editor.whole_text() == harbor_with("dock23")
 }
 
+test "a rename mends a name that's taken, and leaves the other passage's jumps alone" {
+  var editor = at_first_heading()
+  editor.insert("2")
+  editor.rename_passage(0, "quay")
+  expect editor.whole_text() == harbor_with("quay")
+}
+
 test "renaming a copy of a passage leaves the original's jumps alone" {
   var editor = at_first_heading()
   editor.duplicate_lines()
