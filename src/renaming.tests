@@ -88,6 +88,78 @@ test "a new heading takes no jumps along as it's typed" {
   expect editor.whole_text() == "{harbor}\n== door"
 }
 
+test "a new heading that's pasted along with a line break takes no jumps along" {
+  var editor = at_first_heading()
+  editor.move_to(editor.end_of(8))
+  editor.insert("\n== do")
+  editor.insert("or")
+  expect editor.whole_text() == "{harbor}\n== door"
+}
+
+test "jumps follow a name that's pasted along with a line break" {
+  var editor = at_first_heading()
+  editor.select(Position { offset: 3 }, editor.end_of(0))
+  editor.insert("quay\n")
+  expect editor.whole_text() == harbor_with("quay").replace_first("\n", "\n\n")
+  editor.undo()
+  expect editor.whole_text() == harbor
+}
+
+test "jumps stay with a retyped heading when a line is typed in front of it" {
+  line = each("// note", "== inn")
+  var editor = at_first_heading()
+  editor.insert("s")
+  editor.move_to(Position {})
+  for key in "{line}\n".chars { editor.insert("{key}") }
+  expect editor.whole_text() == "{line}\n{harbor_with("docks")}"
+}
+
+test "a name that's split by mistake and joined again picks up no jumps" {
+  var editor = at_first_heading()
+  editor.move_to(Position { offset: each(0..=7) })
+  editor.insert("\n")
+  editor.delete(:back)
+  expect editor.whole_text() == harbor
+  editor.move_to(editor.end_of(0))
+  editor.insert("s")
+  expect editor.whole_text() == harbor_with("docks")
+}
+
+test "a heading that's joined to a jump to it, and split off again, still takes that jump along" {
+  var editor = Editor.new(script_file.read("-> a\n== a\n-> a"))
+  editor.move_to(Position { row: each(1, 2) })
+  editor.delete(:back)
+  editor.insert("\n")
+  editor.move_to(editor.end_of(1))
+  editor.insert("b")
+  expect editor.whole_text() == "-> ab\n== ab\n-> ab"
+}
+
+test "erasing the line above a heading, from the heading's own row, doesn't lose its jumps" {
+  var editor = Editor.new(script_file.read("//\n== a\n-> a"))
+  editor.move_to(Position { row: 1 })
+  for _ in 0..3 { editor.delete(:back) }
+  editor.move_to(editor.end_of(0))
+  editor.insert("b")
+  expect editor.whole_text() == "== ab\n-> ab"
+}
+
+test "a deleted passage's jumps don't go to the one below" {
+  var editor = Editor.new(script_file.read("== a\n== b\n-> a"))
+  if each(true, false) {
+    offset = each(0, 3)
+    editor.select(Position { offset }, Position { row: 1, offset })
+    editor.delete(:back)
+  } else {
+    editor.move_to(Position { row: 1 })
+    for _ in 0..5 { editor.delete(:back) }
+  }
+
+  editor.move_to(editor.end_of(0))
+  editor.insert("c")
+  expect editor.whole_text() == "== bc\n-> a"
+}
+
 type Name = a | aa | b | ab
 
 test "a rename never changes where play goes" (jumps: [List<Name>; 3], renamed: u8, name: Name) {
