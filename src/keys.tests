@@ -38,6 +38,8 @@ fn App.press(edit self, key: Key, mods: Mods = :plain) { _ = handle(edit self, :
 
 fn App.press_ctrl(edit self, letter: Char) { @press(:char(letter), :ctrl) }
 
+fn App.paste(edit self, text: Str) { _ = handle(edit self, :paste(text)) }
+
 fn App.type_text(edit self, text: Str) {
   for c in text.chars { @press(:char(c)) }
 }
@@ -72,6 +74,8 @@ type Action =
   | undo_and_redo(times: u8)
   | leave_and_return
   | edit_another_line
+  | type_line_in_front
+  | paste_with_line_break(Piece)
   | rename(Piece)
 
 fn App.perform(edit self, action: Action, edit model: Model) {
@@ -118,6 +122,20 @@ fn App.perform(edit self, action: Action, edit model: Model) {
       @press(:end, :ctrl)
       model.end_change(@heading())
     }
+    // These two take out the line that they add.
+    :type_line_in_front => {
+      @press(:home)
+      @type_text("//")
+      for key in [Key.enter, :left] { @press(key) }
+      @press_ctrl('x')
+      model.end_change(@heading())
+    }
+    :paste_with_line_break(piece) => {
+      @press(:end)
+      @paste("{piece.text}\n")
+      @press(:backspace)
+      model.end_change(@heading())
+    }
     // On a row that isn't a heading, Ctrl-R would rename the passage above.
     :rename(piece) => if @analysis.outline.is_heading(@editor.last_row()) {
       before = @heading()
@@ -133,15 +151,22 @@ fn App.perform(edit self, action: Action, edit model: Model) {
   }
 }
 
+type Start = existing | blank_row | pasted(Piece)
+
 type Actions = List<Action> where it.size <= 40
 
 test "whichever keys spell a heading, just the jumps that led to it follow" (
-  is_new: Bool,
+  start: Start,
   actions: Actions,
 ) {
-  var model = Model { heading: if is_new { "" } else { "== s" } }
+  var model = Model { heading: if start is :existing { "== s" } else { "" } }
   var app = App.new(script_file.read(script(model.targets, model.heading)))
   app.press(:end, :ctrl)
+  if start is :pasted(piece) {
+    app.press(:backspace)
+    app.paste("\n== {piece.text}")
+    model.is_first_change = false
+  }
 
   for action in actions {
     app.perform(action, edit model)
