@@ -25,6 +25,7 @@
 - When a line is split, the part with its speaker keeps the identifier. When two are joined, the first keeps its own, and the second gets its own back if it's split off unchanged in that session.
 - A copied line whose original row has been deleted is pasted as a move. Text that's pasted from another program never brings an identifier.
 - If another editor duplicates a tag, the first spoken line with it keeps it. Two versions of one script that are edited separately count on from the same number, so their new lines can clash in the same way.
+- Splitting a heading's name, or pasting a line break with part of it, is retyping it. A pasted heading is a new one. No jumps follow two headings that are run together on one row.
 - An undo or redo that stops partway through an earlier change to a heading takes that change up again, with the jumps that it had.
 - A save asks before it replaces another program's changes. Files are saved as UTF-8 with LF line endings.
 - After a hangup or SIGTERM, unsaved changes go to a new file, SCRIPT.N.unsaved, in the working folder, and the next session there says so. A kill or a power cut loses what wasn't saved.

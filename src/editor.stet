@@ -3,7 +3,7 @@ import unicode
 import ./clips { Joined, Position, Range }
 import ./document { Document, Line }
 import ./history { History, Place }
-import ./renaming { Renaming }
+import ./renaming { Renaming, heading_name }
 import ./script_file
 
 pub type Direction = back | forward
@@ -60,12 +60,12 @@ fn Editor.put_caret(edit self, position: Position, is_selecting: Bool = false) {
 }
 
 pub fn Editor.move_to(edit self, position: Position, is_selecting: Bool = false) {
-  @put_caret(position, is_selecting)
-
-  if @renaming is some(pending) and not @has_waiting_jumps() {
+  if @renaming is not none and not @has_waiting_jumps() {
     @history.end_step()
-    if position.row != pending.heading { @renaming = none }
+    if position.row != @caret.row { @renaming = none }
   }
+
+  @put_caret(position, is_selecting)
 }
 
 // A rename whose new name isn't usable yet waits for the writer to mend it.
@@ -261,10 +261,57 @@ fn Editor.replace_selection(edit self, clip: [Line]) {
   if range.from.row == range.to.row and lines is [line] {
     @rewrite_row(line, @renaming_of(row))
   } else {
-    @splice(range.from.row, range.to.row + 1, lines)
+    @replace_rows(range, lines)
   }
 
   @put_caret(caret)
+}
+
+// Makes an edit that adds or removes a line break. That can retype a heading or write one too.
+fn Editor.replace_rows(edit self, range: Range, lines: [Line]) {
+  (start, end) = (range.from.row, range.to.row + 1)
+  old_names = @document.lines[start..end].filter_map(line => heading_name(line.text))
+  bottom = lines.size - 1
+
+  if @surviving_heading(range, bottom) is some((pending, edge)) {
+    intact = lines.find_where(line => {
+      line.text == @text(pending.heading) or heading_name(line.text) == pending.latest_name
+    })
+
+    if intact is some(at) {
+      // Only the lines around the heading are edited, which ends its change.
+      @update_jumps(pending, lines[at].text)
+      @splice(start, end, lines)
+    } else {
+      @splice(start, end, lines, pending)
+      moved = pending.after_splice(start, end, lines.size, @document.texts(), start + edge)
+      @update_jumps(moved, lines[edge].text)
+    }
+
+    if (intact else edge) == bottom { return }
+  } else {
+    @splice(start, end, lines)
+  }
+
+  // The caret ends up on the bottom line, so the writer may go on with a new heading there.
+  if heading_name(lines[bottom].text) is some(name) and not old_names.has(name) {
+    @renaming = Renaming.without_jumps(start + bottom, name)
+  }
+}
+
+// If replacing the range leaves some of just one heading, this returns its change, and whether
+// that's left in the top line or the bottom one.
+fn Editor.surviving_heading(self, range: Range, bottom: Size) -> (Renaming, Size)? {
+  Range { from, to } = range
+  var edges = List<(Size, Size)>()
+  if not @text(from.row)[..from.offset].is_blank() { edges.push((from.row, 0)) }
+  if not @text(to.row)[to.offset..].is_blank() { edges.push((to.row, bottom)) }
+  edges.dedup_by(((row, _)) => row)
+
+  headings = edges
+    .map(((row, edge)) => (@renaming_of(row), edge))
+    .filter(((pending, _)) => pending.latest_name is not none)
+  if headings is [only] { only } else { none }
 }
 
 fn Editor.renaming_of(self, row: Size) -> Renaming {
@@ -275,11 +322,17 @@ fn Editor.renaming_of(self, row: Size) -> Renaming {
 // If the row is a heading, the jumps to its passage follow.
 fn Editor.rewrite_row(edit self, line: Line, pending: Renaming) {
   @splice(pending.heading, pending.heading + 1, [line], pending)
+  @update_jumps(pending, line.text)
+}
+
+// Points the jumps at the heading, and leaves its change under way.
+fn Editor.update_jumps(edit self, take pending: Renaming, heading_text: Str) {
   for jump in pending.jumps {
-    text = pending.follow(@text(jump), line.text)
-    @splice(jump, jump + 1, [Line { text, id: @document.lines[jump].id }])
+    line = Line { text: pending.follow(@text(jump), heading_text), id: @document.lines[jump].id }
+    if line != @document.lines[jump] { @splice(jump, jump + 1, [line]) }
   }
 
+  pending.note_name(heading_text)
   @renaming = pending
 }
 

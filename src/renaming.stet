@@ -9,14 +9,24 @@ pub type Renaming {
   // The rows of the jumps and choices that lead to the passage.
   pub readonly jumps: List<Size> = [],
   old_name: Text = "",
+  // The last usable name that the heading had, by which it's known if its row is split.
+  pub readonly latest_name: Text? = none,
   // It's frozen because each step of the history keeps a copy.
   other_names: Frozen<Set<Text>> = Frozen.of(Set()),
+}
+
+pub fn heading_name(text: Str) -> Text? {
+  if syntax.parse(text).statement is :passage(name) { name } else { none }
+}
+
+pub fn Renaming.without_jumps(heading: Size, name: Str) -> Renaming {
+  Renaming { heading, latest_name: name }
 }
 
 // No jumps follow a row that isn't a heading, or one whose name another passage has too, as a fresh
 // copy's does.
 pub fn Renaming.new(texts: [Str], heading: Size) -> Renaming {
-  :passage(old_name) = syntax.parse(texts[heading]).statement else return Renaming { heading }
+  old_name = heading_name(texts[heading]) else return Renaming { heading }
 
   var jumps = List<Size>(), other_names = Set<Text>()
   for row, text in texts {
@@ -25,13 +35,33 @@ pub fn Renaming.new(texts: [Str], heading: Size) -> Renaming {
     if statement is :passage(name) and row != heading { other_names.add(name) }
   }
 
-  if other_names.has(old_name) { return Renaming { heading } }
-  Renaming { heading, jumps, old_name, other_names: Frozen.of(other_names) }
+  if other_names.has(old_name) { return Renaming.without_jumps(heading, old_name) }
+  Renaming { heading, jumps, old_name, latest_name: old_name, other_names: Frozen.of(other_names) }
+}
+
+// Returns the same change, once `added` rows have replaced those from `start` up to `end`, and left
+// the heading on this row of these texts.
+pub fn Renaming.after_splice(
+  self,
+  start: Size,
+  end: Size,
+  added: Size,
+  texts: [Str],
+  heading: Size,
+) -> Renaming {
+  above = @jumps.filter(row => row < start)
+  below = @jumps.filter(row => row >= end).map(row => Size(row - end + start + added))
+  other_names = (texts[..heading] + texts[heading + 1..]).filter_map(text => heading_name(text))
+  Renaming { ..self, heading, jumps: above + below, other_names: Frozen.of(Set.of(other_names)) }
+}
+
+pub fn Renaming.note_name(edit self, heading_text: Str) {
+  if @new_name(heading_text) is some(name) { @latest_name = name }
 }
 
 // Returns the name in the heading's text, unless it's malformed or taken.
 fn Renaming.new_name(self, heading_text: Str) -> Text? {
-  :passage(name) = syntax.parse(heading_text).statement else return none
+  name = try heading_name(heading_text)
   if @other_names.has(name) { none } else { name }
 }
 
