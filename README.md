@@ -88,7 +88,8 @@ Also proved:
 **Only tested:**
 - Turning the text into the graph and a route back into choices, the dead ends, and the playthrough. These are compared with a separate, slow model on generated stories.
 - Which identifier a line asks for after typing, splitting, joining, cutting, pasting and undoing, and that identifiers read back from the file.
-- Renaming, completion, the contents of the export, and the screens.
+- Which jumps follow a heading. This is compared with a plain model on generated keys.
+- Completion, the contents of the export, and the screens.
 - Keeping your work through a power cut, a full disk, a hangup or a second editor.
 
 Indexes and arithmetic are checked at run time. If such a check fails in the editor, that one key is undone.

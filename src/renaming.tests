@@ -88,6 +88,25 @@ test "a new heading takes no jumps along as it's typed" {
   expect editor.whole_text() == "{harbor}\n== door"
 }
 
+test "undoing a completion after leaving the row takes its change up again" {
+  var editor = at_first_heading()
+  editor.move_to(editor.end_of(8))
+  for keys in ["\n", "== do", "or"] { editor.insert(keys) }
+  editor.move_to(Position {})
+  editor.undo()
+  editor.insert("me")
+  expect editor.whole_text() == "{harbor}\n== dome"
+}
+
+test "what's typed after a move within the heading is undone by itself" {
+  var editor = at_first_heading()
+  editor.insert("s")
+  editor.move_to(Position { offset: 3 })
+  editor.insert("a")
+  editor.undo()
+  expect editor.whole_text() == harbor_with("docks")
+}
+
 test "a new heading that's pasted along with a line break takes no jumps along" {
   var editor = at_first_heading()
   editor.move_to(editor.end_of(8))

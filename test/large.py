@@ -68,6 +68,9 @@ try:
     press(terminal, "14 caret moves", "\x1b[B" * 13 + "\x1b[F", "L0001")
     press(terminal, "10 keys of rewording", " Reworded!", "Reworded!")
     press(terminal, "4 keys of renaming", "\x1b[A\x1b[F_hub", "p0_hub")
+    press(terminal, "splitting the name", "\x1b[D\r", "mistake")
+    press(terminal, "joining it, and Ctrl-R", "\x7f\x12s\r", "Renamed")
+    press(terminal, "undoing that", "\x1a\x1b[F", "F1")
     press(terminal, "a change to the flow", "\r[if f3] -> gone", "called gone")
     press(terminal, "taking it out", "\x18\x10", "From line 14")
     press(terminal, "save and export", "\x05", "exported")
