@@ -1,10 +1,7 @@
 # Notes
 
 ## Open questions
-- The spec asks for a stated limit on facts, and gives no number. It's 12.
-- The spec names no format for the export. It's JSON.
-- Is a choice a spoken line? It's taken to be one, so it has an identifier.
-- What's a dead end? It's taken to include a loop that a player can't leave, so a conversation that's meant to go round for ever is marked too.
+- When two headings share a name, which do its jumps belong to? Play goes to the first, but a copy can be on either side of its original. So they follow neither, even by Ctrl-R.
 
 ## Rules that must always hold
 1. If the editor says that my line can be reached, the choices that it shows me get there.
@@ -18,7 +15,7 @@
 ## Other rules
 - A line with a condition counts as reached only when that holds, and a choice when it's offered. The facts shown are those from just before the line takes effect. If its condition never holds, they're those of the players who pass it by.
 - Speech needs a speaker. Any other prose is marked as a mistake.
-- A loop with no way out is marked at each choice that can lead into it, or at the first heading if no playthrough ever stops.
+- A loop with no way out is a dead end even if it's meant to go round for ever. It's marked at each choice that can lead into it, or at the first heading if no playthrough ever stops.
 - A route that's too long for the side panel can be read in full at the top of the playthrough, with Page Up.
 - An export is refused if the script has a mistake or jumps to a missing passage. Other dead ends, unreachable lines and too many facts don't stop it.
 - Erasing a line's words and typing others on the same row is rewording. If the row is still blank when the script is closed, its identifier is retired.
