@@ -1,16 +1,9 @@
 // Compares the analysis and the playthrough with a slow model, which plays generated stories a line
 // at a time. The model shares no code with the program.
-import random
 import ./analysis { Analysis, Finding }
 import ./play { Playthrough }
 import ./reach { Certainty }
-
-const fact_count = 3
-
-// Passages are numbered. -1 is END, and a number past the last passage is a missing one.
-type Action = heading(Int) | blank | say | assign(Size, Bool) | choice(Int) | jump(Int)
-
-data Item { action: Action, tests: List<(Size, Bool)> = [] }
+import ./stories { Item, fact_count, generate, script_of }
 
 type Known = [Bool; fact_count]
 
@@ -21,53 +14,6 @@ type Outcome = goes_on(Player) | stops | runs_out
 
 // One thing that a player can do next. `played` is none if they pass over the row.
 data Move { played: Size?, outcome: Outcome }
-
-fn generate(seed: Int) -> List<Item> {
-  var rng = random.new(seed), story = List<Item>()
-  passages = 1 + rng.below(5)
-  for number in 0..passages {
-    story.push(Item { action: :heading(number) })
-    for _ in 0..rng.below(8) {
-      target = if rng.below(20) == 0 { passages } else { rng.below(passages + 1) - 1 }
-      action: Action = match rng.below(10) {
-        0 => :blank
-        1 => :say
-        2..=4 => :assign(rng.below(fact_count), rng.below(4) > 0)
-        5..=8 => :choice(target)
-        else => :jump(target)
-      }
-
-      count = if action is :blank { 0 } else { [0, 0, 1, 1, 2][rng.below(5)] }
-      tests = List.filled_by(count, _ => (Size(rng.below(fact_count)), rng.below(2) == 0))
-      story.push(Item { action, tests })
-    }
-  }
-
-  story
-}
-
-// The facts are declared last, so that an item's position is its row.
-fn script_of(story: [Item]) -> Text {
-  var script = ""
-  for item in story {
-    tests = item.tests.map(((fact, value)) => if value { "f{fact}" } else { "not f{fact}" })
-    if not tests.is_empty() { script.add("[if {tests.join(" and ")}] ") }
-    script.add(match item.action {
-      :heading(number) => "== p{number}\n"
-      :blank => "\n"
-      :say => "Ann: Hello\n"
-      :assign(fact, true) => "~ set f{fact}\n"
-      :assign(fact, false) => "~ clear f{fact}\n"
-      :choice(-1) => "* Go -> END\n"
-      :choice(target) => "* Go -> p{target}\n"
-      :jump(-1) => "-> END\n"
-      :jump(target) => "-> p{target}\n"
-    })
-  }
-
-  for fact in 0..fact_count { script.add("~ fact f{fact}\n") }
-  script
-}
 
 fn Item.passes(self, known: Known) -> Bool { @tests.all(((fact, value)) => known[fact] == value) }
 
@@ -160,7 +106,7 @@ fn gets_there(story: [Item], choices: [Size], row: Size) -> Bool {
 }
 
 fn certainty(players: [Player], fact: Size) -> Certainty {
-  count = players.count(player => player.known[fact])
+  count = players.count(player => fact < fact_count and player.known[fact])
   if count == 0 { :not_ever } else if count == players.size { :always } else { :sometimes }
 }
 
@@ -183,7 +129,9 @@ fn rows_marked(found: Analysis, is_wanted: fn(Finding) -> Bool) -> Set<Size> {
 
 test "reachability, routes and facts agree with the model" (seed: Int) {
   story = generate(seed)
-  found = Analysis.new(script_of(story).lines())
+  script = script_of(story, seed)
+  found = Analysis.new(script.lines())
+  declared = script.count("~ fact")
   everyone = all_players(story, newcomer)
   for row, item in story {
     if item.action is :blank { continue }
@@ -193,8 +141,8 @@ test "reachability, routes and facts agree with the model" (seed: Int) {
 
     choices = found.route_to(row) else continue
     expect gets_there(story, choices, row)
-    expect found.knowledge_at(row)?.values()
-      == List.filled_by(fact_count, fact => certainty(players, fact))
+    expect found.knowledge_at(row)
+      == Map.of_pairs(List.filled_by(declared, fact => ("f{fact}", certainty(players, fact))))
   }
 }
 
@@ -214,7 +162,7 @@ test "dead ends agree with the model, in stories that have each kind" {
       }
     }
 
-    found = Analysis.new(script_of(story).lines())
+    found = Analysis.new(script_of(story, seed).lines())
     expect rows_marked(found, finding => finding is :falls_off(_)) == running_out
     expect rows_marked(found, finding => finding is :trap(_)) == traps
     expect found.findings[0].has(:endless_story) == not can_stop(story, newcomer)
@@ -229,7 +177,7 @@ test "dead ends agree with the model, in stories that have each kind" {
 
 test "a playthrough agrees with the model" (seed: Int, picks: [u8; 8]) {
   story = generate(seed)
-  paths = Analysis.new(script_of(story).lines()).paths else panic("too many facts")
+  paths = Analysis.new(script_of(story, seed).lines()).paths else panic("too many facts")
   var game = Playthrough.from_row(paths, 0) else panic("the start is reachable")
   var outcome = Outcome.goes_on(newcomer), transcript = List<Size>(), made = 0, idle = 0
 
