@@ -1,7 +1,9 @@
 // Compares the analysis and the playthrough with a slow model, which plays generated stories a line
 // at a time. The model shares no code with the program.
-import ./analysis { Analysis, Finding }
-import ./play { Playthrough }
+import ./analysis { Analysis, Finding, Paths }
+import ./chart { Chart }
+import ./flow
+import ./play { Playthrough, Status }
 import ./reach { Certainty }
 import ./stories { Item, fact_count, generate, script_of }
 
@@ -175,20 +177,24 @@ test "dead ends agree with the model, in stories that have each kind" {
   expect stories_running_out >= 10 and stories_with_traps >= 10 and endless_stories >= 10
 }
 
-test "a playthrough agrees with the model" (seed: Int, picks: [u8; 8]) {
-  story = generate(seed)
-  paths = Analysis.new(script_of(story, seed).lines()).paths else panic("too many facts")
-  var game = Playthrough.from_row(paths, 0) else panic("the start is reachable")
-  var outcome = Outcome.goes_on(newcomer), transcript = List<Size>(), made = 0, idle = 0
-
+// Makes the same choices in the playthrough and in the model, and compares what they play.
+fn expect_same_play(
+  story: [Item],
+  chart: Chart,
+  take game: Playthrough,
+  first: Player,
+  picks: [u8],
+) {
+  var outcome = Outcome.goes_on(first), transcript = List<Size>(), made = 0, idle = 0
+  var is_ended = false
   while outcome is :goes_on(player) {
     options = moves(story, player)
     var position: Size = 0
     if is_menu(story, options) {
       expect game.transcript == transcript
-      expect game.choices(paths.chart) == options.filter_map(move => move.played)
+      expect game.choices(chart) == options.filter_map(move => move.played)
       position = (picks.get(made) else return) % options.size
-      game.choose(paths.chart, position)
+      game.choose(chart, position)
       (made, idle) = (made + 1, 0)
     } else if idle > patience(story) {
       expect game.now.status is :looping
@@ -197,11 +203,80 @@ test "a playthrough agrees with the model" (seed: Int, picks: [u8; 8]) {
 
     if options[position].played is some(row) and story[row].action is not :blank | :heading(_) {
       transcript.push(row)
+      is_ended = story[row].action is :choice(-1) | :jump(-1)
     }
 
     outcome = options[position].outcome
     idle += 1
   }
 
-  expect game.transcript == transcript and game.now.status is :ended | :dead_end
+  expect game.transcript == transcript
+  expect game.now.status == if is_ended { Status.ended } else { :dead_end }
+}
+
+fn starting_facts(found: Analysis, paths: Paths, game: Playthrough) -> Known {
+  facts = paths.search.reach.visits[game.entrances[game.entrance]].state.facts
+  var known = [false; fact_count]
+  for fact in 0..fact_count {
+    known[fact] = flow.is_true(found.outline.facts["f{fact}"], facts)
+  }
+
+  known
+}
+
+test "from any row, a playthrough tries each player who gets there, and agrees with the model" (
+  seed: Int,
+  picks: [u8; 8],
+) {
+  story = generate(seed)
+  found = Analysis.new(script_of(story, seed).lines())
+  paths = found.paths else panic("too many facts")
+  everyone = all_players(story, newcomer)
+  for row, item in story {
+    if item.action is :blank { continue }
+    var untried = everyone.filter(player => moves(story, player).any(move => move.played == row))
+    from_row = Playthrough.from_row(paths, row)
+    expect (from_row is none) == untried.is_empty()
+
+    var game = from_row else continue
+    for _ in 0..game.entrances.size {
+      known = starting_facts(found, paths, game)
+      player = untried.find_where(each => each.known == known) else panic("no player has these")
+      expect gets_there(story, paths.choices_to(game.entrances[game.entrance]), row)
+      expect_same_play(story, paths.chart, game, untried.remove(player), picks)
+      game.try_other_facts(paths)
+    }
+
+    expect untried.is_empty()
+  }
+}
+
+// Returns whether a newcomer who makes just these choices has then run out, or can never stop.
+fn gets_stuck(story: [Item], choices: [Size]) -> Bool {
+  var player = newcomer, made = 0
+  for _ in 0..patience(story) * (choices.size + 1) {
+    var options = moves(story, player)
+    if is_menu(story, options) {
+      if made == choices.size { break }
+      options.retain(move => move.played == choices[made])
+      made += 1
+    }
+
+    [move] = options else return false
+    :goes_on(next) = move.outcome else return move.outcome is :runs_out and made == choices.size
+    player = next
+  }
+
+  made == choices.size and not can_stop(story, player)
+}
+
+test "the choices that are shown for a dead end get a player stuck" (seed: Int) {
+  story = generate(seed)
+  found = Analysis.new(script_of(story, seed).lines())
+  for row, findings in found.findings {
+    for finding in findings {
+      if finding is not :falls_off(_) | :trap(_) { continue }
+      expect found.route_into(row, finding) is some(choices) and gets_stuck(story, choices)
+    }
+  }
 }
