@@ -3,7 +3,7 @@
 //
 // A clip is a stretch of text, as a list of at least one line. Its first and last may be parts of
 // lines, so a line break alone is two empty lines.
-import ./document { Id, Line, is_spoken }
+import ./document { Id, Line, Part, is_spoken }
 import ./syntax
 
 // `offset` counts bytes from the start of the row.
@@ -13,11 +13,7 @@ pub Position is Ordered
 
 pub data Range { from: Position, to: Position }
 
-// The identifiers of lines that have been run together with other text, by what they said at the
-// time. It lets a line get its identifier back when it's split off again.
-pub type Joined = Map<Text, Id>
-
-// A part of a line takes the identifier along only if it has all that the line says.
+// A piece of a line takes the identifier along only if it has all that the line says.
 pub fn copy_range(lines: [Line], range: Range) -> List<Line> {
   var clip = List<Line>()
   for row in range.from.row..=range.to.row {
@@ -25,7 +21,16 @@ pub fn copy_range(lines: [Line], range: Range) -> List<Line> {
     start = if row == range.from.row { range.from.offset } else { 0 }
     end = if row == range.to.row { range.to.offset } else { line.text.size }
     text = line.text[start..end]
-    clip.push(Line { text, id: if says_the_same(text, line.text) { line.id } else { none } })
+    clip.push(
+      if says_the_same(text, line.text) {
+        Line { ..line, text }
+      } else if text.is_blank() or range.from.row == range.to.row {
+        Line { text }
+      } else {
+        // Wherever it's pasted, it may make the whole line again.
+        Line { text, parts: with_own_part(line) }
+      }
+    )
   }
 
   clip
@@ -41,7 +46,7 @@ fn says_the_same(one: Str, other: Str) -> Bool {
 }
 
 // Returns the lines that take the place of the range's rows, when the clip replaces the range.
-pub fn paste_over(lines: [Line], range: Range, clip: [Line], edit joined: Joined) -> List<Line> {
+pub fn paste_over(lines: [Line], range: Range, clip: [Line]) -> List<Line> {
   require clip.size > 0
 
   first = lines[range.from.row]
@@ -52,19 +57,15 @@ pub fn paste_over(lines: [Line], range: Range, clip: [Line], edit joined: Joined
   // What's left of a line comes before any copy of it.
   var pasted = copy clip
   for edit line in pasted {
-    if line.id == head.id or line.id == tail.id { line.id = none }
+    if line.id is not none and (line.id == head.id or line.id == tail.id) {
+      line = Line { text: line.text }
+    }
   }
 
   bottom = pasted.size - 1
   is_one_row = range.from.row == range.to.row
 
-  // If two of these say the same, the later one counts.
-  if not head.text.is_blank() { remember(pasted[0], edit joined) }
-  if not tail.text.is_blank() { remember(pasted[bottom], edit joined) }
-  if not head.text.is_blank() and not is_one_row { remember(first, edit joined) }
-  if not tail.text.is_blank() and (head.text.is_blank() or not is_one_row) {
-    remember(last, edit joined)
-  }
+  parts = parts_involved(first, head, pasted, tail, if is_one_row { none } else { last })
 
   pasted[bottom] = Line {
     text: pasted[bottom].text + tail.text,
@@ -82,11 +83,12 @@ pub fn paste_over(lines: [Line], range: Range, clip: [Line], edit joined: Joined
     // Replacing all of a line's words is rewording it.
     pasted[0].id = pasted[0].id else first.id
   } else if bottom > 0 and not head.text.is_blank() and not tail.text.is_blank() {
-    (upper, lower) = ids_after_split(first, pasted[0].text, pasted[bottom].text, joined)
+    (upper, lower) = ids_after_split(first, pasted[0].text, pasted[bottom].text, parts)
     pasted[0].id = upper
     pasted[bottom].id = lower
   }
 
+  share_parts(edit pasted, parts)
   pasted
 }
 
@@ -94,12 +96,56 @@ fn remnant(line: Line, text: Str) -> Line {
   Line { text, id: if text.is_blank() { none } else { line.id } }
 }
 
-fn remember(line: Line, edit joined: Joined) {
-  if line.id is some(id) {
-    joined[line.text.trim()] = id
-  } else {
-    joined.swap_remove(line.text.trim())
+fn as_part(line: Line) -> Part { Part { text: line.text.trim(), id: line.id } }
+
+// Text that has no identifier may be a key or two, and not a line.
+fn with_own_part(line: Line) -> List<Part> {
+  if line.id is none { line.parts } else { line.parts + [as_part(line)] }
+}
+
+// Returns the parts of what's pasted and of what's left around it, and those that the edit makes.
+// `last` is none if the edit is within one row. If two parts say the same, the later one counts.
+fn parts_involved(first: Line, head: Line, clip: [Line], tail: Line, last: Line?) -> List<Part> {
+  (has_head, has_tail) = (not head.text.is_blank(), not tail.text.is_blank())
+  if clip is [line] and not has_head and not has_tail { return line.parts }
+
+  bottom = clip[clip.size - 1]
+  var parts = with_own_part(clip[0])
+  if clip.size > 1 { parts += with_own_part(bottom) }
+
+  if last is some(lower) {
+    if has_head { parts += first.parts + [as_part(first)] }
+    if has_tail { parts += lower.parts + [as_part(lower)] }
+  } else if has_head or has_tail {
+    is_written_in_front = not has_head and not bottom.text.is_blank()
+    parts += if is_written_in_front { with_own_part(first) } else { first.parts }
   }
+
+  parts
+}
+
+// A part is forgotten once it's a line by itself, so that it can't pass its identifier to another
+// line with the same words.
+fn share_parts(edit lines: List<Line>, parts: [Part]) {
+  if lines is [line] {
+    if not parts.any(part => part.text == line.text.trim()) { lines[0].parts = parts }
+    return
+  }
+
+  (top, bottom) = (0, lines.size - 1)
+  joined = parts.filter(
+    part => part.text != lines[top].text.trim() and part.text != lines[bottom].text.trim()
+  )
+  for row in [top, bottom] {
+    lines[row].parts = joined.filter(part => lines[row].text.contains(part.text))
+  }
+}
+
+// Returns the identifier that this text had as a line. Of several lines in a row, it's the first's.
+fn former_id(text: Str, parts: [Part]) -> Id? {
+  if parts.last_where(part => part.text == text) is some(part) { return part.id }
+  if not parts.any(part => text.ends_with(part.text)) { return none }
+  (try parts.last_where(part => text.starts_with(part.text))).id
 }
 
 fn is_only(text: Str, line: Line, other: Line) -> Bool {
@@ -107,9 +153,9 @@ fn is_only(text: Str, line: Line, other: Line) -> Bool {
 }
 
 // The upper part keeps the line's identifier, unless the lower one is plainly that line.
-fn ids_after_split(line: Line, upper: Str, lower: Str, joined: Joined) -> (Id?, Id?) {
-  upper_had = joined.get(upper.trim())
-  lower_had = joined.get(lower.trim())
+fn ids_after_split(line: Line, upper: Str, lower: Str, parts: [Part]) -> (Id?, Id?) {
+  upper_had = former_id(upper.trim(), parts)
+  lower_had = former_id(lower.trim(), parts)
   is_lower = says_the_same(lower, line.text)
     or lower_had == line.id
     or (lower_had is none and is_spoken(lower) and not is_spoken(upper))

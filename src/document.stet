@@ -5,7 +5,11 @@ import ./syntax
 pub type Id = Size
 
 // A line that stops being spoken holds on to its identifier, since it may be half reworded.
-pub data Line { text: Text, id: Id? = none }
+pub data Line { text: Text, id: Id? = none, parts: List<Part> = [] }
+
+// A line as it was before it was run together with other text, or cut in two. It lets that line get
+// its identifier back when it's whole and by itself again. Parts aren't saved.
+pub data Part { text: Text, id: Id? }
 
 // Identifiers are counted out from `next_id`, so a new one has never been used, even by a line that
 // has since been deleted.

@@ -1,6 +1,6 @@
 // A script that's being edited, with its caret, selection, clipboard and history.
 import unicode
-import ./clips { Joined, Position, Range }
+import ./clips { Position, Range }
 import ./document { Document, Line }
 import ./history { History, Place }
 import ./renaming { Renaming, heading_name }
@@ -22,7 +22,6 @@ pub type Editor {
   // This goes up whenever the document changes.
   pub readonly revision: Int = 0,
   clipboard: Clipboard? = none,
-  joined: Joined = Map(),
   history: History = History.new(),
   run: Run? = none,
   // This lasts from the first edit of a row until the caret leaves it or another row is edited.
@@ -254,7 +253,7 @@ fn Editor.begin_edit(edit self, run: Run? = none) {
 fn Editor.replace_selection(edit self, clip: [Line]) {
   range = @selection()
   tail_size = @text(range.to.row).size - range.to.offset
-  lines = clips.paste_over(@document.lines, range, clip, edit @joined)
+  lines = clips.paste_over(@document.lines, range, clip)
   row = range.from.row + lines.size - 1
   caret = Position { row, offset: lines[lines.size - 1].text.size - tail_size }
 
@@ -328,7 +327,7 @@ fn Editor.rewrite_row(edit self, line: Line, pending: Renaming) {
 // Points the jumps at the heading, and leaves its change under way.
 fn Editor.update_jumps(edit self, take pending: Renaming, heading_text: Str) {
   for jump in pending.jumps {
-    line = Line { text: pending.follow(@text(jump), heading_text), id: @document.lines[jump].id }
+    line = Line { ..@document.lines[jump], text: pending.follow(@text(jump), heading_text) }
     if line != @document.lines[jump] { @splice(jump, jump + 1, [line]) }
   }
 

@@ -59,8 +59,59 @@ test "lines that are joined by mistake and split again are as they were" {
   expect editor.document == three_lines().document
 }
 
+test "three lines that are joined from the top, and split from the top, are as they were" {
+  var editor = three_lines()
+  for _ in 0..2 {
+    editor.move_to(editor.end_of(0))
+    editor.delete(:forward)
+  }
+
+  for row in [0, 1] {
+    editor.move_to(at(row, 6))
+    editor.insert("\n")
+  }
+
+  expect editor.document == three_lines().document
+}
+
+test "a joined line gets its identifier back after a move, or a split that's undone" {
+  var editor = three_lines()
+  editor.move_to(at(2, 0))
+  editor.delete(:back)
+  editor.insert("\n")
+  editor.undo()
+  editor.cut()
+  editor.move_to(at(0, 0))
+  editor.paste()
+  editor.move_to(at(0, 6))
+  editor.insert("\n")
+  expect editor.summary() == "A: two#2|A: three#3|A: one#1|"
+}
+
+test "a new line with the words of one that was cut doesn't take its identifier" {
+  var editor = three_lines()
+  editor.move_to(at(1, 0))
+  editor.delete(:back)
+  if each(true, false) { editor.insert("\n") } else { editor.undo() }
+  editor.cut()
+  editor.move_to(at(each(0, 1), 0))
+  editor.type_keys("A: two\n")
+  expect editor.summary().contains("A: two#4")
+  editor.paste()
+  expect editor.summary().contains("A: two#4|A: two#2")
+}
+
 test "a line that's joined to its twin or to a comment, and split again, is as it was" {
   script = script_file.read("{each("A: yes", "// A: no")} #id:L0001\nA: yes #id:L0002")
+  var editor = Editor.new(script)
+  editor.move_to(at(1, 0))
+  editor.delete(:back)
+  editor.insert("\n")
+  expect editor.document == script
+}
+
+test "a comment that's joined to its untagged twin, and split again, keeps its identifier" {
+  script = script_file.read("// A: yes #id:L0001\n// A: yes")
   var editor = Editor.new(script)
   editor.move_to(at(1, 0))
   editor.delete(:back)

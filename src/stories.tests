@@ -34,7 +34,9 @@ pub fn generate(seed: Int) -> List<Item> {
   story
 }
 
-pub fn passage_name(number: Int) -> Text { if number == -1 { "END" } else { "p{number}" } }
+pub fn passage_name(number: Int) -> Text {
+  if number == -1 { "END" } else { "p{number}" }
+}
 
 // Each row says something different, in words that look like syntax or need escaping in JSON.
 pub fn words_on(row: Size) -> Text { "\"Row {row}\": é \\ -> p0" }
