@@ -19,7 +19,7 @@
 - A route that's too long for the side panel can be read in full at the top of the playthrough, with Page Up.
 - An export is refused if the script has a mistake or jumps to a missing passage. Other dead ends, unreachable lines and too many facts don't stop it.
 - Erasing a line's words and typing others on the same row is rewording. If the row is still blank when the script is closed, its identifier is retired.
-- When a line is split, the part with its speaker keeps the identifier. When two are joined, the first keeps its own, and the second gets its own back if it's split off unchanged in that session.
+- When a line is split, the part with its speaker keeps the identifier. When two are joined, the first keeps its own, and the second gets its own back if, in that session, it's split off unchanged or the first is erased from in front of it.
 - A copied line whose original row has been deleted is pasted as a move. Text that's pasted from another program never brings an identifier.
 - If another editor duplicates a tag, the first spoken line with it keeps it. Two versions of one script that are edited separately count on from the same number, so their new lines can clash in the same way.
 - Splitting a heading's name, or pasting a line break with part of it, is retyping it. A pasted heading is a new one. No jumps follow two headings that are run together on one row.

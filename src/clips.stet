@@ -86,9 +86,20 @@ pub fn paste_over(lines: [Line], range: Range, clip: [Line]) -> List<Line> {
     (upper, lower) = ids_after_split(first, pasted[0].text, pasted[bottom].text, parts)
     pasted[0].id = upper
     pasted[bottom].id = lower
+  } else if clip is [Line { text: "", .. }] and head.text.is_blank() != tail.text.is_blank() {
+    if part_left(pasted[0].text, parts, head.text.is_blank()) is some(part)
+        and (part.id is none or lines.all(line => line.id != part.id)) {
+      pasted[0].id = part.id
+    }
   }
 
-  share_parts(edit pasted, parts)
+  // Partway through erasing one of its parts, a row may happen to say what another did.
+  if is_one_row and bottom == 0 and not head.text.is_blank() and not tail.text.is_blank() {
+    pasted[0].parts = parts
+  } else {
+    share_parts(edit pasted, parts)
+  }
+
   pasted
 }
 
@@ -103,25 +114,37 @@ fn with_own_part(line: Line) -> List<Part> {
   if line.id is none { line.parts } else { line.parts + [as_part(line)] }
 }
 
-// Returns the parts of what's pasted and of what's left around it, and those that the edit makes.
-// `last` is none if the edit is within one row. If two parts say the same, the later one counts.
+// Returns the parts of what's pasted and of what's left around it, and those that the edit makes,
+// from left to right. `last` is none if the edit is within one row.
 fn parts_involved(first: Line, head: Line, clip: [Line], tail: Line, last: Line?) -> List<Part> {
   (has_head, has_tail) = (not head.text.is_blank(), not tail.text.is_blank())
   if clip is [line] and not has_head and not has_tail { return line.parts }
 
-  bottom = clip[clip.size - 1]
-  var parts = with_own_part(clip[0])
+  (top, bottom) = (clip[0], clip[clip.size - 1])
+  var parts = List<Part>()
+  if has_head {
+    parts += first.parts
+    if last is not none or (not has_tail and top.id is not none) { parts.push(as_part(first)) }
+  }
+
+  parts += with_own_part(top)
   if clip.size > 1 { parts += with_own_part(bottom) }
 
-  if last is some(lower) {
-    if has_head { parts += first.parts + [as_part(first)] }
-    if has_tail { parts += lower.parts + [as_part(lower)] }
-  } else if has_head or has_tail {
-    is_written_in_front = not has_head and not bottom.text.is_blank()
-    parts += if is_written_in_front { with_own_part(first) } else { first.parts }
+  if has_tail and last is some(lower) {
+    parts += lower.parts + [as_part(lower)]
+  } else if has_tail and not has_head {
+    parts += if bottom.text.is_blank() { first.parts } else { with_own_part(first) }
   }
 
   parts
+}
+
+// Erasing one end of a row can leave just one of the lines that were run together there. A part
+// that means nothing by itself, such as speech without its speaker, isn't such a line.
+fn part_left(text: Str, parts: [Part], is_front_erased: Bool) -> Part? {
+  found = parts.filter(part => part.text == text.trim())
+  part = try if is_front_erased { found.last() } else { found.first() }
+  if part.id is none and syntax.parse(text).statement is :malformed(_) { none } else { part }
 }
 
 // A part is forgotten once it's a line by itself, so that it can't pass its identifier to another
@@ -132,12 +155,14 @@ fn share_parts(edit lines: List<Line>, parts: [Part]) {
     return
   }
 
-  (top, bottom) = (0, lines.size - 1)
-  joined = parts.filter(
-    part => part.text != lines[top].text.trim() and part.text != lines[bottom].text.trim()
-  )
-  for row in [top, bottom] {
-    lines[row].parts = joined.filter(part => lines[row].text.contains(part.text))
+  bottom = lines.size - 1
+  for (row, other) in [(0, bottom), (bottom, 0)] {
+    text = lines[row].text.trim()
+    lines[row].parts = parts.filter(part => {
+      is_other = part.text == lines[other].text.trim()
+        or (part.id is not none and part.id == lines[other].id)
+      text.contains(part.text) and part.text != text and not is_other
+    })
   }
 }
 

@@ -59,6 +59,41 @@ test "lines that are joined by mistake and split again are as they were" {
   expect editor.document == three_lines().document
 }
 
+test "erasing a line from the start of the one below leaves that one its own identifier" {
+  var editor = three_lines()
+  editor.move_to(at(2, 0))
+  for _ in 0..7 { editor.delete(:back) }
+  expect editor.summary() == "A: one#1|A: three#3"
+}
+
+test "erasing a comment from the start of a line with the same words leaves that its identifier" {
+  var editor = Editor.new(script_file.read("// A: yes #id:L0001\nA: yes #id:L0002"))
+  editor.move_to(at(1, 0))
+  for _ in 0..10 { editor.delete(:back) }
+  expect editor.summary() == "A: yes#2"
+}
+
+test "a line that's pasted beside another keeps its identifier when the other is erased" {
+  (offset, direction) = each((0, Direction.forward), (6, Direction.back))
+  var editor = three_lines()
+  editor.select(at(0, 0), editor.end_of(0))
+  editor.cut()
+  editor.move_to(at(1, offset))
+  editor.paste()
+  editor.move_to(at(1, 6))
+  for _ in 0..6 { editor.delete(direction) }
+  expect editor.summary() == "|A: one#1|A: three#3"
+}
+
+test "a line that was split and joined keeps its identifier when its speaker is retyped" {
+  var editor = three_lines()
+  editor.move_to(at(0, 3))
+  editor.insert("\n")
+  for _ in 0..4 { editor.delete(:back) }
+  editor.type_keys("B: ")
+  expect editor.summary() == "B: one#1|A: two#2|A: three#3"
+}
+
 test "three lines that are joined from the top, and split from the top, are as they were" {
   var editor = three_lines()
   for _ in 0..2 {
@@ -117,6 +152,21 @@ test "a comment that's joined to its untagged twin, and split again, keeps its i
   editor.delete(:back)
   editor.insert("\n")
   expect editor.document == script
+}
+
+test "twins that are commented out, joined and split still have their own identifiers" {
+  var editor = Editor.new(script_file.read("A: yes\nA: yes"))
+  for row in [0, 1] {
+    editor.move_to(at(row, 0))
+    editor.type_keys("//")
+  }
+
+  editor.move_to(at(1, 0))
+  editor.delete(:back)
+  editor.insert("\n")
+  editor.move_to(at(0, 2))
+  for _ in 0..2 { editor.delete(:back) }
+  expect editor.summary() == "A: yes#1|//A: yes#2"
 }
 
 test "a copy that's pasted beside its original, and then split off, is still the copy" {

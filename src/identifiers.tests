@@ -14,7 +14,7 @@ table Words | text: Str {
   jump      | "-> END"
 }
 
-// A row gets a serial number when it's first spoken, and none is used again.
+// A row gets a serial number when it first has an identifier, and none is used again.
 data Row { text: Text, serial: Size? = none }
 
 fn Row.is_spoken(self) -> Bool {
@@ -35,7 +35,12 @@ type Rewording =
   | type_over(Words)
   | erase_and_type(Words)
 
-type Erasing = selection | backspace_from_end | delete_from_start
+type Erasing =
+  | selection
+  | backspace_from_end
+  | backspace_from_below
+  | delete_from_start
+  | delete_from_above
 
 type Action =
   | reword(row: u8, Rewording)
@@ -196,8 +201,17 @@ fn Writer.erase(edit self, row: Size, erasing: Erasing) {
       @go_to_end(row)
       @erase_keys(keys, :back)
     }
+    // Beside a blank row, these two would leave the erased row in its place.
+    :delete_from_above if row > 0 and not @rows[row - 1].text.is_empty() => {
+      @go_to_end(row - 1)
+      @erase_keys(keys, :forward)
+    }
     _ if row == @rows.size - 1 => return
-    :selection | :backspace_from_end => {
+    :backspace_from_below if not @rows[row + 1].text.is_empty() => {
+      @go_to_start(row + 1)
+      @erase_keys(keys, :back)
+    }
+    :selection | :backspace_from_end | :backspace_from_below | :delete_from_above => {
       @editor.select(Position { row }, Position { row: row + 1 })
       @erase_keys(1, :back)
     }
@@ -290,11 +304,10 @@ fn Writer.check(edit self) {
   lines = @editor.document.lines
   expect lines.map(line => line.text) == @rows.map(row => row.text)
   for at, row in copy @rows {
-    if not row.is_spoken() { continue }
-    id = lines[at].id else panic("a spoken line has no identifier")
+    if row.is_spoken() { expect lines[at].id is not none }
     if row.serial is some(serial) {
-      expect id == @ids[serial]
-    } else {
+      expect lines[at].id == @ids[serial]
+    } else if lines[at].id is some(id) {
       expect not @ids.has(id)
       @rows[at].serial = @ids.size
       @ids.push(id)
