@@ -103,6 +103,7 @@ type Action =
   | press(Key)
   | go_to_heading(u8, [Key; 2])
   | go_to_row(u8)
+  | retype_twice(heading: u8, Name, visited: u8, Key)
   | rename(heading: u8, Name)
   | write_below(Sketch)
   | move_row(Direction)
@@ -199,6 +200,16 @@ fn perform(edit editor: Editor, edit model: Model, action: Action) {
       for key in keys { press(edit editor, edit model, key) }
     }
     :go_to_row(pick) => go_to(edit editor, edit model, pick % model.rows.size)
+    // The first name may be one that other jumps were waiting for.
+    :retype_twice(pick, name, visited, key) => {
+      heading = pick_heading(model, pick)
+      go_to(edit editor, edit model, heading)
+      editor.move_to(Position { row: heading }, is_selecting: true)
+      type_keys(edit editor, "== {name.name}")
+      model.retype(heading, "== {name.name}")
+      for place in [visited % model.rows.size, heading] { go_to(edit editor, edit model, place) }
+      press(edit editor, edit model, key)
+    }
     :rename(pick, name) => rename(edit editor, edit model, pick_heading(model, pick), name.name)
     :write_below(sketch) => {
       go_to(edit editor, edit model, row)
@@ -244,6 +255,7 @@ test "wherever a heading and its jumps are, just those that led to it follow" (
     :heading(:b),
     :mention(forms[2], :a),
     :mention(forms[3], :b),
+    :mention(:plain, :ab),
   ]
   var model = Model { rows: (above + middle + below).map(sketch => sketch.row()) }
   var editor = Editor.new(script_file.read(model.rows.map(row => row.text()).join("\n")))
