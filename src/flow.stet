@@ -5,17 +5,25 @@
 pub const max_facts = 12
 
 // Bit i is set if fact number i is true.
-pub type Facts = u16
+pub type Facts = u16 where it < 1 << max_facts
 
 pub type FactNumber = Int where 0 <= it < max_facts
 
-pub fn only(fact: FactNumber) -> Facts { u16(1) << fact }
+pub fn only(fact: FactNumber) -> Facts {
+  claim every other: FactNumber { is_true(other, result) == (other == fact) }
 
-pub fn is_true(fact: FactNumber, facts: Facts) -> Bool { (facts & only(fact)) != 0 }
+  u16(1) << fact
+}
+
+pub fn is_true(fact: FactNumber, facts: Facts) -> Bool { ((facts >> fact) & 1) == 1 }
 
 pub data Condition { required: Facts = 0, forbidden: Facts = 0 }
 
 pub fn Condition.holds(self, facts: Facts) -> Bool {
+  claim result == every fact in 0..max_facts {
+    if is_true(fact, facts) { not is_true(fact, @forbidden) } else { not is_true(fact, @required) }
+  }
+
   (facts & @required) == @required and (facts & @forbidden) == 0
 }
 
@@ -44,6 +52,17 @@ pub fn step(forks: [Fork], state: State, way: Size) -> State? {
     state.fork < forks.size and way <= forks[state.fork].exits.size
   }
 
+  claim if forks.get(state.fork) is some(here) {
+    (result is not none)
+      == if here.exits.get(way) is some(exit) {
+        exit.condition.holds(state.facts)
+      } else {
+        way == here.exits.size
+          and here.fallback is not none
+          and every exit in here.exits { not exit.condition.holds(state.facts) }
+      }
+  }
+
   fork = try forks.get(state.fork)
   if fork.exits.get(way) is some(exit) {
     if not exit.condition.holds(state.facts) { return none }
@@ -58,6 +77,8 @@ pub fn step(forks: [Fork], state: State, way: Size) -> State? {
 }
 
 pub fn open_ways(forks: [Fork], state: State) -> List<Size> {
+  claim every way: Size { result.has(way) == (step(forks, state, way) is not none) }
+
   var ways = List<Size>()
   for way in 0..=forks[state.fork].exits.size {
     if step(forks, state, way) is not none { ways.push(way) }
@@ -75,4 +96,23 @@ pub spec fn after(forks: [Fork], ways: [Size]) -> State? {
 
 pub spec fn leads_to(forks: [Fork], ways: [Size], point: Point) -> Bool {
   after(forks, ways) is some(state) and point.admits(state)
+}
+
+// An exit changes just the facts that it names, and a fallback changes none.
+pub proof fn steps_change_only_named_facts(
+  forks: [Fork],
+  state: State,
+  way: Size,
+  fact: FactNumber,
+) {
+  claim if step(forks, state, way) is some(next) {
+    was_true = is_true(fact, state.facts)
+    if forks[state.fork].exits.get(way) is some(exit) {
+      next.fork == exit.to
+        and is_true(fact, next.facts)
+          == ((was_true or is_true(fact, exit.sets)) and not is_true(fact, exit.clears))
+    } else {
+      next.fork == forks[state.fork].fallback and is_true(fact, next.facts) == was_true
+    }
+  }
 }
