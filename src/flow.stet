@@ -94,8 +94,39 @@ pub spec fn after(forks: [Fork], ways: [Size]) -> State? {
   step(forks, before, last)
 }
 
+pub spec fn is_reachable(forks: [Fork], state: State) -> Bool {
+  any ways: List<Size> { after(forks, ways) == state }
+}
+
 pub spec fn leads_to(forks: [Fork], ways: [Size], point: Point) -> Bool {
   after(forks, ways) is some(state) and point.admits(state)
+}
+
+// Play has stopped, at an ending or a dead end.
+pub spec fn is_stopped(forks: [Fork], state: State) -> Bool {
+  every way: Size { step(forks, state, way) is none }
+}
+
+pub spec fn stops_within(forks: [Fork], state: State, steps: Int) -> Bool {
+  decreases max(steps, 0)
+
+  is_stopped(forks, state)
+    or (steps > 0 and any way: Size {
+      step(forks, state, way) is some(next) and stops_within(forks, next, steps - 1)
+    })
+}
+
+// Unlike an Int in an `any`, this has no limit.
+pub spec data Steps { count: Int }
+
+// A player in this state has some way to play on until the story stops.
+pub spec fn can_stop(forks: [Fork], state: State) -> Bool {
+  any steps: Steps { stops_within(forks, state, steps.count) }
+}
+
+// Play could still stop from this state, but not once it has taken this way.
+pub spec fn is_trap(forks: [Fork], state: State, way: Size) -> Bool {
+  can_stop(forks, state) and step(forks, state, way) is some(next) and not can_stop(forks, next)
 }
 
 // An exit changes just the facts that it names, and a fallback changes none.

@@ -1,6 +1,8 @@
 // Finds every state that a player can be in, and a route to each.
 import ./arrivals { Arrivals }
-import ./flow { FactNumber, Facts, Fork, Point, State, after, is_true, leads_to, start, step }
+import ./flow {
+  FactNumber, Facts, Fork, Point, State, after, is_reachable, is_true, leads_to, start, step,
+}
 
 // The search first came to this state by taking `way` from the visit whose number is `parent`.
 // There can be millions of these, so their numbers are narrow.
@@ -115,8 +117,22 @@ pub fn Reach.visits_to(self, point: Point) -> List<Size> {
     number < @visits.size and point.admits(@visits[number].state)
   }
 
+  claim every ways: List<Size> {
+    if leads_to(@forks, ways, point) {
+      any number in result { after(@forks, ways) == @visits[number].state }
+    }
+  }
+
+  proof misses_nothing(self)
   var numbers = List<Size>()
-  for facts in @index[point.fork].combinations {
+  combinations = @index[point.fork].combinations
+  for done, facts in combinations {
+    invariant every at in 0..done {
+      if point.condition.holds(combinations[at]) {
+        numbers.has(@index[point.fork].visit(combinations[at]))
+      }
+    }
+
     if point.condition.holds(facts) { numbers.push(@visit(State { fork: point.fork, facts })) }
   }
 
@@ -203,6 +219,32 @@ proof fn ways_arrive(forks: [Fork], visits: [Visit], number: Size) {
   decreases number
 
   if number > 0 { ways_arrive(forks, visits, visits[number].parent) }
+}
+
+pub spec fn is_visited(visits: [Visit], state: State) -> Bool {
+  any visit in visits { visit.state == state }
+}
+
+// The visits are just the states that a player can be in.
+pub proof fn visits_are_exact(reach: Reach) {
+  claim every ways: List<Size> {
+    if after(reach.forks, ways) is some(state) { is_visited(reach.visits, state) }
+  }
+
+  claim every visit in reach.visits { is_reachable(reach.forks, visit.state) }
+  claim is_visited(reach.visits, start)
+  claim every visit in reach.visits {
+    every way: Size {
+      if step(reach.forks, visit.state, way) is some(next) { is_visited(reach.visits, next) }
+    }
+  }
+
+  misses_nothing(reach)
+  prove every number in 0..reach.visits.size {
+    is_reachable(reach.forks, reach.visits[number].state)
+  } by {
+    ways_arrive(reach.forks, reach.visits, number)
+  }
 }
 
 proof fn misses_nothing(reach: Reach) {
