@@ -2,7 +2,9 @@
 //
 // Speech changes nothing, so it gets no fork of its own, and belongs to the next one. That keeps
 // the search small, and means that writing speech never calls for a new search.
-import ./flow { Condition, Exit, Facts, Fork, Point, max_facts, only }
+part proofs/chart
+
+import ./flow { Condition, Exit, Facts, Fork, Point, State, Steps, after, max_facts, only, step }
 import ./outline { Outline }
 import ./syntax { Test, end_name }
 
@@ -26,57 +28,122 @@ pub data Site {
 
 pub type Chart {
   // The first three are the start, `ending` and `nowhere`.
-  pub readonly forks: List<Fork> = List.filled(3, Fork {}),
-  pub readonly sites: List<Site> = List.filled(3, Site {}),
+  pub readonly forks: List<Fork>,
+  pub readonly sites: List<Site>,
   // Where each row is played. It's none for the rows above the first passage.
-  pub readonly points: List<Point?> = [],
+  pub readonly points: List<Point?>,
+}
+  claim @sites.size == @forks.size
+  claim every number, site in @sites { has_a_row_for_each_exit(site, @forks[number]) }
+  claim every number, site in @sites {
+    if number > nowhere { is_finished(site, @forks[number]) } else { site.falls_off is none }
+  }
+
+// No two of the rows are the same, so a row tells a player which exit to take.
+spec fn has_a_row_for_each_exit(site: Site, fork: Fork) -> Bool {
+  site.exits.size == fork.exits.size
+    and (site.is_menu or site.exits.size <= 1)
+    and every i in 0..site.exits.size {
+      every j in 0..i { site.exits[j] < site.exits[i] }
+    }
+}
+
+// Play either has somewhere to go from this fork, or always runs out of the passage here.
+spec fn is_finished(site: Site, fork: Fork) -> Bool {
+  if site.falls_off is none {
+    fork.fallback is not none
+  } else {
+    fork.exits.is_empty() and fork.fallback is none
+  }
+}
+
+// A chart whose last fork is still being added to.
+type Draft {
+  forks: List<Fork> = List.filled(3, Fork {}),
+  sites: List<Site> = List.filled(3, Site {}),
+  points: List<Point?> = [],
+}
+
+// The first `count` forks are finished, and the exits are all on rows that have been read.
+spec fn is_drafted(draft: Draft, count: Int) -> Bool {
+  draft.sites.size == draft.forks.size and count > nowhere and every number, site in draft.sites {
+    has_a_row_for_each_exit(site, draft.forks[number])
+      and if nowhere < number < count {
+        is_finished(site, draft.forks[number])
+      } else {
+        site.falls_off is none
+      }
+  }
+}
+
+// Only a menu is left with exits at the end of a step.
+spec fn is_open(draft: Draft, row: Int) -> Bool {
+  last = draft.forks.size - 1
+  is_drafted(draft, last)
+    and draft.forks[last].fallback is none
+    and (draft.sites[last].is_menu or draft.sites[last].exits.is_empty())
+    and every exit in draft.sites[last].exits { exit < row }
 }
 
 // Returns none if the script has too many facts.
 pub fn Chart.of(outline: Outline) -> Chart? {
+  claim (result is none) == (outline.facts.size > max_facts)
+  claim if result is some(chart) { chart.points.size == outline.lines.size }
+
   if outline.facts.size > max_facts { return none }
 
-  var chart = Chart {}, entrances = Map<Text, Size>(), row: Size = 0
+  var draft = Draft {}, entrances = Map<Text, Size>(), row: Size = 0
   while row < outline.lines.size {
+    invariant is_drafted(draft, draft.forks.size)
+    invariant row == draft.points.size and row <= outline.lines.size
+
     if outline.lines[row].statement is :passage(name) {
-      _ = entrances.get_or_insert(name, chart.forks.size)
-      chart.add_passage(outline, row)
+      _ = entrances.get_or_insert(name, draft.forks.size)
+      draft.add_passage(outline, row)
     } else {
-      chart.points.push(none)
+      draft.points.push(none)
     }
 
-    row = chart.points.size
+    row = draft.points.size
   }
 
-  chart.forks[flow.start.fork].fallback = entrances.values().first()
+  draft.forks[flow.start.fork].fallback = entrances.values().first()
   entrances[end_name] = ending
-  chart.connect_jumps(outline, entrances)
-  chart
+  draft.connect_jumps(outline, entrances)
+  Draft { forks, sites, points } = take draft
+  Chart { forks, sites, points }
 }
 
-fn Chart.current(self) -> Size { @forks.size - 1 }
+fn Draft.current(self) -> Size { @forks.size - 1 }
 
-fn Chart.add_fork(edit self) {
+fn Draft.add_fork(edit self) {
   @forks.push(Fork {})
   @sites.push(Site {})
 }
 
 // Starts the fork that play goes on to if it takes no exit from the current one.
-fn Chart.fall_through(edit self) {
+fn Draft.fall_through(edit self) {
   @forks[@current()].fallback = @forks.size
   @add_fork()
 }
 
-fn Chart.close_menu(edit self) {
+fn Draft.close_menu(edit self) {
   if @sites[@current()].is_menu { @fall_through() }
 }
 
-fn Chart.add_passage(edit self, outline: Outline, heading: Size) {
+fn Draft.add_passage(edit self, outline: Outline, heading: Size) {
+  proved require is_drafted(self, @forks.size)
+    and @points.size == heading
+    and heading < outline.lines.size
+  claim is_drafted(self, @forks.size) and @points.size <= outline.lines.size
+
   @add_fork()
   @points.push(Point { fork: @current() })
 
   var last_played = heading
   for row in heading + 1..outline.lines.size {
+    invariant is_open(self, row) and @points.size == row
+
     if outline.is_heading(row) { break }
     if outline.is_playable(row) {
       @add_step(outline, row)
@@ -90,7 +157,10 @@ fn Chart.add_passage(edit self, outline: Outline, heading: Size) {
   @sites[@current()].falls_off = last_played
 }
 
-fn Chart.add_step(edit self, outline: Outline, row: Size) {
+fn Draft.add_step(edit self, outline: Outline, row: Size) {
+  proved require is_open(self, row)
+  claim is_open(self, row + 1) and @points.size == old @points.size + 1
+
   line = outline.lines[row]
   if line.statement is not :choice(_, _) { @close_menu() }
 
@@ -118,14 +188,21 @@ fn Chart.add_step(edit self, outline: Outline, row: Size) {
   }
 }
 
-fn Chart.add_exit(edit self, row: Size, exit: Exit) {
+fn Draft.add_exit(edit self, row: Size, exit: Exit) {
   @forks[@current()].exits.push(exit)
   @sites[@current()].exits.push(row)
 }
 
-fn Chart.connect_jumps(edit self, outline: Outline, entrances: Map<Text, Size>) {
+fn Draft.connect_jumps(edit self, outline: Outline, entrances: Map<Text, Size>) {
+  proved require is_drafted(self, @forks.size)
+  claim is_drafted(self, @forks.size) and @points == old @points
+
   for fork, site in @sites {
+    invariant is_drafted(self, @forks.size)
+
     for way, row in site.exits {
+      invariant is_drafted(self, @forks.size)
+
       target = outline.lines[row].statement.target() else continue
       if entrances.get(target) is some(entrance) { @forks[fork].exits[way].to = entrance }
     }
@@ -144,14 +221,56 @@ fn condition_of(outline: Outline, tests: [Test]) -> Condition {
   condition
 }
 
+// A player who has made the first `made` of a list of choices.
+pub spec data Follower { state: State, made: Int }
+
+// At a menu with a choice on offer, the player takes the next one on the list, which has to be on
+// offer too. Anywhere else the player has no say.
+pub spec fn move_on(chart: Chart, choices: [Size], player: Follower) -> Follower? {
+  exits = (try chart.forks.get(player.state.fork)).exits
+  site = try chart.sites.get(player.state.fork)
+  first_open = exits.find_where(exit => exit.condition.holds(player.state.facts))
+  if site.is_menu and first_open is not none {
+    way = try site.exits.find(try choices.get(player.made))
+    Follower { state: try step(chart.forks, player.state, way), made: player.made + 1 }
+  } else {
+    Follower {
+      state: try step(chart.forks, player.state, first_open else exits.size),
+      made: player.made,
+    }
+  }
+}
+
+pub spec fn follow(chart: Chart, choices: [Size], moves: Int) -> Follower? {
+  decreases max(moves, 0)
+
+  if moves <= 0 { return Follower { state: flow.start, made: 0 } }
+  move_on(chart, choices, try follow(chart, choices, moves - 1))
+}
+
+// A player who starts the story and picks the choices on these rows, and no others, comes to this
+// state.
+pub spec fn lead_to(chart: Chart, choices: [Size], state: State) -> Bool {
+  any moves: Steps {
+    follow(chart, choices, moves.count) == Follower { state, made: choices.size }
+  }
+}
+
 // Returns the rows of the choices that a player makes along this route.
 pub fn Chart.choices_along(self, route: [Size]) -> List<Size> {
+  claim after(@forks, route) is some(state) and lead_to(self, result, state)
+
   var rows = List<Size>(), state = flow.start
-  for way in route {
+  for done, way in route {
+    invariant after(@forks, route[..done]) == state
+    invariant follow(self, rows, done) == Follower { state, made: rows.size }
+
     site = @sites[state.fork]
+    proof follows_one_more(self, rows, done, state, way)
     if site.is_menu and site.exits.get(way) is some(row) { rows.push(row) }
-    state = flow.step(@forks, state, way) else panic("a route only takes open ways")
+    state = step(@forks, state, way) else panic("a route only takes open ways")
   }
 
+  proof arrives(self, rows, Steps { count: route.size }, state)
   rows
 }
