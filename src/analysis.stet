@@ -1,8 +1,8 @@
 // What the editor can tell the writer about each row of a script.
-import ./chart { Chart }
-import ./flow { Point, max_facts }
+import ./chart { Chart, lead_to }
+import ./flow { Point, State, can_stop, is_reached, max_facts }
 import ./outline { Mistake, Outline }
-import ./reach { Certainty, Reach }
+import ./reach { Certainty, Reach, can_be }
 import ./traps { Traps }
 
 // A dead end holds the first visit that runs into it.
@@ -44,6 +44,8 @@ pub type Paths { pub readonly chart: Chart, pub readonly search: Frozen<Search> 
   claim @search.reach.forks == @chart.forks
 
 fn Paths.new(take chart: Chart, earlier: Frozen<Search>?) -> Paths {
+  claim result.chart == old chart
+
   if earlier is some(search) and search.reach.forks == chart.forks {
     return Paths { chart, search }
   }
@@ -54,6 +56,8 @@ fn Paths.new(take chart: Chart, earlier: Frozen<Search>?) -> Paths {
 
 // Returns the rows of the choices that lead from the start to this visit.
 pub fn Paths.choices_to(self, visit: Size) -> List<Size> {
+  claim lead_to(@chart, result, @search.reach.visits[visit].state)
+
   @chart.choices_along(@search.reach.route(visit))
 }
 
@@ -64,11 +68,82 @@ pub type Analysis {
   // The findings of each row.
   pub readonly findings: List<List<Finding>>,
 }
+  claim @findings.size == @outline.lines.size
+  claim (@paths is none) == (@outline.facts.size > max_facts)
+  claim if @paths is some(paths) { Chart.of(@outline) == paths.chart }
+  claim are_true(@findings, @outline, @paths)
+  claim if @paths is some(paths) {
+    every row in 0..@findings.size {
+      is_marked_if_unreachable(@findings[row], row, @outline, paths.chart)
+    }
+  }
+
+// Only a heading, or a line that play doesn't skip, can be called unreachable.
+pub spec fn is_in_story(outline: Outline, row: Int) -> Bool {
+  0 <= row < outline.lines.size and (outline.is_playable(row) or outline.is_heading(row))
+}
+
+pub spec fn is_played(chart: Chart, row: Int) -> Bool {
+  0 <= row < chart.points.size
+    and chart.points[row] is some(point)
+    and is_reached(chart.forks, point)
+}
+
+// Some player comes to this row, whether or not its condition holds.
+pub spec fn is_passed(chart: Chart, row: Int) -> Bool {
+  0 <= row < chart.points.size
+    and chart.points[row] is some(point)
+    and is_reached(chart.forks, Point { fork: point.fork })
+}
+
+spec fn is_true_of(finding: Finding, row: Int, outline: Outline, paths: Paths) -> Bool {
+  match finding {
+    :unreachable => is_in_story(outline, row)
+      and not is_passed(paths.chart, row)
+      and not is_played(paths.chart, row)
+    :condition_never_holds =>
+      is_in_story(outline, row) and is_passed(paths.chart, row) and not is_played(paths.chart, row)
+    else => true
+  }
+}
+
+spec fn are_true(findings: [List<Finding>], outline: Outline, found: Paths?) -> Bool {
+  every row, marks in findings {
+    every finding in marks {
+      finding is :mistake(_)
+        or if found is some(paths) {
+          is_true_of(finding, row, outline, paths)
+        } else {
+          finding is :too_many_facts
+        }
+    }
+  }
+}
+
+spec fn is_marked_if_unreachable(
+  marks: [Finding],
+  row: Int,
+  outline: Outline,
+  chart: Chart,
+) -> Bool {
+  not is_in_story(outline, row)
+    or is_played(chart, row)
+    or marks.has(:unreachable)
+    or marks.has(:condition_never_holds)
+}
 
 pub fn Analysis.new(texts: [Str], earlier: Frozen<Search>? = none) -> Analysis {
+  claim identical(result.outline, Outline.new(texts))
+
   outline = Outline.new(texts)
   var findings = List.filled(texts.size, List<Finding>())
-  for row, mistake in outline.mistakes { findings[row].push(:mistake(mistake)) }
+  for row, mistake in outline.mistakes {
+    invariant every marks in findings {
+      every finding in marks { finding is :mistake(_) }
+    }
+
+    findings[row].push(:mistake(mistake))
+  }
 
   some(chart) = Chart.of(outline) else {
     mark_extra_facts(outline, edit findings)
@@ -85,7 +160,12 @@ pub fn Analysis.new(texts: [Str], earlier: Frozen<Search>? = none) -> Analysis {
 pub fn Analysis.updated(self, texts: [Str]) -> Analysis { Analysis.new(texts, @paths?.search) }
 
 fn mark_extra_facts(outline: Outline, edit findings: List<List<Finding>>) {
+  proved require are_true(findings, outline, none)
+  claim are_true(findings, outline, none) and findings.size == old findings.size
+
   for row, line in outline.lines {
+    invariant are_true(findings, outline, none)
+
     if line.statement is :fact(name) and outline.facts[name] >= max_facts {
       findings[row].push(:too_many_facts)
     }
@@ -93,8 +173,13 @@ fn mark_extra_facts(outline: Outline, edit findings: List<List<Finding>>) {
 }
 
 fn mark_dead_ends(outline: Outline, paths: Paths, edit findings: List<List<Finding>>) {
+  proved require are_true(findings, outline, paths)
+  claim are_true(findings, outline, paths) and findings.size == old findings.size
+
   search = paths.search
   for fork, site in paths.chart.sites {
+    invariant are_true(findings, outline, paths)
+
     if site.falls_off is some(row) and search.reach.first_visit(Point { fork }) is some(visit) {
       findings[row].push(:falls_off(visit))
     }
@@ -102,6 +187,8 @@ fn mark_dead_ends(outline: Outline, paths: Paths, edit findings: List<List<Findi
 
   // Only a fork with several open ways can hold a trap, so each one is a choice.
   for trap in search.traps.entrances {
+    invariant are_true(findings, outline, paths)
+
     site = paths.chart.sites[search.reach.visits[trap.visit].state.fork]
     findings[site.exits[trap.way]].push(:trap(trap.visit))
   }
@@ -110,18 +197,36 @@ fn mark_dead_ends(outline: Outline, paths: Paths, edit findings: List<List<Findi
 }
 
 fn mark_unreachable(outline: Outline, paths: Paths, edit findings: List<List<Finding>>) {
+  proved require findings.size == paths.chart.points.size and are_true(findings, outline, paths)
+  claim are_true(findings, outline, paths) and findings.size == old findings.size
+  claim every row in 0..findings.size {
+    is_marked_if_unreachable(findings[row], row, outline, paths.chart)
+  }
+
   for row, place in paths.chart.points {
+    invariant are_true(findings, outline, paths)
+    invariant every done in 0..row {
+      is_marked_if_unreachable(findings[done], done, outline, paths.chart)
+    }
+
     if not outline.is_playable(row) and not outline.is_heading(row) { continue }
     point = place else panic("steps and headings are in passages")
     if paths.search.reach.first_visit(point) is none {
-      is_passed = paths.search.reach.first_visit(Point { fork: point.fork }) is not none
-      findings[row].push(if is_passed { :condition_never_holds } else { :unreachable })
+      is_come_to = paths.search.reach.first_visit(Point { fork: point.fork }) is not none
+      findings[row].push(if is_come_to { :condition_never_holds } else { :unreachable })
     }
   }
 }
 
 // Returns the rows of some choices that get a player to this row, or none if it isn't reachable.
 pub fn Analysis.route_to(self, row: Size) -> List<Size>? {
+  claim (result is not none) == (@paths is some(known) and is_played(known.chart, row))
+  claim if result is some(choices) {
+    @paths is some(known)
+      and known.chart.points[row] is some(point)
+      and any state: State { lead_to(known.chart, choices, state) and point.admits(state) }
+  }
+
   paths = try @paths
   paths.choices_to(try paths.search.reach.first_visit(try paths.chart.points[row]))
 }
@@ -135,17 +240,44 @@ pub fn Analysis.route_into(self, row: Size, finding: Finding) -> List<Size>? {
   }
 }
 
+// "Always" rules out a player for whom the fact is false, "never" one for whom it's true, and
+// "sometimes" says that there are both.
+pub spec fn describes(certainty: Certainty, chart: Chart, point: Point, fact: Size) -> Bool {
+  fact < max_facts
+    and can_be(chart.forks, point, fact, true) == (certainty is not :not_ever)
+    and can_be(chart.forks, point, fact, false) == (certainty is not :always)
+}
+
 // Returns how often each fact is true as this row is played. If the row's condition never holds,
 // this describes the players who pass it by, which shows the writer why.
 pub fn Analysis.knowledge_at(self, row: Size) -> Map<Text, Certainty>? {
+  claim (result is not none) == (@paths is some(known) and is_passed(known.chart, row))
+  claim if result is some(shown)
+      and @paths is some(known)
+      and known.chart.points[row] is some(own) {
+    place = if is_played(known.chart, row) { own } else { Point { fork: own.fork } }
+    (every name, _ in shown { @outline.facts.has(name) }) and every name, number in @outline.facts {
+      shown.get(name) is some(certainty) and describes(certainty, known.chart, place, number)
+    }
+  }
+
   paths = try @paths
   found = paths.search.reach
   played = try paths.chart.points[row]
   points = [played, Point { fork: played.fork }]
   point = try points.first_where(each => found.first_visit(each) is not none)
 
+  prove point == if is_played(paths.chart, row) { played } else { Point { fork: played.fork } }
+
   var knowledge = Map<Text, Certainty>()
   for name, number in @outline.facts {
+    invariant every done, _ in knowledge { @outline.facts.has(done) }
+    invariant every done, fact in @outline.facts {
+      _rest.has(done)
+        or (knowledge.get(done) is some(certainty)
+          and describes(certainty, paths.chart, point, fact))
+    }
+
     knowledge[name] = found.certainty(point, number) else panic("this point has a visit")
   }
 

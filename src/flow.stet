@@ -102,6 +102,11 @@ pub spec fn leads_to(forks: [Fork], ways: [Size], point: Point) -> Bool {
   after(forks, ways) is some(state) and point.admits(state)
 }
 
+// Some playthrough passes this point.
+pub spec fn is_reached(forks: [Fork], point: Point) -> Bool {
+  any ways: List<Size> { leads_to(forks, ways, point) }
+}
+
 // Play has stopped, at an ending or a dead end.
 pub spec fn is_stopped(forks: [Fork], state: State) -> Bool {
   every way: Size { step(forks, state, way) is none }

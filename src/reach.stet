@@ -1,7 +1,8 @@
 // Finds every state that a player can be in, and a route to each.
 import ./arrivals { Arrivals }
 import ./flow {
-  FactNumber, Facts, Fork, Point, State, after, is_reachable, is_true, leads_to, start, step,
+  FactNumber, Facts, Fork, Point, State, after, is_reachable, is_reached, is_true, leads_to, start,
+  step,
 }
 
 // The search first came to this state by taking `way` from the visit whose number is `parent`.
@@ -98,11 +99,10 @@ pub fn Reach.first_visit(self, point: Point) -> Size? {
     number < @visits.size and point.admits(@visits[number].state)
   }
 
-  claim if result is none {
-    every ways: List<Size> { not leads_to(@forks, ways, point) }
-  }
+  claim (result is not none) == is_reached(@forks, point)
 
   proof misses_nothing(self)
+  proof visits_are_exact(self)
   for facts in @index[point.fork].combinations {
     if point.condition.holds(facts) { return @visit(State { fork: point.fork, facts }) }
   }
