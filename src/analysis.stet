@@ -1,6 +1,10 @@
 // What the editor can tell the writer about each row of a script.
-import ./chart { Chart, lead_to }
-import ./flow { Point, State, can_stop, is_reached, max_facts }
+part proofs/analysis
+
+import ./chart { Chart, Site, lead_to }
+import ./flow {
+  Point, State, after, can_stop, is_reachable, is_reached, is_stopped, is_trap, step, max_facts,
+}
 import ./outline { Mistake, Outline }
 import ./reach { Certainty, Reach, can_be }
 import ./traps { Traps }
@@ -38,7 +42,8 @@ pub fn Finding.message(self) -> Text {
 }
 
 // This is the slow part of an analysis, so it's kept for as long as the forks stay the same.
-pub data Search { reach: Reach, traps: Traps }
+pub type Search { pub readonly reach: Reach, pub readonly traps: Traps }
+  claim traps.are_exact(@traps, @reach.forks, @reach.visits)
 
 pub type Paths { pub readonly chart: Chart, pub readonly search: Frozen<Search> }
   claim @search.reach.forks == @chart.forks
@@ -77,6 +82,7 @@ pub type Analysis {
       is_marked_if_unreachable(@findings[row], row, @outline, paths.chart)
     }
   }
+  claim if @paths is some(paths) { has_every_dead_end(@findings, paths) }
 
 // Only a heading, or a line that play doesn't skip, can be called unreachable.
 pub spec fn is_in_story(outline: Outline, row: Int) -> Bool {
@@ -96,6 +102,17 @@ pub spec fn is_passed(chart: Chart, row: Int) -> Bool {
     and is_reached(chart.forks, Point { fork: point.fork })
 }
 
+pub spec fn runs_out_at(chart: Chart, state: State, row: Int) -> Bool {
+  is_stopped(chart.forks, state)
+    and chart.sites.get(state.fork) is some(site)
+    and site.falls_off is some(last)
+    and last == row
+}
+
+pub spec fn is_exit_at(chart: Chart, state: State, way: Size, row: Int) -> Bool {
+  chart.sites.get(state.fork) is some(site) and site.exits.get(way) is some(exit) and exit == row
+}
+
 spec fn is_true_of(finding: Finding, row: Int, outline: Outline, paths: Paths) -> Bool {
   match finding {
     :unreachable => is_in_story(outline, row)
@@ -103,7 +120,14 @@ spec fn is_true_of(finding: Finding, row: Int, outline: Outline, paths: Paths) -
       and not is_played(paths.chart, row)
     :condition_never_holds =>
       is_in_story(outline, row) and is_passed(paths.chart, row) and not is_played(paths.chart, row)
-    else => true
+    :falls_off(visit) => paths.search.reach.visits.get(visit) is some(made)
+      and runs_out_at(paths.chart, made.state, row)
+    :trap(visit) => paths.search.reach.visits.get(visit) is some(made) and any way: Size {
+      is_trap(paths.chart.forks, made.state, way) and is_exit_at(paths.chart, made.state, way, row)
+    }
+    :endless_story => not can_stop(paths.chart.forks, flow.start)
+    :mistake(_) => true
+    :too_many_facts => false
   }
 }
 
@@ -130,6 +154,46 @@ spec fn is_marked_if_unreachable(
     or is_played(chart, row)
     or marks.has(:unreachable)
     or marks.has(:condition_never_holds)
+}
+
+pub spec fn shows_running_out(findings: [List<Finding>], site: Site) -> Bool {
+  site.falls_off is some(row)
+    and row < findings.size
+    and any finding in findings[row] { finding is :falls_off(_) }
+}
+
+pub spec fn shows_trap(findings: [List<Finding>], chart: Chart, fork: Size, way: Size) -> Bool {
+  chart.sites.get(fork) is some(site)
+    and site.exits.get(way) is some(row)
+    and row < findings.size
+    and any finding in findings[row] { finding is :trap(_) }
+}
+
+pub spec fn shows_endless_story(findings: [List<Finding>]) -> Bool {
+  any marks in findings { marks.has(:endless_story) }
+}
+
+spec fn has_every_running_out(findings: [List<Finding>], chart: Chart, count: Int) -> Bool {
+  every fork, site in chart.sites {
+    if fork < count and site.falls_off is not none and is_reached(chart.forks, Point { fork }) {
+      shows_running_out(findings, site)
+    }
+  }
+}
+
+spec fn has_every_trap(findings: [List<Finding>], paths: Paths, count: Int) -> Bool {
+  every at, trap in paths.search.traps.entrances {
+    if at < count {
+      paths.search.reach.visits.get(trap.visit) is some(made)
+        and shows_trap(findings, paths.chart, made.state.fork, trap.way)
+    }
+  }
+}
+
+spec fn has_every_dead_end(findings: [List<Finding>], paths: Paths) -> Bool {
+  has_every_running_out(findings, paths.chart, paths.chart.sites.size)
+    and has_every_trap(findings, paths, paths.search.traps.entrances.size)
+    and (can_stop(paths.chart.forks, flow.start) or shows_endless_story(findings))
 }
 
 pub fn Analysis.new(texts: [Str], earlier: Frozen<Search>? = none) -> Analysis {
@@ -175,10 +239,12 @@ fn mark_extra_facts(outline: Outline, edit findings: List<List<Finding>>) {
 fn mark_dead_ends(outline: Outline, paths: Paths, edit findings: List<List<Finding>>) {
   proved require are_true(findings, outline, paths)
   claim are_true(findings, outline, paths) and findings.size == old findings.size
+  claim has_every_dead_end(findings, paths)
 
   search = paths.search
   for fork, site in paths.chart.sites {
     invariant are_true(findings, outline, paths)
+    invariant has_every_running_out(findings, paths.chart, fork)
 
     if site.falls_off is some(row) and search.reach.first_visit(Point { fork }) is some(visit) {
       findings[row].push(:falls_off(visit))
@@ -186,8 +252,10 @@ fn mark_dead_ends(outline: Outline, paths: Paths, edit findings: List<List<Findi
   }
 
   // Only a fork with several open ways can hold a trap, so each one is a choice.
-  for trap in search.traps.entrances {
+  for done, trap in search.traps.entrances {
     invariant are_true(findings, outline, paths)
+    invariant has_every_running_out(findings, paths.chart, paths.chart.sites.size)
+    invariant has_every_trap(findings, paths, done)
 
     site = paths.chart.sites[search.reach.visits[trap.visit].state.fork]
     findings[site.exits[trap.way]].push(:trap(trap.visit))
@@ -198,13 +266,15 @@ fn mark_dead_ends(outline: Outline, paths: Paths, edit findings: List<List<Findi
 
 fn mark_unreachable(outline: Outline, paths: Paths, edit findings: List<List<Finding>>) {
   proved require findings.size == paths.chart.points.size and are_true(findings, outline, paths)
+  proved require has_every_dead_end(findings, paths)
+  claim has_every_dead_end(findings, paths)
   claim are_true(findings, outline, paths) and findings.size == old findings.size
   claim every row in 0..findings.size {
     is_marked_if_unreachable(findings[row], row, outline, paths.chart)
   }
 
   for row, place in paths.chart.points {
-    invariant are_true(findings, outline, paths)
+    invariant are_true(findings, outline, paths) and has_every_dead_end(findings, paths)
     invariant every done in 0..row {
       is_marked_if_unreachable(findings[done], done, outline, paths.chart)
     }
@@ -233,9 +303,31 @@ pub fn Analysis.route_to(self, row: Size) -> List<Size>? {
 
 // Returns the rows of some choices that run into the dead end that was found at this row.
 pub fn Analysis.route_into(self, row: Size, finding: Finding) -> List<Size>? {
+  claim if @findings.get(row) is some(marks) and marks.has(finding) and @paths is some(known) {
+    match finding {
+      :falls_off(_) => result is some(choices) and any state: State {
+        lead_to(known.chart, choices, state) and runs_out_at(known.chart, state, row)
+      }
+      :trap(_) => result is some(choices) and any state: State {
+        lead_to(known.chart, choices, state) and not can_stop(known.chart.forks, state)
+      }
+      else => result is none
+    }
+  }
+
   match finding {
     :falls_off(visit) => (try @paths).choices_to(visit)
-    :trap(visit) => (try @paths).choices_to(visit) + [row]
+    :trap(visit) => {
+      paths = try @paths
+      choices = paths.choices_to(visit)
+      proof chart.last_choice_springs_trap(
+        paths.chart,
+        choices,
+        paths.search.reach.visits[visit].state,
+        row,
+      )
+      choices + [row]
+    }
     else => none
   }
 }

@@ -4,7 +4,10 @@
 // the search small, and means that writing speech never calls for a new search.
 part proofs/chart
 
-import ./flow { Condition, Exit, Facts, Fork, Point, State, Steps, after, max_facts, only, step }
+import ./flow {
+  Condition, Exit, Facts, Fork, Point, State, Steps, after, is_trap, max_facts, only, step,
+  stops_within,
+}
 import ./outline { Outline }
 import ./syntax { Test, end_name }
 

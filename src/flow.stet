@@ -129,6 +129,20 @@ pub spec fn can_stop(forks: [Fork], state: State) -> Bool {
   any steps: Steps { stops_within(forks, state, steps.count) }
 }
 
+pub proof fn fallback_keeps_play_going(forks: [Fork], state: State) {
+  require state.fork < forks.size
+  claim if forks[state.fork].fallback is not none { not is_stopped(forks, state) }
+
+  exits = forks[state.fork].exits
+  way = exits.find_where(exit => exit.condition.holds(state.facts)) else exits.size
+  prove forks[state.fork].fallback is none or step(forks, state, way) is not none
+}
+
+pub proof fn cannot_stop_within(forks: [Fork], state: State, steps: Steps) {
+  require not can_stop(forks, state)
+  claim not stops_within(forks, state, steps.count)
+}
+
 // Play could still stop from this state, but not once it has taken this way.
 pub spec fn is_trap(forks: [Fork], state: State, way: Size) -> Bool {
   can_stop(forks, state) and step(forks, state, way) is some(next) and not can_stop(forks, next)

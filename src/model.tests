@@ -167,6 +167,14 @@ test "dead ends agree with the model, in stories that have each kind" {
     found = Analysis.new(script_of(story, seed).lines())
     expect rows_marked(found, finding => finding is :falls_off(_)) == running_out
     expect rows_marked(found, finding => finding is :trap(_)) == traps
+    for row, item in story {
+      is_missing = item.action is :choice(to) | :jump(to)
+        and to >= 0
+        and go_to(story, to, newcomer.known) is :stops
+      expect found.findings[row].any(finding => finding is :mistake(:unknown_passage(_)))
+        == is_missing
+    }
+
     expect found.findings[0].has(:endless_story) == not can_stop(story, newcomer)
 
     if not running_out.is_empty() { stories_running_out += 1 }

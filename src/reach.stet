@@ -15,7 +15,7 @@ pub type Reach {
   pub readonly visits: List<Visit>,
   index: List<Arrivals>,
 }
-  claim is_indexed(@index, @visits)
+  claim @index.size == @forks.size and is_indexed(@index, @visits)
   claim is_traced(@forks, @visits)
   claim has(@index, start) and is_explored(@forks, @index, @visits, @visits.size)
 
@@ -228,7 +228,9 @@ pub spec fn is_visited(visits: [Visit], state: State) -> Bool {
 // The visits are just the states that a player can be in.
 pub proof fn visits_are_exact(reach: Reach) {
   claim every ways: List<Size> {
-    if after(reach.forks, ways) is some(state) { is_visited(reach.visits, state) }
+    if after(reach.forks, ways) is some(state) {
+      is_visited(reach.visits, state) and state.fork < reach.forks.size
+    }
   }
 
   claim every visit in reach.visits { is_reachable(reach.forks, visit.state) }

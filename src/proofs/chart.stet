@@ -33,3 +33,48 @@ proof fn follows_one_more(chart: Chart, choices: [Size], moves: Int, state: Stat
     prove site.exits.find(row) == way
   }
 }
+
+// Only a menu can hold a trap, since play has just one way out of any other fork.
+pub proof fn last_choice_springs_trap(chart: Chart, choices: [Size], state: State, row: Size) {
+  require lead_to(chart, choices, state)
+  claim every way: Size {
+    if is_trap(chart.forks, state, way)
+        and chart.sites[state.fork].exits.get(way) == row
+        and step(chart.forks, state, way) is some(next) {
+      lead_to(chart, choices + [row], next)
+    }
+  }
+
+  prove every way: Size {
+    every moves: Steps {
+      if is_trap(chart.forks, state, way)
+          and chart.sites[state.fork].exits.get(way) == row
+          and follow(chart, choices, moves.count) == Follower { state, made: choices.size }
+          and step(chart.forks, state, way) is some(next) {
+        lead_to(chart, choices + [row], next)
+      }
+    }
+  } by {
+    trap_has_another_way(chart.forks, state, way)
+    prove chart.sites[state.fork].is_menu
+    follows_one_more(chart, choices, max(moves.count, 0), state, way)
+    if step(chart.forks, state, way) is some(next) {
+      arrives(chart, choices + [row], Steps { count: max(moves.count, 0) + 1 }, next)
+    }
+  }
+}
+
+proof fn trap_has_another_way(forks: [Fork], state: State, way: Size) {
+  require is_trap(forks, state, way)
+  claim any other: Size { other != way and step(forks, state, other) is not none }
+
+  prove every steps: Steps {
+    if stops_within(forks, state, steps.count) {
+      any other: Size { other != way and step(forks, state, other) is not none }
+    }
+  } by {
+    if step(forks, state, way) is some(next) {
+      flow.cannot_stop_within(forks, next, Steps { count: steps.count - 1 })
+    }
+  }
+}
