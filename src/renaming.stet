@@ -8,15 +8,45 @@ pub type Renaming {
   pub readonly heading: Size,
   // The rows of the jumps and choices that lead to the passage.
   pub readonly jumps: List<Size> = [],
-  old_name: Text = "",
+  pub readonly old_name: Text = "",
   // The last usable name that the heading had, by which it's known if its row is split.
   pub readonly latest_name: Text? = none,
   // It's frozen because each step of the history keeps a copy.
   other_names: Frozen<Set<Text>> = Frozen.of(Set()),
 }
+  claim not @jumps.has(@heading)
+  claim every i in 0..@jumps.size {
+    every j in 0..i { @jumps[j] < @jumps[i] }
+  }
 
 pub fn heading_name(text: Str) -> Text? {
   if syntax.parse(text).statement is :passage(name) { name } else { none }
+}
+
+pub fn target_of(text: Str) -> Text? {
+  syntax.parse(text).statement.target().map(name => copy name)
+}
+
+// A heading on some other row has this name.
+pub spec fn is_taken(texts: [Str], heading: Size, name: Str) -> Bool {
+  any row in 0..texts.size { row != heading and heading_name(texts[row]) == name }
+}
+
+// The change holds every jump that leads to its heading in these texts, and no other row.
+pub spec fn begins_in(change: Renaming, texts: [Str]) -> Bool {
+  change.heading < texts.size
+    and if heading_name(texts[change.heading]) is some(name)
+        and not is_taken(texts, change.heading, name) {
+          change.old_name == name
+            and (every row: Size {
+              change.jumps.has(row) == (row < texts.size and target_of(texts[row]) == name)
+            })
+            and every other: Text {
+              change.other_names.has(other) == is_taken(texts, change.heading, other)
+            }
+        } else {
+          change.jumps.is_empty()
+        }
 }
 
 pub fn Renaming.without_jumps(heading: Size, name: Str) -> Renaming {
@@ -26,10 +56,25 @@ pub fn Renaming.without_jumps(heading: Size, name: Str) -> Renaming {
 // No jumps follow a row that isn't a heading, or one whose name another passage has too, as a fresh
 // copy's does.
 pub fn Renaming.new(texts: [Str], heading: Size) -> Renaming {
+  claim result.heading == heading and begins_in(result, texts)
+
   old_name = heading_name(texts[heading]) else return Renaming { heading }
 
   var jumps = List<Size>(), other_names = Set<Text>()
   for row, text in texts {
+    invariant every at: Size {
+      jumps.has(at) == (at < row and target_of(texts[at]) == old_name)
+    }
+
+    invariant every i in 0..jumps.size {
+      jumps[i] < row and every j in 0..i { jumps[j] < jumps[i] }
+    }
+
+    invariant every name: Text {
+      other_names.has(name)
+        == any at in 0..row { at != heading and heading_name(texts[at]) == name }
+    }
+
     statement = syntax.parse(text).statement
     if statement.target() == old_name { jumps.push(row) }
     if statement is :passage(name) and row != heading { other_names.add(name) }
@@ -49,6 +94,17 @@ pub fn Renaming.after_splice(
   texts: [Str],
   heading: Size,
 ) -> Renaming {
+  require start <= heading < start + added, start <= end
+  claim result.heading == heading and result.old_name == @old_name
+  claim every row: Size {
+    result.jumps.has(row)
+      == if row < start {
+        @jumps.has(row)
+      } else {
+        row >= start + added and any jump in @jumps { jump - end == row - (start + added) }
+      }
+  }
+
   above = @jumps.filter(row => row < start)
   below = @jumps.filter(row => row >= end).map(row => Size(row - end + start + added))
   other_names = (texts[..heading] + texts[heading + 1..]).filter_map(text => heading_name(text))
@@ -72,6 +128,12 @@ pub fn Renaming.is_waiting(self, heading_text: Str) -> Bool {
 
 // Returns what one of the jumps should say now. Until the new name is usable, it has the old one.
 pub fn Renaming.follow(self, jump_text: Str, heading_text: Str) -> Text {
+  claim if heading_name(heading_text) is some(name) and not @other_names.has(name) {
+    has_new_name(jump_text, result, arrow, name)
+  } else {
+    has_new_name(jump_text, result, arrow, @old_name)
+  }
+
   with_name_after(arrow, jump_text, @new_name(heading_text) else @old_name)
 }
 
@@ -85,8 +147,22 @@ pub fn renamed_heading(texts: [Str], heading: Size, wanted: Str) -> Text {
   with_name_after("==", texts[heading], name)
 }
 
+// The only difference between the two is the name after the last sign. Even its spaces are kept.
+pub spec fn has_new_name(before: Str, now: Str, sign: Str, name: Str) -> Bool {
+  before.cut_last_text(sign).1 is some(rest) and any start in 0..before.size + 1 {
+    end = start + rest.trim().size
+    start >= before.size - rest.size
+      and end <= before.size
+      and before.bytes[start..end] == rest.trim()
+      and now == before.bytes[..start] + name + before.bytes[end..]
+  }
+}
+
 // Replaces the name that ends a line, and leaves the spaces around it.
 fn with_name_after(sign: Str, text: Str, name: Str) -> Text {
-  (before, some(after)) = text.cut_last_text(sign) else panic("the line was parsed with this sign")
-  "{before}{sign}{after.replace_first(after.trim(), name)}"
+  claim has_new_name(text, result, sign, name)
+
+  rest = text.cut_last_text(sign).1 else panic("the line was parsed with this sign")
+  start = text.size - rest.trim_start().size
+  "{text[..start]}{name}{text[start + rest.trim().size..]}"
 }
