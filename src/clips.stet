@@ -48,6 +48,7 @@ fn says_the_same(one: Str, other: Str) -> Bool {
 // Returns the lines that take the place of the range's rows, when the clip replaces the range.
 pub fn paste_over(lines: [Line], range: Range, clip: [Line]) -> List<Line> {
   require clip.size > 0
+  claim result.size == clip.size
 
   first = lines[range.from.row]
   last = lines[range.to.row]

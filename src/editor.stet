@@ -3,8 +3,11 @@ import unicode
 import ./clips { Position, Range }
 import ./document { Document, Line }
 import ./history { History, Place }
-import ./renaming { Renaming, heading_name }
+import ./renaming {
+  Renaming, begins_in, has_followed, has_new_name, heading_name, is_taken, target_of,
+}
 import ./script_file
+import ./syntax { arrow }
 
 pub type Direction = back | forward
 
@@ -214,9 +217,36 @@ fn Editor.shifted(self, position: Position, rows: Int) -> Position {
   if row > @last_row() { @end_of(@last_row()) } else { Position { ..position, row } }
 }
 
+// If the heading had a name of its own, and has a free one now, then every jump that led to it has
+// the new name and its old identifier, and every other line is as it was.
+pub spec fn is_renamed(before: Document, now: Document, heading: Size) -> Bool {
+  now.lines.size == before.lines.size
+    and heading < before.lines.size
+    and if heading_name(before.lines[heading].text) is some(old_name)
+        and heading_name(now.lines[heading].text) is some(name)
+        and not is_taken(before.texts(), heading, old_name)
+        and not is_taken(before.texts(), heading, name) {
+          every row, line in before.lines {
+            if target_of(line.text) == old_name {
+              has_new_name(line.text, now.lines[row].text, arrow, name)
+                and (line.id is none or now.lines[row].id == line.id)
+            } else {
+              row == heading or now.lines[row] == line
+            }
+          }
+        } else {
+          true
+        }
+}
+
 // This is a change of its own, apart from any typing in the heading before or after it. It fails
 // with a Mistake, and changes nothing, if the passage can't have that name.
 pub fn Editor.rename_passage(edit self, heading: Size, name: Str) {
+  claim if fails { identical(self, old self) }
+  claim if succeeds and not (old self).has_waiting_jumps() {
+    is_renamed(old @document, @document, heading)
+  }
+
   text = renaming.renamed_heading(@document.texts(), heading, name)
   if not @has_waiting_jumps() { @renaming = none }
   @begin_edit()
@@ -251,6 +281,17 @@ fn Editor.begin_edit(edit self, run: Run? = none) {
 }
 
 fn Editor.replace_selection(edit self, clip: [Line]) {
+  claim if clip.size == 1 and (old @anchor).row == (old @caret).row {
+    heading = (old @caret).row
+    change = (old self).renaming_of(heading)
+    @document.lines.size == old @document.lines.size
+      and (@renaming is some(kept) and is_same_change(kept, change))
+      and every each, now in @document.lines {
+        each == heading
+          or is_updated(change, @text(heading), each, (old @document).lines[each], now)
+      }
+  }
+
   range = @selection()
   tail_size = @text(range.to.row).size - range.to.offset
   lines = clips.paste_over(@document.lines, range, clip)
@@ -314,19 +355,70 @@ fn Editor.surviving_heading(self, range: Range, bottom: Size) -> (Renaming, Size
 }
 
 fn Editor.renaming_of(self, row: Size) -> Renaming {
+  claim result.heading == row
+  claim if @renaming is some(pending) and pending.heading == row {
+    identical(result, pending)
+  } else {
+    begins_in(result, @document.texts())
+  }
+
   if @renaming is some(pending) and pending.heading == row { return pending }
   Renaming.new(@document.texts(), row)
 }
 
+// One of the change's jumps has followed it and kept its identifier. Any other row is as it was.
+spec fn is_updated(
+  change: Renaming,
+  heading_text: Str,
+  row: Size,
+  before: Line,
+  now: Line,
+) -> Bool {
+  if change.jumps.has(row) {
+    has_followed(change, heading_text, before.text, now.text)
+      and (before.id is none or now.id == before.id)
+  } else {
+    now == before
+  }
+}
+
+spec fn is_same_change(one: Renaming, other: Renaming) -> Bool {
+  one.heading == other.heading and one.jumps == other.jumps and one.old_name == other.old_name
+}
+
 // If the row is a heading, the jumps to its passage follow.
 fn Editor.rewrite_row(edit self, line: Line, pending: Renaming) {
+  claim @document.lines.size == old @document.lines.size and @text(pending.heading) == line.text
+  claim every row, now in @document.lines {
+    row == pending.heading or is_updated(pending, line.text, row, (old @document).lines[row], now)
+  }
+
+  claim @renaming is some(kept) and is_same_change(kept, pending)
+
   @splice(pending.heading, pending.heading + 1, [line], pending)
   @update_jumps(pending, line.text)
 }
 
 // Points the jumps at the heading, and leaves its change under way.
 fn Editor.update_jumps(edit self, take pending: Renaming, heading_text: Str) {
-  for jump in pending.jumps {
+  claim @document.lines.size == old @document.lines.size
+  claim every row, now in @document.lines {
+    is_updated(old pending, heading_text, row, (old @document).lines[row], now)
+  }
+
+  claim @renaming is some(kept) and is_same_change(kept, old pending)
+
+  for done, jump in pending.jumps {
+    invariant @document.lines.size == old @document.lines.size
+    invariant every row, now in @document.lines {
+      before = (old @document).lines[row]
+      if any at in 0..done { pending.jumps[at] == row } {
+        is_updated(pending, heading_text, row, before, now)
+      } else {
+        now == before
+      }
+    }
+
     line = Line { ..@document.lines[jump], text: pending.follow(@text(jump), heading_text) }
     if line != @document.lines[jump] { @splice(jump, jump + 1, [line]) }
   }
@@ -337,6 +429,18 @@ fn Editor.update_jumps(edit self, take pending: Renaming, heading_text: Str) {
 
 // This ends any rename. Undoing it goes back to the one that it's `part_of`.
 fn Editor.splice(edit self, start: Size, end: Size, lines: [Line], part_of: Renaming? = none) {
+  claim if lines is [line] and end == start + 1 {
+    before = (old @document).lines
+    @document.lines.size == before.size and every row, now in @document.lines {
+      if row == start {
+        now.text == line.text
+          and (line.id is none or line.id != before[row].id or now.id == line.id)
+      } else {
+        now == before[row]
+      }
+    }
+  }
+
   @history.splice(edit @document, start, end, lines, Place { caret: @caret, renaming: part_of })
   @renaming = none
   @revision += 1

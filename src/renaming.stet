@@ -126,13 +126,18 @@ pub fn Renaming.is_waiting(self, heading_text: Str) -> Bool {
   @jumps.size > 0 and @new_name(heading_text) is none
 }
 
+// A jump has the heading's name if that's usable, and otherwise the one from before the change.
+pub spec fn has_followed(change: Renaming, heading_text: Str, before: Str, now: Str) -> Bool {
+  if heading_name(heading_text) is some(name) and not change.other_names.has(name) {
+    has_new_name(before, now, arrow, name)
+  } else {
+    has_new_name(before, now, arrow, change.old_name)
+  }
+}
+
 // Returns what one of the jumps should say now. Until the new name is usable, it has the old one.
 pub fn Renaming.follow(self, jump_text: Str, heading_text: Str) -> Text {
-  claim if heading_name(heading_text) is some(name) and not @other_names.has(name) {
-    has_new_name(jump_text, result, arrow, name)
-  } else {
-    has_new_name(jump_text, result, arrow, @old_name)
-  }
+  claim has_followed(self, heading_text, jump_text, result)
 
   with_name_after(arrow, jump_text, @new_name(heading_text) else @old_name)
 }
