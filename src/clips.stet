@@ -49,6 +49,12 @@ fn says_the_same(one: Str, other: Str) -> Bool {
 pub fn paste_over(lines: [Line], range: Range, clip: [Line]) -> List<Line> {
   require clip.size > 0
   claim result.size == clip.size
+  claim if clip is [typed]
+      and typed.text != ""
+      and typed.id is none
+      and range.from.row == range.to.row {
+    result[0].id == lines[range.from.row].id
+  }
 
   first = lines[range.from.row]
   last = lines[range.to.row]

@@ -16,6 +16,7 @@ pub data Part { text: Text, id: Id? }
 pub type Document { pub readonly lines: List<Line>, pub readonly next_id: Id }
   claim are_distinct(@lines)
   claim every line in @lines { is_older(line.id, @next_id) }
+  claim every line in @lines { line.id is not none or not is_spoken(line.text) }
 
 pub spec fn are_distinct(lines: [Line]) -> Bool {
   every i in 0..lines.size {

@@ -1,7 +1,7 @@
 // A script that's being edited, with its caret, selection, clipboard and history.
 import unicode
 import ./clips { Position, Range }
-import ./document { Document, Line }
+import ./document { Document, Line, is_new }
 import ./history { History, Place }
 import ./renaming {
   Renaming, begins_in, has_followed, has_new_name, heading_name, is_taken, target_of,
@@ -30,6 +30,12 @@ pub type Editor {
   // This lasts from the first edit of a row until the caret leaves it or another row is edited.
   renaming: Renaming? = none,
 }
+  // Nothing, not even an undo, winds back the count that new identifiers come from.
+  claim every method { @document.next_id >= old @document.next_id }
+  // Whether there's anything to save, or to analyze again, is judged by the revision alone.
+  claim every method {
+    @revision > old @revision or (@revision == old @revision and @document == old @document)
+  }
 
 pub fn Editor.new(take script: Document) -> Editor {
   require script.lines.size > 0
@@ -182,8 +188,18 @@ fn Editor.selected_rows(self) -> (Size, Size) {
   (from.row, if to.offset == 0 and to.row > from.row { to.row } else { to.row + 1 })
 }
 
+// Each line that had an identifier still has it, with the same words.
+pub spec fn keeps_identifiers(before: [Line], now: [Line]) -> Bool {
+  every line in before {
+    line.id is none or any kept in now { kept.id == line.id and kept.text == line.text }
+  }
+}
+
 // Swaps the selected lines with the one above or below them.
 pub fn Editor.move_lines(edit self, direction: Direction) {
+  claim @document.lines.size == old @document.lines.size
+  claim keeps_identifiers(old @document.lines, @document.lines)
+
   @begin_edit()
   (start, end) = @selected_rows()
   match direction {
@@ -201,6 +217,17 @@ pub fn Editor.move_lines(edit self, direction: Direction) {
 
 // Adds a copy of the selected lines below them, and moves to the copy.
 pub fn Editor.duplicate_lines(edit self) {
+  claim if (old self).selected_rows() is (top, below) {
+    before = (old @document).lines
+    count = below - top
+    @document.lines[..below] == before[..below]
+      and @document.lines[below + count..] == before[below..]
+      and every row in top..below {
+        made = @document.lines[row + count]
+        made.text == before[row].text and is_new(made, old @document.next_id)
+      }
+  }
+
   @begin_edit()
   (start, end) = @selected_rows()
   @splice(end, end, copy @document.lines[start..end])
@@ -290,6 +317,15 @@ fn Editor.replace_selection(edit self, clip: [Line]) {
         each == heading
           or is_updated(change, @text(heading), each, (old @document).lines[each], now)
       }
+  }
+
+  // Typing over any part of a line, or all of it, is rewording.
+  claim if clip is [typed]
+      and typed.text != ""
+      and typed.id is none
+      and (old @anchor).row == (old @caret).row {
+    id = (old @document).lines[(old @caret).row].id
+    id is none or @document.lines[(old @caret).row].id == id
   }
 
   range = @selection()
@@ -389,6 +425,10 @@ spec fn is_same_change(one: Renaming, other: Renaming) -> Bool {
 // If the row is a heading, the jumps to its passage follow.
 fn Editor.rewrite_row(edit self, line: Line, pending: Renaming) {
   claim @document.lines.size == old @document.lines.size and @text(pending.heading) == line.text
+  claim if line.id is not none and line.id == (old @document).lines[pending.heading].id {
+    @document.lines[pending.heading].id == line.id
+  }
+
   claim every row, now in @document.lines {
     row == pending.heading or is_updated(pending, line.text, row, (old @document).lines[row], now)
   }
