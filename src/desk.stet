@@ -21,6 +21,13 @@ pub fn Desk.new(take app: App, take files: Storage) -> Desk {
 pub fn Desk.has_unsaved_changes(self) -> Bool { @app.editor.revision != @saved_revision }
 
 pub fn Desk.show(edit self) {
+  // It only quits if there's nothing to save, the save has worked, or the writer says to discard.
+  claim before ui.quit() {
+    last Desk.has_unsaved_changes returned false
+      or Storage.save returned _
+      or last ui.is_pressed(:char('n')) returned true
+  }
+
   ui.row(gap: 2, padding: (1, 0), style: Style { reverse: true }, () => {
     name = storage.file_name(@storage.script_path)
     ui.label(if @has_unsaved_changes() { "{name} (unsaved)" } else { name }, width: :fill)
@@ -75,6 +82,9 @@ fn Desk.attempt(edit self, task: Task, may_overwrite: Bool = false) {
 
 fn Desk.perform(edit self, task: Task, may_overwrite: Bool) {
   claim before ui.quit() { Storage.save returned _ }
+  claim @saved_revision == old @saved_revision
+    or any Storage.save(_, script) returned _ { script == @app.editor.document }
+  claim if not may_overwrite { Storage.allow_overwrite never called }
 
   if may_overwrite { @storage.allow_overwrite() }
   @storage.save(@app.editor.document)

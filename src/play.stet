@@ -1,7 +1,8 @@
 // Plays a story from one of its rows, with the facts of a real route to that row.
-import ./analysis { Paths }
+import ./analysis { Paths, is_played }
 import ./chart { Chart, ending }
-import ./flow { State, open_ways, step }
+import ./flow { State, after, leads_to, open_ways, step }
+import ./reach
 
 pub type Status =
   | choosing(ways: List<Size>)
@@ -27,6 +28,20 @@ pub type Playthrough {
 
 // Returns none if the row isn't reachable.
 pub fn Playthrough.from_row(paths: Paths, row: Size) -> Playthrough? {
+  claim (result is not none) == is_played(paths.chart, row)
+
+  // It can be tried with the facts of each player who gets there, and with no others.
+  claim if result is some(game) and paths.chart.points[row] is some(point) {
+    visits = paths.search.reach.visits
+    (every number in game.entrances { number < visits.size and point.admits(visits[number].state) })
+      and every ways: List<Size> {
+        if leads_to(paths.chart.forks, ways, point) {
+          any number in game.entrances { after(paths.chart.forks, ways) == visits[number].state }
+        }
+      }
+  }
+
+  proof reach.visits_are_exact(paths.search.reach)
   entrances = paths.search.reach.visits_to(try paths.chart.points[row])
   if entrances.is_empty() { none } else { begin(paths, row, entrances, 0) }
 }

@@ -38,6 +38,17 @@ pub fn Storage.has_file(self) -> Bool { @on_disk.bytes is not none }
 
 // Fails with `changed` if another program has written the file since this one read it.
 pub fn Storage.save(edit self, script: Document) {
+  // A save that returns has written the script, or found it there already.
+  claim if succeeds {
+    wanted = script_file.write(script)
+    (any Snapshot.replace_if_unchanged(_, path, written) returned _ {
+      path == @script_path and written == wanted
+    })
+      or any file_changes.snapshot(path) returned found {
+        path == @script_path and found.bytes is some(there) and there == wanted
+      }
+  }
+
   bytes = script_file.write(script).into_bytes()
 
   // A script that's already saved can be exported even if it's read-only.
