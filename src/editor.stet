@@ -4,10 +4,9 @@ import ./clips { Position, Range }
 import ./document { Document, Line, is_new }
 import ./history { History, Place }
 import ./renaming {
-  Renaming, begins_in, has_followed, has_new_name, heading_name, is_taken, target_of,
+  Renaming, begins_in, has_followed, heading_name, is_renamed_jump, is_taken, target_of,
 }
 import ./script_file
-import ./syntax { arrow }
 
 pub type Direction = back | forward
 
@@ -255,7 +254,7 @@ pub spec fn is_renamed(before: Document, now: Document, heading: Size) -> Bool {
         and not is_taken(before.texts(), heading, name) {
           every row, line in before.lines {
             if target_of(line.text) == old_name {
-              has_new_name(line.text, now.lines[row].text, arrow, name)
+              is_renamed_jump(line.text, now.lines[row].text, name)
                 and (line.id is none or now.lines[row].id == line.id)
             } else {
               row == heading or now.lines[row] == line

@@ -1,6 +1,6 @@
 // Keeps the jumps to a passage pointing at it while its heading is rewritten.
 import ./outline { Mistake, Outline }
-import ./syntax { arrow }
+import ./syntax { arrow, has_new_name, is_name, is_redirected }
 
 // One change to a heading, however many keys it takes. The jumps are found once, before the first.
 // Otherwise a name that's typed on the way to the new one could pick up another passage's jumps.
@@ -14,7 +14,7 @@ pub type Renaming {
   // It's frozen because each step of the history keeps a copy.
   other_names: Frozen<Set<Text>> = Frozen.of(Set()),
 }
-  claim not @jumps.has(@heading)
+  claim not @jumps.has(@heading) and (@jumps.is_empty() or is_name(@old_name))
   claim every i in 0..@jumps.size {
     every j in 0..i { @jumps[j] < @jumps[i] }
   }
@@ -126,20 +126,29 @@ pub fn Renaming.is_waiting(self, heading_text: Str) -> Bool {
   @jumps.size > 0 and @new_name(heading_text) is none
 }
 
+// Only the name in its text has changed, and if it was a jump or a choice it now leads there.
+pub spec fn is_renamed_jump(before: Str, now: Str, name: Str) -> Bool {
+  has_new_name(before, now, arrow, name)
+    and (target_of(before) is none or is_redirected(syntax.parse(before), syntax.parse(now), name))
+}
+
 // A jump has the heading's name if that's usable, and otherwise the one from before the change.
 pub spec fn has_followed(change: Renaming, heading_text: Str, before: Str, now: Str) -> Bool {
   if heading_name(heading_text) is some(name) and not change.other_names.has(name) {
-    has_new_name(before, now, arrow, name)
+    is_renamed_jump(before, now, name)
   } else {
-    has_new_name(before, now, arrow, change.old_name)
+    is_renamed_jump(before, now, change.old_name)
   }
 }
 
 // Returns what one of the jumps should say now. Until the new name is usable, it has the old one.
 pub fn Renaming.follow(self, jump_text: Str, heading_text: Str) -> Text {
-  claim has_followed(self, heading_text, jump_text, result)
+  claim @jumps.is_empty() or has_followed(self, heading_text, jump_text, result)
 
-  with_name_after(arrow, jump_text, @new_name(heading_text) else @old_name)
+  name = @new_name(heading_text) else @old_name
+  text = with_name_after(arrow, jump_text, name)
+  proof syntax.renamed_jump_leads_to_name(jump_text, text, name)
+  text
 }
 
 // Returns the text of a heading with a new name, or fails if the passage can't have that name.
@@ -150,17 +159,6 @@ pub fn renamed_heading(texts: [Str], heading: Size, wanted: Str) -> Text {
   }
 
   with_name_after("==", texts[heading], name)
-}
-
-// The only difference between the two is the name after the last sign. Even its spaces are kept.
-pub spec fn has_new_name(before: Str, now: Str, sign: Str, name: Str) -> Bool {
-  before.cut_last_text(sign).1 is some(rest) and any start in 0..before.size + 1 {
-    end = start + rest.trim().size
-    start >= before.size - rest.size
-      and end <= before.size
-      and before.bytes[start..end] == rest.trim()
-      and now == before.bytes[..start] + name + before.bytes[end..]
-  }
 }
 
 // Replaces the name that ends a line, and leaves the spaces around it.

@@ -1,4 +1,6 @@
 // Reads one line of a script. What a line says never depends on the lines around it.
+part proofs/syntax
+
 import unicode
 
 // A jump to this name ends the conversation.
@@ -41,9 +43,16 @@ pub fn is_name_char(c: Char) -> Bool {
     or unicode.category(c).label.starts_with("M")
 }
 
+pub fn is_name(text: Str) -> Bool {
+  not text.is_empty() and text.char_list().all(c => is_name_char(c))
+}
+
 fn read_name(text: Str) -> Text {
+  claim succeeds == is_name(text.trim())
+  claim if succeeds { result == text.trim() }
+
   name = text.trim()
-  if name.is_empty() or not name.char_list().all(c => is_name_char(c)) { fail Flaw.bad_name }
+  if not is_name(name) { fail Flaw.bad_name }
   name
 }
 
@@ -59,13 +68,11 @@ fn read_fact_name(text: Str) -> Text {
   name
 }
 
-// If the text begins with a condition, this adds its tests. It returns the rest of the text.
-fn read_condition(text: Str, edit tests: List<Test>) -> Str {
-  opened = text.strip_prefix("[") else return text
-  (inside, some(rest)) = opened.cut(']') else fail Flaw.bad_condition
-  words = inside.words().list()
+fn read_tests(condition: Str) -> List<Test> {
+  words = condition.words().list()
   if words.first() != "if" { fail Flaw.bad_condition }
 
+  var tests = List<Test>()
   for part in words[1..].split_where(word => word == "and") {
     tests.push(match part {
       ["not", name] => Test { fact: read_fact_name(name), value: false }
@@ -74,7 +81,14 @@ fn read_condition(text: Str, edit tests: List<Test>) -> Str {
     })
   }
 
-  rest.trim()
+  tests
+}
+
+// Returns the tests of any condition that begins the text, and the rest of the text.
+fn read_condition(text: Str) -> (List<Test>, Str) {
+  opened = text.strip_prefix("[") else return ([], text)
+  (inside, some(rest)) = opened.cut(']') else fail Flaw.bad_condition
+  (read_tests(inside), rest.trim())
 }
 
 fn read_command(text: Str) -> Statement {
@@ -105,21 +119,22 @@ fn read_statement(text: Str) -> Statement {
 }
 
 fn read_line(line: Str) -> Parsed {
-  var tests = List<Test>()
-  text = read_condition(line.trim(), edit tests)
+  (tests, text) = read_condition(line.trim())
 
   // A choice's condition may stand on either side of its star.
-  statement = if text.strip_prefix("*") is some(choice) {
-    read_choice(read_condition(choice.trim(), edit tests))
-  } else {
-    read_statement(text)
+  if text.strip_prefix("*") is some(starred) {
+    (later_tests, choice) = read_condition(starred.trim())
+    return Parsed { statement: read_choice(choice), tests: tests + later_tests }
   }
 
+  statement = read_statement(text)
   if not tests.is_empty() and not statement.is_step() { fail Flaw.misplaced_condition }
   Parsed { statement, tests }
 }
 
 pub fn parse(line: Str) -> Parsed {
+  claim if result.statement is :passage(name) { is_name(name) }
+
   read_line(line) catch flaw { Parsed { statement: :malformed(flaw) } }
 }
 
@@ -138,5 +153,35 @@ pub fn Statement.target(self) -> Str? {
   match self {
     :choice(_, target) | :jump(target) => target
     else => none
+  }
+}
+
+// These are the bytes that `trim` takes off.
+pub spec fn is_gap(byte: u8) -> Bool {
+  byte == ' ' or byte == '\t' or byte == '\n' or byte == '\r' or byte == 12
+}
+
+// The only difference between the two is the name after the last sign. Even its spaces are kept.
+pub spec fn has_new_name(before: Str, now: Str, sign: Str, name: Str) -> Bool {
+  before.cut_last_text(sign).1 is some(rest) and any start in 0..before.size + 1 {
+    is_name_at(before, rest, start)
+      and now == before.bytes[..start] + name + before.bytes[start + rest.trim().size..]
+  }
+}
+
+spec fn is_name_at(line: [u8], rest: [u8], start: Int) -> Bool {
+  end = start + rest.trim().size
+  0 <= line.size - rest.size <= start
+    and end <= line.size
+    and line[start..end] == rest.trim()
+    and every at in line.size - rest.size..line.size { start <= at < end or is_gap(line[at]) }
+}
+
+// It's the same jump or choice, with the same words and condition, and it leads to this name.
+pub spec fn is_redirected(before: Parsed, now: Parsed, name: Str) -> Bool {
+  now.tests == before.tests and match before.statement {
+    :jump(_) => now.statement is :jump(target) and target == name
+    :choice(words, _) => now.statement is :choice(kept, target) and kept == words and target == name
+    else => false
   }
 }
