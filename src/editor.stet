@@ -4,7 +4,8 @@ import ./clips { Position, Range }
 import ./document { Document, Line, is_new }
 import ./history { History, Place }
 import ./renaming {
-  Renaming, begins_in, has_followed, heading_name, is_renamed_jump, is_taken, target_of,
+  Renaming, begins_in, can_be_named, has_followed, heading_name, is_renamed_jump, is_taken,
+  target_of,
 }
 import ./script_file
 
@@ -243,34 +244,40 @@ fn Editor.shifted(self, position: Position, rows: Int) -> Position {
   if row > @last_row() { @end_of(@last_row()) } else { Position { ..position, row } }
 }
 
-// If the heading had a name of its own, and has a free one now, then every jump that led to it has
-// the new name and its old identifier, and every other line is as it was.
-pub spec fn is_renamed(before: Document, now: Document, heading: Size) -> Bool {
-  now.lines.size == before.lines.size
-    and heading < before.lines.size
-    and if heading_name(before.lines[heading].text) is some(old_name)
-        and heading_name(now.lines[heading].text) is some(name)
-        and not is_taken(before.texts(), heading, old_name)
-        and not is_taken(before.texts(), heading, name) {
-          every row, line in before.lines {
-            if target_of(line.text) == old_name {
-              is_renamed_jump(line.text, now.lines[row].text, name)
-                and (line.id is none or now.lines[row].id == line.id)
-            } else {
-              row == heading or now.lines[row] == line
-            }
-          }
-        } else {
-          true
-        }
+// The heading has the new name. So has every jump that led to it, with its old identifier, and
+// every other line is as it was.
+pub spec fn is_renamed(
+  before: [Line],
+  now: [Line],
+  heading: Size,
+  old_name: Str,
+  name: Str,
+) -> Bool {
+  now.size == before.size and every row, line in before {
+    if row == heading {
+      heading_name(now[row].text) is some(new_name) and new_name == name
+    } else if target_of(line.text) is some(target) and target == old_name {
+      is_renamed_jump(line.text, now[row].text, name)
+        and (line.id is none or now[row].id == line.id)
+    } else {
+      now[row] == line
+    }
+  }
 }
 
 // This is a change of its own, apart from any typing in the heading before or after it. It fails
 // with a Mistake, and changes nothing, if the passage can't have that name.
 pub fn Editor.rename_passage(edit self, heading: Size, name: Str) {
   claim if fails { identical(self, old self) }
-  claim if succeeds and not (old self).has_waiting_jumps() {
-    is_renamed(old @document, @document, heading)
+  claim if heading < old @document.lines.size
+      and not ((old @renaming) is some(pending)
+        and pending.heading == heading
+        and pending.is_waiting((old self).text(heading)))
+      and heading_name((old self).text(heading)) is some(old_name)
+      and not is_taken((old @document).texts(), heading, old_name) {
+    succeeds == can_be_named((old @document).texts(), heading, name.trim())
+      and (fails
+        or is_renamed(old @document.lines, @document.lines, heading, old_name, name.trim()))
   }
 
   text = renaming.renamed_heading(@document.texts(), heading, name)

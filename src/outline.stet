@@ -31,7 +31,23 @@ pub type Outline {
   pub readonly mistakes: Map<Size, Mistake> = Map(),
 }
 
+// Each passage's name is there, with the row of a heading that has it.
+pub spec fn lists_passages(outline: Outline, count: Int) -> Bool {
+  (every row, line in outline.lines {
+    if row < count and line.statement is :passage(name) { outline.passages.has(name) }
+  })
+    and every name, row in outline.passages {
+      row < outline.lines.size
+        and outline.lines[row].statement is :passage(heading)
+        and heading == name
+    }
+}
+
 pub fn Outline.new(texts: [Str]) -> Outline {
+  claim result.lines.size == texts.size
+    and every row, text in texts { result.lines[row] == syntax.parse(text) }
+  claim lists_passages(result, texts.size)
+
   var outline = Outline { lines: texts.map(text => syntax.parse(text)) }
   outline.declare_names()
   for row in 0..texts.size {
@@ -42,7 +58,12 @@ pub fn Outline.new(texts: [Str]) -> Outline {
 }
 
 fn Outline.declare_names(edit self) {
+  proved require @passages.is_empty()
+  claim lists_passages(self, @lines.size) and @lines == old @lines
+
   for row, line in @lines {
+    invariant lists_passages(self, row)
+
     match line.statement {
       :passage(name) if @passages.has(name) => @mistakes[row] = :repeated_passage(name)
       :passage(name) => @passages[name] = row

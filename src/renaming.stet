@@ -151,14 +151,27 @@ pub fn Renaming.follow(self, jump_text: Str, heading_text: Str) -> Text {
   text
 }
 
+pub spec fn can_be_named(texts: [Str], heading: Size, name: Str) -> Bool {
+  is_name(name) and name != syntax.end_name and not is_taken(texts, heading, name)
+}
+
 // Returns the text of a heading with a new name, or fails if the passage can't have that name.
 pub fn renamed_heading(texts: [Str], heading: Size, wanted: Str) -> Text {
+  claim if heading < texts.size
+      and heading_name(texts[heading]) is some(old_name)
+      and not is_taken(texts, heading, old_name) {
+    succeeds == can_be_named(texts, heading, wanted.trim())
+      and (fails or heading_name(result) is some(new_name) and new_name == wanted.trim())
+  }
+
   name = syntax.read_passage_name(wanted) catch flaw { fail Mistake.malformed(flaw) }
   if Outline.new(texts).passages.get(name) is some(row) and row != heading {
     fail Mistake.repeated_passage(name)
   }
 
-  with_name_after("==", texts[heading], name)
+  text = with_name_after("==", texts[heading], name)
+  proof syntax.renamed_heading_has_name(texts[heading], text, name)
+  text
 }
 
 // Replaces the name that ends a line, and leaves the spaces around it.

@@ -69,6 +69,8 @@ fn read_fact_name(text: Str) -> Text {
 }
 
 fn read_tests(condition: Str) -> List<Test> {
+  claim if succeeds { not result.is_empty() }
+
   words = condition.words().list()
   if words.first() != "if" { fail Flaw.bad_condition }
 

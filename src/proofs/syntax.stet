@@ -239,3 +239,52 @@ proof fn renamed_are_twins(
   trims_to(now, first, start + name.size)
   trims_to(before[at..start] + name, start - at, start - at + name.size)
 }
+
+pub proof fn renamed_heading_has_name(before: Str, now: Str, name: Str) {
+  require has_new_name(before, now, "==", name), is_name(name), name != end_name
+  claim if parse(before).statement is :passage(_) {
+    parse(now).statement is :passage(new_name) and new_name == name
+  }
+
+  if parse(before).statement is :passage(old_name) and before.cut_last_text("==").1 is some(rest) {
+    first = before.bytes.find_where(byte => not is_gap(byte)) else 0
+    name_is_plain(old_name)
+    name_is_plain(name)
+    heading_starts_with_sign(before, first)
+    prove every i in first + 2..before.size {
+      is_gap(before.bytes[i]) or old_name.bytes.has(before.bytes[i])
+    }
+
+    prove appears_at(before, "==", first)
+    prove appears_at(before, "==", before.size - rest.size - 2)
+    prove before.size - rest.size == first + 2
+    prove every start in 0..before.size + 1 {
+      if is_name_at(before, rest, start)
+          and now == before.bytes[..start] + name + before.bytes[start + rest.trim().size..] {
+        parse(now).statement is :passage(new_name) and new_name == name
+      }
+    } by {
+      trims_to(now, first, start + name.size)
+      trims_to(now.trim().bytes[2..], start - first - 2, start - first - 2 + name.size)
+      prove now.trim().bytes[0] == '=' and now.trim().bytes[1] == '='
+    }
+  }
+}
+
+proof fn heading_starts_with_sign(line: Str, first: Int) {
+  require first == (line.bytes.find_where(byte => not is_gap(byte)) else 0)
+  claim if parse(line).statement is :passage(name) {
+    first + 2 <= line.size
+      and line.bytes[first] == '='
+      and line.bytes[first + 1] == '='
+      and every i in first + 2..line.size { is_gap(line.bytes[i]) or name.bytes.has(line.bytes[i]) }
+  }
+
+  if parse(line).statement is :passage(name) {
+    prove line.trim().starts_with("==") and line.trim().bytes[2..].trim() == name
+    end = (line.bytes.find_last_where(byte => not is_gap(byte)) else 0) + 1
+    trims_to(line, first, end)
+    prove every byte in line.trim().bytes[2..] { is_gap(byte) or name.bytes.has(byte) }
+    prove every i in first + 2..end { line.bytes[i] == line.trim().bytes[2..][i - first - 2] }
+  }
+}
