@@ -228,8 +228,6 @@ fn mark_extra_facts(outline: Outline, edit findings: List<List<Finding>>) {
   claim are_true(findings, outline, none) and findings.size == old findings.size
 
   for row, line in outline.lines {
-    invariant are_true(findings, outline, none)
-
     if line.statement is :fact(name) and outline.facts[name] >= max_facts {
       findings[row].push(:too_many_facts)
     }
@@ -253,7 +251,6 @@ fn mark_dead_ends(outline: Outline, paths: Paths, edit findings: List<List<Findi
 
   // Only a fork with several open ways can hold a trap, so each one is a choice.
   for done, trap in search.traps.entrances {
-    invariant are_true(findings, outline, paths)
     invariant has_every_running_out(findings, paths.chart, paths.chart.sites.size)
     invariant has_every_trap(findings, paths, done)
 

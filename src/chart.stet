@@ -6,7 +6,6 @@ part proofs/chart
 
 import ./flow {
   Condition, Exit, Facts, Fork, Point, State, Steps, after, is_trap, max_facts, only, step,
-  stops_within,
 }
 import ./outline { Outline }
 import ./syntax { Test, end_name }
@@ -97,9 +96,6 @@ pub fn Chart.of(outline: Outline) -> Chart? {
 
   var draft = Draft {}, entrances = Map<Text, Size>(), row: Size = 0
   while row < outline.lines.size {
-    invariant is_drafted(draft, draft.forks.size)
-    invariant row == draft.points.size and row <= outline.lines.size
-
     if outline.lines[row].statement is :passage(name) {
       _ = entrances.get_or_insert(name, draft.forks.size)
       draft.add_passage(outline, row)
@@ -201,11 +197,7 @@ fn Draft.connect_jumps(edit self, outline: Outline, entrances: Map<Text, Size>) 
   claim is_drafted(self, @forks.size) and @points == old @points
 
   for fork, site in @sites {
-    invariant is_drafted(self, @forks.size)
-
     for way, row in site.exits {
-      invariant is_drafted(self, @forks.size)
-
       target = outline.lines[row].statement.target() else continue
       if entrances.get(target) is some(entrance) { @forks[fork].exits[way].to = entrance }
     }
@@ -266,6 +258,8 @@ pub fn Chart.choices_along(self, route: [Size]) -> List<Size> {
   var rows = List<Size>(), state = flow.start
   for done, way in route {
     invariant after(@forks, route[..done]) == state
+
+    // A player who has just the choices so far keeps pace with the route.
     invariant follow(self, rows, done) == Follower { state, made: rows.size }
 
     site = @sites[state.fork]
@@ -274,6 +268,5 @@ pub fn Chart.choices_along(self, route: [Size]) -> List<Size> {
     state = step(@forks, state, way) else panic("a route only takes open ways")
   }
 
-  proof arrives(self, rows, Steps { count: route.size }, state)
   rows
 }

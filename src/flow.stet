@@ -138,11 +138,6 @@ pub proof fn fallback_keeps_play_going(forks: [Fork], state: State) {
   prove forks[state.fork].fallback is none or step(forks, state, way) is not none
 }
 
-pub proof fn cannot_stop_within(forks: [Fork], state: State, steps: Steps) {
-  require not can_stop(forks, state)
-  claim not stops_within(forks, state, steps.count)
-}
-
 // Play could still stop from this state, but not once it has taken this way.
 pub spec fn is_trap(forks: [Fork], state: State, way: Size) -> Bool {
   can_stop(forks, state) and step(forks, state, way) is some(next) and not can_stop(forks, next)

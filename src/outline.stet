@@ -62,8 +62,6 @@ fn Outline.declare_names(edit self) {
   claim lists_passages(self, @lines.size) and @lines == old @lines
 
   for row, line in @lines {
-    invariant lists_passages(self, row)
-
     match line.statement {
       :passage(name) if @passages.has(name) => @mistakes[row] = :repeated_passage(name)
       :passage(name) => @passages[name] = row

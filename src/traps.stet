@@ -24,15 +24,21 @@ pub spec fn are_exact(traps: Traps, forks: [Fork], visits: [Visit]) -> Bool {
     and (every trap in traps.entrances {
       trap.visit < visits.size and is_trap(forks, visits[trap.visit].state, trap.way)
     })
-    and every visit in visits {
-      every way: Size {
-        if is_trap(forks, visit.state, way) {
-          any trap in traps.entrances {
-            visits[trap.visit].state.fork == visit.state.fork and trap.way == way
-          }
+    and are_all(traps.entrances, forks, visits)
+}
+
+pub spec fn are_all(entrances: [Trap], forks: [Fork], visits: [Visit]) -> Bool {
+  every visit in visits {
+    every way: Size {
+      if is_trap(forks, visit.state, way) {
+        any trap in entrances {
+          visits.get(trap.visit) is some(first)
+            and first.state.fork == visit.state.fork
+            and trap.way == way
         }
       }
     }
+  }
 }
 
 pub fn find(found: Reach) -> Traps {
@@ -74,7 +80,7 @@ pub fn find(found: Reach) -> Traps {
     }
   }
 
-  prove every _, trap in entrances { entrances.values().has(trap) }
+  proof listed_traps_are_all(entrances, found.forks, found.visits)
   Traps { can_stop: not trapped.has(key(start)), entrances: entrances.values() }
 }
 
@@ -107,12 +113,6 @@ fn ways_into(forks: [Fork]) -> List<List<Way>> {
 
   var ways = List.filled(forks.size, List<Way>())
   for number, fork in forks {
-    invariant every from: State {
-      every way: Size {
-        if from.fork < number { is_incoming(ways, forks, from, way) }
-      }
-    }
-
     for way, exit in fork.exits {
       invariant every from: State {
         every tried: Size {
@@ -138,9 +138,6 @@ fn has_stopped(forks: [Fork], state: State) -> Bool {
 
   fork = forks[state.fork]
   prove step(forks, state, fork.exits.size) is none or not is_stopped(forks, state)
-  prove every way, exit in fork.exits {
-    (step(forks, state, way) is not none) == exit.condition.holds(state.facts)
-  }
 
   fork.fallback is none and not fork.exits.any(exit => exit.condition.holds(state.facts))
 }
@@ -261,15 +258,9 @@ fn free_states_before(
   // subset of them.
   var flipped = changed
   loop {
-    invariant (flipped & ~changed) == 0
     invariant every each: State {
       is_done = (each.facts ^ state.facts) > flipped and comes_before(forks, taken, each, state)
       is_in(trapped, each) == (is_in(old trapped, each) and not is_done)
-    }
-
-    invariant every each: State {
-      waiting.has(each)
-        == ((old waiting).has(each) or is_in(trapped, each) != is_in(old trapped, each))
     }
 
     before = State { fork: taken.fork, facts: state.facts ^ flipped }

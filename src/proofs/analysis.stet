@@ -35,6 +35,8 @@ pub proof fn no_player_is_trapped_unmarked(found: Analysis, ways: [Size]) {
     earlier = ways[..ways.size - 1]
     no_player_is_trapped_unmarked(found, earlier)
     reach.visits_are_exact(paths.search.reach)
+
+    // If the player was trapped before the last way, the same choice is to blame.
     prove every at in 0..earlier.size { earlier[..at] == ways[..at] }
   }
 }

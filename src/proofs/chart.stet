@@ -1,11 +1,6 @@
 // Why the choices along a route are all that a player needs to follow it.
 part of chart
 
-proof fn arrives(chart: Chart, choices: [Size], moves: Steps, state: State) {
-  require follow(chart, choices, moves.count) == Follower { state, made: choices.size }
-  claim lead_to(chart, choices, state)
-}
-
 // A choice that's added to the list changes nothing until its turn comes.
 proof fn ignores_later_choice(chart: Chart, choices: [Size], row: Size, moves: Int) {
   claim if follow(chart, choices, moves) is some(player) {
@@ -55,26 +50,6 @@ pub proof fn last_choice_springs_trap(chart: Chart, choices: [Size], state: Stat
       }
     }
   } by {
-    trap_has_another_way(chart.forks, state, way)
-    prove chart.sites[state.fork].is_menu
     follows_one_more(chart, choices, max(moves.count, 0), state, way)
-    if step(chart.forks, state, way) is some(next) {
-      arrives(chart, choices + [row], Steps { count: max(moves.count, 0) + 1 }, next)
-    }
-  }
-}
-
-proof fn trap_has_another_way(forks: [Fork], state: State, way: Size) {
-  require is_trap(forks, state, way)
-  claim any other: Size { other != way and step(forks, state, other) is not none }
-
-  prove every steps: Steps {
-    if stops_within(forks, state, steps.count) {
-      any other: Size { other != way and step(forks, state, other) is not none }
-    }
-  } by {
-    if step(forks, state, way) is some(next) {
-      flow.cannot_stop_within(forks, next, Steps { count: steps.count - 1 })
-    }
   }
 }

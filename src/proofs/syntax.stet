@@ -63,12 +63,6 @@ proof fn trims_to(text: [u8], start: Int, end: Int) {
 proof fn trimmed_twins(one: [u8], other: [u8], ending: [u8], new_ending: [u8]) {
   require are_twins(one, other, ending, new_ending)
   claim are_twins(one.trim(), other.trim(), ending, new_ending)
-
-  start = one.find_where(byte => not is_gap(byte)) else 0
-  prove start <= one.size - ending.size - 2
-  trims_to(one, start, one.size)
-  trims_to(other, start, other.size)
-  twins_from(one, other, ending, new_ending, start)
 }
 
 proof fn twins_from(one: [u8], other: [u8], ending: [u8], new_ending: [u8], start: Int) {
@@ -88,17 +82,13 @@ proof fn twin_conditions(one: Str, other: Str, ending: [u8], new_ending: [u8]) {
       and are_twins(rest, new_rest, ending, new_ending)
   }
 
-  prove other.bytes[0] == one.bytes[0]
-
   if one.bytes[0] == '[' and one.bytes[1..].find(']') is some(close) {
     trim_adds_no_arrow(one.bytes[close + 2..])
     if close + 2 <= one.size - ending.size - 2 {
       prove other.bytes[1..].find(']') == close
       prove other.bytes[1..][..close] == one.bytes[1..][..close]
-      twins_from(one, other, ending, new_ending, close + 2)
       trimmed_twins(one.bytes[close + 2..], other.bytes[close + 2..], ending, new_ending)
       prove one.bytes[1..][close + 1..] == one.bytes[close + 2..]
-      prove other.bytes[1..][close + 1..] == other.bytes[close + 2..]
     } else {
       prove has_no_arrow(one.bytes[close + 2..])
     }
@@ -135,10 +125,7 @@ proof fn twin_jumps(one: Str, other: Str, ending: [u8], new_ending: [u8], name: 
 
   if read_statement(one) returns :jump(old_name) {
     name_is_plain(old_name)
-    prove one.bytes[2..].trim() == old_name
-    prove every byte in one.bytes[2..] { is_gap(byte) or old_name.bytes.has(byte) }
     prove one.size - ending.size == 2
-    prove other.bytes[2..] == new_ending
   }
 }
 
@@ -156,7 +143,6 @@ proof fn twin_lines(one: Str, other: Str, ending: [u8], new_ending: [u8], name: 
       if read_condition(starred.trim()) returns (_, choice) and read_choice(choice) returns _ {
         prove not has_no_arrow(choice)
         rest_adds_no_arrow(starred.trim())
-        trim_adds_no_arrow(starred)
         prove not has_no_arrow(text)
         if read_condition(other.trim()) returns (_, new_text) {
           prove new_text.bytes[0] == '*'
@@ -173,7 +159,6 @@ proof fn twin_lines(one: Str, other: Str, ending: [u8], new_ending: [u8], name: 
     } else if read_statement(text) returns :jump(_) {
       prove not has_no_arrow(text)
       if read_condition(other.trim()) returns (_, new_text) {
-        prove new_text.bytes[0] == '-'
         twin_jumps(text, new_text, ending, new_ending, name)
       }
     }
@@ -182,10 +167,6 @@ proof fn twin_lines(one: Str, other: Str, ending: [u8], new_ending: [u8], name: 
 
 proof fn rest_adds_no_arrow(text: Str) {
   claim if read_condition(text) returns (_, rest) and has_no_arrow(text) { has_no_arrow(rest) }
-
-  if text.size > 0 and text.bytes[1..].find(']') is some(close) {
-    trim_adds_no_arrow(text.bytes[1..][close + 1..])
-  }
 }
 
 pub proof fn renamed_jump_leads_to_name(before: Str, now: Str, name: Str) {
@@ -206,7 +187,6 @@ pub proof fn renamed_jump_leads_to_name(before: Str, now: Str, name: Str) {
       end = if rest.trim().size == 0 { at } else { start + rest.trim().size }
       name_is_plain(name)
       prove every i in 1..rest.size { not appears_at(before, arrow, at + i - 1) }
-      prove has_no_arrow(before.bytes[at..])
       renamed_are_twins(before, now, name, at, start, start + rest.trim().size, end)
       twin_lines(before, now, before.bytes[at..end], before.bytes[at..start] + name, name)
     }
@@ -234,10 +214,7 @@ proof fn renamed_are_twins(
   claim (before[at..start] + name).trim() == name
 
   first = before.find_where(byte => not is_gap(byte)) else 0
-  prove first <= at - 2
-  trims_to(before, first, end)
   trims_to(now, first, start + name.size)
-  trims_to(before[at..start] + name, start - at, start - at + name.size)
 }
 
 pub proof fn renamed_heading_has_name(before: Str, now: Str, name: Str) {
@@ -251,9 +228,6 @@ pub proof fn renamed_heading_has_name(before: Str, now: Str, name: Str) {
     name_is_plain(old_name)
     name_is_plain(name)
     heading_starts_with_sign(before, first)
-    prove every i in first + 2..before.size {
-      is_gap(before.bytes[i]) or old_name.bytes.has(before.bytes[i])
-    }
 
     prove appears_at(before, "==", first)
     prove appears_at(before, "==", before.size - rest.size - 2)
@@ -284,7 +258,5 @@ proof fn heading_starts_with_sign(line: Str, first: Int) {
     prove line.trim().starts_with("==") and line.trim().bytes[2..].trim() == name
     end = (line.bytes.find_last_where(byte => not is_gap(byte)) else 0) + 1
     trims_to(line, first, end)
-    prove every byte in line.trim().bytes[2..] { is_gap(byte) or name.bytes.has(byte) }
-    prove every i in first + 2..end { line.bytes[i] == line.trim().bytes[2..][i - first - 2] }
   }
 }

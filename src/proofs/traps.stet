@@ -4,8 +4,6 @@ part of traps
 proof fn stopped_can_stop(forks: [Fork], state: State) {
   require is_stopped(forks, state)
   claim can_stop(forks, state)
-
-  can_stop_within(forks, state, Steps { count: 0 })
 }
 
 proof fn can_stop_within(forks: [Fork], state: State, steps: Steps) {
@@ -70,4 +68,17 @@ proof fn none_stop_within(forks: [Fork], visits: [Visit], trapped: BitSet, steps
   decreases max(steps, 0)
 
   if steps > 0 { none_stop_within(forks, visits, trapped, steps - 1) }
+}
+
+proof fn listed_traps_are_all(entrances: Map<Way, Trap>, forks: [Fork], visits: [Visit]) {
+  require are_traps(entrances, forks, visits)
+  require every visit in visits {
+    every way: Size { is_listed(entrances, forks, visit.state, way) }
+  }
+
+  claim are_all(entrances.values(), forks, visits)
+
+  prove every taken: Way {
+    if entrances.get(taken) is some(trap) { entrances.values().has(trap) }
+  }
 }
