@@ -2,9 +2,7 @@
 part proofs/analysis
 
 import ./chart { Chart, Site, lead_to }
-import ./flow {
-  Point, State, after, can_stop, is_reachable, is_reached, is_stopped, is_trap, step, max_facts,
-}
+import ./flow { Point, State, after, can_stop, is_reached, is_stopped, is_trap, max_facts }
 import ./outline { Mistake, Outline }
 import ./reach { Certainty, Reach, can_be }
 import ./traps { Traps }
