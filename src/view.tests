@@ -101,6 +101,12 @@ test "names are suggested while typing, and Tab accepts one" {
   expect shows(frame, "29 [if knows_name] Ferryman: Hm.") and shows(frame, "30 -> crossing")
 }
 
+test "completing a condition in front of a line leaves the line's first word" {
+  var screen = Screen.new("Ferryman: Hi\n~ fact met")
+  screen.press("[if m\t] ")
+  expect screen.app.editor.text(0) == "[if met] Ferryman: Hi"
+}
+
 test "Esc closes the suggestions, and Tab opens them again" {
   var screen = Screen.new("== dock")
   expect not shows(screen.press("{end_key}\r-> d\x1b"), "dock Tab")
