@@ -39,3 +39,19 @@ test "nothing is offered in the middle of prose" {
 test "the whole of a name is replaced when the caret is inside it" {
   expect at(harbor(), "[if mex] Ann: Hi", 6) == Completion { start: 4, end: 7, candidates: ["met"] }
 }
+
+// Returns the line as each of the candidates would leave it.
+fn completed(line: Str, offset: Size) -> List<Text> {
+  found = at(harbor(), line, offset) else return []
+  found.candidates.map(word => "{line[..found.start]}{word}{line[found.end..]}")
+}
+
+test "whatever is typed in front of a line's words, completing it leaves them whole" {
+  keys = each("[if met and not map] ", "* [if met] Go -> dock", "-> dock", "~ set map", "== island")
+  words = each("Ann: Hi", "Old Ann: Hi", "Ann [off]: Hi", "Never mind -> dock", "渡: [sighs]")
+  for size in 1..=keys.size {
+    typed = keys[..size]
+    expect completed(typed + words, size).all(line => line.ends_with(words))
+    expect completed(typed + words, size).size == offered(typed).size
+  }
+}
