@@ -13,7 +13,8 @@ pub fn at(outline: Outline, line: Str, offset: Size) -> Completion? {
   (rest, after) = unicode.split_prefix_where(line[offset..], c => is_name_char(c))
 
   if names_after(outline, lead.trim()) is some(names) {
-    return matching(names, typed, lead.size, offset + rest.size)
+    end = if can_follow_name(after) { offset + rest.size } else { offset }
+    return matching(names, typed, lead.size, end)
   }
 
   // A speaker's name can be several words.
@@ -22,6 +23,10 @@ pub fn at(outline: Outline, line: Str, offset: Size) -> Completion? {
   if name.is_empty() or name.has(':') or not rest.is_empty() or after.has(':') { return none }
   matching(speakers(outline), name, offset - name.size, offset)
 }
+
+// Only other names come between a name and the end of its condition or line. Anything else means
+// that the writer is typing in front of a line's words, and those aren't the rest of the name.
+fn can_follow_name(text: Str) -> Bool { text.cut(']').0.words().all(word => syntax.is_name(word)) }
 
 // Returns the words that can come after this start of a line, or none if it isn't a place for one.
 fn names_after(outline: Outline, lead: Str) -> List<Text>? {
