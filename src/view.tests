@@ -155,6 +155,13 @@ test "the rename form refuses a name that's taken, and then takes another" {
   expect summary(screen.app.analysis.value) == "■ 1 dead end  × 1 unreachable  3/12 facts"
 }
 
+test "Ctrl-R mends a malformed heading, and leaves the passage above alone" {
+  var screen = Screen.new("== a\n-> dock\n== dock\n-> a")
+  screen.go_to("== dock")
+  screen.press(" side{each("", down)}{ctrl('r')}{ctrl('u')}quay\r")
+  expect screen.app.editor.document.texts() == ["== a", "-> quay", "== quay", "-> a"]
+}
+
 test "Ctrl-N goes round the marks, and Ctrl-G follows a jump" {
   var screen = Screen.new(ferry)
   for passage in ["cellar", "moved", "cellar"] {
