@@ -136,15 +136,19 @@ fn App.perform(edit self, action: Action, edit model: Model) {
       @press(:backspace)
       model.end_change(@heading())
     }
-    // On a row that isn't a heading, Ctrl-R would rename the passage above.
-    :rename(piece) => if @analysis.outline.is_heading(@editor.last_row()) {
+    // A row without the sign belongs to the passage above, which Ctrl-R would rename.
+    :rename(piece) => if @heading().trim().starts_with("==") {
       before = @heading()
-      @press(:escape)
-      @change((edit editor) => editor.rename_passage(editor.last_row(), piece.text)) catch _ {
-        expect piece is not (:a | :b)
+      @press_ctrl('r')
+      if edit @mode is :renaming(form) { form.name = piece.text }
+      @finish_rename()
+      expect (@mode is :editing) == (piece is :a | :b)
+      if @mode is not :editing {
+        @mode = :editing
         return
       }
 
+      expect usable_name(@heading()) == piece.text
       if usable_name(before) is not none { model.end_change(before) }
       model.end_change(@heading())
     }
