@@ -5,6 +5,7 @@ import ./completion { Completion }
 import ./document { Document }
 import ./editor { Editor }
 import ./play { Playthrough }
+import ./renaming { written_name }
 import ./viewport { Viewport }
 
 pub data Suggestions { completion: Completion, selected: Size = 0 }
@@ -85,9 +86,9 @@ pub fn App.edit_where_play_stopped(edit self) {
 }
 
 pub fn App.begin_rename(edit self) {
-  row = @editor.caret.row
-  if @analysis.outline.heading_at(row) is some(heading)
-      and @analysis.outline.passage_at(row) is some(name) {
+  above = @editor.document.lines[..@editor.caret.row + 1]
+  if above.find_last_where(line => written_name(line.text) is not none) is some(heading)
+      and written_name(above[heading].text) is some(name) {
     @mode = :renaming(RenameForm { heading, name })
   } else {
     @notice = "Move into the passage that you want to rename."

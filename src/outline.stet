@@ -96,12 +96,8 @@ pub fn Outline.is_playable(self, row: Size) -> Bool {
 
 pub fn Outline.is_heading(self, row: Size) -> Bool { @lines[row].statement is :passage(_) }
 
-// Returns the row of the heading above this row.
-pub fn Outline.heading_at(self, row: Size) -> Size? {
-  @lines[..row + 1].find_last_where(line => line.statement is :passage(_))
-}
-
 // Returns the name of the passage that this row is in.
 pub fn Outline.passage_at(self, row: Size) -> Str? {
-  if @lines[try @heading_at(row)].statement is :passage(name) { name } else { none }
+  heading = try @lines[..row + 1].last_where(line => line.statement is :passage(_))
+  if heading.statement is :passage(name) { name } else { none }
 }

@@ -23,6 +23,9 @@ pub fn heading_name(text: Str) -> Text? {
   if syntax.parse(text).statement is :passage(name) { name } else { none }
 }
 
+// Returns what stands for the name in a heading, even if that's malformed.
+pub fn written_name(text: Str) -> Str? { (try text.trim().strip_prefix("==")).trim() }
+
 pub fn target_of(text: Str) -> Text? {
   syntax.parse(text).statement.target().map(name => copy name)
 }
@@ -168,6 +171,8 @@ pub fn renamed_heading(texts: [Str], heading: Size, wanted: Str) -> Text {
   if Outline.new(texts).passages.get(name) is some(row) and row != heading {
     fail Mistake.repeated_passage(name)
   }
+
+  if heading_name(texts[heading]) is none { return "== {name}" }
 
   text = with_name_after("==", texts[heading], name)
   proof syntax.renamed_heading_has_name(texts[heading], text, name)
