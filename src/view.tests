@@ -162,6 +162,13 @@ test "Ctrl-R mends a malformed heading, and leaves the passage above alone" {
   expect screen.app.editor.document.texts() == ["== a", "-> quay", "== quay", "-> a"]
 }
 
+test "Ctrl-R says that no jumps followed a heading that shares its name" {
+  var screen = Screen.new("== a\n-> a\n== a")
+  frame = screen.press("{ctrl('r')}b\r")
+  expect screen.app.editor.document.texts() == ["== ab", "-> a", "== a"]
+  expect shows(frame, "No jumps followed, since another passage is called a.")
+}
+
 test "Ctrl-N goes round the marks, and Ctrl-G follows a jump" {
   var screen = Screen.new(ferry)
   for passage in ["cellar", "moved", "cellar"] {
