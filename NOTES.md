@@ -1,7 +1,7 @@
 # Notes
 
 ## Open questions
-- When two headings share a name, which do its jumps belong to? Play goes to the first, but a copy can be on either side of its original. So they follow neither, even by Ctrl-R, whose notice still says that they did.
+- When two headings share a name, which do its jumps belong to? Play goes to the first, but a copy can be on either side of its original. So they follow neither, even by Ctrl-R, which says so, and they then lead to the one that kept the name. The alternative is that they follow the first.
 
 ## Rules that must always hold
 1. If the editor says that my line can be reached, the choices that it shows me get there.

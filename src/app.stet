@@ -97,13 +97,23 @@ pub fn App.begin_rename(edit self) {
 
 pub fn App.finish_rename(edit self) {
   :renaming(form) = copy @mode else return
-  @change((edit editor) => editor.rename_passage(form.heading, form.name)) catch mistake {
-    @mode = :renaming(RenameForm { ..form, problem: mistake.message() })
+  old_name = renaming.heading_name(@editor.text(form.heading))
+  var has_jumps = false
+  @change((edit editor) => has_jumps = editor.rename_passage(form.heading, form.name)) catch e {
+    @mode = :renaming(RenameForm { ..form, problem: e.message() })
     return
   }
 
   @mode = :editing
-  @notice = "Renamed the passage, and every jump to it."
+  @notice = if has_jumps {
+    "Renamed the passage, and every jump to it."
+  } else if old_name is some(name)
+      and name != form.name.trim()
+      and @analysis.outline.passages.has(name) {
+    "Renamed. No jumps followed, since another passage is called {name}."
+  } else {
+    "Renamed. No jumps were changed."
+  }
 }
 
 pub fn App.follow_jump(edit self) {

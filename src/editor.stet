@@ -266,8 +266,9 @@ pub spec fn is_renamed(
 }
 
 // This is a change of its own, apart from any typing in the heading before or after it. It fails
-// with a Mistake, and changes nothing, if the passage can't have that name.
-pub fn Editor.rename_passage(edit self, heading: Size, name: Str) {
+// with a Mistake, and changes nothing, if the passage can't have that name. Returns whether any
+// jumps followed.
+pub fn Editor.rename_passage(edit self, heading: Size, name: Str) -> ignorable Bool {
   claim if fails { identical(self, old self) }
   claim if heading < old @document.lines.size
       and not ((old @renaming) is some(pending)
@@ -283,11 +284,13 @@ pub fn Editor.rename_passage(edit self, heading: Size, name: Str) {
   text = renaming.renamed_heading(@document.texts(), heading, name)
   if not @has_waiting_jumps() { @renaming = none }
   @begin_edit()
-  @rewrite_row(Line { text }, @renaming_of(heading))
+  change = @renaming_of(heading)
+  @rewrite_row(Line { text }, change)
   @renaming = none
 
   // The caret's own row may have changed under it.
   @move_to(@end_of(@caret.row))
+  not change.jumps.is_empty()
 }
 
 pub fn Editor.undo(edit self) {
