@@ -109,6 +109,34 @@ test "three lines that are joined from the top, and split from the top, are as t
   expect editor.document == three_lines().document
 }
 
+test "three lines that are joined and split are as they were, even if some say the same" {
+  script = script_file.read("A: yes\n{each("A: yes", "B: no?")}\nA: yes")
+  var editor = Editor.new(script)
+  for _ in 0..2 {
+    editor.move_to(editor.end_of(0))
+    editor.delete(:forward)
+  }
+
+  for row in [0, 1] {
+    editor.move_to(at(row, 6))
+    editor.insert("\n")
+  }
+
+  expect editor.document.lines == script.lines
+}
+
+test "joined lines get their identifiers back after a split in the wrong place" {
+  var editor = three_lines()
+  editor.move_to(at(1, 0))
+  for offset in [7, 6] {
+    editor.delete(:back)
+    editor.move_to(at(0, offset))
+    editor.insert("\n")
+  }
+
+  expect editor.summary() == three_lines().summary()
+}
+
 test "a joined line gets its identifier back after a move, or a split that's undone" {
   var editor = three_lines()
   editor.move_to(at(2, 0))
