@@ -9,7 +9,15 @@ pub data Line { text: Text, id: Id? = none, parts: List<Part> = [] }
 
 // A line as it was before it was run together with other text, or cut in two. It lets that line get
 // its identifier back when it's whole and by itself again. Parts aren't saved.
-pub data Part { text: Text, id: Id? }
+pub data Part {
+  text: Text,
+  id: Id?,
+  // The offset in the row at which it would begin if it were whole.
+  origin: Int,
+  // The bytes of the row that are left of it.
+  start: Size,
+  end: Size,
+}
 
 // Identifiers are counted out from `next_id`, so a new one has never been used, even by a line that
 // has since been deleted.
@@ -132,13 +140,15 @@ fn grant(wanted: [Line], held: Set<Id>, edit next_id: Id) -> List<Line> {
       is_older(each.id, next_id) and is_granted(wanted, at, held, first_new, each)
     }
 
+    // A copy has no right to the identifiers of its original's parts either.
+    parts: List<Part> = if line.id is none { line.parts } else { [] }
     if line.id is some(id) and id < first_new and not held.has(id) and not asked.has(id) {
       lines.push(line)
     } else if is_spoken(line.text) {
-      lines.push(Line { text: line.text, id: next_id })
+      lines.push(Line { text: line.text, id: next_id, parts })
       next_id += 1
     } else {
-      lines.push(Line { text: line.text })
+      lines.push(Line { text: line.text, parts })
     }
 
     if line.id is some(id) { asked.add(id) }

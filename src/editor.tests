@@ -137,6 +137,21 @@ test "joined lines get their identifiers back after a split in the wrong place" 
   expect editor.summary() == three_lines().summary()
 }
 
+test "a line that's commented out for a second time keeps its identifier from one typed above" {
+  var editor = Editor.new(script_file.read("A: yes"))
+  for line in ["B: no", "// A: yes", "B: new"] {
+    start = at(editor.last_row(), 0)
+    for keys in ["// ", "{line}\n"] {
+      editor.move_to(start)
+      editor.type_keys(keys)
+    }
+
+    for _ in 0..3 { editor.delete(:forward) }
+  }
+
+  expect editor.summary() == "B: no#2|// A: yes|B: new#3|A: yes#1"
+}
+
 test "a joined line gets its identifier back after a move, or a split that's undone" {
   var editor = three_lines()
   editor.move_to(at(2, 0))
