@@ -212,6 +212,29 @@ test "twins that are commented out, joined and split still have their own identi
   expect editor.summary() == "A: yes#1|//A: yes#2"
 }
 
+test "a line that's moved in behind another's condition keeps its own identifier" {
+  var editor = Editor.new(script_file.read("B: two\n[if a] A: one"))
+  editor.select(at(0, 0), editor.end_of(0))
+  editor.cut()
+  editor.select(at(1, 7), editor.end_of(1))
+  editor.paste()
+  expect editor.summary() == "|[if a] B: two#1"
+}
+
+test "a new line that's typed between a condition and its words doesn't take their identifier" {
+  var editor = Editor.new(script_file.read("[if a] A: one"))
+  editor.move_to(at(0, 7))
+  editor.type_keys("B: new\n")
+  expect editor.summary() == "[if a] B: new#2|A: one#1"
+}
+
+test "erasing back to the condition of the line above leaves a line its own identifier" {
+  var editor = Editor.new(script_file.read("[if a] A: one\nB: two"))
+  editor.move_to(at(1, 0))
+  for _ in 0..7 { editor.delete(:back) }
+  expect editor.summary() == "[if a] B: two#2"
+}
+
 test "a copy that's pasted beside its original, and then split off, is still the copy" {
   (offset, expected) = each((0, "|A: one#4|A: one#1|"), (6, "|A: one#1|A: one#4|"))
   var editor = three_lines()
