@@ -393,3 +393,43 @@ test "any text that's cut and pasted straight back is as it was" {
   editor.paste()
   expect editor.summary() == three_lines().summary()
 }
+
+type Arrival = typed | cut | copied | from_below
+
+type Room = beside | selected | erased_first | erased_after
+
+// Brings other words to where those of the first line begin, and returns the identifiers.
+fn ids_after(lead: Str, arrival: Arrival, room: Room, words: Str) -> List<Size?> {
+  var editor = Editor.new(script_file.read("{lead}A: one\n{words}"))
+  editor.select(at(1, 0), editor.end_of(1))
+  if arrival is :cut { editor.cut() } else { editor.copy_selection() }
+
+  editor.move_to(at(0, lead.size))
+  if room is :selected { editor.move_to(editor.end_of(0), is_selecting: true) }
+  if room is :erased_first {
+    for _ in 0..6 { editor.delete(:forward) }
+  }
+
+  match arrival {
+    :typed => editor.type_keys(words)
+    :cut | :copied => editor.paste()
+    :from_below => {
+      editor.move_to(at(1, 0))
+      while editor.caret != at(0, lead.size) { editor.delete(:back) }
+    }
+  }
+
+  if room is :beside { editor.insert("\n") }
+  if room is :erased_after {
+    for _ in 0..6 { editor.delete(:forward) }
+  }
+
+  editor.document.lines.map(line => line.id)
+}
+
+test "however words come to stand after a condition, the identifiers are as they'd be without it" {
+  (arrival, room) = (each(Arrival.all), each(Room.all))
+  words = each("B: two", "A: one", "* Go -> END")
+  expect ids_after(each("[if a] ", "  [if a and not b]"), arrival, room, words)
+    == ids_after("", arrival, room, words)
+}
