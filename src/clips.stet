@@ -61,8 +61,12 @@ pub fn paste_over(lines: [Line], range: Range, clip: [Line]) -> List<Line> {
   last = lines[range.to.row]
   is_one_row = range.from.row == range.to.row
   is_join = not is_one_row or puts_line_beside(first, range, clip)
-  head = remnant(first, 0, range.from.offset, is_join)
+  var head = remnant(first, 0, range.from.offset, is_join)
   tail = remnant(last, range.to.offset, last.text.size, is_join)
+  (has_head, has_tail) = (has_words(head.text), not tail.text.is_blank())
+
+  // An identifier goes with a line's words, and not with its condition.
+  if not has_head { head.id = none }
 
   // What's left of a line comes before any copy of it.
   var pasted = copy clip
@@ -77,21 +81,24 @@ pub fn paste_over(lines: [Line], range: Range, clip: [Line]) -> List<Line> {
   bottom = pasted.size - 1
   pasted[bottom] = joined(pasted[bottom], tail, tail.id else pasted[bottom].id)
   pasted[0] = joined(head, pasted[0], head.id else pasted[0].id)
-  if clip[0].text != "" { joins.note_retyped(edit pasted[0]) }
+  joins.note_retyped(edit pasted[0], clip[0].text.size)
 
   if not is_one_row {
     // Deleting from the middle of one line to the middle of another can leave just the second.
     if bottom == 0 and is_only(pasted[0].text, last, first) {
       pasted[0].id = tail.id else pasted[0].id
     }
-  } else if head.text.is_blank() and tail.text.is_blank() {
+
+    // A condition that's left without words may be about to get new ones.
+    if not head.text.is_blank() { pasted[0].id = pasted[0].id else first.id }
+  } else if not has_head and not has_tail {
     // Replacing all of a line's words is rewording it.
     pasted[0].id = pasted[0].id else first.id
-  } else if bottom > 0 and not head.text.is_blank() and not tail.text.is_blank() {
+  } else if bottom > 0 and has_head and has_tail {
     (upper, lower) = ids_after_split(first, pasted[0], pasted[bottom])
     pasted[0].id = upper
     pasted[bottom].id = lower
-  } else if clip is [Line { text: "", .. }] and head.text.is_blank() != tail.text.is_blank() {
+  } else if clip is [Line { text: "", .. }] and has_head != has_tail {
     if part_left(pasted[0]) is some(part)
         and (part.id is none or lines.all(line => line.id != part.id)) {
       pasted[0].id = part.id
@@ -99,29 +106,31 @@ pub fn paste_over(lines: [Line], range: Range, clip: [Line]) -> List<Line> {
   }
 
   // Partway through erasing one of its parts, a row may happen to say what another did.
-  if is_one_row and bottom == 0 and not head.text.is_blank() and not tail.text.is_blank() {
-    return pasted
-  }
+  if is_one_row and bottom == 0 and has_head and has_tail { return pasted }
 
   for edit line in pasted { line.parts = joins.worth_keeping(line) }
   pasted
 }
 
+fn has_words(text: Str) -> Bool { syntax.words_start(text) < text.size }
+
 // Anything that's typed in front of a line may become a line of its own.
 fn puts_line_beside(line: Line, range: Range, clip: [Line]) -> Bool {
-  if line.text[..range.from.offset].is_blank() {
+  if not has_words(line.text[..range.from.offset]) {
     not clip[clip.size - 1].text.is_blank()
   } else {
     line.text[range.to.offset..].is_blank() and clip[0].id is not none
   }
 }
 
-fn lacks_part(line: Line, id: Id?) -> Bool { line.parts.all(part => part.id != id) }
+fn lacks_own_part(line: Line) -> Bool {
+  not line.parts.is_empty()
+    and line.parts.all(part => part.id != line.id or part.end <= syntax.words_start(line.text))
+}
 
 fn remnant(line: Line, start: Size, end: Size, is_join: Bool) -> Line {
   text = line.text[start..end]
-  lacks_own_part = not line.parts.is_empty() and lacks_part(line, line.id)
-  parts = if is_join or lacks_own_part { joins.with_own_part(line) } else { line.parts }
+  parts = if is_join or lacks_own_part(line) { joins.with_own_part(line) } else { line.parts }
   Line {
     text,
     id: if text.is_blank() { none } else { line.id },
@@ -136,9 +145,10 @@ fn joined(left: Line, right: Line, id: Id?) -> Line {
 // Erasing all of a row's own line can leave one that was run together with it. A part that means
 // nothing by itself, such as speech without its speaker, isn't such a line.
 fn part_left(line: Line) -> Part? {
-  if not lacks_part(line, line.id) { return none }
+  if not lacks_own_part(line) { return none }
   part = try joins.leading_part(line)
-  is_scrap = syntax.parse(line.text).statement is :malformed(_) or is_spoken(line.text)
+  words = line.text[part.origin..]
+  is_scrap = syntax.parse(words).statement is :malformed(_) or is_spoken(words)
   if part.id is none and is_scrap { none } else { part }
 }
 
@@ -150,11 +160,10 @@ fn is_only(text: Str, line: Line, other: Line) -> Bool {
 fn ids_after_split(line: Line, upper: Line, lower: Line) -> (Id?, Id?) {
   upper_had = joins.leading_part(upper)?.id
   lower_had = joins.leading_part(lower)?.id
-  is_other_line = lower_had is not none
-    or (lacks_part(lower, line.id) and lower.parts.any(part => part.id is not none))
+  has_other_line = lower.parts.any(part => part.id is not none and part.id != line.id)
   is_lower = says_the_same(lower.text, line.text)
     or lower_had == line.id
-    or (not is_other_line and is_spoken(lower.text) and not is_spoken(upper.text))
+    or (not has_other_line and is_spoken(lower.text) and not is_spoken(upper.text))
 
   if line.id is not none and is_lower and not says_the_same(upper.text, line.text) {
     (if upper_had == line.id { none } else { upper_had }, line.id)

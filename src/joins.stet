@@ -1,5 +1,6 @@
 // Keeps track of the lines that have been run together in a row, as its text is cut up and joined.
 import ./document { Line, Part }
+import ./syntax { words_start }
 
 fn shifted(part: Part, distance: Int) -> Part {
   Part {
@@ -15,8 +16,6 @@ fn is_whole(part: Part, row: Str) -> Bool {
 }
 
 fn is_same_line(one: Part, other: Part) -> Bool { one.id == other.id and one.text == other.text }
-
-fn words_start(text: Str) -> Size { text.size - text.trim_start().size }
 
 // Notes the line itself as a part. It reaches as far as the next line that's joined to it.
 pub fn with_own_part(line: Line) -> List<Part> {
@@ -55,10 +54,10 @@ pub fn of_both(left: Line, right: Line) -> List<Part> {
   parts
 }
 
-// A part whose erased end has been typed again has all of its bytes back.
-pub fn note_retyped(edit line: Line) {
+// A part that these typed bytes make whole again has them back.
+pub fn note_retyped(edit line: Line, typed_size: Size) {
   for edit part in line.parts {
-    if is_whole(part, line.text) {
+    if is_whole(part, line.text) and part.end - part.start + typed_size == part.text.size {
       (part.start, part.end) = (part.origin, part.origin + part.text.size)
     }
   }
@@ -68,7 +67,7 @@ pub fn note_retyped(edit line: Line) {
 pub fn leading_part(line: Line) -> Part? {
   found =
     line.parts.filter(part => part.origin == words_start(line.text) and is_whole(part, line.text))
-  found.max_by(part => part.text.size)
+  found.min_by(part => (part.start, -part.text.size))
 }
 
 // There's nothing to remember about a line that has its row to itself again.

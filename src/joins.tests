@@ -10,6 +10,7 @@ table Words | text: Str {
   longer    | "A: yes sir"
   choice    | "* Go -> END"
   comment   | "// A: yes"
+  guarded   | "[if a] A: yes"
 }
 
 data Original { text: Text, id: Id, is_joined_to_last: Bool = false }

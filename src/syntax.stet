@@ -93,6 +93,17 @@ fn read_condition(text: Str) -> (List<Test>, Str) {
   (read_tests(inside), rest.trim())
 }
 
+// Returns the offset at which a line goes on after its indentation and any conditions.
+pub fn words_start(line: Str) -> Size {
+  var text = line.trim_start()
+  while has_condition(text) and text.cut(']').1 is some(rest) { text = rest.trim_start() }
+  line.size - text.size
+}
+
+fn has_condition(text: Str) -> Bool {
+  (not read_condition(text).0.is_empty()) catch _ { false }
+}
+
 fn read_command(text: Str) -> Statement {
   match text.words().list() {
     ["fact", name] => :fact(read_fact_name(name))
