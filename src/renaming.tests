@@ -154,6 +154,29 @@ test "a heading that's joined to a jump to it, and split off again, still takes 
   expect editor.whole_text() == "-> ab\n== ab\n-> ab"
 }
 
+test "a choice that's joined to its heading while the name is retyped follows once it's split off" {
+  var editor = Editor.new(script_file.read("== dock\n* Again -> dock\n-> dock"))
+  editor.move_to(Position { offset: 3 })
+  for _ in 0..5 { editor.delete(:forward) }
+  for key in "quay\n".chars { editor.insert("{key}") }
+  expect editor.whole_text() == "== quay\n* Again -> quay\n-> quay"
+}
+
+test "a heading that was run together with another, and is by itself again, takes its jumps along" {
+  var editor = Editor.new(script_file.read("== a\n== b\n-> a\n-> b"))
+  editor.move_to(Position { row: 1 })
+  editor.delete(:back)
+  if each(true, false) {
+    editor.insert("\n")
+  } else {
+    for _ in 0..4 { editor.delete(:back) }
+  }
+
+  editor.move_to(editor.end_of(editor.caret.row))
+  editor.insert("c")
+  expect editor.whole_text().ends_with("== bc\n-> a\n-> bc")
+}
+
 test "erasing the line above a heading, from the heading's own row, doesn't lose its jumps" {
   var editor = Editor.new(script_file.read("//\n== a\n-> a"))
   editor.move_to(Position { row: 1 })
