@@ -202,6 +202,40 @@ test "a deleted passage's jumps don't go to the one below" {
   expect editor.whole_text() == "== bc\n-> a"
 }
 
+fn Editor.type_at(edit self, row: Size, offset: Size, keys: Str) {
+  @move_to(Position { row, offset })
+  for key in keys.chars { @insert("{key}") }
+}
+
+type Timing = before_join | while_joined | after_split
+
+test "joining a heading to any neighbor, and splitting them again, makes no difference to a rename" {
+  other = each("", "A: hi", "// note", "-> a", "* Go -> a", "-> ab", "== b")
+  (is_below, timing, added) = (each(true, false), each(Timing.all), each("b", "bc"))
+
+  // With two headings on the row, there's no telling whose name is being typed.
+  if other == "== b" and timing is :while_joined { return }
+
+  pair = if is_below { "{other}\n== a" } else { "== a\n{other}" }
+  script = script_file.read("-> a\n{pair}\n-> a\n-> b")
+  row: Size = if is_below { 2 } else { 1 }
+  var plain = Editor.new(script), editor = Editor.new(script)
+  plain.type_at(row, 4, added)
+
+  if timing is :before_join { editor.type_at(row, 4, added) }
+  var seam = editor.text(1).size
+  editor.move_to(Position { row, offset: if is_below { 0 } else { seam } })
+  editor.delete(if is_below { :back } else { :forward })
+  if timing is :while_joined {
+    editor.type_at(1, if is_below { seam + 4 } else { seam }, added)
+    if not is_below { seam += added.size }
+  }
+
+  editor.type_at(1, seam, "\n")
+  if timing is :after_split { editor.type_at(row, 4, added) }
+  expect editor.whole_text() == plain.whole_text()
+}
+
 type Name = a | aa | b | ab
 
 test "a rename never changes where play goes" (jumps: [List<Name>; 3], renamed: u8, name: Name) {
