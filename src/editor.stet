@@ -140,6 +140,13 @@ pub fn Editor.delete(edit self, direction: Direction) {
   @begin_edit(:erasing)
   @replace_selection([Line { text: "" }])
   @run = :erasing
+
+  // Erasing one of two headings that were run together leaves the other as it was.
+  if @renaming is some(pending)
+      and heading_name(@text(pending.heading)) is some(name)
+      and pending.joined_names.has(name) {
+    @renaming = none
+  }
 }
 
 // Copies the selection, or else the caret's line.
@@ -355,12 +362,19 @@ fn Editor.replace_selection(edit self, clip: [Line]) {
 // Makes an edit that adds or removes a line break. That can retype a heading or write one too.
 fn Editor.replace_rows(edit self, range: Range, lines: [Line]) {
   (start, end) = (range.from.row, range.to.row + 1)
-  old_names = @document.lines[start..end].filter_map(line => heading_name(line.text))
+  var old_names = @document.lines[start..end].filter_map(line => heading_name(line.text))
+  if @renaming is some(pending) and start <= pending.heading < end {
+    old_names += pending.joined_names
+  }
+
   bottom = lines.size - 1
 
-  if @surviving_heading(range, bottom) is some((pending, edge)) {
+  headings = @surviving_headings(range, bottom)
+  if headings is [(pending, edge)] {
+    frees_jump = lines.any(line => pending.joined_jumps.has(line.text.trim()))
     intact = lines.find_where(line => {
-      line.text == @text(pending.heading) or heading_name(line.text) == pending.latest_name
+      not frees_jump
+        and (line.text == @text(pending.heading) or heading_name(line.text) == pending.latest_name)
     })
 
     if intact is some(at) {
@@ -368,9 +382,7 @@ fn Editor.replace_rows(edit self, range: Range, lines: [Line]) {
       @update_jumps(pending, lines[at].text)
       @splice(start, end, lines)
     } else {
-      @splice(start, end, lines, pending)
-      moved = pending.after_splice(start, end, lines.size, @document.texts(), start + edge)
-      @update_jumps(moved, lines[edge].text)
+      @retype_across_rows(pending, start, end, lines, edge)
     }
 
     if (intact else edge) == bottom { return }
@@ -379,24 +391,50 @@ fn Editor.replace_rows(edit self, range: Range, lines: [Line]) {
   }
 
   // The caret ends up on the bottom line, so the writer may go on with a new heading there.
-  if heading_name(lines[bottom].text) is some(name) and not old_names.has(name) {
-    @renaming = Renaming.without_jumps(start + bottom, name)
+  if heading_name(lines[bottom].text) is some(name) {
+    if not old_names.has(name) { @renaming = Renaming.without_jumps(start + bottom, name) }
+  } else if headings.size == 2 and bottom == 0 {
+    @renaming = Renaming.of_joined(start, headings.filter_map(((each, _)) => each.latest_name))
   }
 }
 
-// If replacing the range leaves some of just one heading, this returns its change, and whether
-// that's left in the top line or the bottom one.
-fn Editor.surviving_heading(self, range: Range, bottom: Size) -> (Renaming, Size)? {
+// Replaces the rows from `start` up to `end`, and goes on with the heading's change in
+// `lines[edge]`.
+fn Editor.retype_across_rows(
+  edit self,
+  pending: Renaming,
+  start: Size,
+  end: Size,
+  lines: [Line],
+  edge: Size,
+) {
+  var change = copy pending
+  for (row, at) in [(start, 0), (end - 1, lines.size - 1)] {
+    if lines[at].text.contains(@text(row).trim()) { change.note_joined(row, @text(row)) }
+  }
+
+  @splice(start, end, lines, pending)
+  var moved = change.after_splice(start, end, lines.size, @document.texts(), start + edge)
+  for at, line in lines { moved.note_split_off(start + at, line.text) }
+  @update_jumps(moved, lines[edge].text)
+}
+
+// Returns the change of each heading that replacing the range leaves some of, and whether that's
+// left in the top line or the bottom one.
+fn Editor.surviving_headings(self, range: Range, bottom: Size) -> List<(Renaming, Size)> {
   Range { from, to } = range
+  (head, tail) = (@text(from.row)[..from.offset], @text(to.row)[to.offset..])
   var edges = List<(Size, Size)>()
-  if not @text(from.row)[..from.offset].is_blank() { edges.push((from.row, 0)) }
-  if not @text(to.row)[to.offset..].is_blank() { edges.push((to.row, bottom)) }
+  if not head.is_blank() { edges.push((from.row, 0)) }
+  if not tail.is_blank() { edges.push((to.row, bottom)) }
+
+  // In a row that's split, the heading goes with its sign.
+  if tail.contains("==") and not head.contains("==") { edges.reverse() }
   edges.dedup_by(((row, _)) => row)
 
-  headings = edges
+  edges
     .map(((row, edge)) => (@renaming_of(row), edge))
     .filter(((pending, _)) => pending.latest_name is not none)
-  if headings is [only] { only } else { none }
 }
 
 fn Editor.renaming_of(self, row: Size) -> Renaming {

@@ -13,7 +13,12 @@ pub type Renaming {
   pub readonly latest_name: Text? = none,
   // It's frozen because each step of the history keeps a copy.
   other_names: Frozen<Set<Text>> = Frozen.of(Set()),
+  // The text of each of its jumps that has been run into the heading's row.
+  pub readonly joined_jumps: List<Text> = [],
+  // If the row is two headings that have been run together, their names.
+  pub readonly joined_names: List<Text> = [],
 }
+  claim @joined_jumps.is_empty() or is_name(@old_name)
   claim not @jumps.has(@heading) and (@jumps.is_empty() or is_name(@old_name))
   claim every i in 0..@jumps.size {
     every j in 0..i { @jumps[j] < @jumps[i] }
@@ -54,6 +59,10 @@ pub spec fn begins_in(change: Renaming, texts: [Str]) -> Bool {
 
 pub fn Renaming.without_jumps(heading: Size, name: Str) -> Renaming {
   Renaming { heading, latest_name: name }
+}
+
+pub fn Renaming.of_joined(heading: Size, take joined_names: List<Text>) -> Renaming {
+  Renaming { heading, joined_names }
 }
 
 // No jumps follow a row that isn't a heading, or one whose name another passage has too, as a fresh
@@ -114,6 +123,19 @@ pub fn Renaming.after_splice(
   Renaming { ..self, heading, jumps: above + below, other_names: Frozen.of(Set.of(other_names)) }
 }
 
+// Notes that this row, whose text is kept, is about to be run into the heading's.
+pub fn Renaming.note_joined(edit self, row: Size, text: Str) {
+  if @jumps.has(row) { @joined_jumps.push(text.trim()) }
+}
+
+// If this row is one of the joined jumps, and has been split off, it follows the heading again.
+pub fn Renaming.note_split_off(edit self, row: Size, text: Str) {
+  if row == @heading { return }
+  at = @joined_jumps.find_where(jump => jump == text.trim()) else return
+  @joined_jumps.remove(at)
+  @jumps = @jumps.filter(jump => jump < row) + [row] + @jumps.filter(jump => jump > row)
+}
+
 pub fn Renaming.note_name(edit self, heading_text: Str) {
   if @new_name(heading_text) is some(name) { @latest_name = name }
 }
@@ -126,7 +148,7 @@ fn Renaming.new_name(self, heading_text: Str) -> Text? {
 
 // Returns whether there are jumps that can't follow until the heading's name is mended.
 pub fn Renaming.is_waiting(self, heading_text: Str) -> Bool {
-  @jumps.size > 0 and @new_name(heading_text) is none
+  (@jumps.size > 0 or @joined_jumps.size > 0) and @new_name(heading_text) is none
 }
 
 // Only the name in its text has changed, and if it was a jump or a choice it now leads there.

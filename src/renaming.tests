@@ -177,6 +177,14 @@ test "a heading that was run together with another, and is by itself again, take
   expect editor.whole_text().ends_with("== bc\n-> a\n-> bc")
 }
 
+test "a heading whose joined jump was erased doesn't lose the others to one that's typed in front" {
+  var editor = Editor.new(script_file.read("== a\n-> a\n-> a"))
+  editor.move_to(editor.end_of(0))
+  for _ in 0..5 { editor.delete(:forward) }
+  editor.type_at(0, 0, "== b\n")
+  expect editor.whole_text() == "== b\n== a\n-> a"
+}
+
 test "erasing the line above a heading, from the heading's own row, doesn't lose its jumps" {
   var editor = Editor.new(script_file.read("//\n== a\n-> a"))
   editor.move_to(Position { row: 1 })
