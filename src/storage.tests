@@ -55,3 +55,10 @@ test "one rescue doesn't replace another" {
   expect io.read_text("a.dlg.1.unsaved").starts_with("// one")
   expect last_rescue("a.dlg") == "a.dlg.2.unsaved"
 }
+
+test "the newest rescue is the one that's named, after an older one has been deleted" {
+  for text in ["// one", "// two"] { _ = rescue(script_file.read(text), "a.dlg") }
+  io.remove("a.dlg.1.unsaved")
+  newest = rescue(script_file.read("// three"), "a.dlg")
+  expect last_rescue("a.dlg") == newest
+}
