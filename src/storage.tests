@@ -62,3 +62,22 @@ test "the newest rescue is the one that's named, after an older one has been del
   newest = rescue(script_file.read("// three"), "a.dlg")
   expect last_rescue("a.dlg") == newest
 }
+
+type Event = hangup | other_script_hangs_up | delete(u8)
+
+type Events = List<Event> where it.size <= 30
+
+test "whichever rescues are deleted, the newest that's left is the one that's named" (
+  events: Events,
+) {
+  var kept = List<Text>()
+  for event in events {
+    match event {
+      :hangup => kept.push(rescue(script_file.read("// mine"), "a.dlg"))
+      :other_script_hangs_up => _ = rescue(script_file.read("// other"), "a.dlg.7")
+      :delete(pick) => if kept.size > 0 { io.remove("./{kept.remove(pick % kept.size)}") }
+    }
+
+    expect last_rescue("a.dlg") == kept.last()
+  }
+}
