@@ -76,7 +76,8 @@ pub fn Storage.export(edit self, script: Document) {
 
 // Keeps a script in a new file in the working folder, and returns that file's name.
 pub fn rescue(script: Document, script_name: Str) -> Text {
-  var number = 1
+  // A folder that can't be listed may still take a file, and any free name is better than none.
+  var number = (last_rescue_number(script_name) catch _ { 0 }) + 1
   loop {
     name = rescue_name(script_name, number)
     number += 1
@@ -90,9 +91,18 @@ pub fn rescue(script: Document, script_name: Str) -> Text {
 
 // Returns the name of the newest file in which this script was rescued, if there is one.
 pub fn last_rescue(script_name: Str) -> Text? {
-  var count = 0
-  while io.exists("./{rescue_name(script_name, count + 1)}") { count += 1 }
-  if count == 0 { none } else { rescue_name(script_name, count) }
+  number = last_rescue_number(script_name)
+  if number == 0 { none } else { rescue_name(script_name, number) }
+}
+
+// Returns 0 if there are none.
+fn last_rescue_number(script_name: Str) -> Int {
+  numbers = io.list_names(".").filter_map(name => {
+    digits = try (try name.strip_prefix("{script_name}.")).strip_suffix(".unsaved")
+    u32.of(try digits.parse_digits(10))
+  })
+
+  numbers.max() else 0
 }
 
 fn rescue_name(script_name: Str, number: Int) -> Text { "{script_name}.{number}.unsaved" }
