@@ -106,13 +106,14 @@ pub fn paste_over(lines: [Line], range: Range, clip: [Line]) -> List<Line> {
   }
 
   // Partway through erasing one of its parts, a row may happen to say what another did.
-  if is_one_row and bottom == 0 and has_head and has_tail { return pasted }
+  if not (is_one_row and bottom == 0 and has_head and has_tail) {
+    joins.forget_restored(edit pasted)
+  }
 
-  for edit line in pasted { line.parts = joins.worth_keeping(line) }
   pasted
 }
 
-fn has_words(text: Str) -> Bool { syntax.words_start(text) < text.size }
+fn has_words(text: Str) -> Bool { not text.is_blank() and syntax.words_start(text) < text.size }
 
 // Anything that's typed in front of a line may become a line of its own.
 fn puts_line_beside(line: Line, range: Range, clip: [Line]) -> Bool {
@@ -129,6 +130,8 @@ fn lacks_own_part(line: Line) -> Bool {
 }
 
 fn remnant(line: Line, start: Size, end: Size, is_join: Bool) -> Line {
+  claim result.id == if result.text.is_blank() { none } else { line.id }
+
   text = line.text[start..end]
   parts = if is_join or lacks_own_part(line) { joins.with_own_part(line) } else { line.parts }
   Line {

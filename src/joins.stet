@@ -71,7 +71,11 @@ pub fn leading_part(line: Line) -> Part? {
 }
 
 // There's nothing to remember about a line that has its row to itself again.
-pub fn worth_keeping(line: Line) -> List<Part> {
-  words = line.text[words_start(line.text)..].trim_end()
-  if line.parts.all(part => part.id is none or part.text == words) { [] } else { line.parts }
+pub fn forget_restored(edit lines: List<Line>) {
+  claim lines.size == old lines.size and every row, line in lines { line.id == (old lines)[row].id }
+
+  for edit line in lines {
+    words = line.text[words_start(line.text)..].trim_end()
+    if line.parts.all(part => part.id is none or part.text == words) { line.parts.clear() }
+  }
 }
