@@ -78,6 +78,18 @@ test "the second of two editors asks before it saves over the first" with scenar
   })
 }
 
+test "an identifier that another editor exported is retired when its line is saved over"
+    with scenarios {
+  scenarios.run(main, autostart: false, () => {
+    (first, second) = (start_editor(), start_editor())
+    press(first, "== a\rAnn: Hi{ctrl_e}", "exported to")
+    press(second, "== b\r{ctrl_s}", "Another program")
+    press(second, "oBob: Bye", "Bob: Bye")
+    press(second, ctrl_s, "Saved.")
+    expect file_has("a.json", "L0001") and file_has("a.dlg", "Bob: Bye #id:L0002")
+  })
+}
+
 test "after a signal, the terminal is put back and unsaved changes are rescued" with scenarios {
   is_hangup = each(true, false)
   scenarios.run(main, autostart: false, () => {
