@@ -86,7 +86,12 @@ fn Desk.perform(edit self, task: Task, may_overwrite: Bool) {
     or any Storage.save(_, script) returned _ { script == @app.editor.document }
   claim if not may_overwrite { Storage.allow_overwrite never called }
 
-  if may_overwrite { @storage.allow_overwrite() }
+  if may_overwrite {
+    // The lines that are about to be lost may already have been exported.
+    next_id = @storage.allow_overwrite()
+    @app.change((edit editor) => editor.retire_ids_below(next_id))
+  }
+
   @storage.save(@app.editor.document)
   @saved_revision = @app.editor.revision
 

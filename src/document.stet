@@ -46,6 +46,9 @@ pub fn Document.new(wanted: [Line], next_id: Id = 1) -> Document {
 
 pub fn Document.texts(self) -> List<Str> { @lines.map(line => line.text[..]) }
 
+// No new line will get an identifier below this one.
+pub fn Document.retire_ids_below(edit self, id: Id) { @next_id = max(@next_id, id) }
+
 // Replaces the rows from `start` up to `end`. Each wanted line gets the identifier that it asks for
 // if that's free. Otherwise it gets a new one if it's spoken.
 pub fn Document.splice(edit self, start: Size, end: Size, wanted: [Line]) {

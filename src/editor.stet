@@ -1,7 +1,7 @@
 // A script that's being edited, with its caret, selection, clipboard and history.
 import unicode
 import ./clips { Position, Range }
-import ./document { Document, Line, is_new }
+import ./document { Document, Id, Line, is_new }
 import ./history { History, Place }
 import ./renaming {
   Renaming, begins_in, can_be_named, has_followed, heading_name, is_renamed_jump, is_taken,
@@ -298,6 +298,11 @@ pub fn Editor.rename_passage(edit self, heading: Size, name: Str) -> ignorable B
   // The caret's own row may have changed under it.
   @move_to(@end_of(@caret.row))
   not change.jumps.is_empty()
+}
+
+pub fn Editor.retire_ids_below(edit self, id: Id) {
+  @document.retire_ids_below(id)
+  @revision += 1
 }
 
 pub fn Editor.undo(edit self) {

@@ -1,7 +1,7 @@
 // Reads and writes the writer's files.
 import file_changes { Snapshot }
 import io
-import ./document { Document }
+import ./document { Document, Id }
 import ./export
 import ./script_file
 
@@ -59,9 +59,11 @@ pub fn Storage.save(edit self, script: Document) {
   @on_disk = Frozen.of(Snapshot { bytes })
 }
 
-// Lets the next save replace whatever another program has written so far.
-pub fn Storage.allow_overwrite(edit self) {
+// Lets the next save replace whatever another program has written so far. Returns the first
+// identifier that its version hadn't used.
+pub fn Storage.allow_overwrite(edit self) -> Id {
   @on_disk = Frozen.of(file_changes.snapshot(@script_path))
+  script_file.read(@on_disk.bytes.map(bytes => bytes.utf8_lossy()) else "").next_id
 }
 
 pub fn Storage.export(edit self, script: Document) {
