@@ -2,6 +2,10 @@
 
 ## Open questions
 - When two headings share a name, which do its jumps belong to? Play goes to the first, but a copy can be on either side of its original. So they follow neither, even by Ctrl-R, which says so, and they then lead to the one that kept the name. The alternative is that they follow the first.
+- Should identifiers be random? They're counted, so two versions of a script that are edited at the same time can give one identifier to different new lines, and saving one over the other doesn't renumber them. Random ones wouldn't clash, but are harder to read out.
+- What does a second condition mean, as in `[if a] [if b] Ann: Hi`? Today it's part of the speaker's name, or of a choice's words, and is exported so with no mark. It could be a mistake, or both could have to hold.
+- If I type a new line after an old one's `Ann: ` or `* `, and give the old words a new speaker or star on the next row, which is the old line? Today it's the upper one, reworded. The identifier could follow the words.
+- Does Ctrl-X on a heading in the script's last row end its change? Today it leaves the row blank, so the jumps follow a heading that's typed there. On any other row they stay.
 
 ## Rules that must always hold
 1. If the editor says that my line can be reached, the choices that it shows me get there.
@@ -19,10 +23,13 @@
 - A route that's too long for the side panel can be read in full at the top of the playthrough, with Page Up.
 - An export is refused if the script has a mistake or jumps to a missing passage. Other dead ends, unreachable lines and too many facts don't stop it.
 - Erasing a line's words and typing others on the same row is rewording. If the row is still blank when the script is closed, its identifier is retired.
-- When a line is split, the part with its speaker keeps the identifier. When two are joined, the first keeps its own, and the second gets its own back if, in that session, it's split off unchanged or the first is erased from in front of it.
+- When a line is split, the part with its speaker keeps the identifier. When two are joined, the first keeps its own, and the second gets its own back if, in that session, it's split off or the first is erased from in front of it. Until then its words can only be added to at the end, and cutting it out of that row makes it a new line.
+- An identifier goes with a line's words, and not with a condition in front of them. A line that's moved in behind another's condition keeps its own.
 - A copied line whose original row has been deleted is pasted as a move. Text that's pasted from another program never brings an identifier.
-- If another editor duplicates a tag, the first spoken line with it keeps it. Two versions of one script that are edited separately count on from the same number, so their new lines can clash in the same way.
-- Splitting a heading's name, or pasting a line break with part of it, is retyping it. A pasted heading is a new one. No jumps follow two headings that are run together on one row.
+- If another editor duplicates a tag, the first spoken line with it keeps it.
+- Splitting a heading's name, or pasting a line break with part of it, is retyping it. A pasted heading is a new one. No jumps follow a name that's retyped while two headings are run together on one row.
+- Ctrl-R renames the nearest row at or above the caret that begins with `==`, even if its name is malformed.
 - An undo or redo that stops partway through an earlier change to a heading takes that change up again, with the jumps that it had.
-- A save asks before it replaces another program's changes. Files are saved as UTF-8 with LF line endings.
-- After a hangup or SIGTERM, unsaved changes go to a new file, SCRIPT.N.unsaved, in the working folder, and the next session there says so. A kill or a power cut loses what wasn't saved.
+- A save asks before it replaces another program's changes, and then retires the identifiers that those had used. Files are saved as UTF-8 with LF line endings.
+- A script that's a symbolic link in the working folder can't be opened if it leads out of that folder.
+- After a hangup or SIGTERM, unsaved changes go to a new file, SCRIPT.N.unsaved, in the working folder, and the next session there names the newest. A kill or a power cut loses what wasn't saved.

@@ -82,7 +82,7 @@ The editor turns a script into a graph of its choices, jumps and changes of fact
 - A line is marked `×` exactly when no playthrough plays it. Only headings, and lines that play doesn't skip, get that mark.
 - Every line that's played has a list of choices, and a player who makes just those gets there.
 - Always, sometimes and never are exactly right at the caret, over all playthroughs.
-- A passage is marked as running out exactly when a player can run out of it. A choice is marked as a trap exactly when it can take a player who could still stop to where they never can. A story is marked as endless exactly when no playthrough stops. So a player who goes round for ever has made a marked choice, unless the whole story is marked.
+- A passage is marked as running out exactly when a player can run out of it. A choice is marked as a trap exactly when it can take a player who could still stop to where they never can. A story is marked as endless exactly when no playthrough stops. So a player who can no longer stop has made a marked choice, unless the whole story is marked.
 - The choices that are shown for a passage that runs out, or for a trap, get a player stuck.
 - A playthrough can start from exactly the lines that are reached, with each combination of facts that a player can have there, and no other.
 - A search is only used again for the same graph. Above 12 facts, no line gets a route or any of these marks.
@@ -99,7 +99,7 @@ The editor turns a script into a graph of its choices, jumps and changes of fact
 - Ctrl-R takes any name that's well formed, free and not `END`, and a name that it refuses changes nothing. The heading gets the name, and every jump and choice that led to it then leads there, with the same words, condition and identifier. No other line changes. This leaves out a heading that shares its name, or whose jumps are waiting.
 - A change to a heading with a name of its own begins with exactly the jumps that lead to it. Typing, erasing or pasting within its row gives those the new name, or the old one while the new one can't be used, and changes no other line.
 
-**Only tested,** against plain models on generated keys: when one change ends and the next begins, keys that add or remove a line break, undo and redo, and the headings that the first proof leaves out.
+**Only tested,** against plain models on generated keys: which heading Ctrl-R picks and what it then says, when one change ends and the next begins, keys that add or remove a line break, undo and redo, and the headings that the first proof leaves out.
 
 ### Identifiers
 
@@ -108,7 +108,7 @@ The editor turns a script into a graph of its choices, jumps and changes of fact
 - A line keeps its identifier when you type over any part of it, or move it with Alt-Up or Alt-Down. The lines that Ctrl-D makes get new ones.
 - Any edit leaves the identifiers of the other lines alone, and an edited line gets the one that it asks for unless that's taken or was never given out.
 
-**Only tested,** against a plain list through generated mixes of edits and sessions: which identifier a line asks for after erasing, splitting, joining, cutting, pasting and undoing, and that identifiers read back from the file.
+**Only tested,** against a plain list through generated mixes of edits and sessions: which identifier a line asks for after erasing, splitting, joining, cutting, pasting and undoing, that identifiers read back from the file, and that saving over another version retires that one's.
 
 ### Your work
 
@@ -117,7 +117,7 @@ The editor turns a script into a graph of its choices, jumps and changes of fact
 - Ctrl-Q only quits if that count shows nothing to save, a save has worked, or you've answered `n`.
 - A save that works has written the script to its file, or found it there already. The script is saved before its export is written.
 
-**Only tested:** keeping your work through a power cut, a full disk, a hangup or a second editor.
+**Only tested:** that the saved text reads back as the same script, and keeping your work through a power cut, a full disk, a hangup or a second editor.
 
 ### The rest
 

@@ -12,7 +12,7 @@ pub data Line { text: Text, id: Id? = none, parts: List<Part> = [] }
 pub data Part {
   text: Text,
   id: Id?,
-  // The offset in the row at which it would begin if it were whole.
+  // Where in the row it would begin if it were whole. Its text leaves out any condition.
   origin: Int,
   // The bytes of the row that are left of it.
   start: Size,
