@@ -501,7 +501,6 @@ fn Editor.update_jumps(edit self, take pending: Renaming, heading_text: Str) {
   claim @renaming is some(kept) and is_same_change(kept, old pending)
 
   for done, jump in pending.jumps {
-    invariant @document.lines.size == old @document.lines.size
     invariant every row, now in @document.lines {
       before = (old @document).lines[row]
       if any at in 0..done { pending.jumps[at] == row } {

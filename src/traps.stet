@@ -50,6 +50,7 @@ pub fn find(found: Reach) -> Traps {
 
   var entrances = Map<Way, Trap>()
   for number, visit in found.visits {
+    // All that's listed is a trap, and no trap of an earlier visit has been missed.
     invariant are_traps(entrances, found.forks, found.visits)
     invariant every earlier in 0..number {
       every way: Size {

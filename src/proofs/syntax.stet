@@ -88,7 +88,6 @@ proof fn twin_conditions(one: Str, other: Str, ending: [u8], new_ending: [u8]) {
       prove other.bytes[1..].find(']') == close
       prove other.bytes[1..][..close] == one.bytes[1..][..close]
       trimmed_twins(one.bytes[close + 2..], other.bytes[close + 2..], ending, new_ending)
-      prove one.bytes[1..][close + 1..] == one.bytes[close + 2..]
     } else {
       prove has_no_arrow(one.bytes[close + 2..])
     }
