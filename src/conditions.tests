@@ -1,0 +1,75 @@
+// A condition is either obeyed or marked as a mistake, wherever it's written.
+import ./analysis { Analysis, FindingKind }
+import ./clips { Position }
+import ./document { Document }
+import ./editor { Editor }
+import ./export { Refusal }
+import ./play { Playthrough }
+import ./script_file
+
+// The first of these rows is row 4.
+fn dock(rows: [Str]) -> Document {
+  script_file.read("~ fact met\n~ fact paid\n== dock\n~ set met\n{rows.join("\n")}")
+}
+
+fn marks(script: Document) -> List<(Size, FindingKind)> {
+  var found = List<(Size, FindingKind)>()
+  for row, findings in Analysis.new(script.texts()).findings {
+    for finding in findings { found.push((row, finding.kind())) }
+  }
+
+  found
+}
+
+test "speech and choices are only played if all of their conditions hold" {
+  script = dock([
+    "[if met] [if paid] Ann: Thanks.",
+    "[if met] [if not paid] Ann: Pay up.",
+    "* [if met] [if paid] Board. -> END",
+    "* Leave. -> END",
+  ])
+  expect marks(script) == [(4, :unreachable), (6, :unreachable)]
+
+  paths = Analysis.new(script.texts()).paths else panic("too many facts")
+  game = Playthrough.from_row(paths, 2) else panic("the start is reachable")
+  expect game.transcript == [3, 5] and game.choices(paths.chart) == [7]
+
+  exported = export.to_json(script).words().list().join("")
+  when = `"when":[{"fact":"met","value":true},{"fact":"paid","value":true}]`
+  expect exported.contains(`"speaker":"Ann","text":"Thanks.",` + when)
+  expect exported.contains(`"text":"Board.","to":"END",` + when)
+}
+
+test "commands and jumps can have several conditions too" {
+  rows = ["[if met] [if not paid] ~ set paid", "[if met] [if paid] -> END", "Ann: Stay.", "-> END"]
+  script = dock(rows)
+  expect marks(script) == [(6, :unreachable), (7, :unreachable)]
+  expect Analysis.new(script.texts()).knowledge_at(5)?.values() == [:always, :always]
+
+  misspelled = dock([rows[0], "[if met] [if pad] -> END", rows[2], rows[3]])
+  expect Analysis.new(misspelled.texts()).findings[5] == [:mistake(:unknown_fact("pad"))]
+}
+
+test "a condition among the words is a mistake, and the line keeps its identifier meanwhile" {
+  script = dock([
+    "Ann: [if paid] Thanks. #id:L0001",
+    "Ann [if paid]: Thanks. #id:L0002",
+    "Ann: [sighs] Well. #id:L0003",
+    "// [if paid] later",
+    "* Board. [if paid] -> END #id:L0004",
+    "* Leave. -> END #id:L0005",
+  ])
+  expect marks(script) == [(4, :mistake), (5, :mistake), (8, :mistake)]
+  expect export.to_json(script) fails Refusal { row: 4, .. }
+
+  var editor = Editor.new(script_file.read(script_file.write(script)))
+  editor.select(Position { row: 4 }, editor.end_of(4))
+  for key in "[if paid] Ann: Thanks.".chars { editor.insert("{key}") }
+  expect editor.document.lines[4..].map(line => line.id) == [1, 2, 3, none, 4, 5]
+}
+
+test "a choice with a condition among its words still follows a rename" {
+  var editor = Editor.new(dock(["* Board. [if paid] -> dock"]))
+  editor.rename_passage(2, "quay")
+  expect editor.text(4) == "* Board. [if paid] -> quay"
+}
