@@ -55,3 +55,19 @@ test "whatever is typed in front of a line's words, completing it leaves them wh
     expect completed(typed + words, size).size == offered(typed).size
   }
 }
+
+test "what's offered is the same after any number of conditions" {
+  lead = each("[if map] ", "[if map][if not met] ")
+  keys =
+    each("[if met and not map] Old A", "[if met] -> do", "[if met] ~ set m", "* [if m] Go -> d")
+  for size in 1..=keys.size {
+    expect offered(lead + keys[..size]) == offered(keys[..size])
+    if keys.starts_with("[") {
+      expect offered("* {lead}{keys[..size]}") == offered("* {keys[..size]}")
+    }
+  }
+}
+
+test "nothing is offered in another kind of bracket after a condition" {
+  expect offered(each("* [if met] [sighs a", "[if met] [sighs] O")).is_empty()
+}

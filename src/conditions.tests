@@ -4,8 +4,10 @@ import ./clips { Position }
 import ./document { Document }
 import ./editor { Editor }
 import ./export { Refusal }
+import ./outline { Outline }
 import ./play { Playthrough }
 import ./script_file
+import ./syntax
 
 // The first of these rows is row 4.
 fn dock(rows: [Str]) -> Document {
@@ -72,4 +74,63 @@ test "a choice with a condition among its words still follows a rename" {
   var editor = Editor.new(dock(["* Board. [if paid] -> dock"]))
   editor.rename_passage(2, "quay")
   expect editor.text(4) == "* Board. [if paid] -> quay"
+}
+
+// A condition can stand at each ^, and can't at each %.
+table Form | text: Str {
+  speech   | "^Old %Ann%:% [sighs] %Well%.% [iffy]%"
+  choice   | "^*^ ^Go %[off]% -> in %->% END%"
+  jump     | "^-> END"
+  command  | "^~ set met"
+}
+
+table Condition | text: Str                 | tests: Str {
+  plain         | "[if met] "               | "met"
+  tight         | "[if not paid]"           | "not paid"
+  double        | " [if paid and not met] " | "paid and not met"
+  padded        | "[ if paid ]"             | "paid"
+  tabbed        | "[if\tmet]\t"             | "met"
+}
+
+type Insertions = List<(u8, Condition)> where 1 <= it.size <= 4
+
+test "wherever conditions are written, they count as one or the line is a mistake" (
+  form: Form,
+  insertions: Insertions,
+  may_stray: Bool,
+) {
+  pattern = if may_stray { copy form.text } else { form.text.replace("%", "") }
+  places = pattern.count("^") + pattern.count("%")
+  var line = "", bare = "", tests = List<Text>(), place = 0, has_stray = false
+  for c in pattern.chars {
+    if c is not '^' | '%' {
+      line.push_char(c)
+      bare.push_char(c)
+      continue
+    }
+
+    for (pick, condition) in insertions {
+      if pick % places != place { continue }
+      line.add(condition.text)
+      tests.push(condition.tests)
+      if c == '%' { has_stray = true }
+    }
+
+    place += 1
+  }
+
+  outline = Outline.new(dock([line]).texts())
+  expect outline.is_playable(4) == not has_stray
+  if has_stray {
+    expect outline.mistakes[4].message().starts_with("A condition goes")
+  } else {
+    expect outline.lines[4] == syntax.parse("[if {tests.join(" and ")}] {bare}")
+  }
+}
+
+test "other brackets after the conditions are words" {
+  (lead, aside) = (each("[if met]", "[if met] [if paid]"), each("[sighs]", "[iffy]", "[if]", "["))
+  expect syntax.parse("{lead} {aside} Ann: Hi").statement == :speech("{aside} Ann", "Hi")
+  expect syntax.parse("* {lead} {aside} Go -> END").statement == :choice("{aside} Go", "END")
+  expect Outline.new(dock(["* {lead} {aside} Go -> END"]).texts()).mistakes.is_empty()
 }

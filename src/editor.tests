@@ -430,6 +430,6 @@ fn ids_after(lead: Str, arrival: Arrival, room: Room, words: Str) -> List<Size?>
 test "however words come to stand after a condition, the identifiers are as they'd be without it" {
   (arrival, room) = (each(Arrival.all), each(Room.all))
   words = each("B: two", "A: one", "* Go -> END")
-  expect ids_after(each("[if a] ", "  [if a and not b]"), arrival, room, words)
+  expect ids_after(each("[if a] ", "  [if a and not b]", "[if a] [if b] "), arrival, room, words)
     == ids_after("", arrival, room, words)
 }

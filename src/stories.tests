@@ -44,7 +44,16 @@ pub fn words_on(row: Size) -> Text { "\"Row {row}\": é \\ -> p0" }
 pub fn speaker_on(row: Size) -> Text { "Guard {row % 3}" }
 
 const harmless_rows: List<Text> = ["", "  ", "// -> END", "// == p0"]
-const mistaken_rows: List<Text> = ["oops", "[if ghost] -> END", "~ set ghost", "* -> END", "== a b"]
+
+const mistaken_rows: List<Text> = [
+  "oops",
+  "[if ghost] -> END",
+  "~ set ghost",
+  "* -> END",
+  "== a b",
+  "A: [if f0] Hi",
+  "* Go [if f0] -> END",
+]
 
 // The facts are declared last, so that an item's position is its row. There are up to 12, in any
 // order.
@@ -53,7 +62,8 @@ pub fn script_of(story: [Item], seed: Int, has_mistakes: Bool = true) -> Text {
   blanks = if has_mistakes { harmless_rows + mistaken_rows } else { harmless_rows }
   for row, item in story {
     tests = item.tests.map(((fact, value)) => if value { "f{fact}" } else { "not f{fact}" })
-    condition = if tests.is_empty() { "" } else { "[if {tests.join(" and ")}] " }
+    link = [" and ", "] [if ", "][if "][rng.below(3)]
+    condition = if tests.is_empty() { "" } else { "[if {tests.join(link)}] " }
     star = if rng.below(2) == 0 { "{condition}* " } else { "* {condition}" }
     script.add(match item.action {
       :heading(number) => "== {passage_name(number)}\n"
