@@ -3,7 +3,6 @@
 ## Open questions
 - When two headings share a name, which do its jumps belong to? Play goes to the first, but a copy can be on either side of its original. So they follow neither, even by Ctrl-R, which says so, and they then lead to the one that kept the name. The alternative is that they follow the first.
 - Should identifiers be random? They're counted, so two versions of a script that are edited at the same time can give one identifier to different new lines, and saving one over the other doesn't renumber them. Random ones wouldn't clash, but are harder to read out.
-- What does a second condition mean, as in `[if a] [if b] Ann: Hi`? Today it's part of the speaker's name, or of a choice's words, and is exported so with no mark. It could be a mistake, or both could have to hold.
 - If I type a new line after an old one's `Ann: ` or `* `, and give the old words a new speaker or star on the next row, which is the old line? Today it's the upper one, reworded. The identifier could follow the words.
 - Does Ctrl-X on a heading in the script's last row end its change? Today it leaves the row blank, so the jumps follow a heading that's typed there. On any other row they stay.
 
@@ -15,9 +14,11 @@
 5. Renaming a passage changes every jump that led to it and nothing else, whichever keys I use to spell the new name. Writing a new heading never changes another line.
 6. A spoken line keeps its identifier when I reword it, move it, or close the script and open it again. A copy gets one that no line has had, so no recording is ever matched to the wrong line.
 7. I don't lose what I've typed unless I say so.
+8. A condition that I write on speech or a choice is either obeyed or marked as a mistake. It never reaches the player as words.
 
 ## Other rules
 - A line with a condition counts as reached only when that holds, and a choice when it's offered. The facts shown are those from just before the line takes effect. If its condition never holds, they're those of the players who pass it by.
+- A bracket whose first word is `if` counts as a condition however it's spaced, as in `[ if met ]`, and even if it's never closed. A choice with one among its words still follows a rename.
 - Speech needs a speaker. Any other prose is marked as a mistake.
 - A loop with no way out is a dead end even if it's meant to go round for ever. It's marked at each choice that can lead into it, or at the first heading if no playthrough ever stops.
 - A route that's too long for the side panel can be read in full at the top of the playthrough, with Page Up.

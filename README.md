@@ -24,7 +24,7 @@ A file that doesn't exist yet starts a new script.
     ~ set has_coin
     -> dock
 
-Play begins at the first passage, with every fact false, and `-> END` finishes it. `~ clear` makes a fact false again. Choices in a row are offered together, and if none is open, play goes on below them. A condition such as `[if met and not has_coin]` can go before speech, a choice, a jump, `~ set` or `~ clear`.
+Play begins at the first passage, with every fact false, and `-> END` finishes it. `~ clear` makes a fact false again. Choices in a row are offered together, and if none is open, play goes on below them. A condition such as `[if met and not has_coin]` can go before speech, a choice, a jump, `~ set` or `~ clear`, or just after a choice's `*`. Several can stand in a row, and all have to hold. An `[if ` anywhere else in speech or a choice is a mistake. Other brackets, as in `Ann: [sighs] Well.`, are just words.
 
 **The limit is 12 facts.** Up to that, every combination that can occur is tried, so the answers are exact. Above it you can still edit and export, but no line is called reachable or unreachable, and there's no playthrough.
 
@@ -87,7 +87,10 @@ The editor turns a script into a graph of its choices, jumps and changes of fact
 - A playthrough can start from exactly the lines that are reached, with each combination of facts that a player can have there, and no other.
 - A search is only used again for the same graph. Above 12 facts, no line gets a route or any of these marks.
 
+It's also proved that a line with `[if ` in its speaker or its words counts as a mistake.
+
 **Only tested,** against a separate, slow model on generated stories:
+- That all of a line's conditions are obeyed, and that play skips a mistake.
 - That the graph means what the text says, and that each line is in the right place in it.
 - The marks on jumps to missing passages.
 - What a playthrough says and offers once it has started.
@@ -121,6 +124,6 @@ The editor turns a script into a graph of its choices, jumps and changes of fact
 
 ### The rest
 
-The proofs stop short of the screen. Which key does what, completion, mistakes, what's drawn, and that the marks are worked out again after each edit are only tested.
+The proofs stop short of the screen. Which key does what, completion, other mistakes, what's drawn, and that the marks are worked out again after each edit are only tested.
 
 Indexes and arithmetic are checked at run time, and the proofs are about the calls that pass those checks. If one fails in the editor, that one key is undone.

@@ -18,10 +18,23 @@ pub fn at(outline: Outline, line: Str, offset: Size) -> Completion? {
   }
 
   // A speaker's name can be several words.
-  speaker = line[..offset].trim_start()
-  name = if speaker.starts_with("[") { (try speaker.cut(']').1).trim_start() } else { speaker }
+  :closed(name) = past_conditions(line[..offset]) else return none
   if name.is_empty() or name.has(':') or not rest.is_empty() or after.has(':') { return none }
   matching(speakers(outline), name, offset - name.size, offset)
+}
+
+// What's typed so far ends inside a condition, or has this text after its last one.
+type Conditions = open(inside: Str) | closed(rest: Str)
+
+fn past_conditions(typed: Str) -> Conditions {
+  var text = typed.trim_start(), is_first = true
+  while text.strip_prefix("[") is some(opened)
+      and (is_first or opened.is_blank() or syntax.opens_condition(text)) {
+    (_, some(rest)) = opened.cut(']') else return :open(opened)
+    (text, is_first) = (rest.trim_start(), false)
+  }
+
+  :closed(text)
 }
 
 // Only other names come between a name and the end of its condition or line. Anything else means
@@ -30,13 +43,16 @@ fn can_follow_name(text: Str) -> Bool { text.cut(']').0.words().all(word => synt
 
 // Returns the words that can come after this start of a line, or none if it isn't a place for one.
 fn names_after(outline: Outline, lead: Str) -> List<Text>? {
-  var text = lead
-  if lead.trim_prefix("*").trim().strip_prefix("[") is some(opened) {
-    (inside, rest) = opened.cut(']')
-    text = (rest else return words_in_condition(outline, inside)).trim()
+  text = match past_conditions(lead) {
+    :open(inside) => return words_in_condition(outline, inside)
+    :closed(rest) => rest
   }
 
-  if lead.starts_with("*") or text.starts_with("*") or text == arrow {
+  if text.strip_prefix("*") is some(starred) and past_conditions(starred) is :open(inside) {
+    return words_in_condition(outline, inside)
+  }
+
+  if text.starts_with("*") or text == arrow {
     return if text.ends_with(arrow) { outline.passages.keys() + [end_name] } else { [] }
   }
 
@@ -70,7 +86,9 @@ fn missing_passages(outline: Outline) -> List<Text> {
 fn speakers(outline: Outline) -> List<Text> {
   var names = Set<Text>()
   for line in outline.lines {
-    if line.statement is :speech(speaker, _) { names.add(speaker) }
+    if line.statement is :speech(speaker, _) and not syntax.mentions_condition(speaker) {
+      names.add(speaker)
+    }
   }
 
   names.map(name => "{name}: ")

@@ -71,3 +71,8 @@ test "what's offered is the same after any number of conditions" {
 test "nothing is offered in another kind of bracket after a condition" {
   expect offered(each("* [if met] [sighs a", "[if met] [sighs] O")).is_empty()
 }
+
+test "a speaker with a condition in the name isn't offered" {
+  expect at(Outline.new(["Ann [if met]: Hi", "Ann [off]: Hi"]), "A", 1)?.candidates
+    == ["Ann [off]: "]
+}

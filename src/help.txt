@@ -6,7 +6,7 @@ Writing a script
   * Pay him. -> boat          A choice. Choices in a row are offered together,
                               and if none is open, play goes on below them.
   -> boat                     A jump. -> END finishes the conversation.
-  [if met and not paid] ...   A condition, before any of the last four.
+  [if met and not paid] ...   A condition, or several, before the last four.
   // A note                   A comment.
 
 Marks     ! mistake     ■ dead end     × unreachable

@@ -47,6 +47,10 @@ pub fn Outline.new(texts: [Str]) -> Outline {
   claim result.lines.size == texts.size
     and every row, text in texts { result.lines[row] == syntax.parse(text) }
   claim lists_passages(result, texts.size)
+  claim every row, line in result.lines {
+    syntax.shows_no_condition(line.statement)
+      or result.mistakes.get(row) is some(:malformed(:stray_condition))
+  }
 
   var outline = Outline { lines: texts.map(text => syntax.parse(text)) }
   outline.declare_names()
@@ -75,6 +79,7 @@ fn Outline.declare_names(edit self) {
 fn Outline.misuse(self, row: Size) -> Mistake? {
   line = @lines[row]
   if line.statement is :malformed(flaw) { return :malformed(flaw) }
+  if line.statement.has_stray_condition() { return :malformed(:stray_condition) }
   if not line.statement.is_step() { return none }
   if not @passages.any((_, heading) => heading < row) { return :outside_passage }
 

@@ -33,6 +33,7 @@ pub table Flaw        | message: Str {
   bad_name            | "A name is one word of letters, digits and _."
   reserved_name       | "That name is reserved."
   misplaced_condition | "This kind of line can't have a condition."
+  stray_condition     | "A condition goes at the start of the line, or just after a choice's *."
 }
 
 // Category M has the combining marks, without which many languages can't spell a word.
@@ -69,7 +70,7 @@ fn read_fact_name(text: Str) -> Text {
 }
 
 fn read_tests(condition: Str) -> List<Test> {
-  claim if succeeds { not result.is_empty() }
+  claim if succeeds { 0 < result.size <= condition.size }
 
   words = condition.words().list()
   if words.first() != "if" { fail Flaw.bad_condition }
@@ -91,6 +92,46 @@ fn read_condition(text: Str) -> (List<Test>, Str) {
   opened = text.strip_prefix("[") else return ([], text)
   (inside, some(rest)) = opened.cut(']') else fail Flaw.bad_condition
   (read_tests(inside), rest.trim())
+}
+
+// The first bracket has to be a condition, but a later one may be words, such as [sighs].
+fn read_conditions(text: Str) -> (List<Test>, Str) {
+  claim succeeds == has_good_conditions(text)
+  claim if succeeds { result.0.size + result.1.size <= text.size }
+  claim if succeeds {
+    result.0 == tests_in(text) and result.1 == after_conditions(text)
+  }
+
+  var tests = List<Test>(), rest = text
+  loop {
+    invariant has_good_conditions(text) == has_good_conditions(rest)
+    invariant tests_in(text) == tests + tests_in(rest)
+    invariant after_conditions(text) == after_conditions(rest)
+    invariant tests.size + rest.size <= text.size
+    decreases rest.size
+
+    (more, after) = read_condition(rest)
+    tests += more
+    if not opens_condition(after) { return (tests, after) }
+    rest = after
+  }
+}
+
+// Returns whether the text begins with a bracket and the word `if`, however it goes on.
+pub fn opens_condition(text: Str) -> Bool {
+  text.strip_prefix("[") is some(inside)
+    and inside.trim_start().strip_prefix("if") is some(rest)
+    and (rest.is_empty() or rest.bytes[0].is_space())
+}
+
+pub fn mentions_condition(text: Str) -> Bool {
+  claim if text.contains("[if ") { result }
+
+  for at, byte in text.bytes {
+    if byte == '[' and opens_condition(text[at..]) { return true }
+  }
+
+  false
 }
 
 // Returns the offset at which a line goes on after its indentation and any conditions.
@@ -116,6 +157,7 @@ fn read_command(text: Str) -> Statement {
 fn read_choice(text: Str) -> Statement {
   (words, some(target)) = text.cut_last_text(arrow) else fail Flaw.bad_choice
   if words.is_blank() { fail Flaw.bad_choice }
+  if mentions_condition(target.trim()) { fail Flaw.stray_condition }
   :choice(words.trim(), read_name(target))
 }
 
@@ -132,11 +174,11 @@ fn read_statement(text: Str) -> Statement {
 }
 
 fn read_line(line: Str) -> Parsed {
-  (tests, text) = read_condition(line.trim())
+  (tests, text) = read_conditions(line.trim())
 
-  // A choice's condition may stand on either side of its star.
+  // A choice's conditions may stand on either side of its star.
   if text.strip_prefix("*") is some(starred) {
-    (later_tests, choice) = read_condition(starred.trim())
+    (later_tests, choice) = read_conditions(starred.trim())
     return Parsed { statement: read_choice(choice), tests: tests + later_tests }
   }
 
@@ -162,10 +204,28 @@ pub fn Statement.is_step(self) -> Bool {
 // A choice counts as spoken, since it's what the player says.
 pub fn Statement.is_spoken(self) -> Bool { self is :speech(_, _) | :choice(_, _) }
 
+// Such a line is still speech or a choice, so that it keeps its identifier and follows a rename.
+pub fn Statement.has_stray_condition(self) -> Bool {
+  match self {
+    :speech(speaker, words) => mentions_condition(speaker) or mentions_condition(words)
+    :choice(words, _) => mentions_condition(words)
+    else => false
+  }
+}
+
 pub fn Statement.target(self) -> Str? {
   match self {
     :choice(_, target) | :jump(target) => target
     else => none
+  }
+}
+
+// No condition is among the words that a player would read.
+pub spec fn shows_no_condition(statement: Statement) -> Bool {
+  match statement {
+    :speech(speaker, words) => not speaker.contains("[if ") and not words.contains("[if ")
+    :choice(words, _) => not words.contains("[if ")
+    else => true
   }
 }
 

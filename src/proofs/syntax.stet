@@ -4,11 +4,11 @@ part of syntax
 // It has none of the bytes by which a line is taken apart.
 spec fn is_plain(name: [u8]) -> Bool {
   name.size > 0 and every byte in name {
-    not is_gap(byte) and byte != ']' and byte != '>' and byte != '='
+    not is_gap(byte) and byte != '[' and byte != ']' and byte != '>' and byte != '='
   }
 }
 
-const signs: List<Char> = [' ', '\t', '\n', '\r', '\x0c', ']', '>', '=']
+const signs: List<Char> = [' ', '\t', '\n', '\r', '\x0c', '[', ']', '>', '=']
 const signs_in_names: List<Char> = signs.filter(c => is_name_char(c))
 
 proof fn signs_are_not_in_names() {
@@ -74,7 +74,7 @@ proof fn trim_adds_no_arrow(text: [u8]) {
   claim if has_no_arrow(text) { has_no_arrow(text.trim()) }
 }
 
-proof fn twin_conditions(one: Str, other: Str, ending: [u8], new_ending: [u8]) {
+proof fn twin_condition(one: Str, other: Str, ending: [u8], new_ending: [u8]) {
   require are_twins(one, other, ending, new_ending)
   claim if read_condition(one) returns (tests, rest) and not has_no_arrow(rest) {
     read_condition(other) returns (new_tests, new_rest)
@@ -92,6 +92,59 @@ proof fn twin_conditions(one: Str, other: Str, ending: [u8], new_ending: [u8]) {
       prove has_no_arrow(one.bytes[close + 2..])
     }
   }
+}
+
+// These three say what `read_conditions` does, a condition at a time.
+spec fn has_good_conditions(text: Str) -> Bool {
+  decreases text.size
+
+  read_condition(text) returns (_, rest)
+    and (not opens_condition(rest) or has_good_conditions(rest))
+}
+
+spec fn tests_in(text: Str) -> [Test] {
+  decreases text.size
+
+  if read_condition(text) returns (tests, rest) {
+    if opens_condition(rest) { tests + tests_in(rest) } else { tests }
+  } else {
+    []
+  }
+}
+
+spec fn after_conditions(text: Str) -> Str {
+  decreases text.size
+
+  if read_condition(text) returns (_, rest) {
+    if opens_condition(rest) { after_conditions(rest) } else { rest }
+  } else {
+    text
+  }
+}
+
+proof fn twin_conditions(one: Str, other: Str, ending: [u8], new_ending: [u8]) {
+  require are_twins(one, other, ending, new_ending)
+  claim if has_good_conditions(one) and not has_no_arrow(after_conditions(one)) {
+    has_good_conditions(other)
+      and tests_in(other) == tests_in(one)
+      and are_twins(after_conditions(one), after_conditions(other), ending, new_ending)
+  }
+
+  decreases one.size
+
+  twin_condition(one, other, ending, new_ending)
+  if read_condition(one) returns (_, rest) {
+    rest_adds_no_arrow(rest)
+    if not has_no_arrow(rest) and read_condition(other) returns (_, new_rest) {
+      twin_openings(rest, new_rest, ending, new_ending)
+      if opens_condition(rest) { twin_conditions(rest, new_rest, ending, new_ending) }
+    }
+  }
+}
+
+proof fn twin_openings(one: Str, other: Str, ending: [u8], new_ending: [u8]) {
+  require are_twins(one, other, ending, new_ending)
+  claim opens_condition(one) == opens_condition(other)
 }
 
 proof fn cut_at_last_arrow(text: Str, at: Int) {
@@ -114,6 +167,7 @@ proof fn twin_choices(one: Str, other: Str, ending: [u8], new_ending: [u8], name
 
   cut_at_last_arrow(one, one.size - ending.size)
   cut_at_last_arrow(other, one.size - ending.size)
+  name_is_plain(name)
 }
 
 proof fn twin_jumps(one: Str, other: Str, ending: [u8], new_ending: [u8], name: Str) {
@@ -137,19 +191,19 @@ proof fn twin_lines(one: Str, other: Str, ending: [u8], new_ending: [u8], name: 
   }
 
   twin_conditions(one.trim(), other.trim(), ending, new_ending)
-  if read_condition(one.trim()) returns (_, text) {
+  if read_conditions(one.trim()) returns (_, text) {
     if text.strip_prefix("*") is some(starred) {
-      if read_condition(starred.trim()) returns (_, choice) and read_choice(choice) returns _ {
+      if read_conditions(starred.trim()) returns (_, choice) and read_choice(choice) returns _ {
         prove not has_no_arrow(choice)
         rest_adds_no_arrow(starred.trim())
         prove not has_no_arrow(text)
-        if read_condition(other.trim()) returns (_, new_text) {
+        if read_conditions(other.trim()) returns (_, new_text) {
           prove new_text.bytes[0] == '*'
           if new_text.strip_prefix("*") is some(new_starred) {
             twins_from(text, new_text, ending, new_ending, 1)
             trimmed_twins(starred, new_starred, ending, new_ending)
             twin_conditions(starred.trim(), new_starred.trim(), ending, new_ending)
-            if read_condition(new_starred.trim()) returns (_, new_choice) {
+            if read_conditions(new_starred.trim()) returns (_, new_choice) {
               twin_choices(choice, new_choice, ending, new_ending, name)
             }
           }
@@ -157,7 +211,7 @@ proof fn twin_lines(one: Str, other: Str, ending: [u8], new_ending: [u8], name: 
       }
     } else if read_statement(text) returns :jump(_) {
       prove not has_no_arrow(text)
-      if read_condition(other.trim()) returns (_, new_text) {
+      if read_conditions(other.trim()) returns (_, new_text) {
         twin_jumps(text, new_text, ending, new_ending, name)
       }
     }
@@ -165,7 +219,10 @@ proof fn twin_lines(one: Str, other: Str, ending: [u8], new_ending: [u8], name: 
 }
 
 proof fn rest_adds_no_arrow(text: Str) {
-  claim if read_condition(text) returns (_, rest) and has_no_arrow(text) { has_no_arrow(rest) }
+  claim if has_no_arrow(text) { has_no_arrow(after_conditions(text)) }
+  decreases text.size
+
+  if read_condition(text) returns (_, rest) and opens_condition(rest) { rest_adds_no_arrow(rest) }
 }
 
 pub proof fn renamed_jump_leads_to_name(before: Str, now: Str, name: Str) {
