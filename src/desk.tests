@@ -39,3 +39,134 @@ test "however two editors take turns, the file never forgets an identifier that 
     }
   }
 }
+
+const ctrl_c = "\x03"
+const ctrl_e = "\x05"
+const ctrl_s = "\x13"
+const ctrl_v = "\x16"
+const ctrl_x = "\x18"
+const ctrl_y = "\x19"
+const ctrl_z = "\x1a"
+const up = "\x1b[A"
+const end_of_next_row = "\x1b[B\x1b[F"
+
+fn Desk.overwrite(edit self, key: Str = ctrl_s) {
+  @press(key)
+  expect @question is some(:changed_on_disk(_))
+  @press("o")
+}
+
+fn tagged_lines() -> List<Text> {
+  io.read_text("a.dlg").lines().filter(line => line.contains("#id:")).map(line => copy line)
+}
+
+// The second window has exported Bob's line as L0002, and the first has given that to Cy's.
+fn rivals(script: Str = "== a\nAnn: Hello. #id:L0001\n-> END\n#next-id:L0002\n") -> (Desk, Desk) {
+  io.save("a.dlg", script)
+  var first = open_desk(), second = open_desk()
+  second.press("{end_of_next_row}\rBob: Two.{ctrl_e}")
+  expect io.read_text("a.json").contains("L0002")
+  first.press("{end_of_next_row} Hi.\rCy: One.\rDi: Three.")
+  (first, second)
+}
+
+const renumbered: List<Text> = [
+  "Ann: Hello. Hi. #id:L0001",
+  "Cy: One. #id:L0004",
+  "Di: Three. #id:L0003",
+]
+
+test "overwriting renumbers just the line whose identifier the other version has used" {
+  var (first, second) = rivals()
+  if each(false, true) { second.press(ctrl_x + ctrl_s) }
+  key = each(ctrl_s, ctrl_e)
+  first.overwrite(key)
+  expect tagged_lines() == renumbered and not first.has_unsaved_changes()
+  expect first.app.notice.contains("Saved") and first.app.notice.contains("1 line was renumbered.")
+  if key == ctrl_e {
+    expect io.read_text("a.json") == export.to_json(script_file.read(io.read_text("a.dlg")))
+  }
+}
+
+test "undo and redo don't bring a replaced identifier back" {
+  var (first, _) = rivals()
+  first.overwrite()
+  first.press(ctrl_z.repeat(12))
+  expect first.app.editor.document.texts() == ["== a", "Ann: Hello.", "-> END"]
+  first.press(ctrl_y.repeat(12) + ctrl_s)
+  expect tagged_lines() == renumbered
+}
+
+test "a line that was cut before overwriting is pasted with a new identifier" {
+  var (first, _) = rivals()
+  first.press(up + ctrl_x)
+  first.overwrite()
+  expect first.app.notice == "Saved."
+  first.press(ctrl_v + ctrl_s)
+  expect tagged_lines() == renumbered
+}
+
+test "a line that was joined to another before overwriting is split off with a new identifier" {
+  var (first, _) = rivals()
+  first.press("{up}\x1b[H\x7f")
+  first.overwrite()
+  first.press("\r{ctrl_s}")
+  expect tagged_lines() == renumbered
+}
+
+test "nothing is renumbered if the other version has given out no identifier" {
+  io.save("a.dlg", "== a\nAnn: Hello. #id:L0001\n-> END\n#next-id:L0002\n")
+  var first = open_desk(), second = open_desk()
+  if each(true, false) {
+    second.press("// note\r{ctrl_s}")
+  } else {
+    io.save("a.dlg", io.read_text("a.dlg") + "Bob: Untagged.")
+  }
+
+  first.press("{end_of_next_row}\rCy: One.\rDi: Three.")
+  first.overwrite()
+  expect tagged_lines() == ["Ann: Hello. #id:L0001", "Cy: One. #id:L0002", "Di: Three. #id:L0003"]
+  expect first.app.notice == "Saved."
+}
+
+test "declining to overwrite changes nothing" {
+  var (first, _) = rivals()
+  (script, saved) = (copy first.app.editor.document, io.read_text("a.dlg"))
+  for key in [ctrl_s, ctrl_c] { first.press(key) }
+  expect first.app.editor.document == script and io.read_text("a.dlg") == saved
+  first.overwrite()
+  expect tagged_lines() == renumbered
+}
+
+test "a line that both windows numbered alike on opening it keeps its identifier" {
+  var (first, _) = rivals("== a\nAnn: Hello.\n-> END\n")
+  first.overwrite()
+  expect tagged_lines() == renumbered
+}
+
+test "a line that was numbered on opening gives way to another that's saved with its identifier" {
+  io.save("a.dlg", "Ann: Hello.")
+  var first = open_desk()
+  io.save("a.dlg", "Bob: Two. #id:L0001\nAnn: Hello. #id:L0002")
+  first.overwrite()
+  expect tagged_lines() == ["Ann: Hello. #id:L0003"]
+}
+
+test "a cut line is renumbered even if both versions read the same, and nothing is asked" {
+  var first = open_desk(), second = open_desk()
+  second.press("Bob: Two.{ctrl_s}{ctrl_x}{ctrl_s}")
+  first.press("Cy: One.{ctrl_x}{ctrl_s}")
+  expect first.question is none
+  first.press(ctrl_v + ctrl_s)
+  expect tagged_lines() == ["Cy: One. #id:L0002"]
+}
+
+test "an overwrite that fails still says what it renumbered, and the next save has that" {
+  var (first, _) = rivals()
+  room = replace(edit Fs.free_bytes, 0)
+  first.overwrite()
+  expect first.app.notice.contains("Not saved") and first.app.notice.contains("1 line was")
+  Fs.free_bytes = room
+  first.press(ctrl_s)
+  expect tagged_lines() == renumbered
+}

@@ -90,6 +90,18 @@ test "an identifier that another editor exported is retired when its line is sav
   })
 }
 
+test "overwriting on the way out says how many lines were renumbered" with scenarios {
+  scenarios.run(main, autostart: false, () => {
+    (first, second) = (start_editor(), start_editor())
+    press(first, "A: one\rB: two{ctrl_s}", "Saved.")
+    press(second, "C: three\rD: four{ctrl_q}y", "Another program")
+    second.type_text("o")
+    expect second.wait_for_exit(5s) == 0
+    expect file_has("a.dlg", "C: three #id:L0003\nD: four #id:L0004")
+    expect screen(second).contains("2 lines were renumbered.")
+  })
+}
+
 test "after a signal, the terminal is put back and unsaved changes are rescued" with scenarios {
   is_hangup = each(true, false)
   scenarios.run(main, autostart: false, () => {
