@@ -1,4 +1,5 @@
 import system { FakeDisk, FakeLog }
+import ./document { Document }
 import ./script_file
 
 with Fs, Disk, FileInfo, FileControl = FakeDisk.new(), Log = FakeLog.new()
@@ -169,4 +170,88 @@ test "an overwrite that fails still says what it renumbered, and the next save h
   Fs.free_bytes = room
   first.press(ctrl_s)
   expect tagged_lines() == renumbered
+}
+
+table Keys  | text: Str {
+  reword    | "\x1b[F too"
+  go_up     | up
+  cut       | ctrl_x
+  paste     | ctrl_v
+  duplicate | "\x04"
+  undo      | ctrl_z
+  redo      | ctrl_y
+}
+
+type Turn = write_line | press(Keys) | save | save_while_joined | decline | reopen
+
+type Turns = List<(Bool, Turn)> where it.size <= 30
+
+// `settled` is the file's counter when this window last opened or saved it.
+data Window { desk: Desk, settled: Size }
+
+fn saved_script() -> Document { script_file.read(io.read_text("a.dlg")) }
+
+fn Window.open() -> Window {
+  Window { desk: open_desk(), settled: saved_script().next_id }
+}
+
+// Saves, and expects just the identifiers that both versions gave out to be replaced.
+fn Window.save(edit self, may_overwrite: Bool = true) {
+  before = copy @desk.app.editor.document
+  theirs = saved_script().next_id
+  @desk.press(ctrl_s)
+  is_asked = @desk.question is not none
+  if is_asked and not may_overwrite {
+    @desk.press(ctrl_c)
+    expect @desk.app.editor.document == before
+    return
+  }
+
+  if is_asked { @desk.press("o") }
+  var count = 0
+  for row, line in @desk.app.editor.document.lines {
+    if is_asked and before.lines[row].id is some(id) and @settled <= id < theirs {
+      expect line.id is some(fresh) and fresh >= max(before.next_id, theirs)
+      count += 1
+    } else {
+      expect line.id == before.lines[row].id
+    }
+  }
+
+  notice = @desk.app.notice
+  expect if count == 0 { notice == "Saved." } else { notice.starts_with("Saved. {count} line") }
+  @settled = saved_script().next_id
+}
+
+// Every line that's written has a speaker of its own, by which it's known in the file.
+fn Window.take_turn(edit self, turn: Turn, speaker: Str) {
+  match turn {
+    :write_line => @desk.press("\x1b[F\x1b[200~\r{speaker}: Hi\x1b[201~")
+    :press(keys) => @desk.press(keys.text)
+    :save => @save()
+    :save_while_joined => if @desk.app.editor.caret.row > 0 {
+      @desk.press("\x1b[H\x7f")
+      @save()
+      @desk.press("\r")
+    }
+    :decline => @save(may_overwrite: false)
+    :reopen => self = Window.open()
+  }
+}
+
+test "however two windows take turns, an identifier is only ever saved for one line" (
+  turns: Turns,
+) {
+  io.save("a.dlg", "Ann: Hi #id:L0001\n#next-id:L0002\n")
+  var windows: List<Window> = [Window.open(), Window.open()], owners = Map<Size, Text>()
+  opening: Turns = [(false, :write_line), (true, :write_line)]
+  closing: Turns = [(false, :save), (true, :save), (false, :save)]
+  for number, (is_second, turn) in opening + turns + closing {
+    windows[if is_second { 1 } else { 0 }].take_turn(turn, "Guard{number}")
+    for line in saved_script().lines {
+      id = line.id else continue
+      speaker = line.text.cut(':').0.replace(" too", "")
+      expect owners.get_or_insert(id, speaker) == speaker
+    }
+  }
 }
