@@ -1,8 +1,8 @@
 # Notes
 
 ## Open questions
+- Should an overwrite renumber a line that had no tag when I opened the script? It keeps the identifier that it got then if the other version has that on the very same text, since two windows number an untagged script alike, and every recording would otherwise lose its line. If not, it's renumbered like a new line.
 - When two headings share a name, which do its jumps belong to? Play goes to the first, but a copy can be on either side of its original. So they follow neither, even by Ctrl-R, which says so, and they then lead to the one that kept the name. The alternative is that they follow the first.
-- Should identifiers be random? They're counted, so two versions of a script that are edited at the same time can give one identifier to different new lines, and saving one over the other doesn't renumber them. Random ones wouldn't clash, but are harder to read out.
 - If I type a new line after an old one's `Ann: ` or `* `, and give the old words a new speaker or star on the next row, which is the old line? Today it's the upper one, reworded. The identifier could follow the words.
 - Does Ctrl-X on a heading in the script's last row end its change? Today it leaves the row blank, so the jumps follow a heading that's typed there. On any other row they stay.
 
@@ -15,6 +15,7 @@
 6. A spoken line keeps its identifier when I reword it, move it, or close the script and open it again. A copy gets one that no line has had, so no recording is ever matched to the wrong line.
 7. I don't lose what I've typed unless I say so.
 8. A condition that I write on speech or a choice is either obeyed or marked as a mistake. It never reaches the player as words.
+9. However two windows take turns to save one file, no identifier that's been saved for one line is ever saved for another.
 
 ## Other rules
 - A line with a condition counts as reached only when that holds, and a choice when it's offered. The facts shown are those from just before the line takes effect. If its condition never holds, they're those of the players who pass it by.
@@ -27,10 +28,11 @@
 - When a line is split, the part with its speaker keeps the identifier. When two are joined, the first keeps its own, and the second gets its own back if, in that session, it's split off or the first is erased from in front of it. Until then its words can only be added to at the end, and cutting it out of that row makes it a new line.
 - An identifier goes with a line's words, and not with a condition in front of them. A line that's moved in behind another's condition keeps its own.
 - A copied line whose original row has been deleted is pasted as a move. Text that's pasted from another program never brings an identifier.
-- If another editor duplicates a tag, the first spoken line with it keeps it.
+- Identifiers are counted. If another editor duplicates a tag, the uppermost spoken line with it keeps it.
 - Splitting a heading's name, or pasting a line break with part of it, is retyping it. A pasted heading is a new one. No jumps follow a name that's retyped while two headings are run together on one row.
 - Ctrl-R renames the nearest row at or above the caret that begins with `==`, even if its name is malformed.
 - An undo or redo that stops partway through an earlier change to a heading takes that change up again, with the jumps that it had.
-- A save asks before it replaces another program's changes, and then retires the identifiers that those had used. Files are saved as UTF-8 with LF line endings.
+- A save asks before it replaces another program's changes, unless both versions read the same. Files are saved as UTF-8 with LF line endings.
+- An overwrite that fails has still renumbered its lines, and says so. One on the way out says so on the terminal. A line that another editor added without a tag hasn't used an identifier.
 - A script that's a symbolic link in the working folder can't be opened if it leads out of that folder.
 - After a hangup or SIGTERM, unsaved changes go to a new file, SCRIPT.N.unsaved, in the working folder, and the next session there names the newest. A kill or a power cut loses what wasn't saved.

@@ -58,7 +58,9 @@ Writing or retyping a heading is one change, from the first key that alters its 
 
 ## Identifiers and export
 
-Each spoken line and choice has an identifier such as `L0007`. It stays with the line when that's reworded, moved, or cut and pasted. A copy gets a new one, and a deleted line's is retired. The script's file is plain text, with `#id:` tags and a `#next-id:` line that the editor hides. Leave those in if you use another editor.
+Each spoken line and choice has an identifier such as `L0007`. It stays with the line when that's reworded, moved, or cut and pasted. A copy gets a new one, and a deleted line's is retired. The script's file is plain text, with `#id:` tags and a `#next-id:` line that the editor hides. Leave those in if you use another editor, but **remove the tag from a line that you copy by hand,** or the upper of the two keeps it.
+
+If you save over another window's changes, any identifier that you've both given out since you last opened or saved the file is replaced, on your line, by one that neither has used. The notice says how many lines were renumbered. **Copies of a script that are edited apart and merged elsewhere can clash,** since each counts on from the same number.
 
 Ctrl-E saves the script and writes NAME.json in the working folder, or the file that `--out` names. `--export` does that without opening the editor:
 
@@ -110,8 +112,9 @@ It's also proved that a line with `[if ` in its speaker or its words counts as a
 - Every spoken line has an identifier, no two lines share one, and a new one is higher than any that the open script has given out, even after an undo.
 - A line keeps its identifier when you type over any part of it, or move it with Alt-Up or Alt-Down. The lines that Ctrl-D makes get new ones.
 - Any edit leaves the identifiers of the other lines alone, and an edited line gets the one that it asks for unless that's taken or was never given out.
+- Renumbering changes no text, and only the identifiers that were found to clash. Finding those is only tested.
 
-**Only tested,** against a plain list through generated mixes of edits and sessions: which identifier a line asks for after erasing, splitting, joining, cutting, pasting and undoing, that identifiers read back from the file, and that saving over another version retires that one's.
+**Only tested,** against a plain list through generated mixes of edits and sessions: which identifier a line asks for after erasing, splitting, joining, cutting, pasting and undoing, that identifiers read back from the file, and that two windows never save one identifier for two lines, even after an undo or a paste.
 
 ### Your work
 

@@ -4,7 +4,9 @@ import extra/term_ui as ui
 import extra/tui { Style }
 import ./app { App }
 import ./clips { Position }
+import ./document { Id }
 import ./export { Refusal }
+import ./script_file
 import ./storage { ExportIsScript, Storage }
 import ./view
 
@@ -66,6 +68,7 @@ fn Desk.ask(edit self, question: Question) {
 
 fn Desk.attempt(edit self, task: Task, may_overwrite: Bool = false) {
   @question = none
+  ids = @app.editor.document.lines.map(line => line.id)
   @perform(task, may_overwrite) catch e {
     match e {
       io.Error(error) if error.reason is :changed => @question = :changed_on_disk(task)
@@ -78,6 +81,20 @@ fn Desk.attempt(edit self, task: Task, may_overwrite: Bool = false) {
       }
     }
   }
+
+  @report_renumbering(ids)
+}
+
+// Compares each row's identifier with the one that it had. Those that aren't saved don't count.
+fn Desk.report_renumbering(edit self, old_ids: [Id?]) {
+  var count = 0
+  for row, line in @app.editor.document.lines {
+    if line.id != old_ids[row] and script_file.is_worth_tagging(line.text) { count += 1 }
+  }
+
+  if count > 0 {
+    @app.notice = "{count.with_noun("line was", "lines were")} renumbered. {@app.notice}".trim_end()
+  }
 }
 
 fn Desk.perform(edit self, task: Task, may_overwrite: Bool) {
@@ -86,12 +103,14 @@ fn Desk.perform(edit self, task: Task, may_overwrite: Bool) {
     or any Storage.save(_, script) returned _ { script == @app.editor.document }
   claim if not may_overwrite { Storage.allow_overwrite never called }
 
-  if may_overwrite {
-    // The lines that are about to be lost may already have been exported.
-    next_id = @storage.allow_overwrite()
-    @app.change((edit editor) => editor.retire_ids_below(next_id))
+  // The other version's lines may already have been exported.
+  renumbering = if may_overwrite {
+    @storage.allow_overwrite(@app.editor.document)
+  } else {
+    @storage.allow_identical(@app.editor.document)
   }
 
+  if renumbering is some(plan) { @app.change((edit editor) => editor.renumber(plan)) }
   @storage.save(@app.editor.document)
   @saved_revision = @app.editor.revision
 

@@ -219,7 +219,12 @@ fn Window.save(edit self, may_overwrite: Bool = true) {
   }
 
   notice = @desk.app.notice
-  expect if count == 0 { notice == "Saved." } else { notice.starts_with("Saved. {count} line") }
+  expect if count == 0 {
+    notice == "Saved."
+  } else {
+    notice.starts_with("{count} line") and notice.ends_with("renumbered. Saved.")
+  }
+
   @settled = saved_script().next_id
 }
 

@@ -1,5 +1,6 @@
-// The lines of a script and their identifiers. Every edit goes through `splice`, which is the only
-// place where a line is given an identifier.
+// The lines of a script and their identifiers. Every edit goes through `splice`. Only that and
+// `renumber` give a line an identifier.
+import ./renumbering { Renumbering }
 import ./syntax
 
 pub type Id = Size
@@ -46,8 +47,22 @@ pub fn Document.new(wanted: [Line], next_id: Id = 1) -> Document {
 
 pub fn Document.texts(self) -> List<Str> { @lines.map(line => line.text[..]) }
 
-// No new line will get an identifier below this one.
-pub fn Document.retire_ids_below(edit self, id: Id) { @next_id = max(@next_id, id) }
+pub fn Document.renumber(edit self, plan: Renumbering) {
+  require plan.first_new >= @next_id
+  claim @next_id == plan.next_id and @lines.size == old @lines.size
+  claim every row, before in old @lines {
+    now = @lines[row]
+    now.text == before.text
+      and if plan.replaces(before.id) {
+        now.id is some(id) and id >= plan.first_new
+      } else {
+        now.id == before.id
+      }
+  }
+
+  @lines = plan.applied_to(@lines)
+  @next_id = plan.next_id
+}
 
 // Replaces the rows from `start` up to `end`. Each wanted line gets the identifier that it asks for
 // if that's free. Otherwise it gets a new one if it's spoken.

@@ -7,6 +7,7 @@ import ./renaming {
   Renaming, begins_in, can_be_named, has_followed, heading_name, is_renamed_jump, is_taken,
   target_of,
 }
+import ./renumbering { Renumbering }
 import ./script_file
 
 pub type Direction = back | forward
@@ -300,8 +301,11 @@ pub fn Editor.rename_passage(edit self, heading: Size, name: Str) -> ignorable B
   not change.jumps.is_empty()
 }
 
-pub fn Editor.retire_ids_below(edit self, id: Id) {
-  @document.retire_ids_below(id)
+// This reaches every place that a line can come back from.
+pub fn Editor.renumber(edit self, plan: Renumbering) {
+  @document.renumber(plan)
+  @history.renumber(plan)
+  if edit @clipboard is some(clipboard) { clipboard.clip = plan.applied_to(clipboard.clip) }
   @revision += 1
 }
 

@@ -2,6 +2,7 @@
 import ./clips { Position }
 import ./document { Document, Line }
 import ./renaming { Renaming }
+import ./renumbering { Renumbering }
 
 // `added` lines, from row `start` on, took the place of `removed`.
 data Change { start: Size, added: Size, removed: List<Line> }
@@ -51,6 +52,17 @@ pub fn History.undo(edit self, edit script: Document, place: Place) -> Place? {
 pub fn History.redo(edit self, edit script: Document, place: Place) -> Place? {
   @end_step()
   revert(edit @undone, edit @done, edit script, place)
+}
+
+// Lines that come back will ask for their new identifiers.
+pub fn History.renumber(edit self, plan: Renumbering) {
+  for edit frozen in @done { frozen.edit_value(step => step.renumber(plan)) }
+  for edit frozen in @undone { frozen.edit_value(step => step.renumber(plan)) }
+  if edit @open is some(step) { step.renumber(plan) }
+}
+
+fn Step.renumber(edit self, plan: Renumbering) {
+  for edit change in @changes { change.removed = plan.applied_to(change.removed) }
 }
 
 fn apply(edit script: Document, start: Size, end: Size, lines: [Line]) -> Change {

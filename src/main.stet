@@ -50,12 +50,21 @@ fn edit_script(files: Storage, script: Document, name: Str) -> u8 {
   var state = Desk.new(App.new(script), files)
   state.app.notice = rescue_notice(name)
 
-  status = (if run_on_screen(edit state) is :quit { return 0 } else { u8(130) }) catch e {
+  status = (if run_on_screen(edit state) is :quit {
+    return report_on_quitting(state.app.notice)
+  } else {
+    u8(130)
+  }) catch e {
     io.report(1, "dialogue: can't use the terminal: {e}")
   }
 
   if state.has_unsaved_changes() { rescue(state.app.editor.document, name) }
   status
+}
+
+// The key that quits may leave a notice, which the screen had no time to show.
+fn report_on_quitting(notice: Str) -> u8 {
+  if notice.is_empty() { 0 } else { io.report(0, "dialogue: {system.unquoted_line(notice)}") }
 }
 
 fn rescue_notice(name: Str) -> Text {

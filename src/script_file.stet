@@ -37,7 +37,7 @@ fn write_line(line: Line) -> Text {
 }
 
 // A spoken line that's commented out or half reworded is likely to come back.
-fn is_worth_tagging(text: Str) -> Bool {
+pub fn is_worth_tagging(text: Str) -> Bool {
   statement = syntax.parse(text).statement
   statement.is_spoken() or statement is :comment | :malformed(_)
 }
@@ -48,26 +48,30 @@ pub fn write(script: Document) -> Text {
   saved + "{counter}{id_text(script.next_id)}\n"
 }
 
+// Returns the first identifier that the file hasn't given out. Its untagged lines don't count.
+pub fn first_unused_id(saved: Str) -> Id {
+  var next_id: Id = 1
+  for text in rows_of(saved) {
+    if read_counter(text) is some(id) { next_id = max(next_id, id) }
+    if read_line(text).id is some(id) { next_id = max(next_id, id + 1) }
+  }
+
+  next_id
+}
+
+fn rows_of(saved: Str) -> List<Str> { saved.trim_prefix("\u{feff}").lines() }
+
 // Another editor may have added or copied lines, and those get new identifiers. Of several spoken
 // lines with one tag, the first keeps it. The result has at least one line.
 pub fn read(saved: Str) -> Document {
-  var lines = List<Line>(), next_id: Id = 1
-  for text in saved.trim_prefix("\u{feff}").lines() {
-    if read_counter(text) is some(id) {
-      next_id = max(next_id, id)
-    } else {
-      lines.push(read_line(text))
-    }
-  }
-
+  var lines = rows_of(saved).filter(text => read_counter(text) is none).map(text => read_line(text))
   spoken_ids =
     Set.of(lines.filter(line => document.is_spoken(line.text)).filter_map(line => line.id))
   for edit line in lines {
     id = line.id else continue
-    next_id = max(next_id, id + 1)
     if spoken_ids.has(id) and not document.is_spoken(line.text) { line.id = none }
   }
 
   if lines.is_empty() { lines.push(Line { text: "" }) }
-  Document.new(lines, next_id)
+  Document.new(lines, first_unused_id(saved))
 }

@@ -1,8 +1,9 @@
 // Reads and writes the writer's files.
 import file_changes { Snapshot }
 import io
-import ./document { Document, Id }
+import ./document { Document, Id, Line }
 import ./export
+import ./renumbering { Renumbering }
 import ./script_file
 
 pub type Storage {
@@ -10,6 +11,10 @@ pub type Storage {
   pub readonly export_path: Path,
   // What the script's file held when it was last read or saved.
   on_disk: Frozen<Snapshot>,
+  // The file doesn't know of this session's identifiers from this one on.
+  first_unsaved_id: Id,
+  // The lines that had no tag of their own when the file was opened, as they were then.
+  numbered_on_opening: Frozen<List<Line>>,
 }
 
 pub data ExportIsScript {}
@@ -21,8 +26,19 @@ pub ExportIsScript is Shown {
 // A file that's missing is an empty script, and is created when it's first saved.
 pub fn open(take script_path: Path, take export_path: Path) -> (Storage, Document) {
   snapshot = file_changes.snapshot(script_path)
-  script = script_file.read(text_of(snapshot) else fail io.error(script_path, :not_utf8))
-  (Storage { script_path, export_path, on_disk: Frozen.of(snapshot) }, script)
+  text = text_of(snapshot) else fail io.error(script_path, :not_utf8)
+  script = script_file.read(text)
+  first_unsaved_id = script_file.first_unused_id(text)
+  numbered = script.lines.filter(line => line.id is some(id) and id >= first_unsaved_id)
+  files = Storage {
+    script_path,
+    export_path,
+    on_disk: Frozen.of(snapshot),
+    first_unsaved_id,
+    numbered_on_opening: Frozen.of(numbered),
+  }
+
+  (files, script)
 }
 
 fn text_of(snapshot: Snapshot) -> Str? {
@@ -57,13 +73,48 @@ pub fn Storage.save(edit self, script: Document) {
   }
 
   @on_disk = Frozen.of(Snapshot { bytes })
+  @first_unsaved_id = script.next_id
 }
 
-// Lets the next save replace whatever another program has written so far. Returns the first
-// identifier that its version hadn't used.
-pub fn Storage.allow_overwrite(edit self) -> Id {
-  @on_disk = Frozen.of(file_changes.snapshot(@script_path))
-  script_file.read(@on_disk.bytes.map(bytes => bytes.utf8_lossy()) else "").next_id
+// Lets the next save replace whatever another program has written so far. Returns how the script
+// has to be renumbered first.
+pub fn Storage.allow_overwrite(edit self, script: Document) -> Renumbering {
+  common = copy @numbered_on_opening
+  @give_way_to(file_changes.snapshot(@script_path), script, common.value)
+}
+
+// The same, but only if another program has saved just what this script says, so that there's
+// nothing to ask. Lines that were cut or undone here may still clash with ones that it deleted.
+pub fn Storage.allow_identical(edit self, script: Document) -> Renumbering? {
+  found = file_changes.snapshot(@script_path)
+  if found.bytes == @on_disk.bytes or found.bytes != script_file.write(script).into_bytes() {
+    return none
+  }
+
+  @give_way_to(found, script, script.lines)
+}
+
+// An identifier doesn't clash if the other version has it on the same one of the `common` lines.
+fn Storage.give_way_to(
+  edit self,
+  take other: Snapshot,
+  script: Document,
+  common: [Line],
+) -> Renumbering {
+  text = other.bytes.map(bytes => bytes.utf8_lossy()) else ""
+  their_next_id = script_file.first_unused_id(text)
+  their_lines = Set.of(script_file.read(text).lines.map(line => (line.id, line.text)))
+  agreed =
+    Set.of(common.filter(line => their_lines.has((line.id, line.text))).filter_map(line => line.id))
+
+  var clashes = List<Id>()
+  for id in @first_unsaved_id..min(script.next_id, their_next_id) {
+    if not agreed.has(id) { clashes.push(id) }
+  }
+
+  @on_disk = Frozen.of(other)
+  @first_unsaved_id = max(@first_unsaved_id, their_next_id)
+  Renumbering.new(clashes, max(script.next_id, their_next_id))
 }
 
 pub fn Storage.export(edit self, script: Document) {

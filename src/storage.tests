@@ -22,7 +22,7 @@ test "another program's changes aren't overwritten without asking" {
   expect storage.save(script) fails io.Error { reason: :changed, .. }
   expect storage.export(script) fails io.Error { reason: :changed, .. }
   expect io.read_text("a.dlg") == "theirs" and not io.exists("a.json")
-  _ = storage.allow_overwrite()
+  _ = storage.allow_overwrite(script)
   storage.save(script)
   expect open("a.dlg", "a.json").1 == script
 }
