@@ -55,6 +55,12 @@ test "Shift selects, and Ctrl-C copies without quitting" {
   expect not screen.session.has_quit()
 }
 
+test "cutting a heading from the last row leaves its jumps, but cutting its text is retyping" {
+  (selecting, jump) = each(("", "  2 ■ -> b"), ("\x1b[1;2F", "  2   -> c"))
+  var screen = Screen.new("== a\n-> b\n== b")
+  expect screen.press("{down}{down}{selecting}{ctrl('x')}== c").text().contains(jump)
+}
+
 test "the script scrolls to show the caret" {
   var screen = Screen.new("// filler\n".repeat(50) + "// last")
   frame = screen.press(down.repeat(50) + end_key)
