@@ -108,6 +108,7 @@ type Action =
   | write_below(Sketch)
   | move_row(Direction)
   | duplicate_row
+  | cut_and_write(Name)
   | undo_and_redo(times: u8)
 
 fn pick_heading(model: Model, pick: u8) -> Size {
@@ -229,6 +230,18 @@ fn perform(edit editor: Editor, edit model: Model, action: Action) {
       editor.duplicate_lines()
       model.rows.insert(row + 1, copy model.rows[row])
       model.change = none
+    }
+    :cut_and_write(name) => if model.rows[row] is :heading(_) {
+      // Only the last row is left blank.
+      editor.cut()
+      if row < model.rows.size - 1 {
+        editor.insert("\n")
+        editor.move_to(Position { row })
+      }
+
+      type_keys(edit editor, "== {name.name}")
+      model.rows[row] = :heading("== {name.name}")
+      model.change = Change { row, old_name: "", jumps: [] }
     }
     :undo_and_redo(times) => {
       revision = editor.revision

@@ -93,7 +93,15 @@ fn App.perform(edit self, action: Action, edit model: Model) {
     :backspace => @press(:backspace)
     :delete => @press(:delete)
     :complete => @press(:tab)
-    :cut => @press_ctrl('x')
+    :cut => {
+      // The jumps stay where they are when the whole line goes.
+      if not @editor.has_selection() {
+        model.end_change(@heading())
+        model.heading = ""
+      }
+
+      @press_ctrl('x')
+    }
     :cut_and_paste => if @editor.has_selection() {
       for letter in "xv".chars { @press_ctrl(letter) }
     }
