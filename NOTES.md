@@ -4,7 +4,6 @@
 - Should an overwrite renumber a line that had no tag when I opened the script? It keeps the identifier that it got then if the other version has that on the very same text, since two windows number an untagged script alike, and every recording would otherwise lose its line. If not, it's renumbered like a new line.
 - When two headings share a name, which do its jumps belong to? Play goes to the first, but a copy can be on either side of its original. So they follow neither, even by Ctrl-R, which says so, and they then lead to the one that kept the name. The alternative is that they follow the first.
 - If I type a new line after an old one's `Ann: ` or `* `, and give the old words a new speaker or star on the next row, which is the old line? Today it's the upper one, reworded. The identifier could follow the words.
-- Does Ctrl-X on a heading in the script's last row end its change? Today it leaves the row blank, so the jumps follow a heading that's typed there. On any other row they stay.
 
 ## Rules that must always hold
 1. If the editor says that my line can be reached, the choices that it shows me get there.

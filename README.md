@@ -48,7 +48,7 @@ Play begins at the first passage, with every fact false, and `-> END` finishes i
 
 ## When jumps follow a heading
 
-Writing or retyping a heading is one change, from the first key that alters its row until the caret leaves that row or you edit another line. Completing, moving or selecting within the row, saving, and undoing or redoing those keys don't end it.
+Writing or retyping a heading is one change, from the first key that alters its row until the caret leaves that row, you cut the line with nothing selected, or you edit another line. Completing, moving, selecting or cutting a selection within the row, saving, and undoing or redoing those keys don't end it.
 
 - The jumps that led to the passage before the change began follow it, and no others. A new heading has none, and a name that a heading only has along the way brings none with it.
 - If you leave the row and come back, that's a new change, and every jump that leads there by then follows.

@@ -166,10 +166,8 @@ pub fn Editor.cut(edit self) {
   @copy_selection()
   if not @has_selection() {
     row = @caret.row
-    @select(
-      Position { row },
-      if row < @last_row() { Position { row: row + 1 } } else { @end_of(row) },
-    )
+    if row == @last_row() { return @clear_last_row() }
+    @select(Position { row }, Position { row: row + 1 })
   }
 
   clip = clips.copy_range(@document.lines, @selection())
@@ -180,6 +178,17 @@ pub fn Editor.cut(edit self) {
   if left.id is not none and clip.any(line => line.id == left.id) {
     @rewrite_row(Line { text: left.text }, @renaming_of(@caret.row))
   }
+}
+
+// The last row has no line break to cut, so it's left blank. That isn't retyping it, and ends any
+// change to a heading just as taking out a row does.
+fn Editor.clear_last_row(edit self) {
+  row = @last_row()
+  id = if @text(row).is_blank() { @document.lines[row].id } else { none }
+  @put_caret(@end_of(row))
+  @begin_edit()
+  @splice(row, row + 1, [Line { text: "", id }])
+  @put_caret(Position { row })
 }
 
 // A pasted line keeps its identifier if its original is gone, and otherwise it's a copy.
