@@ -172,6 +172,17 @@ test "an overwrite that fails still says what it renumbered, and the next save h
   expect tagged_lines() == renumbered
 }
 
+test "an overwrite that needs too high an identifier changes nothing" {
+  theirs = each("A: x #id:L999999999999998", "A: x #id:L999999999999999")
+  var desk = open_desk()
+  desk.press("B: y")
+  script = copy desk.app.editor.document
+  io.save("a.dlg", theirs)
+  for _ in 0..2 { desk.overwrite() }
+  expect desk.app.notice.starts_with("Not saved")
+  expect io.read_text("a.dlg") == theirs and desk.app.editor.document == script
+}
+
 table Keys  | text: Str {
   reword    | "\x1b[F too"
   go_up     | up

@@ -136,6 +136,38 @@ test "--export refuses a script that's missing or has a mistake" with scenarios 
   })
 }
 
+test "a script with too high an identifier is refused, and left alone" with scenarios {
+  row = each(
+    "A: x #id:L999999999999999",
+    "A: x #id:L999999999999998",
+    "A: x #id:L1000000000000000",
+    "A: x #id:L99999999999999999999",
+    "#next-id:L999999999999999",
+    "#next-id:L1000000000000001",
+  )
+  script = "== a\n{row}\nB: y\n-> END\n"
+  scenarios.run(main, autostart: false, () => {
+    write_file("a.dlg", script)
+    for command in ["a.dlg --export", "a.dlg --export", "a.dlg"] {
+      result = run_command(command)
+      expect result.exit_code == 1 and result.stderr.contains("line 2: ")
+      expect read_file("a.dlg") == script and read_file("a.json") is none
+    }
+  })
+}
+
+test "a key that needs an identifier is refused once the last is used, and the rest is saved"
+    with scenarios {
+  scenarios.run(main, autostart: false, () => {
+    write_file("a.dlg", "#next-id:L999999999999998")
+    editor = start_editor()
+    press(editor, "A: x\rB:", "no identifiers left")
+    press(editor, ctrl_s, "Saved.")
+    expect read_file("a.dlg") == "A: x #id:L999999999999998\nB\n#next-id:L999999999999999\n"
+    press(start_editor(), "", "L999999999999998 in")
+  })
+}
+
 const ctrl_r = "\x12"
 const ctrl_u = "\x15"
 const ctrl_y = "\x19"
