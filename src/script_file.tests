@@ -34,6 +34,10 @@ table Piece | text: Str {
   empty_tag | " #id:"
   last_line | "#next-id:L0007"
   space     | " "
+  long_tag  | " #id:L1000000000000000"
+  long_last | "#next-id:L1000000000000000"
+  carriage  | "\r"
+  mark      | "\u{feff}"
 }
 
 test "a script reads back the same, even if its text looks like tags" (

@@ -48,6 +48,20 @@ test "a file that isn't text is refused" {
   expect open("a.dlg", "a.json") fails io.Error { reason: :not_utf8, .. }
 }
 
+test "a file near the limit reads back as it's saved, unless there's no room for its lines" {
+  (room, untagged) = (each(0, 1, 2, 3, -1, -2), each(0..4))
+  next_id = 999_999_999_999_999 - room
+  row = each("A: x #id:L{next_id - 1}", "#next-id:L{next_id}")
+  io.save("a.dlg", "== a\n{row}\n" + "B: y\n".repeat(untagged))
+  var (storage, script) = open("a.dlg", "a.json") catch _ {
+    expect untagged > room
+    return
+  }
+
+  storage.save(script)
+  expect open("a.dlg", "a.json").1 == script and untagged <= room
+}
+
 test "one rescue doesn't replace another" {
   expect last_rescue("a.dlg") is none
   expect rescue(script_file.read("// one"), "a.dlg") == "a.dlg.1.unsaved"
