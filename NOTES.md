@@ -15,6 +15,7 @@
 7. I don't lose what I've typed unless I say so.
 8. A condition that I write on speech or a choice is either obeyed or marked as a mistake. It never reaches the player as words.
 9. However two windows take turns to save one file, no identifier that's been saved for one line is ever saved for another.
+10. Whatever the editor saves, it reads back as the same script.
 
 ## Other rules
 - A line with a condition counts as reached only when that holds, and a choice when it's offered. The facts shown are those from just before the line takes effect. If its condition never holds, they're those of the players who pass it by.
@@ -33,5 +34,6 @@
 - An undo or redo that stops partway through an earlier change to a heading takes that change up again, with the jumps that it had.
 - A save asks before it replaces another program's changes, unless both versions read the same. Files are saved as UTF-8 with LF line endings.
 - An overwrite that fails has still renumbered its lines, and says so. One on the way out says so on the terminal. A line that another editor added without a tag hasn't used an identifier.
+- A tag of more than 15 digits is refused on speech. On any other line it's just text.
 - A script that's a symbolic link in the working folder can't be opened if it leads out of that folder.
 - After a hangup or SIGTERM, unsaved changes go to a new file, SCRIPT.N.unsaved, in the working folder, and the next session there names the newest. A kill or a power cut loses what wasn't saved.

@@ -62,6 +62,8 @@ Each spoken line and choice has an identifier such as `L0007`. It stays with the
 
 If you save over another window's changes, any identifier that you've both given out since you last opened or saved the file is replaced, on your line, by one that neither has used. The notice says how many lines were renumbered. **Copies of a script that are edited apart and merged elsewhere can clash,** since each counts on from the same number.
 
+**The last identifier is `L999999999999998`.** A script whose tags or counter go past that, or leave no room for its untagged lines, is refused, with the line named and the file left alone. So is saving over such a script. Once the last one is used, a key or an overwrite that needs another is refused.
+
 Ctrl-E saves the script and writes NAME.json in the working folder, or the file that `--out` names. `--export` does that without opening the editor:
 
     cp examples/ferry.dlg tmp/
@@ -123,7 +125,7 @@ It's also proved that a line with `[if ` in its speaker or its words counts as a
 - Ctrl-Q only quits if that count shows nothing to save, a save has worked, or you've answered `n`.
 - A save that works has written the script to its file, or found it there already. The script is saved before its export is written.
 
-**Only tested:** that the saved text reads back as the same script, and keeping your work through a power cut, a full disk, a hangup or a second editor.
+**Only tested:** that the saved text reads back as the same script, the limit on identifiers, and keeping your work through a power cut, a full disk, a hangup or a second editor.
 
 ### The rest
 

@@ -6,6 +6,7 @@ import ./document { Document }
 import ./editor { Editor }
 import ./play { Playthrough }
 import ./renaming { written_name }
+import ./script_file { IdLimit, max_next_id }
 import ./viewport { Viewport }
 
 pub data Suggestions { completion: Completion, selected: Size = 0 }
@@ -32,11 +33,18 @@ pub fn App.new(take script: Document) -> App {
   App { analysis: Frozen.of(Analysis.new(script.texts())), editor: Editor.new(script) }
 }
 
-// Every change to the script has to go through here, so that the analysis keeps up with it.
+// Every change to the script has to go through here, so that the analysis keeps up with it, and
+// so that it can always be saved.
 pub fn App.change<E>(edit self, action: fn(edit Editor) fails E) {
   revision = @editor.revision
+
+  // A copy is slow, and no one change can use up half of all the identifiers.
+  backup: Editor? = if @editor.document.next_id > max_next_id / 2 { copy @editor } else { none }
   action(edit @editor)
-  if @editor.revision != revision {
+  if @editor.document.next_id > max_next_id and backup is some(before) {
+    @editor = before
+    @notice = "Not changed: {IdLimit.used_up}"
+  } else if @editor.revision != revision {
     @analysis = Frozen.of(@analysis.updated(@editor.document.texts()))
   }
 }

@@ -6,7 +6,7 @@ import ./app { App }
 import ./clips { Position }
 import ./document { Id }
 import ./export { Refusal }
-import ./script_file
+import ./script_file { IdLimit }
 import ./storage { ExportIsScript, Storage }
 import ./view
 
@@ -74,6 +74,7 @@ fn Desk.attempt(edit self, task: Task, may_overwrite: Bool = false) {
       io.Error(error) if error.reason is :changed => @question = :changed_on_disk(task)
       io.Error(error) if task is :export => @app.notice = "Not exported: {error}"
       io.Error(error) => @app.notice = "Not saved: {error}"
+      IdLimit(limit) => @app.notice = "Not saved: {limit}"
       ExportIsScript(error) => @app.notice = "Not exported: {error}"
       Refusal(refusal) => {
         @app.notice = "Not exported: {refusal.message()}"

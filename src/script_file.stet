@@ -5,9 +5,24 @@ import ./syntax
 
 const tag = " #id:"
 const counter = "#next-id:"
+const byte_order_mark = "\u{feff}"
 
 // Far more than any script will need, and few enough that counting on can't overflow.
 const max_id_digits = 15
+
+// The counter has to fit too, so every identifier is below this.
+pub const max_next_id = Int(10).pow(max_id_digits) - 1
+
+pub type IdLimit = too_high(row: Size) | used_up
+
+pub IdLimit is Shown {
+  fn text(self) -> LogLine {
+    match self {
+      :too_high(row) => "line {row + 1}: the file's identifiers would go past L{max_next_id - 1}"
+      :used_up => "this script has no identifiers left"
+    }
+  }
+}
 
 pub fn id_text(id: Id) -> Text { "L{id.zero_pad(4)}" }
 
@@ -32,8 +47,13 @@ pub fn untagged(saved: Str) -> Text {
 fn write_line(line: Line) -> Text {
   if line.id is some(id) and is_worth_tagging(line.text) { return "{line.text}{tag}{id_text(id)}" }
 
-  // An empty tag stops the writer's own text from being mistaken for a tag or the counter.
-  if untagged(line.text) == line.text { line.text } else { "{line.text}{tag}" }
+  // An empty tag stops the writer's own text from being mistaken for a tag, the counter or a line
+  // ending.
+  if untagged(line.text) == line.text and not line.text.ends_with("\r") {
+    line.text
+  } else {
+    "{line.text}{tag}"
+  }
 }
 
 // A spoken line that's commented out or half reworded is likely to come back.
@@ -43,28 +63,43 @@ pub fn is_worth_tagging(text: Str) -> Bool {
 }
 
 pub fn write(script: Document) -> Text {
+  require script.next_id <= max_next_id
+
+  // Reading drops one byte-order mark, which mustn't be the writer's own.
   var saved = ""
+  if script.lines.first() is some(first) and first.text.starts_with(byte_order_mark) {
+    saved.add(byte_order_mark)
+  }
+
   for line in script.lines { saved.add("{write_line(line)}\n") }
   saved + "{counter}{id_text(script.next_id)}\n"
 }
 
 // Returns the first identifier that the file hasn't given out. Its untagged lines don't count.
 pub fn first_unused_id(saved: Str) -> Id {
-  var next_id: Id = 1
-  for text in rows_of(saved) {
-    if read_counter(text) is some(id) { next_id = max(next_id, id) }
-    if read_line(text).id is some(id) { next_id = max(next_id, id + 1) }
-  }
-
-  next_id
+  saved.lines().map(row => first_id_after(row)).max() else 1
 }
 
-fn rows_of(saved: Str) -> List<Str> { saved.trim_prefix("\u{feff}").lines() }
+fn first_id_after(row: Str) -> Id {
+  if read_line(row).id is some(id) { id + 1 } else { max(read_counter(row) else 1, 1) }
+}
+
+// A tag or a counter that's too long to read would otherwise be taken for speech.
+fn has_overlong_id(row: Str) -> Bool {
+  label = row.cut_last_text(tag).1 else row.trim().strip_prefix(counter) else return false
+  digits = label.trim().strip_prefix("L") else return false
+  digits.size > max_id_digits
+    and digits.bytes.all(byte => byte.is_digit())
+    and document.is_spoken(row)
+}
 
 // Another editor may have added or copied lines, and those get new identifiers. Of several spoken
 // lines with one tag, the first keeps it. The result has at least one line.
 pub fn read(saved: Str) -> Document {
-  var lines = rows_of(saved).filter(text => read_counter(text) is none).map(text => read_line(text))
+  rows = saved.lines()
+  if rows.find_where(row => has_overlong_id(row)) is some(row) { fail IdLimit.too_high(row) }
+
+  var lines = rows.filter(text => read_counter(text) is none).map(text => read_line(text))
   spoken_ids =
     Set.of(lines.filter(line => document.is_spoken(line.text)).filter_map(line => line.id))
   for edit line in lines {
@@ -73,5 +108,10 @@ pub fn read(saved: Str) -> Document {
   }
 
   if lines.is_empty() { lines.push(Line { text: "" }) }
-  Document.new(lines, first_unused_id(saved))
+  script = Document.new(lines, first_unused_id(saved))
+  if script.next_id > max_next_id {
+    fail IdLimit.too_high(rows.find_max_by(row => first_id_after(row)) else panic("it has rows"))
+  }
+
+  script
 }

@@ -4,7 +4,7 @@ import io
 import ./document { Document, Id, Line }
 import ./export
 import ./renumbering { Renumbering }
-import ./script_file
+import ./script_file { IdLimit, max_next_id }
 
 pub type Storage {
   pub readonly script_path: Path,
@@ -112,9 +112,12 @@ fn Storage.give_way_to(
     if not agreed.has(id) { clashes.push(id) }
   }
 
+  plan = Renumbering.new(clashes, max(script.next_id, their_next_id))
+  if plan.next_id > max_next_id { fail IdLimit.used_up }
+
   @on_disk = Frozen.of(other)
   @first_unsaved_id = max(@first_unsaved_id, their_next_id)
-  Renumbering.new(clashes, max(script.next_id, their_next_id))
+  plan
 }
 
 pub fn Storage.export(edit self, script: Document) {
