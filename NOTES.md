@@ -2,15 +2,13 @@
 
 ## Open questions
 - Should an overwrite renumber a line that had no tag when I opened the script? It keeps the identifier that it got then if the other version has that on the very same text, since two windows number an untagged script alike, and every recording would otherwise lose its line. If not, it's renumbered like a new line.
-- When two headings share a name, which do its jumps belong to? Play goes to the first, but a copy can be on either side of its original. So they follow neither, even by Ctrl-R, which says so, and they then lead to the one that kept the name. The alternative is that they follow the first.
-- If I type a new line after an old one's `Ann: ` or `* `, and give the old words a new speaker or star on the next row, which is the old line? Today it's the upper one, reworded. The identifier could follow the words.
 
 ## Rules that must always hold
 1. If the editor says that my line can be reached, the choices that it shows me get there.
 2. If it says that my line is unreachable, no player will ever see it.
 3. A fact that it calls always or never true at the caret is so for every player who gets there.
 4. Wherever a player can get stuck, it shows me a dead end.
-5. Renaming a passage changes every jump that led to it and nothing else, whichever keys I use to spell the new name. Writing a new heading never changes another line.
+5. Renaming a passage changes every jump that led to it and nothing else, whichever keys I use to spell the new name. The exception is that jumps follow neither of two headings with one name. Writing a new heading never changes another line.
 6. A spoken line keeps its identifier when I reword it, move it, or close the script and open it again. A copy gets one that no line has had, so no recording is ever matched to the wrong line.
 7. I don't lose what I've typed unless I say so.
 8. A condition that I write on speech or a choice is either obeyed or marked as a mistake. It never reaches the player as words.
@@ -26,6 +24,7 @@
 - An export is refused if the script has a mistake or jumps to a missing passage. Other dead ends, unreachable lines and too many facts don't stop it.
 - Erasing a line's words and typing others on the same row is rewording. If the row is still blank when the script is closed, its identifier is retired.
 - When a line is split, the part with its speaker keeps the identifier. When two are joined, the first keeps its own, and the second gets its own back if, in that session, it's split off or the first is erased from in front of it. Until then its words can only be added to at the end, and cutting it out of that row makes it a new line.
+- New words that are typed after an old line's `Ann: ` or `* ` are that line, reworded, even if the old words are then split off.
 - An identifier goes with a line's words, and not with a condition in front of them. A line that's moved in behind another's condition keeps its own.
 - A copied line whose original row has been deleted is pasted as a move. Text that's pasted from another program never brings an identifier.
 - Identifiers are counted. If another editor duplicates a tag, the uppermost spoken line with it keeps it.
