@@ -433,3 +433,11 @@ test "however words come to stand after a condition, the identifiers are as they
   expect ids_after(each("[if a] ", "  [if a and not b]", "[if a] [if b] "), arrival, room, words)
     == ids_after("", arrival, room, words)
 }
+
+test "words typed after a speaker or a star reword that line, even if the old ones are split off" {
+  (lead, ending) = each(("Ann: ", ""), ("* ", " -> END"))
+  var editor = Editor.new(script_file.read("{lead}Old{ending}"))
+  editor.move_to(at(0, lead.size))
+  editor.type_keys("New{ending}\n{lead}")
+  expect editor.summary() == "{lead}New{ending}#1|{lead}Old{ending}#2"
+}

@@ -74,6 +74,12 @@ try:
     press(terminal, "a change to the flow", "\r[if f3] -> gone", "called gone")
     press(terminal, "taking it out", "\x18\x10", "From line 14")
     press(terminal, "save and export", "\x05", "exported")
+    press(terminal, "editing again", "e", "F1")
+    press(terminal, "pasting 5,000 lines", "\x1b[200~" + "\rCy: New." * 5000 + "\x1b[201~", "New.")
+    with open("large.dlg", "a") as file:
+        file.write("#next-id:L20000\n")
+    press(terminal, "saving over another version", "\x13", "overwrite")
+    press(terminal, "renumbering", "o", "5,000 lines were renumbered.")
 finally:
     editor.kill()
     editor.wait()
