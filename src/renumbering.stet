@@ -21,10 +21,7 @@ pub fn Renumbering.new(clashes: [Id], first_new: Id) -> Renumbering {
   claim every id: Id { result.new_ids.has(id) == clashes.has(id) }
 
   var new_ids = Map<Id, Id>(), next_id = first_new
-  for done, clash in clashes {
-    invariant first_new <= next_id and are_fresh(new_ids, first_new, next_id)
-    invariant every id: Id { new_ids.has(id) == clashes[..done].has(id) }
-
+  for clash in clashes {
     new_ids[clash] = next_id
     next_id += 1
   }

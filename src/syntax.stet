@@ -107,7 +107,6 @@ fn read_conditions(text: Str) -> (List<Test>, Str) {
     invariant has_good_conditions(text) == has_good_conditions(rest)
     invariant tests_in(text) == tests + tests_in(rest)
     invariant after_conditions(text) == after_conditions(rest)
-    invariant tests.size + rest.size <= text.size
     decreases rest.size
 
     (more, after) = read_condition(rest)

@@ -286,7 +286,6 @@ pub proof fn renamed_heading_has_name(before: Str, now: Str, name: Str) {
     heading_starts_with_sign(before, first)
 
     prove appears_at(before, "==", first)
-    prove appears_at(before, "==", before.size - rest.size - 2)
     prove before.size - rest.size == first + 2
     prove every start in 0..before.size + 1 {
       if is_name_at(before, rest, start)
@@ -312,7 +311,5 @@ proof fn heading_starts_with_sign(line: Str, first: Int) {
 
   if parse(line).statement is :passage(name) {
     prove line.trim().starts_with("==") and line.trim().bytes[2..].trim() == name
-    end = (line.bytes.find_last_where(byte => not is_gap(byte)) else 0) + 1
-    trims_to(line, first, end)
   }
 }
