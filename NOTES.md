@@ -9,7 +9,7 @@
 3. A fact that it calls always or never true at the caret is so for every player who gets there.
 4. Wherever a player can get stuck, it shows me a dead end.
 5. Renaming a passage changes every jump that led to it and nothing else, whichever keys I use to spell the new name. The exception is that jumps follow neither of two headings with one name. Writing a new heading never changes another line.
-6. A spoken line keeps its identifier when I reword it, move it, or close the script and open it again. A copy gets one that no line has had, so no recording is ever matched to the wrong line.
+6. A spoken line keeps its identifier when I reword it, move it, or close the script and open it again. Only an overwrite renumbers one, to keep rule 9. A copy gets one that no line has had, so no recording is ever matched to the wrong line.
 7. I don't lose what I've typed unless I say so.
 8. A condition that I write on speech or a choice is either obeyed or marked as a mistake. It never reaches the player as words.
 9. However two windows take turns to save one file, no identifier that's been saved for one line is ever saved for another.
@@ -29,10 +29,11 @@
 - A copied line whose original row has been deleted is pasted as a move. Text that's pasted from another program never brings an identifier.
 - Identifiers are counted. If another editor duplicates a tag, the uppermost spoken line with it keeps it.
 - Splitting a heading's name, or pasting a line break with part of it, is retyping it. A pasted heading is a new one. No jumps follow a name that's retyped while two headings are run together on one row.
+- When one of two headings with the same name is renamed, the jumps lead to the other. Ctrl-R says so.
 - Ctrl-R renames the nearest row at or above the caret that begins with `==`, even if its name is malformed.
 - An undo or redo that stops partway through an earlier change to a heading takes that change up again, with the jumps that it had.
 - A save asks before it replaces another program's changes, unless both versions read the same. Files are saved as UTF-8 with LF line endings.
-- An overwrite that fails has still renumbered its lines, and says so. One on the way out says so on the terminal. A line that another editor added without a tag hasn't used an identifier.
+- An overwrite that can't be written has still renumbered its lines, and says so. One on the way out says so on the terminal. A line that another editor added without a tag hasn't used an identifier.
 - A tag of more than 15 digits is refused on speech. On any other line it's just text.
 - A script that's a symbolic link in the working folder can't be opened if it leads out of that folder.
 - After a hangup or SIGTERM, unsaved changes go to a new file, SCRIPT.N.unsaved, in the working folder, and the next session there names the newest. A kill or a power cut loses what wasn't saved.

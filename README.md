@@ -24,7 +24,7 @@ A file that doesn't exist yet starts a new script.
     ~ set has_coin
     -> dock
 
-Play begins at the first passage, with every fact false, and `-> END` finishes it. `~ clear` makes a fact false again. Choices in a row are offered together, and if none is open, play goes on below them. A condition such as `[if met and not has_coin]` can go before speech, a choice, a jump, `~ set` or `~ clear`, or just after a choice's `*`. Several can stand in a row, and all have to hold. An `[if ` anywhere else in speech or a choice is a mistake. Other brackets, as in `Ann: [sighs] Well.`, are just words.
+Play begins at the first passage, with every fact false, and `-> END` finishes it. `~ clear` makes a fact false again. Choices in a row are offered together, and if none is open, play goes on below them. A condition such as `[if met and not has_coin]` can go before speech, a choice, a jump, `~ set` or `~ clear`, or just after a choice's `*`. Several can stand in a row, and all have to hold. An `[if ` anywhere else in speech or a choice is a mistake. Other brackets, as in `Ann: [sighs] Well.`, are just words, unless they come first in the line or straight after the `*`.
 
 **The limit is 12 facts.** Up to that, every combination that can occur is tried, so the answers are exact. Above it you can still edit and export, but no line is called reachable or unreachable, and there's no playthrough.
 
@@ -62,7 +62,7 @@ Each spoken line and choice has an identifier such as `L0007`. It stays with the
 
 If you save over another window's changes, any identifier that you've both given out since you last opened or saved the file is replaced, on your line, by one that neither has used. The notice says how many lines were renumbered. **Copies of a script that are edited apart and merged elsewhere can clash,** since each counts on from the same number.
 
-**The last identifier is `L999999999999998`.** A script whose tags or counter go past that, or leave no room for its untagged lines, is refused, with the line named and the file left alone. So is saving over such a script. Once the last one is used, a key or an overwrite that needs another is refused.
+**The last identifier is `L999999999999998`.** A script that has given out a higher one, or would need one for an untagged line, is refused, with the line named and the file left alone. So is saving over such a script. Once the last one is used, a key or an overwrite that needs another is refused.
 
 Ctrl-E saves the script and writes NAME.json in the working folder, or the file that `--out` names. `--export` does that without opening the editor:
 
