@@ -1,14 +1,14 @@
 # Notes
 
 ## Open questions
-- Should an overwrite renumber a line that had no tag when I opened the script? It keeps the identifier that it got then if the other version has that on the very same text, since two windows number an untagged script alike, and every recording would otherwise lose its line. If not, it's renumbered like a new line.
+None.
 
 ## Rules that must always hold
-1. If the editor says that my line can be reached, the choices that it shows me get there.
-2. If it says that my line is unreachable, no player will ever see it.
-3. A fact that it calls always or never true at the caret is so for every player who gets there.
-4. Wherever a player can get stuck, it shows me a dead end.
-5. Renaming a passage changes every jump that led to it and nothing else, whichever keys I use to spell the new name. The exception is that jumps follow neither of two headings with one name. Writing a new heading never changes another line.
+1. If the editor says that my line can be reached, following its route exactly, from a new game, gets there.
+2. If it says that my line is unreachable, no player will ever see it, in any order of conversations, whatever the game does between them.
+3. A fact that it calls always or never true at the caret is so for every player who gets there, on any visit.
+4. Wherever a player can get stuck, it shows me a dead end. Every conversation has to be able to end.
+5. Renaming a passage changes every jump and entry that led to it and nothing else, whichever keys I use to spell the new name. The exception is that jumps follow neither of two headings with one name. Writing a new heading never changes another line.
 6. A spoken line keeps its identifier when I reword it, move it, or close the script and open it again. Only an overwrite renumbers one, to keep rule 9. A copy gets one that no line has had, so no recording is ever matched to the wrong line.
 7. I don't lose what I've typed unless I say so.
 8. A condition that I write on speech or a choice is either obeyed or marked as a mistake. It never reaches the player as words.
@@ -19,9 +19,14 @@
 - A line with a condition counts as reached only when that holds, and a choice when it's offered. The facts shown are those from just before the line takes effect. If its condition never holds, they're those of the players who pass it by.
 - A bracket whose first word is `if` counts as a condition however it's spaced, as in `[ if met ]`, and even if it's never closed. A choice with one among its words still follows a rename.
 - Speech needs a speaker. Any other prose is marked as a mistake.
-- A loop with no way out is a dead end even if it's meant to go round for ever. It's marked at each choice that can lead into it, or at the first heading if no playthrough ever stops.
+- A loop with no way out is a dead end even if it's meant to go round for ever. It's marked at each choice that can trap a player who could still have stopped, and at each entry that can start a conversation that can never stop. With no entries, the first heading takes that mark.
+- Being able to talk again for ever is no dead end, and nor is having no entry left to open. No conversation follows a dead end.
+- An entry that's marked `!` doesn't count, so a script with no others plays its first passage once. It still follows a rename. An entry to a missing passage does count.
+- Of two declarations of one fact, the first says whether it's the game's. `~ game` can stand on any row, as `~ fact` can.
+- With entries or game facts, a row above the first passage that isn't an entry stands for the time between conversations. It shows the facts that a player can have then. Play from it begins with a new game, and `f` goes on to the later times.
+- With game facts but no entries, routes and the transcript show the start of the first passage as they would an entry, with its heading's line.
 - A route that's too long for the side panel can be read in full at the top of the playthrough, with Page Up.
-- An export is refused if the script has a mistake or jumps to a missing passage. Other dead ends, unreachable lines and too many facts don't stop it.
+- An export is refused if the script has a mistake, or a jump or an entry to a missing passage. Other dead ends, unreachable lines and too many facts don't stop it.
 - Erasing a line's words and typing others on the same row is rewording. If the row is still blank when the script is closed, its identifier is retired.
 - When a line is split, the part with its speaker keeps the identifier. When two are joined, the first keeps its own, and the second gets its own back if, in that session, it's split off or the first is erased from in front of it. Until then its words can only be added to at the end, and cutting it out of that row makes it a new line.
 - New words that are typed after an old line's `Ann: ` or `* ` are that line, reworded, even if the old words are then split off.
@@ -33,6 +38,7 @@
 - Ctrl-R renames the nearest row at or above the caret that begins with `==`, even if its name is malformed.
 - An undo or redo that stops partway through an earlier change to a heading takes that change up again, with the jumps that it had.
 - A save asks before it replaces another program's changes, unless both versions read the same. Files are saved as UTF-8 with LF line endings.
+- A line that had no tag when I opened the script keeps the identifier that it got then through an overwrite, if the other version has that on the very same text. If not, it's renumbered like a new line.
 - An overwrite that can't be written has still renumbered its lines, and says so. One on the way out says so on the terminal. A line that another editor added without a tag hasn't used an identifier.
 - A tag of more than 15 digits is refused on speech. On any other line it's just text.
 - A script that's a symbolic link in the working folder can't be opened if it leads out of that folder.
