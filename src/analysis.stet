@@ -1,7 +1,7 @@
 // What the editor can tell the writer about each row of a script.
 part proofs/analysis
 
-import ./chart { Chart, Site, lead_to }
+import ./chart { Chart, Event, Site, lead_to }
 import ./flow { Point, State, after, can_stop, is_reached, is_stopped, is_trap, max_facts }
 import ./outline { Mistake, Outline }
 import ./reach { Certainty, Reach, can_be }
@@ -57,8 +57,8 @@ fn Paths.new(take chart: Chart, earlier: Frozen<Search>?) -> Paths {
   Paths { chart, search: Frozen.of(Search { traps: traps.find(found), reach: found }) }
 }
 
-// Returns the rows of the choices that lead from the start to this visit.
-pub fn Paths.choices_to(self, visit: Size) -> List<Size> {
+// Returns the choices that lead from the start to this visit.
+pub fn Paths.choices_to(self, visit: Size) -> List<Event> {
   claim lead_to(@chart, result, @search.reach.visits[visit].state)
 
   @chart.choices_along(@search.reach.route(visit))
@@ -283,8 +283,8 @@ fn mark_unreachable(outline: Outline, paths: Paths, edit findings: List<List<Fin
   }
 }
 
-// Returns the rows of some choices that get a player to this row, or none if it isn't reachable.
-pub fn Analysis.route_to(self, row: Size) -> List<Size>? {
+// Returns some choices that get a player to this row, or none if it isn't reachable.
+pub fn Analysis.route_to(self, row: Size) -> List<Event>? {
   claim (result is not none) == (@paths is some(known) and is_played(known.chart, row))
   claim if result is some(choices) {
     @paths is some(known)
@@ -296,8 +296,8 @@ pub fn Analysis.route_to(self, row: Size) -> List<Size>? {
   paths.choices_to(try paths.search.reach.first_visit(try paths.chart.points[row]))
 }
 
-// Returns the rows of some choices that run into the dead end that was found at this row.
-pub fn Analysis.route_into(self, row: Size, finding: Finding) -> List<Size>? {
+// Returns some choices that run into the dead end that was found at this row.
+pub fn Analysis.route_into(self, row: Size, finding: Finding) -> List<Event>? {
   claim if @findings.get(row) is some(marks) and marks.has(finding) and @paths is some(known) {
     match finding {
       :falls_off(_) => result is some(choices) and any state: State {
@@ -314,14 +314,9 @@ pub fn Analysis.route_into(self, row: Size, finding: Finding) -> List<Size>? {
     :falls_off(visit) => (try @paths).choices_to(visit)
     :trap(visit) => {
       paths = try @paths
-      choices = paths.choices_to(visit)
-      proof chart.last_choice_springs_trap(
-        paths.chart,
-        choices,
-        paths.search.reach.visits[visit].state,
-        row,
-      )
-      choices + [row]
+      site = paths.chart.sites[paths.search.reach.visits[visit].state.fork]
+      way = site.exits.find(row) else panic("a trap is marked at its exit")
+      paths.chart.choices_along(paths.search.reach.route(visit) + [way])
     }
     else => none
   }

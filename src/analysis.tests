@@ -1,3 +1,5 @@
+import ./helpers { rows_of }
+
 const ferry = """
   ~ fact met
   ~ fact coin
@@ -35,8 +37,8 @@ test "the facts at a row are those of the players who get there" {
 
 test "a reachable row comes with the choices that get there" {
   analysis = Analysis.new(ferry.lines())
-  expect analysis.route_to(4) == [] and analysis.route_to(5) == [6]
-  expect analysis.route_to(13) == [6, 5]
+  expect analysis.route_to(4) == [] and analysis.route_to(5).map(rows_of) == [6]
+  expect analysis.route_to(13).map(rows_of) == [6, 5]
   expect analysis.route_to(each(7, 12, 14)) is none
 }
 
@@ -78,7 +80,7 @@ test "a choice that shuts the only way out is a dead end, with a route into it" 
   ]
   analysis = Analysis.new(texts)
   expect marks(texts) == [(3, :dead_end)]
-  expect analysis.route_into(3, analysis.findings[3][0]) == [3]
+  expect analysis.route_into(3, analysis.findings[3][0]).map(rows_of) == [3]
 }
 
 test "an empty passage, a missing one and a story with no end are dead ends" {

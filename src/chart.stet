@@ -216,18 +216,22 @@ fn condition_of(outline: Outline, tests: [Test]) -> Condition {
   condition
 }
 
+// A row that's played, and the facts just after it.
+pub data Event { row: Size, facts: Facts }
+
 // A player who has made the first `made` of a list of choices.
 pub spec data Follower { state: State, made: Int }
 
 // At a menu with a choice on offer, the player takes the next one on the list, which has to be on
-// offer too. Anywhere else the player has no say.
-pub spec fn move_on(chart: Chart, choices: [Size], player: Follower) -> Follower? {
+// offer too, and to leave the facts that the list says. Anywhere else the player has no say.
+pub spec fn move_on(chart: Chart, choices: [Event], player: Follower) -> Follower? {
   exits = (try chart.forks.get(player.state.fork)).exits
   site = try chart.sites.get(player.state.fork)
   first_open = exits.find_where(exit => exit.condition.holds(player.state.facts))
   if site.is_menu and first_open is not none {
-    way = try site.exits.find(try choices.get(player.made))
-    Follower { state: try step(chart.forks, player.state, way), made: player.made + 1 }
+    choice = try choices.get(player.made)
+    state = try step(chart.forks, player.state, try site.exits.find(choice.row))
+    if state.facts == choice.facts { Follower { state, made: player.made + 1 } } else { none }
   } else {
     Follower {
       state: try step(chart.forks, player.state, first_open else exits.size),
@@ -236,37 +240,38 @@ pub spec fn move_on(chart: Chart, choices: [Size], player: Follower) -> Follower
   }
 }
 
-pub spec fn follow(chart: Chart, choices: [Size], moves: Int) -> Follower? {
+pub spec fn follow(chart: Chart, choices: [Event], moves: Int) -> Follower? {
   decreases max(moves, 0)
 
   if moves <= 0 { return Follower { state: flow.start, made: 0 } }
   move_on(chart, choices, try follow(chart, choices, moves - 1))
 }
 
-// A player who starts the story and picks the choices on these rows, and no others, comes to this
-// state.
-pub spec fn lead_to(chart: Chart, choices: [Size], state: State) -> Bool {
+// A player who starts the story and makes these choices, and no others, comes to this state.
+pub spec fn lead_to(chart: Chart, choices: [Event], state: State) -> Bool {
   any moves: Steps {
     follow(chart, choices, moves.count) == Follower { state, made: choices.size }
   }
 }
 
-// Returns the rows of the choices that a player makes along this route.
-pub fn Chart.choices_along(self, route: [Size]) -> List<Size> {
+// Returns the choices that a player makes along this route.
+pub fn Chart.choices_along(self, route: [Size]) -> List<Event> {
   claim after(@forks, route) is some(state) and lead_to(self, result, state)
 
-  var rows = List<Size>(), state = flow.start
+  var choices = List<Event>(), state = flow.start
   for done, way in route {
     invariant after(@forks, route[..done]) == state
 
     // A player who has just the choices so far keeps pace with the route.
-    invariant follow(self, rows, done) == Follower { state, made: rows.size }
+    invariant follow(self, choices, done) == Follower { state, made: choices.size }
 
     site = @sites[state.fork]
-    proof follows_one_more(self, rows, done, state, way)
-    if site.is_menu and site.exits.get(way) is some(row) { rows.push(row) }
+    proof follows_one_more(self, choices, done, state, way)
     state = step(@forks, state, way) else panic("a route only takes open ways")
+    if site.is_menu and site.exits.get(way) is some(row) {
+      choices.push(Event { row, facts: state.facts })
+    }
   }
 
-  rows
+  choices
 }

@@ -5,6 +5,7 @@ import ./analysis { Analysis }
 import ./document { Document }
 import ./export { Refusal }
 import ./flow
+import ./helpers { rows_of }
 import ./play { Playthrough, Status }
 import ./script_file
 import ./stories { Item, fact_count, generate, script_of, speaker_on, words_on }
@@ -107,7 +108,7 @@ test "a game that plays the export says what the playthrough does" (seed: Int, p
 
   for pick in picks {
     stop = game.play_on()
-    heard = spoken_on(story, saved.lines(), playthrough.transcript)
+    heard = spoken_on(story, saved.lines(), rows_of(playthrough.transcript))
     if stop is :looping {
       expect playthrough.now.status is :looping and game.heard.first_items(heard.size) == heard
       return

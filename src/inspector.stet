@@ -4,6 +4,7 @@ import extra/term_ui as ui
 import extra/tui { Style }
 import ./analysis { Analysis }
 import ./app { App }
+import ./chart { Event }
 import ./flow { max_facts }
 import ./reach { Certainty }
 import ./script_file
@@ -79,14 +80,14 @@ fn show_knowledge(knowledge: Map<Text, Certainty>) {
   })
 }
 
-pub fn show_route(found: Analysis, outcome: Str, choices: [Size]) {
+pub fn show_route(found: Analysis, outcome: Str, choices: [Event]) {
   if choices.is_empty() {
     return ui.text("{outcome} with no choices.", style: styles.strong)
   }
 
   ui.column(() => {
     ui.text("{outcome} after {choices.size.with_noun("choice", "choices")}:", style: styles.strong)
-    for at, row in choices { ui.text(numbered_choice(found, at, row)) }
+    for at, choice in choices { ui.text(numbered_choice(found, at, choice.row)) }
   })
 }
 

@@ -3,6 +3,7 @@
 import ./analysis { Analysis, Finding, Paths }
 import ./chart { Chart }
 import ./flow
+import ./helpers { rows_of }
 import ./play { Playthrough, Status }
 import ./reach { Certainty }
 import ./stories { Item, fact_count, generate, script_of }
@@ -142,7 +143,7 @@ test "reachability, routes and facts agree with the model" (seed: Int) {
     expect (found.route_to(row) is none) == players.is_empty()
 
     choices = found.route_to(row) else continue
-    expect gets_there(story, choices, row)
+    expect gets_there(story, rows_of(choices), row)
     expect found.knowledge_at(row)
       == Map.of_pairs(List.filled_by(declared, fact => ("f{fact}", certainty(players, fact))))
   }
@@ -199,7 +200,7 @@ fn expect_same_play(
     options = moves(story, player)
     var position: Size = 0
     if is_menu(story, options) {
-      expect game.transcript == transcript
+      expect rows_of(game.transcript) == transcript
       expect game.choices(chart) == options.filter_map(move => move.played)
       position = (picks.get(made) else return) % options.size
       game.choose(chart, position)
@@ -218,7 +219,7 @@ fn expect_same_play(
     idle += 1
   }
 
-  expect game.transcript == transcript
+  expect rows_of(game.transcript) == transcript
   expect game.now.status == if is_ended { Status.ended } else { :dead_end }
 }
 
@@ -250,7 +251,7 @@ test "from any row, a playthrough tries each player who gets there, and agrees w
     for _ in 0..game.entrances.size {
       known = starting_facts(found, paths, game)
       player = untried.find_where(each => each.known == known) else panic("no player has these")
-      expect gets_there(story, paths.choices_to(game.entrances[game.entrance]), row)
+      expect gets_there(story, rows_of(paths.choices_to(game.entrances[game.entrance])), row)
       expect_same_play(story, paths.chart, game, untried.remove(player), picks)
       game.try_other_facts(paths)
     }
@@ -284,7 +285,7 @@ test "the choices that are shown for a dead end get a player stuck" (seed: Int) 
   for row, findings in found.findings {
     for finding in findings {
       if finding is not :falls_off(_) | :trap(_) { continue }
-      expect found.route_into(row, finding) is some(choices) and gets_stuck(story, choices)
+      expect found.route_into(row, finding) is some(choices) and gets_stuck(story, rows_of(choices))
     }
   }
 }

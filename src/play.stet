@@ -1,6 +1,6 @@
 // Plays a story from one of its rows, with the facts of a real route to that row.
 import ./analysis { Paths, is_played }
-import ./chart { Chart, ending }
+import ./chart { Chart, Event, ending }
 import ./flow { State, after, leads_to, open_ways, step }
 import ./reach
 
@@ -20,8 +20,8 @@ pub type Playthrough {
   pub readonly entrances: List<Size>,
   // The position in that list of the one being played.
   pub readonly entrance: Size = 0,
-  // The rows that have been played, in order.
-  pub readonly transcript: List<Size> = [],
+  // What has been played, in order.
+  pub readonly transcript: List<Event> = [],
   pub readonly now: Pause,
   earlier: List<Pause> = [],
 }
@@ -47,7 +47,7 @@ pub fn Playthrough.from_row(paths: Paths, row: Size) -> Playthrough? {
 }
 
 fn begin(paths: Paths, row: Size, take entrances: List<Size>, entrance: Size) -> Playthrough {
-  var transcript = List<Size>()
+  var transcript = List<Event>()
   now = run(paths.chart, paths.search.reach.visits[entrances[entrance]].state, row, edit transcript)
   Playthrough { row, entrances, entrance, transcript, now }
 }
@@ -78,21 +78,27 @@ pub fn Playthrough.take_back(edit self) {
   @transcript.truncate(@now.played)
 }
 
-pub fn Playthrough.last_row(self) -> Size { @transcript.last() else @row }
+pub fn Playthrough.last_row(self) -> Size { @transcript.last()?.row else @row }
 
-fn leave(chart: Chart, state: State, way: Size, edit transcript: List<Size>) -> State {
-  if chart.sites[state.fork].exits.get(way) is some(row) { transcript.push(row) }
-  step(chart.forks, state, way) else panic("only open ways are taken")
+fn leave(chart: Chart, state: State, way: Size, edit transcript: List<Event>) -> State {
+  next = step(chart.forks, state, way) else panic("only open ways are taken")
+  if chart.sites[state.fork].exits.get(way) is some(row) {
+    transcript.push(Event { row, facts: next.facts })
+  }
+
+  next
 }
 
 // Plays until the story stops. At the first fork, it leaves out any speech above `first_row`.
-fn run(chart: Chart, from: State, first_row: Size, edit transcript: List<Size>) -> Pause {
+fn run(chart: Chart, from: State, first_row: Size, edit transcript: List<Event>) -> Pause {
   var state = from, seen = Set<State>()
   while not seen.has(state) {
     site = chart.sites[state.fork]
     for row in site.speeches {
       if seen.is_empty() and row < first_row { continue }
-      if chart.points[row] is some(point) and point.admits(state) { transcript.push(row) }
+      if chart.points[row] is some(point) and point.admits(state) {
+        transcript.push(Event { row, facts: state.facts })
+      }
     }
 
     ways = open_ways(chart.forks, state)

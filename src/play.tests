@@ -1,4 +1,5 @@
 import ./analysis { Analysis }
+import ./helpers { rows_of }
 
 const dock = """
   ~ fact met
@@ -26,14 +27,14 @@ fn play_from(row: Size) -> Playthrough {
 }
 
 test "play begins at the row, and stops at the open choices" {
-  expect play_from(1).transcript == [2, 4, 5]
-  expect play_from(4).transcript == [4, 5]
-  expect play_from(8).transcript == []
+  expect rows_of(play_from(1).transcript) == [2, 4, 5]
+  expect rows_of(play_from(4).transcript) == [4, 5]
+  expect rows_of(play_from(8).transcript) == []
   expect play_from(each(1, 8)).choices(dock_paths().chart) == [6, 8, 9, 10]
 }
 
 test "a row with a condition is played with facts that satisfy it" {
-  expect play_from(3).transcript == [3, 4, 5]
+  expect rows_of(play_from(3).transcript) == [3, 4, 5]
 }
 
 test "an unreachable row can't be played from" {
@@ -43,7 +44,7 @@ test "an unreachable row can't be played from" {
 test "each combination of facts can be tried in turn" {
   var play = play_from(1)
   play.try_other_facts(dock_paths())
-  expect play.transcript == [3, 4, 5]
+  expect rows_of(play.transcript) == [3, 4, 5]
   play.try_other_facts(dock_paths())
   expect play == play_from(1)
 }

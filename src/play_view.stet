@@ -50,7 +50,7 @@ fn show_transcript(found: Analysis, paths: Paths, playthrough: Playthrough) {
   // With a new name, the list starts again at its end.
   ui.scroll_list("transcript {count}", count, follows_end: true, takes_focus: false, item => {
     if item < route.size {
-      ui.text(inspector.numbered_choice(found, item, route[item]), style: styles.muted)
+      ui.text(inspector.numbered_choice(found, item, route[item].row), style: styles.muted)
     } else if item == route.size {
       ui.text(
         "── From line {playthrough.row + 1}, after {route.size.with_noun("choice", "choices")} ──",
@@ -58,7 +58,7 @@ fn show_transcript(found: Analysis, paths: Paths, playthrough: Playthrough) {
       )
     } else {
       ui.styled_text(
-        narrate(found.outline.lines[playthrough.transcript[item - route.size - 1]].statement)
+        narrate(found.outline.lines[playthrough.transcript[item - route.size - 1].row].statement)
       )
     }
   })
