@@ -226,7 +226,7 @@ fn mark_extra_facts(outline: Outline, edit findings: List<List<Finding>>) {
   claim are_true(findings, outline, none) and findings.size == old findings.size
 
   for row, line in outline.lines {
-    if line.statement is :fact(name) and outline.facts[name] >= max_facts {
+    if line.statement is :fact(name) | :game_fact(name) and outline.facts[name] >= max_facts {
       findings[row].push(:too_many_facts)
     }
   }
@@ -247,7 +247,7 @@ fn mark_dead_ends(outline: Outline, paths: Paths, edit findings: List<List<Findi
     }
   }
 
-  // Only a fork with several open ways can hold a trap, so each one is a choice.
+  // Only a menu can hold a trap, so each one is a choice or the start of a conversation.
   for done, trap in search.traps.entrances {
     invariant has_every_running_out(findings, paths.chart, paths.chart.sites.size)
     invariant has_every_trap(findings, paths, done)

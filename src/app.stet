@@ -77,11 +77,15 @@ pub fn App.accept_suggestion(edit self) {
 pub fn App.play_from_caret(edit self) {
   paths =
     @analysis.paths else return @notice.add("There are too many facts to find a route to play.")
-  first_heading = @analysis.outline.passages.values().first()
-    else return @notice.add("There's no passage to play yet.")
 
   // From above the first passage, play begins at the start.
-  if Playthrough.from_row(paths, max(@editor.caret.row, first_heading)) is some(playthrough) {
+  var row = @editor.caret.row
+  if paths.chart.points[row] is none {
+    row = @analysis.outline.passages.values().first()
+      else return @notice.add("There's no passage to play yet.")
+  }
+
+  if Playthrough.from_row(paths, row) is some(playthrough) {
     @mode = :playing(Game { playthrough })
   } else {
     @notice = "No playthrough reaches this line, so there's nothing to play from."

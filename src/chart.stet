@@ -10,6 +10,10 @@ import ./flow {
 import ./outline { Outline }
 import ./syntax { Test, end_name }
 
+// A script with game facts starts between conversations. This fork is then a menu, of each
+// conversation that can be started and each fact that the game can flip.
+pub const between = 0
+
 // Every jump to END leads to this fork.
 pub const ending = 1
 
@@ -32,7 +36,8 @@ pub type Chart {
   // The first three are the start, `ending` and `nowhere`.
   pub readonly forks: List<Fork>,
   pub readonly sites: List<Site>,
-  // Where each row is played. It's none for the rows above the first passage.
+  // Where each row is played. A row above the first passage is between conversations, or has none
+  // if play never is.
   pub readonly points: List<Point?>,
 }
   claim @sites.size == @forks.size
@@ -52,11 +57,12 @@ spec fn has_a_row_for_each_exit(site: Site, fork: Fork) -> Bool {
 
 // Play either has somewhere to go from this fork, or always runs out of the passage here.
 spec fn is_finished(site: Site, fork: Fork) -> Bool {
-  if site.falls_off is none {
-    fork.fallback is not none
-  } else {
-    fork.exits.is_empty() and fork.fallback is none
-  }
+  not fork.is_between
+    and if site.falls_off is none {
+      fork.fallback is not none
+    } else {
+      fork.exits.is_empty() and fork.fallback is none
+    }
 }
 
 // A chart whose last fork is still being added to.
@@ -83,6 +89,7 @@ spec fn is_open(draft: Draft, row: Int) -> Bool {
   last = draft.forks.size - 1
   is_drafted(draft, last)
     and draft.forks[last].fallback is none
+    and not draft.forks[last].is_between
     and (draft.sites[last].is_menu or draft.sites[last].exits.is_empty())
     and every exit in draft.sites[last].exits { exit < row }
 }
@@ -94,19 +101,25 @@ pub fn Chart.of(outline: Outline) -> Chart? {
 
   if outline.facts.size > max_facts { return none }
 
+  starts_between = not outline.game_facts.is_empty() and not outline.passages.is_empty()
   var draft = Draft {}, entrances = Map<Text, Size>(), row: Size = 0
   while row < outline.lines.size {
     if outline.lines[row].statement is :passage(name) {
       _ = entrances.get_or_insert(name, draft.forks.size)
       draft.add_passage(outline, row)
     } else {
-      draft.points.push(none)
+      draft.points.push(if starts_between { Point { fork: between } } else { none })
     }
 
     row = draft.points.size
   }
 
-  draft.forks[flow.start.fork].fallback = entrances.values().first()
+  if starts_between {
+    draft.add_between(outline, entrances)
+  } else {
+    draft.forks[flow.start.fork].fallback = entrances.values().first()
+  }
+
   entrances[end_name] = ending
   draft.connect_jumps(outline, entrances)
   Draft { forks, sites, points } = take draft
@@ -192,6 +205,32 @@ fn Draft.add_exit(edit self, row: Size, exit: Exit) {
   @sites[@current()].exits.push(row)
 }
 
+fn Draft.add_between(edit self, outline: Outline, entrances: Map<Text, Size>) {
+  proved require is_drafted(self, @forks.size)
+  claim is_drafted(self, @forks.size) and @points == old @points
+
+  first_heading = outline.passages.values().first()
+  var fork = Fork { is_between: true }, site = Site { is_menu: true }
+  for row, line in outline.lines {
+    invariant has_a_row_for_each_exit(site, fork) and every exit in site.exits { exit < row }
+
+    exit = match line.statement {
+      :passage(name) if row == first_heading => Exit { to: entrances[name] }
+      :game_fact(name) if outline.game_facts.get(name) == row => Exit {
+        to: between,
+        flips: bit_of(outline, name),
+      }
+      else => continue
+    }
+
+    fork.exits.push(exit)
+    site.exits.push(row)
+  }
+
+  @forks[between] = fork
+  @sites[between] = site
+}
+
 fn Draft.connect_jumps(edit self, outline: Outline, entrances: Map<Text, Size>) {
   proved require is_drafted(self, @forks.size)
   claim is_drafted(self, @forks.size) and @points == old @points
@@ -254,7 +293,8 @@ pub spec fn lead_to(chart: Chart, choices: [Event], state: State) -> Bool {
   }
 }
 
-// Returns the choices that a player makes along this route.
+// Returns the choices that a player makes along this route. Starting a conversation counts as one,
+// and so does each change that the game makes.
 pub fn Chart.choices_along(self, route: [Size]) -> List<Event> {
   claim after(@forks, route) is some(state) and lead_to(self, result, state)
 

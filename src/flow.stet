@@ -27,11 +27,22 @@ pub fn Condition.holds(self, facts: Facts) -> Bool {
   (facts & @required) == @required and (facts & @forbidden) == 0
 }
 
-pub data Exit { to: Size, condition: Condition = Condition {}, sets: Facts = 0, clears: Facts = 0 }
+pub data Exit {
+  to: Size,
+  condition: Condition = Condition {},
+  sets: Facts = 0,
+  clears: Facts = 0,
+  flips: Facts = 0,
+}
 
 // Play leaves by any exit whose condition holds. If there's none it goes to `fallback`, and without
 // one of those it stops.
-pub data Fork { exits: List<Exit> = [], fallback: Size? = none }
+pub data Fork {
+  exits: List<Exit> = [],
+  fallback: Size? = none,
+  // No conversation is under way here, so a player who gets here has stopped, but may go on.
+  is_between: Bool = false,
+}
 
 pub data State { fork: Size, facts: Facts }
 
@@ -66,7 +77,7 @@ pub fn step(forks: [Fork], state: State, way: Size) -> State? {
   fork = try forks.get(state.fork)
   if fork.exits.get(way) is some(exit) {
     if not exit.condition.holds(state.facts) { return none }
-    return State { fork: exit.to, facts: (state.facts | exit.sets) & ~exit.clears }
+    return State { fork: exit.to, facts: ((state.facts | exit.sets) & ~exit.clears) ^ exit.flips }
   }
 
   if way > fork.exits.size or fork.exits.any(exit => exit.condition.holds(state.facts)) {
@@ -107,9 +118,10 @@ pub spec fn is_reached(forks: [Fork], point: Point) -> Bool {
   any ways: List<Size> { leads_to(forks, ways, point) }
 }
 
-// Play has stopped, at an ending or a dead end.
+// Play has stopped, between conversations, at an ending or at a dead end.
 pub spec fn is_stopped(forks: [Fork], state: State) -> Bool {
-  every way: Size { step(forks, state, way) is none }
+  (forks.get(state.fork) is some(fork) and fork.is_between)
+    or every way: Size { step(forks, state, way) is none }
 }
 
 pub spec fn stops_within(forks: [Fork], state: State, steps: Int) -> Bool {
@@ -131,7 +143,9 @@ pub spec fn can_stop(forks: [Fork], state: State) -> Bool {
 
 pub proof fn fallback_keeps_play_going(forks: [Fork], state: State) {
   require state.fork < forks.size
-  claim if forks[state.fork].fallback is not none { not is_stopped(forks, state) }
+  claim if forks[state.fork].fallback is not none and not forks[state.fork].is_between {
+    not is_stopped(forks, state)
+  }
 
   exits = forks[state.fork].exits
   way = exits.find_where(exit => exit.condition.holds(state.facts)) else exits.size
@@ -153,9 +167,8 @@ pub proof fn steps_change_only_named_facts(
   claim if step(forks, state, way) is some(next) {
     was_true = is_true(fact, state.facts)
     if forks[state.fork].exits.get(way) is some(exit) {
-      next.fork == exit.to
-        and is_true(fact, next.facts)
-          == ((was_true or is_true(fact, exit.sets)) and not is_true(fact, exit.clears))
+      is_set = (was_true or is_true(fact, exit.sets)) and not is_true(fact, exit.clears)
+      next.fork == exit.to and is_true(fact, next.facts) == (is_set != is_true(fact, exit.flips))
     } else {
       next.fork == forks[state.fork].fallback and is_true(fact, next.facts) == was_true
     }

@@ -18,3 +18,9 @@ test "the fallback is taken when no exit is open" {
 test "play stops at a fork with no way out" {
   expect open_ways(toll_gate(), State { fork: 1, facts: 0 }).is_empty()
 }
+
+test "a flip turns its own fact either way" {
+  (before, flipped) = each((0b01, 0b11), (0b11, 0b01))
+  forks = [Fork { exits: [Exit { to: 0, flips: 0b10 }] }]
+  expect step(forks, State { fork: 0, facts: u16(before) }, 0)?.facts == u16(flipped)
+}

@@ -27,6 +27,8 @@ pub type Outline {
   pub readonly passages: Map<Text, Size> = Map(),
   // The number of each fact, in the order that they're declared.
   pub readonly facts: Map<Text, Size> = Map(),
+  // The row that declares each of those facts that the game can change.
+  pub readonly game_facts: Map<Text, Size> = Map(),
   // The first mistake of each row that has any.
   pub readonly mistakes: Map<Size, Mistake> = Map(),
 }
@@ -69,8 +71,12 @@ fn Outline.declare_names(edit self) {
     match line.statement {
       :passage(name) if @passages.has(name) => @mistakes[row] = :repeated_passage(name)
       :passage(name) => @passages[name] = row
-      :fact(name) if @facts.has(name) => @mistakes[row] = :repeated_fact(name)
+      :fact(name) | :game_fact(name) if @facts.has(name) => @mistakes[row] = :repeated_fact(name)
       :fact(name) => @facts[name] = @facts.size
+      :game_fact(name) => {
+        @facts[name] = @facts.size
+        @game_facts[name] = row
+      }
       else => {}
     }
   }

@@ -101,12 +101,15 @@ fn run(chart: Chart, from: State, first_row: Size, edit transcript: List<Event>)
       }
     }
 
+    fork = chart.forks[state.fork]
     ways = open_ways(chart.forks, state)
     played = transcript.size
     if state.fork == ending { return Pause { state, status: :ended, played } }
     if ways.is_empty() { return Pause { state, status: :dead_end, played } }
     if site.is_menu and ways[0] < site.exits.size {
-      return Pause { state, status: :choosing(ways), played }
+      // Conversations are offered before the game's facts.
+      offered = ways.sorted_by(way => fork.exits[way].flips != 0)
+      return Pause { state, status: :choosing(offered), played }
     }
 
     seen.add(state)

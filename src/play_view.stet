@@ -3,11 +3,11 @@ import extra/term_ui as ui
 import extra/tui { Run }
 import ./analysis { Analysis, Paths }
 import ./app { Game }
+import ./chart { Event }
 import ./flow
 import ./inspector
 import ./play { Playthrough }
 import ./styles
-import ./syntax { Statement }
 
 pub fn show(found: Analysis, edit game: Game) {
   paths = found.paths else panic("a playthrough starts from a route")
@@ -50,30 +50,31 @@ fn show_transcript(found: Analysis, paths: Paths, playthrough: Playthrough) {
   // With a new name, the list starts again at its end.
   ui.scroll_list("transcript {count}", count, follows_end: true, takes_focus: false, item => {
     if item < route.size {
-      ui.text(inspector.numbered_choice(found, item, route[item].row), style: styles.muted)
+      words = inspector.describe(found, route[item])
+      ui.text(inspector.numbered(item, route[item].row, words), style: styles.muted)
     } else if item == route.size {
       ui.text(
-        "── From line {playthrough.row + 1}, after {route.size.with_noun("choice", "choices")} ──",
+        "── From line {playthrough.row + 1}, after {inspector.route_length(found, route)} ──",
         style: styles.heading,
       )
     } else {
-      ui.styled_text(
-        narrate(found.outline.lines[playthrough.transcript[item - route.size - 1].row].statement)
-      )
+      ui.styled_text(narrate(found, playthrough.transcript[item - route.size - 1]))
     }
   })
 }
 
-fn narrate(statement: Statement) -> List<Run> {
-  match statement {
+fn narrate(found: Analysis, event: Event) -> List<Run> {
+  match found.outline.lines[event.row].statement {
     :speech(speaker, words) => [
       Run { text: "{speaker}: ", style: styles.speaker },
       Run { text: words },
     ]
-    :choice(words, _) => [Run { text: "> {words}", style: styles.choice }]
+    :choice(_, _) | :passage(_) | :game_fact(_) => [
+      Run { text: "> {inspector.describe(found, event)}", style: styles.choice },
+    ]
     :assign(fact, value) => [Run { text: "  ({fact} is {value})", style: styles.muted }]
     :jump(target) => [Run { text: "  (to {target})", style: styles.muted }]
-    else => panic("only steps are played")
+    else => panic("that row is never played")
   }
 }
 
@@ -91,7 +92,8 @@ fn show_prompt(found: Analysis, paths: Paths, edit game: Game) {
         takes_focus: false,
         height: :at_most(9),
         item => {
-          ui.text(inspector.numbered_choice(found, item, rows[item]), style: styles.choice)
+          words = inspector.offer(found, rows[item])
+          ui.text(inspector.numbered(item, rows[item], words), style: styles.choice)
         },
       )
     }

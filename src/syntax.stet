@@ -16,6 +16,7 @@ pub type Statement =
   | comment
   | passage(name: Text)
   | fact(name: Text)
+  | game_fact(name: Text)
   | assign(fact: Text, value: Bool)
   | speech(speaker: Text, words: Text)
   | choice(words: Text, target: Text)
@@ -29,7 +30,7 @@ pub table Flaw        | message: Str {
   no_speaker          | "Write a spoken line as Name: words"
   bad_choice          | "Write a choice as * words -> passage"
   bad_condition       | "Write a condition as [if fact and not other]"
-  bad_command         | "After ~ write fact, set or clear, and a name."
+  bad_command         | "After ~ write fact, game, set or clear, and a name."
   bad_name            | "A name is one word of letters, digits and _."
   reserved_name       | "That name is reserved."
   misplaced_condition | "This kind of line can't have a condition."
@@ -147,6 +148,7 @@ fn has_condition(text: Str) -> Bool {
 fn read_command(text: Str) -> Statement {
   match text.words().list() {
     ["fact", name] => :fact(read_fact_name(name))
+    ["game", name] => :game_fact(read_fact_name(name))
     ["set", name] => :assign(read_fact_name(name), true)
     ["clear", name] => :assign(read_fact_name(name), false)
     else => fail Flaw.bad_command
@@ -196,7 +198,7 @@ pub fn parse(line: Str) -> Parsed {
 pub fn Statement.is_step(self) -> Bool {
   match self {
     :assign(_, _) | :speech(_, _) | :choice(_, _) | :jump(_) => true
-    :blank | :comment | :passage(_) | :fact(_) | :malformed(_) => false
+    :blank | :comment | :passage(_) | :fact(_) | :game_fact(_) | :malformed(_) => false
   }
 }
 

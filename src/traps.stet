@@ -138,9 +138,12 @@ fn has_stopped(forks: [Fork], state: State) -> Bool {
   claim result == is_stopped(forks, state)
 
   fork = forks[state.fork]
-  prove step(forks, state, fork.exits.size) is none or not is_stopped(forks, state)
+  prove step(forks, state, fork.exits.size) is none
+    or fork.is_between
+    or not is_stopped(forks, state)
 
-  fork.fallback is none and not fork.exits.any(exit => exit.condition.holds(state.facts))
+  fork.is_between
+    or (fork.fallback is none and not fork.exits.any(exit => exit.condition.holds(state.facts)))
 }
 
 spec fn is_in(keys: BitSet, state: State) -> Bool {
@@ -250,7 +253,7 @@ fn free_states_before(
   }
 
   changed: Facts =
-    forks[taken.fork].exits.get(taken.way).map(exit => exit.sets | exit.clears) else 0
+    forks[taken.fork].exits.get(taken.way).map(exit => exit.sets | exit.clears | exit.flips) else 0
   prove every each: State {
     if comes_before(forks, taken, each, state) { ((each.facts ^ state.facts) & ~changed) == 0 }
   }

@@ -15,3 +15,9 @@ test "the trap is the step that closes the way out for good" {
 test "a story may have no way to stop" {
   expect find(Reach.new([Fork { fallback: 0 }])) == Traps { can_stop: false, entrances: [] }
 }
+
+test "a player between conversations has stopped, even if every way on is a trap" {
+  between = Fork { exits: [Exit { to: 0, flips: 1 }, Exit { to: 1 }], is_between: true }
+  expect find(Reach.new([between, Fork { fallback: 1 }]))
+    == Traps { can_stop: true, entrances: [Trap { visit: 0, way: 1 }] }
+}

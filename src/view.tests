@@ -145,6 +145,21 @@ test "a route that's longer than the screen can be read by scrolling back" {
   expect shows(screen.press("\x1b[5~"), "1. Step 0")
 }
 
+test "with game facts but no entries, the first passage is offered once" {
+  var screen = Screen.new("~ game night\n== a\n[if night] Ann: Late.\n-> END")
+  var frame = screen.press(ctrl('p'))
+  expect shows(frame, "1. Start a (line 2)") and shows(frame, "2. Flip night (line 1)")
+
+  frame = screen.press("21")
+  expect shows(frame, "> The game makes night true") and shows(frame, "> Start a")
+  expect shows(frame, "Ann: Late.") and shows(frame, "The end.") and not shows(frame, "Flip")
+}
+
+test "game facts alone are nothing to play" {
+  var screen = Screen.new("~ game night")
+  expect shows(screen.press(ctrl('p')), "There's no passage to play yet.")
+}
+
 test "an unreachable line isn't played" {
   var screen = Screen.new(ferry)
   screen.go_to("who are you")
