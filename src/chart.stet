@@ -10,11 +10,11 @@ import ./flow {
 import ./outline { Outline }
 import ./syntax { Test, end_name }
 
-// A script with game facts starts between conversations. This fork is then a menu, of each
-// conversation that can be started and each fact that the game can flip.
+// A script with entries or game facts starts between conversations. This fork is then a menu, of
+// each conversation that can be started and each fact that the game can flip.
 pub const between = 0
 
-// Every jump to END leads to this fork.
+// Every jump to END leads to this fork, unless the script has entries.
 pub const ending = 1
 
 // Every jump to a passage that doesn't exist leads to this one.
@@ -101,12 +101,16 @@ pub fn Chart.of(outline: Outline) -> Chart? {
 
   if outline.facts.size > max_facts { return none }
 
-  starts_between = not outline.game_facts.is_empty() and not outline.passages.is_empty()
+  has_entries = outline.has_entries()
+  starts_between = has_entries or (outline.game_facts.size > 0 and outline.passages.size > 0)
   var draft = Draft {}, entrances = Map<Text, Size>(), row: Size = 0
   while row < outline.lines.size {
     if outline.lines[row].statement is :passage(name) {
       _ = entrances.get_or_insert(name, draft.forks.size)
       draft.add_passage(outline, row)
+    } else if outline.is_playable(row) {
+      condition = condition_of(outline, outline.lines[row].tests)
+      draft.points.push(Point { fork: between, condition })
     } else {
       draft.points.push(if starts_between { Point { fork: between } } else { none })
     }
@@ -120,7 +124,7 @@ pub fn Chart.of(outline: Outline) -> Chart? {
     draft.forks[flow.start.fork].fallback = entrances.values().first()
   }
 
-  entrances[end_name] = ending
+  entrances[end_name] = if has_entries { between } else { ending }
   draft.connect_jumps(outline, entrances)
   Draft { forks, sites, points } = take draft
   Chart { forks, sites, points }
@@ -209,13 +213,18 @@ fn Draft.add_between(edit self, outline: Outline, entrances: Map<Text, Size>) {
   proved require is_drafted(self, @forks.size)
   claim is_drafted(self, @forks.size) and @points == old @points
 
-  first_heading = outline.passages.values().first()
+  // With no entries, the first heading stands in for one.
+  stand_in = if outline.has_entries() { none } else { outline.passages.values().first() }
   var fork = Fork { is_between: true }, site = Site { is_menu: true }
   for row, line in outline.lines {
     invariant has_a_row_for_each_exit(site, fork) and every exit in site.exits { exit < row }
 
     exit = match line.statement {
-      :passage(name) if row == first_heading => Exit { to: entrances[name] }
+      :entry(_) if outline.is_playable(row) => Exit {
+        to: nowhere,
+        condition: condition_of(outline, line.tests),
+      }
+      :passage(name) if row == stand_in => Exit { to: entrances[name] }
       :game_fact(name) if outline.game_facts.get(name) == row => Exit {
         to: between,
         flips: bit_of(outline, name),

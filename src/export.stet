@@ -45,7 +45,7 @@ fn step_of(line: Parsed, id: Id?) -> Step? {
     :choice(text, to) => :choice(Choice { id: label(id), text, to, when })
     :jump(to) => :jump(Jump { to, when })
     :assign(fact, value) => :set(Assign { fact, value, when })
-    :blank | :comment | :passage(_) | :fact(_) | :game_fact(_) | :malformed(_) => none
+    :blank | :comment | :passage(_) | :fact(_) | :game_fact(_) | :entry(_) | :malformed(_) => none
   }
 }
 

@@ -7,17 +7,21 @@ import ./script_file
 
 type Name = a | b | ab | ba
 
-// The first five are jumps. The others only look like one.
+// The first seven are jumps or entries. The others only look like one.
 table Form    | before: Str           | after: Str {
   plain       | "-> "                 | ""
   tight       | "[if a]->"            | ""
   spaced      | "  ->  "              | "  "
   choice      | "* a -> b -> "        | ""
   conditional | "* [if not b] ab -> " | " "
+  entry       | "~ entry "            | ""
+  tight_entry | "[if a]~entry\t"      | "  "
   comment     | "// -> "              | ""
   speech      | "A: a -> "            | ""
   wordless    | "* -> "               | ""
   fact        | "~ fact "             | ""
+  game_fact   | "~ game "             | ""
+  old_entry   | "// ~ entry "         | ""
 }
 
 // A heading's text may be malformed.
@@ -37,7 +41,7 @@ fn Row.name(self) -> Str? {
 }
 
 fn Row.leads_to(self, name: Str) -> Bool {
-  self is :mention(form, target) and Int(form) < 5 and target == name
+  self is :mention(form, target) and Int(form) < 7 and target == name
 }
 
 fn usable_name(rows: [Row], row: Size) -> Str? {

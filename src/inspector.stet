@@ -107,7 +107,7 @@ pub fn numbered(position: Size, row: Size, words: Str) -> Text {
 pub fn offer(found: Analysis, row: Size) -> Text {
   match found.outline.lines[row].statement {
     :choice(words, _) => words
-    :passage(name) => "Start {name}"
+    :entry(name) | :passage(name) => "Start {name}"
     :game_fact(name) => "Flip {name}"
     else => panic("no menu offers that row")
   }

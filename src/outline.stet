@@ -6,6 +6,7 @@ pub type Mistake =
   | repeated_passage(Text)
   | repeated_fact(Text)
   | outside_passage
+  | entry_in_passage
   | unknown_fact(Text)
   | unknown_passage(Text)
 
@@ -15,6 +16,7 @@ pub fn Mistake.message(self) -> Text {
     :repeated_passage(name) => "There's already a passage called {name}."
     :repeated_fact(name) => "There's already a fact called {name}."
     :outside_passage => "Start a passage above this line, with == name"
+    :entry_in_passage => "An entry goes above the first passage."
     :unknown_fact(name) => "No such fact. Declare it with ~ fact {name}"
     :unknown_passage(name) => "Dead end: there's no passage called {name}."
   }
@@ -87,7 +89,13 @@ fn Outline.misuse(self, row: Size) -> Mistake? {
   if line.statement is :malformed(flaw) { return :malformed(flaw) }
   if line.statement.has_stray_condition() { return :malformed(:stray_condition) }
   if not line.statement.is_step() { return none }
-  if not @passages.any((_, heading) => heading < row) { return :outside_passage }
+
+  is_in_passage = @passages.any((_, heading) => heading < row)
+  if line.statement is :entry(_) {
+    if is_in_passage { return :entry_in_passage }
+  } else if not is_in_passage {
+    return :outside_passage
+  }
 
   for test in line.tests {
     if not @facts.has(test.fact) { return :unknown_fact(test.fact) }
@@ -103,6 +111,15 @@ fn Outline.misuse(self, row: Size) -> Mistake? {
 // follows a jump to a passage that isn't written yet, and stops there.
 pub fn Outline.is_playable(self, row: Size) -> Bool {
   @lines[row].statement.is_step() and @mistakes.get(row) is none | some(:unknown_passage(_))
+}
+
+// An entry that play skips doesn't count.
+pub fn Outline.has_entries(self) -> Bool {
+  for row, line in @lines {
+    if line.statement is :entry(_) and @is_playable(row) { return true }
+  }
+
+  false
 }
 
 pub fn Outline.is_heading(self, row: Size) -> Bool { @lines[row].statement is :passage(_) }

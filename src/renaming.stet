@@ -1,12 +1,13 @@
-// Keeps the jumps to a passage pointing at it while its heading is rewritten.
+// Keeps the jumps to a passage pointing at it while its heading is rewritten. Here, choices and
+// entries count as jumps.
 import ./outline { Mistake, Outline }
-import ./syntax { arrow, has_new_name, is_name, is_redirected }
+import ./syntax { arrow, has_new_last_word, has_new_name, is_name, is_redirected }
 
 // One change to a heading, however many keys it takes. The jumps are found once, before the first.
 // Otherwise a name that's typed on the way to the new one could pick up another passage's jumps.
 pub type Renaming {
   pub readonly heading: Size,
-  // The rows of the jumps and choices that lead to the passage.
+  // The rows of the jumps that lead to the passage.
   pub readonly jumps: List<Size> = [],
   pub readonly old_name: Text = "",
   // The last usable name that the heading had, by which it's known if its row is split.
@@ -151,10 +152,14 @@ pub fn Renaming.is_waiting(self, heading_text: Str) -> Bool {
   (@jumps.size > 0 or @joined_jumps.size > 0) and @new_name(heading_text) is none
 }
 
-// Only the name in its text has changed, and if it was a jump or a choice it now leads there.
+// Only the name in its text has changed, and if it was a jump it now leads there.
 pub spec fn is_renamed_jump(before: Str, now: Str, name: Str) -> Bool {
-  has_new_name(before, now, arrow, name)
-    and (target_of(before) is none or is_redirected(syntax.parse(before), syntax.parse(now), name))
+  is_entry = syntax.parse(before).statement is :entry(_)
+  (if is_entry {
+    has_new_last_word(before, now, name)
+  } else {
+    has_new_name(before, now, arrow, name)
+  }) and (target_of(before) is none or is_redirected(syntax.parse(before), syntax.parse(now), name))
 }
 
 // A jump has the heading's name if that's usable, and otherwise the one from before the change.
@@ -171,6 +176,8 @@ pub fn Renaming.follow(self, jump_text: Str, heading_text: Str) -> Text {
   claim @jumps.is_empty() or has_followed(self, heading_text, jump_text, result)
 
   name = @new_name(heading_text) else @old_name
+  if syntax.parse(jump_text).statement is :entry(_) { return with_last_word(jump_text, name) }
+
   text = with_name_after(arrow, jump_text, name)
   proof syntax.renamed_jump_leads_to_name(jump_text, text, name)
   text
@@ -208,4 +215,14 @@ fn with_name_after(sign: Str, text: Str, name: Str) -> Text {
   rest = text.cut_last_text(sign).1 else panic("the line was parsed with this sign")
   start = text.size - rest.trim_start().size
   "{text[..start]}{name}{text[start + rest.trim().size..]}"
+}
+
+// An entry has no sign to look for, since its name may contain the word "entry".
+fn with_last_word(text: Str, name: Str) -> Text {
+  claim has_new_last_word(text, result, name)
+
+  end = text.trim_end().size
+  gap = text.bytes[..end].find_last_where(byte => byte.is_space())
+    else panic("an entry has a space before its name")
+  "{text[..gap + 1]}{name}{text[end..]}"
 }

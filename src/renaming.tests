@@ -263,3 +263,21 @@ test "a rename never changes where play goes" (jumps: [List<Name>; 3], renamed: 
 
   expect Chart.of(Outline.new(editor.document.texts())) == Chart.of(before)
 }
+
+test "an entry follows through names that contain its own keyword" {
+  var editor = Editor.new(script_file.read("[if entry] ~ entry sentry \n== sentry"))
+  for name in ["entry", "entry_entry", "é", "not"] {
+    editor.rename_passage(1, name)
+    expect editor.whole_text() == "[if entry] ~ entry {name} \n== {name}"
+  }
+}
+
+test "an entry that's run into its heading, and split off again, still follows it" {
+  var editor = Editor.new(script_file.read("~ entry a\n== a\n-> a"))
+  editor.move_to(Position { row: 1 })
+  editor.delete(:back)
+  editor.insert("\n")
+  editor.move_to(editor.end_of(1))
+  editor.insert("b")
+  expect editor.whole_text() == "~ entry ab\n== ab\n-> ab"
+}

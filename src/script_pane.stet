@@ -92,7 +92,7 @@ fn highlight(text: Str, line: Parsed) -> List<StyledRange> {
     :comment => [over(text, styles.muted)]
     :passage(_) => [over(text, styles.heading)]
     :fact(_) | :game_fact(_) | :assign(_, _) => [over(text, styles.fact)]
-    :jump(_) => [over(text, styles.jump)]
+    :jump(_) | :entry(_) => [over(text, styles.jump)]
     :choice(_, _) => [over(text, styles.jump), over(text.cut_last_text(arrow).0, styles.choice)]
     :speech(_, _) => [over(text.cut(':').0, styles.speaker)]
   }

@@ -21,6 +21,7 @@ pub type Statement =
   | speech(speaker: Text, words: Text)
   | choice(words: Text, target: Text)
   | jump(target: Text)
+  | entry(target: Text)
   | malformed(Flaw)
 
 // A line is played only if all of its tests pass.
@@ -30,7 +31,7 @@ pub table Flaw        | message: Str {
   no_speaker          | "Write a spoken line as Name: words"
   bad_choice          | "Write a choice as * words -> passage"
   bad_condition       | "Write a condition as [if fact and not other]"
-  bad_command         | "After ~ write fact, game, set or clear, and a name."
+  bad_command         | "After ~ write fact, game, entry, set or clear, and a name."
   bad_name            | "A name is one word of letters, digits and _."
   reserved_name       | "That name is reserved."
   misplaced_condition | "This kind of line can't have a condition."
@@ -146,6 +147,12 @@ fn has_condition(text: Str) -> Bool {
 }
 
 fn read_command(text: Str) -> Statement {
+  if text.trim().strip_prefix("entry") is some(name)
+      and name.size > 0
+      and name.bytes[0].is_space() {
+    return :entry(read_passage_name(name))
+  }
+
   match text.words().list() {
     ["fact", name] => :fact(read_fact_name(name))
     ["game", name] => :game_fact(read_fact_name(name))
@@ -197,7 +204,7 @@ pub fn parse(line: Str) -> Parsed {
 // Returns whether this is something that happens in play.
 pub fn Statement.is_step(self) -> Bool {
   match self {
-    :assign(_, _) | :speech(_, _) | :choice(_, _) | :jump(_) => true
+    :assign(_, _) | :speech(_, _) | :choice(_, _) | :jump(_) | :entry(_) => true
     :blank | :comment | :passage(_) | :fact(_) | :game_fact(_) | :malformed(_) => false
   }
 }
@@ -216,7 +223,7 @@ pub fn Statement.has_stray_condition(self) -> Bool {
 
 pub fn Statement.target(self) -> Str? {
   match self {
-    :choice(_, target) | :jump(target) => target
+    :choice(_, target) | :jump(target) | :entry(target) => target
     else => none
   }
 }
@@ -251,10 +258,19 @@ spec fn is_name_at(line: [u8], rest: [u8], start: Int) -> Bool {
     and every at in line.size - rest.size..line.size { start <= at < end or is_gap(line[at]) }
 }
 
-// It's the same jump or choice, with the same words and condition, and it leads to this name.
+// The only difference between the two is the last word.
+pub spec fn has_new_last_word(before: Str, now: Str, name: Str) -> Bool {
+  end = before.trim_end().size
+  before.bytes[..end].find_last_where(byte => is_gap(byte)) is some(gap)
+    and now == before.bytes[..gap + 1] + name + before.bytes[end..]
+}
+
+// It's the same jump, choice or entry, with the same words and condition, and it leads to this
+// name.
 pub spec fn is_redirected(before: Parsed, now: Parsed, name: Str) -> Bool {
   now.tests == before.tests and match before.statement {
     :jump(_) => now.statement is :jump(target) and target == name
+    :entry(_) => now.statement is :entry(target) and target == name
     :choice(words, _) => now.statement is :choice(kept, target) and kept == words and target == name
     else => false
   }

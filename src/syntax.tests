@@ -4,6 +4,8 @@ test "each kind of line is read" {
   expect parse("== quai_é2 ").statement == :passage("quai_é2")
   expect parse("== नदी").statement == :passage("नदी")
   expect parse("~ fact met").statement == :fact("met")
+  expect parse("~ game night").statement == :game_fact("night")
+  expect parse(each("~ entry inn", "[if a]~entry\tinn ")).statement == :entry("inn")
   expect parse("~set met").statement == :assign("met", true)
   expect parse("~ clear met").statement == :assign("met", false)
   expect parse("  Old Ann: Rule one: row.").statement == :speech("Old Ann", "Rule one: row.")
@@ -31,9 +33,11 @@ test "a condition that's half written is malformed" {
 test "other malformed lines say what's wrong" {
   expect parse(each("Hello", ": Hello", "> dock", "= dock")).statement == :malformed(:no_speaker)
   expect parse(each("* Go", "* -> dock")).statement == :malformed(:bad_choice)
-  expect parse(each("~", "~ set a b")).statement == :malformed(:bad_command)
-  expect parse(each("==", "== a b", "* Go ->")).statement == :malformed(:bad_name)
-  expect parse(each("== END", "~ fact not")).statement == :malformed(:reserved_name)
+  expect parse(each("~", "~ set a b", "~ entry", "~ entryinn")).statement
+    == :malformed(:bad_command)
+  expect parse(each("==", "== a b", "* Go ->", "~ entry a b")).statement == :malformed(:bad_name)
+  expect parse(each("== END", "~ fact not", "~ game and", "~ entry END")).statement
+    == :malformed(:reserved_name)
   expect parse(each("[if a]", "[if a] == b")).statement == :malformed(:misplaced_condition)
 }
 

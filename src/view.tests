@@ -1,5 +1,6 @@
 // A Session runs the view with no terminal.
 import extra/tui { Frame }
+import ./helpers { nightfall }
 import ./script_file
 
 const up = "\x1b[A"
@@ -188,6 +189,21 @@ test "Ctrl-R says that no jumps followed a heading that shares its name" {
   frame = screen.press("{ctrl('r')}b\r")
   expect screen.app.editor.document.texts() == ["== ab", "-> a", "== a"]
   expect shows(frame, "No jumps followed, since another passage is called a.")
+}
+
+test "an entry follows Ctrl-R or retyping, Ctrl-G follows the entry, and undo puts both back" {
+  var screen = Screen.new(nightfall)
+  expect summary(screen.app.analysis.value) == "× 1 unreachable  4/12 facts"
+  screen.go_to("== inn")
+  screen.press(each("{ctrl('r')}{ctrl('u')}tavern\r", "\x7f\x7f\x7ftavern"))
+  expect screen.app.editor.document.texts().join("\n") == nightfall.replace(" inn", " tavern")
+
+  screen.go_to("~ entry tavern")
+  screen.press(ctrl('g'))
+  expect screen.app.editor.caret.row == 16
+
+  screen.press(ctrl('z'))
+  expect screen.app.editor.document.texts() == nightfall.lines()
 }
 
 test "Ctrl-N goes round the marks, and Ctrl-G follows a jump" {
