@@ -27,6 +27,13 @@ pub fn Condition.holds(self, facts: Facts) -> Bool {
   (facts & @required) == @required and (facts & @forbidden) == 0
 }
 
+// Returns whether it would hold for some values of the `free` facts.
+pub fn Condition.could_hold(self, facts: Facts, free: Facts) -> Bool {
+  claim result == any other: Facts { (other & ~free) == (facts & ~free) and @holds(other) }
+
+  @holds((facts & ~free) | (@required & free))
+}
+
 pub data Exit {
   to: Size,
   condition: Condition = Condition {},

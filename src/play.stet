@@ -1,7 +1,7 @@
 // Plays a story from one of its rows, with the facts of a real route to that row.
 import ./analysis { Paths, is_played }
 import ./chart { Chart, Event, ending }
-import ./flow { State, after, leads_to, open_ways, step }
+import ./flow { Facts, Fork, State, after, leads_to, open_ways, step }
 import ./reach
 
 pub type Status =
@@ -57,7 +57,8 @@ pub fn Playthrough.try_other_facts(edit self, paths: Paths) {
   self = begin(paths, @row, @entrances, (@entrance + 1) % @entrances.size)
 }
 
-// Returns the rows of the choices on offer.
+// Returns the rows of the choices on offer. Between conversations, those are entries and game
+// facts.
 pub fn Playthrough.choices(self, chart: Chart) -> List<Size> {
   :choosing(ways) = @now.status else return []
   ways.map(way => chart.sites[@now.state.fork].exits[way])
@@ -104,7 +105,10 @@ fn run(chart: Chart, from: State, first_row: Size, edit transcript: List<Event>)
     fork = chart.forks[state.fork]
     ways = open_ways(chart.forks, state)
     played = transcript.size
-    if state.fork == ending { return Pause { state, status: :ended, played } }
+    if state.fork == ending or (fork.is_between and not could_start(fork, state.facts)) {
+      return Pause { state, status: :ended, played }
+    }
+
     if ways.is_empty() { return Pause { state, status: :dead_end, played } }
     if site.is_menu and ways[0] < site.exits.size {
       // Conversations are offered before the game's facts.
@@ -117,4 +121,11 @@ fn run(chart: Chart, from: State, first_row: Size, edit transcript: List<Event>)
   }
 
   Pause { state, status: :looping, played: transcript.size }
+}
+
+// Returns whether a conversation is open at this fork, or some flipping would open one.
+fn could_start(between: Fork, facts: Facts) -> Bool {
+  var free: Facts = 0
+  for exit in between.exits { free |= exit.flips }
+  between.exits.any(exit => exit.flips == 0 and exit.condition.could_hold(facts, free))
 }

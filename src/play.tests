@@ -63,3 +63,16 @@ test "a choice that isn't on offer does nothing" {
   play.choose(dock_paths().chart, 4)
   expect play == play_from(1)
 }
+
+test "between conversations, the story ends just when no flipping could open an entry" {
+  (condition, is_over) = each(
+    ("night and rain", false),
+    ("night and not rain and not met", false),
+    ("night and met", true),
+    ("night and not night", true),
+  )
+  script = "~ game night\n~ game rain\n~ fact met\n[if {condition}] ~ entry a\n== a\n-> END"
+  paths = Analysis.new(script.lines()).paths else panic("too many facts")
+  play = Playthrough.from_row(paths, 0) else panic("the start is reachable")
+  expect play.now.status == if is_over { Status.ended } else { :choosing([0, 1]) }
+}

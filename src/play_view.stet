@@ -69,7 +69,7 @@ fn narrate(found: Analysis, event: Event) -> List<Run> {
       Run { text: "{speaker}: ", style: styles.speaker },
       Run { text: words },
     ]
-    :choice(_, _) | :passage(_) | :game_fact(_) => [
+    :choice(_, _) | :entry(_) | :passage(_) | :game_fact(_) => [
       Run { text: "> {inspector.describe(found, event)}", style: styles.choice },
     ]
     :assign(fact, value) => [Run { text: "  ({fact} is {value})", style: styles.muted }]

@@ -146,6 +146,44 @@ test "a route that's longer than the screen can be read by scrolling back" {
   expect shows(screen.press("\x1b[5~"), "1. Step 0")
 }
 
+test "play carries on between conversations, and entries and flips can be taken back" {
+  var screen = Screen.new(nightfall, (80, 40))
+  var frame = screen.press(ctrl('p'))
+  expect shows(frame, "1. Start ferryman (line 5)") and shows(frame, "2. Flip night (line 4)")
+  expect not shows(frame, "3. ") and shows(screen.press("1"), "Who are you?")
+
+  frame = screen.press("12")
+  expect shows(frame, "> Goodbye.") and shows(frame, "> The game makes night true")
+  expect shows(frame, "1. Start ferryman") and shows(frame, "2. Start inn")
+
+  frame = screen.press("231")
+  expect shows(frame, "> Start inn") and shows(frame, "> The game makes night false")
+  expect shows(frame, "You again.") and shows(frame, "1. Maren sent me.")
+  expect shows(frame, "2. Goodbye.") and shows(screen.press("1"), "The end.")
+
+  frame = screen.press("\x7f\x7f\x7f")
+  expect shows(frame, "yes night") and not shows(frame, "night false")
+  expect shows(frame, "1. Start ferryman") and shows(frame, "2. Start inn")
+}
+
+test "play from a line tries the facts of later visits" {
+  var screen = Screen.new(nightfall, (140, 24))
+  screen.go_to("You again.")
+  frame = screen.press(ctrl('p'))
+  expect shows(frame, "1 of 4 possible") and shows(frame, "From line 9, after 3 steps")
+}
+
+test "play from an entry begins with that entry on offer" {
+  var screen = Screen.new(nightfall)
+  screen.go_to("~ entry inn")
+  for key in [ctrl('p'), "f", "f", "f"] { expect shows(screen.press(key), "2. Start inn (line 6)") }
+}
+
+test "an entry to a missing passage is played as far as its dead end" {
+  var screen = Screen.new("~ entry gone")
+  expect shows(screen.press("{ctrl('p')}1"), "Dead end: there's nowhere")
+}
+
 test "with game facts but no entries, the first passage is offered once" {
   var screen = Screen.new("~ game night\n== a\n[if night] Ann: Late.\n-> END")
   var frame = screen.press(ctrl('p'))
