@@ -1,9 +1,11 @@
 // The state of the program, and what the writer can do to it. It knows nothing of files or keys.
 import ./analysis { Analysis }
+import ./chart { Chart }
 import ./clips { Position }
 import ./completion { Completion }
 import ./document { Document }
 import ./editor { Editor }
+import ./outline { Outline }
 import ./play { Playthrough }
 import ./renaming { written_name }
 import ./script_file { IdLimit, max_next_id }
@@ -13,6 +15,18 @@ pub data Suggestions { completion: Completion, selected: Size = 0 }
 
 // `selected` is a position among the choices on offer.
 pub data Game { playthrough: Playthrough, selected: Size = 0 }
+
+// When play begins at an entry, that's selected, since it may be far down a long list.
+pub fn Game.reset_selection(edit self, outline: Outline, chart: Chart) {
+  row = @playthrough.row
+  @selected = if @playthrough.transcript.is_empty()
+      and outline.lines[row].statement is :entry(_)
+      and @playthrough.choices(chart).find(row) is some(position) {
+    position
+  } else {
+    0
+  }
+}
 
 pub data RenameForm { heading: Size, name: Text, problem: Text = "" }
 
@@ -86,7 +100,9 @@ pub fn App.play_from_caret(edit self) {
   }
 
   if Playthrough.from_row(paths, row) is some(playthrough) {
-    @mode = :playing(Game { playthrough })
+    var game = Game { playthrough }
+    game.reset_selection(@analysis.outline, paths.chart)
+    @mode = :playing(game)
   } else {
     @notice = "No playthrough reaches this line, so there's nothing to play from."
   }

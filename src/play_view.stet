@@ -37,7 +37,7 @@ pub fn show(found: Analysis, edit game: Game) {
       else => return false
     }
 
-    if game.playthrough.now != before { game.selected = 0 }
+    if game.playthrough.now != before { game.reset_selection(found.outline, paths.chart) }
     true
   })
 }

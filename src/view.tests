@@ -179,6 +179,14 @@ test "play from an entry begins with that entry on offer" {
   for key in [ctrl('p'), "f", "f", "f"] { expect shows(screen.press(key), "2. Start inn (line 6)") }
 }
 
+test "play from the last of 50 entries shows it, and Enter starts it" {
+  var screen =
+    Screen.new("~ game x\n" + "~ entry a\n".repeat(49) + "~ entry b\n== a\n== b\nBob: Hi")
+  screen.go_to("~ entry b")
+  expect shows(screen.press(ctrl('p') + each("", "f", "1\x7f")), "50. Start b (line 51)")
+  expect shows(screen.press("\r"), "Bob: Hi")
+}
+
 test "an entry to a missing passage is played as far as its dead end" {
   var screen = Screen.new("~ entry gone")
   expect shows(screen.press("{ctrl('p')}1"), "Dead end: there's nowhere")
