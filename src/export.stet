@@ -5,8 +5,14 @@ import ./outline { Mistake, Outline }
 import ./script_file
 import ./syntax { Parsed }
 
-// Play begins at the first passage.
-data Story is Json { facts: List<Text>, passages: List<Passage> }
+// With no entries, play begins at the first passage.
+data Story is Json {
+  facts: List<Text>,
+  game_facts: List<Text>?,
+  entries: List<Jump>?,
+  passages: List<Passage>,
+}
+
 data Passage is Json { name: Text, steps: List<Step> }
 
 type Step = say(Say) | choice(Choice) | jump(Jump) | set(Assign)
@@ -26,20 +32,32 @@ pub fn Refusal.message(self) -> Text { "line {@row + 1}: {@mistake.message()}" }
 // passage.
 pub fn to_json(script: Document) -> Text {
   outline = Outline.new(script.texts())
-  var passages = List<Passage>()
+  var passages = List<Passage>(), entries = List<Jump>()
   for row, line in outline.lines {
     if outline.mistakes.get(row) is some(mistake) { fail Refusal { row, mistake } }
     if line.statement is :passage(name) { passages.push(Passage { name, steps: [] }) }
+    if line.statement is :entry(to) { entries.push(Jump { to, when: tests_of(line) }) }
     if step_of(line, script.lines[row].id) is some(step) {
       passages[passages.size - 1].steps.push(step)
     }
   }
 
-  json.pretty(json.encode(Story { facts: outline.facts.keys(), passages })) + "\n"
+  story = Story {
+    facts: outline.facts.keys(),
+    game_facts: if outline.game_facts.is_empty() { none } else { outline.game_facts.keys() },
+    entries: if entries.is_empty() { none } else { entries },
+    passages,
+  }
+
+  json.pretty(json.encode(story)) + "\n"
+}
+
+fn tests_of(line: Parsed) -> List<Test> {
+  line.tests.map(test => Test { fact: test.fact, value: test.value })
 }
 
 fn step_of(line: Parsed, id: Id?) -> Step? {
-  when = line.tests.map(test => Test { fact: test.fact, value: test.value })
+  when = tests_of(line)
   match line.statement {
     :speech(speaker, text) => :say(Say { id: label(id), speaker, text, when })
     :choice(text, to) => :choice(Choice { id: label(id), text, to, when })
