@@ -59,7 +59,8 @@ fn names_after(outline: Outline, lead: Str) -> List<Text>? {
   if text == "==" { return missing_passages(outline) }
 
   match (try text.strip_prefix("~")).trim() {
-    "" => ["set ", "clear ", "fact "]
+    "" => ["set ", "clear ", "fact ", "game ", "entry "]
+    "entry" => outline.passages.keys()
     "set" | "clear" => outline.facts.keys()
     else => []
   }

@@ -22,6 +22,16 @@ test "facts are offered in conditions and commands" {
   expect offered("~ s") == ["set "]
 }
 
+test "entries and game facts are completed, and END isn't offered to an entry" {
+  expect offered("~ g") == ["game "] and offered(each("~ e", "[if met] ~entry")) == ["entry "]
+  expect offered(each("~ entry ", "[if met] ~ entry d")) == ["dock2", "dock"]
+
+  outline = Outline.new(["~ game night", "~ entry nook"])
+  line = each("[if ni", "~ set n", "~ clear n")
+  expect at(outline, line, line.size)?.candidates == ["night"]
+  expect at(outline, "== n", 4)?.candidates == ["nook"]
+}
+
 test "a heading is offered the passages that are still to be written" {
   expect offered("== i") == ["island"]
 }
