@@ -6,6 +6,8 @@ import ./helpers { nightfall }
 import ./inspector
 import ./styles
 
+const sample: Str = embed "../examples/nightfall.dlg"
+
 // The rows are separated by slashes.
 fn analyze(script: Str) -> Analysis { Analysis.new(script.replace(" / ", "\n").lines()) }
 
@@ -123,3 +125,5 @@ test "no conversation follows a dead end" {
   expect marks(analyze("~ fact x / ~ entry b / == a / -> END / == b / [if x] Ann: Back. / ~ set x"))
     == "3× 4× 6× 7■"
 }
+
+test "the second sample has no marks" { expect marks(Analysis.new(sample.lines())) == "" }

@@ -1,16 +1,16 @@
 Writing a script
-  ~ fact met                  Declares a fact, which starts out false.
-  == dock                     Starts a passage. Play begins at the first one.
-  Ferryman: Who's there?      A spoken line.
-  ~ set met                   Makes a fact true, and ~ clear makes it false.
-  * Pay him. -> boat          A choice. Choices in a row are offered together,
-                              and if none is open, play goes on below them.
-  -> boat                     A jump. -> END finishes the conversation.
-  [if met and not paid] ...   A condition, or several, before the last four.
-  // A note                   A comment.
-
+  ~ fact met             Declares a fact, which starts out false.
+  ~ game night           A fact that the game may flip before a conversation.
+  == dock                A passage. With no entries, play begins at the first.
+  ~ entry dock           Starts a conversation there. Put it above passages.
+  Osk: Who's there?      A spoken line.
+  ~ set met              Makes a fact true, and ~ clear makes it false.
+  * Pay him. -> boat     A choice. Choices in a row are offered together,
+                         and if none is open, play goes on below them.
+  -> boat                A jump. -> END finishes the conversation.
+  [if met and not paid]  A condition, or several, before any of the last five.
+  // A note              A comment.
 Marks     ! mistake     ■ dead end     × unreachable
-
 Keys (^ is Ctrl)
   Tab  complete a name              Shift-arrows  select, or ^A for all
   ^P   play from the caret          ^X ^C ^V      cut, copy, paste

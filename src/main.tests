@@ -46,6 +46,18 @@ test "a line that's reworded in a later session is exported with the same identi
   })
 }
 
+const help: Str = embed "help.txt"
+
+test "all of the help fits on a screen of 80 by 24" with scenarios {
+  scenarios.run(main, autostart: false, () => {
+    editor = start_editor()
+    press(editor, "\x1bOP", "Esc back")
+    shown = screen(editor)
+    expect shown.contains("~ entry") and shown.contains("~ game")
+    for line in help.lines() { expect shown.contains(line) }
+  })
+}
+
 test "quitting asks about unsaved changes" with scenarios {
   answer = each("y", "n")
   scenarios.run(main, autostart: false, () => {
