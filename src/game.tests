@@ -8,9 +8,16 @@ import ./flow
 import ./helpers { rows_of }
 import ./play { Playthrough, Status }
 import ./script_file
-import ./stories { Item, fact_count, generate, script_of, speaker_on, words_on }
+import ./stories { Item, Kind, fact_count, generate, script_of, speaker_on, words_on }
 
-data Story is Json { facts: List<Text>, passages: List<Passage> }
+data Story is Json {
+  facts: List<Text>,
+  game_facts: List<Text> = [],
+  entries: List<Entry> = [],
+  passages: List<Passage>,
+}
+
+data Entry is Json { to: Text, when: List<Test> }
 data Passage is Json { name: Text, steps: List<Step> }
 data Test is Json { fact: Text, value: Bool }
 
@@ -32,22 +39,44 @@ data Spoken { id: Text, speaker: Text, text: Text }
 
 fn Step.spoken(self) -> Spoken { Spoken { id: @id, speaker: @speaker, text: @text } }
 
-type Stop = menu(List<Step>) | ended | ran_out | looping
+type Stop = menu(List<Step>) | between(open: List<Text>) | ended | ran_out | looping
 
 type Game {
   story: Story,
   facts: Map<Text, Bool>,
-  passage: Text,
+  // This is END between conversations.
+  passage: Text = "END",
+  has_begun: Bool = false,
   next: Size = 0,
   heard: List<Spoken> = [],
 }
 
 fn Game.load(exported: Str) -> Game {
   story = json.decode_strict<Story>(exported)
-  Game { facts: Map.of(story.facts, fact => (fact, false)), passage: story.passages[0].name, story }
+  var game = Game { facts: Map.of(story.facts, fact => (fact, false)), story }
+  if story.entries.is_empty() and story.game_facts.is_empty() { game.begin(story.passages[0].name) }
+  game
 }
 
-fn Game.passes(self, step: Step) -> Bool { step.when.all(test => @facts[test.fact] == test.value) }
+fn Game.begin(edit self, passage: Str) { (@passage, @next, @has_begun) = (passage, 0, true) }
+
+fn Game.between(self) -> Stop {
+  entries = @story.entries
+  if entries.is_empty() and not @has_begun { return :between([@story.passages[0].name]) }
+
+  could_open = entries.any(entry => entry.when.all(test => {
+    if @story.game_facts.has(test.fact) {
+      not entry.when.has(Test { ..test, value: not test.value })
+    } else {
+      @facts[test.fact] == test.value
+    }
+  }))
+
+  if not could_open { return :ended }
+  :between(entries.filter(entry => @passes(entry.when)).map(entry => entry.to))
+}
+
+fn Game.passes(self, when: [Test]) -> Bool { when.all(test => @facts[test.fact] == test.value) }
 
 fn Game.perform(edit self, step: Step) {
   if step.kind is "say" | "choice" { @heard.push(step.spoken()) }
@@ -57,17 +86,17 @@ fn Game.perform(edit self, step: Step) {
 
 fn Game.play_on(edit self) -> Stop {
   for _ in 0..=@story.passages.sum(passage => passage.steps.size) << fact_count {
-    if @passage == "END" { return :ended }
+    if @passage == "END" { return @between() }
     passage = @story.passages.first_where(each => each.name == @passage) else panic("it's missing")
     steps = passage.steps[@next..]
     step = steps.first() else return :ran_out
 
     menu = steps[..steps.find_where(each => each.kind != "choice") else steps.size]
-    offered = menu.filter(choice => @passes(choice))
+    offered = menu.filter(choice => @passes(choice.when))
     if not offered.is_empty() { return :menu(offered) }
 
     @next += 1
-    if @passes(step) { @perform(step) }
+    if @passes(step.when) { @perform(step) }
   }
 
   :looping
@@ -84,15 +113,15 @@ fn spoken_on(story: [Item], saved: [Str], rows: [Size]) -> List<Spoken> {
 
 // The lines are written from the bottom up, so that their identifiers aren't in the order of rows.
 fn written_backward(script: Str) -> Document {
-  tagged = script_file.write(script_file.read(script.lines().reversed().join("\n")))
+  tagged = script_file.write(script_file.read(script.lines().reversed().join("\n") + "\n"))
   script_file.read(tagged.lines().reversed().join("\n"))
 }
 
 test "a game that plays the export says what the playthrough does" (seed: Int, picks: [u8; 12]) {
-  story = generate(seed)
+  story = generate(seed, each(Kind.all))
   script = written_backward(script_of(story, seed, has_mistakes: false))
   missing = story.count(item => item.action is :heading(_))
-  if story.find_where(item => item.action == :choice(missing) or item.action == :jump(missing))
+  if story.find_where(item => item.action is :choice(to) | :jump(to) | :entry(to) and to == missing)
       is some(row) {
     expect export.to_json(script) fails Refusal { row, mistake: :unknown_passage(_) }
     return
@@ -103,7 +132,10 @@ test "a game that plays the export says what the playthrough does" (seed: Int, p
   paths = found.paths else panic("too many facts")
   var playthrough = Playthrough.from_row(paths, 0) else panic("the start is reachable")
   var game = Game.load(export.to_json(script))
-  expect game.story.facts.map(fact => "~ fact {fact}")
+  declared = script.lines.map(line => line.text).filter(text => text.starts_with("~ game "))
+  expect game.story.game_facts.map(fact => "~ game {fact}") == declared
+  expect game.story.facts[..declared.size] == game.story.game_facts
+  expect game.story.facts[declared.size..].map(fact => "~ fact {fact}")
     == script.lines[story.size..].map(line => line.text)
 
   for pick in picks {
@@ -119,6 +151,19 @@ test "a game that plays the export says what the playthrough does" (seed: Int, p
       expect game.facts[name] == flow.is_true(number, playthrough.now.state.facts)
     }
 
+    if stop is :between(open) {
+      names = open + game.story.game_facts
+      expect playthrough.choices(paths.chart)
+          .filter_map(row => script.lines[row].text.words().last().map(word => copy word))
+        == names
+
+      position = pick % names.size
+      name = names[position]
+      if position < open.size { game.begin(name) } else { game.facts[name] = not game.facts[name] }
+      playthrough.choose(paths.chart, position)
+      continue
+    }
+
     :menu(offered) = stop else {
       expect playthrough.now.status == if stop is :ended { Status.ended } else { :dead_end }
       return
@@ -132,7 +177,7 @@ test "a game that plays the export says what the playthrough does" (seed: Int, p
 }
 
 test "the export has every spoken line once, even those that no player reaches" (seed: Int) {
-  story = generate(seed)
+  story = generate(seed, each(Kind.all))
   missing = story.count(item => item.action is :heading(_))
   script = written_backward(script_of(story, seed, has_mistakes: false) + "== p{missing}")
   steps = Game.load(export.to_json(script)).story.passages.flat_map(passage => passage.steps)

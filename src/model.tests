@@ -1,16 +1,16 @@
 // Compares the analysis and the playthrough with a slow model, which plays generated stories a line
 // at a time. The model shares no code with the program.
 import ./analysis { Analysis, Finding, Paths }
-import ./chart { Chart }
-import ./flow
+import ./chart { Chart, Event }
+import ./flow { Facts }
 import ./helpers { rows_of }
 import ./play { Playthrough, Status }
 import ./reach { Certainty }
-import ./stories { Item, fact_count, generate, script_of }
+import ./stories { Item, Kind, fact_count, generate, script_of }
 
 type Known = [Bool; fact_count]
 
-// A player who is about to read a row.
+// A player who is about to read a row. Row 0 is between conversations, unless it's a heading.
 data Player { row: Size, known: Known }
 
 type Outcome = goes_on(Player) | stops | runs_out
@@ -20,7 +20,14 @@ data Move { played: Size?, outcome: Outcome }
 
 fn Item.passes(self, known: Known) -> Bool { @tests.all(((fact, value)) => known[fact] == value) }
 
+fn has_entries(story: [Item]) -> Bool { story.any(item => item.action is :entry(_)) }
+
+fn is_between(story: [Item], player: Player) -> Bool {
+  player.row == 0 and story[0].action is not :heading(_)
+}
+
 fn go_to(story: [Item], target: Int, known: Known) -> Outcome {
+  if target == -1 and has_entries(story) { return :goes_on(Player { row: 0, known }) }
   row = story.find_where(item => item.action == :heading(target)) else return :stops
   :goes_on(Player { row, known })
 }
@@ -47,7 +54,44 @@ fn menu_moves(story: [Item], player: Player) -> List<Move> {
   }
 }
 
+fn starts(story: [Item], known: Known) -> List<Move> {
+  var offered = List<Move>()
+  for row, item in story {
+    if item.action is :entry(target) and item.passes(known) {
+      offered.push(Move { played: row, outcome: go_to(story, target, known) })
+    } else if item.action is :heading(0) and not has_entries(story) {
+      offered.push(Move { played: row, outcome: go_to(story, 0, known) })
+    }
+  }
+
+  offered
+}
+
+fn flips(story: [Item], known: Known) -> List<Move> {
+  var offered = List<Move>()
+  for row, item in story {
+    :game_fact(fact) = item.action else continue
+    var flipped = known
+    flipped[fact] = not known[fact]
+    offered.push(Move { played: row, outcome: :goes_on(Player { row: 0, known: flipped }) })
+  }
+
+  offered
+}
+
+fn can_start(story: [Item], known: Known, flips_left: Int = fact_count) -> Bool {
+  starts(story, known).size > 0
+    or (flips_left > 0 and flips(story, known).any(move => {
+      move.outcome is :goes_on(next) and can_start(story, next.known, flips_left - 1)
+    }))
+}
+
 fn moves(story: [Item], player: Player) -> List<Move> {
+  if is_between(story, player) {
+    if not can_start(story, player.known) { return [Move { played: none, outcome: :stops }] }
+    return starts(story, player.known) + flips(story, player.known)
+  }
+
   item = story[player.row]
   var known = player.known
   if item.action is :choice(_) { return menu_moves(story, player) }
@@ -79,25 +123,53 @@ fn all_players(story: [Item], first: Player) -> List<Player> {
 }
 
 fn can_stop(story: [Item], from: Player) -> Bool {
-  all_players(story, from)
-    .any(player => moves(story, player).any(move => move.outcome is not :goes_on(_)))
+  all_players(story, from).any(
+    player => is_between(story, player)
+      or moves(story, player).any(move => move.outcome is not :goes_on(_))
+  )
 }
 
-fn is_menu(story: [Item], options: [Move]) -> Bool {
-  options[0].played is some(row) and story[row].action is :choice(_)
+fn is_menu(story: [Item], player: Player, options: [Move]) -> Bool {
+  options[0].played is some(row) and (story[row].action is :choice(_) or is_between(story, player))
+}
+
+// A heading that's on offer hasn't been reached yet.
+fn can_play(story: [Item], player: Player, row: Size) -> Bool {
+  if story[row].action is :heading(_) { return player.row == row }
+  moves(story, player).any(move => move.played == row)
+}
+
+fn known_in(found: Analysis, facts: Facts) -> Known {
+  var known = [false; fact_count]
+  for fact in 0..fact_count {
+    known[fact] = flow.is_true(found.outline.facts["f{fact}"], facts)
+  }
+
+  known
+}
+
+// One step of a route: the row to pick, and what the facts are said to be then.
+data Told { row: Size, known: Known }
+
+fn told(found: Analysis, route: [Event]) -> List<Told> {
+  route.map(event => Told { row: event.row, known: known_in(found, event.facts) })
+}
+
+fn Move.obeys(self, step: Told) -> Bool {
+  @played == step.row and not (@outcome is :goes_on(next) and next.known != step.known)
 }
 
 // A player who makes this many moves without a choice is going round in circles.
 fn patience(story: [Item]) -> Int { story.size << fact_count }
 
 // Returns whether a newcomer who makes just these choices goes on to play the row.
-fn gets_there(story: [Item], choices: [Size], row: Size) -> Bool {
+fn gets_there(story: [Item], choices: [Told], row: Size) -> Bool {
   var player = newcomer, made = 0
   for _ in 0..patience(story) * (choices.size + 1) {
     var options = moves(story, player)
-    if made == choices.size and options.any(move => move.played == row) { return true }
-    if is_menu(story, options) {
-      options.retain(move => move.played == choices.get(made))
+    if made == choices.size and can_play(story, player, row) { return true }
+    if is_menu(story, player, options) {
+      options.retain(move => made < choices.size and move.obeys(choices[made]))
       made += 1
     }
 
@@ -131,28 +203,29 @@ fn rows_marked(found: Analysis, is_wanted: fn(Finding) -> Bool) -> Set<Size> {
 }
 
 test "reachability, routes and facts agree with the model" (seed: Int) {
-  story = generate(seed)
+  story = generate(seed, each(Kind.all))
   script = script_of(story, seed)
   found = Analysis.new(script.lines())
-  declared = script.count("~ fact")
+  declared = script.count("~ fact") + story.count(item => item.action is :game_fact(_))
   everyone = all_players(story, newcomer)
   for row, item in story {
-    if item.action is :blank { continue }
-    players = everyone.filter(player => moves(story, player).any(move => move.played == row))
+    if item.action is :blank | :game_fact(_) { continue }
+    players = everyone.filter(player => can_play(story, player, row))
     expect found.findings[row].any(finding => finding.kind() is :unreachable) == players.is_empty()
     expect (found.route_to(row) is none) == players.is_empty()
 
     choices = found.route_to(row) else continue
-    expect gets_there(story, rows_of(choices), row)
+    expect gets_there(story, told(found, choices), row)
     expect found.knowledge_at(row)
       == Map.of_pairs(List.filled_by(declared, fact => ("f{fact}", certainty(players, fact))))
   }
 }
 
 test "dead ends agree with the model, in stories that have each kind" {
+  kind = each(Kind.all)
   var stories_running_out = 0, stories_with_traps = 0, endless_stories = 0
   for seed in 0..1000 {
-    story = generate(seed)
+    story = generate(seed, kind)
     var running_out = Set<Size>(), traps = Set<Size>()
     for player in all_players(story, newcomer) {
       for move in moves(story, player) {
@@ -169,21 +242,23 @@ test "dead ends agree with the model, in stories that have each kind" {
     expect rows_marked(found, finding => finding is :falls_off(_)) == running_out
     expect rows_marked(found, finding => finding is :trap(_)) == traps
     for row, item in story {
-      is_missing = item.action is :choice(to) | :jump(to)
+      is_missing = item.action is :choice(to) | :jump(to) | :entry(to)
         and to >= 0
         and go_to(story, to, newcomer.known) is :stops
       expect found.findings[row].any(finding => finding is :mistake(:unknown_passage(_)))
         == is_missing
     }
 
-    expect found.findings[0].has(:endless_story) == not can_stop(story, newcomer)
+    endless: List<Size> = if can_stop(story, newcomer) { [] } else { [0] }
+    expect rows_marked(found, finding => finding is :endless_story).keys() == endless
 
     if not running_out.is_empty() { stories_running_out += 1 }
     if not traps.is_empty() { stories_with_traps += 1 }
     if not can_stop(story, newcomer) { endless_stories += 1 }
   }
 
-  expect stories_running_out >= 10 and stories_with_traps >= 10 and endless_stories >= 10
+  expect stories_running_out >= 10 and stories_with_traps >= 10
+  if kind is :plain { expect endless_stories >= 10 }
 }
 
 // Makes the same choices in the playthrough and in the model, and compares what they play.
@@ -199,7 +274,7 @@ fn expect_same_play(
   while outcome is :goes_on(player) {
     options = moves(story, player)
     var position: Size = 0
-    if is_menu(story, options) {
+    if is_menu(story, player, options) {
       expect rows_of(game.transcript) == transcript
       expect game.choices(chart) == options.filter_map(move => move.played)
       position = (picks.get(made) else return) % options.size
@@ -210,11 +285,13 @@ fn expect_same_play(
       return
     }
 
-    if options[position].played is some(row) and story[row].action is not :blank | :heading(_) {
+    if options[position].played is some(row)
+        and (story[row].action is not :blank | :heading(_) or is_between(story, player)) {
       transcript.push(row)
       is_ended = story[row].action is :choice(-1) | :jump(-1)
     }
 
+    if is_between(story, player) { is_ended = not can_start(story, player.known) }
     outcome = options[position].outcome
     idle += 1
   }
@@ -224,26 +301,20 @@ fn expect_same_play(
 }
 
 fn starting_facts(found: Analysis, paths: Paths, game: Playthrough) -> Known {
-  facts = paths.search.reach.visits[game.entrances[game.entrance]].state.facts
-  var known = [false; fact_count]
-  for fact in 0..fact_count {
-    known[fact] = flow.is_true(found.outline.facts["f{fact}"], facts)
-  }
-
-  known
+  known_in(found, paths.search.reach.visits[game.entrances[game.entrance]].state.facts)
 }
 
 test "from any row, a playthrough tries each player who gets there, and agrees with the model" (
   seed: Int,
   picks: [u8; 8],
 ) {
-  story = generate(seed)
+  story = generate(seed, each(Kind.all))
   found = Analysis.new(script_of(story, seed).lines())
   paths = found.paths else panic("too many facts")
   everyone = all_players(story, newcomer)
   for row, item in story {
-    if item.action is :blank { continue }
-    var untried = everyone.filter(player => moves(story, player).any(move => move.played == row))
+    if item.action is :blank | :game_fact(_) { continue }
+    var untried = everyone.filter(player => can_play(story, player, row))
     from_row = Playthrough.from_row(paths, row)
     expect (from_row is none) == untried.is_empty()
 
@@ -251,7 +322,7 @@ test "from any row, a playthrough tries each player who gets there, and agrees w
     for _ in 0..game.entrances.size {
       known = starting_facts(found, paths, game)
       player = untried.find_where(each => each.known == known) else panic("no player has these")
-      expect gets_there(story, rows_of(paths.choices_to(game.entrances[game.entrance])), row)
+      expect gets_there(story, told(found, paths.choices_to(game.entrances[game.entrance])), row)
       expect_same_play(story, paths.chart, game, untried.remove(player), picks)
       game.try_other_facts(paths)
     }
@@ -261,13 +332,13 @@ test "from any row, a playthrough tries each player who gets there, and agrees w
 }
 
 // Returns whether a newcomer who makes just these choices has then run out, or can never stop.
-fn gets_stuck(story: [Item], choices: [Size]) -> Bool {
+fn gets_stuck(story: [Item], choices: [Told]) -> Bool {
   var player = newcomer, made = 0
   for _ in 0..patience(story) * (choices.size + 1) {
     var options = moves(story, player)
-    if is_menu(story, options) {
+    if is_menu(story, player, options) {
       if made == choices.size { break }
-      options.retain(move => move.played == choices[made])
+      options.retain(move => move.obeys(choices[made]))
       made += 1
     }
 
@@ -280,12 +351,13 @@ fn gets_stuck(story: [Item], choices: [Size]) -> Bool {
 }
 
 test "the choices that are shown for a dead end get a player stuck" (seed: Int) {
-  story = generate(seed)
+  story = generate(seed, each(Kind.all))
   found = Analysis.new(script_of(story, seed).lines())
   for row, findings in found.findings {
     for finding in findings {
       if finding is not :falls_off(_) | :trap(_) { continue }
-      expect found.route_into(row, finding) is some(choices) and gets_stuck(story, rows_of(choices))
+      expect found.route_into(row, finding) is some(choices)
+        and gets_stuck(story, told(found, choices))
     }
   }
 }

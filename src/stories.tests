@@ -6,11 +6,27 @@ pub const fact_count = 3
 
 // Passages are numbered. -1 is END, and a number past the last passage is a missing one. A blank is
 // any row that play passes over.
-pub type Action = heading(Int) | blank | say | assign(Size, Bool) | choice(Int) | jump(Int)
+pub type Action =
+  | heading(Int)
+  | blank
+  | say
+  | assign(Size, Bool)
+  | choice(Int)
+  | jump(Int)
+  | entry(Int)
+  | game_fact(Size)
 
 pub data Item { action: Action, tests: List<(Size, Bool)> = [] }
 
-pub fn generate(seed: Int) -> List<Item> {
+// What a story has above its first passage.
+pub table Kind | has_entries: Bool | has_game_facts: Bool {
+  plain        | false             | false
+  entries      | true              | false
+  game_facts   | false             | true
+  both         | true              | true
+}
+
+pub fn generate(seed: Int, kind: Kind) -> List<Item> {
   var rng = random.new(seed), story = List<Item>()
   passages = 1 + rng.below(5)
   for number in 0..passages {
@@ -25,13 +41,29 @@ pub fn generate(seed: Int) -> List<Item> {
         else => :jump(target)
       }
 
-      count = if action is :blank { 0 } else { [0, 0, 1, 1, 2][rng.below(5)] }
-      tests = List.filled_by(count, _ => (Size(rng.below(fact_count)), rng.below(2) == 0))
-      story.push(Item { action, tests })
+      story.push(Item { action, tests: if action is :blank { [] } else { draw_tests(edit rng) } })
     }
   }
 
-  story
+  var top = List<Item>()
+  if kind.has_entries {
+    for _ in 0..=rng.below(4) {
+      target = if rng.below(20) == 0 { passages } else { rng.below(passages) }
+      top.push(Item { action: :entry(target), tests: draw_tests(edit rng) })
+    }
+  }
+
+  if kind.has_game_facts {
+    for fact in 0..=rng.below(2) { top.push(Item { action: :game_fact(fact) }) }
+  }
+
+  rng.shuffle(edit top)
+  if top.is_empty() { story } else { [Item { action: :blank }] + top + story }
+}
+
+fn draw_tests(edit rng: random.Rng) -> List<(Size, Bool)> {
+  count = [0, 0, 1, 1, 2][rng.below(5)]
+  List.filled_by(count, _ => (Size(rng.below(fact_count)), rng.below(2) == 0))
 }
 
 pub fn passage_name(number: Int) -> Text {
@@ -53,10 +85,13 @@ const mistaken_rows: List<Text> = [
   "== a b",
   "A: [if f0] Hi",
   "* Go [if f0] -> END",
+  "~ entry END",
+  "[if ghost] ~ entry p0",
+  "[if f0] ~ game f2",
 ]
 
-// The facts are declared last, so that an item's position is its row. There are up to 12, in any
-// order.
+// The other facts are declared last, so that an item's position is its row. There are up to 12 in
+// all, in any order.
 pub fn script_of(story: [Item], seed: Int, has_mistakes: Bool = true) -> Text {
   var rng = random.new(seed), script = ""
   blanks = if has_mistakes { harmless_rows + mistaken_rows } else { harmless_rows }
@@ -73,10 +108,15 @@ pub fn script_of(story: [Item], seed: Int, has_mistakes: Bool = true) -> Text {
       :assign(fact, false) => "{condition}~ clear f{fact}\n"
       :choice(target) => "{star}{words_on(row)} -> {passage_name(target)}\n"
       :jump(target) => "{condition}-> {passage_name(target)}\n"
+      :entry(target) => "{condition}~ entry {passage_name(target)}\n"
+      :game_fact(fact) => "~ game f{fact}\n"
     })
   }
 
-  var declarations = List.filled_by([fact_count, 7, 12][rng.below(3)], fact => "~ fact f{fact}\n")
+  var declarations = List
+    .filled_by([fact_count, 7, 12][rng.below(3)], fact => Size(fact))
+    .filter(fact => story.all(item => item.action != :game_fact(fact)))
+    .map(fact => "~ fact f{fact}\n")
   rng.shuffle(edit declarations)
   script + declarations.join("")
 }
