@@ -1,7 +1,7 @@
 // Keeps the jumps to a passage pointing at it while its heading is rewritten. Here, choices and
 // entries count as jumps.
 import ./outline { Mistake, Outline }
-import ./syntax { arrow, has_new_last_word, has_new_name, is_name, is_redirected }
+import ./syntax { arrow, has_new_last_word, has_new_name, is_passage_name, is_redirected }
 
 // One change to a heading, however many keys it takes. The jumps are found once, before the first.
 // Otherwise a name that's typed on the way to the new one could pick up another passage's jumps.
@@ -19,8 +19,8 @@ pub type Renaming {
   // If the row is two headings that have been run together, their names.
   pub readonly joined_names: List<Text> = [],
 }
-  claim @joined_jumps.is_empty() or is_name(@old_name)
-  claim not @jumps.has(@heading) and (@jumps.is_empty() or is_name(@old_name))
+  claim @joined_jumps.is_empty() or is_passage_name(@old_name)
+  claim not @jumps.has(@heading) and (@jumps.is_empty() or is_passage_name(@old_name))
   claim every i in 0..@jumps.size {
     every j in 0..i { @jumps[j] < @jumps[i] }
   }
@@ -176,7 +176,11 @@ pub fn Renaming.follow(self, jump_text: Str, heading_text: Str) -> Text {
   claim @jumps.is_empty() or has_followed(self, heading_text, jump_text, result)
 
   name = @new_name(heading_text) else @old_name
-  if syntax.parse(jump_text).statement is :entry(_) { return with_last_word(jump_text, name) }
+  if syntax.parse(jump_text).statement is :entry(_) {
+    entry = with_last_word(jump_text, name)
+    proof syntax.renamed_entry_leads_to_name(jump_text, entry, name)
+    return entry
+  }
 
   text = with_name_after(arrow, jump_text, name)
   proof syntax.renamed_jump_leads_to_name(jump_text, text, name)
@@ -184,7 +188,7 @@ pub fn Renaming.follow(self, jump_text: Str, heading_text: Str) -> Text {
 }
 
 pub spec fn can_be_named(texts: [Str], heading: Size, name: Str) -> Bool {
-  is_name(name) and name != syntax.end_name and not is_taken(texts, heading, name)
+  is_passage_name(name) and not is_taken(texts, heading, name)
 }
 
 // Returns the text of a heading with a new name, or fails if the passage can't have that name.

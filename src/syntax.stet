@@ -1,5 +1,5 @@
 // Reads one line of a script. What a line says never depends on the lines around it.
-part proofs/syntax
+part proofs/entries, proofs/syntax
 
 import unicode
 
@@ -49,6 +49,8 @@ pub fn is_name_char(c: Char) -> Bool {
 pub fn is_name(text: Str) -> Bool {
   not text.is_empty() and text.char_list().all(c => is_name_char(c))
 }
+
+pub spec fn is_passage_name(text: Str) -> Bool { is_name(text) and text != end_name }
 
 fn read_name(text: Str) -> Text {
   claim succeeds == is_name(text.trim())
@@ -196,7 +198,7 @@ fn read_line(line: Str) -> Parsed {
 }
 
 pub fn parse(line: Str) -> Parsed {
-  claim if result.statement is :passage(name) { is_name(name) }
+  claim if result.statement is :passage(name) { is_passage_name(name) }
 
   read_line(line) catch flaw { Parsed { statement: :malformed(flaw) } }
 }

@@ -1,0 +1,188 @@
+// Why an entry whose last word is replaced reads as the same entry with the new name.
+part of syntax
+
+// The two are the same up to a tilde, after which they have these two endings.
+spec fn share_tilde(one: [u8], other: [u8], ending: [u8], new_ending: [u8]) -> Bool {
+  at = one.size - ending.size
+  at >= 1
+    and one[at - 1] == '~'
+    and one[at..] == ending
+    and other == one[..at] + new_ending
+    and is_trimmed_at_end(ending)
+    and is_trimmed_at_end(new_ending)
+}
+
+spec fn is_suffix(text: [u8], ending: [u8]) -> Bool {
+  ending.size <= text.size and text[text.size - ending.size..] == ending
+}
+
+proof fn trim_leaves_suffix(text: [u8]) {
+  claim if is_trimmed_at_end(text) { is_suffix(text, text.trim()) }
+}
+
+proof fn conditions_leave_suffix(text: Str) {
+  claim if is_trimmed_at_end(text) { is_suffix(text, after_conditions(text)) }
+  decreases text.size
+
+  if text.strip_prefix("[") is some(opened) and opened.cut(']').1 is some(closed) {
+    trim_leaves_suffix(closed)
+  }
+
+  if read_condition(text) returns (_, rest) and opens_condition(rest) {
+    conditions_leave_suffix(rest)
+  }
+}
+
+proof fn trimmed_share_tilde(one: [u8], other: [u8], ending: [u8], new_ending: [u8]) {
+  require share_tilde(one, other, ending, new_ending)
+  claim share_tilde(one.trim(), other.trim(), ending, new_ending)
+}
+
+proof fn same_condition(one: Str, other: Str, ending: [u8], new_ending: [u8]) {
+  require share_tilde(one, other, ending, new_ending)
+  claim if read_condition(one) returns (tests, rest) and rest.size > ending.size {
+    read_condition(other) returns (new_tests, new_rest)
+      and new_tests == tests
+      and share_tilde(rest, new_rest, ending, new_ending)
+  }
+
+  if one.bytes[0] == '['
+      and one.bytes[1..].find(']') is some(close)
+      and close + 2 < one.size - ending.size {
+    prove other.bytes[1..].find(']') == close
+    prove other.bytes[1..][..close] == one.bytes[1..][..close]
+    trimmed_share_tilde(one.bytes[close + 2..], other.bytes[close + 2..], ending, new_ending)
+  }
+}
+
+proof fn same_opening(one: Str, other: Str, ending: [u8], new_ending: [u8]) {
+  require share_tilde(one, other, ending, new_ending)
+  claim opens_condition(one) == opens_condition(other)
+}
+
+proof fn same_conditions(one: Str, other: Str, ending: [u8], new_ending: [u8]) {
+  require share_tilde(one, other, ending, new_ending)
+  claim if has_good_conditions(one) and after_conditions(one).size > ending.size {
+    has_good_conditions(other)
+      and tests_in(other) == tests_in(one)
+      and share_tilde(after_conditions(one), after_conditions(other), ending, new_ending)
+  }
+
+  decreases one.size
+
+  same_condition(one, other, ending, new_ending)
+  if read_condition(one) returns (_, rest) {
+    conditions_leave_suffix(rest)
+    if rest.size > ending.size and read_condition(other) returns (_, new_rest) {
+      same_opening(rest, new_rest, ending, new_ending)
+      if opens_condition(rest) { same_conditions(rest, new_rest, ending, new_ending) }
+    }
+  }
+}
+
+spec fn is_last_word(text: [u8], word: [u8]) -> Bool {
+  word.size < text.size and is_suffix(text, word) and is_gap(text[text.size - word.size - 1])
+}
+
+// Apart from gaps, it has just the keyword, which starts at `first`, and then the name.
+spec fn spells_entry(command: [u8], first: Int, name: [u8]) -> Bool {
+  0 <= first < command.size - name.size - 5
+    and command[first..first + 5] == "entry"
+    and is_last_word(command, name)
+    and every at in 0..command.size - name.size { first <= at < first + 5 or is_gap(command[at]) }
+}
+
+proof fn entry_is_spelled(command: Str) {
+  require is_trimmed_at_end(command)
+  claim if read_command(command) returns :entry(name) {
+    is_name(name) and spells_entry(command, command.size - command.trim().size, name)
+  }
+
+  trim_leaves_suffix(command)
+  if command.trim().strip_prefix("entry") is some(rest) { trim_leaves_suffix(rest) }
+}
+
+proof fn spelled_entry_is_read(command: Str, first: Int, name: Str) {
+  require spells_entry(command, first, name), is_passage_name(name)
+  claim read_command(command) returns :entry(target) and target == name
+
+  name_is_plain(name)
+  prove command.bytes[first] == command.bytes[first..first + 5][0]
+  trims_to(command, first, command.size)
+  trims_to(
+    command.trim().bytes[5..],
+    command.size - name.size - first - 5,
+    command.size - first - 5,
+  )
+}
+
+proof fn entry_ends_with_name(line: Str) {
+  claim if read_line(line) returns parsed and parsed.statement is :entry(name) {
+    is_name(name) and is_last_word(line.trim(), name)
+  }
+
+  conditions_leave_suffix(line.trim())
+  if read_conditions(line.trim()) returns (_, text) and text.strip_prefix("~") is some(command) {
+    entry_is_spelled(command)
+  }
+}
+
+proof fn same_entry(one: Str, other: Str, old_name: Str, name: Str) {
+  require is_last_word(one.trim(), old_name), is_passage_name(name)
+  require other.trim() == one.trim().bytes[..one.trim().size - old_name.size] + name
+  claim if read_line(one) returns before
+      and before.statement is :entry(target)
+      and target == old_name {
+    read_line(other) returns now and is_redirected(before, now, name)
+  }
+
+  conditions_leave_suffix(one.trim())
+  if read_conditions(one.trim()) returns (_, text)
+      and text.strip_prefix("~") is some(command)
+      and read_command(command) returns :entry(target)
+      and target == old_name {
+    entry_is_spelled(command)
+    name_is_plain(name)
+    same_conditions(
+      one.trim(),
+      other.trim(),
+      command,
+      command.bytes[..command.size - old_name.size] + name,
+    )
+    if read_conditions(other.trim()) returns (_, new_text)
+        and new_text.strip_prefix("~") is some(new_command) {
+      spelled_entry_is_read(new_command, command.size - command.trim().size, name)
+    }
+  }
+}
+
+pub proof fn renamed_entry_leads_to_name(before: Str, now: Str, name: Str) {
+  require has_new_last_word(before, now, name)
+  claim if is_passage_name(name) and parse(before).statement is :entry(_) {
+    is_redirected(parse(before), parse(now), name)
+  }
+
+  if is_passage_name(name) and parse(before).statement is :entry(old_name) {
+    entry_ends_with_name(before)
+    name_is_plain(old_name)
+    name_is_plain(name)
+    last_word_is_replaced(before, now, old_name, name)
+    same_entry(before, now, old_name, name)
+  }
+}
+
+proof fn last_word_is_replaced(before: Str, now: Str, old_name: [u8], name: Str) {
+  require has_new_last_word(before, now, name), is_last_word(before.trim(), old_name)
+  require is_plain(old_name), is_plain(name)
+  claim now.trim() == before.trim().bytes[..before.trim().size - old_name.size] + name
+
+  first = before.bytes.find_where(byte => not is_gap(byte)) else 0
+  end = before.trim_end().size
+  trims_to(before, first, end)
+  prove every at in end - old_name.size..end {
+    before.bytes[at] == old_name[at - end + old_name.size]
+  }
+
+  prove before.bytes[..end].find_last_where(byte => is_gap(byte)) == end - old_name.size - 1
+  trims_to(now, first, end - old_name.size + name.size)
+}
