@@ -33,7 +33,7 @@ pub data Site {
 }
 
 pub type Chart {
-  // The first three are the start, `ending` and `nowhere`.
+  // The first three are the start (which may be `between`), `ending` and `nowhere`.
   pub readonly forks: List<Fork>,
   pub readonly sites: List<Site>,
   // Where each row is played. A row above the first passage is between conversations, or has none
@@ -55,9 +55,14 @@ spec fn has_a_row_for_each_exit(site: Site, fork: Fork) -> Bool {
     }
 }
 
+// It's part of a conversation, where the game changes no fact.
+spec fn is_in_conversation(fork: Fork) -> Bool {
+  not fork.is_between and every exit in fork.exits { exit.flips == 0 }
+}
+
 // Play either has somewhere to go from this fork, or always runs out of the passage here.
 spec fn is_finished(site: Site, fork: Fork) -> Bool {
-  not fork.is_between
+  is_in_conversation(fork)
     and if site.falls_off is none {
       fork.fallback is not none
     } else {
@@ -89,7 +94,7 @@ spec fn is_open(draft: Draft, row: Int) -> Bool {
   last = draft.forks.size - 1
   is_drafted(draft, last)
     and draft.forks[last].fallback is none
-    and not draft.forks[last].is_between
+    and is_in_conversation(draft.forks[last])
     and (draft.sites[last].is_menu or draft.sites[last].exits.is_empty())
     and every exit in draft.sites[last].exits { exit < row }
 }

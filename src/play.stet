@@ -1,7 +1,7 @@
 // Plays a story from one of its rows, with the facts of a real route to that row.
 import ./analysis { Paths, is_played }
 import ./chart { Chart, Event, ending }
-import ./flow { Facts, Fork, State, after, leads_to, open_ways, step }
+import ./flow { Exit, FactNumber, Facts, Fork, State, after, is_true, leads_to, open_ways, step }
 import ./reach
 
 pub type Status =
@@ -123,9 +123,43 @@ fn run(chart: Chart, from: State, first_row: Size, edit transcript: List<Event>)
   Pause { state, status: :looping, played: transcript.size }
 }
 
+spec fn can_flip(exits: [Exit], fact: FactNumber) -> Bool {
+  any exit in exits { is_true(fact, exit.flips) }
+}
+
+spec fn differ_by_flips(exits: [Exit], one: Facts, other: Facts) -> Bool {
+  every fact: FactNumber {
+    is_true(fact, one) == is_true(fact, other) or can_flip(exits, fact)
+  }
+}
+
+proof fn masks_agree(one: Facts, other: Facts, free: Facts) {
+  claim ((other & ~free) == (one & ~free)) == every fact in 0..flow.max_facts {
+    is_true(fact, one) == is_true(fact, other) or is_true(fact, free)
+  }
+}
+
 // Returns whether a conversation is open at this fork, or some flipping would open one.
 fn could_start(between: Fork, facts: Facts) -> Bool {
+  claim result == any other: Facts {
+    differ_by_flips(between.exits, facts, other)
+      and any exit in between.exits { exit.flips == 0 and exit.condition.holds(other) }
+  }
+
   var free: Facts = 0
-  for exit in between.exits { free |= exit.flips }
+  for done, exit in between.exits {
+    invariant every fact: FactNumber {
+      is_true(fact, free) == can_flip(between.exits[..done], fact)
+    }
+
+    free |= exit.flips
+  }
+
+  prove every other: Facts {
+    differ_by_flips(between.exits, facts, other) == ((other & ~free) == (facts & ~free))
+  } by {
+    masks_agree(facts, other, free)
+  }
+
   between.exits.any(exit => exit.flips == 0 and exit.condition.could_hold(facts, free))
 }

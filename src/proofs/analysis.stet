@@ -1,8 +1,8 @@
 // What the marks mean for a player. These follow from the claims on Analysis.
 part of analysis
 
-// A player who stops anywhere but at END, at a missing passage or before any passage has been
-// written, has run out of a passage that's marked.
+// A player who stops anywhere but between conversations, at END, at a missing passage or before any
+// passage has been written, has run out of a passage that's marked.
 pub proof fn no_player_runs_out_unmarked(found: Analysis, ways: [Size]) {
   claim if found.paths is some(paths)
       and after(paths.chart.forks, ways) is some(state)
@@ -18,7 +18,8 @@ pub proof fn no_player_runs_out_unmarked(found: Analysis, ways: [Size]) {
   }
 }
 
-// A player who can never stop has made a choice that's marked, unless the whole story is.
+// A player who can never stop has made a choice or started a conversation that's marked, unless the
+// whole story is.
 pub proof fn no_player_is_trapped_unmarked(found: Analysis, ways: [Size]) {
   claim if found.paths is some(paths)
       and after(paths.chart.forks, ways) is some(state)
