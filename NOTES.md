@@ -23,7 +23,8 @@ None.
 - Being able to talk again for ever is no dead end, and nor is having no entry left to open. No conversation follows a dead end.
 - An entry that's marked `!` doesn't count, so a script with no others plays its first passage once. It still follows a rename. An entry to a missing passage does count.
 - Of two declarations of one fact, the first says whether it's the game's. `~ game` can stand on any row, as `~ fact` can.
-- With entries or game facts, a row above the first passage that isn't an entry stands for the time between conversations. It shows the facts that a player can have then. Play from it begins with a new game, and `f` goes on to the later times.
+- With entries or game facts, a row above the first passage that isn't an entry stands for the time between conversations. It shows the facts that a player can have then, counting what the game may flip once the story is over. Play from it begins with a new game, and `f` goes on to the later times.
+- Ctrl-P on an entry selects it among those on offer.
 - With game facts but no entries, routes and the transcript show the start of the first passage as they would an entry, with its heading's line.
 - A route that's too long for the side panel can be read in full at the top of the playthrough, with Page Up.
 - An export is refused if the script has a mistake, or a jump or an entry to a missing passage. Other dead ends, unreachable lines and too many facts don't stop it.

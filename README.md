@@ -5,7 +5,7 @@ A terminal editor for a game's branching conversations. Beside the script, it sh
     stet build -o tmp/dialogue
     tmp/dialogue examples/ferry.dlg
 
-A file that doesn't exist yet starts a new script.
+examples/nightfall.dlg is a second sample, with several conversations. A file that doesn't exist yet starts a new script.
 
 ## Writing
 
@@ -24,14 +24,29 @@ A file that doesn't exist yet starts a new script.
     ~ set has_coin
     -> dock
 
-Play begins at the first passage, with every fact false, and `-> END` finishes it. `~ clear` makes a fact false again. Choices in a row are offered together, and if none is open, play goes on below them. A condition such as `[if met and not has_coin]` can go before speech, a choice, a jump, `~ set` or `~ clear`, or just after a choice's `*`. Several can stand in a row, and all have to hold. An `[if ` anywhere else in speech or a choice is a mistake. Other brackets, as in `Ann: [sighs] Well.`, are just words, unless they come first in the line or straight after the `*`.
+With no entries, play begins at the first passage, with every fact false, and `-> END` finishes it. `~ clear` makes a fact false again. Choices in a row are offered together, and if none is open, play goes on below them. A condition such as `[if met and not has_coin]` can go before speech, a choice, a jump, an entry, `~ set` or `~ clear`, or just after a choice's `*`. Several can stand in a row, and all have to hold. An `[if ` anywhere else in speech or a choice is a mistake. Other brackets, as in `Ann: [sighs] Well.`, are just words, unless they come first in the line or straight after the `*`.
 
-**The limit is 12 facts.** Up to that, every combination that can occur is tried, so the answers are exact. Above it you can still edit and export, but no line is called reachable or unreachable, and there's no playthrough.
+### Several conversations
+
+    ~ fact met
+    ~ game night
+    ~ entry dock
+    [if night and met] ~ entry inn
+
+`~ entry inn` says that a conversation can start at the passage `inn`, while the entry's conditions hold. Entries go above the first heading, can't name `END`, and may share a passage. With them, play begins between conversations, with every fact false. The player may start any open entry, any number of times, and `-> END` returns there with the facts kept. Once no entry can open, the story is over. No conversation follows a dead end.
+
+`~ game night` declares a fact that the game may make true or false before each conversation, even in a script with no entries. During one, only `~ set` and `~ clear` change it.
+
+A route lists each change that the game makes, each entry that's started and each choice. Between conversations, a playthrough offers the open entries and then a flip of each game fact, and Backspace takes those back like choices. Ctrl-P on an entry begins with it on offer, and on any other row above the first passage it begins a new game.
+
+### Marks and keys
+
+**The limit is 12 facts,** counting the game's. Up to that, every combination that can occur is tried, in every order of conversations, so the answers are exact. Above it you can still edit and export, but no line is called reachable or unreachable, and there's no playthrough.
 
 | Mark | Meaning |
 |-|-|
 | `×` | No playthrough plays this line. |
-| `■` | A dead end: a passage that can run out, a jump to a missing passage, or a way into a loop with no way out. |
+| `■` | A dead end: a passage that can run out, a jump or an entry to a missing passage, or a choice or an entry that can lead into a loop with no way out. With no entries, the first heading stands in for one. |
 | `!` | A mistake, such as an undeclared fact. Play skips the line. |
 
 | Key | Action |
@@ -40,7 +55,7 @@ Play begins at the first passage, with every fact false, and `-> END` finishes i
 | Tab | Complete the name of a passage, a fact or a speaker |
 | Ctrl-P | Play from the caret. There, `f` tries the other facts that a player could arrive with |
 | Ctrl-N, Ctrl-G | Go to the next mark, or to where this line jumps |
-| Ctrl-R | Rename this passage, and every jump to it. You can also retype its heading, as below |
+| Ctrl-R | Rename this passage, and every jump and entry to it. You can also retype its heading, as below |
 | Ctrl-X, Ctrl-C, Ctrl-V | Cut, copy and paste the line, or what's selected with Shift and the arrows |
 | Alt-Up, Alt-Down | Move lines |
 | Ctrl-Z, Ctrl-Y | Undo, redo |
@@ -48,7 +63,7 @@ Play begins at the first passage, with every fact false, and `-> END` finishes i
 
 ## When jumps follow a heading
 
-Writing or retyping a heading is one change, from the first key that alters its row until the caret leaves that row, you cut the line with nothing selected, or you edit another line. Completing, moving, selecting or cutting a selection within the row, saving, and undoing or redoing those keys don't end it.
+An entry follows its passage exactly as a jump does. Writing or retyping a heading is one change, from the first key that alters its row until the caret leaves that row, you cut the line with nothing selected, or you edit another line. Completing, moving, selecting or cutting a selection within the row, saving, and undoing or redoing those keys don't end it.
 
 - The jumps that led to the passage before the change began follow it, and no others. A new heading has none, and a name that a heading only has along the way brings none with it.
 - If you leave the row and come back, that's a new change, and every jump that leads there by then follows.
@@ -78,16 +93,19 @@ The export is `{"facts": […], "passages": [{"name", "steps": […]}]}`. Each s
 | `jump` | `to` |
 | `set` | `fact`, `value` |
 
+A script with entries also has `"entries": [{"to", "when"}]`, and one with game facts has `"game_facts": [names]`, both in written order. `facts` lists both kinds of fact.
+
 ## How sure it is
 
 ### The story
 
-The editor turns a script into a graph of its choices, jumps and changes of fact, and notes where each line is in it. **Proved,** for that graph, in any script of up to 12 facts:
+The editor turns a script into a graph of its entries, choices, jumps and changes of fact, the game's included, and notes where each line is in it. **Proved,** for that graph, in any script of up to 12 facts:
 - A line is marked `×` exactly when no playthrough plays it. Only headings, and lines that play doesn't skip, get that mark.
-- Every line that's played has a list of choices, and a player who makes just those gets there.
+- Every line that's played has a route, and a player who follows just that from a new game gets there, with each fact flipped the way that it says.
 - Always, sometimes and never are exactly right at the caret, over all playthroughs.
-- A passage is marked as running out exactly when a player can run out of it. A choice is marked as a trap exactly when it can take a player who could still stop to where they never can. A story is marked as endless exactly when no playthrough stops. So a player who can no longer stop has made a marked choice, unless the whole story is marked.
-- The choices that are shown for a passage that runs out, or for a trap, get a player stuck.
+- A passage is marked as running out exactly when a player can run out of it. A choice is marked as a trap exactly when it can take a player who could still stop to where they never can, and an entry exactly when it can start a conversation that can never stop. With no entries, the first heading takes that mark. So a player who can no longer stop has come by one of those marks.
+- The route that's shown for a passage that runs out, or for a trap, gets a player stuck.
+- The game flips no fact during a conversation. Between them, the check for the end of the story says so exactly when no flipping could open an entry.
 - A playthrough can start from exactly the lines that are reached, with each combination of facts that a player can have there, and no other.
 - A search is only used again for the same graph. Above 12 facts, no line gets a route or any of these marks.
 
@@ -96,15 +114,15 @@ It's also proved that a line with `[if ` in its speaker or its words counts as a
 **Only tested,** against a separate, slow model on generated stories:
 - That all of a line's conditions are obeyed, and that play skips a mistake.
 - That the graph means what the text says, and that each line is in the right place in it.
-- The marks on jumps to missing passages.
+- The marks on jumps and entries to missing passages.
 - What a playthrough says and offers once it has started.
 - The export. A separate player of the JSON has to say what the playthrough does, with the saved identifiers.
 
 ### Renaming
 
 **Proved:**
-- Ctrl-R takes any name that's well formed, free and not `END`, and a name that it refuses changes nothing. The heading gets the name, and every jump and choice that led to it then leads there, with the same words, condition and identifier. No other line changes. This leaves out a heading that shares its name, or whose jumps are waiting.
-- A change to a heading with a name of its own begins with exactly the jumps that lead to it. Typing, erasing or pasting within its row gives those the new name, or the old one while the new one can't be used, and changes no other line.
+- Ctrl-R takes any name that's well formed, free and not `END`, and a name that it refuses changes nothing. The heading gets the name, and every jump, choice and entry that led to it then leads there, with the same words, condition and identifier. No other line changes. This leaves out a heading that shares its name, or whose jumps are waiting.
+- A change to a heading with a name of its own begins with exactly the jumps and entries that lead to it. Typing, erasing or pasting within its row gives those the new name, or the old one while the new one can't be used, and changes no other line.
 
 **Only tested,** against plain models on generated keys: which heading Ctrl-R picks and what it then says, when one change ends and the next begins, keys that add or remove a line break, undo and redo, and the headings that the first proof leaves out.
 
