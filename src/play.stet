@@ -133,12 +133,6 @@ spec fn differ_by_flips(exits: [Exit], one: Facts, other: Facts) -> Bool {
   }
 }
 
-proof fn masks_agree(one: Facts, other: Facts, free: Facts) {
-  claim ((other & ~free) == (one & ~free)) == every fact in 0..flow.max_facts {
-    is_true(fact, one) == is_true(fact, other) or is_true(fact, free)
-  }
-}
-
 // Returns whether a conversation is open at this fork, or some flipping would open one.
 fn could_start(between: Fork, facts: Facts) -> Bool {
   claim result == any other: Facts {
@@ -157,8 +151,6 @@ fn could_start(between: Fork, facts: Facts) -> Bool {
 
   prove every other: Facts {
     differ_by_flips(between.exits, facts, other) == ((other & ~free) == (facts & ~free))
-  } by {
-    masks_agree(facts, other, free)
   }
 
   between.exits.any(exit => exit.flips == 0 and exit.condition.could_hold(facts, free))

@@ -97,9 +97,6 @@ proof fn entry_is_spelled(command: Str) {
   claim if read_command(command) returns :entry(name) {
     is_name(name) and spells_entry(command, command.size - command.trim().size, name)
   }
-
-  trim_leaves_suffix(command)
-  if command.trim().strip_prefix("entry") is some(rest) { trim_leaves_suffix(rest) }
 }
 
 proof fn spelled_entry_is_read(command: Str, first: Int, name: Str) {
@@ -107,7 +104,6 @@ proof fn spelled_entry_is_read(command: Str, first: Int, name: Str) {
   claim read_command(command) returns :entry(target) and target == name
 
   name_is_plain(name)
-  prove command.bytes[first] == command.bytes[first..first + 5][0]
   trims_to(command, first, command.size)
   trims_to(
     command.trim().bytes[5..],
@@ -165,7 +161,6 @@ pub proof fn renamed_entry_leads_to_name(before: Str, now: Str, name: Str) {
   if is_passage_name(name) and parse(before).statement is :entry(old_name) {
     entry_ends_with_name(before)
     name_is_plain(old_name)
-    name_is_plain(name)
     last_word_is_replaced(before, now, old_name, name)
     same_entry(before, now, old_name, name)
   }
@@ -179,10 +174,6 @@ proof fn last_word_is_replaced(before: Str, now: Str, old_name: [u8], name: Str)
   first = before.bytes.find_where(byte => not is_gap(byte)) else 0
   end = before.trim_end().size
   trims_to(before, first, end)
-  prove every at in end - old_name.size..end {
-    before.bytes[at] == old_name[at - end + old_name.size]
-  }
 
-  prove before.bytes[..end].find_last_where(byte => is_gap(byte)) == end - old_name.size - 1
   trims_to(now, first, end - old_name.size + name.size)
 }
