@@ -1,7 +1,7 @@
 # Notes
 
 ## Open questions
-None.
+- What should `--sheet` do with a line whose identifier isn't in the file yet, because another editor added it without a tag or copied one? The export saves such identifiers first, but a sheet can't (rule 11), and an unsaved one can go to another line after it's recorded (rule 6). For now the sheet is refused, if it would list that line, until the script has been saved or exported.
 
 ## Rules that must always hold
 1. If the editor says that my line can be reached, following its route exactly, from a new game, gets there.
@@ -14,6 +14,8 @@ None.
 8. A condition that I write on speech or a choice is either obeyed or marked as a mistake. It never reaches the player as words.
 9. However two windows take turns to save one file, no identifier that's been saved for one line is ever saved for another.
 10. Whatever the editor saves, it reads back as the same script.
+11. Printing a sheet creates and changes no file.
+12. Up to 12 facts, a sheet lists exactly the lines that a player can hear or choose, once each.
 
 ## Other rules
 - A line with a condition counts as reached only when that holds, and a choice when it's offered. The facts shown are those from just before the line takes effect. If its condition never holds, they're those of the players who pass it by.
@@ -24,10 +26,12 @@ None.
 - An entry that's marked `!` doesn't count, so a script with no others plays its first passage once. It still follows a rename. An entry to a missing passage does count.
 - Of two declarations of one fact, the first says whether it's the game's. `~ game` can stand on any row, as `~ fact` can.
 - With entries or game facts, a row above the first passage that isn't an entry stands for the time between conversations. It shows the facts that a player can have then, counting what the game may flip once the story is over. Play from it begins with a new game, and `f` goes on to the later times.
+- The side panel's title is "Between conversations" on those rows and on entries, with no identifier, even if the script has no facts. Above 12 facts, where the panel shows none, only an entry has that title.
 - Ctrl-P on an entry selects it among those on offer.
 - With game facts but no entries, routes and the transcript show the start of the first passage as they would an entry, with its heading's line.
 - A route that's too long for the side panel can be read in full at the top of the playthrough, with Page Up.
 - An export is refused if the script has a mistake, or a jump or an entry to a missing passage. Other dead ends, unreachable lines and too many facts don't stop it.
+- A sheet's words are never altered for a spreadsheet's sake, even if they begin with `=` or `-`, and a carriage return among them isn't quoted. A sheet that can't be written out in full gives status 1.
 - Erasing a line's words and typing others on the same row is rewording. If the row is still blank when the script is closed, its identifier is retired.
 - When a line is split, the part with its speaker keeps the identifier. When two are joined, the first keeps its own, and the second gets its own back if, in that session, it's split off or the first is erased from in front of it. Until then its words can only be added to at the end, and cutting it out of that row makes it a new line.
 - New words that are typed after an old line's `Ann: ` or `* ` are that line, reworded, even if the old words are then split off.
