@@ -283,6 +283,15 @@ fn mark_unreachable(outline: Outline, paths: Paths, edit findings: List<List<Fin
   }
 }
 
+// With too many facts there's no chart, and this is only said of an entry.
+pub fn Analysis.is_between_conversations(self, row: Size) -> Bool {
+  if @paths is some(paths) {
+    paths.chart.points[row]?.fork == chart.between
+  } else {
+    @outline.lines[row].statement is :entry(_) and @outline.is_playable(row)
+  }
+}
+
 // Returns some choices that get a player to this row, or none if it isn't reachable.
 pub fn Analysis.route_to(self, row: Size) -> List<Event>? {
   claim (result is not none) == (@paths is some(known) and is_played(known.chart, row))

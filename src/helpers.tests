@@ -26,3 +26,27 @@ pub const nightfall = """
   ~ set knows_name
   -> END
   """
+
+// A saved script with one line that no player hears, and words that a spreadsheet needs quoted.
+pub const otter = """
+  ~ fact met
+  ~ game night
+  ~ entry dock
+  == dock
+  [if not met] Osk: Who are you? #id:L0004
+  [if met] Osk: Well, well. #id:L0001
+  ~ set met
+  [if not met] Osk: Never said. #id:L0002
+  * [if night] Is that the "Otter"? -> boat #id:L0003
+  * Goodbye. -> END #id:L0007
+  == boat
+  // Keep it dry.
+  Old Maren: [sighs] Ça va. #id:L0005
+  -> END
+  #next-id:L0008
+
+  """
+
+pub fn more_facts(count: Size) -> Text {
+  List.filled_by(count, number => "~ fact extra{number}\n").join("")
+}

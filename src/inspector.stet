@@ -24,6 +24,8 @@ table style_for(certainty: Certainty) -> Style {
 
 pub fn title(app: App) -> Text {
   row = app.editor.caret.row
+  if app.analysis.is_between_conversations(row) { return "Between conversations" }
+
   place = app.analysis.outline.passage_at(row) else "No passage"
   id = app.editor.document.lines[row].id else return place
   "{script_file.id_text(id)} in {place}"
