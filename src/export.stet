@@ -30,11 +30,18 @@ pub fn Refusal.message(self) -> Text { "line {@row + 1}: {@mistake.message()}" }
 
 // Fails with the first mistake if there is one, since the game would be missing a line or a
 // passage.
+pub fn refuse_mistakes(outline: Outline) {
+  for row in 0..outline.lines.size {
+    if outline.mistakes.get(row) is some(mistake) { fail Refusal { row, mistake } }
+  }
+}
+
 pub fn to_json(script: Document) -> Text {
   outline = Outline.new(script.texts())
+  refuse_mistakes(outline)
+
   var passages = List<Passage>(), entries = List<Jump>()
   for row, line in outline.lines {
-    if outline.mistakes.get(row) is some(mistake) { fail Refusal { row, mistake } }
     if line.statement is :passage(name) { passages.push(Passage { name, steps: [] }) }
     if line.statement is :entry(to) { entries.push(Jump { to, when: tests_of(line) }) }
     if step_of(line, script.lines[row].id) is some(step) {

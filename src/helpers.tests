@@ -47,6 +47,16 @@ pub const otter = """
 
   """
 
+pub const otter_sheet = """
+  id,speaker,passage,text
+  L0004,Osk,dock,Who are you?
+  L0001,Osk,dock,"Well, well."
+  L0003,,dock,"Is that the ""Otter""?"
+  L0007,,dock,Goodbye.
+  L0005,Old Maren,boat,[sighs] Ça va.
+
+  """
+
 pub fn more_facts(count: Size) -> Text {
   List.filled_by(count, number => "~ fact extra{number}\n").join("")
 }
