@@ -9,13 +9,24 @@ const header: Text = "id,speaker,passage,text\n"
 // One line to record. A choice has no speaker.
 data Cue { row: Size, id: Id, speaker: Text, passage: Text, words: Text }
 
-// Refuses the scripts that an export does.
-pub fn to_csv(script: Document) -> Text {
+pub data UnsavedId { row: Size }
+
+pub UnsavedId is Shown {
+  fn text(self) -> LogLine {
+    "line {@row + 1}: its identifier isn't saved yet. Save the script in the editor, or run --export."
+  }
+}
+
+// Refuses the scripts that an export does. It also won't give out an identifier that isn't saved,
+// since that could later go to another line.
+pub fn to_csv(script: Document, first_unsaved_id: Id) -> Text {
   found = Analysis.new(script.texts())
   export.refuse_mistakes(found.outline)
 
   var csv = header
   for cue in cues_of(script, found) {
+    if cue.id >= first_unsaved_id { fail UnsavedId { row: cue.row } }
+
     fields = [script_file.id_text(cue.id), cue.speaker, cue.passage, cue.words]
     csv.add(fields.map(text => field(text)).join(",") + "\n")
   }

@@ -1,7 +1,9 @@
 import ./export { Refusal }
 import ./helpers { more_facts, otter, otter_sheet }
 
-fn sheet_of(saved: Str) -> Text { to_csv(script_file.read(saved)) }
+fn sheet_of(saved: Str) -> Text {
+  to_csv(script_file.read(saved), script_file.first_unused_id(saved))
+}
 
 fn otter_sheet_without(ids: [Str]) -> Text {
   otter_sheet.lines().filter(row => not ids.has(row.cut(',').0)).join("\n") + "\n"
@@ -43,4 +45,17 @@ test "only a field with a comma or a double quote is quoted" {
     ("* [if not x] - a -> b -> END", ",a,- a -> b"),
   )
   expect sheet_of("~ fact x\n== a\n{line} #id:L12345") == "{header}L12345,{row}\n"
+}
+
+test "a line with no tag of its own stops a sheet, but only if it would be listed" {
+  tag = each("", " #id:", " #id:L0004")
+  expect sheet_of(otter.replace(" #id:L0007", tag)) fails UnsavedId { row: 9 }
+
+  unheard = otter.replace(" #id:L0002", tag)
+  expect sheet_of(unheard) == otter_sheet
+  expect sheet_of(unheard + more_facts(11)) fails UnsavedId { row: 7 }
+}
+
+test "a tag is enough, even if the counter is missing or behind" {
+  expect sheet_of(otter.replace("#next-id:L0008", each("", "#next-id:L0002"))) == otter_sheet
 }
