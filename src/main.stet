@@ -12,6 +12,7 @@ import ./desk { Desk }
 import ./document { Document }
 import ./export { Refusal }
 import ./script_file
+import ./sheet { UnsavedId }
 import ./storage { ExportIsScript, Storage }
 
 // Edits a game's conversations. Press F1 in the editor for its keys, and for how to write a script.
@@ -19,7 +20,8 @@ data Options {
   script: cli.File,
   out: cli.File?,  // where to export, instead of NAME.json in the working folder
   export: Bool,    // export and exit, without opening the editor
-}
+  sheet: Bool,     // print the lines to record as CSV and exit, without changing any file
+} where not (sheet and (export or out is not none)), "--sheet can't be used with --export or --out"
 
 Options is cli.Cli { script as "SCRIPT" }
 
@@ -83,10 +85,6 @@ fn rescue(script: Document, name: Str) {
 }
 
 fn export_script(take files: Storage, script: Document) -> u8 {
-  if not files.has_file() {
-    return io.report(1, "dialogue: {io.error(files.script_path, :missing)}")
-  }
-
   files.export(script) catch e {
     reason: LogLine = match e {
       Refusal(refusal) => "{system.unquoted_line(refusal.message())}"
@@ -100,13 +98,31 @@ fn export_script(take files: Storage, script: Document) -> u8 {
   0
 }
 
+fn print_sheet(files: Storage, script: Document) -> u8 {
+  io.write_stdout(sheet.to_csv(script, files.first_unsaved_id)) catch e {
+    reason: LogLine = match e {
+      Refusal(refusal) => "{system.unquoted_line(refusal.message())}"
+      UnsavedId(error) => "{error}"
+      io.Error(error) => "{error}"
+    }
+
+    return io.report(1, "dialogue: no sheet: {reason}")
+  }
+
+  0
+}
+
 fn main() -> u8 {
   options = cli.read<Options>("dialogue") catch e { return cli.report(e) }
   (files, script) = storage.open(options.script.path(), options.export_path()) catch e {
     return io.report(1, "dialogue: {e}")
   }
 
-  if options.export {
+  if (options.export or options.sheet) and not files.has_file() {
+    io.report(1, "dialogue: {io.error(files.script_path, :missing)}")
+  } else if options.sheet {
+    print_sheet(files, script)
+  } else if options.export {
     export_script(files, script)
   } else {
     edit_script(files, script, options.script_name())

@@ -1,8 +1,11 @@
 // These tests run the real main on a simulated machine.
+import file_details
 import extra/tui
 import server/scenarios {
-  HostProcess, becomes_true, main_host, read_file, run_command, start_command, write_file,
+  CommandResult, HostProcess, becomes_true, main_host, read_file, run_command, start_command,
+  write_file,
 }
+import ./helpers { otter, otter_sheet }
 
 const ctrl_e = "\x05"
 const ctrl_q = "\x11"
@@ -148,6 +151,83 @@ test "--export refuses a script that's missing or has a mistake" with scenarios 
   })
 }
 
+fn disk_changes() -> Int { main_host().edit_disk(disk => disk.changes_tried) }
+
+// Runs a command, which mustn't even try to change the disk.
+fn run_report(command: Str) -> CommandResult {
+  before = disk_changes()
+  result = run_command(command)
+  expect disk_changes() == before
+  result
+}
+
+fn expect_refusal(command: Str, exit_code: Int, reason: Str) {
+  result = run_report(command)
+  expect result.exit_code == exit_code and result.stdout == "" and result.stderr.contains(reason)
+}
+
+test "--sheet needs no terminal, and leaves even a file that a save would tidy" with scenarios {
+  script = each(otter, "\u{feff}" + otter.replace("\n", "\r\n"), otter.replace(" #id:L0002", ""))
+  scenarios.run(main, autostart: false, () => {
+    write_file("a.dlg", script)
+    expect run_report("a.dlg --sheet") == CommandResult { exit_code: 0, stdout: otter_sheet }
+    expect read_file("a.dlg") == script
+  })
+}
+
+test "--sheet works when the file and its folder are read-only" with scenarios {
+  scenarios.run(main, autostart: false, () => {
+    write_file("a.dlg", otter)
+    main_host().edit_disk(disk => with Fs, Disk, FileInfo, FileControl = edit disk {
+      file_details.chmod("a.dlg", 0o444)
+      file_details.chmod(".", 0o555)
+    })
+
+    expect run_report("a.dlg --sheet") == CommandResult { exit_code: 0, stdout: otter_sheet }
+    expect run_command("a.dlg --export").stderr.contains("denied")
+  })
+}
+
+test "--sheet refuses a script that's missing, can't be read or has a mistake" with scenarios {
+  scenarios.run(main, autostart: false, () => {
+    expect_refusal("a.dlg --sheet", 1, "no such file")
+    expect read_file("a.dlg") is none
+
+    write_file("a.dlg", [u8(0xff)])
+    expect_refusal("a.dlg --sheet", 1, "UTF-8")
+
+    write_file("a.dlg", otter.replace("-> boat", "-> gone"))
+    expect_refusal("a.dlg --sheet", 1, "line 9: Dead end")
+  })
+}
+
+test "--sheet waits until a new line's identifier is saved, and then agrees with the export"
+    with scenarios {
+  scenarios.run(main, autostart: false, () => {
+    write_file("a.dlg", otter.replace(" #id:L0007", ""))
+    expect_refusal("a.dlg --sheet", 1, "line 10: its identifier isn't saved yet")
+    if each(true, false) {
+      press(start_editor(), ctrl_s, "Saved.")
+    } else {
+      expect run_command("a.dlg --export").exit_code == 0 and file_has("a.json", "L0008")
+    }
+
+    expect run_report("a.dlg --sheet").stdout == otter_sheet.replace("L0007", "L0008")
+  })
+}
+
+test "--sheet is in the help, and goes with neither --export nor --out" with scenarios {
+  scenarios.run(main, autostart: false, () => {
+    expect run_command("--help").stdout.contains("--sheet")
+
+    write_file("a.dlg", otter)
+    for options in ["--sheet --export", "--sheet --out x.csv"] {
+      expect_refusal("a.dlg {options}", 2, "--sheet can't be used with")
+      expect_refusal("missing.dlg {options}", 2, "--sheet can't be used with")
+    }
+  })
+}
+
 test "a script with too high an identifier is refused, and left alone" with scenarios {
   row = each(
     "A: x #id:L999999999999999",
@@ -160,7 +240,7 @@ test "a script with too high an identifier is refused, and left alone" with scen
   script = "== a\n{row}\nB: y\n-> END\n"
   scenarios.run(main, autostart: false, () => {
     write_file("a.dlg", script)
-    for command in ["a.dlg --export", "a.dlg --export", "a.dlg"] {
+    for command in ["a.dlg --export", "a.dlg --export", "a.dlg --sheet", "a.dlg"] {
       result = run_command(command)
       expect result.exit_code == 1 and result.stderr.contains("line 2: ")
       expect read_file("a.dlg") == script and read_file("a.json") is none

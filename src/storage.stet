@@ -12,7 +12,7 @@ pub type Storage {
   // What the script's file held when it was last read or saved.
   on_disk: Frozen<Snapshot>,
   // The file doesn't know of this session's identifiers from this one on.
-  first_unsaved_id: Id,
+  pub readonly first_unsaved_id: Id,
   // The lines that had no tag of their own when the file was opened, as they were then.
   numbered_on_opening: Frozen<List<Line>>,
 }
