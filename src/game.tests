@@ -2,10 +2,9 @@
 // playthrough. The game follows README.md, and shares no code with the program.
 import json { Json }
 import ./analysis { Analysis }
-import ./document { Document }
 import ./export { Refusal }
 import ./flow
-import ./helpers { rows_of }
+import ./helpers { rows_of, written_backward }
 import ./play { Playthrough, Status }
 import ./script_file
 import ./stories { Item, Kind, fact_count, generate, script_of, speaker_on, words_on }
@@ -109,12 +108,6 @@ fn spoken_on(story: [Item], saved: [Str], rows: [Size]) -> List<Spoken> {
     speaker: if story[row].action is :say { speaker_on(row) } else { "" },
     text: words_on(row),
   })
-}
-
-// The lines are written from the bottom up, so that their identifiers aren't in the order of rows.
-fn written_backward(script: Str) -> Document {
-  tagged = script_file.write(script_file.read(script.lines().reversed().join("\n") + "\n"))
-  script_file.read(tagged.lines().reversed().join("\n"))
 }
 
 test "a game that plays the export says what the playthrough does" (seed: Int, picks: [u8; 12]) {

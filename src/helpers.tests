@@ -1,7 +1,15 @@
 // What several files of tests share.
 import ./chart { Event }
+import ./document { Document }
+import ./script_file
 
 pub fn rows_of(events: [Event]) -> List<Size> { events.map(event => event.row) }
+
+// The lines are written from the bottom up, so that their identifiers aren't in the order of rows.
+pub fn written_backward(script: Str) -> Document {
+  tagged = script_file.write(script_file.read(script.lines().reversed().join("\n") + "\n"))
+  script_file.read(tagged.lines().reversed().join("\n"))
+}
 
 // Two conversations that share facts, and a fact that the game sets.
 pub const nightfall = """

@@ -1,12 +1,16 @@
-// Compares the analysis and the playthrough with a slow model, which plays generated stories a line
-// at a time. The model shares no code with the program.
+// Compares the analysis, the playthrough and the sheet with a slow model, which plays generated
+// stories a line at a time. The model shares no code with the program.
+import csv
 import ./analysis { Analysis, Finding, Paths }
 import ./chart { Chart, Event }
+import ./export { Refusal }
 import ./flow { Facts }
-import ./helpers { rows_of }
+import ./helpers { more_facts, rows_of, written_backward }
 import ./play { Playthrough, Status }
 import ./reach { Certainty }
-import ./stories { Item, Kind, fact_count, generate, script_of }
+import ./script_file
+import ./sheet
+import ./stories { Item, Kind, fact_count, generate, passage_name, script_of, speaker_on, words_on }
 
 type Known = [Bool; fact_count]
 
@@ -360,4 +364,34 @@ test "the choices that are shown for a dead end get a player stuck" (seed: Int) 
         and gets_stuck(story, told(found, choices))
     }
   }
+}
+
+test "a sheet lists what the model's players hear or choose, or all of it above 12 facts" (
+  seed: Int,
+) {
+  story = generate(seed, each(Kind.all))
+  has_too_many_facts = each(false, true)
+  extra = if has_too_many_facts { more_facts(10) } else { "" }
+  script = written_backward(script_of(story, seed, has_mistakes: false) + extra)
+  missing = story.count(item => item.action is :heading(_))
+  if story.find_where(item => item.action is :choice(to) | :jump(to) | :entry(to) and to == missing)
+      is some(row) {
+    expect sheet.to_csv(script, script.next_id) fails Refusal { row, mistake: :unknown_passage(_) }
+    return
+  }
+
+  saved = script_file.write(script)
+  everyone = all_players(story, newcomer)
+  var expected: List<List<Text>> = [["id", "speaker", "passage", "text"]], passage = 0
+  for row, item in story {
+    if item.action is :heading(number) { passage = number }
+    if item.action is not :say | :choice(_) { continue }
+    if has_too_many_facts or everyone.any(player => can_play(story, player, row)) {
+      id = saved.lines()[row].cut_last_text(" #id:").1 else panic("it has no tag")
+      speaker = if item.action is :say { speaker_on(row) } else { "" }
+      expected.push([id, speaker, passage_name(passage), words_on(row)])
+    }
+  }
+
+  expect csv.rows(sheet.to_csv(script, script.next_id), ',') == expected
 }

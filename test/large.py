@@ -1,7 +1,8 @@
 #!/usr/bin/env python3
-"""Edits, plays and exports a script of 10,000 lines, in which every combination of 12 facts can
-reach every one of 1,000 passages, and then the same with entries and game facts. Prints how long
-each step takes."""
+"""Edits, plays, exports and prints the sheet of a script of 10,000 lines, in which every combination
+of 12 facts can reach every one of 1,000 passages, and then the same with entries and game facts.
+Prints how long each step takes."""
+import csv
 import fcntl
 import json
 import os
@@ -46,6 +47,25 @@ def exported_steps():
         return [step for passage in json.load(file)["passages"] for step in passage["steps"]]
 
 
+def files():
+    return {file.name: file.stat().st_mtime_ns for file in os.scandir()}
+
+
+def check_sheet():
+    """Every line can be heard, so the sheet has all that the export does."""
+    started, before = time.monotonic(), files()
+    sheet = subprocess.check_output([os.environ["PROGRAM"], "large.dlg", "--sheet"], text=True)
+    print(f"sheet: {time.monotonic() - started:.2f} s")
+    assert files() == before
+    with open("large.json") as file:
+        assert list(csv.reader(sheet.splitlines()))[1:] == [
+            [step["id"], step.get("speaker", ""), passage["name"], step["text"]]
+            for passage in json.load(file)["passages"]
+            for step in passage["steps"]
+            if "id" in step
+        ]
+
+
 def press(terminal, what, keys, expected):
     started, output = time.monotonic(), b""
     os.write(terminal, keys.encode())
@@ -61,6 +81,7 @@ def check(entries, game_facts):
     subprocess.run([os.environ["PROGRAM"], "large.dlg", "--export"], check=True)
     ids = [step["id"] for step in exported_steps() if "id" in step]
     assert len(set(ids)) == len(ids) == 7 * PASSAGES
+    check_sheet()
 
     terminal, far_end = pty.openpty()
     fcntl.ioctl(terminal, termios.TIOCSWINSZ, struct.pack("HHHH", 24, 80, 0, 0))
