@@ -11,7 +11,7 @@ import ./app { App }
 import ./desk { Desk }
 import ./document { Document }
 import ./export { Refusal }
-import ./script_file
+import ./script_file { IdLimit }
 import ./sheet { UnsavedId }
 import ./storage { ExportIsScript, Storage }
 
@@ -85,6 +85,10 @@ fn rescue(script: Document, name: Str) {
 }
 
 fn export_script(take files: Storage, script: Document) -> u8 {
+  if not files.has_file() {
+    return io.report(1, "dialogue: {io.error(files.script_path, :missing)}")
+  }
+
   files.export(script) catch e {
     reason: LogLine = match e {
       Refusal(refusal) => "{system.unquoted_line(refusal.message())}"
@@ -98,11 +102,20 @@ fn export_script(take files: Storage, script: Document) -> u8 {
   0
 }
 
-fn print_sheet(files: Storage, script: Document) -> u8 {
-  io.write_stdout(sheet.to_csv(script, files.first_unsaved_id)) catch e {
+fn read_sheet(options: Options) -> Text {
+  (files, script) = storage.open(options.script.path(), options.export_path())
+  if not files.has_file() { fail io.error(files.script_path, :missing) }
+  sheet.to_csv(script, files.first_unsaved_id)
+}
+
+fn print_sheet(options: Options) -> u8 {
+  claim never uses files except [files.read]
+
+  io.write_stdout(read_sheet(options)) catch e {
     reason: LogLine = match e {
       Refusal(refusal) => "{system.unquoted_line(refusal.message())}"
       UnsavedId(error) => "{error}"
+      IdLimit(limit) => "{limit}"
       io.Error(error) => "{error}"
     }
 
@@ -114,15 +127,13 @@ fn print_sheet(files: Storage, script: Document) -> u8 {
 
 fn main() -> u8 {
   options = cli.read<Options>("dialogue") catch e { return cli.report(e) }
+  if options.sheet { return print_sheet(options) }
+
   (files, script) = storage.open(options.script.path(), options.export_path()) catch e {
     return io.report(1, "dialogue: {e}")
   }
 
-  if (options.export or options.sheet) and not files.has_file() {
-    io.report(1, "dialogue: {io.error(files.script_path, :missing)}")
-  } else if options.sheet {
-    print_sheet(files, script)
-  } else if options.export {
+  if options.export {
     export_script(files, script)
   } else {
     edit_script(files, script, options.script_name())

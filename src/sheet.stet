@@ -1,5 +1,5 @@
 // Lists the lines that have to be recorded, as CSV.
-import ./analysis { Analysis }
+import ./analysis { Analysis, is_played }
 import ./document { Document, Id }
 import ./export
 import ./script_file
@@ -20,6 +20,13 @@ pub UnsavedId is Shown {
 // Refuses the scripts that an export does. It also won't give out an identifier that isn't saved,
 // since that could later go to another line.
 pub fn to_csv(script: Document, first_unsaved_id: Id) -> Text {
+  claim if succeeds {
+    analyzed = Analysis.new(script.texts())
+    every row, line in script.lines {
+      if needs_recording(analyzed, row) { line.id is some(id) and id < first_unsaved_id }
+    }
+  }
+
   found = Analysis.new(script.texts())
   export.refuse_mistakes(found.outline)
 
@@ -34,7 +41,29 @@ pub fn to_csv(script: Document, first_unsaved_id: Id) -> Text {
   csv
 }
 
+// It's speech or a choice that some playthrough plays, or any such line if there are too many
+// facts.
+spec fn needs_recording(found: Analysis, row: Int) -> Bool {
+  found.outline.lines.get(row) is some(line)
+    and line.statement is :speech(_, _) | :choice(_, _)
+    and if found.paths is some(paths) { is_played(paths.chart, row) } else { true }
+}
+
 fn cues_of(script: Document, found: Analysis) -> List<Cue> {
+  proved require every row in 0..found.outline.lines.size { not found.outline.mistakes.has(row) }
+  claim every row: Size {
+    (any cue in result { cue.row == row }) == needs_recording(found, row)
+  }
+
+  claim every cue in result {
+    script.lines.get(cue.row) is some(line) and line.id == cue.id
+  }
+
+  // They're in written order, so no line is listed twice.
+  claim every i in 0..result.size {
+    every j in 0..i { result[j].row < result[i].row }
+  }
+
   var cues = List<Cue>(), passage = ""
   for row, line in found.outline.lines {
     if line.statement is :passage(name) { passage = name }
