@@ -37,7 +37,7 @@ With no entries, play begins at the first passage, with every fact false, and `-
 
 `~ game night` declares a fact that the game may make true or false before each conversation, even in a script with no entries. During one, only `~ set` and `~ clear` change it.
 
-A route lists each change that the game makes, each entry that's started and each choice. Between conversations, a playthrough offers the open entries and then a flip of each game fact, and Backspace takes those back like choices. Ctrl-P on an entry begins with it on offer, and on any other row above the first passage it begins a new game.
+On an entry, and wherever else the side panel shows the facts between conversations, its title is "Between conversations". A route lists each change that the game makes, each entry that's started and each choice. Between conversations, a playthrough offers the open entries and then a flip of each game fact, and Backspace takes those back like choices. Ctrl-P on an entry begins with it on offer, and on any other row above the first passage it begins a new game.
 
 ### Marks and keys
 
@@ -95,6 +95,16 @@ The export is `{"facts": […], "passages": [{"name", "steps": […]}]}`. Each s
 
 A script with entries also has `"entries": [{"to", "when"}]`, and one with game facts has `"game_facts": [names]`, both in written order. `facts` lists both kinds of fact.
 
+## The recording sheet
+
+`--sheet` prints the lines to record on standard output, as CSV. It needs no terminal and changes no file, so it works in a read-only folder.
+
+    tmp/dialogue tmp/ferry.dlg --sheet > tmp/ferry.csv
+
+The first row is `id,speaker,passage,text`. Each spoken line and choice follows in written order, with the identifier, speaker and words that the export gives it, and its passage's name. A choice's speaker is empty. Lines marked `×` are left out, and above 12 facts none is. A field with a comma or a double quote goes in double quotes, with its own quotes doubled. The output is UTF-8, and every row ends with a line feed.
+
+A script that can't be read, or that the export refuses, gives the reason on standard error, no sheet, and status 1. **So does one in which a line to be listed has no saved identifier yet,** as after you add or copy a line in another editor, and in the samples as they come. That identifier could still go to another line, so save or export the script first. `--sheet` with `--export` or `--out` is a usage error, with status 2.
+
 ## How sure it is
 
 ### The story
@@ -117,6 +127,15 @@ It's also proved that a line with `[if ` in its speaker or its words counts as a
 - The marks on jumps and entries to missing passages.
 - What a playthrough says and offers once it has started.
 - The export. A separate player of the JSON has to say what the playthrough does, with the saved identifiers.
+
+### The sheet
+
+**Proved:**
+- The lines that are picked for a sheet are exactly the speech and choices that some playthrough of that graph plays, or all of them above 12 facts. Each is picked once, in written order, with its own identifier.
+- A sheet is refused if one of those identifiers is at or above the first that the file hasn't given out. Finding that one is only tested.
+- The code that reads the script and prints its sheet does nothing to files but read them.
+
+**Only tested:** each row's speaker, passage and words, writing the rows as CSV, that no other scripts are refused but those described above, and that `--sheet` runs just that code. Whole sheets are compared with the slow model's, on generated stories.
 
 ### Renaming
 
