@@ -21,7 +21,7 @@ data Options {
   out: cli.File?,  // where to export, instead of NAME.json in the working folder
   export: Bool,    // export and exit, without opening the editor
   sheet: Bool,     // print the lines to record as CSV and exit, without changing any file
-} where not (sheet and (export or out is not none)), "--sheet can't be used with --export or --out"
+}
 
 Options is cli.Cli { script as "SCRIPT" }
 
@@ -127,6 +127,10 @@ fn print_sheet(options: Options) -> u8 {
 
 fn main() -> u8 {
   options = cli.read<Options>("dialogue") catch e { return cli.report(e) }
+  if options.sheet and (options.export or options.out is not none) {
+    return cli.report(cli.invalid("dialogue", "--sheet can't be used with --export or --out"))
+  }
+
   if options.sheet { return print_sheet(options) }
 
   (files, script) = storage.open(options.script.path(), options.export_path()) catch e {
