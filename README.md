@@ -113,13 +113,15 @@ The editor turns a script into a graph of its entries, choices, jumps and change
 - A line is marked `×` exactly when no playthrough plays it. Only headings, and lines that play doesn't skip, get that mark.
 - Every line that's played has a route, and a player who follows just that from a new game gets there, with each fact flipped the way that it says.
 - Always, sometimes and never are exactly right at the caret, over all playthroughs.
-- A passage is marked as running out exactly when a player can run out of it. A choice is marked as a trap exactly when it can take a player who could still stop to where they never can, and an entry exactly when it can start a conversation that can never stop. With no entries, the first heading takes that mark. So a player who can no longer stop has come by one of those marks.
-- The route that's shown for a passage that runs out, or for a trap, gets a player stuck.
-- The game flips no fact during a conversation. Between them, the check for the end of the story says so exactly when no flipping could open an entry.
+- A passage is marked as running out exactly when a player can run out of it.
+- A choice or an entry is marked as leading into a loop exactly when it can be the step that leaves a player with no way out. A story that has no way out from its very start is marked too. So every player who's caught in a loop has passed a mark.
+- The route that's shown for one of those passages, choices or entries gets a player stuck.
+- The game flips no fact during a conversation. Between conversations, the check for the end of the story finds it over exactly when no entry could open, whatever the game flips.
 - A playthrough can start from exactly the lines that are reached, with each combination of facts that a player can have there, and no other.
-- A search is only used again for the same graph. Above 12 facts, no line gets a route or any of these marks.
 
-It's also proved that a line with `[if ` in its speaker or its words counts as a mistake.
+Comments, blank rows and lines marked `!` aren't played, so their route and facts are only those of the place where they stand. **Just below a group of choices, that place is the choices themselves,** so such a row is called reached even if no player gets past them.
+
+It's also proved that above 12 facts no line gets a route or any of these marks, and that a line with `[if ` in its speaker or its words counts as a mistake. That's with an ordinary space after `if`. **With a no-break or a wide space, the bracket is taken for words.**
 
 **Only tested,** against a separate, slow model on generated stories:
 - That all of a line's conditions are obeyed, and that play skips a mistake.
@@ -132,7 +134,7 @@ It's also proved that a line with `[if ` in its speaker or its words counts as a
 
 **Proved:**
 - The lines that are picked for a sheet are exactly the speech and choices that some playthrough of that graph plays, or all of them above 12 facts. Each is picked once, in written order, with its own identifier.
-- A sheet is refused if one of those identifiers is at or above the first that the file hasn't given out. Finding that one is only tested.
+- A sheet is refused if one of those identifiers is too new to be in the file. Reading how far the file's identifiers go is only tested.
 - The code that reads the script and prints its sheet does nothing to files but read them.
 
 **Only tested:** each row's speaker, passage and words, writing the rows as CSV, that no other scripts are refused but those described above, and that `--sheet` runs just that code. Whole sheets are compared with the slow model's, on generated stories.
@@ -140,26 +142,31 @@ It's also proved that a line with `[if ` in its speaker or its words counts as a
 ### Renaming
 
 **Proved:**
-- Ctrl-R takes any name that's well formed, free and not `END`, and a name that it refuses changes nothing. The heading gets the name, and every jump, choice and entry that led to it then leads there, with the same words, condition and identifier. No other line changes. This leaves out a heading that shares its name, or whose jumps are waiting.
-- A change to a heading with a name of its own begins with exactly the jumps and entries that lead to it. Typing, erasing or pasting within its row gives those the new name, or the old one while the new one can't be used, and changes no other line.
+- Ctrl-R takes any name that's well formed, free and not `END`, and a name that it refuses changes nothing. The heading gets the name, and every jump, choice and entry that led to it then leads there, with the same words, condition and identifier. No other line changes.
+- When you start to retype a heading, exactly the jumps and entries that lead to it are picked to follow. Typing, erasing or pasting within its row gives those the new name, or the old one while the new one can't be used, and changes no other line.
 
-**Only tested,** against plain models on generated keys: which heading Ctrl-R picks and what it then says, when one change ends and the next begins, keys that add or remove a line break, undo and redo, and the headings that the first proof leaves out.
+Both are about a heading that starts out with a well-formed name of its own. A jump that's too malformed to read, such as `-> dock // back`, leads nowhere, and so isn't renamed.
+
+**Only tested,** against plain models on generated keys: other headings, Ctrl-R while jumps are waiting, which heading it picks and what it then says, noticing that a name is taken after a change's first key, when one change ends and the next begins, keys that add or remove a line break, and undo and redo.
 
 ### Identifiers
 
 **Proved:**
 - Every spoken line has an identifier, no two lines share one, and a new one is higher than any that the open script has given out, even after an undo.
 - A line keeps its identifier when you type over any part of it, or move it with Alt-Up or Alt-Down. The lines that Ctrl-D makes get new ones.
-- Any edit leaves the identifiers of the other lines alone, and an edited line gets the one that it asks for unless that's taken or was never given out.
-- Renumbering changes no text, and only the identifiers that were found to clash. Finding those is only tested.
+- Typing, erasing or pasting within one row leaves the identifiers of the other lines alone.
+- When you save over another window's changes, renumbering changes no text, and only the identifiers that were found to clash. Finding those is only tested.
 
-**Only tested,** against a plain list through generated mixes of edits and sessions: which identifier a line asks for after erasing, splitting, joining, cutting, pasting and undoing, that identifiers read back from the file, and that two windows never save one identifier for two lines, even after an undo or a paste.
+**Only tested,** against a plain list through generated mixes of edits and sessions:
+- Which line has which identifier after erasing, splitting, joining, cutting, pasting and undoing. REVIEWS.md has a cut and paste that loses one.
+- That identifiers read back from the file, and that a retired one stays retired in a later session.
+- That two windows never save one identifier for two lines, even after an undo or a paste.
 
 ### Your work
 
 **Proved:**
-- Every edit to the text advances the count by which unsaved changes are noticed.
-- Ctrl-Q only quits if that count shows nothing to save, a save has worked, or you've answered `n`.
+- Ctrl-Q only quits if the editor finds no unsaved changes, a save has worked, or you've answered `n`.
+- Every edit to the text is counted. Finding unsaved changes from that count is only tested.
 - A save that works has written the script to its file, or found it there already. The script is saved before its export is written.
 
 **Only tested:** that the saved text reads back as the same script, the limit on identifiers, and keeping your work through a power cut, a full disk, a hangup or a second editor.
