@@ -52,3 +52,57 @@ Others:
 - The sheet has `- well` and `=1+1` as written, which a spreadsheet may take for formulas, and a carriage return among the words unquoted, which may split the row.
 - Above 12 facts, a passage that runs out isn't marked. The panel says so, but `--export` doesn't.
 - A script can't be opened through a link that leads out of the working folder, even a link to a folder, and the error tells the writer to edit package.stet.
+
+## 2027-01-08, a second review, of 5318170
+
+Three more bugs, each seen in the built program. The first loses work but is rare, and the others are small. The code hasn't changed since the review above, so its findings stand, and aren't repeated here.
+
+### What I tried
+
+- **The screen:** completing in the middle of a line, moving by words, the rename form, and typing on into a question. In play, long transcripts, long menus and long names. Escape codes, emoji and Hindi in a line.
+- **Keeping work:** a folder that's renamed, removed or replaced while its script is open, two scripts with one name, odd and very long file names, and suspending the editor and then closing its terminal, which kept the unsaved text.
+- **Identifiers:** 46,000 generated sessions that add, delete, move, reword, comment out and copy lines in several ways each, with typos, saves and undos partway through a line. All came out as NOTES.md says. Pastes of up to 120,000 tagged lines lost their tags and nothing else.
+- **The sheet:** 20,000 generated scripts with entries, game facts, odd spacing and names such as `if` and `entry`. Each sheet matched a player that I wrote from README.md.
+- **Time:** in 10,000 lines with 12 facts, a key in speech took under 10 ms. Keys that change the flow add up: 20 of Alt-Down took 12 s, and 200 of Backspace 30 s. A session of 24,000 keys in a small script averaged under 1 ms a key.
+
+### Bugs
+
+**1. A hangup loses the unsaved text if the working folder can't take the rescue file.**
+- Input: in a folder `story`, open `s.dlg`, which is `== a / Ann: Hi. / -> END`, and type ` One.` after `Hi.` From another shell, remove `story` and make it again with the same `s.dlg`, as restoring a backup would. Press Ctrl-S, and then close the terminal.
+- Or: open a script by its full path from another folder, remove that other folder, type, and close the terminal. Or type and close the terminal in a script whose name is 250 bytes long.
+- Right: the text is kept somewhere. That's rule 7, and NOTES.md names only a kill and a power cut as losing what wasn't saved.
+- Seen: in all three, no file in those folders has the new text. In the first, Ctrl-S says `Not saved: "s.dlg": no such file or folder`, though the file is there, and there's no key to save it elsewhere. In the other two Ctrl-S works, so nothing warns the writer. I couldn't try a read-only working folder, since I ran as root.
+
+**2. Completing `not` or `and` in front of a fact erases the fact.**
+- Input: `~ fact met / ~ fact coin / == a / [if met] Ann: Hi. / -> END`. Put the caret just before the `met` on row 4, type `no`, and press Tab to take the `not` that's offered. Or type `coin a` there, and press Tab.
+- Right: `[if not met]`, or `[if coin and met]`. The writer is adding a word in front of the fact, and neither word can stand in for one. Rule 7 says that I don't lose what I've typed.
+- Seen: `[if not ]` and `[if coin and ]`. The line is marked `!`, and Ctrl-Z brings the fact back.
+
+**3. Ctrl-Left and Ctrl-Right can't get past a no-break or a wide space.**
+- Input: `== a / Ann: Bonjour·! Ça va·? Oui. / -> END`, where `·` is U+00A0, as French is ordinarily written. Press Down, and Ctrl-Right ten times. Or press End on that row, and Ctrl-Left ten times. U+3000, in a Japanese line, stops Ctrl-Right too.
+- Right: each press moves by a word, as the help says.
+- Seen: the caret stays just after `Bonjour`, or just before `?`, however often the key is pressed.
+
+### For the owner to decide
+
+These follow README.md or NOTES.md, or aren't covered there, but could hurt a writer. I saw each of them.
+
+Work can be lost:
+- A question takes the first letter that answers it, even from a writer who's still typing. With the file changed by another program, Ctrl-S and then ` Then go on.` saved over that program's passage at the `o` of "go", kept no copy of it, and dropped ` Then go`. After a stray Ctrl-Q, the `n` of ` Then` quit and discarded the changes. Should those answers need Enter, or keep the version that's lost?
+- `x/m.dlg` and `y/m.dlg` share their rescue files. After a hangup in the first, opening the second says "An earlier session left unsaved changes in m.dlg.1.unsaved", which holds the first one's text. Putting it back would replace the wrong script.
+- `--export --out` replaces another script with JSON, without asking.
+- A script that's named in a folder that doesn't exist opens as a new one, and the writer only learns that it can't be saved at the first Ctrl-S.
+
+A recording can be matched to the wrong line, or lose its line, with no warning:
+- A blank row keeps an erased line's identifier, even through an export. Erase `Ann: Hi.`, L0001, and export, and L0001 is gone from the JSON. Come back to that row and type `Bo: Other.`, and that's exported as L0001. Should an export retire it?
+- Selecting the whole script and pasting it back from another program, such as a spelling checker, renumbers every line, even those whose words and tags are unchanged.
+- Pasting `Bo: New. / Ann: Hi.` from another program over the selected `Ann: Hi.` gives Bo its identifier, and Ann a new one.
+
+Others:
+- Retyping `== dock` as `== inn`, and then the old `== inn` as `== tavern`, sends the old inn's jumps to the dock's passage, with no mark on them and no notice. Only Ctrl-R says that no jumps followed.
+- A jump that's on the clipboard doesn't follow a rename, and is pasted with the old name.
+- Undoing the cut of a line leaves the caret at the start of the row below, so what's typed next goes into another line.
+- At 80 columns, the playthrough's panel cuts a fact's name to 14 characters, so `talked_to_maren_once` and `talked_to_maren_twice` look the same.
+- These are exported and listed for recording, with no mark: `Ann:` with no words, `TODO: rewrite`, a `// note` or a `-> dock` at the end of speech, and `Ann [radio: faint]: Hello.`, whose speaker is `Ann [radio`.
+- A file whose rows end with a carriage return alone is read as one row. If it begins with a comment, `--export` and `--sheet` succeed, with no lines.
+- The rescue file of a script that only its owner can read (mode 600) can be read by everyone (644).
