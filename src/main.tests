@@ -8,8 +8,10 @@ import server/scenarios {
 import ./helpers { otter, otter_sheet }
 
 const ctrl_e = "\x05"
+const ctrl_o = "\x0f"
 const ctrl_q = "\x11"
 const ctrl_s = "\x13"
+const ctrl_t = "\x14"
 const leave_full_screen = "\x1b[?1049l"
 
 fn screen(editor: HostProcess) -> Text {
@@ -348,5 +350,67 @@ test "jumps follow a new heading that's renamed at once by Ctrl-R" with scenario
   scenarios.run(main, autostart: false, () => {
     expect after_keys(dock(""), "== inn{ctrl_r}{ctrl_u}tavern\r")
       == dock("== tavern", first_target: "tavern")
+  })
+}
+
+const greeting = "== a\nAnn: Hi. #id:L0001\n-> END\n#next-id:L0002\n"
+const their_passage = "== b\nBo: Theirs.\n-> END\n"
+
+fn start_with_unsaved_word() -> HostProcess {
+  write_file("a.dlg", greeting)
+  editor = start_editor()
+  press(editor, "\x1b[B{end_key} One.", "Ann: Hi. One.")
+  editor
+}
+
+fn press_in_vain(editor: HostProcess, keys: Str) {
+  (shown, saved) = (screen(editor), read_file("a.dlg"))
+  editor.type_text(keys)
+  expect not becomes_true(1s, () => screen(editor) != shown)
+  expect editor.exit_code() is none and read_file("a.dlg") == saved and read_file("a.json") is none
+}
+
+test "typing on doesn't save over another program's changes, and Ctrl-O does" with scenarios {
+  key = each(ctrl_s, ctrl_e)
+  scenarios.run(main, autostart: false, () => {
+    editor = start_with_unsaved_word()
+    write_file("a.dlg", greeting + their_passage)
+    press(editor, key, "Another program")
+    press_in_vain(editor, " Then go on.\ro\r\x1b[200~o\x1b[201~")
+
+    press(editor, "\x1b", "-> END")
+    expect becomes_true(5s, () => not screen(editor).contains("Another program"))
+    expect screen(editor).contains("Ann: Hi. One.  ") and screen(editor).contains("(unsaved)")
+
+    press(editor, key + ctrl_o, "Saved")
+    expect read_file("a.dlg") == greeting.replace("Hi.", "Hi. One.")
+    expect file_has("a.json", "Hi. One.") == (key == ctrl_e)
+  })
+}
+
+test "typing on doesn't quit, and then Ctrl-S saves or Ctrl-T discards" with scenarios {
+  (answer, words) = each((ctrl_s, "Hi. One."), (ctrl_t, "Hi."))
+  scenarios.run(main, autostart: false, () => {
+    editor = start_with_unsaved_word()
+    press(editor, ctrl_q, "Save your changes")
+    press_in_vain(editor, " Then you.\r{ctrl_o}{ctrl_q}{ctrl_z}")
+
+    editor.type_text(answer)
+    expect editor.wait_for_exit(5s) == 0
+    expect read_file("a.dlg") == greeting.replace("Hi.", words)
+  })
+}
+
+test "saving on the way out asks about another program's changes too" with scenarios {
+  scenarios.run(main, autostart: false, () => {
+    editor = start_with_unsaved_word()
+    press(editor, ctrl_q, "Save your changes")
+    write_file("a.dlg", greeting + their_passage)
+    press(editor, ctrl_s, "Another program")
+    press_in_vain(editor, ctrl_t + ctrl_s)
+
+    editor.type_text(ctrl_o)
+    expect editor.wait_for_exit(5s) == 0
+    expect read_file("a.dlg") == greeting.replace("Hi.", "Hi. One.")
   })
 }
