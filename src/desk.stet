@@ -27,7 +27,11 @@ pub fn Desk.show(edit self) {
   claim before ui.quit() {
     last Desk.has_unsaved_changes returned false
       or Storage.save returned _
-      or last ui.is_pressed(:char('n')) returned true
+      or last ui.is_pressed(:char('t'), mods: :ctrl) returned true
+  }
+
+  claim before Storage.allow_overwrite(_, _) {
+    last ui.is_pressed(:char('o'), mods: :ctrl) returned true
   }
 
   ui.row(gap: 2, padding: (1, 0), style: Style { reverse: true }, () => {

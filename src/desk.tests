@@ -1,4 +1,5 @@
 import system { FakeDisk, FakeLog }
+import extra/tui { Mods }
 import ./document { Document }
 import ./script_file
 
@@ -270,4 +271,60 @@ test "however two windows take turns, an identifier is only ever saved for one l
       expect owners.get_or_insert(id, speaker) == speaker
     }
   }
+}
+
+// The keys that raise each question, with the file changed, and the letters that answer it.
+table Asking    | keys: Str  | answers: Str {
+  saving        | ctrl_s     | "o"
+  exporting     | ctrl_e     | "o"
+  quitting      | "\x11"     | "st"
+  saving_to_end | "\x11\x13" | "o"
+}
+
+fn Desk.render(edit self, edit session: ui.Session) -> Text {
+  session.render((edit provider) => with ui.View = edit provider { @show() }).text()
+}
+
+// Returns the screen, on which the question has stayed open through all of the events.
+fn expect_no_answer(asking: Asking, events: [tui.Event]) -> Text {
+  var (desk, _) = rivals()
+  var session = ui.Session.new((80, 24))
+  session.send_keys(asking.keys)
+  shown = desk.render(edit session)
+  (question, script, saved) = (desk.question, copy desk.app.editor.document, copy Fs.files)
+  expect question is not none
+
+  for event in events {
+    if event is :key(:escape, :plain) { continue }
+    if event is :key(:char(c), :ctrl) and "c{asking.answers}".contains("{c}") { continue }
+
+    session.send_event(event)
+    expect desk.render(edit session) == shown and not session.has_quit()
+    expect desk.question == question and desk.app.editor.document == script and Fs.files == saved
+  }
+
+  shown
+}
+
+test "a question names its keys, and no other letter or sign does anything" {
+  var events = List<tui.Event>()
+  for byte in u8(' ')..='~' {
+    events.push(:paste("{Char(byte)}"))
+    for mods in [Mods.plain, :alt, :ctrl] { events.push(:key(:char(Char(byte)), mods)) }
+  }
+
+  events.push(:paste("\x0f\x13\x14\x03\x1b"))
+  asking = each(Asking.all)
+  shown = expect_no_answer(asking, events)
+  expect shown.contains("escape back")
+  for letter in asking.answers.chars { expect shown.contains("ctrl+{letter} ") }
+}
+
+type Strays = List<tui.Event> where it.size <= 10
+
+test "a question stays open, and nothing changes, through any other keys or pastes" (
+  asking: Asking,
+  events: Strays,
+) {
+  _ = expect_no_answer(asking, events)
 }
