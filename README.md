@@ -61,6 +61,8 @@ On an entry, and wherever else the side panel shows the facts between conversati
 | Ctrl-Z, Ctrl-Y | Undo, redo |
 | Ctrl-S, Ctrl-E, Ctrl-Q | Save, export, quit |
 
+Saving or exporting asks before it replaces another program's changes, and Ctrl-O overwrites them. Quitting asks about unsaved changes: Ctrl-S saves them, and Ctrl-T throws them away. Escape or Ctrl-C goes back. Any other key, or a paste, leaves the question open and changes nothing.
+
 ## When jumps follow a heading
 
 An entry follows its passage exactly as a jump does. Writing or retyping a heading is one change, from the first key that alters its row until the caret leaves that row, you cut the line with nothing selected, or you edit another line. Completing, moving, selecting or cutting a selection within the row, saving, and undoing or redoing those keys don't end it.
@@ -165,7 +167,8 @@ Both are about a heading that starts out with a well-formed name of its own. A j
 ### Your work
 
 **Proved:**
-- Ctrl-Q only quits if the editor finds no unsaved changes, a save has worked, or you've answered `n`.
+- Ctrl-Q only quits if the editor finds no unsaved changes, a save has worked, or you've pressed Ctrl-T.
+- Only Ctrl-O lets a save go ahead over another program's changes. Noticing those changes is only tested.
 - Every edit to the text is counted. Finding unsaved changes from that count is only tested.
 - A save that works has written the script to its file, or found it there already. The script is saved before its export is written.
 
@@ -173,6 +176,6 @@ Both are about a heading that starts out with a well-formed name of its own. A j
 
 ### The rest
 
-The proofs stop short of the screen. Which key does what, completion, other mistakes, what's drawn, and that the marks are worked out again after each edit are only tested.
+The proofs stop short of the screen. What the other keys do, completion, other mistakes, what's drawn, and that the marks are worked out again after each edit are only tested.
 
 Indexes and arithmetic are checked at run time, and the proofs are about the calls that pass those checks. If one fails in the editor, that one key is undone.

@@ -51,21 +51,27 @@ pub fn Desk.show(edit self) {
   if @question is some(question) { @ask(question) }
 }
 
+// Every answer needs Ctrl, since the writer may still be typing.
 fn Desk.ask(edit self, question: Question) {
   ui.dialog("question", "", gap: 1, () => {
     match question {
       :unsaved_changes => {
         ui.text("Save your changes before quitting?")
-        if ui.is_pressed(:char('y'), help: "save") { @attempt(:save_and_quit) }
-        if ui.is_pressed(:char('n'), help: "discard them") { ui.quit() }
+        if ui.is_pressed(:char('s'), mods: :ctrl, help: "save") { @attempt(:save_and_quit) }
+        if ui.is_pressed(:char('t'), mods: :ctrl, help: "discard them") { ui.quit() }
       }
       :changed_on_disk(task) => {
         ui.text("Another program has changed this file. Save over its changes?")
-        if ui.is_pressed(:char('o'), help: "overwrite") { @attempt(task, may_overwrite: true) }
+        if ui.is_pressed(:char('o'), mods: :ctrl, help: "overwrite") {
+          @attempt(task, may_overwrite: true)
+        }
       }
     }
 
     if view.is_dismissed() { @question = none }
+
+    // An undo that's pressed here would otherwise suspend the program.
+    _ = ui.is_pressed(:char('z'), mods: :ctrl)
     ui.key_help()
   })
 }

@@ -31,7 +31,7 @@ test "however two editors take turns, the file never forgets an identifier that 
       :reopen => desk = open_desk()
       :save => {
         desk.press("\x13")
-        if desk.question is not none { desk.press("o") }
+        if desk.question is not none { desk.press(ctrl_o) }
 
         saved = script_file.read(io.read_text("a.dlg"))
         expect not desk.has_unsaved_changes() and saved.next_id == desk.app.editor.document.next_id
@@ -44,6 +44,7 @@ test "however two editors take turns, the file never forgets an identifier that 
 
 const ctrl_c = "\x03"
 const ctrl_e = "\x05"
+const ctrl_o = "\x0f"
 const ctrl_s = "\x13"
 const ctrl_v = "\x16"
 const ctrl_x = "\x18"
@@ -55,7 +56,7 @@ const end_of_next_row = "\x1b[B\x1b[F"
 fn Desk.overwrite(edit self, key: Str = ctrl_s) {
   @press(key)
   expect @question is some(:changed_on_disk(_))
-  @press("o")
+  @press(ctrl_o)
 }
 
 fn tagged_lines() -> List<Text> {
@@ -219,7 +220,7 @@ fn Window.save(edit self, may_overwrite: Bool = true) {
     return
   }
 
-  if is_asked { @desk.press("o") }
+  if is_asked { @desk.press(ctrl_o) }
   var count = 0
   for row, line in @desk.app.editor.document.lines {
     if is_asked and before.lines[row].id is some(id) and @settled <= id < theirs {

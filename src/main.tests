@@ -64,14 +64,14 @@ test "all of the help fits on a screen of 80 by 24" with scenarios {
 }
 
 test "quitting asks about unsaved changes" with scenarios {
-  answer = each("y", "n")
+  answer = each(ctrl_s, ctrl_t)
   scenarios.run(main, autostart: false, () => {
     editor = start_editor()
     press(editor, "// note{ctrl_q}", "Save your changes")
     press(editor, "\x03s", "// notes")
     editor.type_text(ctrl_q + answer)
     expect editor.wait_for_exit(5s) == 0
-    expect file_has("a.dlg", "// notes") == (answer == "y")
+    expect file_has("a.dlg", "// notes") == (answer == ctrl_s)
   })
 }
 
@@ -79,7 +79,7 @@ test "a save that fails doesn't quit" with scenarios {
   scenarios.run(main, autostart: false, () => {
     editor = start_editor()
     main_host().edit_disk(disk => disk.free_bytes = 0)
-    press(editor, "// note{ctrl_q}y", "Not saved")
+    press(editor, "// note{ctrl_q}{ctrl_s}", "Not saved")
     expect editor.exit_code() is none and screen(editor).contains("(unsaved)")
   })
 }
@@ -90,7 +90,7 @@ test "the second of two editors asks before it saves over the first" with scenar
     press(first, "// first{ctrl_s}", "Saved.")
     press(second, "// second{ctrl_s}", "Another program")
     expect file_has("a.dlg", "// first")
-    press(second, "o", "Saved.")
+    press(second, ctrl_o, "Saved.")
     expect file_has("a.dlg", "// second")
   })
 }
@@ -101,7 +101,7 @@ test "an identifier that another editor exported is retired when its line is sav
     (first, second) = (start_editor(), start_editor())
     press(first, "== a\rAnn: Hi{ctrl_e}", "exported to")
     press(second, "== b\r{ctrl_s}", "Another program")
-    press(second, "oBob: Bye", "Bob: Bye")
+    press(second, "{ctrl_o}Bob: Bye", "Bob: Bye")
     press(second, ctrl_s, "Saved.")
     expect file_has("a.json", "L0001") and file_has("a.dlg", "Bob: Bye #id:L0002")
   })
@@ -111,8 +111,8 @@ test "overwriting on the way out says how many lines were renumbered" with scena
   scenarios.run(main, autostart: false, () => {
     (first, second) = (start_editor(), start_editor())
     press(first, "A: one\rB: two{ctrl_s}", "Saved.")
-    press(second, "C: three\rD: four{ctrl_q}y", "Another program")
-    second.type_text("o")
+    press(second, "C: three\rD: four{ctrl_q}{ctrl_s}", "Another program")
+    second.type_text(ctrl_o)
     expect second.wait_for_exit(5s) == 0
     expect file_has("a.dlg", "C: three #id:L0003\nD: four #id:L0004")
     expect screen(second).contains("2 lines were renumbered.")

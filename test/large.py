@@ -108,7 +108,7 @@ def check(entries, game_facts):
         with open("large.dlg", "a") as file:
             file.write("#next-id:L20000\n")
         press(terminal, "saving over another version", "\x13", "overwrite")
-        press(terminal, "renumbering", "o", "5,000 lines were renumbered.")
+        press(terminal, "renumbering", "\x0f", "5,000 lines were renumbered.")
     finally:
         editor.kill()
         editor.wait()

@@ -31,7 +31,7 @@ fn main() {
   wait_for(terminal, edit screen, "quit")
   terminal.add("== dock".bytes)
   wait_for(terminal, edit screen, "■ == dock")
-  terminal.add("\x11y".bytes)
+  terminal.add("\x11\x13".bytes)
 
   // Read to the end, since it can't end while the terminal's buffer is full.
   while tasks.limit_waits(10s, () => terminal.next()) is not none {}
