@@ -1,0 +1,77 @@
+// A tag gives its line an identifier or is marked as a mistake, wherever it's written.
+import ./clips { Position }
+import ./document { Document }
+import ./editor { Editor }
+import ./export { Refusal }
+import ./outline { Outline }
+import ./script_file { IdLimit }
+import ./sheet
+
+// The first of these rows is row 1.
+fn file_with(rows: Str, next_id: Int = 2) -> Text {
+  "== a\n{rows}\n-> END\n#next-id:L000{next_id}\n"
+}
+
+fn sheet_of(saved: Str) -> Text {
+  sheet.to_csv(script_file.read(saved), script_file.first_unused_id(saved))
+}
+
+fn mistakes(script: Document) -> List<Size> { Outline.new(script.texts()).mistakes.keys() }
+
+fn says_to_remove(script: Document, row: Size) -> Bool {
+  Outline.new(script.texts()).mistakes.get(row) is some(mistake)
+    and mistake.message().starts_with("Remove")
+}
+
+test "a tag that isn't at the end leaves the words, and is saved at the end" {
+  (row, text, speaker, words) = each(
+    ("Ann: Hello. #id:L0001 Come in.", "Ann: Hello. Come in.", "Ann", "Hello. Come in."),
+    ("Ann: Hello #id:L0001!", "Ann: Hello!", "Ann", "Hello!"),
+    ("Ann: Hello.\t#id:L0001", "Ann: Hello.", "Ann", "Hello."),
+    ("Ann: Hello.#id:L0001", "Ann: Hello.", "Ann", "Hello."),
+    ("Ann: Hello.  #id:L0001 Hi.", "Ann: Hello.  Hi.", "Ann", "Hello.  Hi."),
+    ("* Go #id:L0001 on -> END", "* Go on -> END", "", "Go on"),
+  )
+  script = script_file.read(file_with(row))
+  expect mistakes(script).is_empty()
+  expect script_file.write(script) == file_with("{text} #id:L0001")
+  expect sheet_of(file_with(row)).lines()[1..] == ["L0001,{speaker},a,{words}"]
+
+  exported = export.to_json(script)
+  expect exported.contains(`"id": "L0001"`) and exported.contains("\"text\": \"{words}\"")
+}
+
+test "a second tag is a mistake until it's erased, and the line keeps the last" {
+  saved = file_with("Ann: Hi. #id:L0001 Bo: Yo. #id:L0002", next_id: 3)
+  var editor = Editor.new(script_file.read(saved))
+  expect editor.document.lines[1].id == 2 and says_to_remove(editor.document, 1)
+  expect export.to_json(editor.document) fails Refusal { row: 1, .. }
+  expect sheet_of(saved) fails Refusal { row: 1, .. }
+
+  editor.move_to(Position { row: 1, offset: "Ann: Hi. ".size })
+  for _ in 0.."#id:L0001 ".size { editor.delete(:forward) }
+  expect editor.text(1) == "Ann: Hi. Bo: Yo." and editor.document.lines[1].id == 2
+  expect mistakes(editor.document).is_empty()
+}
+
+test "a counter that can't be read is a mistake" {
+  expect says_to_remove(script_file.read("== a\n#next-id:2\n-> END"), 1)
+}
+
+test "a tag in the middle of a comment is just text" {
+  saved = file_with("// see #id:L0001 below\nAnn: Hi. #id:L0001")
+  script = script_file.read(saved)
+  expect mistakes(script).is_empty() and script.lines[2].id == 1
+  expect script_file.write(script) == saved
+}
+
+test "a tag among the words can be repeated or too long, like one at the end" {
+  repeated = script_file.read(file_with("Ann: Hi #id:L0001 there\nBo: Yo #id:L0001"))
+  expect repeated.lines.map(line => line.id) == [none, 1, 2, none]
+  expect script_file.read("Ann: New\nAnn: Hi #id:L0005 there").lines.map(line => line.id) == [6, 5]
+
+  long = "#id:L1000000000000000"
+  row = each("Ann: Hi {long} there", "Ann: Hi #id:L0001\t{long}", "* Go {long} on -> END")
+  expect script_file.read(file_with(row)) fails IdLimit.too_high(1)
+  expect script_file.read("// Hi {long} there").texts() == ["// Hi {long} there"]
+}
