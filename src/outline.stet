@@ -56,6 +56,10 @@ pub fn Outline.new(texts: [Str]) -> Outline {
       or result.mistakes.get(row) is some(:malformed(:stray_condition))
   }
 
+  claim every row, line in result.lines {
+    syntax.shows_no_tag(line.statement) or result.mistakes.has(row)
+  }
+
   var outline = Outline { lines: texts.map(text => syntax.parse(text)) }
   outline.declare_names()
   for row in 0..texts.size {

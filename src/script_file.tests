@@ -30,7 +30,9 @@ test "something that's almost a tag is just text" {
 table Piece | text: Str {
   speaker   | "Ann: "
   comment   | "// "
+  choice    | "* Go -> END"
   full_tag  | " #id:L0001"
+  tight_tag | "#id:L0002"
   empty_tag | " #id:"
   last_line | "#next-id:L0007"
   space     | " "

@@ -239,6 +239,20 @@ pub spec fn shows_no_condition(statement: Statement) -> Bool {
   }
 }
 
+// No tag or counter is among the words that a player would read. A colon follows the speaker.
+pub spec fn shows_no_tag(statement: Statement) -> Bool {
+  match statement {
+    :speech(speaker, words) =>
+      not speaker.ends_with("#id") and not speaker.ends_with("#next-id") and is_tagless(words)
+    :choice(words, _) => is_tagless(words)
+    else => true
+  }
+}
+
+spec fn is_tagless(words: Str) -> Bool {
+  not words.contains("#id:") and not words.contains("#next-id:")
+}
+
 // These are the bytes that `trim` takes off.
 pub spec fn is_gap(byte: u8) -> Bool {
   byte == ' ' or byte == '\t' or byte == '\n' or byte == '\r' or byte == 12

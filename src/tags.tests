@@ -75,3 +75,56 @@ test "a tag among the words can be repeated or too long, like one at the end" {
   expect script_file.read(file_with(row)) fails IdLimit.too_high(1)
   expect script_file.read("// Hi {long} there").texts() == ["// Hi {long} there"]
 }
+
+table Spoken | text: Str {
+  speech     | "Old Ann: Ça va?"
+  guarded    | "[if met] Ann: Hi"
+  choice     | "* [if met] Go on -> END"
+}
+
+table Addition | text: Str {
+  word         | " more"
+  sign         | "!"
+  tab          | "\t"
+  speaker      | " Bo:"
+  arrow        | " -> a"
+  accent       | "é"
+  hash         | " #idea"
+  scrap        | " #id:L?"
+  counter      | "#next-id:L0009"
+}
+
+type Additions = List<Addition> where it.size <= 5
+
+test "wherever a line's tag stands, and whatever is added to the line, it's the same line" (
+  spoken: Spoken,
+  gap: u8,
+  pick: u8,
+  is_at_end: Bool,
+  additions: Additions,
+) {
+  added = additions.map(each => copy each.text).join("")
+  head = if is_at_end { spoken.text } else { spoken.text.first_bytes(pick % spoken.text.size) }
+  (space, tail) = ([" ", "\t", ""][gap % 3], spoken.text[head.size..] + added)
+  text = if space.is_empty() { head.trim_suffix(" ") + tail } else { head + tail }
+
+  // With its tag in the middle, a line that's been made unreadable isn't known for speech.
+  if not is_at_end and not document.is_spoken(text) { return }
+
+  script = script_file.read("~ fact met\n" + file_with("{head}{space}#id:L0001{tail}"))
+  expect script.lines[2].id == 1 and script.lines[2].text == text and script.next_id == 2
+  expect script_file.read(script_file.write(script)) == script
+  expect says_to_remove(script, 2) == additions.any(each => each is :scrap | :counter)
+}
+
+test "wherever a tag is left in a line, it's marked, and the line keeps its identifier" {
+  (text, left) = (each(Spoken.all).text, each("#id:L0002", "#id:", "#next-id:L0002", "#next-id:"))
+  for at in 0..=text.size {
+    if not text.is_boundary(at) { continue }
+
+    row = "{text[..at]}{left}{text[at..]} #id:L0001"
+    script = script_file.read("~ fact met\n" + file_with(row))
+    expect says_to_remove(script, 2) and script.lines[2].id == 1
+    expect export.to_json(script) fails Refusal { row: 2, .. }
+  }
+}
