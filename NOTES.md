@@ -9,9 +9,9 @@
 3. A fact that it calls always or never true at the caret is so for every player who gets there, on any visit.
 4. Wherever a player can get stuck, it shows me a dead end. Every conversation has to be able to end.
 5. Renaming a passage changes every jump and entry that led to it and nothing else, whichever keys I use to spell the new name. The exception is that jumps follow neither of two headings with one name. Writing a new heading never changes another line.
-6. A spoken line keeps its identifier when I reword it, move it, or close the script and open it again. Only an overwrite renumbers one, to keep rule 9. A copy gets one that no line has had, so no recording is ever matched to the wrong line.
+6. A spoken line keeps its identifier when I reword it, move it, add words after its tag in another editor, or close the script and open it again. Only an overwrite renumbers one, to keep rule 9. A copy gets one that no line has had, so no recording is ever matched to the wrong line.
 7. I don't lose what I've typed unless I say so. No text that I type or paste answers a question, so none overwrites a file or discards my changes.
-8. A condition that I write on speech or a choice is either obeyed or marked as a mistake. It never reaches the player as words.
+8. A condition that I write on speech or a choice is either obeyed or marked as a mistake. It never reaches the player as words, and nor does a tag.
 9. However two windows take turns to save one file, no identifier that's been saved for one line is ever saved for another.
 10. Whatever the editor saves, it reads back as the same script.
 11. Printing a sheet creates and changes no file.
@@ -45,6 +45,10 @@
 - A save asks before it replaces another program's changes, unless both versions read the same. Files are saved as UTF-8 with LF line endings.
 - A line that had no tag when I opened the script keeps the identifier that it got then through an overwrite, if the other version has that on the very same text. If not, it's renumbered like a new line.
 - An overwrite that can't be written has still renumbered its lines, and says so. One on the way out says so on the terminal. A line that another editor added without a tag hasn't used an identifier.
-- A tag of more than 15 digits is refused on speech. On any other line it's just text.
+- A tag is `#id:L` and all the digits that follow. One of more than 15 digits is refused if it's the last tag in speech, or the last in a choice and before its arrow. Anywhere else it's just text.
+- Words that are added after a choice's `-> name` and tag make it a mistake, but it keeps its identifier. On a line that isn't speech or a choice, only a tag at the end, after a space, counts.
+- A row that ends with a space and a bare `#id:` has no identifier yet, whatever other tags it has.
+- A row that's pasted from another program loses the tag that would be its own in a file.
+- Any line but a comment that has `#id:` or `#next-id:` left in it says to remove that, before any other mistake.
 - A script that's a symbolic link in the working folder can't be opened if it leads out of that folder.
 - After a hangup or SIGTERM, unsaved changes go to a new file, SCRIPT.N.unsaved, in the working folder, and the next session there names the newest. A kill or a power cut loses what wasn't saved.

@@ -77,6 +77,8 @@ An entry follows its passage exactly as a jump does. Writing or retyping a headi
 
 Each spoken line and choice has an identifier such as `L0007`. It stays with the line when that's reworded, moved, or cut and pasted. A copy gets a new one, and a deleted line's is retired. The script's file is plain text, with `#id:` tags and a `#next-id:` line that the editor hides. Leave those in if you use another editor, but **remove the tag from a line that you copy by hand,** or the upper of the two keeps it.
 
+You can add words after a tag. The last tag in speech or a choice is its own, wherever it stands. It leaves the words, along with one space or tab before it, and the next save puts it at the end. Any `#id:` or `#next-id:` that's still left in such a line is a mistake, and the line keeps its identifier while you remove it.
+
 If you save over another window's changes, any identifier that you've both given out since you last opened or saved the file is replaced, on your line, by one that neither has used. The notice says how many lines were renumbered. **Copies of a script that are edited apart and merged elsewhere can clash,** since each counts on from the same number.
 
 **The last identifier is `L999999999999998`.** A script that has given out a higher one, or would need one for an untagged line, is refused, with the line named and the file left alone. So is saving over such a script. Once the last one is used, a key or an overwrite that needs another is refused.
@@ -157,11 +159,12 @@ Both are about a heading that starts out with a well-formed name of its own. A j
 - Every spoken line has an identifier, no two lines share one, and a new one is higher than any that the open script has given out, even after an undo.
 - A line keeps its identifier when you type over any part of it, or move it with Alt-Up or Alt-Down. The lines that Ctrl-D makes get new ones.
 - Typing, erasing or pasting within one row leaves the identifiers of the other lines alone.
+- Speech or a choice with `#id:` or `#next-id:` in its speaker or its words counts as a mistake. That the export refuses it is only tested.
 - When you save over another window's changes, renumbering changes no text, and only the identifiers that were found to clash. Finding those is only tested.
 
 **Only tested,** against a plain list through generated mixes of edits and sessions:
 - Which line has which identifier after erasing, splitting, joining, cutting, pasting and undoing. REVIEWS.md has a cut and paste that loses one.
-- That identifiers read back from the file, and that a retired one stays retired in a later session.
+- That identifiers read back from the file, wherever their tags stand, and that a retired one stays retired in a later session.
 - That two windows never save one identifier for two lines, even after an undo or a paste.
 
 ### Your work

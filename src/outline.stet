@@ -53,7 +53,7 @@ pub fn Outline.new(texts: [Str]) -> Outline {
   claim lists_passages(result, texts.size)
   claim every row, line in result.lines {
     syntax.shows_no_condition(line.statement)
-      or result.mistakes.get(row) is some(:malformed(:stray_condition))
+      or result.mistakes.get(row) is some(:malformed(:stray_condition | :stray_tag))
   }
 
   claim every row, line in result.lines {
@@ -91,6 +91,7 @@ fn Outline.declare_names(edit self) {
 fn Outline.misuse(self, row: Size) -> Mistake? {
   line = @lines[row]
   if line.statement is :malformed(flaw) { return :malformed(flaw) }
+  if line.statement.has_stray_tag() { return :malformed(:stray_tag) }
   if line.statement.has_stray_condition() { return :malformed(:stray_condition) }
   if not line.statement.is_step() { return none }
 

@@ -1,11 +1,10 @@
 // A script on disk. It's the text that the writer sees, with a tag such as ` #id:L0007` after each
 // spoken line, and a last line that says which identifier comes next.
-import ./document { Document, Id, Line }
-import ./syntax
+import ./document { Document, Id, Line, is_spoken }
+import ./syntax { counter, tag }
 
-const tag = " #id:"
-const counter = "#next-id:"
 const byte_order_mark = "\u{feff}"
+const decimal_digits = ascii_set("0123456789")
 
 // Far more than any script will need, and few enough that counting on can't overflow.
 const max_id_digits = 15
@@ -33,10 +32,41 @@ fn read_id(text: Str) -> Id? {
 
 fn read_counter(text: Str) -> Id? { read_id(try text.trim().strip_prefix(counter)) }
 
+// A row that's cut at a tag. The label is an L and any number of digits, or is empty.
+data Tagged { before: Str, label: Str, after: Str }
+
+// An empty tag only counts at the end of the row, after a space.
+fn last_tag(row: Str) -> Tagged? {
+  if row.trim_end().strip_suffix(tag) is some(before) and before.ends_with(" ") {
+    return Tagged { before, label: "", after: "" }
+  }
+
+  var unsearched = row
+  while unsearched.cut_last_text(tag) is (before, some(_)) {
+    rest = row[before.size + tag.size..].trim_start()
+    if rest.starts_with("L") and rest.get(1) is some('0'..='9') {
+      end = rest.bytes.skip(1, decimal_digits)
+      return Tagged { before, label: rest[..end], after: rest[end..] }
+    }
+
+    unsearched = before
+  }
+
+  none
+}
+
 fn read_line(saved: Str) -> Line {
-  (text, some(label)) = saved.cut_last_text(tag) else return Line { text: saved }
-  id = read_id(label.trim())
-  if id is none and not label.is_blank() { Line { text: saved } } else { Line { text, id } }
+  Tagged { before, label, after } = last_tag(saved) else return Line { text: saved }
+  id = read_id(label)
+  if id is none and not label.is_empty() { return Line { text: saved } }
+
+  head = before.strip_suffix(" ") else before.trim_suffix("\t")
+  if before.ends_with(" ") and after.is_blank() { return Line { text: head, id } }
+
+  // Only speech and choices have tags anywhere else. Words that were added after a choice's tag
+  // make it malformed, but it's still that choice.
+  text = head + after
+  if is_spoken(text) or is_spoken(head) { Line { text, id } } else { Line { text: saved } }
 }
 
 // Returns a line of a file without its tag, or nothing if it's the counter.
@@ -45,14 +75,14 @@ pub fn untagged(saved: Str) -> Text {
 }
 
 fn write_line(line: Line) -> Text {
-  if line.id is some(id) and is_worth_tagging(line.text) { return "{line.text}{tag}{id_text(id)}" }
+  if line.id is some(id) and is_worth_tagging(line.text) { return "{line.text} {tag}{id_text(id)}" }
 
   // An empty tag stops the writer's own text from being mistaken for a tag, the counter or a line
   // ending.
   if untagged(line.text) == line.text and not line.text.ends_with("\r") {
     line.text
   } else {
-    "{line.text}{tag}"
+    "{line.text} {tag}"
   }
 }
 
@@ -86,11 +116,9 @@ fn first_id_after(row: Str) -> Id {
 
 // A tag or a counter that's too long to read would otherwise be taken for speech.
 fn has_overlong_id(row: Str) -> Bool {
-  label = row.cut_last_text(tag).1 else row.trim().strip_prefix(counter) else return false
+  label = last_tag(row)?.label else row.trim().strip_prefix(counter) else return false
   digits = label.trim().strip_prefix("L") else return false
-  digits.size > max_id_digits
-    and digits.bytes.all(byte => byte.is_digit())
-    and document.is_spoken(row)
+  digits.size > max_id_digits and digits.bytes.all(byte => byte.is_digit()) and is_spoken(row)
 }
 
 // Another editor may have added or copied lines, and those get new identifiers. Of several spoken
@@ -100,11 +128,10 @@ pub fn read(saved: Str) -> Document {
   if rows.find_where(row => has_overlong_id(row)) is some(row) { fail IdLimit.too_high(row) }
 
   var lines = rows.filter(text => read_counter(text) is none).map(text => read_line(text))
-  spoken_ids =
-    Set.of(lines.filter(line => document.is_spoken(line.text)).filter_map(line => line.id))
+  spoken_ids = Set.of(lines.filter(line => is_spoken(line.text)).filter_map(line => line.id))
   for edit line in lines {
     id = line.id else continue
-    if spoken_ids.has(id) and not document.is_spoken(line.text) { line.id = none }
+    if spoken_ids.has(id) and not is_spoken(line.text) { line.id = none }
   }
 
   if lines.is_empty() { lines.push(Line { text: "" }) }

@@ -8,6 +8,10 @@ pub const end_name = "END"
 
 pub const arrow = "->"
 
+// In a script's file, these come before a line's identifier, and before the next one to give out.
+pub const tag = "#id:"
+pub const counter = "#next-id:"
+
 // One part of a condition, such as `not has_coin`.
 pub data Test { fact: Text, value: Bool }
 
@@ -36,6 +40,7 @@ pub table Flaw        | message: Str {
   reserved_name       | "That name is reserved."
   misplaced_condition | "This kind of line can't have a condition."
   stray_condition     | "A condition goes at the start of the line, or just after a choice's *."
+  stray_tag           | "Remove the #id: or #next-id: tag from this line."
 }
 
 // Category M has the combining marks, without which many languages can't spell a word.
@@ -137,6 +142,8 @@ pub fn mentions_condition(text: Str) -> Bool {
   false
 }
 
+fn mentions_tag(text: Str) -> Bool { text.contains(tag) or text.contains(counter) }
+
 // Returns the offset at which a line goes on after its indentation and any conditions.
 pub fn words_start(line: Str) -> Size {
   var text = line.trim_start()
@@ -200,7 +207,9 @@ fn read_line(line: Str) -> Parsed {
 pub fn parse(line: Str) -> Parsed {
   claim if result.statement is :passage(name) { is_passage_name(name) }
 
-  read_line(line) catch flaw { Parsed { statement: :malformed(flaw) } }
+  read_line(line) catch flaw {
+    Parsed { statement: :malformed(if mentions_tag(line) { :stray_tag } else { flaw }) }
+  }
 }
 
 // Returns whether this is something that happens in play.
@@ -219,6 +228,16 @@ pub fn Statement.has_stray_condition(self) -> Bool {
   match self {
     :speech(speaker, words) => mentions_condition(speaker) or mentions_condition(words)
     :choice(words, _) => mentions_condition(words)
+    else => false
+  }
+}
+
+// Such a line is still speech or a choice too. A tag's colon may be the one that ends the speaker.
+pub fn Statement.has_stray_tag(self) -> Bool {
+  match self {
+    :speech(speaker, words) =>
+      speaker.ends_with("#id") or speaker.ends_with("#next-id") or mentions_tag(words)
+    :choice(words, _) => mentions_tag(words)
     else => false
   }
 }

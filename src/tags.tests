@@ -112,7 +112,8 @@ test "wherever a line's tag stands, and whatever is added to the line, it's the 
   if not is_at_end and not document.is_spoken(text) { return }
 
   script = script_file.read("~ fact met\n" + file_with("{head}{space}#id:L0001{tail}"))
-  expect script.lines[2].id == 1 and script.lines[2].text == text and script.next_id == 2
+  expect script.lines[2].id == 1 and script.next_id == 2
+  expect script.lines[2].text.trim_end() == text.trim_end()
   expect script_file.read(script_file.write(script)) == script
   expect says_to_remove(script, 2) == additions.any(each => each is :scrap | :counter)
 }
