@@ -93,6 +93,42 @@ test "the inspector shows the way into a dead end that only some players meet" {
   expect shows(frame, "Reached with no choices.") and shows(frame, "Stuck after 1 choice:")
 }
 
+// A story that comes to its last rows after this many choices.
+fn long_way(facts: [Text], choices: Size, last_rows: Str) -> Text {
+  passages = List.filled_by(choices, number => {
+    "== p{number}\n* I will ask about it at the inn. -> p{number + 1}\n"
+  })
+
+  "{facts.map(name => "~ fact {name}\n").join("")}{passages.join("")}== p{choices}\n{last_rows}"
+}
+
+fn long_facts(count: Size) -> List<Text> {
+  List.filled_by(count, number => "long_fact_no{(number + 1).zero_pad(2)}")
+}
+
+// Returns the rows inside the side panel's border.
+fn panel_rows(frame: Frame) -> List<Text> {
+  frame.text()
+    .lines()
+    .filter_map(line => (try line.split_text("│").get(1)).words().list().join(" "))
+}
+
+test "a long route is cut short, and the facts aren't" {
+  var screen = Screen.new(long_way(["met"], 13, "Ann: Here.\n-> END"))
+  rows = panel_rows(screen.go_to("Ann: Here."))
+  expect rows[..5] == ["Always -", "Sometimes -", "Never met", "", "Reached after 13 choices:"]
+  expect rows[5].starts_with("1. I will ask") and rows[5..].any(row => row.ends_with("…"))
+  expect rows.size == 20 and not rows[19].is_empty()
+}
+
+test "a long route leaves room for a dead end's message and twelve facts" {
+  var screen = Screen.new(long_way(long_facts(12), 100, "Ann: Here."))
+  shown = panel_rows(screen.go_to("Ann: Here.")).join(" ")
+  expect shown.starts_with("■ Dead end: the passage can run out here, with no jump or open choice.")
+  expect shown.contains("Always - Sometimes - Never {long_facts(12).join(", ")} ")
+  expect shown.ends_with("…")
+}
+
 test "the inspector states the limit on facts" {
   var screen = Screen.new(List.filled_by(13, number => "~ fact f{number}\n").join(""), (300, 24))
   expect shows(screen.press(""), "up to 12 facts. This script has 13.")
