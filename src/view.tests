@@ -129,6 +129,40 @@ test "a long route leaves room for a dead end's message and twelve facts" {
   expect shown.ends_with("…")
 }
 
+// The caret goes on each one's last row.
+table Ending | text: Str {
+  speech     | "Ann: Here.\n* Bye. -> END"
+  mistake    | "-> END\noops"
+  runs_out   | "Ann: Here."
+  two_marks  | "* Go -> END\n[if met] -> gone"
+  two_routes | "* Wait. -> wait\n== wait\n~ set met\n* [if met] Back. -> wait"
+  some_stuck | "* On. -> ask\n== round\n~ set met\n-> ask\n== ask\n* [if not met] Ask. -> round"
+}
+
+fn is_route_heading(row: Str) -> Bool {
+  ["Reached ", "Stuck ", "No playthrough "].any(start => row.starts_with(start))
+}
+
+test "on any screen, the messages and the facts are whole if they fit, and a cut route says so" (
+  ending: Ending,
+  counts: (u8, u8),
+  size: (u8, u8),
+) {
+  script = long_way(["met"] + long_facts(counts.0 % 12), counts.1 % 20, ending.text)
+  columns = 40 + size.0 % 100
+  shown = [6 + Int(size.1) % 40, 400].map(height => {
+    var screen = Screen.new(script, (columns, height))
+    panel_rows(screen.press("\x1b[1;5F"))
+  })
+
+  (rows, whole) = (shown[0].filter(row => row != ""), shown[1].filter(row => row != ""))
+  needed = whole.find_where(row => is_route_heading(row)) else whole.size
+  if needed <= shown[0].size { expect rows.first_items(needed) == whole[..needed] }
+  if rows != whole and shown[0].size > 0 and needed != shown[0].size {
+    expect rows[if needed < shown[0].size { needed } else { 0 }..].any(row => row.ends_with("…"))
+  }
+}
+
 test "the inspector states the limit on facts" {
   var screen = Screen.new(List.filled_by(13, number => "~ fact f{number}\n").join(""), (300, 24))
   expect shows(screen.press(""), "up to 12 facts. This script has 13.")
