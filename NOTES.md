@@ -29,6 +29,7 @@
 - The side panel's title is "Between conversations" on those rows and on entries, with no identifier, even if the script has no facts. Above 12 facts, where the panel shows none, only an entry has that title.
 - Ctrl-P on an entry selects it among those on offer.
 - With game facts but no entries, routes and the transcript show the start of the first passage as they would an entry, with its heading's line.
+- In the side panel, a mark's message and the facts come first, and are only cut if they alone don't fit. The blank rows around them go before that. Routes get the rows that are left, if any, and show `…` where they're cut.
 - A route that's too long for the side panel can be read in full at the top of the playthrough, with Page Up.
 - An export is refused if the script has a mistake, or a jump or an entry to a missing passage. Other dead ends, unreachable lines and too many facts don't stop it.
 - A sheet's words are never altered for a spreadsheet's sake, even if they begin with `=` or `-`, and a carriage return among them isn't quoted. A sheet that can't be written out in full gives status 1.

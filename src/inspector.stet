@@ -1,8 +1,8 @@
 // The panel that describes the caret's line: what's wrong with it, what the player knows there, and
 // how they get there.
 import extra/term_ui as ui
-import extra/tui { Style }
-import ./analysis { Analysis }
+import extra/tui { Run, Style }
+import ./analysis { Analysis, Finding }
 import ./app { App }
 import ./chart { Event }
 import ./flow { max_facts }
@@ -31,19 +31,42 @@ pub fn title(app: App) -> Text {
   "{script_file.id_text(id)} in {place}"
 }
 
+const heading_width = 10
+
+// The messages and the facts come first, and the routes only fill what they leave.
 pub fn show(found: Analysis, row: Size) {
+  findings = found.findings[row]
+  knowledge = found.knowledge_at(row) else Map()
+  ui.with_size((columns, rows) => {
+    var heights = findings.map(finding => height_of(message(finding), columns))
+    if not knowledge.is_empty() {
+      heights.push(
+        Certainty.all.sum(each => height_of(names_of(knowledge, each), columns - heading_width))
+      )
+    }
+
+    // Each of those has a blank row below it, if that leaves a row for the routes.
+    gap = if heights.sum() + heights.size < rows { 1 } else { 0 }
+    rows_left = rows - heights.sum() - gap * heights.size
+    ui.column(height: :fill, gap: gap, () => {
+      for finding in findings {
+        ui.text(message(finding), style: styles.of_finding(finding.kind()))
+      }
+
+      if not knowledge.is_empty() { show_knowledge(knowledge) }
+      if rows_left > 0 {
+        ui.column(height: :fixed(rows_left), gap: 1, () => show_routes(found, row))
+      }
+    })
+  })
+}
+
+fn height_of(text: Str, columns: Int) -> Size { tui.wrap([Run { text }], max(columns, 1)).size }
+
+fn message(finding: Finding) -> Text { "{styles.sign(finding.kind())} {finding.message()}" }
+
+fn show_routes(found: Analysis, row: Size) {
   route = found.route_to(row)
-  for finding in found.findings[row] {
-    ui.text(
-      "{styles.sign(finding.kind())} {finding.message()}",
-      style: styles.of_finding(finding.kind()),
-    )
-  }
-
-  if found.knowledge_at(row) is some(knowledge) and not knowledge.is_empty() {
-    show_knowledge(knowledge)
-  }
-
   if route is some(choices) {
     show_route(found, "Reached", choices)
   } else if explain_no_route(found, row) is some(reason) {
@@ -70,13 +93,17 @@ fn explain_no_route(found: Analysis, row: Size) -> Text? {
   }
 }
 
+fn names_of(knowledge: Map<Text, Certainty>, certainty: Certainty) -> Text {
+  names = knowledge.keys().filter(name => knowledge[name] == certainty)
+  if names.is_empty() { "-" } else { names.join(", ") }
+}
+
 fn show_knowledge(knowledge: Map<Text, Certainty>) {
   ui.column(() => {
     for certainty in Certainty.all {
-      names = knowledge.keys().filter(name => knowledge[name] == certainty)
       ui.row(() => {
-        ui.label(heading_for(certainty), style: style_for(certainty), width: :fixed(10))
-        ui.text(if names.is_empty() { "-" } else { names.join(", ") }, width: :fill)
+        ui.label(heading_for(certainty), style: style_for(certainty), width: :fixed(heading_width))
+        ui.text(names_of(knowledge, certainty), width: :fill)
       })
     }
   })

@@ -82,7 +82,7 @@ fn show_script(edit app: App) {
 // The width and height are the inspector's.
 fn show_panes(edit app: App, width: ui.Length, height: ui.Length) {
   ui.canvas((edit frame) => script_pane.draw(edit app, edit frame))
-  ui.panel(inspector.title(app), width, height, gap: 1, padding: (1, 0), () => {
+  ui.panel(inspector.title(app), width, height, padding: (1, 0), () => {
     inspector.show(app.analysis.value, app.editor.caret.row)
   })
 }

@@ -118,7 +118,7 @@ test "a long route is cut short, and the facts aren't" {
   rows = panel_rows(screen.go_to("Ann: Here."))
   expect rows[..5] == ["Always -", "Sometimes -", "Never met", "", "Reached after 13 choices:"]
   expect rows[5].starts_with("1. I will ask") and rows[5..].any(row => row.ends_with("…"))
-  expect rows.size == 20 and not rows[19].is_empty()
+  expect rows.last() != ""
 }
 
 test "a long route leaves room for a dead end's message and twelve facts" {
@@ -135,7 +135,7 @@ table Ending | text: Str {
   mistake    | "-> END\noops"
   runs_out   | "Ann: Here."
   two_marks  | "* Go -> END\n[if met] -> gone"
-  two_routes | "* Wait. -> wait\n== wait\n~ set met\n* [if met] Back. -> wait"
+  in_a_loop  | "* Wait. -> wait\n== wait\n~ set met\n* [if met] Back. -> wait"
   some_stuck | "* On. -> ask\n== round\n~ set met\n-> ask\n== ask\n* [if not met] Ask. -> round"
 }
 
@@ -148,7 +148,8 @@ test "on any screen, the messages and the facts are whole if they fit, and a cut
   counts: (u8, u8),
   size: (u8, u8),
 ) {
-  script = long_way(["met"] + long_facts(counts.0 % 12), counts.1 % 20, ending.text)
+  facts = long_facts(10) + ["渡し守の名前を知っているかどうか", "met"]
+  script = long_way(facts[counts.0 % facts.size..], counts.1 % 20, ending.text)
   columns = 40 + size.0 % 100
   shown = [6 + Int(size.1) % 40, 400].map(height => {
     var screen = Screen.new(script, (columns, height))
