@@ -185,6 +185,24 @@ test "an overwrite that needs too high an identifier changes nothing" {
   expect io.read_text("a.dlg") == theirs and desk.app.editor.document == script
 }
 
+test "a selection across two rows that's cut and pasted straight back keeps its identifier" {
+  (script, selecting) = each(
+    (
+      "~ fact met\n== a\n[if met] Bo: Yes. #id:L0001\n[if met] -> END\n-> END\n#next-id:L0002\n",
+      "\x1b[B\x1b[B\x1b[C\x1b[1;2B",
+    ),
+    (
+      "== dock\n* No -> dock #id:L0001\n#next-id:L0002\n",
+      "\x1b[C".repeat(3) + "\x1b[1;2C".repeat(13),
+    ),
+  )
+  io.save("a.dlg", script)
+  var desk = open_desk()
+  desk.press(selecting + ctrl_x + each("", ctrl_s) + ctrl_v)
+  desk.press(each("", ctrl_z + ctrl_z + ctrl_y + ctrl_y) + ctrl_s)
+  expect io.read_text("a.dlg") == script
+}
+
 table Keys  | text: Str {
   reword    | "\x1b[F too"
   go_up     | up
