@@ -394,6 +394,72 @@ test "any text that's cut and pasted straight back is as it was" {
   expect editor.summary() == three_lines().summary()
 }
 
+// Rows of every kind, with and without identifiers, that begin or end as others do.
+table Row      | saved: Str {
+  speech       | "A: yes"
+  longer       | "A: yes sir"
+  guarded      | "[if a] A: yes"
+  guarded_jump | "[if a] -> dock"
+  choice       | "* No -> dock"
+  jump         | "-> dock"
+  heading      | "== dock"
+  short_name   | "== do"
+  comment      | "// A: yes"
+  cut_out      | "// A: yes #id:L0007"
+  condition    | "[if a]  #id:L0008"
+  erased       | " #id:L0009"
+  blank        | ""
+}
+
+// What the writer does between a cut and its paste, none of which edits the script.
+type Pause = no_pause | looks_around | undoes_and_redoes | pastes_and_undoes
+
+fn Editor.ids(self) -> List<Size?> { @document.lines.map(line => line.id) }
+
+test "whatever is cut and pasted straight back, every line has the identifier that it had" (
+  rows: [Row; 4],
+  ends: [(u8, u8); 2],
+  pause: Pause,
+) {
+  var editor = Editor.new(script_file.read(rows.map(row => "{row.saved}\n").join("")))
+  places = ends.map(((row, offset)) => at(row % 4, offset % (editor.text(row % 4).size + 1)))
+  (before, first_new) = (editor.ids(), editor.document.next_id)
+  editor.select(places[0], places[1])
+  if not editor.has_selection() { return }
+
+  editor.cut()
+  place = editor.caret
+  match pause {
+    :no_pause => {}
+    :looks_around => for to in [at(0, 0), editor.end_of(editor.last_row()), place] {
+      editor.move_to(to)
+    }
+    :undoes_and_redoes => {
+      editor.undo()
+      editor.redo()
+    }
+    :pastes_and_undoes => {
+      editor.paste()
+      editor.undo()
+    }
+  }
+
+  editor.paste()
+  expect editor.ids() == before
+
+  for _ in 0..2 { editor.undo() }
+  expect editor.ids() == before
+  for _ in 0..2 { editor.redo() }
+  expect editor.ids() == before
+
+  // A second paste is a copy, so the rows in the middle of it are new.
+  start = editor.caret.row
+  editor.paste()
+  for row in start + 1..editor.caret.row {
+    expect editor.ids()[row].map(id => id >= first_new) else true
+  }
+}
+
 type Arrival = typed | cut | copied | from_below
 
 type Room = beside | selected | erased_first | erased_after
