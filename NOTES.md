@@ -9,7 +9,7 @@
 3. A fact that it calls always or never true at the caret is so for every player who gets there, on any visit.
 4. Wherever a player can get stuck, it shows me a dead end. Every conversation has to be able to end.
 5. Renaming a passage changes every jump and entry that led to it and nothing else, whichever keys I use to spell the new name. The exception is that jumps follow neither of two headings with one name. Writing a new heading never changes another line.
-6. A spoken line keeps its identifier when I reword it, move it, add words after its tag in another editor, or close the script and open it again. Only an overwrite renumbers one, to keep rule 9. A copy gets one that no line has had, so no recording is ever matched to the wrong line.
+6. A spoken line keeps its identifier when I reword it, move it, add words after its tag in another editor, cut any selection and paste it straight back, or close the script and open it again. Only an overwrite renumbers one, to keep rule 9. A copy gets one that no line has had, so no recording is ever matched to the wrong line.
 7. I don't lose what I've typed unless I say so. No text that I type or paste answers a question, so none overwrites a file or discards my changes.
 8. A condition that I write on speech or a choice is either obeyed or marked as a mistake. It never reaches the player as words, and nor does a tag.
 9. However two windows take turns to save one file, no identifier that's been saved for one line is ever saved for another.

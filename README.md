@@ -163,7 +163,7 @@ Both are about a heading that starts out with a well-formed name of its own. A j
 - When you save over another window's changes, renumbering changes no text, and only the identifiers that were found to clash. Finding those is only tested.
 
 **Only tested,** against a plain list through generated mixes of edits and sessions:
-- Which line has which identifier after erasing, splitting, joining, cutting, pasting and undoing. REVIEWS.md has a cut and paste that loses one.
+- Which line has which identifier after erasing, splitting, joining, cutting, pasting and undoing. Any selection that's cut and pasted straight back has to leave every line with its own.
 - That identifiers read back from the file, wherever their tags stand, and that a retired one stays retired in a later session.
 - That two windows never save one identifier for two lines, even after an undo or a paste.
 

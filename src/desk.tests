@@ -109,6 +109,14 @@ test "a line that was cut before overwriting is pasted with a new identifier" {
   expect tagged_lines() == renumbered
 }
 
+test "a selection that was cut before overwriting goes back with the replaced identifiers" {
+  var (first, _) = rivals()
+  first.press("\x1b[H\x1b[C\x1b[1;2A{ctrl_x}")
+  first.overwrite()
+  first.press(ctrl_v + ctrl_s)
+  expect tagged_lines() == renumbered
+}
+
 test "a line that was joined to another before overwriting is split off with a new identifier" {
   var (first, _) = rivals()
   first.press("{up}\x1b[H\x7f")

@@ -13,7 +13,11 @@ import ./script_file
 pub type Direction = back | forward
 
 // Lines that were taken without a selection are pasted above the caret's row, and not at the caret.
-data Clipboard { clip: List<Line>, is_whole_lines: Bool }
+data Clipboard { clip: List<Line>, is_whole_lines: Bool, source: Frozen<Cut>? = none }
+
+// Where a cut began, the rows that it touched, and the one row that it left in their place. The
+// clip alone can't say which identifiers those rows had.
+data Cut { from: Position, rows: List<Line>, left: Line }
 
 // Keys of one kind that are pressed in a row are undone together.
 type Run = typing | erasing
@@ -170,6 +174,8 @@ pub fn Editor.cut(edit self) {
     @select(Position { row }, Position { row: row + 1 })
   }
 
+  Range { from, to } = @selection()
+  rows = copy @document.lines[from.row..to.row + 1]
   clip = clips.copy_range(@document.lines, @selection())
   @insert("")
 
@@ -177,6 +183,10 @@ pub fn Editor.cut(edit self) {
   left = @document.lines[@caret.row]
   if left.id is not none and clip.any(line => line.id == left.id) {
     @rewrite_row(Line { text: left.text }, @renaming_of(@caret.row))
+  }
+
+  if edit @clipboard is some(clipboard) {
+    clipboard.source = Frozen.of(Cut { from, rows, left: @document.lines[from.row] })
   }
 }
 
@@ -196,7 +206,22 @@ pub fn Editor.paste(edit self) {
   clipboard = @clipboard else return
   if clipboard.is_whole_lines and not @has_selection() { @move_to(Position { row: @caret.row }) }
   @begin_edit()
-  @replace_selection(clipboard.clip)
+  if clipboard.source is some(cut) and @can_put_back(cut.value) {
+    @replace_range(@selection(), cut.rows)
+  } else {
+    @replace_selection(clipboard.clip)
+  }
+}
+
+// The caret is where the cut was made, that row is as the cut left it, and none of the lines has
+// come back anywhere else.
+fn Editor.can_put_back(self, cut: Cut) -> Bool {
+  if @has_selection() or @caret != cut.from or @document.lines[@caret.row] != cut.left {
+    return false
+  }
+
+  ids = Set.of(cut.rows.filter_map(line => line.id))
+  not @document.lines.any(line => line.id != cut.left.id and line.id is some(id) and ids.has(id))
 }
 
 // Returns the first row that the selection touches, and the one after the last.
@@ -314,7 +339,15 @@ pub fn Editor.rename_passage(edit self, heading: Size, name: Str) -> ignorable B
 pub fn Editor.renumber(edit self, plan: Renumbering) {
   @document.renumber(plan)
   @history.renumber(plan)
-  if edit @clipboard is some(clipboard) { clipboard.clip = plan.applied_to(clipboard.clip) }
+  if edit @clipboard is some(clipboard) {
+    clipboard.clip = plan.applied_to(clipboard.clip)
+    clipboard.source = clipboard.source.map(cut => Frozen.of(Cut {
+      from: cut.from,
+      rows: plan.applied_to(cut.rows),
+      left: plan.applied_to([cut.left])[0],
+    }))
+  }
+
   @revision += 1
 }
 
@@ -363,8 +396,12 @@ fn Editor.replace_selection(edit self, clip: [Line]) {
   }
 
   range = @selection()
+  @replace_range(range, clips.paste_over(@document.lines, range, clip))
+}
+
+// Puts these lines in place of the range's rows, and the caret before the text that followed it.
+fn Editor.replace_range(edit self, range: Range, lines: [Line]) {
   tail_size = @text(range.to.row).size - range.to.offset
-  lines = clips.paste_over(@document.lines, range, clip)
   row = range.from.row + lines.size - 1
   caret = Position { row, offset: lines[lines.size - 1].text.size - tail_size }
 
