@@ -8,6 +8,7 @@ import ./helpers { rows_of }
 import ./outline { Outline }
 import ./play { Playthrough }
 import ./script_file
+import ./sheet
 import ./syntax
 
 // The first of these rows is row 4.
@@ -75,6 +76,35 @@ test "a choice with a condition among its words still follows a rename" {
   var editor = Editor.new(dock(["* Board. [if paid] -> dock"]))
   editor.rename_passage(2, "quay")
   expect editor.text(4) == "* Board. [if paid] -> quay"
+}
+
+// Each · stands for the space.
+fn spaced_script(third_row: Str, space: Str) -> Document {
+  rows = [
+    "~ fact met",
+    "== a",
+    third_row,
+    "* [if not met]·[if·met] Pay. -> END",
+    "* [·if·not·met] Ça va·? -> END",
+  ]
+  script_file.read(rows.join("\n").replace("·", space))
+}
+
+test "a condition with a no-break or a wide space is obeyed, and words keep theirs" {
+  space = each("\u{a0}", "\u{3000}")
+  script = spaced_script("[if not met] [if·met] Ann: Hi.", space)
+  expect marks(script) == [(2, :unreachable), (3, :unreachable)]
+  expect sheet.to_csv(script, script.next_id).lines()[1..] == ["L0003,,a,Ça va{space}?"]
+
+  exported = export.to_json(script).words().list().join("")
+  when = `"when":[{"fact":"met","value":false},{"fact":"met","value":true}]`
+  expect exported.contains(`"speaker":"Ann","text":"Hi.",` + when)
+}
+
+test "a condition with a no-break or a wide space is a mistake among the words" {
+  script = spaced_script("Ann: [if·met] Hi.", each("\u{a0}", "\u{3000}"))
+  expect marks(script) == [(2, :mistake), (3, :unreachable)]
+  expect export.to_json(script) fails Refusal { row: 2, .. }
 }
 
 // A condition can stand at each ^, and can't at each %.
