@@ -78,6 +78,18 @@ test "what's offered is the same after any number of conditions" {
   }
 }
 
+test "what's offered in a condition is the same however it's spaced" {
+  space = each("\u{a0}", "\u{3000}")
+  keys = each("[if met and not map] [ if m", "[if map] * [if not met] [if m")
+  for size in 1..=keys.size {
+    if keys[..size].cut_last('[').1?.has(']') == false {
+      expect offered(keys[..size].replace(" ", space)) == offered(keys[..size])
+    }
+  }
+
+  expect completed("[if mex{space}and map] Ann: Hi", 6) == ["[if met{space}and map] Ann: Hi"]
+}
+
 test "nothing is offered in another kind of bracket after a condition" {
   expect offered(each("* [if met] [sighs a", "[if met] [sighs] O")).is_empty()
 }

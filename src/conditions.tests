@@ -159,6 +159,52 @@ test "wherever conditions are written, they count as one or the line is a mistak
   }
 }
 
+// Unicode's White_Space characters, but for the line feed.
+const spaces: List<Char> = (
+  " \t\x0b\x0c\r\u{85}\u{a0}\u{1680}\u{2000}\u{2001}\u{2002}\u{2003}\u{2004}\u{2005}\u{2006}"
+    + "\u{2007}\u{2008}\u{2009}\u{200a}\u{2028}\u{2029}\u{202f}\u{205f}\u{3000}"
+).char_list()
+
+// Each · is a space in a condition, or on the way to one.
+table Spaced   | text: Str {
+  speech       | "·[·if·met·and·not·paid·]·[if··paid]·[·if·met] Ann: Hi"
+  choice       | "[if·met]·[if·paid]·*·[if·not·met]·[if·paid] Go -> END"
+  starred      | "*·[if·met] Go -> END"
+  jump         | "[if·met]·[if·paid] -> END"
+  command      | "[if·met]·[if·paid] ~ set met"
+  entry        | "[if·met]·[if·paid] ~ entry dock"
+  half_written | "[if·met]·[if·paid·or·met] Ann: Hi"
+  in_speaker   | "Ann [·if·met]: Hi"
+  in_words     | "[if·met] Ann: Hi [if·paid]"
+  never_closed | "* Go [if·met -> END"
+  after_arrow  | "* Go -> [·if·met] END"
+}
+
+test "in and between conditions, any mix of spaces is read as ordinary ones are" (
+  line: Spaced,
+  picks: [u8; 16],
+) {
+  var spaced = ""
+  for at, piece in line.text.split_text("·") {
+    if at > 0 { spaced.push_char(spaces[picks[at] % spaces.size]) }
+    spaced.add(piece)
+  }
+
+  (found, plain) = (dock([spaced]), dock([line.text.replace("·", " ")]))
+  expect marks(found) == marks(plain)
+
+  (outline, expected) = (Outline.new(found.texts()), Outline.new(plain.texts()))
+  expect outline.mistakes == expected.mistakes and outline.lines[4].tests == expected.lines[4].tests
+  if outline.mistakes.is_empty() { expect outline.lines == expected.lines }
+}
+
+test "words keep their own spaces, with a condition or without" {
+  (lead, space) = (each("", "[if met] "), each(spaces.filter(c => c > '\x7f')))
+  words = "{space}[sighs]{space}Ça{space}va{space}"
+  expect syntax.parse("{lead}{words}: {words}").statement == :speech(words, words)
+  expect syntax.parse("* {lead}{words} -> END").statement == :choice(words, "END")
+}
+
 test "other brackets after the conditions are words" {
   (lead, aside) = (each("[if met]", "[if met] [if paid]"), each("[sighs]", "[iffy]", "[if]", "["))
   expect syntax.parse("{lead} {aside} Ann: Hi").statement == :speech("{aside} Ann", "Hi")
