@@ -11,7 +11,7 @@
 5. Renaming a passage changes every jump and entry that led to it and nothing else, whichever keys I use to spell the new name. The exception is that jumps follow neither of two headings with one name. Writing a new heading never changes another line.
 6. A spoken line keeps its identifier when I reword it, move it, add words after its tag in another editor, cut any selection and paste it straight back, or close the script and open it again. Only an overwrite renumbers one, to keep rule 9. A copy gets one that no line has had, so no recording is ever matched to the wrong line.
 7. I don't lose what I've typed unless I say so. No text that I type or paste answers a question, so none overwrites a file or discards my changes.
-8. A condition that I write on speech or a choice is either obeyed or marked as a mistake. It never reaches the player as words, and nor does a tag.
+8. A condition that I write on speech or a choice, however it's spaced, is either obeyed or marked as a mistake. It never reaches the player as words, and nor does a tag.
 9. However two windows take turns to save one file, no identifier that's been saved for one line is ever saved for another.
 10. Whatever the editor saves, it reads back as the same script.
 11. Printing a sheet creates and changes no file.
@@ -20,6 +20,7 @@
 ## Other rules
 - A line with a condition counts as reached only when that holds, and a choice when it's offered. The facts shown are those from just before the line takes effect. If its condition never holds, they're those of the players who pass it by.
 - A bracket whose first word is `if` counts as a condition however it's spaced, as in `[ if met ]`, and even if it's never closed. A choice with one among its words still follows a rename.
+- A space is any of Unicode's White_Space characters, so not a zero-width one. They all count as ordinary in front of a condition too. After a line's last condition, a no-break or wide space belongs to the speaker or the words, and before `*`, `->` or `~` it makes a mistake.
 - Speech needs a speaker. Any other prose is marked as a mistake.
 - A loop with no way out is a dead end even if it's meant to go round for ever. It's marked at each choice that can trap a player who could still have stopped, and at each entry that can start a conversation that can never stop. With no entries, the first heading takes that mark.
 - Being able to talk again for ever is no dead end, and nor is having no entry left to open. No conversation follows a dead end.

@@ -24,7 +24,7 @@ examples/nightfall.dlg is a second sample, with several conversations. A file th
     ~ set has_coin
     -> dock
 
-With no entries, play begins at the first passage, with every fact false, and `-> END` finishes it. `~ clear` makes a fact false again. Choices in a row are offered together, and if none is open, play goes on below them. A condition such as `[if met and not has_coin]` can go before speech, a choice, a jump, an entry, `~ set` or `~ clear`, or just after a choice's `*`. Several can stand in a row, and all have to hold. An `[if ` anywhere else in speech or a choice is a mistake. Other brackets, as in `Ann: [sighs] Well.`, are just words, unless they come first in the line or straight after the `*`.
+With no entries, play begins at the first passage, with every fact false, and `-> END` finishes it. `~ clear` makes a fact false again. Choices in a row are offered together, and if none is open, play goes on below them. A condition such as `[if met and not has_coin]` can go before speech, a choice, a jump, an entry, `~ set` or `~ clear`, or just after a choice's `*`. Several can stand in a row, and all have to hold. In and between conditions, a no-break, wide or other Unicode space counts as an ordinary one. An `[if ` anywhere else in speech or a choice is a mistake. Other brackets, as in `Ann: [sighs] Well.`, are just words, unless they come first in the line or straight after the `*`.
 
 ### Several conversations
 
@@ -125,7 +125,7 @@ The editor turns a script into a graph of its entries, choices, jumps and change
 
 Comments, blank rows and lines marked `!` aren't played, so their route and facts are only those of the place where they stand. **Just below a group of choices, that place is the choices themselves,** so such a row is called reached even if no player gets past them.
 
-It's also proved that above 12 facts no line gets a route or any of these marks, and that a line with `[if ` in its speaker or its words counts as a mistake. That's with an ordinary space after `if`. **With a no-break or a wide space, the bracket is taken for words.**
+It's also proved that above 12 facts no line gets a route or any of these marks, and that a line with `[if ` in its speaker or its words counts as a mistake. That's with an ordinary space after `if`, and other spaces are only tested.
 
 **Only tested,** against a separate, slow model on generated stories:
 - That all of a line's conditions are obeyed, and that play skips a mistake.

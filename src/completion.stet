@@ -1,7 +1,7 @@
 // Suggests the names that could finish what's being typed.
 import unicode
 import ./outline { Outline }
-import ./syntax { arrow, end_name, is_name_char }
+import ./syntax { arrow, end_name, is_name_char, past_spaces }
 
 // Each candidate would replace the bytes of the line from `start` up to `end`.
 pub data Completion { start: Size, end: Size, candidates: List<Text> } where candidates.size > 0
@@ -28,8 +28,8 @@ type Conditions = open(inside: Str) | closed(rest: Str)
 
 fn past_conditions(typed: Str) -> Conditions {
   var text = typed.trim_start(), is_first = true
-  while text.strip_prefix("[") is some(opened)
-      and (is_first or opened.is_blank() or syntax.opens_condition(text)) {
+  while past_spaces(text).strip_prefix("[") is some(opened)
+      and (is_first or past_spaces(opened).is_empty() or syntax.opens_condition(text)) {
     (_, some(rest)) = opened.cut(']') else return :open(opened)
     (text, is_first) = (rest.trim_start(), false)
   }
@@ -39,7 +39,9 @@ fn past_conditions(typed: Str) -> Conditions {
 
 // Only other names come between a name and the end of its condition or line. Anything else means
 // that the writer is typing in front of a line's words, and those aren't the rest of the name.
-fn can_follow_name(text: Str) -> Bool { text.cut(']').0.words().all(word => syntax.is_name(word)) }
+fn can_follow_name(text: Str) -> Bool {
+  unicode.words(text.cut(']').0).all(word => syntax.is_name(word))
+}
 
 // Returns the words that can come after this start of a line, or none if it isn't a place for one.
 fn names_after(outline: Outline, lead: Str) -> List<Text>? {
@@ -48,7 +50,8 @@ fn names_after(outline: Outline, lead: Str) -> List<Text>? {
     :closed(rest) => rest
   }
 
-  if text.strip_prefix("*") is some(starred) and past_conditions(starred) is :open(inside) {
+  if past_spaces(text).strip_prefix("*") is some(starred)
+      and past_conditions(starred) is :open(inside) {
     return words_in_condition(outline, inside)
   }
 
@@ -67,7 +70,7 @@ fn names_after(outline: Outline, lead: Str) -> List<Text>? {
 }
 
 fn words_in_condition(outline: Outline, so_far: Str) -> List<Text> {
-  match so_far.words().last() {
+  match unicode.words(so_far).last() {
     none => ["if "]
     some("if" | "and") => outline.facts.keys() + ["not "]
     some("not") => outline.facts.keys()

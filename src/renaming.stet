@@ -154,6 +154,8 @@ pub fn Renaming.is_waiting(self, heading_text: Str) -> Bool {
 
 // Only the name in its text has changed, and if it was a jump it now leads there.
 pub spec fn is_renamed_jump(before: Str, now: Str, name: Str) -> Bool {
+  opaque
+
   is_entry = syntax.parse(before).statement is :entry(_)
   (if is_entry {
     has_new_last_word(before, now, name)

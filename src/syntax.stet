@@ -1,5 +1,5 @@
 // Reads one line of a script. What a line says never depends on the lines around it.
-part proofs/entries, proofs/syntax
+part proofs/entries, proofs/spaces, proofs/syntax
 
 import unicode
 
@@ -78,10 +78,25 @@ fn read_fact_name(text: Str) -> Text {
   name
 }
 
+// `unicode.words` would split at them all, but it isn't proved to return, which a rename relies on.
+fn with_ordinary_spaces(text: Str) -> Text {
+  claim result.size <= text.size
+
+  var spaced = ""
+  for c in text.chars {
+    invariant spaced.size + _rest.size <= text.size
+
+    spaced.push_char(if c.is_space() { ' ' } else { c })
+  }
+
+  spaced
+}
+
 fn read_tests(condition: Str) -> List<Test> {
   claim if succeeds { 0 < result.size <= condition.size }
 
-  words = condition.words().list()
+  spaced = with_ordinary_spaces(condition)
+  words = spaced.words().list()
   if words.first() != "if" { fail Flaw.bad_condition }
 
   var tests = List<Test>()
@@ -98,7 +113,8 @@ fn read_tests(condition: Str) -> List<Test> {
 
 // Returns the tests of any condition that begins the text, and the rest of the text.
 fn read_condition(text: Str) -> (List<Test>, Str) {
-  opened = text.strip_prefix("[") else return ([], text)
+  start = if opens_condition(text) { past_spaces(text) } else { text }
+  opened = start.strip_prefix("[") else return ([], text)
   (inside, some(rest)) = opened.cut(']') else fail Flaw.bad_condition
   (read_tests(inside), rest.trim())
 }
@@ -113,6 +129,7 @@ fn read_conditions(text: Str) -> (List<Test>, Str) {
 
   var tests = List<Test>(), rest = text
   loop {
+    invariant tests.size + rest.size <= text.size
     invariant has_good_conditions(text) == has_good_conditions(rest)
     invariant tests_in(text) == tests + tests_in(rest)
     invariant after_conditions(text) == after_conditions(rest)
@@ -125,11 +142,37 @@ fn read_conditions(text: Str) -> (List<Test>, Str) {
   }
 }
 
-// Returns whether the text begins with a bracket and the word `if`, however it goes on.
+// In a condition, and on the way to one, every Unicode space counts as an ordinary one. Elsewhere
+// the others may be part of the words, so `trim` leaves them.
+pub fn past_spaces(text: Str) -> Str {
+  claim result == text.bytes[spaces_size(text)..]
+
+  var rest = text
+  loop {
+    invariant rest.size <= text.size and rest == text.bytes[text.size - rest.size..]
+    invariant spaces_size(text) == text.size - rest.size + spaces_size(rest)
+    decreases rest.size
+
+    var after = rest
+    if not (after.next_char() is some(c) and c.is_space()) { return rest }
+    rest = after
+  }
+}
+
+// Returns whether the text begins with a bracket and the word `if`, however that's spaced and
+// however it goes on.
 pub fn opens_condition(text: Str) -> Bool {
-  text.strip_prefix("[") is some(inside)
-    and inside.trim_start().strip_prefix("if") is some(rest)
-    and (rest.is_empty() or rest.bytes[0].is_space())
+  claim result == begins_with_if(text)
+
+  past_spaces(text).strip_prefix("[") is some(inside)
+    and past_spaces(inside).strip_prefix("if") is some(rest)
+    and (rest.is_empty() or past_spaces(rest).size < rest.size)
+}
+
+// Returns what follows a choice's star.
+fn past_star(text: Str) -> Str? {
+  starred = try past_spaces(text).strip_prefix("*")
+  if text.starts_with("*") or opens_condition(starred) { starred } else { none }
 }
 
 pub fn mentions_condition(text: Str) -> Bool {
@@ -194,7 +237,7 @@ fn read_line(line: Str) -> Parsed {
   (tests, text) = read_conditions(line.trim())
 
   // A choice's conditions may stand on either side of its star.
-  if text.strip_prefix("*") is some(starred) {
+  if past_star(text) is some(starred) {
     (later_tests, choice) = read_conditions(starred.trim())
     return Parsed { statement: read_choice(choice), tests: tests + later_tests }
   }

@@ -24,7 +24,8 @@ proof fn conditions_leave_suffix(text: Str) {
   claim if is_trimmed_at_end(text) { is_suffix(text, after_conditions(text)) }
   decreases text.size
 
-  if text.strip_prefix("[") is some(opened) and opened.cut(']').1 is some(closed) {
+  if text.bytes[bracket_at(text)..].strip_prefix("[") is some(opened)
+      and opened.cut(']').1 is some(closed) {
     trim_leaves_suffix(closed)
   }
 
@@ -46,18 +47,16 @@ proof fn same_condition(one: Str, other: Str, ending: [u8], new_ending: [u8]) {
       and share_tilde(rest, new_rest, ending, new_ending)
   }
 
-  if one.bytes[0] == '['
-      and one.bytes[1..].find(']') is some(close)
-      and close + 2 < one.size - ending.size {
-    prove other.bytes[1..].find(']') == close
-    prove other.bytes[1..][..close] == one.bytes[1..][..close]
-    trimmed_share_tilde(one.bytes[close + 2..], other.bytes[close + 2..], ending, new_ending)
+  same_opening(one, other, one.size - ending.size - 1)
+  start = bracket_at(one) + 1
+  if one.bytes[start - 1] == '['
+      and one.bytes[start..].find(']') is some(close)
+      and start + close + 1 < one.size - ending.size {
+    prove other.bytes[start..].find(']') == close
+    prove other.bytes[start..][..close] == one.bytes[start..][..close]
+    end = start + close + 1
+    trimmed_share_tilde(one.bytes[end..], other.bytes[end..], ending, new_ending)
   }
-}
-
-proof fn same_opening(one: Str, other: Str, ending: [u8], new_ending: [u8]) {
-  require share_tilde(one, other, ending, new_ending)
-  claim opens_condition(one) == opens_condition(other)
 }
 
 proof fn same_conditions(one: Str, other: Str, ending: [u8], new_ending: [u8]) {
@@ -74,7 +73,7 @@ proof fn same_conditions(one: Str, other: Str, ending: [u8], new_ending: [u8]) {
   if read_condition(one) returns (_, rest) {
     conditions_leave_suffix(rest)
     if rest.size > ending.size and read_condition(other) returns (_, new_rest) {
-      same_opening(rest, new_rest, ending, new_ending)
+      same_opening(rest, new_rest, rest.size - ending.size - 1)
       if opens_condition(rest) { same_conditions(rest, new_rest, ending, new_ending) }
     }
   }

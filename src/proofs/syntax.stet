@@ -82,14 +82,17 @@ proof fn twin_condition(one: Str, other: Str, ending: [u8], new_ending: [u8]) {
       and are_twins(rest, new_rest, ending, new_ending)
   }
 
-  if one.bytes[0] == '[' and one.bytes[1..].find(']') is some(close) {
-    trim_adds_no_arrow(one.bytes[close + 2..])
-    if close + 2 <= one.size - ending.size - 2 {
-      prove other.bytes[1..].find(']') == close
-      prove other.bytes[1..][..close] == one.bytes[1..][..close]
-      trimmed_twins(one.bytes[close + 2..], other.bytes[close + 2..], ending, new_ending)
+  same_opening(one, other, one.size - ending.size - 1)
+  start = bracket_at(one) + 1
+  if one.bytes[start - 1] == '[' and one.bytes[start..].find(']') is some(close) {
+    end = start + close + 1
+    trim_adds_no_arrow(one.bytes[end..])
+    if end <= one.size - ending.size - 2 {
+      prove other.bytes[start..].find(']') == close
+      prove other.bytes[start..][..close] == one.bytes[start..][..close]
+      trimmed_twins(one.bytes[end..], other.bytes[end..], ending, new_ending)
     } else {
-      prove has_no_arrow(one.bytes[close + 2..])
+      prove has_no_arrow(one.bytes[end..])
     }
   }
 }
@@ -136,15 +139,27 @@ proof fn twin_conditions(one: Str, other: Str, ending: [u8], new_ending: [u8]) {
   if read_condition(one) returns (_, rest) {
     rest_adds_no_arrow(rest)
     if not has_no_arrow(rest) and read_condition(other) returns (_, new_rest) {
-      twin_openings(rest, new_rest, ending, new_ending)
+      same_opening(rest, new_rest, rest.size - ending.size - 1)
       if opens_condition(rest) { twin_conditions(rest, new_rest, ending, new_ending) }
     }
   }
 }
 
-proof fn twin_openings(one: Str, other: Str, ending: [u8], new_ending: [u8]) {
+proof fn twin_stars(one: Str, other: Str, ending: [u8], new_ending: [u8]) {
   require are_twins(one, other, ending, new_ending)
-  claim opens_condition(one) == opens_condition(other)
+  claim if past_star(one) is some(starred) {
+    past_star(other) is some(new_starred) and are_twins(starred, new_starred, ending, new_ending)
+  } else {
+    past_star(other) is none
+  }
+
+  sign = one.size - ending.size - 1
+  same_spaces(one, other, sign)
+  start = spaces_size(one) + 1
+  if one.bytes[start - 1] == '*' {
+    same_opening(one.bytes[start..], other.bytes[start..], sign - start)
+    twins_from(one, other, ending, new_ending, start)
+  }
 }
 
 proof fn cut_at_last_arrow(text: Str, at: Int) {
@@ -192,15 +207,14 @@ proof fn twin_lines(one: Str, other: Str, ending: [u8], new_ending: [u8], name: 
 
   twin_conditions(one.trim(), other.trim(), ending, new_ending)
   if read_conditions(one.trim()) returns (_, text) {
-    if text.strip_prefix("*") is some(starred) {
+    if past_star(text) is some(starred) {
       if read_conditions(starred.trim()) returns (_, choice) and read_choice(choice) returns _ {
         prove not has_no_arrow(choice)
         rest_adds_no_arrow(starred.trim())
         prove not has_no_arrow(text)
         if read_conditions(other.trim()) returns (_, new_text) {
-          prove new_text.bytes[0] == '*'
-          if new_text.strip_prefix("*") is some(new_starred) {
-            twins_from(text, new_text, ending, new_ending, 1)
+          twin_stars(text, new_text, ending, new_ending)
+          if past_star(new_text) is some(new_starred) {
             trimmed_twins(starred, new_starred, ending, new_ending)
             twin_conditions(starred.trim(), new_starred.trim(), ending, new_ending)
             if read_conditions(new_starred.trim()) returns (_, new_choice) {
@@ -212,6 +226,7 @@ proof fn twin_lines(one: Str, other: Str, ending: [u8], new_ending: [u8], name: 
     } else if read_statement(text) returns :jump(_) {
       prove not has_no_arrow(text)
       if read_conditions(other.trim()) returns (_, new_text) {
+        twin_stars(text, new_text, ending, new_ending)
         twin_jumps(text, new_text, ending, new_ending, name)
       }
     }
@@ -295,9 +310,19 @@ pub proof fn renamed_heading_has_name(before: Str, now: Str, name: Str) {
     } by {
       trims_to(now, first, start + name.size)
       trims_to(now.trim().bytes[2..], start - first - 2, start - first - 2 + name.size)
-      prove now.trim().bytes[0] == '=' and now.trim().bytes[1] == '='
+      heading_is_read(now, name)
     }
   }
+}
+
+proof fn heading_is_read(line: Str, name: Str) {
+  require line.trim().starts_with("=="), line.trim().bytes[2..].trim() == name
+  require is_passage_name(name)
+  claim parse(line).statement is :passage(found) and found == name
+
+  prove spaces_size(line.trim()) == 0
+  prove not opens_condition(line.trim()) and past_star(line.trim()) is none
+  prove has_good_conditions(line.trim()) and after_conditions(line.trim()) == line.trim()
 }
 
 proof fn heading_starts_with_sign(line: Str, first: Int) {
