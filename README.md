@@ -125,10 +125,10 @@ The editor turns a script into a graph of its entries, choices, jumps and change
 
 Comments, blank rows and lines marked `!` aren't played, so their route and facts are only those of the place where they stand. **Just below a group of choices, that place is the choices themselves,** so such a row is called reached even if no player gets past them.
 
-It's also proved that above 12 facts no line gets a route or any of these marks, and that a line with `[if ` in its speaker or its words counts as a mistake. That's with an ordinary space after `if`, and other spaces are only tested.
+It's also proved that above 12 facts no line gets a route or any of these marks, and that a line with `[if ` in its speaker or its words counts as a mistake. That's with any Unicode space after `if`, and any number before it.
 
 **Only tested,** against a separate, slow model on generated stories:
-- That all of a line's conditions are obeyed, and that play skips a mistake.
+- That all of a line's conditions are obeyed, and that play skips a mistake. Those with other spaces are compared with ordinary ones.
 - That the graph means what the text says, and that each line is in the right place in it.
 - The marks on jumps and entries to missing passages.
 - What a playthrough says and offers once it has started.

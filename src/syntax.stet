@@ -176,7 +176,7 @@ fn past_star(text: Str) -> Str? {
 }
 
 pub fn mentions_condition(text: Str) -> Bool {
-  claim if text.contains("[if ") { result }
+  claim result == holds_condition(text)
 
   for at, byte in text.bytes {
     if byte == '[' and opens_condition(text[at..]) { return true }
@@ -295,10 +295,16 @@ pub fn Statement.target(self) -> Str? {
 // No condition is among the words that a player would read.
 pub spec fn shows_no_condition(statement: Statement) -> Bool {
   match statement {
-    :speech(speaker, words) => not speaker.contains("[if ") and not words.contains("[if ")
-    :choice(words, _) => not words.contains("[if ")
+    :speech(speaker, words) => not holds_condition(speaker) and not holds_condition(words)
+    :choice(words, _) => not holds_condition(words)
     else => true
   }
+}
+
+// It has `[if `, or that with any other spaces.
+spec fn holds_condition(words: Str) -> Bool {
+  words.contains("[if ")
+    or any at in 0..words.size { words[at] == '[' and begins_with_if(words.bytes[at..]) }
 }
 
 // No tag or counter is among the words that a player would read. A colon follows the speaker.
