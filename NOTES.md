@@ -1,7 +1,7 @@
 # Notes
 
 ## Open questions
-- What should `--sheet` do with a line whose identifier isn't in the file yet, because another editor added it without a tag or copied one? The export saves such identifiers first, but a sheet can't (rule 11), and an unsaved one can go to another line after it's recorded (rule 6). For now the sheet is refused, if it would list that line, until the script has been saved or exported.
+- Should a no-break or wide space just after a line's last condition count as an ordinary one? The ticket covers those in and between conditions, and says that words keep their own. For now it's the words' own, so `[if met]`, U+3000 and `Ann: Hi.` is obeyed, and has a speaker that begins with that space.
 
 ## Rules that must always hold
 1. If the editor says that my line can be reached, following its route exactly, from a new game, gets there.
@@ -16,6 +16,7 @@
 10. Whatever the editor saves, it reads back as the same script.
 11. Printing a sheet creates and changes no file.
 12. Up to 12 facts, a sheet lists exactly the lines that a player can hear or choose, once each.
+13. A sheet that would list an identifier that isn't in the file yet is refused, until the script has been saved or exported.
 
 ## Other rules
 - A line with a condition counts as reached only when that holds, and a choice when it's offered. The facts shown are those from just before the line takes effect. If its condition never holds, they're those of the players who pass it by.
