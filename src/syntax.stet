@@ -149,7 +149,6 @@ pub fn past_spaces(text: Str) -> Str {
 
   var rest = text
   loop {
-    invariant rest.size <= text.size and rest == text.bytes[text.size - rest.size..]
     invariant spaces_size(text) == text.size - rest.size + spaces_size(rest)
     decreases rest.size
 

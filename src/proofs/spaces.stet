@@ -52,8 +52,6 @@ proof fn same_spaces(one: [u8], other: [u8], sign: Int) {
   claim spaces_size(one) == spaces_size(other) and spaces_size(one) <= sign
   decreases sign
 
-  prove begins_with_space(one) == begins_with_space(other)
-
   if begins_with_space(one) {
     width = utf8_width(one[0])
     same_spaces(one[width..], other[width..], sign - width)
@@ -65,6 +63,7 @@ proof fn same_opening(one: [u8], other: [u8], sign: Int) {
   claim begins_with_if(one) == begins_with_if(other)
   claim spaces_size(one) == spaces_size(other) and spaces_size(one) <= sign
 
+  // Each of the three runs of spaces ends before the sign.
   same_spaces(one, other, sign)
   bracket = spaces_size(one)
   if one[bracket] == '[' {

@@ -65,11 +65,6 @@ proof fn trimmed_twins(one: [u8], other: [u8], ending: [u8], new_ending: [u8]) {
   claim are_twins(one.trim(), other.trim(), ending, new_ending)
 }
 
-proof fn twins_from(one: [u8], other: [u8], ending: [u8], new_ending: [u8], start: Int) {
-  require are_twins(one, other, ending, new_ending), 0 <= start <= one.size - ending.size - 2
-  claim are_twins(one[start..], other[start..], ending, new_ending)
-}
-
 proof fn trim_adds_no_arrow(text: [u8]) {
   claim if has_no_arrow(text) { has_no_arrow(text.trim()) }
 }
@@ -158,7 +153,6 @@ proof fn twin_stars(one: Str, other: Str, ending: [u8], new_ending: [u8]) {
   start = spaces_size(one) + 1
   if one.bytes[start - 1] == '*' {
     same_opening(one.bytes[start..], other.bytes[start..], sign - start)
-    twins_from(one, other, ending, new_ending, start)
   }
 }
 
@@ -226,7 +220,6 @@ proof fn twin_lines(one: Str, other: Str, ending: [u8], new_ending: [u8], name: 
     } else if read_statement(text) returns :jump(_) {
       prove not has_no_arrow(text)
       if read_conditions(other.trim()) returns (_, new_text) {
-        twin_stars(text, new_text, ending, new_ending)
         twin_jumps(text, new_text, ending, new_ending, name)
       }
     }
@@ -300,7 +293,6 @@ pub proof fn renamed_heading_has_name(before: Str, now: Str, name: Str) {
     name_is_plain(name)
     heading_starts_with_sign(before, first)
 
-    prove appears_at(before, "==", first)
     prove before.size - rest.size == first + 2
     prove every start in 0..before.size + 1 {
       if is_name_at(before, rest, start)
@@ -321,8 +313,6 @@ proof fn heading_is_read(line: Str, name: Str) {
   claim parse(line).statement is :passage(found) and found == name
 
   prove spaces_size(line.trim()) == 0
-  prove not opens_condition(line.trim()) and past_star(line.trim()) is none
-  prove has_good_conditions(line.trim()) and after_conditions(line.trim()) == line.trim()
 }
 
 proof fn heading_starts_with_sign(line: Str, first: Int) {
