@@ -100,6 +100,9 @@ def check(entries, game_facts):
         press(terminal, "splitting the name", "\x1b[D\r", "mistake")
         press(terminal, "joining it, and Ctrl-R", "\x7f\x12s\r", "Renamed")
         press(terminal, "undoing that", "\x1a\x1b[F", "F1")
+        press(terminal, "cutting nearly everything", "\x1b[1;5H\x1b[C\x1b[1;6F\x18", "mistake")
+        press(terminal, "pasting it back", "\x16", "p999")
+        press(terminal, "back to the heading", "\x1b[1;5H" + "\x1b[B" * (first_heading - 1) + "\x1b[F", "p0_hub")
         press(terminal, "a change to the flow", "\r[if f3] -> gone", "called gone")
         press(terminal, "taking it out", "\x18\x10", f"From line {first_heading + 1}")
         press(terminal, "save and export", "\x05", "exported")
