@@ -1,8 +1,5 @@
 # Notes
 
-## Open questions
-- Should a no-break or wide space just after a line's last condition count as an ordinary one? The ticket covers those in and between conditions, and says that words keep their own. For now it's the words' own, so `[if met]`, U+3000 and `Ann: Hi.` is obeyed, and has a speaker that begins with that space.
-
 ## Rules that must always hold
 1. If the editor says that my line can be reached, following its route exactly, from a new game, gets there.
 2. If it says that my line is unreachable, no player will ever see it, in any order of conversations, whatever the game does between them.
@@ -19,39 +16,44 @@
 13. A sheet that would list an identifier that isn't in the file yet is refused, until the script has been saved or exported.
 
 ## Other rules
-- A line with a condition counts as reached only when that holds, and a choice when it's offered. The facts shown are those from just before the line takes effect. If its condition never holds, they're those of the players who pass it by.
-- A bracket whose first word is `if` counts as a condition however it's spaced, as in `[ if met ]`, and even if it's never closed. A choice with one among its words still follows a rename.
-- A space is any of Unicode's White_Space characters, so not a zero-width one. They all count as ordinary in front of a condition too. After a line's last condition, a no-break or wide space belongs to the speaker or the words, and before `*`, `->` or `~` it makes a mistake.
+
+### Reading a script
 - Speech needs a speaker. Any other prose is marked as a mistake.
-- A loop with no way out is a dead end even if it's meant to go round for ever. It's marked at each choice that can trap a player who could still have stopped, and at each entry that can start a conversation that can never stop. With no entries, the first heading takes that mark.
-- Being able to talk again for ever is no dead end, and nor is having no entry left to open. No conversation follows a dead end.
-- An entry that's marked `!` doesn't count, so a script with no others plays its first passage once. It still follows a rename. An entry to a missing passage does count.
-- Of two declarations of one fact, the first says whether it's the game's. `~ game` can stand on any row, as `~ fact` can.
+- A bracket whose first word is `if` counts as a condition however it's spaced, as in `[ if met ]`, and even if it's never closed.
+- In a condition, and on the way to one, any of Unicode's White_Space characters counts as an ordinary space. A zero-width space isn't one of them. After a line's last condition, a no-break or wide space belongs to the speaker or the words, and before `*`, `->` or `~` it makes a mistake.
+- `~ fact` and `~ game` can stand on any row. Of two declarations of one fact, the first says whether it's the game's.
+- An entry that's marked `!` doesn't count, so a script with no others plays its first passage once. An entry to a missing passage does count.
+
+### Marks, the side panel and play
+- A line with a condition counts as reached only when that holds, and a choice when it's offered. The facts shown are those from just before the line takes effect. If its condition never holds, they're those of the players who pass it by.
+- A loop with no way out is a dead end even if it's meant to go round for ever. It's marked at each choice that can trap a player who could still have stopped, and at each entry that can start a conversation that can never stop. Being able to talk again for ever is no dead end, and nor is having no entry left to open.
 - With entries or game facts, a row above the first passage that isn't an entry stands for the time between conversations. It shows the facts that a player can have then, counting what the game may flip once the story is over. Play from it begins with a new game, and `f` goes on to the later times.
 - The side panel's title is "Between conversations" on those rows and on entries, with no identifier, even if the script has no facts. Above 12 facts, where the panel shows none, only an entry has that title.
-- Ctrl-P on an entry selects it among those on offer.
 - With game facts but no entries, routes and the transcript show the start of the first passage as they would an entry, with its heading's line.
-- In the side panel, a mark's message and the facts come first, and are only cut if they alone don't fit. The blank rows around them go before that. Routes get the rows that are left, if any, and show `…` where they're cut.
-- A route that's too long for the side panel can be read in full at the top of the playthrough, with Page Up.
-- An export is refused if the script has a mistake, or a jump or an entry to a missing passage. Other dead ends, unreachable lines and too many facts don't stop it.
-- A sheet's words are never altered for a spreadsheet's sake, even if they begin with `=` or `-`, and a carriage return among them isn't quoted. A sheet that can't be written out in full gives status 1.
-- Erasing a line's words and typing others on the same row is rewording. If the row is still blank when the script is closed, its identifier is retired.
-- When a line is split, the part with its speaker keeps the identifier. When two are joined, the first keeps its own, and the second gets its own back if, in that session, it's split off or the first is erased from in front of it. Until then its words can only be added to at the end, and cutting it out of that row makes it a new line.
-- New words that are typed after an old line's `Ann: ` or `* ` are that line, reworded, even if the old words are then split off.
-- An identifier goes with a line's words, and not with a condition in front of them. A line that's moved in behind another's condition keeps its own.
-- A copied line whose original row has been deleted is pasted as a move. Text that's pasted from another program never brings an identifier.
-- Identifiers are counted. If another editor duplicates a tag, the uppermost spoken line with it keeps it.
+- In the side panel, a mark's message and the facts come first, and are only cut if they alone don't fit. The blank rows around them go before that. Routes get the rows that are left, if any, and show `…` where they're cut. A line's route can be read in full at the top of the playthrough, with Page Up.
+- Ctrl-P on an entry selects it among those on offer.
+
+### Renaming
+- A choice with a condition among its words follows a rename, and so does an entry that's marked `!` but can be read.
 - Splitting a heading's name, or pasting a line break with part of it, is retyping it. A pasted heading is a new one. No jumps follow a name that's retyped while two headings are run together on one row.
 - When one of two headings with the same name is renamed, the jumps lead to the other. Ctrl-R says so.
 - Ctrl-R renames the nearest row at or above the caret that begins with `==`, even if its name is malformed.
 - An undo or redo that stops partway through an earlier change to a heading takes that change up again, with the jumps that it had.
-- A save asks before it replaces another program's changes, unless both versions read the same. Files are saved as UTF-8 with LF line endings.
-- A line that had no tag when I opened the script keeps the identifier that it got then through an overwrite, if the other version has that on the very same text. If not, it's renumbered like a new line.
-- An overwrite that can't be written has still renumbered its lines, and says so. One on the way out says so on the terminal. A line that another editor added without a tag hasn't used an identifier.
+
+### Identifiers and tags
+- Erasing a line's words and typing others on the same row is rewording. So is typing new words after its `Ann: ` or `* `, even if the old ones are then split off. If the row is still blank when the script is closed, its identifier is retired.
+- When a line is split, the part with its speaker keeps the identifier. When two are joined, the first keeps its own, and the second gets its own back if, in that session, it's split off or the first is erased from in front of it. Until then its words can only be added to at the end, and cutting it out of that row makes it a new line.
+- An identifier goes with a line's words, and not with a condition in front of them. A line that's moved in behind another's condition keeps its own.
+- A copied line whose original row has been deleted is pasted as a move. A row that's pasted from another program never brings an identifier, and loses the tag that would be its own in a file.
 - A tag is `#id:L` and all the digits that follow. One of more than 15 digits is refused if it's the last tag in speech, or the last in a choice and before its arrow. Anywhere else it's just text.
-- Words that are added after a choice's `-> name` and tag make it a mistake, but it keeps its identifier. On a line that isn't speech or a choice, only a tag at the end, after a space, counts.
-- A row that ends with a space and a bare `#id:` has no identifier yet, whatever other tags it has.
-- A row that's pasted from another program loses the tag that would be its own in a file.
+- On a line that isn't speech or a choice, only a tag at the end, after a space, counts. Words that are added after a choice's `-> name` and tag make it a mistake, but it keeps its identifier. A row that ends with a space and a bare `#id:` has no identifier yet, whatever other tags it has.
 - Any line but a comment that has `#id:` or `#next-id:` left in it says to remove that, before any other mistake.
+
+### Files
+- A save doesn't ask about another program's changes if both versions read the same. Files are saved as UTF-8 with LF line endings.
+- A line that had no tag when I opened the script keeps the identifier that it got then through an overwrite, if the other version has that on the very same text. If not, it's renumbered like a new line. A line that another editor added without a tag hasn't used an identifier.
+- An overwrite that can't be written has still renumbered its lines, and says so. One on the way out says so on the terminal.
+- An export is refused if the script has a mistake, or a jump or an entry to a missing passage. Other dead ends, unreachable lines and too many facts don't stop it.
+- A sheet's words are never altered for a spreadsheet's sake, even if they begin with `=` or `-`, and a carriage return among them isn't quoted. A sheet that can't be written out in full gives status 1.
 - A script that's a symbolic link in the working folder can't be opened if it leads out of that folder.
 - After a hangup or SIGTERM, unsaved changes go to a new file, SCRIPT.N.unsaved, in the working folder, and the next session there names the newest. A kill or a power cut loses what wasn't saved.
