@@ -1,6 +1,7 @@
 import system { FakeDisk, FakeLog }
 import extra/tui { Mods }
 import ./document { Document }
+import ./keyboard { backspace, ctrl, down, end_key, escape, holding, home, pasted, right, up }
 import ./script_file
 
 with Fs, Disk, FileInfo, FileControl = FakeDisk.new(), Log = FakeLog.new()
@@ -30,8 +31,8 @@ test "however two editors take turns, the file never forgets an identifier that 
       :write_line => desk.press("A:\r")
       :reopen => desk = open_desk()
       :save => {
-        desk.press("\x13")
-        if desk.question is not none { desk.press(ctrl_o) }
+        desk.press(ctrl('s'))
+        if desk.question is not none { desk.press(ctrl('o')) }
 
         saved = script_file.read(io.read_text("a.dlg"))
         expect not desk.has_unsaved_changes() and saved.next_id == desk.app.editor.document.next_id
@@ -42,21 +43,10 @@ test "however two editors take turns, the file never forgets an identifier that 
   }
 }
 
-const ctrl_c = "\x03"
-const ctrl_e = "\x05"
-const ctrl_o = "\x0f"
-const ctrl_s = "\x13"
-const ctrl_v = "\x16"
-const ctrl_x = "\x18"
-const ctrl_y = "\x19"
-const ctrl_z = "\x1a"
-const up = "\x1b[A"
-const end_of_next_row = "\x1b[B\x1b[F"
-
-fn Desk.overwrite(edit self, key: Str = ctrl_s) {
+fn Desk.overwrite(edit self, key: Str = ctrl('s')) {
   @press(key)
   expect @question is some(:changed_on_disk(_))
-  @press(ctrl_o)
+  @press(ctrl('o'))
 }
 
 fn tagged_lines() -> List<Text> {
@@ -67,9 +57,9 @@ fn tagged_lines() -> List<Text> {
 fn rivals(script: Str = "== a\nAnn: Hello. #id:L0001\n-> END\n#next-id:L0002\n") -> (Desk, Desk) {
   io.save("a.dlg", script)
   var first = open_desk(), second = open_desk()
-  second.press("{end_of_next_row}\rBob: Two.{ctrl_e}")
+  second.press("{down}{end_key}\rBob: Two.{ctrl('e')}")
   expect io.read_text("a.json").contains("L0002")
-  first.press("{end_of_next_row} Hi.\rCy: One.\rDi: Three.")
+  first.press("{down}{end_key} Hi.\rCy: One.\rDi: Three.")
   (first, second)
 }
 
@@ -81,12 +71,12 @@ const renumbered: List<Text> = [
 
 test "overwriting renumbers just the line whose identifier the other version has used" {
   var (first, second) = rivals()
-  if each(false, true) { second.press(ctrl_x + ctrl_s) }
-  key = each(ctrl_s, ctrl_e)
+  if each(false, true) { second.press(ctrl('x') + ctrl('s')) }
+  key = each(ctrl('s'), ctrl('e'))
   first.overwrite(key)
   expect tagged_lines() == renumbered and not first.has_unsaved_changes()
   expect first.app.notice.contains("Saved") and first.app.notice.contains("1 line was renumbered.")
-  if key == ctrl_e {
+  if key == ctrl('e') {
     expect io.read_text("a.json") == export.to_json(script_file.read(io.read_text("a.dlg")))
   }
 }
@@ -94,34 +84,34 @@ test "overwriting renumbers just the line whose identifier the other version has
 test "undo and redo don't bring a replaced identifier back" {
   var (first, _) = rivals()
   first.overwrite()
-  first.press(ctrl_z.repeat(12))
+  first.press(ctrl('z').repeat(12))
   expect first.app.editor.document.texts() == ["== a", "Ann: Hello.", "-> END"]
-  first.press(ctrl_y.repeat(12) + ctrl_s)
+  first.press(ctrl('y').repeat(12) + ctrl('s'))
   expect tagged_lines() == renumbered
 }
 
 test "a line that was cut before overwriting is pasted with a new identifier" {
   var (first, _) = rivals()
-  first.press(up + ctrl_x)
+  first.press(up + ctrl('x'))
   first.overwrite()
   expect first.app.notice == "Saved."
-  first.press(ctrl_v + ctrl_s)
+  first.press(ctrl('v') + ctrl('s'))
   expect tagged_lines() == renumbered
 }
 
 test "a selection that was cut before overwriting goes back with the replaced identifiers" {
   var (first, _) = rivals()
-  first.press("\x1b[H\x1b[C\x1b[1;2A{ctrl_x}")
+  first.press(home + right + holding(:shift, up) + ctrl('x'))
   first.overwrite()
-  first.press(ctrl_v + ctrl_s)
+  first.press(ctrl('v') + ctrl('s'))
   expect tagged_lines() == renumbered
 }
 
 test "a line that was joined to another before overwriting is split off with a new identifier" {
   var (first, _) = rivals()
-  first.press("{up}\x1b[H\x7f")
+  first.press(up + home + backspace)
   first.overwrite()
-  first.press("\r{ctrl_s}")
+  first.press("\r{ctrl('s')}")
   expect tagged_lines() == renumbered
 }
 
@@ -129,12 +119,12 @@ test "nothing is renumbered if the other version has given out no identifier" {
   io.save("a.dlg", "== a\nAnn: Hello. #id:L0001\n-> END\n#next-id:L0002\n")
   var first = open_desk(), second = open_desk()
   if each(true, false) {
-    second.press("// note\r{ctrl_s}")
+    second.press("// note\r{ctrl('s')}")
   } else {
     io.save("a.dlg", io.read_text("a.dlg") + "Bob: Untagged.")
   }
 
-  first.press("{end_of_next_row}\rCy: One.\rDi: Three.")
+  first.press("{down}{end_key}\rCy: One.\rDi: Three.")
   first.overwrite()
   expect tagged_lines() == ["Ann: Hello. #id:L0001", "Cy: One. #id:L0002", "Di: Three. #id:L0003"]
   expect first.app.notice == "Saved."
@@ -143,7 +133,7 @@ test "nothing is renumbered if the other version has given out no identifier" {
 test "declining to overwrite changes nothing" {
   var (first, _) = rivals()
   (script, saved) = (copy first.app.editor.document, io.read_text("a.dlg"))
-  for key in [ctrl_s, ctrl_c] { first.press(key) }
+  for key in [ctrl('s'), ctrl('c')] { first.press(key) }
   expect first.app.editor.document == script and io.read_text("a.dlg") == saved
   first.overwrite()
   expect tagged_lines() == renumbered
@@ -165,10 +155,10 @@ test "a line that was numbered on opening gives way to another that's saved with
 
 test "a cut line is renumbered even if both versions read the same, and nothing is asked" {
   var first = open_desk(), second = open_desk()
-  second.press("Bob: Two.{ctrl_s}{ctrl_x}{ctrl_s}")
-  first.press("Cy: One.{ctrl_x}{ctrl_s}")
+  second.press("Bob: Two.{ctrl('s')}{ctrl('x')}{ctrl('s')}")
+  first.press("Cy: One.{ctrl('x')}{ctrl('s')}")
   expect first.question is none
-  first.press(ctrl_v + ctrl_s)
+  first.press(ctrl('v') + ctrl('s'))
   expect tagged_lines() == ["Cy: One. #id:L0002"]
 }
 
@@ -178,7 +168,7 @@ test "an overwrite that fails still says what it renumbered, and the next save h
   first.overwrite()
   expect first.app.notice.contains("Not saved") and first.app.notice.contains("1 line was")
   Fs.free_bytes = room
-  first.press(ctrl_s)
+  first.press(ctrl('s'))
   expect tagged_lines() == renumbered
 }
 
@@ -197,28 +187,28 @@ test "a selection across two rows that's cut and pasted straight back keeps its 
   (script, selecting) = each(
     (
       "~ fact met\n== a\n[if met] Bo: Yes. #id:L0001\n[if met] -> END\n-> END\n#next-id:L0002\n",
-      "\x1b[B\x1b[B\x1b[C\x1b[1;2B",
+      down + down + right + holding(:shift, down),
     ),
     (
       "== dock\n* No -> dock #id:L0001\n#next-id:L0002\n",
-      "\x1b[C".repeat(3) + "\x1b[1;2C".repeat(13),
+      right.repeat(3) + holding(:shift, right).repeat(13),
     ),
   )
   io.save("a.dlg", script)
   var desk = open_desk()
-  desk.press(selecting + ctrl_x + each("", ctrl_s) + ctrl_v)
-  desk.press(each("", ctrl_z + ctrl_z + ctrl_y + ctrl_y) + ctrl_s)
+  desk.press(selecting + ctrl('x') + each("", ctrl('s')) + ctrl('v'))
+  desk.press(each("", ctrl('z') + ctrl('z') + ctrl('y') + ctrl('y')) + ctrl('s'))
   expect io.read_text("a.dlg") == script
 }
 
 table Keys  | text: Str {
-  reword    | "\x1b[F too"
+  reword    | "{end_key} too"
   go_up     | up
-  cut       | ctrl_x
-  paste     | ctrl_v
-  duplicate | "\x04"
-  undo      | ctrl_z
-  redo      | ctrl_y
+  cut       | ctrl('x')
+  paste     | ctrl('v')
+  duplicate | ctrl('d')
+  undo      | ctrl('z')
+  redo      | ctrl('y')
 }
 
 type Turn = write_line | press(Keys) | save | save_while_joined | decline | reopen
@@ -238,15 +228,15 @@ fn Window.open() -> Window {
 fn Window.save(edit self, may_overwrite: Bool = true) {
   before = copy @desk.app.editor.document
   theirs = saved_script().next_id
-  @desk.press(ctrl_s)
+  @desk.press(ctrl('s'))
   is_asked = @desk.question is not none
   if is_asked and not may_overwrite {
-    @desk.press(ctrl_c)
+    @desk.press(ctrl('c'))
     expect @desk.app.editor.document == before
     return
   }
 
-  if is_asked { @desk.press(ctrl_o) }
+  if is_asked { @desk.press(ctrl('o')) }
   var count = 0
   for row, line in @desk.app.editor.document.lines {
     if is_asked and before.lines[row].id is some(id) and @settled <= id < theirs {
@@ -270,11 +260,11 @@ fn Window.save(edit self, may_overwrite: Bool = true) {
 // Every line that's written has a speaker of its own, by which it's known in the file.
 fn Window.take_turn(edit self, turn: Turn, speaker: Str) {
   match turn {
-    :write_line => @desk.press("\x1b[F\x1b[200~\r{speaker}: Hi\x1b[201~")
+    :write_line => @desk.press(end_key + pasted("\r{speaker}: Hi"))
     :press(keys) => @desk.press(keys.text)
     :save => @save()
     :save_while_joined => if @desk.app.editor.caret.row > 0 {
-      @desk.press("\x1b[H\x7f")
+      @desk.press(home + backspace)
       @save()
       @desk.press("\r")
     }
@@ -301,11 +291,11 @@ test "however two windows take turns, an identifier is only ever saved for one l
 }
 
 // The keys that raise each question, with the file changed, and the letters that answer it.
-table Asking    | keys: Str  | answers: Str {
-  saving        | ctrl_s     | "o"
-  exporting     | ctrl_e     | "o"
-  quitting      | "\x11"     | "st"
-  saving_to_end | "\x11\x13" | "o"
+table Asking    | keys: Str             | answers: Str {
+  saving        | ctrl('s')             | "o"
+  exporting     | ctrl('e')             | "o"
+  quitting      | ctrl('q')             | "st"
+  saving_to_end | ctrl('q') + ctrl('s') | "o"
 }
 
 fn Desk.render(edit self, edit session: ui.Session) -> Text {
@@ -340,7 +330,7 @@ test "a question names its keys, and no other letter or sign does anything" {
     for mods in [Mods.plain, :alt, :ctrl] { events.push(:key(:char(Char(byte)), mods)) }
   }
 
-  events.push(:paste("\x0f\x13\x14\x03\x1b"))
+  events.push(:paste(ctrl('o') + ctrl('s') + ctrl('t') + ctrl('c') + escape))
   asking = each(Asking.all)
   shown = expect_no_answer(asking, events)
   expect shown.contains("escape back")

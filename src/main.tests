@@ -6,12 +6,8 @@ import server/scenarios {
   write_file,
 }
 import ./helpers { otter, otter_sheet }
+import ./keyboard { backspace, ctrl, down, end_key, escape, f1, holding, left, pasted, right, up }
 
-const ctrl_e = "\x05"
-const ctrl_o = "\x0f"
-const ctrl_q = "\x11"
-const ctrl_s = "\x13"
-const ctrl_t = "\x14"
 const leave_full_screen = "\x1b[?1049l"
 
 fn screen(editor: HostProcess) -> Text {
@@ -41,11 +37,11 @@ test "a line that's reworded in a later session is exported with the same identi
   scenarios.run(main, autostart: false, () => {
     first = start_editor()
     press(first, "== a\rAnn: Hi\r-> END", "(unsaved)")
-    press(first, ctrl_s, "Saved.")
-    first.type_text(ctrl_q)
+    press(first, ctrl('s'), "Saved.")
+    first.type_text(ctrl('q'))
     expect first.wait_for_exit(5s) == 0 and first.terminal_output().contains(leave_full_screen)
 
-    press(start_editor(), "\x1b[BBob: Hey\r\x1b[F there{ctrl_e}", "exported to")
+    press(start_editor(), "{down}Bob: Hey\r{end_key} there{ctrl('e')}", "exported to")
     expect file_has("a.dlg", "Bob: Hey #id:L0002\nAnn: Hi there #id:L0001")
     expect file_has("a.json", "Hi there")
   })
@@ -56,7 +52,7 @@ const help: Str = embed "help.txt"
 test "all of the help fits on a screen of 80 by 24" with scenarios {
   scenarios.run(main, autostart: false, () => {
     editor = start_editor()
-    press(editor, "\x1bOP", "Esc back")
+    press(editor, f1, "Esc back")
     shown = screen(editor)
     expect shown.contains("~ entry") and shown.contains("~ game")
     for line in help.lines() { expect shown.contains(line) }
@@ -64,14 +60,14 @@ test "all of the help fits on a screen of 80 by 24" with scenarios {
 }
 
 test "quitting asks about unsaved changes" with scenarios {
-  answer = each(ctrl_s, ctrl_t)
+  answer = each(ctrl('s'), ctrl('t'))
   scenarios.run(main, autostart: false, () => {
     editor = start_editor()
-    press(editor, "// note{ctrl_q}", "Save your changes")
-    press(editor, "\x03s", "// notes")
-    editor.type_text(ctrl_q + answer)
+    press(editor, "// note{ctrl('q')}", "Save your changes")
+    press(editor, "{ctrl('c')}s", "// notes")
+    editor.type_text(ctrl('q') + answer)
     expect editor.wait_for_exit(5s) == 0
-    expect file_has("a.dlg", "// notes") == (answer == ctrl_s)
+    expect file_has("a.dlg", "// notes") == (answer == ctrl('s'))
   })
 }
 
@@ -79,7 +75,7 @@ test "a save that fails doesn't quit" with scenarios {
   scenarios.run(main, autostart: false, () => {
     editor = start_editor()
     main_host().edit_disk(disk => disk.free_bytes = 0)
-    press(editor, "// note{ctrl_q}{ctrl_s}", "Not saved")
+    press(editor, "// note{ctrl('q')}{ctrl('s')}", "Not saved")
     expect editor.exit_code() is none and screen(editor).contains("(unsaved)")
   })
 }
@@ -87,10 +83,10 @@ test "a save that fails doesn't quit" with scenarios {
 test "the second of two editors asks before it saves over the first" with scenarios {
   scenarios.run(main, autostart: false, () => {
     (first, second) = (start_editor(), start_editor())
-    press(first, "// first{ctrl_s}", "Saved.")
-    press(second, "// second{ctrl_s}", "Another program")
+    press(first, "// first{ctrl('s')}", "Saved.")
+    press(second, "// second{ctrl('s')}", "Another program")
     expect file_has("a.dlg", "// first")
-    press(second, ctrl_o, "Saved.")
+    press(second, ctrl('o'), "Saved.")
     expect file_has("a.dlg", "// second")
   })
 }
@@ -99,10 +95,10 @@ test "an identifier that another editor exported is retired when its line is sav
     with scenarios {
   scenarios.run(main, autostart: false, () => {
     (first, second) = (start_editor(), start_editor())
-    press(first, "== a\rAnn: Hi{ctrl_e}", "exported to")
-    press(second, "== b\r{ctrl_s}", "Another program")
-    press(second, "{ctrl_o}Bob: Bye", "Bob: Bye")
-    press(second, ctrl_s, "Saved.")
+    press(first, "== a\rAnn: Hi{ctrl('e')}", "exported to")
+    press(second, "== b\r{ctrl('s')}", "Another program")
+    press(second, "{ctrl('o')}Bob: Bye", "Bob: Bye")
+    press(second, ctrl('s'), "Saved.")
     expect file_has("a.json", "L0001") and file_has("a.dlg", "Bob: Bye #id:L0002")
   })
 }
@@ -110,9 +106,9 @@ test "an identifier that another editor exported is retired when its line is sav
 test "overwriting on the way out says how many lines were renumbered" with scenarios {
   scenarios.run(main, autostart: false, () => {
     (first, second) = (start_editor(), start_editor())
-    press(first, "A: one\rB: two{ctrl_s}", "Saved.")
-    press(second, "C: three\rD: four{ctrl_q}{ctrl_s}", "Another program")
-    second.type_text(ctrl_o)
+    press(first, "A: one\rB: two{ctrl('s')}", "Saved.")
+    press(second, "C: three\rD: four{ctrl('q')}{ctrl('s')}", "Another program")
+    second.type_text(ctrl('o'))
     expect second.wait_for_exit(5s) == 0
     expect file_has("a.dlg", "C: three #id:L0003\nD: four #id:L0004")
     expect screen(second).contains("2 lines were renumbered.")
@@ -209,7 +205,7 @@ test "--sheet waits until a new line's identifier is saved, and then agrees with
     write_file("a.dlg", otter.replace(" #id:L0007", ""))
     expect_refusal("a.dlg --sheet", 1, "line 10: its identifier isn't saved yet")
     if each(true, false) {
-      press(start_editor(), ctrl_s, "Saved.")
+      press(start_editor(), ctrl('s'), "Saved.")
     } else {
       expect run_command("a.dlg --export").exit_code == 0 and file_has("a.json", "L0008")
     }
@@ -256,22 +252,11 @@ test "a key that needs an identifier is refused once the last is used, and the r
     write_file("a.dlg", "#next-id:L999999999999998")
     editor = start_editor()
     press(editor, "A: x\rB:", "no identifiers left")
-    press(editor, ctrl_s, "Saved.")
+    press(editor, ctrl('s'), "Saved.")
     expect read_file("a.dlg") == "A: x #id:L999999999999998\nB\n#next-id:L999999999999999\n"
     press(start_editor(), "", "L999999999999998 in")
   })
 }
-
-const ctrl_r = "\x12"
-const ctrl_u = "\x15"
-const ctrl_y = "\x19"
-const ctrl_z = "\x1a"
-const backspace = "\x7f"
-const up = "\x1b[A"
-const left = "\x1b[D"
-const right = "\x1b[C"
-const end_key = "\x1b[F"
-const ctrl_end = "\x1b[1;5F"
 
 // The file of a script whose choices were written before their passages.
 fn dock(rest: Str, first_target: Str = "inn") -> Text {
@@ -292,7 +277,7 @@ fn dock_with_passage(name: Str) -> Text { dock("* Wait. -> {name} #id:L0003\n== 
 fn after_keys(script: Str, keys: Str) -> Text? {
   write_file("a.dlg", script)
   editor = start_editor()
-  editor.type_text("{ctrl_end}{keys}{ctrl_s}{ctrl_q}")
+  editor.type_text("{holding(:ctrl, end_key)}{keys}{ctrl('s')}{ctrl('q')}")
   expect editor.wait_for_exit(5s) == 0
   read_file("a.dlg")
 }
@@ -301,16 +286,16 @@ test "completing a new heading leaves the choice without a passage as a dead end
   scenarios.run(main, autostart: false, () => {
     write_file("a.dlg", dock(""))
     editor = start_editor()
-    press(editor, "{ctrl_end}== inn\t", "== inn_yard")
+    press(editor, "{holding(:ctrl, end_key)}== inn\t", "== inn_yard")
     expect screen(editor).contains("2 ■ * Go in. -> inn ")
 
-    press(editor, ctrl_e, "Not exported: line 2: Dead end: there's no passage called inn.")
+    press(editor, ctrl('e'), "Not exported: line 2: Dead end: there's no passage called inn.")
     expect read_file("a.dlg") == dock("== inn_yard") and read_file("a.json") is none
   })
 }
 
 test "a new heading takes no jumps along after a move within its row, or a save" with scenarios {
-  keys = each("== inn{left}{right}_yard", "== nn{left}{left}i{end_key}{ctrl_s}_yard")
+  keys = each("== inn{left}{right}_yard", "== nn{left}{left}i{end_key}{ctrl('s')}_yard")
   scenarios.run(main, autostart: false, () => {
     expect after_keys(dock(""), keys) == dock("== inn_yard")
   })
@@ -320,10 +305,10 @@ test "a new heading takes no jumps along when its keys are undone and redone" wi
   (keys, name) = each(
     ("", "inn"),
     ("\t", "inn_yard"),
-    ("\t{ctrl_z}", "inn"),
-    ("\t{ctrl_z}{ctrl_y}", "inn_yard"),
-    ("\t{ctrl_z}{ctrl_y}{ctrl_z}", "inn"),
-    ("\t{ctrl_z}{ctrl_y}{ctrl_z}{end_key}_bar", "inn_bar"),
+    ("\t{ctrl('z')}", "inn"),
+    ("\t{ctrl('z')}{ctrl('y')}", "inn_yard"),
+    ("\t{ctrl('z')}{ctrl('y')}{ctrl('z')}", "inn"),
+    ("\t{ctrl('z')}{ctrl('y')}{ctrl('z')}{end_key}_bar", "inn_bar"),
   )
   scenarios.run(main, autostart: false, () => {
     expect after_keys(dock(""), "== inn{keys}") == dock("== {name}")
@@ -331,8 +316,11 @@ test "a new heading takes no jumps along when its keys are undone and redone" wi
 }
 
 test "a retyped heading takes no jumps from a name that it had along the way" with scenarios {
-  (keys, name) =
-    each(("\t", "inn_yard"), ("\t{ctrl_z}{ctrl_z}", "stub"), ("{left.repeat(3)}old_", "old_inn"))
+  (keys, name) = each(
+    ("\t", "inn_yard"),
+    ("\t{ctrl('z')}{ctrl('z')}", "stub"),
+    ("{left.repeat(3)}old_", "old_inn"),
+  )
   scenarios.run(main, autostart: false, () => {
     expect after_keys(dock_with_passage("stub"), "{up}{end_key}{backspace.repeat(4)}inn{keys}")
       == dock_with_passage(name)
@@ -348,7 +336,7 @@ test "jumps follow a new heading once the caret has left it and come back" with 
 
 test "jumps follow a new heading that's renamed at once by Ctrl-R" with scenarios {
   scenarios.run(main, autostart: false, () => {
-    expect after_keys(dock(""), "== inn{ctrl_r}{ctrl_u}tavern\r")
+    expect after_keys(dock(""), "== inn{ctrl('r')}{ctrl('u')}tavern\r")
       == dock("== tavern", first_target: "tavern")
   })
 }
@@ -359,7 +347,7 @@ const their_passage = "== b\nBo: Theirs.\n-> END\n"
 fn start_with_unsaved_word() -> HostProcess {
   write_file("a.dlg", greeting)
   editor = start_editor()
-  press(editor, "\x1b[B{end_key} One.", "Ann: Hi. One.")
+  press(editor, "{down}{end_key} One.", "Ann: Hi. One.")
   editor
 }
 
@@ -371,29 +359,29 @@ fn press_in_vain(editor: HostProcess, keys: Str) {
 }
 
 test "typing on doesn't save over another program's changes, and Ctrl-O does" with scenarios {
-  key = each(ctrl_s, ctrl_e)
+  key = each(ctrl('s'), ctrl('e'))
   scenarios.run(main, autostart: false, () => {
     editor = start_with_unsaved_word()
     write_file("a.dlg", greeting + their_passage)
     press(editor, key, "Another program")
-    press_in_vain(editor, " Then go on.\ro\r\x1b[200~o\x1b[201~")
+    press_in_vain(editor, " Then go on.\ro\r{pasted("o")}")
 
-    press(editor, "\x1b", "-> END")
+    press(editor, escape, "-> END")
     expect becomes_true(5s, () => not screen(editor).contains("Another program"))
     expect screen(editor).contains("Ann: Hi. One.  ") and screen(editor).contains("(unsaved)")
 
-    press(editor, key + ctrl_o, "Saved")
+    press(editor, key + ctrl('o'), "Saved")
     expect read_file("a.dlg") == greeting.replace("Hi.", "Hi. One.")
-    expect file_has("a.json", "Hi. One.") == (key == ctrl_e)
+    expect file_has("a.json", "Hi. One.") == (key == ctrl('e'))
   })
 }
 
 test "typing on doesn't quit, and then Ctrl-S saves or Ctrl-T discards" with scenarios {
-  (answer, words) = each((ctrl_s, "Hi. One."), (ctrl_t, "Hi."))
+  (answer, words) = each((ctrl('s'), "Hi. One."), (ctrl('t'), "Hi."))
   scenarios.run(main, autostart: false, () => {
     editor = start_with_unsaved_word()
-    press(editor, ctrl_q, "Save your changes")
-    press_in_vain(editor, " Then you.\r{ctrl_o}{ctrl_q}{ctrl_z}")
+    press(editor, ctrl('q'), "Save your changes")
+    press_in_vain(editor, " Then you.\r{ctrl('o')}{ctrl('q')}{ctrl('z')}")
 
     editor.type_text(answer)
     expect editor.wait_for_exit(5s) == 0
@@ -404,12 +392,12 @@ test "typing on doesn't quit, and then Ctrl-S saves or Ctrl-T discards" with sce
 test "saving on the way out asks about another program's changes too" with scenarios {
   scenarios.run(main, autostart: false, () => {
     editor = start_with_unsaved_word()
-    press(editor, ctrl_q, "Save your changes")
+    press(editor, ctrl('q'), "Save your changes")
     write_file("a.dlg", greeting + their_passage)
-    press(editor, ctrl_s, "Another program")
-    press_in_vain(editor, ctrl_t + ctrl_s)
+    press(editor, ctrl('s'), "Another program")
+    press_in_vain(editor, ctrl('t') + ctrl('s'))
 
-    editor.type_text(ctrl_o)
+    editor.type_text(ctrl('o'))
     expect editor.wait_for_exit(5s) == 0
     expect read_file("a.dlg") == greeting.replace("Hi.", "Hi. One.")
   })

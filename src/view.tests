@@ -1,17 +1,13 @@
 // A Session runs the view with no terminal.
 import extra/tui { Frame }
 import ./helpers { more_facts, nightfall, otter }
+import ./keyboard {
+  Modifier, backspace, ctrl, delete_key, down, end_key, escape, f1, holding, home, left, page_down,
+  page_up, right, up,
+}
 import ./script_file
 
-const up = "\x1b[A"
-const down = "\x1b[B"
-const end_key = "\x1b[F"
-const shift_right = "\x1b[1;2C"
-const alt_down = "\x1b[1;3B"
-
 const ferry: Str = embed "../examples/ferry.dlg"
-
-fn ctrl(letter: u8) -> Text { "{Char(letter - 'a' + 1)}" }
 
 type Screen { app: App, session: ui.Session }
 
@@ -40,7 +36,7 @@ test "the marks keep up with what's typed" {
   expect screen.press("== dock\rAnn").text().contains("  2 ! Ann")
   expect screen.press(": Hi").text().contains("  2 ■ Ann: Hi")
   expect screen.press("{up}{end_key}\r-> END").text().contains("  3 × Ann: Hi")
-  expect screen.press(alt_down).text().contains("  2   Ann: Hi")
+  expect screen.press(holding(:alt, down)).text().contains("  2   Ann: Hi")
   expect screen.press(ctrl('z')).text().contains("  3 × Ann: Hi")
 }
 
@@ -51,13 +47,13 @@ test "a row can have two marks" {
 
 test "Shift selects, and Ctrl-C copies without quitting" {
   var screen = Screen.new("== dock\nAnn: Hi")
-  expect ui.highlighted_text(screen.press(down + shift_right.repeat(3))).ends_with("Ann")
+  expect ui.highlighted_text(screen.press(down + holding(:shift, right).repeat(3))).ends_with("Ann")
   expect screen.press("{ctrl('c')}{end_key} {ctrl('v')}").text().contains("Ann: Hi Ann")
   expect not screen.session.has_quit()
 }
 
 test "cutting a heading from the last row leaves its jumps, but cutting its text is retyping" {
-  (selecting, jump) = each(("", "  2 ■ -> b"), ("\x1b[1;2F", "  2   -> c"))
+  (selecting, jump) = each(("", "  2 ■ -> b"), (holding(:shift, end_key), "  2   -> c"))
   var screen = Screen.new("== a\n-> b\n== b")
   expect screen.press("{down}{down}{selecting}{ctrl('x')}== c").text().contains(jump)
 }
@@ -153,7 +149,7 @@ test "on any screen, the messages and the facts are whole if they fit, and a cut
   columns = 40 + size.0 % 100
   shown = [6 + Int(size.1) % 40, 400].map(height => {
     var screen = Screen.new(script, (columns, height))
-    panel_rows(screen.press("\x1b[1;5F"))
+    panel_rows(screen.press(holding(:ctrl, end_key)))
   })
 
   (rows, whole) = (shown[0].filter(row => row != ""), shown[1].filter(row => row != ""))
@@ -187,7 +183,7 @@ test "completing a condition in front of a line leaves the line's first word" {
 
 test "Esc closes the suggestions, and Tab opens them again" {
   var screen = Screen.new("== dock")
-  expect not shows(screen.press("{end_key}\r-> d\x1b"), "dock Tab")
+  expect not shows(screen.press("{end_key}\r-> d{escape}"), "dock Tab")
   expect shows(screen.press("\t"), "dock Tab")
 }
 
@@ -198,13 +194,13 @@ test "play starts at the caret, below the choices that lead there" {
   expect shows(frame, "1. I'll ask at the inn.") and shows(frame, "From line 31, after 3 choices")
   expect shows(frame, "Did she really keep the room?") and shows(frame, "The end.")
   expect shows(frame, "no has_coin") and shows(screen.press("f"), "yes has_coin")
-  expect shows(screen.press("\x1b"), "in moved")
+  expect shows(screen.press(escape), "in moved")
 }
 
 test "choices are made by number or with the arrows, and can be taken back" {
   var screen = Screen.new(ferry)
   expect shows(screen.press("{ctrl('p')}1"), "Something glints")
-  expect not shows(screen.press("\x7f"), "Something glints")
+  expect not shows(screen.press(backspace), "Something glints")
   expect shows(screen.press("{down}\r{down}\r"), "Dead end")
   expect shows(screen.press("e"), "in cellar") and screen.app.editor.revision == 0
 }
@@ -214,7 +210,7 @@ test "a route that's longer than the screen can be read by scrolling back" {
   var screen = Screen.new(passages.join(""))
   screen.go_to("Step 29")
   expect not shows(screen.press(ctrl('p')), "1. Step 0")
-  expect shows(screen.press("\x1b[5~"), "1. Step 0")
+  expect shows(screen.press(page_up), "1. Step 0")
 }
 
 test "the panel's title says which rows are between conversations" {
@@ -256,7 +252,7 @@ test "play carries on between conversations, and entries and flips can be taken 
   expect shows(frame, "You again.") and shows(frame, "1. Maren sent me.")
   expect shows(frame, "2. Goodbye.") and shows(screen.press("1"), "The end.")
 
-  frame = screen.press("\x7f\x7f\x7f")
+  frame = screen.press(backspace.repeat(3))
   expect shows(frame, "yes night") and not shows(frame, "night false")
   expect shows(frame, "1. Start ferryman") and shows(frame, "2. Start inn")
 }
@@ -278,7 +274,7 @@ test "play from the last of 50 entries shows it, and Enter starts it" {
   var screen =
     Screen.new("~ game x\n" + "~ entry a\n".repeat(49) + "~ entry b\n== a\n== b\nBob: Hi")
   screen.go_to("~ entry b")
-  expect shows(screen.press(ctrl('p') + each("", "f", "1\x7f")), "50. Start b (line 51)")
+  expect shows(screen.press(ctrl('p') + each("", "f", "1{backspace}")), "50. Start b (line 51)")
   expect shows(screen.press("\r"), "Bob: Hi")
 }
 
@@ -336,7 +332,7 @@ test "an entry follows Ctrl-R or retyping, Ctrl-G follows the entry, and undo pu
   var screen = Screen.new(nightfall)
   expect summary(screen.app.analysis.value) == "× 1 unreachable  4/12 facts"
   screen.go_to("== inn")
-  screen.press(each("{ctrl('r')}{ctrl('u')}tavern\r", "\x7f\x7f\x7ftavern"))
+  screen.press(each("{ctrl('r')}{ctrl('u')}tavern\r", "{backspace.repeat(3)}tavern"))
   expect screen.app.editor.document.texts().join("\n") == nightfall.replace(" inn", " tavern")
 
   screen.go_to("~ entry tavern")
@@ -360,17 +356,17 @@ test "Ctrl-N goes round the marks, and Ctrl-G follows a jump" {
 
 test "F1 shows the help, and typing there doesn't change the script" {
   var screen = Screen.new(ferry)
-  expect shows(screen.press("\x1bOPx"), "Declares a fact")
-  expect shows(screen.press("\x1b"), "== dock") and screen.app.editor.revision == 0
+  expect shows(screen.press("{f1}x"), "Declares a fact")
+  expect shows(screen.press(escape), "== dock") and screen.app.editor.revision == 0
 }
 
 // Every key that the view handles, and some text that changes the story.
 fn all_keys() -> List<Text> {
-  var keys: List<Text> = ["\r", "\t", "\x7f", "\x1b[3~", "\x1b", "\x1bOP", "\x1b[5~", "\x1b[6~"]
+  var keys: List<Text> = ["\r", "\t", backspace, delete_key, escape, f1, page_up, page_down]
   keys += ["1", "e", "f", "渡", "\u{301}", "-> ", "* a -> ", "== d", "[if ", "]", "~ set "]
   for letter in "acdgnprvxyz".bytes { keys.push(ctrl(letter)) }
-  for modifier in [1, 2, 3, 5] {
-    for key in "ABCDFH".chars { keys.push("\x1b[1;{modifier}{key}") }
+  for modifier in Modifier.all {
+    for key in [up, down, right, left, end_key, home] { keys.push(holding(modifier, key)) }
   }
 
   keys
