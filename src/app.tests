@@ -1,3 +1,4 @@
+import ./helpers { type_keys }
 import ./script_file
 
 table Row   | text: Str {
@@ -21,7 +22,8 @@ test "Ctrl-R says that jumps followed just when they did" (rows: [Row; 6], pick:
 
   var app = App.new(script_file.read(rows.map(each => copy each.text).join("\n")))
   app.editor.move_to(app.editor.end_of(row))
-  for key in each("", "b", "!").chars { app.change((edit editor) => editor.insert("{key}")) }
+  typed = each("", "b", "!")
+  app.change((edit editor) => type_keys(edit editor, typed))
 
   app.begin_rename()
   if edit app.mode is :renaming(form) { form.name = "new" }

@@ -4,7 +4,7 @@ import ./clips { Position }
 import ./document { Document }
 import ./editor { Editor }
 import ./export { Refusal }
-import ./helpers { rows_of }
+import ./helpers { rows_of, type_keys }
 import ./outline { Outline }
 import ./play { Playthrough }
 import ./script_file
@@ -68,7 +68,7 @@ test "a condition among the words is a mistake, and the line keeps its identifie
 
   var editor = Editor.new(script_file.read(script_file.write(script)))
   editor.select(Position { row: 4 }, editor.end_of(4))
-  for key in "[if paid] Ann: Thanks.".chars { editor.insert("{key}") }
+  type_keys(edit editor, "[if paid] Ann: Thanks.")
   expect editor.document.lines[4..].map(line => line.id) == [1, 2, 3, none, 4, 5]
 }
 

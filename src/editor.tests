@@ -1,3 +1,5 @@
+import ./helpers { type_keys }
+
 // Its lines have the identifiers 1, 2 and 3.
 fn three_lines() -> Editor { Editor.new(script_file.read("A: one\nA: two\nA: three")) }
 
@@ -9,10 +11,6 @@ fn Editor.summary(self) -> Text {
     .join("|")
 }
 
-fn Editor.type_keys(edit self, keys: Str) {
-  for key in keys.chars { @insert("{key}") }
-}
-
 test "a line keeps its identifier when it's erased and typed again" {
   var editor = three_lines()
   editor.move_to(editor.end_of(1))
@@ -22,23 +20,23 @@ test "a line keeps its identifier when it's erased and typed again" {
     editor.move_to(at(1, 0), is_selecting: true)
   }
 
-  editor.type_keys("B: other\nB: more")
+  type_keys(edit editor, "B: other\nB: more")
   expect editor.summary() == "A: one#1|B: other#2|B: more#4|A: three#3"
 }
 
 test "a new line that's typed in front of an old one doesn't take its identifier" {
   var editor = three_lines()
   editor.move_to(at(1, 0))
-  editor.type_keys("\nB: new\n")
+  type_keys(edit editor, "\nB: new\n")
   expect editor.summary() == "A: one#1||B: new#4|A: two#2|A: three#3"
 }
 
 test "when a line is split, the part with the speaker keeps the identifier" {
   var editor = three_lines()
   editor.move_to(at(2, 5))
-  editor.type_keys("\nB: ")
+  type_keys(edit editor, "\nB: ")
   editor.move_to(at(0, 0))
-  editor.type_keys("[if a] \n")
+  type_keys(edit editor, "[if a] \n")
   expect editor.summary() == "[if a] |A: one#1|A: two#2|A: th#3|B: ree#4"
 }
 
@@ -90,7 +88,7 @@ test "a line that was split and joined keeps its identifier when its speaker is 
   editor.move_to(at(0, 3))
   editor.insert("\n")
   for _ in 0..4 { editor.delete(:back) }
-  editor.type_keys("B: ")
+  type_keys(edit editor, "B: ")
   expect editor.summary() == "B: one#1|A: two#2|A: three#3"
 }
 
@@ -143,7 +141,7 @@ test "a line that's commented out for a second time keeps its identifier from on
     start = at(editor.last_row(), 0)
     for keys in ["// ", "{line}\n"] {
       editor.move_to(start)
-      editor.type_keys(keys)
+      type_keys(edit editor, keys)
     }
 
     for _ in 0..3 { editor.delete(:forward) }
@@ -173,7 +171,7 @@ test "a new line with the words of one that was cut doesn't take its identifier"
   if each(true, false) { editor.insert("\n") } else { editor.undo() }
   editor.cut()
   editor.move_to(at(each(0, 1), 0))
-  editor.type_keys("A: two\n")
+  type_keys(edit editor, "A: two\n")
   expect editor.summary().contains("A: two#4")
   editor.paste()
   expect editor.summary().contains("A: two#4|A: two#2")
@@ -201,7 +199,7 @@ test "twins that are commented out, joined and split still have their own identi
   var editor = Editor.new(script_file.read("A: yes\nA: yes"))
   for row in [0, 1] {
     editor.move_to(at(row, 0))
-    editor.type_keys("//")
+    type_keys(edit editor, "//")
   }
 
   editor.move_to(at(1, 0))
@@ -224,7 +222,7 @@ test "a line that's moved in behind another's condition keeps its own identifier
 test "a new line that's typed between a condition and its words doesn't take their identifier" {
   var editor = Editor.new(script_file.read("[if a] A: one"))
   editor.move_to(at(0, 7))
-  editor.type_keys("B: new\n")
+  type_keys(edit editor, "B: new\n")
   expect editor.summary() == "[if a] B: new#2|A: one#1"
 }
 
@@ -267,7 +265,7 @@ test "words that are cut take the identifier with them, for one paste" {
   var editor = three_lines()
   editor.select(at(0, 0), editor.end_of(0))
   editor.cut()
-  editor.type_keys("B: new")
+  type_keys(edit editor, "B: new")
   editor.move_to(editor.end_of(2))
   for _ in 0..2 {
     editor.insert("\n")
@@ -321,7 +319,7 @@ test "the caret moves by whole characters and words" {
 
 test "undo takes back a word at a time, and redo gives a line the same identifier" {
   var editor = Editor.new(script_file.read(""))
-  editor.type_keys("A: one two")
+  type_keys(edit editor, "A: one two")
   editor.undo()
   expect editor.summary() == "A: one#1" and editor.caret == at(0, 6)
   for _ in 0..3 { editor.undo() }
@@ -477,7 +475,7 @@ fn ids_after(lead: Str, arrival: Arrival, room: Room, words: Str) -> List<Size?>
   }
 
   match arrival {
-    :typed => editor.type_keys(words)
+    :typed => type_keys(edit editor, words)
     :cut | :copied => editor.paste()
     :from_below => {
       editor.move_to(at(1, 0))
@@ -504,6 +502,6 @@ test "words typed after a speaker or a star reword that line, even if the old on
   (lead, ending) = each(("Ann: ", ""), ("* ", " -> END"))
   var editor = Editor.new(script_file.read("{lead}Old{ending}"))
   editor.move_to(at(0, lead.size))
-  editor.type_keys("New{ending}\n{lead}")
+  type_keys(edit editor, "New{ending}\n{lead}")
   expect editor.summary() == "{lead}New{ending}#1|{lead}Old{ending}#2"
 }

@@ -3,25 +3,26 @@
 // one heading.
 import ./clips { Position }
 import ./editor { Direction, Editor }
+import ./helpers { type_keys }
 import ./script_file
 
 type Name = a | b | ab | ba
 
-// The first seven are jumps or entries. The others only look like one.
-table Form    | before: Str           | after: Str {
-  plain       | "-> "                 | ""
-  tight       | "[if a]->"            | ""
-  spaced      | "  ->  "              | "  "
-  choice      | "* a -> b -> "        | ""
-  conditional | "* [if not b] ab -> " | " "
-  entry       | "~ entry "            | ""
-  tight_entry | "[if a]~entry\t"      | "  "
-  comment     | "// -> "              | ""
-  speech      | "A: a -> "            | ""
-  wordless    | "* -> "               | ""
-  fact        | "~ fact "             | ""
-  game_fact   | "~ game "             | ""
-  old_entry   | "// ~ entry "         | ""
+// Choices and entries count as jumps. The other forms only look like one.
+table Form    | before: Str           | after: Str | is_jump: Bool {
+  plain       | "-> "                 | ""         | true
+  tight       | "[if a]->"            | ""         | true
+  spaced      | "  ->  "              | "  "       | true
+  choice      | "* a -> b -> "        | ""         | true
+  conditional | "* [if not b] ab -> " | " "        | true
+  entry       | "~ entry "            | ""         | true
+  tight_entry | "[if a]~entry\t"      | "  "       | true
+  comment     | "// -> "              | ""         | false
+  speech      | "A: a -> "            | ""         | false
+  wordless    | "* -> "               | ""         | false
+  fact        | "~ fact "             | ""         | false
+  game_fact   | "~ game "             | ""         | false
+  old_entry   | "// ~ entry "         | ""         | false
 }
 
 // A heading's text may be malformed.
@@ -41,7 +42,7 @@ fn Row.name(self) -> Str? {
 }
 
 fn Row.leads_to(self, name: Str) -> Bool {
-  self is :mention(form, target) and Int(form) < 7 and target == name
+  self is :mention(form, target) and form.is_jump and target == name
 }
 
 fn usable_name(rows: [Row], row: Size) -> Str? {
@@ -123,10 +124,6 @@ fn pick_heading(model: Model, pick: u8) -> Size {
 fn go_to(edit editor: Editor, edit model: Model, row: Size) {
   if row != editor.caret.row { model.leave_row() }
   editor.move_to(editor.end_of(row))
-}
-
-fn type_keys(edit editor: Editor, keys: Str) {
-  for key in keys.chars { editor.insert("{key}") }
 }
 
 // Retypes the heading in a key that also adds a row below it, and moves the caret there.

@@ -1,7 +1,13 @@
 // What several files of tests share.
 import ./chart { Event }
 import ./document { Document }
+import ./editor { Editor }
 import ./script_file
+
+// Each character is a key of its own, where one `insert` would be a paste.
+pub fn type_keys(edit editor: Editor, keys: Str) {
+  for key in keys.chars { editor.insert("{key}") }
+}
 
 pub fn rows_of(events: [Event]) -> List<Size> { events.map(event => event.row) }
 

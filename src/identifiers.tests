@@ -3,6 +3,7 @@
 import ./clips { Position }
 import ./document { Id, Line }
 import ./editor { Direction, Editor }
+import ./helpers { type_keys }
 import ./script_file
 
 // There are few of these, so lines often say the same as each other.
@@ -78,10 +79,6 @@ fn Writer.new(texts: [Text]) -> Writer {
   }
 }
 
-fn Writer.type_keys(edit self, keys: Str) {
-  for key in keys.chars { @editor.insert("{key}") }
-}
-
 fn Writer.erase_keys(edit self, count: Int, direction: Direction) {
   for _ in 0..count { @editor.delete(direction) }
 }
@@ -122,7 +119,7 @@ fn Writer.toggle_prefix(edit self, row: Size, prefix: Str) {
     @erase_keys(prefix.size, :forward)
     @rows[row].text = @rows[row].text.trim_prefix(prefix)
   } else {
-    @type_keys(prefix)
+    type_keys(edit @editor, prefix)
     @rows[row].text = prefix + @rows[row].text
   }
 }
@@ -134,7 +131,7 @@ fn Writer.reword(edit self, row: Size, rewording: Rewording) {
         and @rows[row].is_spoken()
         and first != "[if" {
       @editor.move_to(Position { row, offset: first.size })
-      @type_keys(" oh")
+      type_keys(edit @editor, " oh")
       @rows[row].text = "{first} oh {rest}"
     }
     :toggle_condition => if @rows[row].is_spoken() { @toggle_prefix(row, "[if f] ") }
@@ -147,7 +144,7 @@ fn Writer.reword(edit self, row: Size, rewording: Rewording) {
         @erase_keys(text.size, :back)
       }
 
-      @type_keys(words.text)
+      type_keys(edit @editor, words.text)
       @rows[row].text = words.text
     }
   }
@@ -183,7 +180,7 @@ fn Writer.take_clip(edit self, span: Span, is_cut: Bool) {
 fn Writer.paste(edit self, row: Size) {
   clip = copy @clip else return
   if clip.grip is :break_below { @go_to_start(row) } else { @go_to_end(row) }
-  if clip.grip is :no_break { @type_keys("\n") }
+  if clip.grip is :no_break { type_keys(edit @editor, "\n") }
   @editor.paste()
 
   first = if clip.grip is :caret_only | :break_below { row } else { row + 1 }
@@ -230,12 +227,12 @@ fn Writer.change(edit self, action: Action) {
     :reword(row, rewording) => @reword(row % size, rewording)
     :write_above(row, words) => {
       @go_to_start(row % size)
-      @type_keys("{words.text}\n")
+      type_keys(edit @editor, "{words.text}\n")
       @rows.insert(row % size, Row { text: words.text })
     }
     :write_below(row, words) => {
       @go_to_end(row % size)
-      @type_keys("\n{words.text}")
+      type_keys(edit @editor, "\n{words.text}")
       @rows.insert(row % size + 1, Row { text: words.text })
     }
     :move(span, direction) => @move(span, direction)
@@ -252,7 +249,7 @@ fn Writer.change(edit self, action: Action) {
     :join_and_split(row) => if row % size > 0 {
       @go_to_start(row % size)
       @erase_keys(1, :back)
-      @type_keys("\n")
+      type_keys(edit @editor, "\n")
     }
     :undo | :redo | :save_and_reopen => panic("that isn't an edit")
   }

@@ -1,6 +1,7 @@
 import ./chart { Chart }
 import ./clips { Position }
 import ./editor { Editor }
+import ./helpers { type_keys }
 import ./script_file
 
 const harbor = """
@@ -30,6 +31,11 @@ fn at_first_heading() -> Editor {
 
 fn Editor.whole_text(self) -> Text { @document.texts().join("\n") }
 
+fn Editor.type_at(edit self, row: Size, offset: Size, keys: Str) {
+  @move_to(Position { row, offset })
+  type_keys(edit self, keys)
+}
+
 test "a rename changes the jumps to the passage, and no other text or identifier" {
   var editor = at_first_heading()
   editor.rename_passage(0, " quay ")
@@ -50,7 +56,7 @@ test "a name that's taken, reserved or malformed is refused" {
 test "jumps follow a heading that's retyped, past names that other jumps use" {
   var editor = at_first_heading()
   for _ in 0..4 { editor.delete(:back) }
-  for key in "dock23".chars { editor.insert("{key}") }
+  type_keys(edit editor, "dock23")
   expect editor.whole_text() == harbor_with("dock23")
   editor.undo()
   expect editor.whole_text() == harbor
@@ -77,14 +83,14 @@ test "renaming a copy of a passage leaves the original's jumps alone" {
   var editor = at_first_heading()
   editor.duplicate_lines()
   editor.move_to(editor.end_of(each(0, 1)))
-  for key in "_old".chars { editor.insert("{key}") }
+  type_keys(edit editor, "_old")
   expect editor.whole_text().replace("== dock_old\n", "") == harbor
 }
 
 test "a new heading takes no jumps along as it's typed" {
   var editor = at_first_heading()
   editor.move_to(editor.end_of(8))
-  for key in "\n== door".chars { editor.insert("{key}") }
+  type_keys(edit editor, "\n== door")
   expect editor.whole_text() == "{harbor}\n== door"
 }
 
@@ -129,7 +135,7 @@ test "jumps stay with a retyped heading when a line is typed in front of it" {
   var editor = at_first_heading()
   editor.insert("s")
   editor.move_to(Position {})
-  for key in "{line}\n".chars { editor.insert("{key}") }
+  type_keys(edit editor, "{line}\n")
   expect editor.whole_text() == "{line}\n{harbor_with("docks")}"
 }
 
@@ -158,7 +164,7 @@ test "a choice that's joined to its heading while the name is retyped follows on
   var editor = Editor.new(script_file.read("== dock\n* Again -> dock\n-> dock"))
   editor.move_to(Position { offset: 3 })
   for _ in 0..5 { editor.delete(:forward) }
-  for key in "quay\n".chars { editor.insert("{key}") }
+  type_keys(edit editor, "quay\n")
   expect editor.whole_text() == "== quay\n* Again -> quay\n-> quay"
 }
 
@@ -208,11 +214,6 @@ test "a deleted passage's jumps don't go to the one below" {
   editor.move_to(editor.end_of(0))
   editor.insert("c")
   expect editor.whole_text() == "== bc\n-> a"
-}
-
-fn Editor.type_at(edit self, row: Size, offset: Size, keys: Str) {
-  @move_to(Position { row, offset })
-  for key in keys.chars { @insert("{key}") }
 }
 
 type Timing = before_join | while_joined | after_split
