@@ -1,6 +1,6 @@
-import ./helpers { rows_of }
+import ./helpers { analyze, marks, rows_of }
 
-const ferry = """
+const toll = """
   ~ fact met
   ~ fact coin
   ~ fact cursed
@@ -18,17 +18,8 @@ const ferry = """
   == island
   """
 
-fn marks(texts: [Str]) -> List<(Size, FindingKind)> {
-  var found = List<(Size, FindingKind)>()
-  for row, findings in Analysis.new(texts).findings {
-    for finding in findings { found.push((row, finding.kind())) }
-  }
-
-  found
-}
-
 test "the facts at a row are those of the players who get there" {
-  analysis = Analysis.new(ferry.lines())
+  analysis = analyze(toll)
   expect analysis.knowledge_at(4)?.values() == [:sometimes, :sometimes, :not_ever]
   expect analysis.knowledge_at(6)?.values() == [:always, :not_ever, :not_ever]
   expect analysis.knowledge_at(each(5, 11, 12, 13))?.values() == [:always, :always, :not_ever]
@@ -36,16 +27,15 @@ test "the facts at a row are those of the players who get there" {
 }
 
 test "a reachable row comes with the choices that get there" {
-  analysis = Analysis.new(ferry.lines())
+  analysis = analyze(toll)
   expect analysis.route_to(4) == [] and analysis.route_to(5).map(rows_of) == [6]
   expect analysis.route_to(13).map(rows_of) == [6, 5]
   expect analysis.route_to(each(7, 12, 14)) is none
 }
 
 test "unreachable rows and dead ends are marked" {
-  expect marks(ferry.lines())
-    == [(7, :unreachable), (12, :unreachable), (13, :dead_end), (14, :unreachable)]
-  expect Analysis.new(ferry.lines()).findings[12] == [:condition_never_holds]
+  expect marks(analyze(toll)) == "8× 13× 14■ 15×"
+  expect analyze(toll).findings[12] == [:condition_never_holds]
 }
 
 test "two facts that are each sometimes true may never be true together" {
@@ -65,7 +55,7 @@ test "two facts that are each sometimes true may never be true together" {
     "[if a and b] X: Both",
     "-> END",
   ]
-  expect marks(texts) == [(12, :unreachable)]
+  expect marks(Analysis.new(texts)) == "13×"
 }
 
 test "a choice that shuts the only way out is a dead end, with a route into it" {
@@ -79,24 +69,24 @@ test "a choice that shuts the only way out is a dead end, with a route into it" 
     "-> s",
   ]
   analysis = Analysis.new(texts)
-  expect marks(texts) == [(3, :dead_end)]
+  expect marks(analysis) == "4■"
   expect analysis.route_into(3, analysis.findings[3][0]).map(rows_of) == [3]
 }
 
 test "an empty passage, a missing one and a story with no end are dead ends" {
-  expect marks(["== s"]) == [(0, :dead_end)]
-  expect marks(["== s", "-> t"]) == [(1, :dead_end)]
-  expect marks(["", "== s", "-> s"]) == [(1, :dead_end)]
-  expect marks([""]).is_empty()
+  expect marks(analyze("== s")) == "1■"
+  expect marks(analyze("== s / -> t")) == "2■"
+  expect marks(analyze(" / == s / -> s")) == "2■"
+  expect marks(Analysis.new([""])) == ""
 }
 
 test "over the limit on facts, nothing is called reachable or unreachable" {
   script = List.filled_by(13, number => "~ fact f{number}\n").join("") + "== s\n-> END\nA: Hi"
-  expect marks(script.lines()) == [(12, :mistake)]
-  expect Analysis.new(script.lines()).route_to(13) is none
+  expect marks(analyze(script)) == "13!"
+  expect analyze(script).route_to(13) is none
 }
 
 test "an updated analysis equals a fresh one" {
-  edited = ferry.replace("~ set coin", each("~ set coin\nAnn: A coin!", "~ set cursed"))
-  expect Analysis.new(ferry.lines()).updated(edited.lines()) == Analysis.new(edited.lines())
+  edited = toll.replace("~ set coin", each("~ set coin\nAnn: A coin!", "~ set cursed"))
+  expect analyze(toll).updated(edited.lines()) == analyze(edited)
 }

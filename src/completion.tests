@@ -1,8 +1,8 @@
-fn harbor() -> Outline {
+fn known_names() -> Outline {
   Outline.new(["~ fact met", "~ fact map", "== dock2", "Old Ann: Hi", "== dock", "-> island"])
 }
 
-fn offered(line: Str) -> List<Text> { at(harbor(), line, line.size)?.candidates else [] }
+fn offered(line: Str) -> List<Text> { at(known_names(), line, line.size)?.candidates else [] }
 
 test "passages are offered after an arrow" {
   lead = each("-> ", "->", "* Go -> ", "[if met] -> ", "* [if met] Go -> ", "[if met] * Go -> ")
@@ -38,7 +38,7 @@ test "a heading is offered the passages that are still to be written" {
 
 test "speakers are offered at the start of a line" {
   expect offered(each("o", "  Old A", "[if met] Old ")) == ["Old Ann: "]
-  expect at(harbor(), "Ol: Hi", 2) is none
+  expect at(known_names(), "Ol: Hi", 2) is none
 }
 
 test "nothing is offered in the middle of prose" {
@@ -47,12 +47,13 @@ test "nothing is offered in the middle of prose" {
 }
 
 test "the whole of a name is replaced when the caret is inside it" {
-  expect at(harbor(), "[if mex] Ann: Hi", 6) == Completion { start: 4, end: 7, candidates: ["met"] }
+  expect at(known_names(), "[if mex] Ann: Hi", 6)
+    == Completion { start: 4, end: 7, candidates: ["met"] }
 }
 
 // Returns the line as each of the candidates would leave it.
 fn completed(line: Str, offset: Size) -> List<Text> {
-  found = at(harbor(), line, offset) else return []
+  found = at(known_names(), line, offset) else return []
   found.candidates.map(word => "{line[..found.start]}{word}{line[found.end..]}")
 }
 

@@ -1,38 +1,29 @@
 // A condition is either obeyed or marked as a mistake, wherever it's written.
-import ./analysis { Analysis, FindingKind }
+import ./analysis { Analysis }
 import ./clips { Position }
 import ./document { Document }
 import ./editor { Editor }
 import ./export { Refusal }
-import ./helpers { rows_of, type_keys }
+import ./helpers { marks, rows_of, type_keys }
 import ./outline { Outline }
 import ./play { Playthrough }
 import ./script_file
 import ./sheet
 import ./syntax
 
-// The first of these rows is row 4.
-fn dock(rows: [Str]) -> Document {
+// The first of these rows is row 4, on line 5. There, `met` is true and `paid` is false.
+fn after_meeting(rows: [Str]) -> Document {
   script_file.read("~ fact met\n~ fact paid\n== dock\n~ set met\n{rows.join("\n")}")
 }
 
-fn marks(script: Document) -> List<(Size, FindingKind)> {
-  var found = List<(Size, FindingKind)>()
-  for row, findings in Analysis.new(script.texts()).findings {
-    for finding in findings { found.push((row, finding.kind())) }
-  }
-
-  found
-}
-
 test "speech and choices are only played if all of their conditions hold" {
-  script = dock([
+  script = after_meeting([
     "[if met] [if paid] Ann: Thanks.",
     "[if met] [if not paid] Ann: Pay up.",
     "* [if met] [if paid] Board. -> END",
     "* Leave. -> END",
   ])
-  expect marks(script) == [(4, :unreachable), (6, :unreachable)]
+  expect marks(Analysis.new(script.texts())) == "5× 7×"
 
   paths = Analysis.new(script.texts()).paths else panic("too many facts")
   game = Playthrough.from_row(paths, 2) else panic("the start is reachable")
@@ -46,16 +37,16 @@ test "speech and choices are only played if all of their conditions hold" {
 
 test "commands and jumps can have several conditions too" {
   rows = ["[if met] [if not paid] ~ set paid", "[if met] [if paid] -> END", "Ann: Stay.", "-> END"]
-  script = dock(rows)
-  expect marks(script) == [(6, :unreachable), (7, :unreachable)]
+  script = after_meeting(rows)
+  expect marks(Analysis.new(script.texts())) == "7× 8×"
   expect Analysis.new(script.texts()).knowledge_at(5)?.values() == [:always, :always]
 
-  misspelled = dock([rows[0], "[if met] [if pad] -> END", rows[2], rows[3]])
+  misspelled = after_meeting([rows[0], "[if met] [if pad] -> END", rows[2], rows[3]])
   expect Analysis.new(misspelled.texts()).findings[5] == [:mistake(:unknown_fact("pad"))]
 }
 
 test "a condition among the words is a mistake, and the line keeps its identifier meanwhile" {
-  script = dock([
+  script = after_meeting([
     "Ann: [if paid] Thanks. #id:L0001",
     "Ann [if paid]: Thanks. #id:L0002",
     "Ann: [sighs] Well. #id:L0003",
@@ -63,7 +54,7 @@ test "a condition among the words is a mistake, and the line keeps its identifie
     "* Board. [if paid] -> END #id:L0004",
     "* Leave. -> END #id:L0005",
   ])
-  expect marks(script) == [(4, :mistake), (5, :mistake), (8, :mistake)]
+  expect marks(Analysis.new(script.texts())) == "5! 6! 9!"
   expect export.to_json(script) fails Refusal { row: 4, .. }
 
   var editor = Editor.new(script_file.read(script_file.write(script)))
@@ -73,7 +64,7 @@ test "a condition among the words is a mistake, and the line keeps its identifie
 }
 
 test "a choice with a condition among its words still follows a rename" {
-  var editor = Editor.new(dock(["* Board. [if paid] -> dock"]))
+  var editor = Editor.new(after_meeting(["* Board. [if paid] -> dock"]))
   editor.rename_passage(2, "quay")
   expect editor.text(4) == "* Board. [if paid] -> quay"
 }
@@ -93,7 +84,7 @@ fn spaced_script(third_row: Str, space: Str) -> Document {
 test "a condition with a no-break or a wide space is obeyed, and words keep theirs" {
   space = each("\u{a0}", "\u{3000}")
   script = spaced_script("[if not met] [if·met] Ann: Hi.", space)
-  expect marks(script) == [(2, :unreachable), (3, :unreachable)]
+  expect marks(Analysis.new(script.texts())) == "3× 4×"
   expect sheet.to_csv(script, script.next_id).lines()[1..] == ["L0003,,a,Ça va{space}?"]
 
   exported = export.to_json(script).words().list().join("")
@@ -103,7 +94,7 @@ test "a condition with a no-break or a wide space is obeyed, and words keep thei
 
 test "a condition with a no-break or a wide space is a mistake among the words" {
   script = spaced_script("Ann: [if·met] Hi.", each("\u{a0}", "\u{3000}"))
-  expect marks(script) == [(2, :mistake), (3, :unreachable)]
+  expect marks(Analysis.new(script.texts())) == "3! 4×"
   expect export.to_json(script) fails Refusal { row: 2, .. }
 }
 
@@ -150,7 +141,7 @@ test "wherever conditions are written, they count as one or the line is a mistak
     place += 1
   }
 
-  outline = Outline.new(dock([line]).texts())
+  outline = Outline.new(after_meeting([line]).texts())
   expect outline.is_playable(4) == not has_stray
   if has_stray {
     expect outline.mistakes[4].message().starts_with("A condition goes")
@@ -190,8 +181,8 @@ test "in and between conditions, any mix of spaces is read as ordinary ones are"
     spaced.add(piece)
   }
 
-  (found, plain) = (dock([spaced]), dock([line.text.replace("·", " ")]))
-  expect marks(found) == marks(plain)
+  (found, plain) = (after_meeting([spaced]), after_meeting([line.text.replace("·", " ")]))
+  expect marks(Analysis.new(found.texts())) == marks(Analysis.new(plain.texts()))
 
   (outline, expected) = (Outline.new(found.texts()), Outline.new(plain.texts()))
   expect outline.mistakes == expected.mistakes and outline.lines[4].tests == expected.lines[4].tests
@@ -209,5 +200,5 @@ test "other brackets after the conditions are words" {
   (lead, aside) = (each("[if met]", "[if met] [if paid]"), each("[sighs]", "[iffy]", "[if]", "["))
   expect syntax.parse("{lead} {aside} Ann: Hi").statement == :speech("{aside} Ann", "Hi")
   expect syntax.parse("* {lead} {aside} Go -> END").statement == :choice("{aside} Go", "END")
-  expect Outline.new(dock(["* {lead} {aside} Go -> END"]).texts()).mistakes.is_empty()
+  expect Outline.new(after_meeting(["* {lead} {aside} Go -> END"]).texts()).mistakes.is_empty()
 }

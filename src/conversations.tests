@@ -2,23 +2,10 @@
 // as on the screen.
 import ./analysis { Analysis }
 import ./chart { Event }
-import ./helpers { nightfall }
+import ./helpers { analyze, marks, nightfall }
 import ./inspector
-import ./styles
 
 const sample: Str = embed "../examples/nightfall.dlg"
-
-// The rows are separated by slashes.
-fn analyze(script: Str) -> Analysis { Analysis.new(script.replace(" / ", "\n").lines()) }
-
-fn marks(found: Analysis) -> Text {
-  var shown = List<Text>()
-  for row, findings in found.findings {
-    for finding in findings { shown.push("{row + 1}{styles.sign(finding.kind())}") }
-  }
-
-  shown.join(" ")
-}
 
 fn in_words(found: Analysis, route: List<Event>?) -> List<Text> {
   events = route else panic("there's no route")

@@ -1,6 +1,4 @@
-import ./helpers { nightfall }
-
-const ferry: Str = embed "../examples/ferry.dlg"
+import ./helpers { ferry, nightfall }
 
 // This was written by the program before it had entries or game facts.
 const ferry_export: Str = embed "../test/ferry.json"

@@ -1,21 +1,43 @@
 // What several files of tests share.
+import ./analysis { Analysis }
 import ./chart { Event }
 import ./document { Document }
 import ./editor { Editor }
 import ./script_file
+import ./sheet
+import ./styles
 
 // Each character is a key of its own, where one `insert` would be a paste.
 pub fn type_keys(edit editor: Editor, keys: Str) {
   for key in keys.chars { editor.insert("{key}") }
 }
 
+// The rows are separated by slashes or line breaks.
+pub fn analyze(script: Str) -> Analysis { Analysis.new(script.replace(" / ", "\n").lines()) }
+
+// Lists the marks as the gutter shows them, such as "3× 5■". Lines are counted from 1.
+pub fn marks(found: Analysis) -> Text {
+  var shown = List<Text>()
+  for row, findings in found.findings {
+    for finding in findings { shown.push("{row + 1}{styles.sign(finding.kind())}") }
+  }
+
+  shown.join(" ")
+}
+
 pub fn rows_of(events: [Event]) -> List<Size> { events.map(event => event.row) }
+
+pub fn sheet_of(saved: Str) -> Text {
+  sheet.to_csv(script_file.read(saved), script_file.first_unused_id(saved))
+}
 
 // The lines are written from the bottom up, so that their identifiers aren't in the order of rows.
 pub fn written_backward(script: Str) -> Document {
   tagged = script_file.write(script_file.read(script.lines().reversed().join("\n") + "\n"))
   script_file.read(tagged.lines().reversed().join("\n"))
 }
+
+pub const ferry: Str = embed "../examples/ferry.dlg"
 
 // Two conversations that share facts, and a fact that the game sets.
 pub const nightfall = """

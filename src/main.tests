@@ -259,7 +259,7 @@ test "a key that needs an identifier is refused once the last is used, and the r
 }
 
 // The file of a script whose choices were written before their passages.
-fn dock(rest: Str, first_target: Str = "inn") -> Text {
+fn inn_choices(rest: Str, first_target: Str = "inn") -> Text {
   """
     == dock
     * Go in. -> {first_target} #id:L0001
@@ -271,7 +271,9 @@ fn dock(rest: Str, first_target: Str = "inn") -> Text {
 }
 
 // The same, with a third choice that leads to a passage of this name.
-fn dock_with_passage(name: Str) -> Text { dock("* Wait. -> {name} #id:L0003\n== {name}\n-> END") }
+fn inn_choices_and(name: Str) -> Text {
+  inn_choices("* Wait. -> {name} #id:L0003\n== {name}\n-> END")
+}
 
 // Presses the keys at the bottom of the script, and returns what's then saved.
 fn after_keys(script: Str, keys: Str) -> Text? {
@@ -284,20 +286,20 @@ fn after_keys(script: Str, keys: Str) -> Text? {
 
 test "completing a new heading leaves the choice without a passage as a dead end" with scenarios {
   scenarios.run(main, autostart: false, () => {
-    write_file("a.dlg", dock(""))
+    write_file("a.dlg", inn_choices(""))
     editor = start_editor()
     press(editor, "{holding(:ctrl, end_key)}== inn\t", "== inn_yard")
     expect screen(editor).contains("2 ■ * Go in. -> inn ")
 
     press(editor, ctrl('e'), "Not exported: line 2: Dead end: there's no passage called inn.")
-    expect read_file("a.dlg") == dock("== inn_yard") and read_file("a.json") is none
+    expect read_file("a.dlg") == inn_choices("== inn_yard") and read_file("a.json") is none
   })
 }
 
 test "a new heading takes no jumps along after a move within its row, or a save" with scenarios {
   keys = each("== inn{left}{right}_yard", "== nn{left}{left}i{end_key}{ctrl('s')}_yard")
   scenarios.run(main, autostart: false, () => {
-    expect after_keys(dock(""), keys) == dock("== inn_yard")
+    expect after_keys(inn_choices(""), keys) == inn_choices("== inn_yard")
   })
 }
 
@@ -311,7 +313,7 @@ test "a new heading takes no jumps along when its keys are undone and redone" wi
     ("\t{ctrl('z')}{ctrl('y')}{ctrl('z')}{end_key}_bar", "inn_bar"),
   )
   scenarios.run(main, autostart: false, () => {
-    expect after_keys(dock(""), "== inn{keys}") == dock("== {name}")
+    expect after_keys(inn_choices(""), "== inn{keys}") == inn_choices("== {name}")
   })
 }
 
@@ -322,22 +324,22 @@ test "a retyped heading takes no jumps from a name that it had along the way" wi
     ("{left.repeat(3)}old_", "old_inn"),
   )
   scenarios.run(main, autostart: false, () => {
-    expect after_keys(dock_with_passage("stub"), "{up}{end_key}{backspace.repeat(4)}inn{keys}")
-      == dock_with_passage(name)
+    expect after_keys(inn_choices_and("stub"), "{up}{end_key}{backspace.repeat(4)}inn{keys}")
+      == inn_choices_and(name)
   })
 }
 
 test "jumps follow a new heading once the caret has left it and come back" with scenarios {
   scenarios.run(main, autostart: false, () => {
-    expect after_keys(dock(""), "== inn\r-> END{up}{end_key}_bar")
-      == dock("== inn_bar\n-> END", first_target: "inn_bar")
+    expect after_keys(inn_choices(""), "== inn\r-> END{up}{end_key}_bar")
+      == inn_choices("== inn_bar\n-> END", first_target: "inn_bar")
   })
 }
 
 test "jumps follow a new heading that's renamed at once by Ctrl-R" with scenarios {
   scenarios.run(main, autostart: false, () => {
-    expect after_keys(dock(""), "== inn{ctrl('r')}{ctrl('u')}tavern\r")
-      == dock("== tavern", first_target: "tavern")
+    expect after_keys(inn_choices(""), "== inn{ctrl('r')}{ctrl('u')}tavern\r")
+      == inn_choices("== tavern", first_target: "tavern")
   })
 }
 

@@ -1,7 +1,7 @@
 import ./analysis { Analysis }
 import ./helpers { rows_of }
 
-const dock = """
+const riverside = """
   ~ fact met
   == dock
   [if not met] Ann: Who are you?
@@ -18,19 +18,19 @@ const dock = """
   Ann: Never said.
   """
 
-fn dock_paths() -> Paths {
-  Analysis.new(dock.lines()).paths else panic("too many facts")
+fn riverside_paths() -> Paths {
+  Analysis.new(riverside.lines()).paths else panic("too many facts")
 }
 
 fn play_from(row: Size) -> Playthrough {
-  Playthrough.from_row(dock_paths(), row) else panic("unreachable")
+  Playthrough.from_row(riverside_paths(), row) else panic("unreachable")
 }
 
 test "play begins at the row, and stops at the open choices" {
   expect rows_of(play_from(1).transcript) == [2, 4, 5]
   expect rows_of(play_from(4).transcript) == [4, 5]
   expect rows_of(play_from(8).transcript) == []
-  expect play_from(each(1, 8)).choices(dock_paths().chart) == [6, 8, 9, 10]
+  expect play_from(each(1, 8)).choices(riverside_paths().chart) == [6, 8, 9, 10]
 }
 
 test "a row with a condition is played with facts that satisfy it" {
@@ -38,21 +38,21 @@ test "a row with a condition is played with facts that satisfy it" {
 }
 
 test "an unreachable row can't be played from" {
-  expect Playthrough.from_row(dock_paths(), each(0, 7, 13)) is none
+  expect Playthrough.from_row(riverside_paths(), each(0, 7, 13)) is none
 }
 
 test "each combination of facts can be tried in turn" {
   var play = play_from(1)
-  play.try_other_facts(dock_paths())
+  play.try_other_facts(riverside_paths())
   expect rows_of(play.transcript) == [3, 4, 5]
-  play.try_other_facts(dock_paths())
+  play.try_other_facts(riverside_paths())
   expect play == play_from(1)
 }
 
 test "play says why it stopped, and a choice can be taken back" {
   (position, status) = each((1, Status.ended), (2, Status.dead_end), (3, Status.looping))
   var play = play_from(1)
-  play.choose(dock_paths().chart, position)
+  play.choose(riverside_paths().chart, position)
   expect play.now.status == status
   play.take_back()
   expect play == play_from(1)
@@ -60,7 +60,7 @@ test "play says why it stopped, and a choice can be taken back" {
 
 test "a choice that isn't on offer does nothing" {
   var play = play_from(1)
-  play.choose(dock_paths().chart, 4)
+  play.choose(riverside_paths().chart, 4)
   expect play == play_from(1)
 }
 

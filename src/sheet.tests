@@ -1,9 +1,5 @@
 import ./export { Refusal }
-import ./helpers { more_facts, otter, otter_sheet }
-
-fn sheet_of(saved: Str) -> Text {
-  to_csv(script_file.read(saved), script_file.first_unused_id(saved))
-}
+import ./helpers { more_facts, otter, otter_sheet, sheet_of }
 
 fn otter_sheet_without(ids: [Str]) -> Text {
   otter_sheet.lines().filter(row => not ids.has(row.cut(',').0)).join("\n") + "\n"

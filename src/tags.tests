@@ -3,17 +3,13 @@ import ./clips { Position }
 import ./document { Document }
 import ./editor { Editor }
 import ./export { Refusal }
+import ./helpers { sheet_of }
 import ./outline { Outline }
 import ./script_file { IdLimit }
-import ./sheet
 
 // The first of these rows is row 1.
 fn file_with(rows: Str, next_id: Int = 2) -> Text {
   "== a\n{rows}\n-> END\n#next-id:L000{next_id}\n"
-}
-
-fn sheet_of(saved: Str) -> Text {
-  sheet.to_csv(script_file.read(saved), script_file.first_unused_id(saved))
 }
 
 fn mistakes(script: Document) -> List<Size> { Outline.new(script.texts()).mistakes.keys() }

@@ -1,13 +1,11 @@
 // A Session runs the view with no terminal.
 import extra/tui { Frame }
-import ./helpers { more_facts, nightfall, otter }
+import ./helpers { ferry, more_facts, nightfall, otter }
 import ./keyboard {
   Modifier, backspace, ctrl, delete_key, down, end_key, escape, f1, holding, home, left, page_down,
   page_up, right, up,
 }
 import ./script_file
-
-const ferry: Str = embed "../examples/ferry.dlg"
 
 type Screen { app: App, session: ui.Session }
 
