@@ -6,23 +6,26 @@ import server/scenarios {
   write_file,
 }
 import ./helpers { otter, otter_sheet }
-import ./keyboard { backspace, ctrl, down, end_key, escape, f1, holding, left, pasted, right, up }
+import ./keyboard { ctrl, down, end_key, escape, f1, pasted }
 
 const leave_full_screen = "\x1b[?1049l"
 
-fn screen(editor: HostProcess) -> Text {
+// The tests of other modules can use these too, for what only shows in the whole program.
+pub fn with_program(scene: fn()) { scenarios.run(main, autostart: false, scene) }
+
+pub fn screen(editor: HostProcess) -> Text {
   var pane = tui.Pane.new(80, 24, 0)
   _ = pane.push(editor.terminal_output().bytes)
   pane.frame(0).text()
 }
 
-fn press(editor: HostProcess, keys: Str, expected: Str) {
+pub fn press(editor: HostProcess, keys: Str, expected: Str) {
   editor.type_text(keys)
   _ = becomes_true(5s, () => screen(editor).contains(expected))
   expect screen(editor).contains(expected)
 }
 
-fn start_editor() -> HostProcess {
+pub fn start_editor() -> HostProcess {
   editor = start_command("a.dlg", has_terminal: true)
   press(editor, "", "a.dlg")
   editor
@@ -34,7 +37,7 @@ fn file_has(path: Str, text: Str) -> Bool {
 
 test "a line that's reworded in a later session is exported with the same identifier"
     with scenarios {
-  scenarios.run(main, autostart: false, () => {
+  with_program(() => {
     first = start_editor()
     press(first, "== a\rAnn: Hi\r-> END", "(unsaved)")
     press(first, ctrl('s'), "Saved.")
@@ -50,7 +53,7 @@ test "a line that's reworded in a later session is exported with the same identi
 const help: Str = embed "help.txt"
 
 test "all of the help fits on a screen of 80 by 24" with scenarios {
-  scenarios.run(main, autostart: false, () => {
+  with_program(() => {
     editor = start_editor()
     press(editor, f1, "Esc back")
     shown = screen(editor)
@@ -61,7 +64,7 @@ test "all of the help fits on a screen of 80 by 24" with scenarios {
 
 test "quitting asks about unsaved changes" with scenarios {
   answer = each(ctrl('s'), ctrl('t'))
-  scenarios.run(main, autostart: false, () => {
+  with_program(() => {
     editor = start_editor()
     press(editor, "// note{ctrl('q')}", "Save your changes")
     press(editor, "{ctrl('c')}s", "// notes")
@@ -72,7 +75,7 @@ test "quitting asks about unsaved changes" with scenarios {
 }
 
 test "a save that fails doesn't quit" with scenarios {
-  scenarios.run(main, autostart: false, () => {
+  with_program(() => {
     editor = start_editor()
     main_host().edit_disk(disk => disk.free_bytes = 0)
     press(editor, "// note{ctrl('q')}{ctrl('s')}", "Not saved")
@@ -81,7 +84,7 @@ test "a save that fails doesn't quit" with scenarios {
 }
 
 test "the second of two editors asks before it saves over the first" with scenarios {
-  scenarios.run(main, autostart: false, () => {
+  with_program(() => {
     (first, second) = (start_editor(), start_editor())
     press(first, "// first{ctrl('s')}", "Saved.")
     press(second, "// second{ctrl('s')}", "Another program")
@@ -91,9 +94,71 @@ test "the second of two editors asks before it saves over the first" with scenar
   })
 }
 
+const greeting = "== a\nAnn: Hi. #id:L0001\n-> END\n#next-id:L0002\n"
+const their_passage = "== b\nBo: Theirs.\n-> END\n"
+
+fn start_with_unsaved_word() -> HostProcess {
+  write_file("a.dlg", greeting)
+  editor = start_editor()
+  press(editor, "{down}{end_key} One.", "Ann: Hi. One.")
+  editor
+}
+
+fn press_in_vain(editor: HostProcess, keys: Str) {
+  (shown, saved) = (screen(editor), read_file("a.dlg"))
+  editor.type_text(keys)
+  expect not becomes_true(1s, () => screen(editor) != shown)
+  expect editor.exit_code() is none and read_file("a.dlg") == saved and read_file("a.json") is none
+}
+
+test "typing on doesn't save over another program's changes, and Ctrl-O does" with scenarios {
+  key = each(ctrl('s'), ctrl('e'))
+  with_program(() => {
+    editor = start_with_unsaved_word()
+    write_file("a.dlg", greeting + their_passage)
+    press(editor, key, "Another program")
+    press_in_vain(editor, " Then go on.\ro\r{pasted("o")}")
+
+    press(editor, escape, "-> END")
+    expect becomes_true(5s, () => not screen(editor).contains("Another program"))
+    expect screen(editor).contains("Ann: Hi. One.  ") and screen(editor).contains("(unsaved)")
+
+    press(editor, key + ctrl('o'), "Saved")
+    expect read_file("a.dlg") == greeting.replace("Hi.", "Hi. One.")
+    expect file_has("a.json", "Hi. One.") == (key == ctrl('e'))
+  })
+}
+
+test "typing on doesn't quit, and then Ctrl-S saves or Ctrl-T discards" with scenarios {
+  (answer, words) = each((ctrl('s'), "Hi. One."), (ctrl('t'), "Hi."))
+  with_program(() => {
+    editor = start_with_unsaved_word()
+    press(editor, ctrl('q'), "Save your changes")
+    press_in_vain(editor, " Then you.\r{ctrl('o')}{ctrl('q')}{ctrl('z')}")
+
+    editor.type_text(answer)
+    expect editor.wait_for_exit(5s) == 0
+    expect read_file("a.dlg") == greeting.replace("Hi.", words)
+  })
+}
+
+test "saving on the way out asks about another program's changes too" with scenarios {
+  with_program(() => {
+    editor = start_with_unsaved_word()
+    press(editor, ctrl('q'), "Save your changes")
+    write_file("a.dlg", greeting + their_passage)
+    press(editor, ctrl('s'), "Another program")
+    press_in_vain(editor, ctrl('t') + ctrl('s'))
+
+    editor.type_text(ctrl('o'))
+    expect editor.wait_for_exit(5s) == 0
+    expect read_file("a.dlg") == greeting.replace("Hi.", "Hi. One.")
+  })
+}
+
 test "an identifier that another editor exported is retired when its line is saved over"
     with scenarios {
-  scenarios.run(main, autostart: false, () => {
+  with_program(() => {
     (first, second) = (start_editor(), start_editor())
     press(first, "== a\rAnn: Hi{ctrl('e')}", "exported to")
     press(second, "== b\r{ctrl('s')}", "Another program")
@@ -104,7 +169,7 @@ test "an identifier that another editor exported is retired when its line is sav
 }
 
 test "overwriting on the way out says how many lines were renumbered" with scenarios {
-  scenarios.run(main, autostart: false, () => {
+  with_program(() => {
     (first, second) = (start_editor(), start_editor())
     press(first, "A: one\rB: two{ctrl('s')}", "Saved.")
     press(second, "C: three\rD: four{ctrl('q')}{ctrl('s')}", "Another program")
@@ -117,7 +182,7 @@ test "overwriting on the way out says how many lines were renumbered" with scena
 
 test "after a signal, the terminal is put back and unsaved changes are rescued" with scenarios {
   is_hangup = each(true, false)
-  scenarios.run(main, autostart: false, () => {
+  with_program(() => {
     editor = start_editor()
     press(editor, "// note", "// note")
     editor.signal(if is_hangup { :hup } else { :term })
@@ -129,7 +194,7 @@ test "after a signal, the terminal is put back and unsaved changes are rescued" 
 }
 
 test "--export needs no terminal, and the editor says that it does" with scenarios {
-  scenarios.run(main, autostart: false, () => {
+  with_program(() => {
     write_file("a.dlg", "== a\nAnn: Hi")
     expect run_command("a.dlg --export --out b.txt").exit_code == 0 and file_has("b.txt", "L0001")
 
@@ -139,7 +204,7 @@ test "--export needs no terminal, and the editor says that it does" with scenari
 }
 
 test "--export refuses a script that's missing or has a mistake" with scenarios {
-  scenarios.run(main, autostart: false, () => {
+  with_program(() => {
     expect run_command("a.dlg --export").exit_code == 1 and read_file("a.dlg") is none
 
     write_file("a.dlg", "== a\n-> b")
@@ -166,7 +231,7 @@ fn expect_refusal(command: Str, exit_code: Int, reason: Str) {
 
 test "--sheet needs no terminal, and leaves even a file that a save would tidy" with scenarios {
   script = each(otter, "\u{feff}" + otter.replace("\n", "\r\n"), otter.replace(" #id:L0002", ""))
-  scenarios.run(main, autostart: false, () => {
+  with_program(() => {
     write_file("a.dlg", script)
     expect run_report("a.dlg --sheet") == CommandResult { exit_code: 0, stdout: otter_sheet }
     expect read_file("a.dlg") == script
@@ -174,7 +239,7 @@ test "--sheet needs no terminal, and leaves even a file that a save would tidy" 
 }
 
 test "--sheet works when the file and its folder are read-only" with scenarios {
-  scenarios.run(main, autostart: false, () => {
+  with_program(() => {
     write_file("a.dlg", otter)
     main_host().edit_disk(disk => with Fs, Disk, FileInfo, FileControl = edit disk {
       file_details.chmod("a.dlg", 0o444)
@@ -187,7 +252,7 @@ test "--sheet works when the file and its folder are read-only" with scenarios {
 }
 
 test "--sheet refuses a script that's missing, can't be read or has a mistake" with scenarios {
-  scenarios.run(main, autostart: false, () => {
+  with_program(() => {
     expect_refusal("a.dlg --sheet", 1, "no such file")
     expect read_file("a.dlg") is none
 
@@ -201,7 +266,7 @@ test "--sheet refuses a script that's missing, can't be read or has a mistake" w
 
 test "--sheet waits until a new line's identifier is saved, and then agrees with the export"
     with scenarios {
-  scenarios.run(main, autostart: false, () => {
+  with_program(() => {
     write_file("a.dlg", otter.replace(" #id:L0007", ""))
     expect_refusal("a.dlg --sheet", 1, "line 10: its identifier isn't saved yet")
     if each(true, false) {
@@ -215,7 +280,7 @@ test "--sheet waits until a new line's identifier is saved, and then agrees with
 }
 
 test "--sheet is in the help, and goes with neither --export nor --out" with scenarios {
-  scenarios.run(main, autostart: false, () => {
+  with_program(() => {
     expect run_command("--help").stdout.contains("--sheet")
 
     write_file("a.dlg", otter)
@@ -236,7 +301,7 @@ test "a script with too high an identifier is refused, and left alone" with scen
     "#next-id:L1000000000000001",
   )
   script = "== a\n{row}\nB: y\n-> END\n"
-  scenarios.run(main, autostart: false, () => {
+  with_program(() => {
     write_file("a.dlg", script)
     for command in ["a.dlg --export", "a.dlg --export", "a.dlg --sheet", "a.dlg"] {
       result = run_command(command)
@@ -248,159 +313,12 @@ test "a script with too high an identifier is refused, and left alone" with scen
 
 test "a key that needs an identifier is refused once the last is used, and the rest is saved"
     with scenarios {
-  scenarios.run(main, autostart: false, () => {
+  with_program(() => {
     write_file("a.dlg", "#next-id:L999999999999998")
     editor = start_editor()
     press(editor, "A: x\rB:", "no identifiers left")
     press(editor, ctrl('s'), "Saved.")
     expect read_file("a.dlg") == "A: x #id:L999999999999998\nB\n#next-id:L999999999999999\n"
     press(start_editor(), "", "L999999999999998 in")
-  })
-}
-
-// The file of a script whose choices were written before their passages.
-fn inn_choices(rest: Str, first_target: Str = "inn") -> Text {
-  """
-    == dock
-    * Go in. -> {first_target} #id:L0001
-    * Sneak round. -> inn_yard #id:L0002
-    {rest}
-    #next-id:L0004
-
-    """
-}
-
-// The same, with a third choice that leads to a passage of this name.
-fn inn_choices_and(name: Str) -> Text {
-  inn_choices("* Wait. -> {name} #id:L0003\n== {name}\n-> END")
-}
-
-// Presses the keys at the bottom of the script, and returns what's then saved.
-fn after_keys(script: Str, keys: Str) -> Text? {
-  write_file("a.dlg", script)
-  editor = start_editor()
-  editor.type_text("{holding(:ctrl, end_key)}{keys}{ctrl('s')}{ctrl('q')}")
-  expect editor.wait_for_exit(5s) == 0
-  read_file("a.dlg")
-}
-
-test "completing a new heading leaves the choice without a passage as a dead end" with scenarios {
-  scenarios.run(main, autostart: false, () => {
-    write_file("a.dlg", inn_choices(""))
-    editor = start_editor()
-    press(editor, "{holding(:ctrl, end_key)}== inn\t", "== inn_yard")
-    expect screen(editor).contains("2 ■ * Go in. -> inn ")
-
-    press(editor, ctrl('e'), "Not exported: line 2: Dead end: there's no passage called inn.")
-    expect read_file("a.dlg") == inn_choices("== inn_yard") and read_file("a.json") is none
-  })
-}
-
-test "a new heading takes no jumps along after a move within its row, or a save" with scenarios {
-  keys = each("== inn{left}{right}_yard", "== nn{left}{left}i{end_key}{ctrl('s')}_yard")
-  scenarios.run(main, autostart: false, () => {
-    expect after_keys(inn_choices(""), keys) == inn_choices("== inn_yard")
-  })
-}
-
-test "a new heading takes no jumps along when its keys are undone and redone" with scenarios {
-  (keys, name) = each(
-    ("", "inn"),
-    ("\t", "inn_yard"),
-    ("\t{ctrl('z')}", "inn"),
-    ("\t{ctrl('z')}{ctrl('y')}", "inn_yard"),
-    ("\t{ctrl('z')}{ctrl('y')}{ctrl('z')}", "inn"),
-    ("\t{ctrl('z')}{ctrl('y')}{ctrl('z')}{end_key}_bar", "inn_bar"),
-  )
-  scenarios.run(main, autostart: false, () => {
-    expect after_keys(inn_choices(""), "== inn{keys}") == inn_choices("== {name}")
-  })
-}
-
-test "a retyped heading takes no jumps from a name that it had along the way" with scenarios {
-  (keys, name) = each(
-    ("\t", "inn_yard"),
-    ("\t{ctrl('z')}{ctrl('z')}", "stub"),
-    ("{left.repeat(3)}old_", "old_inn"),
-  )
-  scenarios.run(main, autostart: false, () => {
-    expect after_keys(inn_choices_and("stub"), "{up}{end_key}{backspace.repeat(4)}inn{keys}")
-      == inn_choices_and(name)
-  })
-}
-
-test "jumps follow a new heading once the caret has left it and come back" with scenarios {
-  scenarios.run(main, autostart: false, () => {
-    expect after_keys(inn_choices(""), "== inn\r-> END{up}{end_key}_bar")
-      == inn_choices("== inn_bar\n-> END", first_target: "inn_bar")
-  })
-}
-
-test "jumps follow a new heading that's renamed at once by Ctrl-R" with scenarios {
-  scenarios.run(main, autostart: false, () => {
-    expect after_keys(inn_choices(""), "== inn{ctrl('r')}{ctrl('u')}tavern\r")
-      == inn_choices("== tavern", first_target: "tavern")
-  })
-}
-
-const greeting = "== a\nAnn: Hi. #id:L0001\n-> END\n#next-id:L0002\n"
-const their_passage = "== b\nBo: Theirs.\n-> END\n"
-
-fn start_with_unsaved_word() -> HostProcess {
-  write_file("a.dlg", greeting)
-  editor = start_editor()
-  press(editor, "{down}{end_key} One.", "Ann: Hi. One.")
-  editor
-}
-
-fn press_in_vain(editor: HostProcess, keys: Str) {
-  (shown, saved) = (screen(editor), read_file("a.dlg"))
-  editor.type_text(keys)
-  expect not becomes_true(1s, () => screen(editor) != shown)
-  expect editor.exit_code() is none and read_file("a.dlg") == saved and read_file("a.json") is none
-}
-
-test "typing on doesn't save over another program's changes, and Ctrl-O does" with scenarios {
-  key = each(ctrl('s'), ctrl('e'))
-  scenarios.run(main, autostart: false, () => {
-    editor = start_with_unsaved_word()
-    write_file("a.dlg", greeting + their_passage)
-    press(editor, key, "Another program")
-    press_in_vain(editor, " Then go on.\ro\r{pasted("o")}")
-
-    press(editor, escape, "-> END")
-    expect becomes_true(5s, () => not screen(editor).contains("Another program"))
-    expect screen(editor).contains("Ann: Hi. One.  ") and screen(editor).contains("(unsaved)")
-
-    press(editor, key + ctrl('o'), "Saved")
-    expect read_file("a.dlg") == greeting.replace("Hi.", "Hi. One.")
-    expect file_has("a.json", "Hi. One.") == (key == ctrl('e'))
-  })
-}
-
-test "typing on doesn't quit, and then Ctrl-S saves or Ctrl-T discards" with scenarios {
-  (answer, words) = each((ctrl('s'), "Hi. One."), (ctrl('t'), "Hi."))
-  scenarios.run(main, autostart: false, () => {
-    editor = start_with_unsaved_word()
-    press(editor, ctrl('q'), "Save your changes")
-    press_in_vain(editor, " Then you.\r{ctrl('o')}{ctrl('q')}{ctrl('z')}")
-
-    editor.type_text(answer)
-    expect editor.wait_for_exit(5s) == 0
-    expect read_file("a.dlg") == greeting.replace("Hi.", words)
-  })
-}
-
-test "saving on the way out asks about another program's changes too" with scenarios {
-  scenarios.run(main, autostart: false, () => {
-    editor = start_with_unsaved_word()
-    press(editor, ctrl('q'), "Save your changes")
-    write_file("a.dlg", greeting + their_passage)
-    press(editor, ctrl('s'), "Another program")
-    press_in_vain(editor, ctrl('t') + ctrl('s'))
-
-    editor.type_text(ctrl('o'))
-    expect editor.wait_for_exit(5s) == 0
-    expect read_file("a.dlg") == greeting.replace("Hi.", "Hi. One.")
   })
 }

@@ -1,7 +1,10 @@
+import server/scenarios { read_file, write_file }
 import ./chart { Chart }
 import ./clips { Position }
 import ./editor { Editor }
 import ./helpers { type_keys }
+import ./keyboard { backspace, ctrl, end_key, holding, left, right, up }
+import ./main { press, screen, start_editor, with_program }
 import ./script_file
 
 const harbor = """
@@ -281,4 +284,91 @@ test "an entry that's run into its heading, and split off again, still follows i
   editor.move_to(editor.end_of(1))
   editor.insert("b")
   expect editor.whole_text() == "~ entry ab\n== ab\n-> ab"
+}
+
+// The rest of these tests press keys in the whole program, where completion and saving play a part.
+
+// The file of a script whose choices were written before their passages.
+fn inn_choices(rest: Str, first_target: Str = "inn") -> Text {
+  """
+    == dock
+    * Go in. -> {first_target} #id:L0001
+    * Sneak round. -> inn_yard #id:L0002
+    {rest}
+    #next-id:L0004
+
+    """
+}
+
+// The same, with a third choice that leads to a passage of this name.
+fn inn_choices_and(name: Str) -> Text {
+  inn_choices("* Wait. -> {name} #id:L0003\n== {name}\n-> END")
+}
+
+// Presses the keys at the bottom of the script, and returns what's then saved.
+fn after_keys(script: Str, keys: Str) -> Text? {
+  write_file("a.dlg", script)
+  editor = start_editor()
+  editor.type_text("{holding(:ctrl, end_key)}{keys}{ctrl('s')}{ctrl('q')}")
+  expect editor.wait_for_exit(5s) == 0
+  read_file("a.dlg")
+}
+
+test "completing a new heading leaves the choice without a passage as a dead end" with scenarios {
+  with_program(() => {
+    write_file("a.dlg", inn_choices(""))
+    editor = start_editor()
+    press(editor, "{holding(:ctrl, end_key)}== inn\t", "== inn_yard")
+    expect screen(editor).contains("2 ■ * Go in. -> inn ")
+
+    press(editor, ctrl('e'), "Not exported: line 2: Dead end: there's no passage called inn.")
+    expect read_file("a.dlg") == inn_choices("== inn_yard") and read_file("a.json") is none
+  })
+}
+
+test "a new heading takes no jumps along after a move within its row, or a save" with scenarios {
+  keys = each("== inn{left}{right}_yard", "== nn{left}{left}i{end_key}{ctrl('s')}_yard")
+  with_program(() => {
+    expect after_keys(inn_choices(""), keys) == inn_choices("== inn_yard")
+  })
+}
+
+test "a new heading takes no jumps along when its keys are undone and redone" with scenarios {
+  (keys, name) = each(
+    ("", "inn"),
+    ("\t", "inn_yard"),
+    ("\t{ctrl('z')}", "inn"),
+    ("\t{ctrl('z')}{ctrl('y')}", "inn_yard"),
+    ("\t{ctrl('z')}{ctrl('y')}{ctrl('z')}", "inn"),
+    ("\t{ctrl('z')}{ctrl('y')}{ctrl('z')}{end_key}_bar", "inn_bar"),
+  )
+  with_program(() => {
+    expect after_keys(inn_choices(""), "== inn{keys}") == inn_choices("== {name}")
+  })
+}
+
+test "a retyped heading takes no jumps from a name that it had along the way" with scenarios {
+  (keys, name) = each(
+    ("\t", "inn_yard"),
+    ("\t{ctrl('z')}{ctrl('z')}", "stub"),
+    ("{left.repeat(3)}old_", "old_inn"),
+  )
+  with_program(() => {
+    expect after_keys(inn_choices_and("stub"), "{up}{end_key}{backspace.repeat(4)}inn{keys}")
+      == inn_choices_and(name)
+  })
+}
+
+test "jumps follow a new heading once the caret has left it and come back" with scenarios {
+  with_program(() => {
+    expect after_keys(inn_choices(""), "== inn\r-> END{up}{end_key}_bar")
+      == inn_choices("== inn_bar\n-> END", first_target: "inn_bar")
+  })
+}
+
+test "jumps follow a new heading that's renamed at once by Ctrl-R" with scenarios {
+  with_program(() => {
+    expect after_keys(inn_choices(""), "== inn{ctrl('r')}{ctrl('u')}tavern\r")
+      == inn_choices("== tavern", first_target: "tavern")
+  })
 }
