@@ -17,30 +17,22 @@ fn Desk.press(edit self, keys: Str) {
   _ = session.render((edit provider) => with ui.View = edit provider { @show() })
 }
 
-type Event = write_line | save | reopen
-
-type Events = List<(Bool, Event)> where it.size <= 20
-
-test "however two editors take turns, the file never forgets an identifier that it has had" (
-  events: Events,
-) {
-  var desks: List<Desk> = [open_desk(), open_desk()], highest = 0
-  for (is_second, event) in events {
-    edit desk = desks[if is_second { 1 } else { 0 }]
-    match event {
-      :write_line => desk.press("A:\r")
-      :reopen => desk = open_desk()
-      :save => {
-        desk.press(ctrl('s'))
-        if desk.question is not none { desk.press(ctrl('o')) }
-
-        saved = script_file.read(io.read_text("a.dlg"))
-        expect not desk.has_unsaved_changes() and saved.next_id == desk.app.editor.document.next_id
-        expect saved.next_id >= highest
-        highest = saved.next_id
-      }
-    }
-  }
+test "a selection across two rows that's cut and pasted straight back keeps its identifier" {
+  (script, selecting) = each(
+    (
+      "~ fact met\n== a\n[if met] Bo: Yes. #id:L0001\n[if met] -> END\n-> END\n#next-id:L0002\n",
+      down + down + right + holding(:shift, down),
+    ),
+    (
+      "== dock\n* No -> dock #id:L0001\n#next-id:L0002\n",
+      right.repeat(3) + holding(:shift, right).repeat(13),
+    ),
+  )
+  io.save("a.dlg", script)
+  var desk = open_desk()
+  desk.press(selecting + ctrl('x') + each("", ctrl('s')) + ctrl('v'))
+  desk.press(each("", ctrl('z') + ctrl('z') + ctrl('y') + ctrl('y')) + ctrl('s'))
+  expect io.read_text("a.dlg") == script
 }
 
 fn Desk.overwrite(edit self, key: Str = ctrl('s')) {
@@ -183,22 +175,30 @@ test "an overwrite that needs too high an identifier changes nothing" {
   expect io.read_text("a.dlg") == theirs and desk.app.editor.document == script
 }
 
-test "a selection across two rows that's cut and pasted straight back keeps its identifier" {
-  (script, selecting) = each(
-    (
-      "~ fact met\n== a\n[if met] Bo: Yes. #id:L0001\n[if met] -> END\n-> END\n#next-id:L0002\n",
-      down + down + right + holding(:shift, down),
-    ),
-    (
-      "== dock\n* No -> dock #id:L0001\n#next-id:L0002\n",
-      right.repeat(3) + holding(:shift, right).repeat(13),
-    ),
-  )
-  io.save("a.dlg", script)
-  var desk = open_desk()
-  desk.press(selecting + ctrl('x') + each("", ctrl('s')) + ctrl('v'))
-  desk.press(each("", ctrl('z') + ctrl('z') + ctrl('y') + ctrl('y')) + ctrl('s'))
-  expect io.read_text("a.dlg") == script
+type Event = write_line | save | reopen
+
+type Events = List<(Bool, Event)> where it.size <= 20
+
+test "however two editors take turns, the file never forgets an identifier that it has had" (
+  events: Events,
+) {
+  var desks: List<Desk> = [open_desk(), open_desk()], highest = 0
+  for (is_second, event) in events {
+    edit desk = desks[if is_second { 1 } else { 0 }]
+    match event {
+      :write_line => desk.press("A:\r")
+      :reopen => desk = open_desk()
+      :save => {
+        desk.press(ctrl('s'))
+        if desk.question is not none { desk.press(ctrl('o')) }
+
+        saved = script_file.read(io.read_text("a.dlg"))
+        expect not desk.has_unsaved_changes() and saved.next_id == desk.app.editor.document.next_id
+        expect saved.next_id >= highest
+        highest = saved.next_id
+      }
+    }
+  }
 }
 
 table Keys  | text: Str {

@@ -40,6 +40,14 @@ test "when a line is split, the part with the speaker keeps the identifier" {
   expect editor.summary() == "[if a] |A: one#1|A: two#2|A: th#3|B: ree#4"
 }
 
+test "words typed after a speaker or a star reword that line, even if the old ones are split off" {
+  (lead, ending) = each(("Ann: ", ""), ("* ", " -> END"))
+  var editor = Editor.new(script_file.read("{lead}Old{ending}"))
+  editor.move_to(at(0, lead.size))
+  type_keys(edit editor, "New{ending}\n{lead}")
+  expect editor.summary() == "{lead}New{ending}#1|{lead}Old{ending}#2"
+}
+
 test "lines that are joined by mistake and split again are as they were" {
   var editor = three_lines()
   for row in [2, 1] {
@@ -233,6 +241,46 @@ test "erasing back to the condition of the line above leaves a line its own iden
   expect editor.summary() == "[if a] B: two#2"
 }
 
+type Arrival = typed | cut | copied | from_below
+
+type Room = beside | selected | erased_first | erased_after
+
+// Brings other words to where those of the first line begin, and returns the identifiers.
+fn ids_after(lead: Str, arrival: Arrival, room: Room, words: Str) -> List<Size?> {
+  var editor = Editor.new(script_file.read("{lead}A: one\n{words}"))
+  editor.select(at(1, 0), editor.end_of(1))
+  if arrival is :cut { editor.cut() } else { editor.copy_selection() }
+
+  editor.move_to(at(0, lead.size))
+  if room is :selected { editor.move_to(editor.end_of(0), is_selecting: true) }
+  if room is :erased_first {
+    for _ in 0..6 { editor.delete(:forward) }
+  }
+
+  match arrival {
+    :typed => type_keys(edit editor, words)
+    :cut | :copied => editor.paste()
+    :from_below => {
+      editor.move_to(at(1, 0))
+      while editor.caret != at(0, lead.size) { editor.delete(:back) }
+    }
+  }
+
+  if room is :beside { editor.insert("\n") }
+  if room is :erased_after {
+    for _ in 0..6 { editor.delete(:forward) }
+  }
+
+  editor.document.lines.map(line => line.id)
+}
+
+test "however words come to stand after a condition, the identifiers are as they'd be without it" {
+  (arrival, room) = (each(Arrival.all), each(Room.all))
+  words = each("B: two", "A: one", "* Go -> END")
+  expect ids_after(each("[if a] ", "  [if a and not b]", "[if a] [if b] "), arrival, room, words)
+    == ids_after("", arrival, room, words)
+}
+
 test "a copy that's pasted beside its original, and then split off, is still the copy" {
   (offset, expected) = each((0, "|A: one#4|A: one#1|"), (6, "|A: one#1|A: one#4|"))
   var editor = three_lines()
@@ -273,6 +321,81 @@ test "words that are cut take the identifier with them, for one paste" {
   }
 
   expect editor.summary() == "B: new#4|A: two#2|A: three#3|A: one#1|A: one#5"
+}
+
+test "any text that's cut and pasted straight back is as it was" {
+  var editor = three_lines()
+  editor.select(at(each(0..3), each(0..7)), at(each(0..3), each(0..7)))
+  if not editor.has_selection() { return }
+  editor.cut()
+  editor.paste()
+  expect editor.summary() == three_lines().summary()
+}
+
+// Rows of every kind, with and without identifiers, that begin or end as others do.
+table Row      | saved: Str {
+  speech       | "A: yes"
+  longer       | "A: yes sir"
+  guarded      | "[if a] A: yes"
+  guarded_jump | "[if a] -> dock"
+  choice       | "* No -> dock"
+  jump         | "-> dock"
+  heading      | "== dock"
+  short_name   | "== do"
+  comment      | "// A: yes"
+  cut_out      | "// A: yes #id:L0007"
+  condition    | "[if a]  #id:L0008"
+  erased       | " #id:L0009"
+  blank        | ""
+}
+
+// What the writer does between a cut and its paste, none of which edits the script.
+type Pause = no_pause | looks_around | undoes_and_redoes | pastes_and_undoes
+
+fn Editor.ids(self) -> List<Size?> { @document.lines.map(line => line.id) }
+
+test "whatever is cut and pasted straight back, every line has the identifier that it had" (
+  rows: [Row; 4],
+  ends: [(u8, u8); 2],
+  pause: Pause,
+) {
+  var editor = Editor.new(script_file.read(rows.map(row => "{row.saved}\n").join("")))
+  places = ends.map(((row, offset)) => at(row % 4, offset % (editor.text(row % 4).size + 1)))
+  (before, first_new) = (editor.ids(), editor.document.next_id)
+  editor.select(places[0], places[1])
+  if not editor.has_selection() { return }
+
+  editor.cut()
+  place = editor.caret
+  match pause {
+    :no_pause => {}
+    :looks_around => for to in [at(0, 0), editor.end_of(editor.last_row()), place] {
+      editor.move_to(to)
+    }
+    :undoes_and_redoes => {
+      editor.undo()
+      editor.redo()
+    }
+    :pastes_and_undoes => {
+      editor.paste()
+      editor.undo()
+    }
+  }
+
+  editor.paste()
+  expect editor.ids() == before
+
+  for _ in 0..2 { editor.undo() }
+  expect editor.ids() == before
+  for _ in 0..2 { editor.redo() }
+  expect editor.ids() == before
+
+  // A second paste is a copy, so the rows in the middle of it are new.
+  start = editor.caret.row
+  editor.paste()
+  for row in start + 1..editor.caret.row {
+    expect editor.ids()[row].map(id => id >= first_new) else true
+  }
 }
 
 test "a copy gets a new identifier, even just above its original" {
@@ -381,127 +504,4 @@ test "any edits can be undone and redone, identifiers included" (actions: Action
   expect editor.document.lines == three_lines().document.lines
   for _ in 0..=actions.size { editor.redo() }
   expect editor.document.lines == edited
-}
-
-test "any text that's cut and pasted straight back is as it was" {
-  var editor = three_lines()
-  editor.select(at(each(0..3), each(0..7)), at(each(0..3), each(0..7)))
-  if not editor.has_selection() { return }
-  editor.cut()
-  editor.paste()
-  expect editor.summary() == three_lines().summary()
-}
-
-// Rows of every kind, with and without identifiers, that begin or end as others do.
-table Row      | saved: Str {
-  speech       | "A: yes"
-  longer       | "A: yes sir"
-  guarded      | "[if a] A: yes"
-  guarded_jump | "[if a] -> dock"
-  choice       | "* No -> dock"
-  jump         | "-> dock"
-  heading      | "== dock"
-  short_name   | "== do"
-  comment      | "// A: yes"
-  cut_out      | "// A: yes #id:L0007"
-  condition    | "[if a]  #id:L0008"
-  erased       | " #id:L0009"
-  blank        | ""
-}
-
-// What the writer does between a cut and its paste, none of which edits the script.
-type Pause = no_pause | looks_around | undoes_and_redoes | pastes_and_undoes
-
-fn Editor.ids(self) -> List<Size?> { @document.lines.map(line => line.id) }
-
-test "whatever is cut and pasted straight back, every line has the identifier that it had" (
-  rows: [Row; 4],
-  ends: [(u8, u8); 2],
-  pause: Pause,
-) {
-  var editor = Editor.new(script_file.read(rows.map(row => "{row.saved}\n").join("")))
-  places = ends.map(((row, offset)) => at(row % 4, offset % (editor.text(row % 4).size + 1)))
-  (before, first_new) = (editor.ids(), editor.document.next_id)
-  editor.select(places[0], places[1])
-  if not editor.has_selection() { return }
-
-  editor.cut()
-  place = editor.caret
-  match pause {
-    :no_pause => {}
-    :looks_around => for to in [at(0, 0), editor.end_of(editor.last_row()), place] {
-      editor.move_to(to)
-    }
-    :undoes_and_redoes => {
-      editor.undo()
-      editor.redo()
-    }
-    :pastes_and_undoes => {
-      editor.paste()
-      editor.undo()
-    }
-  }
-
-  editor.paste()
-  expect editor.ids() == before
-
-  for _ in 0..2 { editor.undo() }
-  expect editor.ids() == before
-  for _ in 0..2 { editor.redo() }
-  expect editor.ids() == before
-
-  // A second paste is a copy, so the rows in the middle of it are new.
-  start = editor.caret.row
-  editor.paste()
-  for row in start + 1..editor.caret.row {
-    expect editor.ids()[row].map(id => id >= first_new) else true
-  }
-}
-
-type Arrival = typed | cut | copied | from_below
-
-type Room = beside | selected | erased_first | erased_after
-
-// Brings other words to where those of the first line begin, and returns the identifiers.
-fn ids_after(lead: Str, arrival: Arrival, room: Room, words: Str) -> List<Size?> {
-  var editor = Editor.new(script_file.read("{lead}A: one\n{words}"))
-  editor.select(at(1, 0), editor.end_of(1))
-  if arrival is :cut { editor.cut() } else { editor.copy_selection() }
-
-  editor.move_to(at(0, lead.size))
-  if room is :selected { editor.move_to(editor.end_of(0), is_selecting: true) }
-  if room is :erased_first {
-    for _ in 0..6 { editor.delete(:forward) }
-  }
-
-  match arrival {
-    :typed => type_keys(edit editor, words)
-    :cut | :copied => editor.paste()
-    :from_below => {
-      editor.move_to(at(1, 0))
-      while editor.caret != at(0, lead.size) { editor.delete(:back) }
-    }
-  }
-
-  if room is :beside { editor.insert("\n") }
-  if room is :erased_after {
-    for _ in 0..6 { editor.delete(:forward) }
-  }
-
-  editor.document.lines.map(line => line.id)
-}
-
-test "however words come to stand after a condition, the identifiers are as they'd be without it" {
-  (arrival, room) = (each(Arrival.all), each(Room.all))
-  words = each("B: two", "A: one", "* Go -> END")
-  expect ids_after(each("[if a] ", "  [if a and not b]", "[if a] [if b] "), arrival, room, words)
-    == ids_after("", arrival, room, words)
-}
-
-test "words typed after a speaker or a star reword that line, even if the old ones are split off" {
-  (lead, ending) = each(("Ann: ", ""), ("* ", " -> END"))
-  var editor = Editor.new(script_file.read("{lead}Old{ending}"))
-  editor.move_to(at(0, lead.size))
-  type_keys(edit editor, "New{ending}\n{lead}")
-  expect editor.summary() == "{lead}New{ending}#1|{lead}Old{ending}#2"
 }

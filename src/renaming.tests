@@ -56,6 +56,34 @@ test "a name that's taken, reserved or malformed is refused" {
   expect editor.whole_text() == harbor
 }
 
+test "an entry follows through names that contain its own keyword" {
+  var editor = Editor.new(script_file.read("[if entry] ~ entry sentry \n== sentry"))
+  for name in ["entry", "entry_entry", "é", "not"] {
+    editor.rename_passage(1, name)
+    expect editor.whole_text() == "[if entry] ~ entry {name} \n== {name}"
+  }
+}
+
+type Name = a | aa | b | ab
+
+test "a rename never changes where play goes" (jumps: [List<Name>; 3], renamed: u8, name: Name) {
+  var script = ""
+  for number, targets in jumps {
+    script.add("== {Name.all[number].name}\n")
+    for target in targets {
+      script.add("* a -> {if target is :ab { "END" } else { target.name }}\n")
+    }
+  }
+
+  before = Outline.new(script.lines())
+  var editor = Editor.new(script_file.read(script))
+  editor.rename_passage(before.passages.values()[renamed % 3], name.name) catch _ {
+    expect name is not :ab
+  }
+
+  expect Chart.of(Outline.new(editor.document.texts())) == Chart.of(before)
+}
+
 test "jumps follow a heading that's retyped, past names that other jumps use" {
   var editor = at_first_heading()
   for _ in 0..4 { editor.delete(:back) }
@@ -163,6 +191,16 @@ test "a heading that's joined to a jump to it, and split off again, still takes 
   expect editor.whole_text() == "-> ab\n== ab\n-> ab"
 }
 
+test "an entry that's run into its heading, and split off again, still follows it" {
+  var editor = Editor.new(script_file.read("~ entry a\n== a\n-> a"))
+  editor.move_to(Position { row: 1 })
+  editor.delete(:back)
+  editor.insert("\n")
+  editor.move_to(editor.end_of(1))
+  editor.insert("b")
+  expect editor.whole_text() == "~ entry ab\n== ab\n-> ab"
+}
+
 test "a choice that's joined to its heading while the name is retyped follows once it's split off" {
   var editor = Editor.new(script_file.read("== dock\n* Again -> dock\n-> dock"))
   editor.move_to(Position { offset: 3 })
@@ -246,44 +284,6 @@ test "joining a heading to any neighbor, and splitting them again, makes no diff
   editor.type_at(1, seam, "\n")
   if timing is :after_split { editor.type_at(row, 4, added) }
   expect editor.whole_text() == plain.whole_text()
-}
-
-type Name = a | aa | b | ab
-
-test "a rename never changes where play goes" (jumps: [List<Name>; 3], renamed: u8, name: Name) {
-  var script = ""
-  for number, targets in jumps {
-    script.add("== {Name.all[number].name}\n")
-    for target in targets {
-      script.add("* a -> {if target is :ab { "END" } else { target.name }}\n")
-    }
-  }
-
-  before = Outline.new(script.lines())
-  var editor = Editor.new(script_file.read(script))
-  editor.rename_passage(before.passages.values()[renamed % 3], name.name) catch _ {
-    expect name is not :ab
-  }
-
-  expect Chart.of(Outline.new(editor.document.texts())) == Chart.of(before)
-}
-
-test "an entry follows through names that contain its own keyword" {
-  var editor = Editor.new(script_file.read("[if entry] ~ entry sentry \n== sentry"))
-  for name in ["entry", "entry_entry", "é", "not"] {
-    editor.rename_passage(1, name)
-    expect editor.whole_text() == "[if entry] ~ entry {name} \n== {name}"
-  }
-}
-
-test "an entry that's run into its heading, and split off again, still follows it" {
-  var editor = Editor.new(script_file.read("~ entry a\n== a\n-> a"))
-  editor.move_to(Position { row: 1 })
-  editor.delete(:back)
-  editor.insert("\n")
-  editor.move_to(editor.end_of(1))
-  editor.insert("b")
-  expect editor.whole_text() == "~ entry ab\n== ab\n-> ab"
 }
 
 // The rest of these tests press keys in the whole program, where completion and saving play a part.

@@ -163,6 +163,30 @@ test "the inspector states the limit on facts" {
   expect shows(screen.press(""), "up to 12 facts. This script has 13.")
 }
 
+test "the panel's title says which rows are between conversations" {
+  var screen = Screen.new(otter)
+  for key in ["", down, down] { expect shows(screen.press(key), "Between conversations") }
+  expect not shows(screen.press(down), "Between") and inspector.title(screen.app) == "dock"
+}
+
+test "the first row is between conversations only if the script has such a time" {
+  (script, title) = each(
+    ("~ fact met\n== a\n-> END", "No passage"),
+    ("~ game night", "No passage"),
+    ("[if ghost] ~ entry a\n== a", "No passage"),
+    ("== a\n~ game night", "a"),
+    ("~ game night\n== a", "Between conversations"),
+    ("\n== a\n~ game night", "Between conversations"),
+    ("~ entry a\n== a", "Between conversations"),
+    ("~ entry gone", "Between conversations"),
+    ("[if met] ~ entry a\n~ fact met\n== a", "Between conversations"),
+    ("Ann: Misplaced.\n~ game night\n== a", "Between conversations"),
+    ("~ entry a\n== a\n{more_facts(13)}", "Between conversations"),
+    ("{more_facts(13)}~ entry a\n== a", "No passage"),
+  )
+  expect inspector.title(Screen.new(script).app) == title
+}
+
 test "names are suggested while typing, and Tab accepts one" {
   var screen = Screen.new(ferry)
   screen.go_to("finished yet")
@@ -209,30 +233,6 @@ test "a route that's longer than the screen can be read by scrolling back" {
   screen.go_to("Step 29")
   expect not shows(screen.press(ctrl('p')), "1. Step 0")
   expect shows(screen.press(page_up), "1. Step 0")
-}
-
-test "the panel's title says which rows are between conversations" {
-  var screen = Screen.new(otter)
-  for key in ["", down, down] { expect shows(screen.press(key), "Between conversations") }
-  expect not shows(screen.press(down), "Between") and inspector.title(screen.app) == "dock"
-}
-
-test "the first row is between conversations only if the script has such a time" {
-  (script, title) = each(
-    ("~ fact met\n== a\n-> END", "No passage"),
-    ("~ game night", "No passage"),
-    ("[if ghost] ~ entry a\n== a", "No passage"),
-    ("== a\n~ game night", "a"),
-    ("~ game night\n== a", "Between conversations"),
-    ("\n== a\n~ game night", "Between conversations"),
-    ("~ entry a\n== a", "Between conversations"),
-    ("~ entry gone", "Between conversations"),
-    ("[if met] ~ entry a\n~ fact met\n== a", "Between conversations"),
-    ("Ann: Misplaced.\n~ game night\n== a", "Between conversations"),
-    ("~ entry a\n== a\n{more_facts(13)}", "Between conversations"),
-    ("{more_facts(13)}~ entry a\n== a", "No passage"),
-  )
-  expect inspector.title(Screen.new(script).app) == title
 }
 
 test "play carries on between conversations, and entries and flips can be taken back" {
