@@ -17,6 +17,10 @@ fn Desk.press(edit self, keys: Str) {
   _ = session.render((edit provider) => with ui.View = edit provider { @show() })
 }
 
+fn tagged_lines() -> List<Text> {
+  io.read_text("a.dlg").lines().filter(line => line.contains("#id:")).map(line => copy line)
+}
+
 test "a selection across two rows that's cut and pasted straight back keeps its identifier" {
   (script, selecting) = each(
     (
@@ -35,14 +39,39 @@ test "a selection across two rows that's cut and pasted straight back keeps its 
   expect io.read_text("a.dlg") == script
 }
 
+test "a cut goes back with its identifiers after words that were typed where it was made" {
+  script =
+    "== a\nAnn: One. #id:L0001\nBo: Two. #id:L0002\nCy: Three. #id:L0003\n-> END\n#next-id:L0004\n"
+  io.save("a.dlg", script)
+  var desk = open_desk()
+  desk.app.editor.select(Position { row: 1, offset: 5 }, Position { row: 3, offset: 4 })
+  desk.press(ctrl('x'))
+  expect desk.app.editor.text(1) == "Ann: Three." and desk.app.editor.document.lines[1].id == 1
+
+  desk.press("Oh. {ctrl('v')}{ctrl('s')}")
+  expect io.read_text("a.dlg") == script.replace("One.", "Oh. One.")
+}
+
+test "a line from another program loses the tag among its words, and is saved as a new one" {
+  io.save("a.dlg", "== a\nAnn: Hi. #id:L0001\n\n-> END\n#next-id:L0002\n")
+  var desk = open_desk()
+  desk.press(down + down + pasted("Bo: Come #id:L0001 in.") + ctrl('s'))
+  expect tagged_lines() == ["Ann: Hi. #id:L0001", "Bo: Come in. #id:L0002"]
+}
+
+test "an export that's refused goes to the mistake, and has still saved the script" {
+  io.save("a.dlg", "== a\nAnn: Hi.\noops\n-> END\n")
+  var desk = open_desk()
+  desk.press(ctrl('e'))
+  expect desk.app.notice == "Not exported: line 3: Write a spoken line as Name: words"
+  expect desk.app.editor.caret == Position { row: 2 }
+  expect tagged_lines() == ["Ann: Hi. #id:L0001"] and not io.exists("a.json")
+}
+
 fn Desk.overwrite(edit self, key: Str = ctrl('s')) {
   @press(key)
   expect @question is some(:changed_on_disk(_))
   @press(ctrl('o'))
-}
-
-fn tagged_lines() -> List<Text> {
-  io.read_text("a.dlg").lines().filter(line => line.contains("#id:")).map(line => copy line)
 }
 
 // The second window has exported Bob's line as L0002, and the first has given that to Cy's.

@@ -203,6 +203,26 @@ test "--export needs no terminal, and the editor says that it does" with scenari
   })
 }
 
+test "an export is named after its script, and goes in the working folder" with scenarios {
+  (script, exported) = each(("sub/act.one.dlg", "act.one.json"), ("notes", "notes.json"))
+  with_program(() => {
+    write_file(script, "== a\nAnn: Hi.\n-> END\n")
+    expect run_command("{script} --export").exit_code == 0 and file_has(exported, "L0001")
+  })
+}
+
+test "--export saves a script that has its export's name, and doesn't replace it" with scenarios {
+  with_program(() => {
+    write_file("b.json", "== a\nAnn: Hi.\n-> END\n")
+    expect run_command("b.json --export") == CommandResult {
+      exit_code: 1,
+      stderr: "dialogue: not exported: the export would replace the script\n",
+    }
+
+    expect read_file("b.json") == greeting
+  })
+}
+
 test "--export refuses a script that's missing or has a mistake" with scenarios {
   with_program(() => {
     expect run_command("a.dlg --export").exit_code == 1 and read_file("a.dlg") is none

@@ -74,6 +74,16 @@ test "the inspector shows the facts at the caret, and the choices that lead ther
     and shows(frame, "3. Maren sends her love")
 }
 
+test "the side panel is beside the script from 72 columns up, and otherwise below it" {
+  (columns, is_beside) = each((72, true), (71, false))
+  var screen = Screen.new("~ fact met\n== a\nAnn: Hi.\n-> END", (columns, 24))
+  frame = screen.go_to("Ann: Hi.")
+  rows = frame.text().lines()
+  top = rows.find_where(row => row.contains("L0001 in a")) else panic("there's no panel")
+  expect if is_beside { rows[top].contains("~ fact met") } else { top >= 4 }
+  expect shows(frame, "-> END") and shows(frame, "Never met")
+}
+
 test "the inspector shows why a condition never holds" {
   var screen = Screen.new(ferry)
   frame = screen.go_to("who are you")
@@ -302,6 +312,23 @@ test "an unreachable line isn't played" {
   expect shows(screen.press(ctrl('p')), "nothing to play") and screen.app.mode is :editing
 }
 
+test "with too many facts, nothing is played" {
+  var screen = Screen.new(more_facts(13) + "== a\n-> END")
+  expect shows(screen.press(ctrl('p')), "There are too many facts to find a route to play.")
+}
+
+test "a loop with no choice is marked, and is played once round" {
+  var screen = Screen.new("== a\nAnn: Hi.\n-> a")
+  frame = screen.press("")
+  expect shows(frame, "1 ■ == a")
+  expect panel_rows(frame).join(" ").contains("Dead end: no playthrough ever finishes.")
+
+  played = screen.press(ctrl('p')).text()
+  (before, some(after)) = played.cut_text("(to a)") else panic("the jump isn't shown")
+  expect before.contains("Ann: Hi.") and played.count("Ann: Hi.") == 1
+  expect after.contains("Dead end: this goes round for ever, with no choice.")
+}
+
 test "the rename form refuses a name that's taken, and then takes another" {
   var screen = Screen.new(ferry)
   screen.go_to("Something glints")
@@ -317,6 +344,12 @@ test "Ctrl-R mends a malformed heading, and leaves the passage above alone" {
   screen.go_to("== dock")
   screen.press(" side{each("", down)}{ctrl('r')}{ctrl('u')}quay\r")
   expect screen.app.editor.document.texts() == ["== a", "-> quay", "== quay", "-> a"]
+}
+
+test "Ctrl-R says when there were no jumps to change" {
+  var screen = Screen.new("== a\n-> END")
+  expect shows(screen.press("{ctrl('r')}b\r"), "Renamed. No jumps were changed.")
+  expect screen.app.editor.document.texts() == ["== ab", "-> END"]
 }
 
 test "Ctrl-R says that no jumps followed a heading that shares its name" {
@@ -350,6 +383,23 @@ test "Ctrl-N goes round the marks, and Ctrl-G follows a jump" {
   screen.go_to("ask at the inn")
   screen.press(ctrl('g'))
   expect screen.app.editor.text(screen.app.editor.caret.row) == "== inn"
+}
+
+test "Ctrl-R, Ctrl-N and Ctrl-G say why they do nothing, until the next key" {
+  (line, key, notice) = each(
+    ("// top", ctrl('r'), "Move into the passage that you want to rename."),
+    ("// top", ctrl('n'), "Nothing is marked."),
+    ("-> END", ctrl('g'), "This line doesn't lead to a passage."),
+  )
+  var screen = Screen.new("// top\n== a\nAnn: Hi.\n-> END")
+  screen.go_to(line)
+  (caret, script) = (screen.app.editor.caret, copy screen.app.editor.document)
+  frame = screen.press(key)
+  expect shows(frame, notice) and not shows(frame, "F1 help")
+  expect screen.app.editor.caret == caret and screen.app.editor.document == script
+
+  next = screen.press(left)
+  expect shows(next, "F1 help") and not shows(next, notice)
 }
 
 test "F1 shows the help, and typing there doesn't change the script" {
