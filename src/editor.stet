@@ -1,5 +1,6 @@
 // A script that's being edited, with its caret, selection, clipboard and history.
 import unicode
+import ./clipboard { Clipboard }
 import ./clips { Position, Range }
 import ./document { Document, Id, Line, is_new }
 import ./history { History, Place }
@@ -11,13 +12,6 @@ import ./renumbering { Renumbering }
 import ./script_file
 
 pub type Direction = back | forward
-
-// Lines that were taken without a selection are pasted above the caret's row, and not at the caret.
-data Clipboard { clip: List<Line>, is_whole_lines: Bool, source: Frozen<Cut>? = none }
-
-// Where a cut began, the rows that it touched, and the one row that it left in their place. The
-// clip alone can't say which identifiers those rows had.
-data Cut { from: Position, rows: List<Line>, left: Line }
 
 // Keys of one kind that are pressed in a row are undone together.
 type Run = typing | erasing
@@ -155,39 +149,42 @@ pub fn Editor.delete(edit self, direction: Direction) {
 }
 
 // Copies the selection, or else the caret's line.
-pub fn Editor.copy_selection(edit self) {
-  clip = if @has_selection() {
-    clips.copy_range(@document.lines, @selection())
-  } else {
-    [@document.lines[@caret.row], Line { text: "" }]
-  }
+pub fn Editor.copy_selection(edit self) { @clipboard = @copied() }
 
-  @clipboard = Clipboard { clip, is_whole_lines: not @has_selection() }
+fn Editor.copied(self) -> Clipboard {
+  if @has_selection() {
+    Clipboard.of_range(@document.lines, @selection())
+  } else {
+    Clipboard.of_line(@document.lines[@caret.row])
+  }
 }
 
 // Cuts the selection, or else the caret's line.
 pub fn Editor.cut(edit self) {
-  @copy_selection()
-  if not @has_selection() {
-    row = @caret.row
-    if row == @last_row() { return @clear_last_row() }
-    @select(Position { row }, Position { row: row + 1 })
+  var taken = @copied()
+  if @has_selection() {
+    @cut_selection(edit taken)
+  } else if @caret.row < @last_row() {
+    @select(Position { row: @caret.row }, Position { row: @caret.row + 1 })
+    @cut_selection(edit taken)
+  } else {
+    @clear_last_row()
   }
 
+  @clipboard = taken
+}
+
+fn Editor.cut_selection(edit self, edit taken: Clipboard) {
   Range { from, to } = @selection()
   rows = copy @document.lines[from.row..to.row + 1]
-  clip = clips.copy_range(@document.lines, @selection())
   @insert("")
 
   // The identifier leaves with the words, so that what's typed in their place is a new line.
-  left = @document.lines[@caret.row]
-  if left.id is not none and clip.any(line => line.id == left.id) {
-    @rewrite_row(Line { text: left.text }, @renaming_of(@caret.row))
+  if taken.has_identifier_of(@document.lines[from.row]) {
+    @rewrite_row(Line { text: @text(from.row) }, @renaming_of(from.row))
   }
 
-  if edit @clipboard is some(clipboard) {
-    clipboard.source = Frozen.of(Cut { from, rows, left: @document.lines[from.row] })
-  }
+  taken.note_cut(from, rows, left: @document.lines[from.row])
 }
 
 // The last row has no line break to cut, so it's left blank. That isn't retyping it, and ends any
@@ -203,25 +200,14 @@ fn Editor.clear_last_row(edit self) {
 
 // A pasted line keeps its identifier if its original is gone, and otherwise it's a copy.
 pub fn Editor.paste(edit self) {
-  clipboard = @clipboard else return
-  if clipboard.is_whole_lines and not @has_selection() { @move_to(Position { row: @caret.row }) }
+  taken = @clipboard else return
+  if taken.is_whole_line and not @has_selection() { @move_to(Position { row: @caret.row }) }
   @begin_edit()
-  if clipboard.source is some(cut) and @can_put_back(cut.value) {
-    @replace_range(@selection(), cut.rows)
+  if taken.rows_to_put_back(@document.lines, @selection()) is some(rows) {
+    @replace_range(@selection(), rows)
   } else {
-    @replace_selection(clipboard.clip)
+    @replace_selection(taken.clip)
   }
-}
-
-// The caret is where the cut was made, that row is as the cut left it, and none of the lines has
-// come back anywhere else.
-fn Editor.can_put_back(self, cut: Cut) -> Bool {
-  if @has_selection() or @caret != cut.from or @document.lines[@caret.row] != cut.left {
-    return false
-  }
-
-  ids = Set.of(cut.rows.filter_map(line => line.id))
-  not @document.lines.any(line => line.id != cut.left.id and line.id is some(id) and ids.has(id))
 }
 
 // Returns the first row that the selection touches, and the one after the last.
@@ -339,15 +325,7 @@ pub fn Editor.rename_passage(edit self, heading: Size, name: Str) -> ignorable B
 pub fn Editor.renumber(edit self, plan: Renumbering) {
   @document.renumber(plan)
   @history.renumber(plan)
-  if edit @clipboard is some(clipboard) {
-    clipboard.clip = plan.applied_to(clipboard.clip)
-    clipboard.source = clipboard.source.map(cut => Frozen.of(Cut {
-      from: cut.from,
-      rows: plan.applied_to(cut.rows),
-      left: plan.applied_to([cut.left])[0],
-    }))
-  }
-
+  if edit @clipboard is some(taken) { taken.renumber(plan) }
   @revision += 1
 }
 
