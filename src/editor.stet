@@ -1,4 +1,6 @@
 // A script that's being edited, with its caret, selection, clipboard and history.
+part retyping
+
 import unicode
 import ./clipboard { Clipboard }
 import ./clips { Position, Range }
@@ -6,7 +8,7 @@ import ./document { Document, Id, Line, is_new }
 import ./history { History, Place }
 import ./renaming {
   Renaming, begins_in, can_be_named, has_followed, heading_name, is_renamed_jump, is_taken,
-  target_of,
+  renamed_heading, target_of,
 }
 import ./renumbering { Renumbering }
 import ./script_file
@@ -26,7 +28,7 @@ pub type Editor {
   clipboard: Clipboard? = none,
   history: History = History.new(),
   run: Run? = none,
-  // This lasts from the first edit of a row until the caret leaves it or another row is edited.
+  // The heading's change that's under way. retyping.stet says when one begins and ends.
   renaming: Renaming? = none,
 }
   // Nothing, not even an undo, winds back the count that new identifiers come from.
@@ -67,17 +69,8 @@ fn Editor.put_caret(edit self, position: Position, is_selecting: Bool = false) {
 }
 
 pub fn Editor.move_to(edit self, position: Position, is_selecting: Bool = false) {
-  if @renaming is not none and not @has_waiting_jumps() {
-    @history.end_step()
-    if position.row != @caret.row { @renaming = none }
-  }
-
+  @note_move_to(position.row)
   @put_caret(position, is_selecting)
-}
-
-// A rename whose new name isn't usable yet waits for the writer to mend it.
-fn Editor.has_waiting_jumps(self) -> Bool {
-  @renaming is some(pending) and pending.is_waiting(@text(pending.heading))
 }
 
 pub fn Editor.select(edit self, from: Position, to: Position) {
@@ -139,13 +132,7 @@ pub fn Editor.delete(edit self, direction: Direction) {
   @begin_edit(:erasing)
   @replace_selection([Line { text: "" }])
   @run = :erasing
-
-  // Erasing one of two headings that were run together leaves the other as it was.
-  if @renaming is some(pending)
-      and heading_name(@text(pending.heading)) is some(name)
-      and pending.joined_names.has(name) {
-    @renaming = none
-  }
+  @note_erasure()
 }
 
 // Copies the selection, or else the caret's line.
@@ -272,55 +259,6 @@ fn Editor.shifted(self, position: Position, rows: Int) -> Position {
   if row > @last_row() { @end_of(@last_row()) } else { Position { ..position, row } }
 }
 
-// The heading has the new name. So has every jump that led to it, with its old identifier, and
-// every other line is as it was.
-pub spec fn is_renamed(
-  before: [Line],
-  now: [Line],
-  heading: Size,
-  old_name: Str,
-  name: Str,
-) -> Bool {
-  now.size == before.size and every row, line in before {
-    if row == heading {
-      heading_name(now[row].text) is some(new_name) and new_name == name
-    } else if target_of(line.text) is some(target) and target == old_name {
-      is_renamed_jump(line.text, now[row].text, name)
-        and (line.id is none or now[row].id == line.id)
-    } else {
-      now[row] == line
-    }
-  }
-}
-
-// This is a change of its own, apart from any typing in the heading before or after it. It fails
-// with a Mistake, and changes nothing, if the passage can't have that name. Returns whether any
-// jumps followed.
-pub fn Editor.rename_passage(edit self, heading: Size, name: Str) -> ignorable Bool {
-  claim if fails { identical(self, old self) }
-  claim if heading < old @document.lines.size
-      and not ((old @renaming) is some(pending)
-        and pending.heading == heading
-        and pending.is_waiting((old self).text(heading)))
-      and heading_name((old self).text(heading)) is some(old_name)
-      and not is_taken((old @document).texts(), heading, old_name) {
-    succeeds == can_be_named((old @document).texts(), heading, name.trim())
-      and (fails
-        or is_renamed(old @document.lines, @document.lines, heading, old_name, name.trim()))
-  }
-
-  text = renaming.renamed_heading(@document.texts(), heading, name)
-  if not @has_waiting_jumps() { @renaming = none }
-  @begin_edit()
-  change = @renaming_of(heading)
-  @rewrite_row(Line { text }, change)
-  @renaming = none
-
-  // The caret's own row may have changed under it.
-  @move_to(@end_of(@caret.row))
-  not change.jumps.is_empty()
-}
-
 // This reaches every place that a line can come back from.
 pub fn Editor.renumber(edit self, plan: Renumbering) {
   @document.renumber(plan)
@@ -345,22 +283,20 @@ fn Editor.resume_at(edit self, place: Place) {
   @put_caret(place.caret)
 }
 
-// Erasing a passage's name and typing another are undone together.
 fn Editor.begin_edit(edit self, run: Run? = none) {
-  is_renaming =
-    @renaming is some(pending) and pending.heading == @caret.row and pending.jumps.size > 0
-  if run is none or (run != @run and not is_renaming) { @history.end_step() }
+  continues_step = run is not none and (run == @run or @is_retyping_name())
+  if not continues_step { @history.end_step() }
 }
 
 fn Editor.replace_selection(edit self, clip: [Line]) {
   claim if clip.size == 1 and (old @anchor).row == (old @caret).row {
     heading = (old @caret).row
-    change = (old self).renaming_of(heading)
+    renaming = (old self).renaming_of(heading)
     @document.lines.size == old @document.lines.size
-      and (@renaming is some(kept) and is_same_change(kept, change))
+      and (@renaming is some(kept) and is_same_change(kept, renaming))
       and every each, now in @document.lines {
         each == heading
-          or is_updated(change, @text(heading), each, (old @document).lines[each], now)
+          or is_updated(renaming, @text(heading), each, (old @document).lines[each], now)
       }
   }
 
@@ -392,161 +328,7 @@ fn Editor.replace_range(edit self, range: Range, lines: [Line]) {
   @put_caret(caret)
 }
 
-// Makes an edit that adds or removes a line break. That can retype a heading or write one too.
-fn Editor.replace_rows(edit self, range: Range, lines: [Line]) {
-  (start, end) = (range.from.row, range.to.row + 1)
-  var old_names = @document.lines[start..end].filter_map(line => heading_name(line.text))
-  if @renaming is some(pending) and start <= pending.heading < end {
-    old_names += pending.joined_names
-  }
-
-  bottom = lines.size - 1
-
-  headings = @surviving_headings(range, bottom)
-  if headings is [(pending, edge)] {
-    frees_jump = lines.any(line => pending.joined_jumps.has(line.text.trim()))
-    intact = lines.find_where(line => {
-      not frees_jump
-        and (line.text == @text(pending.heading) or heading_name(line.text) == pending.latest_name)
-    })
-
-    if intact is some(at) {
-      // Only the lines around the heading are edited, which ends its change.
-      @update_jumps(pending, lines[at].text)
-      @splice(start, end, lines)
-    } else {
-      @retype_across_rows(pending, start, end, lines, edge)
-    }
-
-    if (intact else edge) == bottom { return }
-  } else {
-    @splice(start, end, lines)
-  }
-
-  // The caret ends up on the bottom line, so the writer may go on with a new heading there.
-  if heading_name(lines[bottom].text) is some(name) {
-    if not old_names.has(name) { @renaming = Renaming.without_jumps(start + bottom, name) }
-  } else if headings.size == 2 and bottom == 0 {
-    @renaming = Renaming.of_joined(start, headings.filter_map(((each, _)) => each.latest_name))
-  }
-}
-
-// Replaces the rows from `start` up to `end`, and goes on with the heading's change in
-// `lines[edge]`.
-fn Editor.retype_across_rows(
-  edit self,
-  pending: Renaming,
-  start: Size,
-  end: Size,
-  lines: [Line],
-  edge: Size,
-) {
-  var change = copy pending
-  for (row, at) in [(start, 0), (end - 1, lines.size - 1)] {
-    if lines[at].text.contains(@text(row).trim()) { change.note_joined(row, @text(row)) }
-  }
-
-  @splice(start, end, lines, pending)
-  var moved = change.after_splice(start, end, lines.size, @document.texts(), start + edge)
-  for at, line in lines { moved.note_split_off(start + at, line.text) }
-  @update_jumps(moved, lines[edge].text)
-}
-
-// Returns the change of each heading that replacing the range leaves some of, and whether that's
-// left in the top line or the bottom one.
-fn Editor.surviving_headings(self, range: Range, bottom: Size) -> List<(Renaming, Size)> {
-  Range { from, to } = range
-  (head, tail) = (@text(from.row)[..from.offset], @text(to.row)[to.offset..])
-  var edges = List<(Size, Size)>()
-  if not head.is_blank() { edges.push((from.row, 0)) }
-  if not tail.is_blank() { edges.push((to.row, bottom)) }
-
-  // In a row that's split, the heading goes with its sign.
-  if tail.contains("==") and not head.contains("==") { edges.reverse() }
-  edges.dedup_by(((row, _)) => row)
-
-  edges
-    .map(((row, edge)) => (@renaming_of(row), edge))
-    .filter(((pending, _)) => pending.latest_name is not none)
-}
-
-fn Editor.renaming_of(self, row: Size) -> Renaming {
-  claim result.heading == row
-  claim if @renaming is some(pending) and pending.heading == row {
-    identical(result, pending)
-  } else {
-    begins_in(result, @document.texts())
-  }
-
-  if @renaming is some(pending) and pending.heading == row { return pending }
-  Renaming.new(@document.texts(), row)
-}
-
-// One of the change's jumps has followed it and kept its identifier. Any other row is as it was.
-spec fn is_updated(
-  change: Renaming,
-  heading_text: Str,
-  row: Size,
-  before: Line,
-  now: Line,
-) -> Bool {
-  if change.jumps.has(row) {
-    has_followed(change, heading_text, before.text, now.text)
-      and (before.id is none or now.id == before.id)
-  } else {
-    now == before
-  }
-}
-
-spec fn is_same_change(one: Renaming, other: Renaming) -> Bool {
-  one.heading == other.heading and one.jumps == other.jumps and one.old_name == other.old_name
-}
-
-// If the row is a heading, the jumps to its passage follow.
-fn Editor.rewrite_row(edit self, line: Line, pending: Renaming) {
-  claim @document.lines.size == old @document.lines.size and @text(pending.heading) == line.text
-  claim if line.id is not none and line.id == (old @document).lines[pending.heading].id {
-    @document.lines[pending.heading].id == line.id
-  }
-
-  claim every row, now in @document.lines {
-    row == pending.heading or is_updated(pending, line.text, row, (old @document).lines[row], now)
-  }
-
-  claim @renaming is some(kept) and is_same_change(kept, pending)
-
-  @splice(pending.heading, pending.heading + 1, [line], pending)
-  @update_jumps(pending, line.text)
-}
-
-// Points the jumps at the heading, and leaves its change under way.
-fn Editor.update_jumps(edit self, take pending: Renaming, heading_text: Str) {
-  claim @document.lines.size == old @document.lines.size
-  claim every row, now in @document.lines {
-    is_updated(old pending, heading_text, row, (old @document).lines[row], now)
-  }
-
-  claim @renaming is some(kept) and is_same_change(kept, old pending)
-
-  for done, jump in pending.jumps {
-    invariant every row, now in @document.lines {
-      before = (old @document).lines[row]
-      if any at in 0..done { pending.jumps[at] == row } {
-        is_updated(pending, heading_text, row, before, now)
-      } else {
-        now == before
-      }
-    }
-
-    line = Line { ..@document.lines[jump], text: pending.follow(@text(jump), heading_text) }
-    if line != @document.lines[jump] { @splice(jump, jump + 1, [line]) }
-  }
-
-  pending.note_name(heading_text)
-  @renaming = pending
-}
-
-// This ends any rename. Undoing it goes back to the one that it's `part_of`.
+// This ends any heading's change. Undoing it goes back to the one that it's `part_of`.
 fn Editor.splice(edit self, start: Size, end: Size, lines: [Line], part_of: Renaming? = none) {
   claim if lines is [line] and end == start + 1 {
     before = (old @document).lines

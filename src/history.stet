@@ -5,13 +5,13 @@ import ./renaming { Renaming }
 import ./renumbering { Renumbering }
 
 // `added` lines, from row `start` on, took the place of `removed`.
-data Change { start: Size, added: Size, removed: List<Line> }
+data Splice { start: Size, added: Size, removed: List<Line> }
 
-// Where the writer was, and the rename that was under way there.
+// Where the writer was, and the heading's change that was under way there.
 pub data Place { caret: Position, renaming: Renaming? }
 
 // What one undo takes back, and where the writer was before it.
-data Step { changes: List<Change>, place: Place }
+data Step { splices: List<Splice>, place: Place }
 
 // Finished steps are frozen because the screen's event loop copies its state at every key.
 pub type History {
@@ -23,7 +23,7 @@ pub type History {
 
 pub fn History.new() -> History { History {} }
 
-// The next change will be undone separately from those before it.
+// The next edit will be undone separately from those before it.
 pub fn History.end_step(edit self) {
   if @open.take() is some(step) { @done.push(Frozen.of(step)) }
 }
@@ -37,8 +37,8 @@ pub fn History.splice(
   lines: [Line],
   place: Place,
 ) {
-  var step = @open.take() else Step { changes: [], place }
-  step.changes.push(apply(edit script, start, end, lines))
+  var step = @open.take() else Step { splices: [], place }
+  step.splices.push(apply(edit script, start, end, lines))
   @open = step
   @undone.clear()
 }
@@ -62,13 +62,13 @@ pub fn History.renumber(edit self, plan: Renumbering) {
 }
 
 fn Step.renumber(edit self, plan: Renumbering) {
-  for edit change in @changes { change.removed = plan.applied_to(change.removed) }
+  for edit splice in @splices { splice.removed = plan.applied_to(splice.removed) }
 }
 
-fn apply(edit script: Document, start: Size, end: Size, lines: [Line]) -> Change {
-  change = Change { start, added: lines.size, removed: script.lines[start..end] }
+fn apply(edit script: Document, start: Size, end: Size, lines: [Line]) -> Splice {
+  made = Splice { start, added: lines.size, removed: script.lines[start..end] }
   script.splice(start, end, lines)
-  change
+  made
 }
 
 // Takes back the last step of `from`, and adds its opposite to `to`.
@@ -79,11 +79,11 @@ fn revert(
   place: Place,
 ) -> Place? {
   step = try from.pop()
-  var changes = List<Change>()
-  for change in reverse step.changes {
-    changes.push(apply(edit script, change.start, change.start + change.added, change.removed))
+  var splices = List<Splice>()
+  for splice in reverse step.splices {
+    splices.push(apply(edit script, splice.start, splice.start + splice.added, splice.removed))
   }
 
-  to.push(Frozen.of(Step { changes, place }))
+  to.push(Frozen.of(Step { splices, place }))
   step.place
 }

@@ -42,19 +42,19 @@ pub spec fn is_taken(texts: [Str], heading: Size, name: Str) -> Bool {
 }
 
 // The change holds every jump that leads to its heading in these texts, and no other row.
-pub spec fn begins_in(change: Renaming, texts: [Str]) -> Bool {
-  change.heading < texts.size
-    and if heading_name(texts[change.heading]) is some(name)
-        and not is_taken(texts, change.heading, name) {
-          change.old_name == name
+pub spec fn begins_in(renaming: Renaming, texts: [Str]) -> Bool {
+  renaming.heading < texts.size
+    and if heading_name(texts[renaming.heading]) is some(name)
+        and not is_taken(texts, renaming.heading, name) {
+          renaming.old_name == name
             and (every row: Size {
-              change.jumps.has(row) == (row < texts.size and target_of(texts[row]) == name)
+              renaming.jumps.has(row) == (row < texts.size and target_of(texts[row]) == name)
             })
             and every other: Text {
-              change.other_names.has(other) == is_taken(texts, change.heading, other)
+              renaming.other_names.has(other) == is_taken(texts, renaming.heading, other)
             }
         } else {
-          change.jumps.is_empty()
+          renaming.jumps.is_empty()
         }
 }
 
@@ -165,11 +165,11 @@ pub spec fn is_renamed_jump(before: Str, now: Str, name: Str) -> Bool {
 }
 
 // A jump has the heading's name if that's usable, and otherwise the one from before the change.
-pub spec fn has_followed(change: Renaming, heading_text: Str, before: Str, now: Str) -> Bool {
-  if heading_name(heading_text) is some(name) and not change.other_names.has(name) {
+pub spec fn has_followed(renaming: Renaming, heading_text: Str, before: Str, now: Str) -> Bool {
+  if heading_name(heading_text) is some(name) and not renaming.other_names.has(name) {
     is_renamed_jump(before, now, name)
   } else {
-    is_renamed_jump(before, now, change.old_name)
+    is_renamed_jump(before, now, renaming.old_name)
   }
 }
 

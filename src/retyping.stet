@@ -1,0 +1,235 @@
+// Takes a heading's change from its first key to its end, and keeps its jumps up to date meanwhile.
+// It begins with an edit of the heading's row, and ends when the caret leaves that row or another
+// is edited. README.md has the rules, under "When jumps follow a heading".
+part of editor
+
+fn Editor.renaming_of(self, row: Size) -> Renaming {
+  claim result.heading == row
+  claim if @renaming is some(renaming) and renaming.heading == row {
+    identical(result, renaming)
+  } else {
+    begins_in(result, @document.texts())
+  }
+
+  if @renaming is some(renaming) and renaming.heading == row { return renaming }
+  Renaming.new(@document.texts(), row)
+}
+
+// While the new name isn't usable, the jumps wait for the writer to mend it.
+fn Editor.has_waiting_jumps(self) -> Bool {
+  @renaming is some(renaming) and renaming.is_waiting(@text(renaming.heading))
+}
+
+// Erasing a passage's name and typing another are undone together.
+fn Editor.is_retyping_name(self) -> Bool {
+  @renaming is some(renaming) and renaming.heading == @caret.row and renaming.jumps.size > 0
+}
+
+// Any move ends a step of the history, and one to another row ends the change too. While jumps are
+// waiting, both go on.
+fn Editor.note_move_to(edit self, row: Size) {
+  if @has_waiting_jumps() { return }
+  @history.end_step()
+  if row != @caret.row { @renaming = none }
+}
+
+// Erasing one of two headings that were run together leaves the other as it was.
+fn Editor.note_erasure(edit self) {
+  if @renaming is some(renaming)
+      and heading_name(@text(renaming.heading)) is some(name)
+      and renaming.joined_names.has(name) {
+    @renaming = none
+  }
+}
+
+// One of the change's jumps has followed it and kept its identifier. Any other row is as it was.
+spec fn is_updated(
+  renaming: Renaming,
+  heading_text: Str,
+  row: Size,
+  before: Line,
+  now: Line,
+) -> Bool {
+  if renaming.jumps.has(row) {
+    has_followed(renaming, heading_text, before.text, now.text)
+      and (before.id is none or now.id == before.id)
+  } else {
+    now == before
+  }
+}
+
+spec fn is_same_change(one: Renaming, other: Renaming) -> Bool {
+  one.heading == other.heading and one.jumps == other.jumps and one.old_name == other.old_name
+}
+
+// If the row is a heading, the jumps to its passage follow.
+fn Editor.rewrite_row(edit self, line: Line, renaming: Renaming) {
+  claim @document.lines.size == old @document.lines.size and @text(renaming.heading) == line.text
+  claim if line.id is not none and line.id == (old @document).lines[renaming.heading].id {
+    @document.lines[renaming.heading].id == line.id
+  }
+
+  claim every row, now in @document.lines {
+    row == renaming.heading or is_updated(renaming, line.text, row, (old @document).lines[row], now)
+  }
+
+  claim @renaming is some(kept) and is_same_change(kept, renaming)
+
+  @splice(renaming.heading, renaming.heading + 1, [line], renaming)
+  @update_jumps(renaming, line.text)
+}
+
+// Points the jumps at the heading, and leaves its change under way.
+fn Editor.update_jumps(edit self, take renaming: Renaming, heading_text: Str) {
+  claim @document.lines.size == old @document.lines.size
+  claim every row, now in @document.lines {
+    is_updated(old renaming, heading_text, row, (old @document).lines[row], now)
+  }
+
+  claim @renaming is some(kept) and is_same_change(kept, old renaming)
+
+  for done, jump in renaming.jumps {
+    invariant every row, now in @document.lines {
+      before = (old @document).lines[row]
+      if any at in 0..done { renaming.jumps[at] == row } {
+        is_updated(renaming, heading_text, row, before, now)
+      } else {
+        now == before
+      }
+    }
+
+    line = Line { ..@document.lines[jump], text: renaming.follow(@text(jump), heading_text) }
+    if line != @document.lines[jump] { @splice(jump, jump + 1, [line]) }
+  }
+
+  renaming.note_name(heading_text)
+  @renaming = renaming
+}
+
+// The heading has the new name. So has every jump that led to it, with its old identifier, and
+// every other line is as it was.
+pub spec fn is_renamed(
+  before: [Line],
+  now: [Line],
+  heading: Size,
+  old_name: Str,
+  name: Str,
+) -> Bool {
+  now.size == before.size and every row, line in before {
+    if row == heading {
+      heading_name(now[row].text) is some(new_name) and new_name == name
+    } else if target_of(line.text) is some(target) and target == old_name {
+      is_renamed_jump(line.text, now[row].text, name)
+        and (line.id is none or now[row].id == line.id)
+    } else {
+      now[row] == line
+    }
+  }
+}
+
+// This is a change of its own, apart from any typing in the heading before or after it. It fails
+// with a Mistake, and changes nothing, if the passage can't have that name. Returns whether any
+// jumps followed.
+pub fn Editor.rename_passage(edit self, heading: Size, name: Str) -> ignorable Bool {
+  claim if fails { identical(self, old self) }
+  claim if heading < old @document.lines.size
+      and not ((old @renaming) is some(renaming)
+        and renaming.heading == heading
+        and renaming.is_waiting((old self).text(heading)))
+      and heading_name((old self).text(heading)) is some(old_name)
+      and not is_taken((old @document).texts(), heading, old_name) {
+    succeeds == can_be_named((old @document).texts(), heading, name.trim())
+      and (fails
+        or is_renamed(old @document.lines, @document.lines, heading, old_name, name.trim()))
+  }
+
+  text = renamed_heading(@document.texts(), heading, name)
+  if not @has_waiting_jumps() { @renaming = none }
+  @begin_edit()
+  renaming = @renaming_of(heading)
+  @rewrite_row(Line { text }, renaming)
+  @renaming = none
+
+  // The caret's own row may have changed under it.
+  @move_to(@end_of(@caret.row))
+  not renaming.jumps.is_empty()
+}
+
+// Makes an edit that adds or removes a line break. That can retype a heading or write one too.
+fn Editor.replace_rows(edit self, range: Range, lines: [Line]) {
+  (start, end) = (range.from.row, range.to.row + 1)
+  var old_names = @document.lines[start..end].filter_map(line => heading_name(line.text))
+  if @renaming is some(renaming) and start <= renaming.heading < end {
+    old_names += renaming.joined_names
+  }
+
+  bottom = lines.size - 1
+
+  headings = @surviving_headings(range, bottom)
+  if headings is [(renaming, edge)] {
+    frees_jump = lines.any(line => renaming.joined_jumps.has(line.text.trim()))
+    intact = lines.find_where(line => {
+      not frees_jump
+        and (line.text == @text(renaming.heading)
+          or heading_name(line.text) == renaming.latest_name)
+    })
+
+    if intact is some(at) {
+      // Only the lines around the heading are edited, which ends its change.
+      @update_jumps(renaming, lines[at].text)
+      @splice(start, end, lines)
+    } else {
+      @retype_across_rows(renaming, start, end, lines, edge)
+    }
+
+    if (intact else edge) == bottom { return }
+  } else {
+    @splice(start, end, lines)
+  }
+
+  // The caret ends up on the bottom line, so the writer may go on with a new heading there.
+  if heading_name(lines[bottom].text) is some(name) {
+    if not old_names.has(name) { @renaming = Renaming.without_jumps(start + bottom, name) }
+  } else if headings.size == 2 and bottom == 0 {
+    @renaming = Renaming.of_joined(start, headings.filter_map(((each, _)) => each.latest_name))
+  }
+}
+
+// Replaces the rows from `start` up to `end`, and goes on with the heading's change in
+// `lines[edge]`.
+fn Editor.retype_across_rows(
+  edit self,
+  renaming: Renaming,
+  start: Size,
+  end: Size,
+  lines: [Line],
+  edge: Size,
+) {
+  var noted = copy renaming
+  for (row, at) in [(start, 0), (end - 1, lines.size - 1)] {
+    if lines[at].text.contains(@text(row).trim()) { noted.note_joined(row, @text(row)) }
+  }
+
+  @splice(start, end, lines, renaming)
+  var moved = noted.after_splice(start, end, lines.size, @document.texts(), start + edge)
+  for at, line in lines { moved.note_split_off(start + at, line.text) }
+  @update_jumps(moved, lines[edge].text)
+}
+
+// Returns the change of each heading that replacing the range leaves some of, and whether that's
+// left in the top line or the bottom one.
+fn Editor.surviving_headings(self, range: Range, bottom: Size) -> List<(Renaming, Size)> {
+  Range { from, to } = range
+  (head, tail) = (@text(from.row)[..from.offset], @text(to.row)[to.offset..])
+  var edges = List<(Size, Size)>()
+  if not head.is_blank() { edges.push((from.row, 0)) }
+  if not tail.is_blank() { edges.push((to.row, bottom)) }
+
+  // In a row that's split, the heading goes with its sign.
+  if tail.contains("==") and not head.contains("==") { edges.reverse() }
+  edges.dedup_by(((row, _)) => row)
+
+  edges
+    .map(((row, edge)) => (@renaming_of(row), edge))
+    .filter(((renaming, _)) => renaming.latest_name is not none)
+}
