@@ -168,7 +168,7 @@ fn Editor.cut_selection(edit self, edit taken: Clipboard) {
 
   // The identifier leaves with the words, so that what's typed in their place is a new line.
   if taken.has_identifier_of(@document.lines[from.row]) {
-    @rewrite_row(Line { text: @text(from.row) }, @renaming_of(from.row))
+    @rewrite_row(from.row, Line { text: @text(from.row) })
   }
 
   taken.note_cut(from, rows, left: @document.lines[from.row])
@@ -290,14 +290,8 @@ fn Editor.begin_edit(edit self, run: Run? = none) {
 
 fn Editor.replace_selection(edit self, clip: [Line]) {
   claim if clip.size == 1 and (old @anchor).row == (old @caret).row {
-    heading = (old @caret).row
-    renaming = (old self).renaming_of(heading)
-    @document.lines.size == old @document.lines.size
-      and (@renaming is some(kept) and is_same_change(kept, renaming))
-      and every each, now in @document.lines {
-        each == heading
-          or is_updated(renaming, @text(heading), each, (old @document).lines[each], now)
-      }
+    row = (old @caret).row
+    is_rewritten(old self, self, row, (old self).renaming_of(row))
   }
 
   // Typing over any part of a line, or all of it, is rewording.
@@ -320,7 +314,7 @@ fn Editor.replace_range(edit self, range: Range, lines: [Line]) {
   caret = Position { row, offset: lines[lines.size - 1].text.size - tail_size }
 
   if range.from.row == range.to.row and lines is [line] {
-    @rewrite_row(line, @renaming_of(row))
+    @rewrite_row(row, line)
   } else {
     @replace_rows(range, lines)
   }

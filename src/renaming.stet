@@ -66,12 +66,11 @@ pub fn Renaming.of_joined(heading: Size, take joined_names: List<Text>) -> Renam
   Renaming { heading, joined_names }
 }
 
-// No jumps follow a row that isn't a heading, or one whose name another passage has too, as a fresh
-// copy's does.
+// No jumps follow a heading whose name another passage has too, as a fresh copy's does.
 pub fn Renaming.new(texts: [Str], heading: Size) -> Renaming {
   claim result.heading == heading and begins_in(result, texts)
 
-  old_name = heading_name(texts[heading]) else return Renaming { heading }
+  old_name = heading_name(texts[heading]) else panic("only a heading is renamed")
 
   var jumps = List<Size>(), other_names = Set<Text>()
   for row, text in texts {

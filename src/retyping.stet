@@ -3,16 +3,24 @@
 // is edited. README.md has the rules, under "When jumps follow a heading".
 part of editor
 
-fn Editor.renaming_of(self, row: Size) -> Renaming {
-  claim result.heading == row
+// Returns the change that an edit of this row would be part of. A heading's goes on even while its
+// row is malformed, and any other row that isn't a heading has none.
+fn Editor.renaming_of(self, row: Size) -> Renaming? {
   claim if @renaming is some(renaming) and renaming.heading == row {
-    identical(result, renaming)
+    result is some(found) and identical(found, renaming)
+  } else if result is some(begun) {
+    begun.heading == row and begins_in(begun, @document.texts())
   } else {
-    begins_in(result, @document.texts())
+    heading_name(@text(row)) is none
   }
 
   if @renaming is some(renaming) and renaming.heading == row { return renaming }
-  Renaming.new(@document.texts(), row)
+  if heading_name(@text(row)) is none { none } else { Renaming.new(@document.texts(), row) }
+}
+
+// If the row has just become a heading, no jumps follow as the writer goes on with its name.
+fn Editor.note_written(edit self, row: Size) {
+  @renaming = heading_name(@text(row)).map(name => Renaming.without_jumps(row, name))
 }
 
 // While the new name isn't usable, the jumps wait for the writer to mend it.
@@ -62,21 +70,40 @@ spec fn is_same_change(one: Renaming, other: Renaming) -> Bool {
   one.heading == other.heading and one.jumps == other.jumps and one.old_name == other.old_name
 }
 
+// Only this row has been rewritten, along with the jumps of its change, if it had one. That's still
+// under way. If it had none, and is now a heading, that has begun a change with no jumps.
+spec fn is_rewritten(before: Editor, now: Editor, row: Size, renaming: Renaming?) -> Bool {
+  (old_lines, lines) = (before.document.lines, now.document.lines)
+  lines.size == old_lines.size
+    and row < lines.size
+    and if renaming is some(had) {
+      (now.renaming is some(kept) and is_same_change(kept, had)) and every other, line in lines {
+        other == row or is_updated(had, lines[row].text, other, old_lines[other], line)
+      }
+    } else {
+      (every other, line in lines { other == row or line == old_lines[other] })
+        and if now.renaming is some(begun) {
+          begun.heading == row and begun.jumps.is_empty()
+        } else {
+          heading_name(lines[row].text) is none
+        }
+    }
+}
+
 // If the row is a heading, the jumps to its passage follow.
-fn Editor.rewrite_row(edit self, line: Line, renaming: Renaming) {
-  claim @document.lines.size == old @document.lines.size and @text(renaming.heading) == line.text
-  claim if line.id is not none and line.id == (old @document).lines[renaming.heading].id {
-    @document.lines[renaming.heading].id == line.id
+fn Editor.rewrite_row(edit self, row: Size, line: Line) {
+  claim is_rewritten(old self, self, row, (old self).renaming_of(row)) and @text(row) == line.text
+  claim if line.id is not none and line.id == (old @document).lines[row].id {
+    @document.lines[row].id == line.id
   }
 
-  claim every row, now in @document.lines {
-    row == renaming.heading or is_updated(renaming, line.text, row, (old @document).lines[row], now)
+  if @renaming_of(row) is some(renaming) {
+    @splice(row, row + 1, [line], renaming)
+    @update_jumps(renaming, line.text)
+  } else {
+    @splice(row, row + 1, [line])
+    @note_written(row)
   }
-
-  claim @renaming is some(kept) and is_same_change(kept, renaming)
-
-  @splice(renaming.heading, renaming.heading + 1, [line], renaming)
-  @update_jumps(renaming, line.text)
 }
 
 // Points the jumps at the heading, and leaves its change under way.
@@ -146,13 +173,13 @@ pub fn Editor.rename_passage(edit self, heading: Size, name: Str) -> ignorable B
   text = renamed_heading(@document.texts(), heading, name)
   if not @has_waiting_jumps() { @renaming = none }
   @begin_edit()
-  renaming = @renaming_of(heading)
-  @rewrite_row(Line { text }, renaming)
+  @rewrite_row(heading, Line { text })
+  has_jumps = @renaming is some(renaming) and renaming.jumps.size > 0
   @renaming = none
 
   // The caret's own row may have changed under it.
   @move_to(@end_of(@caret.row))
-  not renaming.jumps.is_empty()
+  has_jumps
 }
 
 // Makes an edit that adds or removes a line break. That can retype a heading or write one too.
@@ -189,7 +216,7 @@ fn Editor.replace_rows(edit self, range: Range, lines: [Line]) {
 
   // The caret ends up on the bottom line, so the writer may go on with a new heading there.
   if heading_name(lines[bottom].text) is some(name) {
-    if not old_names.has(name) { @renaming = Renaming.without_jumps(start + bottom, name) }
+    if not old_names.has(name) { @note_written(start + bottom) }
   } else if headings.size == 2 and bottom == 0 {
     @renaming = Renaming.of_joined(start, headings.filter_map(((each, _)) => each.latest_name))
   }
@@ -230,6 +257,6 @@ fn Editor.surviving_headings(self, range: Range, bottom: Size) -> List<(Renaming
   edges.dedup_by(((row, _)) => row)
 
   edges
-    .map(((row, edge)) => (@renaming_of(row), edge))
+    .filter_map(((row, edge)) => (try @renaming_of(row), edge))
     .filter(((renaming, _)) => renaming.latest_name is not none)
 }
