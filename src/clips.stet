@@ -46,6 +46,41 @@ fn says_the_same(one: Str, other: Str) -> Bool {
   not one.is_blank() and one.trim() == other.trim()
 }
 
+// What replacing a range does to the lines that it touches. NOTES.md has the rule for each.
+type Edit =
+  // The range covers a line break.
+  | join
+  // It covers all of a line's words.
+  | rewording
+  // A line break goes in among them.
+  | split
+  // Text goes in or comes out among them.
+  | inner_edit
+  // Text comes off one end of the line, and none goes in.
+  | erasure
+  // Text goes in at one end.
+  | addition
+
+type ClipSize = nothing | one_line | several_lines
+
+fn size_of(clip: [Line]) -> ClipSize {
+  match clip {
+    [Line { text: "", .. }] => :nothing
+    [_] => :one_line
+    else => :several_lines
+  }
+}
+
+// The head is what's left before the range, and the tail what's left after it.
+table edit_of(is_one_row: Bool, has_head: Bool, has_tail: Bool, size: ClipSize) -> Edit {
+  false | _     | _     | _              => :join
+  _     | false | false | _              => :rewording
+  _     | true  | true  | :several_lines => :split
+  _     | true  | true  | _              => :inner_edit
+  _     | _     | _     | :nothing       => :erasure
+  _     | _     | _     | _              => :addition
+}
+
 // Returns the lines that take the place of the range's rows, when the clip replaces the range.
 pub fn paste_over(lines: [Line], range: Range, clip: [Line]) -> List<Line> {
   require clip.size > 0
@@ -57,17 +92,40 @@ pub fn paste_over(lines: [Line], range: Range, clip: [Line]) -> List<Line> {
     result[0].id == lines[range.from.row].id
   }
 
-  first = lines[range.from.row]
-  last = lines[range.to.row]
+  (first, last) = (lines[range.from.row], lines[range.to.row])
   is_one_row = range.from.row == range.to.row
-  is_join = not is_one_row or puts_line_beside(first, range, clip)
-  var head = remnant(first, 0, range.from.offset, is_join)
-  tail = remnant(last, range.to.offset, last.text.size, is_join)
-  (has_head, has_tail) = (has_words(head.text), not tail.text.is_blank())
+  may_share_row = not is_one_row or puts_line_beside(first, range, clip)
+  var head = remnant(first, 0, range.from.offset, may_share_row)
+  tail = remnant(last, range.to.offset, last.text.size, may_share_row)
 
   // An identifier goes with a line's words, and not with its condition.
+  has_head = has_words(head.text)
   if not has_head { head.id = none }
 
+  var pasted = between(head, clip, tail)
+  bottom = pasted.size - 1
+  kind = edit_of(is_one_row, has_head, not tail.text.is_blank(), size_of(clip))
+  match kind {
+    :join => pasted[0].id = id_after_join(first, last, head, tail, pasted)
+    // It's the same line, unless one that has an identifier is moved into its place.
+    :rewording => pasted[0].id = pasted[0].id else first.id
+    :split => {
+      (upper, lower) = ids_after_split(first, pasted[0], pasted[bottom])
+      pasted[0].id = upper
+      pasted[bottom].id = lower
+    }
+    :erasure => pasted[0].id = id_after_erasure(pasted[0], lines)
+    :inner_edit | :addition => {}
+  }
+
+  // Partway through erasing one of its parts, a row may happen to say what another did.
+  if kind is not :inner_edit { joins.forget_restored(edit pasted) }
+  pasted
+}
+
+// Runs the clip together with what's left on each side of it. A row asks for the head's identifier,
+// or else the tail's, or else the one that was pasted.
+fn between(head: Line, clip: [Line], tail: Line) -> List<Line> {
   // What's left of a line comes before any copy of it.
   var pasted = copy clip
   for edit line in pasted {
@@ -82,34 +140,6 @@ pub fn paste_over(lines: [Line], range: Range, clip: [Line]) -> List<Line> {
   pasted[bottom] = joined(pasted[bottom], tail, tail.id else pasted[bottom].id)
   pasted[0] = joined(head, pasted[0], head.id else pasted[0].id)
   joins.note_retyped(edit pasted[0], clip[0].text.size)
-
-  if not is_one_row {
-    // Deleting from the middle of one line to the middle of another can leave just the second.
-    if bottom == 0 and is_only(pasted[0].text, last, first) {
-      pasted[0].id = tail.id else pasted[0].id
-    }
-
-    // A condition that's left without words may be about to get new ones.
-    if not head.text.is_blank() { pasted[0].id = pasted[0].id else first.id }
-  } else if not has_head and not has_tail {
-    // Replacing all of a line's words is rewording it.
-    pasted[0].id = pasted[0].id else first.id
-  } else if bottom > 0 and has_head and has_tail {
-    (upper, lower) = ids_after_split(first, pasted[0], pasted[bottom])
-    pasted[0].id = upper
-    pasted[bottom].id = lower
-  } else if clip is [Line { text: "", .. }] and has_head != has_tail {
-    if part_left(pasted[0]) is some(part)
-        and (part.id is none or lines.all(line => line.id != part.id)) {
-      pasted[0].id = part.id
-    }
-  }
-
-  // Partway through erasing one of its parts, a row may happen to say what another did.
-  if not (is_one_row and bottom == 0 and has_head and has_tail) {
-    joins.forget_restored(edit pasted)
-  }
-
   pasted
 }
 
@@ -129,11 +159,11 @@ fn lacks_own_part(line: Line) -> Bool {
     and line.parts.all(part => part.id != line.id or part.end <= syntax.words_start(line.text))
 }
 
-fn remnant(line: Line, start: Size, end: Size, is_join: Bool) -> Line {
+fn remnant(line: Line, start: Size, end: Size, may_share_row: Bool) -> Line {
   claim result.id == if result.text.is_blank() { none } else { line.id }
 
   text = line.text[start..end]
-  parts = if is_join or lacks_own_part(line) { joins.with_own_part(line) } else { line.parts }
+  parts = if may_share_row or lacks_own_part(line) { joins.with_own_part(line) } else { line.parts }
   Line {
     text,
     id: if text.is_blank() { none } else { line.id },
@@ -145,18 +175,33 @@ fn joined(left: Line, right: Line, id: Id?) -> Line {
   Line { text: left.text + right.text, id, parts: joins.of_both(left, right) }
 }
 
-// Erasing all of a row's own line can leave one that was run together with it. A part that means
-// nothing by itself, such as speech without its speaker, isn't such a line.
+// The first of two joined lines keeps its identifier, unless only the second is left of them.
+fn id_after_join(first: Line, last: Line, head: Line, tail: Line, pasted: [Line]) -> Id? {
+  if pasted is [only] and is_only(only.text, last, first) and tail.id is some(id) { return id }
+
+  // A condition that's left without words may be about to get new ones.
+  if head.text.is_blank() { pasted[0].id } else { pasted[0].id else first.id }
+}
+
+fn is_only(text: Str, line: Line, other: Line) -> Bool {
+  says_the_same(text, line.text) and not says_the_same(text, other.text)
+}
+
+// Erasing all of a row's own line can leave one that was run together with it. That gets its own
+// identifier back, unless one of the script's lines has it by now.
+fn id_after_erasure(left: Line, lines: [Line]) -> Id? {
+  part = part_left(left) else return left.id
+  if part.id is none or lines.all(line => line.id != part.id) { part.id } else { left.id }
+}
+
+// A part that means nothing by itself, such as speech without its speaker, isn't a line that's
+// left.
 fn part_left(line: Line) -> Part? {
   if not lacks_own_part(line) { return none }
   part = try joins.leading_part(line)
   words = line.text[part.origin..]
   is_scrap = syntax.parse(words).statement is :malformed(_) or is_spoken(words)
   if part.id is none and is_scrap { none } else { part }
-}
-
-fn is_only(text: Str, line: Line, other: Line) -> Bool {
-  says_the_same(text, line.text) and not says_the_same(text, other.text)
 }
 
 // The upper part keeps the line's identifier, unless the lower one is plainly that line.

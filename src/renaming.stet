@@ -15,7 +15,7 @@ pub type Renaming {
   // It's frozen because each step of the history keeps a copy.
   other_names: Frozen<Set<Text>> = Frozen.of(Set()),
   // The text of each of its jumps that has been run into the heading's row.
-  pub readonly joined_jumps: List<Text> = [],
+  joined_jumps: List<Text> = [],
   // If the row is two headings that have been run together, their names.
   pub readonly joined_names: List<Text> = [],
 }
@@ -96,9 +96,37 @@ pub fn Renaming.new(texts: [Str], heading: Size) -> Renaming {
   Renaming { heading, jumps, old_name, latest_name: old_name, other_names: Frozen.of(other_names) }
 }
 
+// Returns which of these new rows is still the heading that this text was, if one is. None is if a
+// joined jump comes free among them, since that has yet to follow.
+pub fn Renaming.find_intact(self, heading_text: Str, added: [Str]) -> Size? {
+  if added.any(text => @joined_jumps.has(text.trim())) { return none }
+  added.find_where(text => text == heading_text or heading_name(text) == @latest_name)
+}
+
+// Returns the same change, once `added` has replaced these texts from `start` up to `end`, with the
+// heading in `added[at]`. That may run jumps into the heading's row, or split them off it.
+pub fn Renaming.after_replacing(
+  self,
+  texts: [Str],
+  start: Size,
+  end: Size,
+  added: [Str],
+  at: Size,
+) -> Renaming {
+  var before = copy self
+  for (row, text) in [(start, added[0]), (end - 1, added[added.size - 1])] {
+    if text.contains(texts[row].trim()) { before.note_joined(row, texts[row]) }
+  }
+
+  now = texts[..start] + added + texts[end..]
+  var moved = before.after_splice(start, end, added.size, now, start + at)
+  for offset, text in added { moved.note_split_off(start + offset, text) }
+  moved
+}
+
 // Returns the same change, once `added` rows have replaced those from `start` up to `end`, and left
 // the heading on this row of these texts.
-pub fn Renaming.after_splice(
+fn Renaming.after_splice(
   self,
   start: Size,
   end: Size,
@@ -124,12 +152,12 @@ pub fn Renaming.after_splice(
 }
 
 // Notes that this row, whose text is kept, is about to be run into the heading's.
-pub fn Renaming.note_joined(edit self, row: Size, text: Str) {
+fn Renaming.note_joined(edit self, row: Size, text: Str) {
   if @jumps.has(row) { @joined_jumps.push(text.trim()) }
 }
 
 // If this row is one of the joined jumps, and has been split off, it follows the heading again.
-pub fn Renaming.note_split_off(edit self, row: Size, text: Str) {
+fn Renaming.note_split_off(edit self, row: Size, text: Str) {
   if row == @heading { return }
   at = @joined_jumps.find_where(jump => jump == text.trim()) else return
   @joined_jumps.remove(at)

@@ -182,65 +182,59 @@ pub fn Editor.rename_passage(edit self, heading: Size, name: Str) -> ignorable B
   has_jumps
 }
 
+// What an edit that adds or removes a line break leaves of the headings in its rows. `at` is a
+// position among the lines that it makes.
+type Remains =
+  // Only the lines around the heading are edited, which ends its change.
+  | intact(Renaming, at: Size)
+  | retyped(Renaming, at: Size)
+  // Two headings are on one row, which is then no heading.
+  | run_together(names: List<Text>)
+  // None is left, or two are and each is still in a line of its own, or they make one name.
+  | nothing_to_follow
+
 // Makes an edit that adds or removes a line break. That can retype a heading or write one too.
 fn Editor.replace_rows(edit self, range: Range, lines: [Line]) {
   (start, end) = (range.from.row, range.to.row + 1)
-  var old_names = @document.lines[start..end].filter_map(line => heading_name(line.text))
-  if @renaming is some(renaming) and start <= renaming.heading < end {
-    old_names += renaming.joined_names
-  }
-
-  bottom = lines.size - 1
-
-  headings = @surviving_headings(range, bottom)
-  if headings is [(renaming, edge)] {
-    frees_jump = lines.any(line => renaming.joined_jumps.has(line.text.trim()))
-    intact = lines.find_where(line => {
-      not frees_jump
-        and (line.text == @text(renaming.heading)
-          or heading_name(line.text) == renaming.latest_name)
-    })
-
-    if intact is some(at) {
-      // Only the lines around the heading are edited, which ends its change.
-      @update_jumps(renaming, lines[at].text)
-      @splice(start, end, lines)
-    } else {
-      @retype_across_rows(renaming, start, end, lines, edge)
-    }
-
-    if (intact else edge) == bottom { return }
-  } else {
-    @splice(start, end, lines)
-  }
+  added = lines.map(line => line.text[..])
+  remains = @remains_after(range, added)
 
   // The caret ends up on the bottom line, so the writer may go on with a new heading there.
-  if heading_name(lines[bottom].text) is some(name) {
-    if not old_names.has(name) { @note_written(start + bottom) }
-  } else if headings.size == 2 and bottom == 0 {
-    @renaming = Renaming.of_joined(start, headings.filter_map(((each, _)) => each.latest_name))
+  bottom = lines.size - 1
+  has_new_heading = not (remains is :intact(_, at) | :retyped(_, at) and at == bottom)
+    and heading_name(added[bottom]) is some(name)
+    and not @has_heading_in(start, end, name)
+
+  match remains {
+    :intact(renaming, at) => {
+      @update_jumps(renaming, added[at])
+      @splice(start, end, lines)
+    }
+    :retyped(renaming, at) => {
+      moved = renaming.after_replacing(@document.texts(), start, end, added, at)
+      @splice(start, end, lines, renaming)
+      @update_jumps(moved, added[at])
+    }
+    :run_together(names) => {
+      @splice(start, end, lines)
+      @renaming = Renaming.of_joined(start, names)
+    }
+    :nothing_to_follow => @splice(start, end, lines)
   }
+
+  if has_new_heading { @note_written(start + bottom) }
 }
 
-// Replaces the rows from `start` up to `end`, and goes on with the heading's change in
-// `lines[edge]`.
-fn Editor.retype_across_rows(
-  edit self,
-  renaming: Renaming,
-  start: Size,
-  end: Size,
-  lines: [Line],
-  edge: Size,
-) {
-  var noted = copy renaming
-  for (row, at) in [(start, 0), (end - 1, lines.size - 1)] {
-    if lines[at].text.contains(@text(row).trim()) { noted.note_joined(row, @text(row)) }
+fn Editor.remains_after(self, range: Range, added: [Str]) -> Remains {
+  match @surviving_headings(range, added.size - 1) {
+    [(renaming, edge)] => match renaming.find_intact(@text(renaming.heading), added) {
+      some(at) => :intact(renaming, at)
+      none => :retyped(renaming, edge)
+    }
+    [(upper, _), (lower, _)] if added is [text] and heading_name(text) is none =>
+      :run_together([upper, lower].filter_map(renaming => renaming.latest_name))
+    else => :nothing_to_follow
   }
-
-  @splice(start, end, lines, renaming)
-  var moved = noted.after_splice(start, end, lines.size, @document.texts(), start + edge)
-  for at, line in lines { moved.note_split_off(start + at, line.text) }
-  @update_jumps(moved, lines[edge].text)
 }
 
 // Returns the change of each heading that replacing the range leaves some of, and whether that's
@@ -259,4 +253,12 @@ fn Editor.surviving_headings(self, range: Range, bottom: Size) -> List<(Renaming
   edges
     .filter_map(((row, edge)) => (try @renaming_of(row), edge))
     .filter(((renaming, _)) => renaming.latest_name is not none)
+}
+
+// One that's run together with another counts too.
+fn Editor.has_heading_in(self, start: Size, end: Size, name: Str) -> Bool {
+  @document.lines[start..end].any(line => heading_name(line.text) == name)
+    or (@renaming is some(renaming)
+      and start <= renaming.heading < end
+      and renaming.joined_names.has(name))
 }
