@@ -1,7 +1,7 @@
 // Suggests the names that could finish what's being typed.
 import unicode
 import ./outline { Outline }
-import ./syntax { arrow, end_name, is_name_char, past_spaces }
+import ./syntax { arrow, end_name, is_name_char, past_spaces, past_typed_conditions }
 
 // Each candidate would replace the bytes of the line from `start` up to `end`.
 pub data Completion { start: Size, end: Size, candidates: List<Text> } where candidates.size > 0
@@ -18,23 +18,9 @@ pub fn at(outline: Outline, line: Str, offset: Size) -> Completion? {
   }
 
   // A speaker's name can be several words.
-  :closed(name) = past_conditions(line[..offset]) else return none
+  :closed(name) = past_typed_conditions(line[..offset]) else return none
   if name.is_empty() or name.has(':') or not rest.is_empty() or after.has(':') { return none }
   matching(speakers(outline), name, offset - name.size, offset)
-}
-
-// What's typed so far ends inside a condition, or has this text after its last one.
-type Conditions = open(inside: Str) | closed(rest: Str)
-
-fn past_conditions(typed: Str) -> Conditions {
-  var text = typed.trim_start(), is_first = true
-  while past_spaces(text).strip_prefix("[") is some(opened)
-      and (is_first or past_spaces(opened).is_empty() or syntax.opens_condition(text)) {
-    (_, some(rest)) = opened.cut(']') else return :open(opened)
-    (text, is_first) = (rest.trim_start(), false)
-  }
-
-  :closed(text)
 }
 
 // Only other names come between a name and the end of its condition or line. Anything else means
@@ -45,13 +31,13 @@ fn can_follow_name(text: Str) -> Bool {
 
 // Returns the words that can come after this start of a line, or none if it isn't a place for one.
 fn names_after(outline: Outline, lead: Str) -> List<Text>? {
-  text = match past_conditions(lead) {
+  text = match past_typed_conditions(lead) {
     :open(inside) => return words_in_condition(outline, inside)
     :closed(rest) => rest
   }
 
   if past_spaces(text).strip_prefix("*") is some(starred)
-      and past_conditions(starred) is :open(inside) {
+      and past_typed_conditions(starred) is :open(inside) {
     return words_in_condition(outline, inside)
   }
 

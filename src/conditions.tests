@@ -9,7 +9,7 @@ import ./outline { Outline }
 import ./play { Playthrough }
 import ./script_file
 import ./sheet
-import ./syntax
+import ./syntax { Typed }
 
 // The first of these rows is row 4, on line 5. There, `met` is true and `paid` is false.
 fn after_meeting(rows: [Str]) -> Document {
@@ -201,4 +201,24 @@ test "other brackets after the conditions are words" {
   expect syntax.parse("{lead} {aside} Ann: Hi").statement == :speech("{aside} Ann", "Hi")
   expect syntax.parse("* {lead} {aside} Go -> END").statement == :choice("{aside} Go", "END")
   expect Outline.new(after_meeting(["* {lead} {aside} Go -> END"]).texts()).mistakes.is_empty()
+}
+
+test "the scans of a line's conditions differ just as their jobs do" {
+  (line, is_read, words, typed) = each(
+    ("[if a] [if b] A: Hi", true, "A: Hi", Typed.closed("A: Hi")),
+    ("[if a] [sighs] A: Hi", true, "[sighs] A: Hi", Typed.closed("[sighs] A: Hi")),
+    ("[sighs] A: Hi", false, "[sighs] A: Hi", Typed.closed("A: Hi")),
+    ("\u{a0}[sighs] A: Hi", true, "\u{a0}[sighs] A: Hi", Typed.closed("A: Hi")),
+    ("[if a] [if a or b] A: Hi", false, "[if a or b] A: Hi", Typed.closed("A: Hi")),
+    ("[if a] [if b", false, "[if b", Typed.open("if b")),
+    ("[if a] [", false, "[", Typed.open("")),
+  )
+  expect (syntax.parse(line).statement is not :malformed(_)) == is_read
+  expect line[syntax.words_start(line)..] == words
+  expect syntax.past_typed_conditions(line) == typed
+}
+
+test "a wide space before a star is only skipped on the way to a condition" {
+  expect syntax.parse("\u{3000}* [if met] Go -> END").statement == :choice("Go", "END")
+  expect syntax.parse("\u{3000}* Go -> END").statement == :malformed(:no_speaker)
 }

@@ -98,11 +98,8 @@ fn highlight(text: Str, line: Parsed) -> List<StyledRange> {
   }
 
   if not line.tests.is_empty() {
-    ranges.push(StyledRange {
-      start: text.cut('[').0.size,
-      end: text.cut(']').0.size + 1,
-      style: styles.fact,
-    })
+    (start, end) = syntax.first_condition(text)
+    ranges.push(StyledRange { start, end, style: styles.fact })
   }
 
   ranges

@@ -1,5 +1,5 @@
 // Reads one line of a script. What a line says never depends on the lines around it.
-part proofs/entries, proofs/spaces, proofs/syntax
+part conditions, proofs/entries, proofs/spaces, proofs/syntax
 
 import unicode
 
@@ -78,124 +78,15 @@ fn read_fact_name(text: Str) -> Text {
   name
 }
 
-// `unicode.words` would split at them all, but it isn't proved to return, which a rename relies on.
-fn with_ordinary_spaces(text: Str) -> Text {
-  claim result.size <= text.size
-
-  var spaced = ""
-  for c in text.chars {
-    invariant spaced.size + _rest.size <= text.size
-
-    spaced.push_char(if c.is_space() { ' ' } else { c })
-  }
-
-  spaced
-}
-
-fn read_tests(condition: Str) -> List<Test> {
-  claim if succeeds { 0 < result.size <= condition.size }
-
-  spaced = with_ordinary_spaces(condition)
-  words = spaced.words().list()
-  if words.first() != "if" { fail Flaw.bad_condition }
-
-  var tests = List<Test>()
-  for part in words[1..].split_where(word => word == "and") {
-    tests.push(match part {
-      ["not", name] => Test { fact: read_fact_name(name), value: false }
-      [name] => Test { fact: read_fact_name(name), value: true }
-      else => fail Flaw.bad_condition
-    })
-  }
-
-  tests
-}
-
-// Returns the tests of any condition that begins the text, and the rest of the text.
-fn read_condition(text: Str) -> (List<Test>, Str) {
-  start = if opens_condition(text) { past_spaces(text) } else { text }
-  opened = start.strip_prefix("[") else return ([], text)
-  (inside, some(rest)) = opened.cut(']') else fail Flaw.bad_condition
-  (read_tests(inside), rest.trim())
-}
-
-// The first bracket has to be a condition, but a later one may be words, such as [sighs].
-fn read_conditions(text: Str) -> (List<Test>, Str) {
-  claim succeeds == has_good_conditions(text)
-  claim if succeeds { result.0.size + result.1.size <= text.size }
-  claim if succeeds {
-    result.0 == tests_in(text) and result.1 == after_conditions(text)
-  }
-
-  var tests = List<Test>(), rest = text
-  loop {
-    invariant tests.size + rest.size <= text.size
-    invariant has_good_conditions(text) == has_good_conditions(rest)
-    invariant tests_in(text) == tests + tests_in(rest)
-    invariant after_conditions(text) == after_conditions(rest)
-    decreases rest.size
-
-    (more, after) = read_condition(rest)
-    tests += more
-    if not opens_condition(after) { return (tests, after) }
-    rest = after
-  }
-}
-
-// In a condition, and on the way to one, every Unicode space counts as an ordinary one. Elsewhere
-// the others may be part of the words, so `trim` leaves them.
-pub fn past_spaces(text: Str) -> Str {
-  claim result == text.bytes[spaces_size(text)..]
-
-  var rest = text
-  loop {
-    invariant spaces_size(text) == text.size - rest.size + spaces_size(rest)
-    decreases rest.size
-
-    var after = rest
-    if not (after.next_char() is some(c) and c.is_space()) { return rest }
-    rest = after
-  }
-}
-
-// Returns whether the text begins with a bracket and the word `if`, however that's spaced and
-// however it goes on.
-pub fn opens_condition(text: Str) -> Bool {
-  claim result == begins_with_if(text)
-
-  past_spaces(text).strip_prefix("[") is some(inside)
-    and past_spaces(inside).strip_prefix("if") is some(rest)
-    and (rest.is_empty() or past_spaces(rest).size < rest.size)
-}
-
-// Returns what follows a choice's star.
+// Returns what follows a choice's star. A no-break or wide space in front of the star is skipped
+// only if a condition follows it, since only then is that space on the way to one. Otherwise it
+// belongs to the line's words, and the line isn't a choice.
 fn past_star(text: Str) -> Str? {
   starred = try past_spaces(text).strip_prefix("*")
   if text.starts_with("*") or opens_condition(starred) { starred } else { none }
 }
 
-pub fn mentions_condition(text: Str) -> Bool {
-  claim result == holds_condition(text)
-
-  for at, byte in text.bytes {
-    if byte == '[' and opens_condition(text[at..]) { return true }
-  }
-
-  false
-}
-
 fn mentions_tag(text: Str) -> Bool { text.contains(tag) or text.contains(counter) }
-
-// Returns the offset at which a line goes on after its indentation and any conditions.
-pub fn words_start(line: Str) -> Size {
-  var text = line.trim_start()
-  while has_condition(text) and text.cut(']').1 is some(rest) { text = rest.trim_start() }
-  line.size - text.size
-}
-
-fn has_condition(text: Str) -> Bool {
-  (not read_condition(text).0.is_empty()) catch _ { false }
-}
 
 fn read_command(text: Str) -> Statement {
   if text.trim().strip_prefix("entry") is some(name)
