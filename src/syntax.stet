@@ -1,5 +1,5 @@
 // Reads one line of a script. What a line says never depends on the lines around it.
-part conditions, proofs/entries, proofs/spaces, proofs/syntax
+part conditions, proofs/entries, proofs/spaces, proofs/syntax, proofs/twins
 
 import unicode
 

@@ -1,84 +1,6 @@
 // Why an entry whose last word is replaced reads as the same entry with the new name.
 part of syntax
 
-// The two are the same up to a tilde, after which they have these two endings.
-spec fn share_tilde(one: [u8], other: [u8], ending: [u8], new_ending: [u8]) -> Bool {
-  at = one.size - ending.size
-  at >= 1
-    and one[at - 1] == '~'
-    and one[at..] == ending
-    and other == one[..at] + new_ending
-    and is_trimmed_at_end(ending)
-    and is_trimmed_at_end(new_ending)
-}
-
-spec fn is_suffix(text: [u8], ending: [u8]) -> Bool {
-  ending.size <= text.size and text[text.size - ending.size..] == ending
-}
-
-proof fn trim_leaves_suffix(text: [u8]) {
-  claim if is_trimmed_at_end(text) { is_suffix(text, text.trim()) }
-}
-
-proof fn conditions_leave_suffix(text: Str) {
-  claim if is_trimmed_at_end(text) { is_suffix(text, after_conditions(text)) }
-  decreases text.size
-
-  if text.bytes[bracket_at(text)..].strip_prefix("[") is some(opened)
-      and opened.cut(']').1 is some(closed) {
-    trim_leaves_suffix(closed)
-  }
-
-  if read_condition(text) returns (_, rest) and opens_condition(rest) {
-    conditions_leave_suffix(rest)
-  }
-}
-
-proof fn trimmed_share_tilde(one: [u8], other: [u8], ending: [u8], new_ending: [u8]) {
-  require share_tilde(one, other, ending, new_ending)
-  claim share_tilde(one.trim(), other.trim(), ending, new_ending)
-}
-
-proof fn same_condition(one: Str, other: Str, ending: [u8], new_ending: [u8]) {
-  require share_tilde(one, other, ending, new_ending)
-  claim if read_condition(one) returns (tests, rest) and rest.size > ending.size {
-    read_condition(other) returns (new_tests, new_rest)
-      and new_tests == tests
-      and share_tilde(rest, new_rest, ending, new_ending)
-  }
-
-  same_opening(one, other, one.size - ending.size - 1)
-  start = bracket_at(one) + 1
-  if one.bytes[start - 1] == '['
-      and one.bytes[start..].find(']') is some(close)
-      and start + close + 1 < one.size - ending.size {
-    prove other.bytes[start..].find(']') == close
-    prove other.bytes[start..][..close] == one.bytes[start..][..close]
-    end = start + close + 1
-    trimmed_share_tilde(one.bytes[end..], other.bytes[end..], ending, new_ending)
-  }
-}
-
-proof fn same_conditions(one: Str, other: Str, ending: [u8], new_ending: [u8]) {
-  require share_tilde(one, other, ending, new_ending)
-  claim if has_good_conditions(one) and after_conditions(one).size > ending.size {
-    has_good_conditions(other)
-      and tests_in(other) == tests_in(one)
-      and share_tilde(after_conditions(one), after_conditions(other), ending, new_ending)
-  }
-
-  decreases one.size
-
-  same_condition(one, other, ending, new_ending)
-  if read_condition(one) returns (_, rest) {
-    conditions_leave_suffix(rest)
-    if rest.size > ending.size and read_condition(other) returns (_, new_rest) {
-      same_opening(rest, new_rest, rest.size - ending.size - 1)
-      if opens_condition(rest) { same_conditions(rest, new_rest, ending, new_ending) }
-    }
-  }
-}
-
 spec fn is_last_word(text: [u8], word: [u8]) -> Bool {
   word.size < text.size and is_suffix(text, word) and is_gap(text[text.size - word.size - 1])
 }
@@ -122,7 +44,7 @@ proof fn entry_ends_with_name(line: Str) {
   }
 }
 
-proof fn same_entry(one: Str, other: Str, old_name: Str, name: Str) {
+proof fn twin_entries(one: Str, other: Str, old_name: Str, name: Str) {
   require is_last_word(one.trim(), old_name), is_passage_name(name)
   require other.trim() == one.trim().bytes[..one.trim().size - old_name.size] + name
   claim if read_line(one) returns before
@@ -138,7 +60,7 @@ proof fn same_entry(one: Str, other: Str, old_name: Str, name: Str) {
       and target == old_name {
     entry_is_spelled(command)
     name_is_plain(name)
-    same_conditions(
+    twin_conditions(
       one.trim(),
       other.trim(),
       command,
@@ -161,7 +83,7 @@ pub proof fn renamed_entry_leads_to_name(before: Str, now: Str, name: Str) {
     entry_ends_with_name(before)
     name_is_plain(old_name)
     last_word_is_replaced(before, now, old_name, name)
-    same_entry(before, now, old_name, name)
+    twin_entries(before, now, old_name, name)
   }
 }
 

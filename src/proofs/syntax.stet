@@ -1,4 +1,5 @@
-// Why a line whose name is replaced reads as the same line with the new name.
+// Why a jump, a choice or a heading whose name is replaced reads as the same line with the new
+// name.
 part of syntax
 
 // It has none of the bytes by which a line is taken apart.
@@ -29,121 +30,40 @@ proof fn name_is_plain(name: Str) {
   }
 }
 
-// The two are the same up to their last arrows, after which they have these two endings.
-spec fn share_stem(one: [u8], other: [u8], ending: [u8], new_ending: [u8]) -> Bool {
-  at = one.size - ending.size
-  at >= 2
-    and one[at - 2] == '-'
-    and one[at - 1] == '>'
-    and one[at..] == ending
-    and other == one[..at] + new_ending
-    and has_no_arrow(ending)
-    and has_no_arrow(new_ending)
-}
-
 spec fn has_no_arrow(text: [u8]) -> Bool {
   every at in 1..text.size { text[at - 1] != '-' or text[at] != '>' }
 }
 
-spec fn is_trimmed_at_end(text: [u8]) -> Bool { text.size == 0 or not is_gap(text[text.size - 1]) }
-
-spec fn are_twins(one: [u8], other: [u8], ending: [u8], new_ending: [u8]) -> Bool {
-  share_stem(one, other, ending, new_ending)
-    and is_trimmed_at_end(ending)
-    and is_trimmed_at_end(new_ending)
+// They're twins whose endings are what follows their last arrows.
+spec fn are_arrow_twins(one: [u8], other: [u8], ending: [u8], new_ending: [u8]) -> Bool {
+  at = one.size - ending.size
+  are_twins(one, other, ending, new_ending)
+    and at >= 2
+    and one[at - 2] == '-'
+    and one[at - 1] == '>'
+    and has_no_arrow(ending)
+    and has_no_arrow(new_ending)
 }
 
-// Trimming takes off just the gaps at each end.
-proof fn trims_to(text: [u8], start: Int, end: Int) {
-  require 0 <= start < end <= text.size, not is_gap(text[start]), not is_gap(text[end - 1])
-  require every at in 0..text.size { start <= at < end or is_gap(text[at]) }
-  claim text.trim() == text[start..end]
-}
-
-proof fn trimmed_twins(one: [u8], other: [u8], ending: [u8], new_ending: [u8]) {
-  require are_twins(one, other, ending, new_ending)
-  claim are_twins(one.trim(), other.trim(), ending, new_ending)
-}
-
-proof fn trim_adds_no_arrow(text: [u8]) {
-  claim if has_no_arrow(text) { has_no_arrow(text.trim()) }
-}
-
-proof fn twin_condition(one: Str, other: Str, ending: [u8], new_ending: [u8]) {
-  require are_twins(one, other, ending, new_ending)
-  claim if read_condition(one) returns (tests, rest) and not has_no_arrow(rest) {
-    read_condition(other) returns (new_tests, new_rest)
-      and new_tests == tests
-      and are_twins(rest, new_rest, ending, new_ending)
-  }
-
-  same_opening(one, other, one.size - ending.size - 1)
-  start = bracket_at(one) + 1
-  if one.bytes[start - 1] == '[' and one.bytes[start..].find(']') is some(close) {
-    end = start + close + 1
-    trim_adds_no_arrow(one.bytes[end..])
-    if end <= one.size - ending.size - 2 {
-      prove other.bytes[start..].find(']') == close
-      prove other.bytes[start..][..close] == one.bytes[start..][..close]
-      trimmed_twins(one.bytes[end..], other.bytes[end..], ending, new_ending)
-    } else {
-      prove has_no_arrow(one.bytes[end..])
-    }
-  }
-}
-
-// These three say what `read_conditions` does, a condition at a time.
-spec fn has_good_conditions(text: Str) -> Bool {
-  decreases text.size
-
-  read_condition(text) returns (_, rest)
-    and (not opens_condition(rest) or has_good_conditions(rest))
-}
-
-spec fn tests_in(text: Str) -> [Test] {
-  decreases text.size
-
-  if read_condition(text) returns (tests, rest) {
-    if opens_condition(rest) { tests + tests_in(rest) } else { tests }
-  } else {
-    []
-  }
-}
-
-spec fn after_conditions(text: Str) -> Str {
-  decreases text.size
-
-  if read_condition(text) returns (_, rest) {
-    if opens_condition(rest) { after_conditions(rest) } else { rest }
-  } else {
-    text
-  }
-}
-
-proof fn twin_conditions(one: Str, other: Str, ending: [u8], new_ending: [u8]) {
-  require are_twins(one, other, ending, new_ending)
+// If an arrow is left after the conditions, then the last one is.
+proof fn conditions_leave_arrow(one: Str, other: Str, ending: [u8], new_ending: [u8]) {
+  require are_arrow_twins(one, other, ending, new_ending)
   claim if has_good_conditions(one) and not has_no_arrow(after_conditions(one)) {
     has_good_conditions(other)
       and tests_in(other) == tests_in(one)
-      and are_twins(after_conditions(one), after_conditions(other), ending, new_ending)
+      and are_arrow_twins(after_conditions(one), after_conditions(other), ending, new_ending)
   }
 
-  decreases one.size
-
-  twin_condition(one, other, ending, new_ending)
-  if read_condition(one) returns (_, rest) {
-    rest_adds_no_arrow(rest)
-    if not has_no_arrow(rest) and read_condition(other) returns (_, new_rest) {
-      same_opening(rest, new_rest, rest.size - ending.size - 1)
-      if opens_condition(rest) { twin_conditions(rest, new_rest, ending, new_ending) }
-    }
-  }
+  conditions_leave_suffix(one)
+  twin_conditions(one, other, ending, new_ending)
+  prove has_no_arrow(after_conditions(one)) or after_conditions(one).size >= ending.size + 2
 }
 
 proof fn twin_stars(one: Str, other: Str, ending: [u8], new_ending: [u8]) {
-  require are_twins(one, other, ending, new_ending)
+  require are_arrow_twins(one, other, ending, new_ending)
   claim if past_star(one) is some(starred) {
-    past_star(other) is some(new_starred) and are_twins(starred, new_starred, ending, new_ending)
+    past_star(other) is some(new_starred)
+      and are_arrow_twins(starred, new_starred, ending, new_ending)
   } else {
     past_star(other) is none
   }
@@ -169,7 +89,7 @@ proof fn cut_at_last_arrow(text: Str, at: Int) {
 }
 
 proof fn twin_choices(one: Str, other: Str, ending: [u8], new_ending: [u8], name: Str) {
-  require are_twins(one, other, ending, new_ending), is_name(name), new_ending.trim() == name
+  require are_arrow_twins(one, other, ending, new_ending), is_name(name), new_ending.trim() == name
   claim if read_choice(one) returns :choice(words, _) {
     read_choice(other) returns :choice(new_words, target) and new_words == words and target == name
   }
@@ -180,7 +100,7 @@ proof fn twin_choices(one: Str, other: Str, ending: [u8], new_ending: [u8], name
 }
 
 proof fn twin_jumps(one: Str, other: Str, ending: [u8], new_ending: [u8], name: Str) {
-  require are_twins(one, other, ending, new_ending), is_name(name), new_ending.trim() == name
+  require are_arrow_twins(one, other, ending, new_ending), is_name(name), new_ending.trim() == name
   claim if read_statement(one) returns :jump(_) {
     read_statement(other) returns :jump(target) and target == name
   }
@@ -192,25 +112,25 @@ proof fn twin_jumps(one: Str, other: Str, ending: [u8], new_ending: [u8], name: 
 }
 
 proof fn twin_lines(one: Str, other: Str, ending: [u8], new_ending: [u8], name: Str) {
-  require are_twins(one.trim(), other.trim(), ending, new_ending),
+  require are_arrow_twins(one.trim(), other.trim(), ending, new_ending),
     is_name(name),
     new_ending.trim() == name
   claim if read_line(one) returns before and before.statement is :jump(_) | :choice(_, _) {
     read_line(other) returns now and is_redirected(before, now, name)
   }
 
-  twin_conditions(one.trim(), other.trim(), ending, new_ending)
+  conditions_leave_arrow(one.trim(), other.trim(), ending, new_ending)
   if read_conditions(one.trim()) returns (_, text) {
     if past_star(text) is some(starred) {
       if read_conditions(starred.trim()) returns (_, choice) and read_choice(choice) returns _ {
         prove not has_no_arrow(choice)
-        rest_adds_no_arrow(starred.trim())
+        conditions_leave_suffix(starred.trim())
         prove not has_no_arrow(text)
         if read_conditions(other.trim()) returns (_, new_text) {
           twin_stars(text, new_text, ending, new_ending)
           if past_star(new_text) is some(new_starred) {
             trimmed_twins(starred, new_starred, ending, new_ending)
-            twin_conditions(starred.trim(), new_starred.trim(), ending, new_ending)
+            conditions_leave_arrow(starred.trim(), new_starred.trim(), ending, new_ending)
             if read_conditions(new_starred.trim()) returns (_, new_choice) {
               twin_choices(choice, new_choice, ending, new_ending, name)
             }
@@ -224,13 +144,6 @@ proof fn twin_lines(one: Str, other: Str, ending: [u8], new_ending: [u8], name: 
       }
     }
   }
-}
-
-proof fn rest_adds_no_arrow(text: Str) {
-  claim if has_no_arrow(text) { has_no_arrow(after_conditions(text)) }
-  decreases text.size
-
-  if read_condition(text) returns (_, rest) and opens_condition(rest) { rest_adds_no_arrow(rest) }
 }
 
 pub proof fn renamed_jump_leads_to_name(before: Str, now: Str, name: Str) {
@@ -274,7 +187,7 @@ proof fn renamed_are_twins(
   require not is_gap(before[end - 1]),
     is_plain(name),
     now == before[..start] + name + before[stop..]
-  claim are_twins(before.trim(), now.trim(), before[at..end], before[at..start] + name)
+  claim are_arrow_twins(before.trim(), now.trim(), before[at..end], before[at..start] + name)
   claim (before[at..start] + name).trim() == name
 
   first = before.find_where(byte => not is_gap(byte)) else 0
