@@ -57,11 +57,11 @@ fn Paths.new(take chart: Chart, earlier: Frozen<Search>?) -> Paths {
   Paths { chart, search: Frozen.of(Search { traps: traps.find(found), reach: found }) }
 }
 
-// Returns the choices that lead from the start to this visit.
-pub fn Paths.choices_to(self, visit: Size) -> List<Event> {
+// Returns the picks that lead from the start to this visit.
+pub fn Paths.picks_to(self, visit: Size) -> List<Event> {
   claim lead_to(@chart, result, @search.reach.visits[visit].state)
 
-  @chart.choices_along(@search.reach.route(visit))
+  @chart.picks_along(@search.reach.route(visit))
 }
 
 pub type Analysis {
@@ -180,7 +180,7 @@ spec fn has_every_running_out(findings: [List<Finding>], chart: Chart, count: In
 }
 
 spec fn has_every_trap(findings: [List<Finding>], paths: Paths, count: Int) -> Bool {
-  every at, trap in paths.search.traps.entrances {
+  every at, trap in paths.search.traps.earliest {
     if at < count {
       paths.search.reach.visits.get(trap.visit) is some(made)
         and shows_trap(findings, paths.chart, made.state.fork, trap.way)
@@ -190,7 +190,7 @@ spec fn has_every_trap(findings: [List<Finding>], paths: Paths, count: Int) -> B
 
 spec fn has_every_dead_end(findings: [List<Finding>], paths: Paths) -> Bool {
   has_every_running_out(findings, paths.chart, paths.chart.sites.size)
-    and has_every_trap(findings, paths, paths.search.traps.entrances.size)
+    and has_every_trap(findings, paths, paths.search.traps.earliest.size)
     and (can_stop(paths.chart.forks, flow.start) or shows_endless_story(findings))
 }
 
@@ -248,7 +248,7 @@ fn mark_dead_ends(outline: Outline, paths: Paths, edit findings: List<List<Findi
   }
 
   // Only a menu can hold a trap, so each one is a choice or the start of a conversation.
-  for done, trap in search.traps.entrances {
+  for done, trap in search.traps.earliest {
     invariant has_every_running_out(findings, paths.chart, paths.chart.sites.size)
     invariant has_every_trap(findings, paths, done)
 
@@ -292,40 +292,40 @@ pub fn Analysis.is_between_conversations(self, row: Size) -> Bool {
   }
 }
 
-// Returns some choices that get a player to this row, or none if it isn't reachable.
+// Returns some picks that get a player to this row, or none if it isn't reachable.
 pub fn Analysis.route_to(self, row: Size) -> List<Event>? {
   claim (result is not none) == (@paths is some(known) and is_played(known.chart, row))
-  claim if result is some(choices) {
+  claim if result is some(picks) {
     @paths is some(known)
       and known.chart.points[row] is some(point)
-      and any state: State { lead_to(known.chart, choices, state) and point.admits(state) }
+      and any state: State { lead_to(known.chart, picks, state) and point.admits(state) }
   }
 
   paths = try @paths
-  paths.choices_to(try paths.search.reach.first_visit(try paths.chart.points[row]))
+  paths.picks_to(try paths.search.reach.first_visit(try paths.chart.points[row]))
 }
 
-// Returns some choices that run into the dead end that was found at this row.
+// Returns some picks that run into the dead end that was found at this row.
 pub fn Analysis.route_into(self, row: Size, finding: Finding) -> List<Event>? {
   claim if @findings.get(row) is some(marks) and marks.has(finding) and @paths is some(known) {
     match finding {
-      :falls_off(_) => result is some(choices) and any state: State {
-        lead_to(known.chart, choices, state) and runs_out_at(known.chart, state, row)
+      :falls_off(_) => result is some(picks) and any state: State {
+        lead_to(known.chart, picks, state) and runs_out_at(known.chart, state, row)
       }
-      :trap(_) => result is some(choices) and any state: State {
-        lead_to(known.chart, choices, state) and not can_stop(known.chart.forks, state)
+      :trap(_) => result is some(picks) and any state: State {
+        lead_to(known.chart, picks, state) and not can_stop(known.chart.forks, state)
       }
       else => result is none
     }
   }
 
   match finding {
-    :falls_off(visit) => (try @paths).choices_to(visit)
+    :falls_off(visit) => (try @paths).picks_to(visit)
     :trap(visit) => {
       paths = try @paths
       site = paths.chart.sites[paths.search.reach.visits[visit].state.fork]
       way = site.exits.find(row) else panic("a trap is marked at its exit")
-      paths.chart.choices_along(paths.search.reach.route(visit) + [way])
+      paths.chart.picks_along(paths.search.reach.route(visit) + [way])
     }
     else => none
   }

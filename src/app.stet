@@ -13,7 +13,7 @@ import ./viewport { Viewport }
 
 pub data Suggestions { completion: Completion, selected: Size = 0 }
 
-// `selected` is a position among the choices on offer.
+// `selected` is a position among the playthrough's offers.
 pub data Game { playthrough: Playthrough, selected: Size = 0 }
 
 // When play begins at an entry, that's selected, since it may be far down a long list.
@@ -21,7 +21,7 @@ pub fn Game.reset_selection(edit self, outline: Outline, chart: Chart) {
   row = @playthrough.row
   @selected = if @playthrough.transcript.is_empty()
       and outline.lines[row].statement is :entry(_)
-      and @playthrough.choices(chart).find(row) is some(position) {
+      and @playthrough.offers(chart).find(row) is some(position) {
     position
   } else {
     0

@@ -108,10 +108,10 @@ pub fn Chart.of(outline: Outline) -> Chart? {
 
   has_entries = outline.has_entries()
   starts_between = has_entries or (outline.game_facts.size > 0 and outline.passages.size > 0)
-  var draft = Draft {}, entrances = Map<Text, Size>(), row: Size = 0
+  var draft = Draft {}, first_forks = Map<Text, Size>(), row: Size = 0
   while row < outline.lines.size {
     if outline.lines[row].statement is :passage(name) {
-      _ = entrances.get_or_insert(name, draft.forks.size)
+      _ = first_forks.get_or_insert(name, draft.forks.size)
       draft.add_passage(outline, row)
     } else if outline.is_playable(row) {
       condition = condition_of(outline, outline.lines[row].tests)
@@ -124,13 +124,13 @@ pub fn Chart.of(outline: Outline) -> Chart? {
   }
 
   if starts_between {
-    draft.add_between(outline, entrances)
+    draft.add_between(outline, first_forks)
   } else {
-    draft.forks[flow.start.fork].fallback = entrances.values().first()
+    draft.forks[flow.start.fork].fallback = first_forks.values().first()
   }
 
-  entrances[end_name] = if has_entries { between } else { ending }
-  draft.connect_jumps(outline, entrances)
+  first_forks[end_name] = if has_entries { between } else { ending }
+  draft.connect_jumps(outline, first_forks)
   Draft { forks, sites, points } = take draft
   Chart { forks, sites, points }
 }
@@ -214,7 +214,7 @@ fn Draft.add_exit(edit self, row: Size, exit: Exit) {
   @sites[@current()].exits.push(row)
 }
 
-fn Draft.add_between(edit self, outline: Outline, entrances: Map<Text, Size>) {
+fn Draft.add_between(edit self, outline: Outline, first_forks: Map<Text, Size>) {
   proved require is_drafted(self, @forks.size)
   claim is_drafted(self, @forks.size) and @points == old @points
 
@@ -229,7 +229,7 @@ fn Draft.add_between(edit self, outline: Outline, entrances: Map<Text, Size>) {
         to: nowhere,
         condition: condition_of(outline, line.tests),
       }
-      :passage(name) if row == stand_in => Exit { to: entrances[name] }
+      :passage(name) if row == stand_in => Exit { to: first_forks[name] }
       :game_fact(name) if outline.game_facts.get(name) == row => Exit {
         to: between,
         flips: bit_of(outline, name),
@@ -245,14 +245,14 @@ fn Draft.add_between(edit self, outline: Outline, entrances: Map<Text, Size>) {
   @sites[between] = site
 }
 
-fn Draft.connect_jumps(edit self, outline: Outline, entrances: Map<Text, Size>) {
+fn Draft.connect_jumps(edit self, outline: Outline, first_forks: Map<Text, Size>) {
   proved require is_drafted(self, @forks.size)
   claim is_drafted(self, @forks.size) and @points == old @points
 
   for fork, site in @sites {
     for way, row in site.exits {
       target = outline.lines[row].statement.target() else continue
-      if entrances.get(target) is some(entrance) { @forks[fork].exits[way].to = entrance }
+      if first_forks.get(target) is some(first) { @forks[fork].exits[way].to = first }
     }
   }
 }
@@ -272,19 +272,20 @@ fn condition_of(outline: Outline, tests: [Test]) -> Condition {
 // A row that's played, and the facts just after it.
 pub data Event { row: Size, facts: Facts }
 
-// A player who has made the first `made` of a list of choices.
+// A pick is anything that's taken from a menu: a choice, an entry or one of the game's flips. This
+// is a player who has made the first `made` of a list of them.
 pub spec data Follower { state: State, made: Int }
 
-// At a menu with a choice on offer, the player takes the next one on the list, which has to be on
+// At a menu with something on offer, the player makes the next pick on the list, which has to be on
 // offer too, and to leave the facts that the list says. Anywhere else the player has no say.
-pub spec fn move_on(chart: Chart, choices: [Event], player: Follower) -> Follower? {
+pub spec fn move_on(chart: Chart, picks: [Event], player: Follower) -> Follower? {
   exits = (try chart.forks.get(player.state.fork)).exits
   site = try chart.sites.get(player.state.fork)
   first_open = exits.find_where(exit => exit.condition.holds(player.state.facts))
   if site.is_menu and first_open is not none {
-    choice = try choices.get(player.made)
-    state = try step(chart.forks, player.state, try site.exits.find(choice.row))
-    if state.facts == choice.facts { Follower { state, made: player.made + 1 } } else { none }
+    pick = try picks.get(player.made)
+    state = try step(chart.forks, player.state, try site.exits.find(pick.row))
+    if state.facts == pick.facts { Follower { state, made: player.made + 1 } } else { none }
   } else {
     Follower {
       state: try step(chart.forks, player.state, first_open else exits.size),
@@ -293,39 +294,38 @@ pub spec fn move_on(chart: Chart, choices: [Event], player: Follower) -> Followe
   }
 }
 
-pub spec fn follow(chart: Chart, choices: [Event], moves: Int) -> Follower? {
+pub spec fn follow(chart: Chart, picks: [Event], moves: Int) -> Follower? {
   decreases max(moves, 0)
 
   if moves <= 0 { return Follower { state: flow.start, made: 0 } }
-  move_on(chart, choices, try follow(chart, choices, moves - 1))
+  move_on(chart, picks, try follow(chart, picks, moves - 1))
 }
 
-// A player who starts the story and makes these choices, and no others, comes to this state.
-pub spec fn lead_to(chart: Chart, choices: [Event], state: State) -> Bool {
+// A player who starts the story and makes these picks, and no others, comes to this state.
+pub spec fn lead_to(chart: Chart, picks: [Event], state: State) -> Bool {
   any moves: Steps {
-    follow(chart, choices, moves.count) == Follower { state, made: choices.size }
+    follow(chart, picks, moves.count) == Follower { state, made: picks.size }
   }
 }
 
-// Returns the choices that a player makes along this route. Starting a conversation counts as one,
-// and so does each change that the game makes.
-pub fn Chart.choices_along(self, route: [Size]) -> List<Event> {
+// Returns the picks that a player makes along this route.
+pub fn Chart.picks_along(self, route: [Size]) -> List<Event> {
   claim after(@forks, route) is some(state) and lead_to(self, result, state)
 
-  var choices = List<Event>(), state = flow.start
+  var picks = List<Event>(), state = flow.start
   for done, way in route {
     invariant after(@forks, route[..done]) == state
 
-    // A player who has just the choices so far keeps pace with the route.
-    invariant follow(self, choices, done) == Follower { state, made: choices.size }
+    // A player who has just the picks so far keeps pace with the route.
+    invariant follow(self, picks, done) == Follower { state, made: picks.size }
 
     site = @sites[state.fork]
-    proof follows_one_more(self, choices, done, state, way)
+    proof follows_one_more(self, picks, done, state, way)
     state = step(@forks, state, way) else panic("a route only takes open ways")
     if site.is_menu and site.exits.get(way) is some(row) {
-      choices.push(Event { row, facts: state.facts })
+      picks.push(Event { row, facts: state.facts })
     }
   }
 
-  choices
+  picks
 }

@@ -16,7 +16,7 @@ test "choices in a row are one menu, and speech ends it" {
 test "only the exits from menus count as choices" {
   chart =
     chart_of(["~ fact f", "== a", "~ set f", "* [if not f] No -> a", "-> b", "== b", "* Go -> END"])
-  expect chart.choices_along([0, 0, 1, 0, 0]) == [Event { row: 6, facts: 1 }]
+  expect chart.picks_along([0, 0, 1, 0, 0]) == [Event { row: 6, facts: 1 }]
 }
 
 test "there's a chart for 12 facts, and none for 13" {

@@ -27,7 +27,7 @@ test "speech and choices are only played if all of their conditions hold" {
 
   paths = Analysis.new(script.texts()).paths else panic("too many facts")
   game = Playthrough.from_row(paths, 2) else panic("the start is reachable")
-  expect rows_of(game.transcript) == [3, 5] and game.choices(paths.chart) == [7]
+  expect rows_of(game.transcript) == [3, 5] and game.offers(paths.chart) == [7]
 
   exported = export.to_json(script).words().list().join("")
   when = `"when":[{"fact":"met","value":true},{"fact":"paid","value":true}]`

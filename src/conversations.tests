@@ -3,13 +3,13 @@
 import ./analysis { Analysis }
 import ./chart { Event }
 import ./helpers { analyze, marks, nightfall }
-import ./inspector
+import ./wording
 
 const sample: Str = embed "../examples/nightfall.dlg"
 
 fn in_words(found: Analysis, route: List<Event>?) -> List<Text> {
   events = route else panic("there's no route")
-  events.map(event => "{inspector.describe(found, event)} ({event.row + 1})")
+  events.map(event => "{wording.describe(found, event)} ({event.row + 1})")
 }
 
 fn route_to(found: Analysis, line: Int) -> List<Text> { in_words(found, found.route_to(line - 1)) }

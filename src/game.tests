@@ -146,7 +146,7 @@ test "a game that plays the export says what the playthrough does" (seed: Int, p
 
     if stop is :between(open) {
       names = open + game.story.game_facts
-      expect playthrough.choices(paths.chart)
+      expect playthrough.offers(paths.chart)
           .filter_map(row => script.lines[row].text.words().last().map(word => copy word))
         == names
 
@@ -163,7 +163,7 @@ test "a game that plays the export says what the playthrough does" (seed: Int, p
     }
 
     expect offered.map(choice => choice.spoken())
-      == spoken_on(story, saved.lines(), playthrough.choices(paths.chart))
+      == spoken_on(story, saved.lines(), playthrough.offers(paths.chart))
     game.perform(offered[pick % offered.size])
     playthrough.choose(paths.chart, pick % offered.size)
   }

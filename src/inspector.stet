@@ -9,6 +9,7 @@ import ./flow { max_facts }
 import ./reach { Certainty }
 import ./script_file
 import ./styles
+import ./wording
 
 table heading_for(certainty: Certainty) -> Str {
   :always    => "Always"
@@ -67,15 +68,15 @@ fn message(finding: Finding) -> Text { "{styles.sign(finding.kind())} {finding.m
 
 fn show_routes(found: Analysis, row: Size) {
   route = found.route_to(row)
-  if route is some(choices) {
-    show_route(found, "Reached", choices)
+  if route is some(picks) {
+    show_route(found, "Reached", picks)
   } else if explain_no_route(found, row) is some(reason) {
     ui.text(reason, style: styles.muted)
   }
 
   for finding in found.findings[row] {
-    if found.route_into(row, finding) is some(choices) and choices != route {
-      show_route(found, "Stuck", choices)
+    if found.route_into(row, finding) is some(picks) and picks != route {
+      show_route(found, "Stuck", picks)
     }
   }
 }
@@ -109,41 +110,15 @@ fn show_knowledge(knowledge: Map<Text, Certainty>) {
   })
 }
 
-pub fn show_route(found: Analysis, outcome: Str, choices: [Event]) {
-  if choices.is_empty() {
+fn show_route(found: Analysis, outcome: Str, picks: [Event]) {
+  if picks.is_empty() {
     return ui.text("{outcome} with no choices.", style: styles.strong)
   }
 
   ui.column(() => {
-    ui.text("{outcome} after {route_length(found, choices)}:", style: styles.strong)
-    for at, choice in choices { ui.text(numbered(at, choice.row, describe(found, choice))) }
+    ui.text("{outcome} after {wording.route_length(found, picks)}:", style: styles.strong)
+    for at, pick in picks {
+      ui.text(wording.numbered(at, pick.row, wording.describe(found, pick)))
+    }
   })
-}
-
-pub fn route_length(found: Analysis, route: [Event]) -> Text {
-  if route.all(event => found.outline.lines[event.row].statement is :choice(_, _)) {
-    route.size.with_noun("choice", "choices")
-  } else {
-    route.size.with_noun("step", "steps")
-  }
-}
-
-pub fn numbered(position: Size, row: Size, words: Str) -> Text {
-  "{position + 1}. {words} (line {row + 1})"
-}
-
-// Returns the words with which a menu offers this row.
-pub fn offer(found: Analysis, row: Size) -> Text {
-  match found.outline.lines[row].statement {
-    :choice(words, _) => words
-    :entry(name) | :passage(name) => "Start {name}"
-    :game_fact(name) => "Flip {name}"
-    else => panic("no menu offers that row")
-  }
-}
-
-// Returns the words for something that was picked from a menu.
-pub fn describe(found: Analysis, picked: Event) -> Text {
-  :game_fact(name) = found.outline.lines[picked.row].statement else return offer(found, picked.row)
-  "The game makes {name} {flow.is_true(found.outline.facts[name], picked.facts)}"
 }

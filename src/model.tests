@@ -166,14 +166,14 @@ fn Move.obeys(self, step: Told) -> Bool {
 // A player who makes this many moves without a choice is going round in circles.
 fn patience(story: [Item]) -> Int { story.size << fact_count }
 
-// Returns whether a newcomer who makes just these choices goes on to play the row.
-fn gets_there(story: [Item], choices: [Told], row: Size) -> Bool {
+// Returns whether a newcomer who follows just this route goes on to play the row.
+fn gets_there(story: [Item], route: [Told], row: Size) -> Bool {
   var player = newcomer, made = 0
-  for _ in 0..patience(story) * (choices.size + 1) {
+  for _ in 0..patience(story) * (route.size + 1) {
     var options = moves(story, player)
-    if made == choices.size and can_play(story, player, row) { return true }
+    if made == route.size and can_play(story, player, row) { return true }
     if is_menu(story, player, options) {
-      options.retain(move => made < choices.size and move.obeys(choices[made]))
+      options.retain(move => made < route.size and move.obeys(route[made]))
       made += 1
     }
 
@@ -218,8 +218,8 @@ test "reachability, routes and facts agree with the model" (seed: Int) {
     expect found.findings[row].any(finding => finding.kind() is :unreachable) == players.is_empty()
     expect (found.route_to(row) is none) == players.is_empty()
 
-    choices = found.route_to(row) else continue
-    expect gets_there(story, told(found, choices), row)
+    route = found.route_to(row) else continue
+    expect gets_there(story, told(found, route), row)
     expect found.knowledge_at(row)
       == Map.of_pairs(List.filled_by(declared, fact => ("f{fact}", certainty(players, fact))))
   }
@@ -265,7 +265,7 @@ test "dead ends agree with the model, in stories that have each kind" {
   if kind is :plain { expect endless_stories >= 10 }
 }
 
-// Makes the same choices in the playthrough and in the model, and compares what they play.
+// Makes the same picks in the playthrough and in the model, and compares what they play.
 fn expect_same_play(
   story: [Item],
   chart: Chart,
@@ -280,7 +280,7 @@ fn expect_same_play(
     var position: Size = 0
     if is_menu(story, player, options) {
       expect rows_of(game.transcript) == transcript
-      expect game.choices(chart) == options.filter_map(move => move.played)
+      expect game.offers(chart) == options.filter_map(move => move.played)
       position = (picks.get(made) else return) % options.size
       game.choose(chart, position)
       (made, idle) = (made + 1, 0)
@@ -305,7 +305,7 @@ fn expect_same_play(
 }
 
 fn starting_facts(found: Analysis, paths: Paths, game: Playthrough) -> Known {
-  known_in(found, paths.search.reach.visits[game.entrances[game.entrance]].state.facts)
+  known_in(found, paths.search.reach.visits[game.starting_visit()].state.facts)
 }
 
 test "from any row, a playthrough tries each player who gets there, and agrees with the model" (
@@ -323,10 +323,10 @@ test "from any row, a playthrough tries each player who gets there, and agrees w
     expect (from_row is none) == untried.is_empty()
 
     var game = from_row else continue
-    for _ in 0..game.entrances.size {
+    for _ in 0..game.starts.size {
       known = starting_facts(found, paths, game)
       player = untried.find_where(each => each.known == known) else panic("no player has these")
-      expect gets_there(story, told(found, paths.choices_to(game.entrances[game.entrance])), row)
+      expect gets_there(story, told(found, paths.picks_to(game.starting_visit())), row)
       expect_same_play(story, paths.chart, game, untried.remove(player), picks)
       game.try_other_facts(paths)
     }
@@ -335,23 +335,23 @@ test "from any row, a playthrough tries each player who gets there, and agrees w
   }
 }
 
-// Returns whether a newcomer who makes just these choices has then run out, or can never stop.
-fn gets_stuck(story: [Item], choices: [Told]) -> Bool {
+// Returns whether a newcomer who follows just this route has then run out, or can never stop.
+fn gets_stuck(story: [Item], route: [Told]) -> Bool {
   var player = newcomer, made = 0
-  for _ in 0..patience(story) * (choices.size + 1) {
+  for _ in 0..patience(story) * (route.size + 1) {
     var options = moves(story, player)
     if is_menu(story, player, options) {
-      if made == choices.size { break }
-      options.retain(move => move.obeys(choices[made]))
+      if made == route.size { break }
+      options.retain(move => move.obeys(route[made]))
       made += 1
     }
 
     [move] = options else return false
-    :goes_on(next) = move.outcome else return move.outcome is :runs_out and made == choices.size
+    :goes_on(next) = move.outcome else return move.outcome is :runs_out and made == route.size
     player = next
   }
 
-  made == choices.size and not can_stop(story, player)
+  made == route.size and not can_stop(story, player)
 }
 
 test "the choices that are shown for a dead end get a player stuck" (seed: Int) {
@@ -360,8 +360,7 @@ test "the choices that are shown for a dead end get a player stuck" (seed: Int) 
   for row, findings in found.findings {
     for finding in findings {
       if finding is not :falls_off(_) | :trap(_) { continue }
-      expect found.route_into(row, finding) is some(choices)
-        and gets_stuck(story, told(found, choices))
+      expect found.route_into(row, finding) is some(route) and gets_stuck(story, told(found, route))
     }
   }
 }

@@ -17,9 +17,9 @@ pub data Pause { state: State, status: Status, played: Size }
 pub type Playthrough {
   pub readonly row: Size,
   // A visit for each combination of facts that a player can have at the row.
-  pub readonly entrances: List<Size>,
+  pub readonly starts: List<Size>,
   // The position in that list of the one being played.
-  pub readonly entrance: Size = 0,
+  pub readonly start_number: Size = 0,
   // What has been played, in order.
   pub readonly transcript: List<Event> = [],
   pub readonly now: Pause,
@@ -33,38 +33,44 @@ pub fn Playthrough.from_row(paths: Paths, row: Size) -> Playthrough? {
   // It can be tried with the facts of each player who gets there, and with no others.
   claim if result is some(game) and paths.chart.points[row] is some(point) {
     visits = paths.search.reach.visits
-    (every number in game.entrances { number < visits.size and point.admits(visits[number].state) })
+    (every number in game.starts { number < visits.size and point.admits(visits[number].state) })
       and every ways: List<Size> {
         if leads_to(paths.chart.forks, ways, point) {
-          any number in game.entrances { after(paths.chart.forks, ways) == visits[number].state }
+          any number in game.starts { after(paths.chart.forks, ways) == visits[number].state }
         }
       }
   }
 
   proof reach.visits_are_exact(paths.search.reach)
-  entrances = paths.search.reach.visits_to(try paths.chart.points[row])
-  if entrances.is_empty() { none } else { begin(paths, row, entrances, 0) }
+  starts = paths.search.reach.visits_to(try paths.chart.points[row])
+  if starts.is_empty() { none } else { begin(paths, row, starts, 0) }
 }
 
-fn begin(paths: Paths, row: Size, take entrances: List<Size>, entrance: Size) -> Playthrough {
+fn begin(paths: Paths, row: Size, take starts: List<Size>, start_number: Size) -> Playthrough {
   var transcript = List<Event>()
-  now = run(paths.chart, paths.search.reach.visits[entrances[entrance]].state, row, edit transcript)
-  Playthrough { row, entrances, entrance, transcript, now }
+  now = run(
+    paths.chart,
+    paths.search.reach.visits[starts[start_number]].state,
+    row,
+    edit transcript,
+  )
+  Playthrough { row, starts, start_number, transcript, now }
 }
+
+pub fn Playthrough.starting_visit(self) -> Size { @starts[@start_number] }
 
 // Starts again, with the next combination of facts that a player can have at the row.
 pub fn Playthrough.try_other_facts(edit self, paths: Paths) {
-  self = begin(paths, @row, @entrances, (@entrance + 1) % @entrances.size)
+  self = begin(paths, @row, @starts, (@start_number + 1) % @starts.size)
 }
 
-// Returns the rows of the choices on offer. Between conversations, those are entries and game
-// facts.
-pub fn Playthrough.choices(self, chart: Chart) -> List<Size> {
+// Returns the rows that are on offer: choices, or between conversations, entries and game facts.
+pub fn Playthrough.offers(self, chart: Chart) -> List<Size> {
   :choosing(ways) = @now.status else return []
   ways.map(way => chart.sites[@now.state.fork].exits[way])
 }
 
-// Does nothing if there's no choice at this position.
+// Does nothing if nothing is on offer at this position.
 pub fn Playthrough.choose(edit self, chart: Chart, position: Size) {
   :choosing(ways) = @now.status else return
   way = ways.get(position) else return

@@ -30,7 +30,7 @@ test "play begins at the row, and stops at the open choices" {
   expect rows_of(play_from(1).transcript) == [2, 4, 5]
   expect rows_of(play_from(4).transcript) == [4, 5]
   expect rows_of(play_from(8).transcript) == []
-  expect play_from(each(1, 8)).choices(riverside_paths().chart) == [6, 8, 9, 10]
+  expect play_from(each(1, 8)).offers(riverside_paths().chart) == [6, 8, 9, 10]
 }
 
 test "a row with a condition is played with facts that satisfy it" {

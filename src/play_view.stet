@@ -8,6 +8,7 @@ import ./flow
 import ./inspector
 import ./play { Playthrough }
 import ./styles
+import ./wording
 
 pub fn show(found: Analysis, edit game: Game) {
   paths = found.paths else panic("a playthrough starts from a route")
@@ -44,17 +45,17 @@ pub fn show(found: Analysis, edit game: Game) {
 
 // The route that led to the first row comes above it, and can be scrolled back to.
 fn show_transcript(found: Analysis, paths: Paths, playthrough: Playthrough) {
-  route = paths.choices_to(playthrough.entrances[playthrough.entrance])
+  route = paths.picks_to(playthrough.starting_visit())
   count = route.size + 1 + playthrough.transcript.size
 
   // With a new name, the list starts again at its end.
   ui.scroll_list("transcript {count}", count, follows_end: true, takes_focus: false, item => {
     if item < route.size {
-      words = inspector.describe(found, route[item])
-      ui.text(inspector.numbered(item, route[item].row, words), style: styles.muted)
+      words = wording.describe(found, route[item])
+      ui.text(wording.numbered(item, route[item].row, words), style: styles.muted)
     } else if item == route.size {
       ui.text(
-        "── From line {playthrough.row + 1}, after {inspector.route_length(found, route)} ──",
+        "── From line {playthrough.row + 1}, after {wording.route_length(found, route)} ──",
         style: styles.heading,
       )
     } else {
@@ -70,7 +71,7 @@ fn narrate(found: Analysis, event: Event) -> List<Run> {
       Run { text: words },
     ]
     :choice(_, _) | :entry(_) | :passage(_) | :game_fact(_) => [
-      Run { text: "> {inspector.describe(found, event)}", style: styles.choice },
+      Run { text: "> {wording.describe(found, event)}", style: styles.choice },
     ]
     :assign(fact, value) => [Run { text: "  ({fact} is {value})", style: styles.muted }]
     :jump(target) => [Run { text: "  (to {target})", style: styles.muted }]
@@ -84,7 +85,7 @@ fn show_prompt(found: Analysis, paths: Paths, edit game: Game) {
     :dead_end => ui.text("Dead end: there's nowhere to go from here.", style: styles.alarm)
     :looping => ui.text("Dead end: this goes round for ever, with no choice.", style: styles.alarm)
     :choosing(_) => {
-      rows = game.playthrough.choices(paths.chart)
+      rows = game.playthrough.offers(paths.chart)
       game.selected = ui.list(
         "choices",
         rows.size,
@@ -92,8 +93,8 @@ fn show_prompt(found: Analysis, paths: Paths, edit game: Game) {
         takes_focus: false,
         height: :at_most(9),
         item => {
-          words = inspector.offer(found, rows[item])
-          ui.text(inspector.numbered(item, rows[item], words), style: styles.choice)
+          words = wording.offer(found, rows[item])
+          ui.text(wording.numbered(item, rows[item], words), style: styles.choice)
         },
       )
     }
@@ -111,7 +112,7 @@ fn show_facts(found: Analysis, playthrough: Playthrough) {
 
   ui.spacer()
   ui.text(
-    "Starting facts: {playthrough.entrance + 1} of {playthrough.entrances.size} possible",
+    "Starting facts: {playthrough.start_number + 1} of {playthrough.starts.size} possible",
     style: styles.muted,
   )
 }

@@ -15,23 +15,23 @@ pub data Traps {
   // Whether any playthrough stops at all.
   can_stop: Bool,
   // The earliest trap for each way out of a fork that's ever one.
-  entrances: List<Trap>,
+  earliest: List<Trap>,
 }
 
-// Each entrance is a trap, and no way that's a trap for some player is left out.
+// Each one that's listed is a trap, and no way that's a trap for some player is left out.
 pub spec fn are_exact(traps: Traps, forks: [Fork], visits: [Visit]) -> Bool {
   traps.can_stop == can_stop(forks, start)
-    and (every trap in traps.entrances {
+    and (every trap in traps.earliest {
       trap.visit < visits.size and is_trap(forks, visits[trap.visit].state, trap.way)
     })
-    and are_all(traps.entrances, forks, visits)
+    and are_all(traps.earliest, forks, visits)
 }
 
-pub spec fn are_all(entrances: [Trap], forks: [Fork], visits: [Visit]) -> Bool {
+pub spec fn are_all(earliest: [Trap], forks: [Fork], visits: [Visit]) -> Bool {
   every visit in visits {
     every way: Size {
       if is_trap(forks, visit.state, way) {
-        any trap in entrances {
+        any trap in earliest {
           visits.get(trap.visit) is some(first)
             and first.state.fork == visit.state.fork
             and trap.way == way
@@ -46,57 +46,54 @@ pub fn find(found: Reach) -> Traps {
 
   proof reach.visits_are_exact(found)
   trapped = trapped_states(found)
-  if trapped.is_empty() { return Traps { can_stop: true, entrances: [] } }
+  if trapped.is_empty() { return Traps { can_stop: true, earliest: [] } }
 
-  var entrances = Map<Way, Trap>()
+  var earliest = Map<Way, Trap>()
   for number, visit in found.visits {
     // All that's listed is a trap, and no trap of an earlier visit has been missed.
-    invariant are_traps(entrances, found.forks, found.visits)
+    invariant are_traps(earliest, found.forks, found.visits)
     invariant every earlier in 0..number {
       every way: Size {
-        is_listed(entrances, found.forks, found.visits[earlier].state, way)
+        is_listed(earliest, found.forks, found.visits[earlier].state, way)
       }
     }
 
     if trapped.has(key(visit.state)) { continue }
     for way in 0..found.forks[visit.state.fork].exits.size + 1 {
-      invariant are_traps(entrances, found.forks, found.visits)
+      invariant are_traps(earliest, found.forks, found.visits)
       invariant every earlier in 0..number {
         every other: Size {
-          is_listed(entrances, found.forks, found.visits[earlier].state, other)
+          is_listed(earliest, found.forks, found.visits[earlier].state, other)
         }
       }
 
       invariant every tried: Size {
-        if tried < way { is_listed(entrances, found.forks, visit.state, tried) }
+        if tried < way { is_listed(earliest, found.forks, visit.state, tried) }
       }
 
       next = step(found.forks, visit.state, way) else continue
       if trapped.has(key(next)) {
-        _ = entrances.get_or_insert(
-          Way { fork: visit.state.fork, way },
-          Trap { visit: number, way },
-        )
+        _ = earliest.get_or_insert(Way { fork: visit.state.fork, way }, Trap { visit: number, way })
       }
     }
   }
 
-  proof listed_traps_are_all(entrances, found.forks, found.visits)
-  Traps { can_stop: not trapped.has(key(start)), entrances: entrances.values() }
+  proof listed_traps_are_all(earliest, found.forks, found.visits)
+  Traps { can_stop: not trapped.has(key(start)), earliest: earliest.values() }
 }
 
 data Way { fork: Size, way: Size }
 
-spec fn are_traps(entrances: Map<Way, Trap>, forks: [Fork], visits: [Visit]) -> Bool {
-  every taken, trap in entrances {
+spec fn are_traps(earliest: Map<Way, Trap>, forks: [Fork], visits: [Visit]) -> Bool {
+  every taken, trap in earliest {
     trap.visit < visits.size
       and is_trap(forks, visits[trap.visit].state, trap.way)
       and taken == Way { fork: visits[trap.visit].state.fork, way: trap.way }
   }
 }
 
-spec fn is_listed(entrances: Map<Way, Trap>, forks: [Fork], state: State, way: Size) -> Bool {
-  not is_trap(forks, state, way) or entrances.has(Way { fork: state.fork, way })
+spec fn is_listed(earliest: Map<Way, Trap>, forks: [Fork], state: State, way: Size) -> Bool {
+  not is_trap(forks, state, way) or earliest.has(Way { fork: state.fork, way })
 }
 
 spec fn is_incoming(incoming: [List<Way>], forks: [Fork], from: State, way: Size) -> Bool {

@@ -70,15 +70,15 @@ proof fn none_stop_within(forks: [Fork], visits: [Visit], trapped: BitSet, steps
   if steps > 0 { none_stop_within(forks, visits, trapped, steps - 1) }
 }
 
-proof fn listed_traps_are_all(entrances: Map<Way, Trap>, forks: [Fork], visits: [Visit]) {
-  require are_traps(entrances, forks, visits)
+proof fn listed_traps_are_all(earliest: Map<Way, Trap>, forks: [Fork], visits: [Visit]) {
+  require are_traps(earliest, forks, visits)
   require every visit in visits {
-    every way: Size { is_listed(entrances, forks, visit.state, way) }
+    every way: Size { is_listed(earliest, forks, visit.state, way) }
   }
 
-  claim are_all(entrances.values(), forks, visits)
+  claim are_all(earliest.values(), forks, visits)
 
   prove every taken: Way {
-    if entrances.get(taken) is some(trap) { entrances.values().has(trap) }
+    if earliest.get(taken) is some(trap) { earliest.values().has(trap) }
   }
 }
