@@ -3,10 +3,11 @@ import ./analysis { Analysis }
 import ./clips { Position }
 import ./document { Document }
 import ./editor { Editor }
-import ./export { Refusal }
+import ./export
 import ./helpers { marks, rows_of, type_keys }
 import ./outline { Outline }
 import ./play { Playthrough }
+import ./refusal { Refusal }
 import ./script_file
 import ./sheet
 import ./syntax { Typed }

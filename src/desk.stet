@@ -5,9 +5,9 @@ import extra/tui { Style }
 import ./app { App }
 import ./clips { Position }
 import ./document { Id }
-import ./export { Refusal }
+import ./refusal { Refusal }
 import ./script_file { IdLimit }
-import ./storage { ExportIsScript, Storage }
+import ./storage { Storage }
 import ./view
 
 type Task = save | export | save_and_quit
@@ -82,15 +82,12 @@ fn Desk.attempt(edit self, task: Task, may_overwrite: Bool = false) {
   @perform(task, may_overwrite) catch e {
     match e {
       io.Error(error) if error.reason is :changed => @question = :changed_on_disk(task)
-      io.Error(error) if task is :export => @app.notice = "Not exported: {error}"
-      io.Error(error) => @app.notice = "Not saved: {error}"
-      IdLimit(limit) => @app.notice = "Not saved: {limit}"
-      ExportIsScript(error) => @app.notice = "Not exported: {error}"
-      Refusal(refusal) => {
-        @app.notice = "Not exported: {refusal.message()}"
-        @app.editor.move_to(Position { row: refusal.row })
-      }
+      // Only the save can run out of identifiers, even on the way to an export.
+      IdLimit(_) => @app.notice = "Not saved: {e}"
+      else => @app.notice = "Not {if task is :export { "exported" } else { "saved" }}: {e}"
     }
+
+    if e is Refusal(refused) { @app.editor.move_to(Position { row: refused.row }) }
   }
 
   @report_renumbering(ids)

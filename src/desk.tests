@@ -1,6 +1,7 @@
 import system { FakeDisk, FakeLog }
 import extra/tui { Mods }
 import ./document { Document }
+import ./export
 import ./keyboard { backspace, ctrl, down, end_key, escape, holding, home, pasted, right, up }
 import ./script_file
 

@@ -1,7 +1,8 @@
 // Writes a script as JSON, for a game to load.
 import json { Json }
 import ./document { Document, Id }
-import ./outline { Mistake, Outline }
+import ./outline { Outline }
+import ./refusal { refuse_mistakes }
 import ./script_file
 import ./syntax { Parsed }
 
@@ -23,18 +24,6 @@ data Choice { id: Text, text: Text, to: Text, when: List<Test> }
 data Jump { to: Text, when: List<Test> }
 data Assign { fact: Text, value: Bool, when: List<Test> }
 data Test { fact: Text, value: Bool }
-
-pub data Refusal { row: Size, mistake: Mistake }
-
-pub fn Refusal.message(self) -> Text { "line {@row + 1}: {@mistake.message()}" }
-
-// Fails with the first mistake if there is one, since the game would be missing a line or a
-// passage.
-pub fn refuse_mistakes(outline: Outline) {
-  for row in 0..outline.lines.size {
-    if outline.mistakes.get(row) is some(mistake) { fail Refusal { row, mistake } }
-  }
-}
 
 pub fn to_json(script: Document) -> Text {
   outline = Outline.new(script.texts())

@@ -1,4 +1,5 @@
 import ./helpers { ferry, nightfall }
+import ./refusal { Refusal }
 
 // This was written by the program before it had entries or game facts.
 const ferry_export: Str = embed "../test/ferry.json"

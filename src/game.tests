@@ -2,10 +2,11 @@
 // playthrough. The game follows README.md, and shares no code with the program.
 import json { Json }
 import ./analysis { Analysis }
-import ./export { Refusal }
+import ./export
 import ./flow
 import ./helpers { rows_of, written_backward }
 import ./play { Playthrough, Status }
+import ./refusal { Refusal }
 import ./script_file
 import ./stories { Item, Kind, fact_count, generate, script_of, speaker_on, words_on }
 

@@ -10,10 +10,9 @@ import extra/term_ui as ui
 import ./app { App }
 import ./desk { Desk }
 import ./document { Document }
-import ./export { Refusal }
-import ./script_file { IdLimit }
-import ./sheet { UnsavedId }
-import ./storage { ExportIsScript, Storage }
+import ./script_file
+import ./sheet
+import ./storage { Storage }
 
 // Edits a game's conversations. Press F1 in the editor for its keys, and for how to write a script.
 data Options {
@@ -89,16 +88,7 @@ fn export_script(take files: Storage, script: Document) -> u8 {
     return io.report(1, "dialogue: {io.error(files.script_path, :missing)}")
   }
 
-  files.export(script) catch e {
-    reason: LogLine = match e {
-      Refusal(refusal) => "{system.unquoted_line(refusal.message())}"
-      ExportIsScript(error) => "{error}"
-      io.Error(error) => "{error}"
-    }
-
-    return io.report(1, "dialogue: not exported: {reason}")
-  }
-
+  files.export(script) catch e { return io.report(1, "dialogue: not exported: {e}") }
   0
 }
 
@@ -111,17 +101,7 @@ fn read_sheet(options: Options) -> Text {
 fn print_sheet(options: Options) -> u8 {
   claim never uses files except [files.read]
 
-  io.write_stdout(read_sheet(options)) catch e {
-    reason: LogLine = match e {
-      Refusal(refusal) => "{system.unquoted_line(refusal.message())}"
-      UnsavedId(error) => "{error}"
-      IdLimit(limit) => "{limit}"
-      io.Error(error) => "{error}"
-    }
-
-    return io.report(1, "dialogue: no sheet: {reason}")
-  }
-
+  io.write_stdout(read_sheet(options)) catch e { return io.report(1, "dialogue: no sheet: {e}") }
   0
 }
 

@@ -3,11 +3,11 @@
 import csv
 import ./analysis { Analysis, Finding, Paths }
 import ./chart { Chart, Event }
-import ./export { Refusal }
 import ./flow { Facts }
 import ./helpers { more_facts, rows_of, written_backward }
 import ./play { Playthrough, Status }
 import ./reach { Certainty }
+import ./refusal { Refusal }
 import ./script_file
 import ./sheet
 import ./stories { Item, Kind, fact_count, generate, passage_name, script_of, speaker_on, words_on }

@@ -1,7 +1,7 @@
 // Lists the lines that have to be recorded, as CSV.
 import ./analysis { Analysis, is_played }
 import ./document { Document, Id }
-import ./export
+import ./refusal { refuse_mistakes }
 import ./script_file
 
 const header: Text = "id,speaker,passage,text\n"
@@ -28,7 +28,7 @@ pub fn to_csv(script: Document, first_unsaved_id: Id) -> Text {
   }
 
   found = Analysis.new(script.texts())
-  export.refuse_mistakes(found.outline)
+  refuse_mistakes(found.outline)
 
   var csv = header
   for cue in cues_of(script, found) {

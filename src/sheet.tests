@@ -1,5 +1,5 @@
-import ./export { Refusal }
 import ./helpers { more_facts, otter, otter_sheet, sheet_of }
+import ./refusal { Refusal }
 
 fn otter_sheet_without(ids: [Str]) -> Text {
   otter_sheet.lines().filter(row => not ids.has(row.cut(',').0)).join("\n") + "\n"

@@ -2,9 +2,10 @@
 import ./clips { Position }
 import ./document { Document }
 import ./editor { Editor }
-import ./export { Refusal }
+import ./export
 import ./helpers { sheet_of }
 import ./outline { Outline }
+import ./refusal { Refusal }
 import ./script_file { IdLimit }
 
 // The first of these rows is row 1.
