@@ -6,7 +6,7 @@ import server/scenarios {
   write_file,
 }
 import ./helpers { otter, otter_sheet }
-import ./keyboard { ctrl, down, end_key, escape, f1, pasted }
+import ./keyboard { ctrl, down, end_key, escape, f1, pasted, up }
 
 const leave_full_screen = "\x1b[?1049l"
 
@@ -47,6 +47,34 @@ test "a line that's reworded in a later session is exported with the same identi
     press(start_editor(), "{down}Bob: Hey\r{end_key} there{ctrl('e')}", "exported to")
     expect file_has("a.dlg", "Bob: Hey #id:L0002\nAnn: Hi there #id:L0001")
     expect file_has("a.json", "Hi there")
+  })
+}
+
+const readme: Str = embed "../README.md"
+
+// Returns the indented block of README.md that begins with this line.
+fn readme_block(first_line: Str) -> Text {
+  rest = readme.cut_text("\n    {first_line}\n").1 else panic("README.md has no such block")
+  lines = rest.lines()
+  end = lines.find_where(line => line != "" and not line.starts_with("    ")) else lines.size
+  "{first_line}\n{lines[..end].map(line => line.trim()).join("\n")}".trim()
+}
+
+test "the first conversation in README.md runs as shown" with scenarios {
+  (first_passage, some(rest)) = readme_block("~ fact has_coin")
+      .replace("\n", "\r")
+      .cut_text("\r\r== reeds")
+    else panic("it has no second passage")
+  with_program(() => {
+    editor = start_editor()
+    press(editor, first_passage, "6 ■ * I'll look for one. -> reeds")
+    expect screen(editor).contains("5 × *")
+    press(editor, "\r\r== reeds{rest}{up.repeat(7)}", "Sometimes has_coin")
+    press(editor, down, "Always    has_coin")
+    press(editor, "{up}{ctrl('p')}11", "The end.")
+    press(editor, escape, "F1 help")
+    press(editor, ctrl('e'), "exported to")
+    expect run_command("a.dlg --sheet").stdout == readme_block("id,speaker,passage,text") + "\n"
   })
 }
 
