@@ -59,4 +59,3 @@
 - A sheet gives each line the identifier, speaker and words that the export does. It's UTF-8, and every row ends with a line feed. A field with a comma or a double quote goes in double quotes, with its own quotes doubled. Words are never altered for a spreadsheet's sake, even if they begin with `=` or `-`, and a carriage return among them isn't quoted.
 - If a script can't be read or is refused, or its sheet can't be written out in full, `--sheet` gives the reason on standard error and status 1. A refusal prints no sheet. `--sheet` with `--export` or `--out` is a usage error, with status 2.
 - A script that's a symbolic link in the working folder can't be opened if it leads out of that folder.
-- After a hangup or SIGTERM, unsaved changes go to a new file, SCRIPT.N.unsaved, in the working folder, and the next session there names the newest. A kill or a power cut loses what wasn't saved.

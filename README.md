@@ -76,6 +76,30 @@ It's also proved that above 12 facts no line gets a route or those marks, and th
 
 Completion, the other keys and mistakes, the screen, and updating the marks after each edit are only tested. The proofs are about calls that pass their run-time checks on indexes and arithmetic. If one of those fails in the editor, that key is undone.
 
+## Limits
+
+A script is checked with **up to 12 facts,** counting the game's. With more, you can still edit and export, but you can't play, and no line is called reachable or unreachable. Ctrl-Left and Ctrl-Right stick at a no-break or wide space.
+
+**You can lose text.**
+- After a hangup or SIGTERM, unsaved changes go to a new rescue file, SCRIPT.N.unsaved, in the working folder, and the next session there names the newest. If that folder is gone or can't take the file, or the script's name is too long, they're only printed, and a closed terminal loses them. A kill or a power cut always does.
+- A script can't be saved anywhere else if its folder is missing, or has been replaced while it was the working folder.
+- Scripts with one name, such as x/m.dlg and y/m.dlg, share their rescue files and their export, m.json. Read a rescue file before you put it back.
+- `--out` replaces any file but the script itself without asking, even another script.
+- Completing `not` or `and` just in front of a fact erases the fact. Ctrl-Z brings it back.
+
+**A jump can go astray.**
+- There's one rare, known fault. A cut from inside a heading into later rows retypes that heading, so pasting it back can leave jumps leading elsewhere.
+- A rename misses a jump that's on the clipboard, or that's too malformed to read, such as `-> dock // back`.
+- If you give a heading another's name, and then retype that other, its jumps lead to the first with no warning.
+
+**A line can lose its recording.**
+- If a file loses its end, and so its `#next-id:` counter, the lost lines' identifiers can be given out again. Copies that are edited apart, rescue files included, can clash too.
+- Pasting a script back from another program gives its lines new identifiers. Pasting over one line gives its identifier to the first line that's pasted.
+- If you copy a line in another editor, remove the copy's tag, or the upper of the two keeps it.
+- A line that you erase leaves its identifier on the blank row, even through an export, and the next words there take it.
+
+**Some slips pass as words,** with no mark, and are exported and listed for recording. They include `[If b]` or `[not b]` after a first condition, `TODO: rewrite`, `Ann:` with no words, a colon in a speaker's name, and `// note` or `-> dock` at the end of speech.
+
 ## Finer rules
 
 NOTES.md has the rules for rarer cases.
