@@ -56,6 +56,8 @@ proof fn conditions_leave_arrow(one: Str, other: Str, ending: [u8], new_ending: 
 
   conditions_leave_suffix(one)
   twin_conditions(one, other, ending, new_ending)
+
+  // The ending has no arrow, so a suffix that has one takes in the last.
   prove has_no_arrow(after_conditions(one)) or after_conditions(one).size >= ending.size + 2
 }
 
@@ -105,10 +107,7 @@ proof fn twin_jumps(one: Str, other: Str, ending: [u8], new_ending: [u8], name: 
     read_statement(other) returns :jump(target) and target == name
   }
 
-  if read_statement(one) returns :jump(old_name) {
-    name_is_plain(old_name)
-    prove one.size - ending.size == 2
-  }
+  if read_statement(one) returns :jump(old_name) { name_is_plain(old_name) }
 }
 
 proof fn twin_lines(one: Str, other: Str, ending: [u8], new_ending: [u8], name: Str) {
@@ -129,7 +128,6 @@ proof fn twin_lines(one: Str, other: Str, ending: [u8], new_ending: [u8], name: 
         if read_conditions(other.trim()) returns (_, new_text) {
           twin_stars(text, new_text, ending, new_ending)
           if past_star(new_text) is some(new_starred) {
-            trimmed_twins(starred, new_starred, ending, new_ending)
             conditions_leave_arrow(starred.trim(), new_starred.trim(), ending, new_ending)
             if read_conditions(new_starred.trim()) returns (_, new_choice) {
               twin_choices(choice, new_choice, ending, new_ending, name)
@@ -137,11 +135,9 @@ proof fn twin_lines(one: Str, other: Str, ending: [u8], new_ending: [u8], name: 
           }
         }
       }
-    } else if read_statement(text) returns :jump(_) {
-      prove not has_no_arrow(text)
-      if read_conditions(other.trim()) returns (_, new_text) {
-        twin_jumps(text, new_text, ending, new_ending, name)
-      }
+    } else if read_statement(text) returns :jump(_)
+        and read_conditions(other.trim()) returns (_, new_text) {
+      twin_jumps(text, new_text, ending, new_ending, name)
     }
   }
 }
